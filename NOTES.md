@@ -1,0 +1,40 @@
+# Notes
+
+## Open questions
+- **What if someone is away, and their wish list is empty or used up?** The brief doesn't say, and the draft would wait for ever. For now, running their list gives them the shortest job that's left (the first listed, if several tie), and the replay says so.
+- **How much may a run give away?** Everyone sees the job that a wish list chose, or that it had nothing left to choose. They also see who has saved a list, so that the organizer knows whom to wait for. They never see its length, its ranks or its other jobs.
+- **What if the organizer is the one who's away?** Only the organizer can run a list, so they have to hand the role to a housemate before they go.
+
+## Rules that always hold
+Anyone can create an account. Whoever starts a cleanup is its *organizer*, and its *housemates* are the organizer and those who have joined it. Nobody is in charge of the whole site.
+
+### The draft
+- A job is drafted only once.
+- Each pick goes to whoever has the fewest minutes so far. Of those who tie, it goes to the earliest in the order.
+- The jobs, their lengths, the housemates and their order can't change while the draft is open, or after its first pick.
+- A pick is final.
+- You make your own picks. Only the organizer can pick for you, and only by running your wish list.
+- A wish list takes its highest-ranked job that's still free.
+- Nobody ends up ahead of a housemate by more than the longest job.
+
+### Who may see what
+- Nobody else can read your wish list, not even the organizer.
+- Only its housemates can see a cleanup. Someone who has its invitation link sees its name, its day, its organizer, and how many jobs and housemates it has.
+- Only the organizer is shown the invitation link.
+- Nobody sees another person's email address.
+
+### Who may do what
+- Only the organizer can change the jobs, the order, the name or the day, open the draft, remove a housemate, hand over the role, or delete the cleanup.
+- The organizer is always one of the housemates, and nobody is in the order twice.
+- Only you can change your wish list.
+- A job is ticked off only by whoever drafted it, or by the organizer, and only once the draft has finished.
+
+## Other rules
+- A draft needs two housemates and one job. It finishes when the last job is taken.
+- A cleanup has up to 12 housemates and 100 jobs, and a job takes 1 to 600 minutes.
+- People join by the link, at the end of the order, and can leave, until the draft opens. Until the first pick, the organizer can go back to planning.
+- Removing a housemate replaces the link, so that they can't come back by it. Whoever leaves or is removed loses their wish list.
+- A wish list can rank any of the jobs, and can be changed until the draft finishes.
+- A pick or a run is refused if another pick was made since that screen was drawn.
+- A cleanup's day is only a reminder. Nothing closes when it has passed.
+- Once a draft has finished, any of its housemates can plan another from it, and organizes that one. It has the same jobs and housemates, with whoever was first now last, and no wish lists.
