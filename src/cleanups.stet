@@ -1,0 +1,11 @@
+// Starting a cleanup, and what can be done to one as a whole.
+import server/backend { Tx, User }
+import ../share/details { Heading }
+import ./state { Cleanup, State }
+
+// Returns the new cleanup's id.
+export mutation start(user: User, edit db: State, edit tx: Tx, heading: Heading) -> Text {
+  id = tx.new_id()
+  db.cleanups.insert(id, Cleanup { heading, organizer_id: user.id })
+  id
+}
