@@ -2,10 +2,16 @@
 import server/backend { Tx, User }
 import ../share/details { Heading }
 import ./state { Cleanup, State }
+import ./draft { Draft }
 
 // Returns the new cleanup's id.
 export mutation start(user: User, edit db: State, edit tx: Tx, heading: Heading) -> Text {
   id = tx.new_id()
-  db.cleanups.insert(id, Cleanup { heading, organizer_id: user.id })
+  db.cleanups.insert(id, Cleanup {
+    heading,
+    organizer_id: user.id,
+    draft: Draft { order: [user.id] },
+  })
+
   id
 }

@@ -4,12 +4,13 @@ import server/members
 import server/saved_state
 import server/store
 import ../share/details { Heading }
+import ./draft { Draft }
 
 // A form shows the message that follows each `where`.
 pub type UserName = Text
   where not it.is_blank() and it.char_count() <= 100, "Enter a name of up to 100 characters."
 
-pub data Cleanup { heading: Heading, organizer_id: Text }
+pub data Cleanup { heading: Heading, organizer_id: Text, draft: Draft }
 
 pub type State {
   // By user id. Show these to others, and not email addresses.

@@ -1,0 +1,32 @@
+// A job, as both the server and the page know it.
+import ./details { Title }
+
+pub type Minutes = Int where 1 <= it <= 600, "Enter 1 to 600 minutes."
+
+pub table Room | label: Str {
+  kitchen      | "Kitchen"
+  bathroom     | "Bathroom"
+  living_room  | "Living room"
+  bedrooms     | "Bedrooms"
+  laundry      | "Laundry"
+  outside      | "Outside"
+  all_over     | "All over"
+}
+
+// What the organizer says about a job.
+pub data JobDetails { title: Title, room: Room, minutes: Minutes }
+
+pub data Job { key id: Text, title: Title, room: Room, minutes: Minutes }
+
+pub fn Job.new(id: Str, details: JobDetails) -> Job {
+  Job { id, title: details.title, room: details.room, minutes: details.minutes }
+}
+
+pub fn Job.details(self) -> JobDetails {
+  JobDetails { title: @title, room: @room, minutes: @minutes }
+}
+
+// How a job was chosen. `shortest_left` is for a wish list that had no free job on it.
+pub type Method = in_person | wish_list | shortest_left
+
+pub type Stage = planning | drafting | finished

@@ -1,0 +1,81 @@
+// The draft itself: whose turn it is, and what a pick does. Nothing here knows about accounts or
+// the store.
+import ../share/jobs { Job, Method, Stage }
+
+// `made_by` is whoever pressed the button, which for a wish list is the organizer.
+pub data Pick { job: Job, housemate_id: Text, method: Method, made_by: Text, made_at: Moment }
+
+pub data Draft {
+  order: List<Text>,  // the housemates' ids, in the order that settles ties
+  jobs: List<Job> = [],
+  is_open: Bool = false,
+  picks: List<Pick> = [],
+}
+
+pub fn Draft.job(self, job_id: Str) -> Job? { @jobs.first_where(job => job.id == job_id) }
+
+pub fn Draft.is_taken(self, job_id: Str) -> Bool { @picks.any(pick => pick.job.id == job_id) }
+
+pub fn Draft.free_jobs(self) -> List<Job> { @jobs.filter(job => not @is_taken(job.id)) }
+
+pub fn Draft.stage(self) -> Stage {
+  claim (result is :finished)
+    == (@is_open and every job in @jobs {
+      any pick in @picks { pick.job.id == job.id }
+    })
+
+  if not @is_open { return :planning }
+  if @jobs.all(job => @is_taken(job.id)) { :finished } else { :drafting }
+}
+
+pub fn Draft.minutes_of(self, housemate_id: Str) -> Int {
+  claim result == minutes_in(@picks, housemate_id)
+
+  var total = 0
+  for pick in @picks {
+    if pick.housemate_id == housemate_id { total += pick.job.minutes }
+  }
+
+  total
+}
+
+// Whoever has the next pick. `min_by` gives the first of those who tie.
+pub fn Draft.turn(self) -> Text? {
+  claim (result is none) == @order.is_empty()
+  claim if result is some(id) { @is_due(id) }
+
+  @order.min_by(id => @minutes_of(id))
+}
+
+// The brief's rule for the turn, spelled out: everyone earlier in the order has more minutes, and
+// nobody later has fewer. `turn` is proved against this, so don't write either with the other.
+pub fn Draft.is_due(self, housemate_id: Str) -> Bool {
+  place = @order.find_where(id => id == housemate_id) else return false
+  minutes = @minutes_of(housemate_id)
+  @order[..place].all(earlier => @minutes_of(earlier) > minutes)
+    and @order[place..].all(later => @minutes_of(later) >= minutes)
+}
+
+// Gives a free job to whoever has the turn.
+pub fn Draft.pick(edit self, job: Job, method: Method, made_by: Str, made_at: Moment) {
+  // Nobody is left with far more than their share. If no housemate was ahead of another by more
+  // than some gap, such as the longest job, then a job that fits in that gap doesn't change that.
+  claim every gap: Int {
+    if job.minutes <= gap and is_within(old self, gap) { is_within(self, gap) }
+  }
+
+  housemate_id = @turn() else panic("the organizer is always in the order")
+  @picks.push(Pick { job, housemate_id, method, made_by, made_at })
+}
+
+spec fn minutes_in(picks: [Pick], housemate_id: Str) -> Int {
+  picks.sum(pick => if pick.housemate_id == housemate_id { Int(pick.job.minutes) } else { 0 })
+}
+
+spec fn is_within(draft: Draft, gap: Int) -> Bool {
+  every one in draft.order {
+    every other in draft.order {
+      minutes_in(draft.picks, one) - minutes_in(draft.picks, other) <= gap
+    }
+  }
+}

@@ -1,0 +1,44 @@
+import ../share/jobs { Minutes }
+
+pub fn job_of(id: Str, minutes: Minutes) -> Job {
+  Job { id, title: "A job", room: :kitchen, minutes }
+}
+
+// The order isn't alphabetical, so that a tie settled by name would show.
+pub fn open_draft(lengths: [Minutes]) -> Draft {
+  jobs = List.filled_by(lengths.size, i => job_of("{i}", lengths[i]))
+  Draft { order: ["cy", "ann", "bo"], jobs, is_open: true }
+}
+
+// Picks every job in the order listed, and returns who got each.
+fn play_out(edit draft: Draft) -> List<Text> {
+  for job in draft.free_jobs() { draft.pick(job, :in_person, "", Moment.epoch()) }
+  draft.picks.map(pick => pick.housemate_id)
+}
+
+test "equal jobs go round in the fixed order" {
+  var draft = open_draft([10, 10, 10, 10, 10])
+  expect play_out(edit draft) == ["cy", "ann", "bo", "cy", "ann"]
+}
+
+test "short jobs keep the turn until they catch up, and then the order settles the tie" {
+  var draft = open_draft([60, 30, 10, 10, 10, 5, 40])
+  expect play_out(edit draft) == ["cy", "ann", "bo", "bo", "bo", "ann", "bo"]
+  expect draft.order.map(id => draft.minutes_of(id)) == [60, 35, 70]
+}
+
+test "a draft finishes with its last job" {
+  var draft = open_draft([10, 20])
+  expect Draft { ..draft, is_open: false }.stage() is :planning
+  expect draft.stage() is :drafting
+  _ = play_out(edit draft)
+  expect draft.stage() is :finished
+}
+
+test "every minute is shared out, to within the longest job" (lengths: List<Minutes>) {
+  var draft = open_draft(lengths)
+  _ = play_out(edit draft)
+  totals = draft.order.map(id => draft.minutes_of(id)).sorted()
+  expect totals.sum() == lengths.sum(minutes => Int(minutes))
+  expect totals[2] - totals[0] <= (lengths.max() else 0)
+}
