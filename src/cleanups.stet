@@ -6,12 +6,8 @@ import ./draft { Draft }
 
 // Returns the new cleanup's id.
 export mutation start(user: User, edit db: State, edit tx: Tx, heading: Heading) -> Text {
-  id = tx.new_id()
-  db.cleanups.insert(id, Cleanup {
-    heading,
-    organizer_id: user.id,
-    draft: Draft { order: [user.id] },
-  })
-
+  (id, invitation_code) = (tx.new_id(), tx.new_id())
+  draft = Draft { order: [user.id] }
+  db.cleanups.insert(id, Cleanup { heading, organizer_id: user.id, invitation_code, draft })
   id
 }

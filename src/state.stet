@@ -5,17 +5,28 @@ import server/saved_state
 import server/store
 import ../share/details { Heading }
 import ./draft { Draft }
+import ./rules
 
 // A form shows the message that follows each `where`.
 pub type UserName = Text
   where not it.is_blank() and it.char_count() <= 100, "Enter a name of up to 100 characters."
 
-pub data Cleanup { heading: Heading, organizer_id: Text, draft: Draft }
+pub data Cleanup { heading: Heading, organizer_id: Text, invitation_code: Text, draft: Draft }
+  where draft.order.has(organizer_id), Set.of(draft.order).size == draft.order.size
+
+pub data CleanupIndexes { housemate: store.Index<Text>, invitation_code: store.Index<Text> }
+
+pub CleanupIndexes is store.Indexes<Text, Cleanup> {
+  fn add_keys(edit self, _id: Text, cleanup: Cleanup) {
+    for housemate_id in cleanup.draft.order { @housemate.add(housemate_id) }
+    @invitation_code.add_unique(cleanup.invitation_code)
+  }
+}
 
 pub type State {
   // By user id. Show these to others, and not email addresses.
   pub names: store.Table<Text, UserName> = store.Table(),
-  pub cleanups: store.Table<Text, Cleanup> = store.Table(),  // by id
+  pub cleanups: store.Table<Text, Cleanup, store.InMemory, CleanupIndexes> = store.Table(),
 }
 
 pub State is store.Tables
@@ -34,9 +45,43 @@ pub State is saved_state.Stored {
   // This runs after every change. If a rule is broken, nothing is saved. Each `proved require` has
   // the prover show that no mutation ever breaks that rule.
   fn rules(before: State, after: State, edit tx: saved_state.Tx) {
-    State { names, cleanups: _ } = after
+    State { names, cleanups } = after
 
     only_own_name = names.all_changes(before.names, (user_id, _, _) => user_id == tx.user_id)
     tx.guard_rule("nobody sets someone else's name", only_own_name)
+
+    is_final =
+      cleanups.all_changes(before.cleanups, (_, was, now) => { rules.keeps_picks(was, now) })
+    kept_final = tx.keeps_rule("a pick is final", is_final)
+    proved require kept_final
+
+    is_once =
+      cleanups.all_changes(before.cleanups, (_, was, now) => { rules.picks_a_free_job(was, now) })
+    kept_once = tx.keeps_rule("a job is drafted only once", is_once)
+    proved require kept_once
+
+    is_in_turn =
+      cleanups.all_changes(before.cleanups, (_, was, now) => { rules.picks_in_turn(was, now) })
+    kept_in_turn = tx.keeps_rule("each pick goes to whoever has the turn", is_in_turn)
+    proved require kept_in_turn
+
+    is_own = cleanups.all_changes(before.cleanups, (_, was, now) => {
+      rules.is_pickers_to_make(was, now, tx.user_id)
+    })
+
+    kept_own = tx.keeps_rule("only the organizer picks for someone else", is_own)
+    proved require kept_own
+
+    is_fixed =
+      cleanups.all_changes(before.cleanups, (_, was, now) => { rules.keeps_an_open_plan(was, now) })
+    kept_fixed = tx.keeps_rule("an open draft keeps its jobs and order", is_fixed)
+    proved require kept_fixed
+
+    is_organized = cleanups.all_changes(before.cleanups, (_, was, now) => {
+      rules.is_planned_by_organizer(was, now, tx.user_id)
+    })
+
+    kept_organized = tx.keeps_rule("only the organizer changes the plan", is_organized)
+    proved require kept_organized
   }
 }

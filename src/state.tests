@@ -1,5 +1,7 @@
 // These tests break each rule in `State.rules` on purpose. The mutations never do, so nothing else
 // would notice if a rule were weakened or removed.
+import ../share/jobs { Method }
+import ./draft { Pick, job_of, open_draft }
 
 // Returns the name of the rule that stops `user_id` from making this edit, or "" if none does.
 fn broken_rule(before: State, user_id: Str, make_edit: fn(edit State)) -> Text {
@@ -13,4 +15,76 @@ test "nobody sets someone else's name" {
   expect broken_rule(State {}, "ann", db => db.names.put("ann", "Ann")) == ""
   expect broken_rule(State {}, "bo", db => db.names.put("ann", "Ann"))
     == "nobody sets someone else's name"
+}
+
+// Cy organizes, and has taken job 0. Ann and Bo tie on no minutes, and Ann is earlier in the order.
+fn mid_draft() -> State {
+  var db = State {}, draft = open_draft([30, 30, 30])
+  draft.picks.push(pick_of("0", "cy", :in_person, "cy"))
+  heading = Heading { title: "Spring clean", day: none }
+  db.cleanups.insert("1", Cleanup { heading, organizer_id: "cy", invitation_code: "code", draft })
+  db
+}
+
+fn pick_of(job_id: Str, housemate_id: Str, method: Method, made_by: Str) -> Pick {
+  Pick { job: job_of(job_id, 30), housemate_id, method, made_by, made_at: Moment.epoch() }
+}
+
+fn rule_against(user_id: Str, before: State = mid_draft(), make_edit: fn(edit Cleanup)) -> Text {
+  broken_rule(before, user_id, db => {
+    _ = db.cleanups.update("1", cleanup => make_edit(edit cleanup))
+  })
+}
+
+fn rule_against_pick(job_id: Str, housemate_id: Str, method: Method, made_by: Str) -> Text {
+  rule_against(made_by, it => it.draft.picks.push(pick_of(job_id, housemate_id, method, made_by)))
+}
+
+test "a pick is final" {
+  expect rule_against("cy", it => it.draft.picks.clear()) == "a pick is final"
+  expect rule_against("cy", it => { it.draft.picks[0].housemate_id = "bo" }) == "a pick is final"
+}
+
+test "a job is drafted only once, and only if it's listed" {
+  expect rule_against_pick("1", "ann", :in_person, "ann") == ""
+  expect rule_against_pick(each("0", "unlisted"), "ann", :in_person, "ann")
+    == "a job is drafted only once"
+}
+
+test "a pick can't go to someone with more minutes, or to the later of two who tie" {
+  picker = each("cy", "bo")
+  expect rule_against_pick("1", picker, :in_person, picker)
+    == "each pick goes to whoever has the turn"
+}
+
+test "only the organizer picks for someone else, and never by hand" {
+  rule = "only the organizer picks for someone else"
+  expect rule_against_pick("1", "ann", :wish_list, "cy") == ""
+  expect rule_against_pick("1", "ann", :wish_list, "bo") == rule
+  expect rule_against_pick("1", "ann", :in_person, "cy") == rule
+}
+
+test "an open draft keeps its jobs and order" {
+  rule = "an open draft keeps its jobs and order"
+  expect rule_against("cy", it => it.draft.order.reverse()) == rule
+  expect rule_against("cy", it => { it.draft.jobs[1].minutes = 5 }) == rule
+  expect rule_against("cy", it => { it.draft.is_open = false }) == rule
+}
+
+test "only the organizer changes the plan, though others can join it and leave it" {
+  var planning = mid_draft()
+  _ = planning.cleanups.update("1", it => {
+    it.draft = Draft { ..open_draft([30]), is_open: false }
+  })
+
+  rule = "only the organizer changes the plan"
+  expect rule_against("cy", planning, it => it.draft.order.reverse()) == ""
+  expect rule_against("di", planning, it => it.draft.order.push("di")) == ""
+  expect rule_against("bo", planning, it => it.draft.order.truncate(2)) == ""
+  expect rule_against("ann", planning, it => it.draft.order.truncate(2)) == rule
+  expect rule_against("bo", planning, it => it.draft.order.reverse()) == rule
+  expect rule_against("bo", planning, it => it.draft.jobs.clear()) == rule
+  expect rule_against("bo", planning, it => { it.draft.is_open = true }) == rule
+  expect rule_against("bo", planning, it => { it.organizer_id = "bo" }) == rule
+  expect broken_rule(planning, "bo", db => db.cleanups.remove("1")) == rule
 }

@@ -1,0 +1,66 @@
+// How a cleanup may change. `State.rules` asks these of every save, so they don't trust the code
+// that made the change. A cleanup is none before it's started, and after it's deleted.
+import ./draft { Pick }
+import ./state { Cleanup }
+
+pub fn keeps_picks(before: Cleanup?, after: Cleanup?) -> Bool {
+  now = after else return true
+  was = before else return now.draft.picks.is_empty()
+  count = was.draft.picks.size
+  count <= now.draft.picks.size <= count + 1 and now.draft.picks[..count] == was.draft.picks
+}
+
+// If the change adds a pick, this asks about it, with the draft as it stood before that pick.
+fn new_pick_passes(before: Cleanup?, after: Cleanup?, is_fair: fn(Cleanup, Pick) -> Bool) -> Bool {
+  (some(was), some(now)) = (before, after) else return true
+  pick = now.draft.picks.get(was.draft.picks.size) else return true
+  is_fair(was, pick)
+}
+
+pub fn picks_a_free_job(before: Cleanup?, after: Cleanup?) -> Bool {
+  new_pick_passes(before, after, (was, pick) => {
+    was.draft.jobs.has(pick.job) and was.draft.picks.all(earlier => earlier.job.id != pick.job.id)
+  })
+}
+
+pub fn picks_in_turn(before: Cleanup?, after: Cleanup?) -> Bool {
+  new_pick_passes(
+    before,
+    after,
+    (was, pick) => was.draft.is_open and was.draft.is_due(pick.housemate_id),
+  )
+}
+
+pub fn is_pickers_to_make(before: Cleanup?, after: Cleanup?, user_id: Str) -> Bool {
+  new_pick_passes(before, after, (was, pick) => {
+    may_pick = if pick.method is :in_person {
+      user_id == pick.housemate_id
+    } else {
+      user_id == was.organizer_id
+    }
+
+    may_pick and pick.made_by == user_id
+  })
+}
+
+pub fn keeps_an_open_plan(before: Cleanup?, after: Cleanup?) -> Bool {
+  (some(was), some(now)) = (before?.draft, after?.draft) else return true
+  if not was.is_open { return true }
+  now.jobs == was.jobs and now.order == was.order and (now.is_open or now.picks.is_empty())
+}
+
+// All that anyone else can do to the plan is join it at the end of the order, or leave it.
+pub fn is_planned_by_organizer(before: Cleanup?, after: Cleanup?, user_id: Str) -> Bool {
+  was = before else return after is none or after?.organizer_id == user_id
+  if was.organizer_id == user_id { return true }
+  now = after else return false
+  (old_order, new_order) = (was.draft.order, now.draft.order)
+  now.heading == was.heading
+    and now.organizer_id == was.organizer_id
+    and now.invitation_code == was.invitation_code
+    and now.draft.jobs == was.draft.jobs
+    and now.draft.is_open == was.draft.is_open
+    and (new_order == old_order
+      or new_order == old_order + [Text(user_id)]
+      or new_order == old_order.filter(id => id != user_id))
+}
