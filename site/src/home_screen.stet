@@ -1,17 +1,69 @@
-// The first screen, where someone starts a cleanup.
+// The first screen: someone's cleanups, and a form to start another.
+import avatar { Avatar }
+import icons { Icon }
+import locale
+import router
+import ../../src/boards { Summary }
 import ../../src/cleanups
 import ./layout { Field, Shell }
+import ./wording { hours_and_minutes }
 
 view HomeScreen() at "/" in Shell {
+  live summaries = await Server.boards.mine()
+
   <h1>"Your cleanups"</h1>
-  <form
-    on.submit={
-      _ = await Server.cleanups.start(form)
-      form.reset()
+  <div class="with-aside">
+    if @summaries.is_empty() {
+      <div class="empty card">
+        <Icon name={icons.house}/>
+        <h2>"Nothing to clean yet"</h2>
+        <p>"Start a cleanup, or ask whoever is organizing one for their invitation link."</p>
+      </div>
+    } else {
+      <ul class="bare stack">
+        for summary in @summaries { <SummaryCard summary={summary}/> }
+      </ul>
     }
-  >
-    <Field label="Name" name="title" required/>
-    <Field label="Day (optional)" name="day" type="date"/>
-    <button class="primary">"Start planning"</button>
-  </form>
+    <form
+      class="card"
+      on.submit={
+        id = await Server.cleanups.start(form)
+        router.push("/cleanups/{id}")
+      }
+    >
+      <hgroup>
+        <h2>"Start a cleanup"</h2>
+        <p>"You'll list the jobs and invite the others next."</p>
+      </hgroup>
+      <Field label="Name" name="title" placeholder="Spring clean" required autocomplete="off"/>
+      <Field label="Day (optional)" name="day" type="date"/>
+      <button class="primary">"Start planning"</button>
+    </form>
+  </div>
+}
+
+view SummaryCard(summary: Summary) {
+  <li>
+    <a class="card summary" href="/cleanups/{summary.id}">
+      <hgroup>
+        <h2>{summary.heading.title}</h2>
+        <p>
+          if summary.heading.day is some(day) { "{locale.date(day)} · " }
+          "{summary.job_count.with_noun("job", "jobs")} · {hours_and_minutes(summary.minutes)}"
+        </p>
+      </hgroup>
+      <StageBadge summary={summary}/>
+      <div class="faces" role="img" aria-label={locale.list(summary.names)}>
+        for i, name in summary.names key i { <Avatar name={name}/> }
+      </div>
+    </a>
+  </li>
+}
+
+view StageBadge(summary: Summary) {
+  match summary.stage {
+    :planning => <span class="badge">"Planning"</span>
+    :drafting => <span class="badge primary">"Drafting"</span>
+    :finished => <span class="badge success">"Drafted"</span>
+  }
 }

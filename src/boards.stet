@@ -1,0 +1,57 @@
+// What housemates are shown of their cleanups.
+import server/backend { User }
+import ../share/board { Board, Housemate, total_minutes }
+import ../share/details { Heading }
+import ../share/jobs { Stage }
+import ./access
+import ./account { name_of }
+import ./state { Cleanup, State }
+
+pub data Summary {
+  key id: Text,
+  heading: Heading,
+  stage: Stage,
+  names: List<Text>,
+  job_count: Int,
+  minutes: Int,
+}
+
+// The user's cleanups, newest first.
+export query mine(user: User, db: State) -> List<Summary> {
+  access.cleanup_ids(db, user).map(id => {
+    cleanup = access.as_housemate(db, user, id)
+    draft = cleanup.draft
+    Summary {
+      id,
+      heading: cleanup.heading,
+      stage: draft.stage(),
+      names: draft.order.map(housemate_id => name_of(db, housemate_id)),
+      job_count: draft.jobs.size,
+      minutes: total_minutes(draft.jobs),
+    }
+  })
+}
+
+export query one(user: User, db: State, id: Text) -> Board {
+  cleanup = access.as_housemate(db, user, id)
+  draft = cleanup.draft
+  Board {
+    id,
+    heading: cleanup.heading,
+    stage: draft.stage(),
+    i_organize: access.is_organizer(user, cleanup),
+    housemates: draft.order.map(housemate_id => housemate(db, user, cleanup, housemate_id)),
+    jobs: draft.jobs,
+  }
+}
+
+fn housemate(db: State, user: User, cleanup: Cleanup, id: Text) -> Housemate {
+  place = cleanup.draft.order.find(id) else panic("only housemates are shown")
+  Housemate {
+    id,
+    name: name_of(db, id),
+    seat: place + 1,
+    is_me: id == user.id,
+    is_organizer: id == cleanup.organizer_id,
+  }
+}
