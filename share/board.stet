@@ -10,6 +10,7 @@ pub data Board {
   heading: Heading,
   stage: Stage,
   i_organize: Bool,
+  invitation_code: Text?,  // only for the organizer
   housemates: List<Housemate>,
   jobs: List<Job>,
 }

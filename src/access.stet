@@ -4,13 +4,15 @@ import calls
 import server/backend { User }
 import ./state { Cleanup, State }
 
+pub fn is_housemate(user: User, saved: Cleanup) -> Bool { saved.draft.order.has(user.id) }
+
 pub fn is_organizer(user: User, saved: Cleanup) -> Bool { saved.organizer_id == user.id }
 
 // A stranger gets the same answer as if there were no such cleanup.
 pub fn as_housemate(db: State, user: User, id: Str) -> Cleanup {
   claim succeeds == (db.cleanups.row(id) is some(row) and row.draft.order.has(user.id))
 
-  if db.cleanups.get(id) is some(saved) and saved.draft.order.has(user.id) { return saved }
+  if db.cleanups.get(id) is some(saved) and is_housemate(user, saved) { return saved }
   fail calls.not_found("That cleanup has been deleted, or you aren't in it.")
 }
 
@@ -18,6 +20,19 @@ pub fn as_organizer(db: State, user: User, id: Str) -> Cleanup {
   saved = as_housemate(db, user, id)
   if not is_organizer(user, saved) { fail calls.forbidden("Only the organizer can do that.") }
   saved
+}
+
+// For the organizer's changes that have to come before the draft opens.
+pub fn as_planner(db: State, user: User, id: Str) -> Cleanup {
+  saved = as_organizer(db, user, id)
+  saved.check_planning()
+  saved
+}
+
+// A link works for whoever has it. This returns its cleanup, and that cleanup's id.
+pub fn by_invitation(db: State, code: Str) -> (Text, Cleanup) {
+  db.cleanups.find(it => it.invitation_code, code)
+    else fail calls.not_found("That invitation no longer works. Ask the organizer for a new link.")
 }
 
 // The ids of the cleanups that the user is in, newest first.

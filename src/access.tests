@@ -9,6 +9,10 @@ test "each route keeps households apart" with scenarios {
   access_test.run(play, set_up_household, [
     :shared("/_calls/account/join"),
     :shared("/_calls/reset/*"),
+
+    // An invitation works for whoever has it.
+    :shared_input("POST /_calls/housemates/invitation", "code"),
+    :shared_input("POST /_calls/housemates/join", "code"),
   ])
 }
 

@@ -35,11 +35,13 @@ export query mine(user: User, db: State) -> List<Summary> {
 export query one(user: User, db: State, id: Text) -> Board {
   cleanup = access.as_housemate(db, user, id)
   draft = cleanup.draft
+  i_organize = access.is_organizer(user, cleanup)
   Board {
     id,
     heading: cleanup.heading,
     stage: draft.stage(),
-    i_organize: access.is_organizer(user, cleanup),
+    i_organize,
+    invitation_code: if i_organize { cleanup.invitation_code } else { none },
     housemates: draft.order.map(housemate_id => housemate(db, user, cleanup, housemate_id)),
     jobs: draft.jobs,
   }

@@ -1,5 +1,6 @@
 // What the server saves, and the rules that it follows. Rows are held in memory, and each change is
 // synced to a log on disk before the reply is sent.
+import calls
 import server/members
 import server/saved_state
 import server/store
@@ -13,6 +14,12 @@ pub type UserName = Text
 
 pub data Cleanup { heading: Heading, organizer_id: Text, invitation_code: Text, draft: Draft }
   where draft.order.has(organizer_id), Set.of(draft.order).size == draft.order.size
+
+pub fn Cleanup.check_planning(self) {
+  if @draft.is_open {
+    fail calls.invalid("The draft has opened, so its jobs and housemates are fixed.")
+  }
+}
 
 pub data CleanupIndexes { housemate: store.Index<Text>, invitation_code: store.Index<Text> }
 

@@ -1,0 +1,43 @@
+// The household that most scenes start from.
+import calls { ExportCall }
+import test_tabs { BrowserTab }
+import server/scenarios { TestClient }
+import ../share/board { Board }
+import ../share/details { Heading }
+import ./account { joined }
+import ./boards
+import ./cleanups
+import ./housemates
+
+// `id` is their cleanup's.
+pub data Household { id: Text, ann: TestClient, bo: TestClient, cy: TestClient }
+
+// Ann organizes a cleanup with no jobs yet. The order is Ann, Bo, Cy.
+pub fn gathered() -> Household {
+  ann = joined("Ann")
+  id = ann.send(Server.cleanups.start(Heading { title: "Spring clean", day: none }))
+  home = Household { id, ann, bo: joined("Bo"), cy: joined("Cy") }
+  _ = home.bo.send(Server.housemates.join(home.code()))
+  _ = home.cy.send(Server.housemates.join(home.code()))
+  home
+}
+
+pub fn Household.board(self) -> Board { @ann.send(Server.boards.one(@id)) }
+
+pub fn Household.code(self) -> Text { @board().invitation_code else panic("Ann has no link") }
+
+pub fn Household.names(self) -> List<Text> { @board().housemates.map(it => it.name) }
+
+pub fn Household.id_of(self, name: Str) -> Text {
+  @board().housemates.first_where(it => it.name == name)?.id else panic("no such housemate")
+}
+
+pub fn Household.tab_for(self, person: TestClient) -> BrowserTab {
+  person.open_tab("/cleanups/{@id}")
+}
+
+// Returns what the person is told, or "" if the call works.
+pub fn refusal(person: TestClient, call: ExportCall<()>) -> Text {
+  person.send(call) catch error { return error.message }
+  ""
+}

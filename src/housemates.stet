@@ -1,0 +1,98 @@
+// Who is in a cleanup, and in what order.
+import calls
+import server/backend { Tx, User }
+import ../share/details { Heading }
+import ./access
+import ./account { name_of }
+import ./state { Cleanup, State }
+
+const max_housemates = 12
+
+// What someone sees when they open a link. They get `cleanup_id` only if they've already joined.
+pub data Invitation {
+  heading: Heading,
+  organizer_name: Text,
+  job_count: Int,
+  housemate_count: Int,
+  cleanup_id: Text?,
+  refusal: Text?,
+}
+
+export query invitation(user: User, db: State, code: Text) -> Invitation {
+  (id, cleanup) = access.by_invitation(db, code)
+  Invitation {
+    heading: cleanup.heading,
+    organizer_name: name_of(db, cleanup.organizer_id),
+    job_count: cleanup.draft.jobs.size,
+    housemate_count: cleanup.draft.order.size,
+    cleanup_id: if access.is_housemate(user, cleanup) { id } else { none },
+    refusal: joining_refusal(cleanup),
+  }
+}
+
+fn joining_refusal(cleanup: Cleanup) -> Text? {
+  if cleanup.draft.is_open {
+    return "This draft has already opened, so it's too late to join."
+  }
+
+  if cleanup.draft.order.size >= max_housemates {
+    return "This cleanup is full, with {max_housemates} housemates."
+  }
+
+  none
+}
+
+// Returns the cleanup's id.
+export mutation join(user: User, edit db: State, code: Text) -> Text {
+  (id, found) = access.by_invitation(db, code)
+  if access.is_housemate(user, found) { return id }
+  if joining_refusal(found) is some(reason) { fail calls.invalid(reason) }
+  _ = db.cleanups.update(id, cleanup => cleanup.draft.order.push(user.id))
+  id
+}
+
+export mutation leave(user: User, edit db: State, id: Text) {
+  take_out(edit db, id, access.as_housemate(db, user, id), user.id)
+}
+
+// The link is replaced, or they could come straight back in.
+export mutation remove(user: User, edit db: State, edit tx: Tx, id: Text, housemate_id: Text) {
+  var cleanup = access.as_organizer(db, user, id)
+  check_still_in(cleanup, housemate_id)
+  cleanup.invitation_code = tx.new_id()
+  take_out(edit db, id, cleanup, housemate_id)
+}
+
+fn take_out(edit db: State, id: Str, take cleanup: Cleanup, housemate_id: Str) {
+  cleanup.check_planning()
+  if housemate_id == cleanup.organizer_id {
+    fail calls.invalid("Make someone else the organizer before you leave.")
+  }
+
+  cleanup.draft.order = cleanup.draft.order.filter(other => other != housemate_id)
+  db.cleanups.put(id, cleanup)
+}
+
+export mutation set_order(user: User, edit db: State, id: Text, order: List<Text>) {
+  var cleanup = access.as_planner(db, user, id)
+  if order.sorted() != cleanup.draft.order.sorted() {
+    fail calls.invalid("Someone has just joined or left. Set the order again.")
+  }
+
+  cleanup.draft.order = order
+  db.cleanups.put(id, cleanup)
+}
+
+// This works at any stage, so that an organizer who has to go doesn't hold up the draft.
+export mutation make_organizer(user: User, edit db: State, id: Text, housemate_id: Text) {
+  var cleanup = access.as_organizer(db, user, id)
+  check_still_in(cleanup, housemate_id)
+  cleanup.organizer_id = housemate_id
+  db.cleanups.put(id, cleanup)
+}
+
+fn check_still_in(cleanup: Cleanup, housemate_id: Str) {
+  if not cleanup.draft.order.has(housemate_id) {
+    fail calls.invalid("They're no longer in this cleanup.")
+  }
+}

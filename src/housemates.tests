@@ -1,0 +1,69 @@
+import tasks
+import server/scenarios
+import ./account { joined }
+import ./household { gathered, refusal }
+import ./main { play }
+import ./boards
+
+with scenarios
+
+test "joining twice takes one seat" {
+  play(() => {
+    home = gathered()
+    expect home.bo.send(Server.housemates.join(home.code())) == home.id
+    expect home.names() == ["Ann", "Bo", "Cy"]
+  })
+}
+
+test "ten people race for the last nine seats" {
+  play(() => {
+    home = gathered()
+    (code, guests) = (home.code(), List.filled_by(10, i => joined("guest{i}")))
+    replies = tasks.map_index(10, i => guests[i].post_call(Server.housemates.join(code)))
+    expect replies.count(reply => reply.contains("This cleanup is full")) == 1
+    expect home.names().size == 12
+  })
+}
+
+test "someone who is removed can't see the cleanup, or come back by their link" {
+  play(() => {
+    home = gathered()
+    old_code = home.code()
+    home.ann.send(Server.housemates.remove(home.id, home.id_of("Bo")))
+    expect home.names() == ["Ann", "Cy"]
+    expect home.bo.send(Server.boards.mine()).is_empty()
+    expect home.bo.send(Server.boards.one(home.id)) fails e and e.kind is :not_found
+    expect home.bo.send(Server.housemates.join(old_code)) fails e and e.kind is :not_found
+  })
+}
+
+test "the organizer can leave only after handing over" {
+  play(() => {
+    home = gathered()
+    leave = Server.housemates.leave(home.id)
+    expect refusal(home.ann, leave) == "Make someone else the organizer before you leave."
+    expect refusal(home.ann, Server.housemates.make_organizer(home.id, "nobody"))
+      == "They're no longer in this cleanup."
+    expect home.cy.send(Server.boards.one(home.id)).invitation_code is none
+
+    home.ann.send(Server.housemates.make_organizer(home.id, home.id_of("Cy")))
+    home.ann.send(leave)
+    board = home.cy.send(Server.boards.one(home.id))
+    expect board.i_organize and board.housemates.map(it => it.name) == ["Bo", "Cy"]
+  })
+}
+
+test "an order has to have each housemate exactly once" {
+  play(() => {
+    home = gathered()
+    (ann, bo, cy) = (home.id_of("Ann"), home.id_of("Bo"), home.id_of("Cy"))
+    wrong: List<List<Text>> = [[ann, bo], [ann, bo, bo], [ann, bo, cy, "stranger"]]
+    for order in wrong {
+      expect refusal(home.ann, Server.housemates.set_order(home.id, order))
+        == "Someone has just joined or left. Set the order again."
+    }
+
+    home.ann.send(Server.housemates.set_order(home.id, [cy, ann, bo]))
+    expect home.names() == ["Cy", "Ann", "Bo"]
+  })
+}
