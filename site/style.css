@@ -30,6 +30,40 @@ main, dialog { overflow-wrap: anywhere }
   .with-aside { grid-template-columns: minmax(0, 1fr) 23rem }
 }
 
+/* Each seat in the order has a color. Neighbors are far apart on the wheel. */
+.seat-1 { --hue: 250 }
+.seat-2 { --hue: 35 }
+.seat-3 { --hue: 155 }
+.seat-4 { --hue: 315 }
+.seat-5 { --hue: 195 }
+.seat-6 { --hue: 5 }
+.seat-7 { --hue: 125 }
+.seat-8 { --hue: 285 }
+.seat-9 { --hue: 65 }
+.seat-10 { --hue: 220 }
+.seat-11 { --hue: 340 }
+.seat-12 { --hue: 95 }
+
+[class*="seat-"] {
+  --seat: light-dark(oklch(0.56 0.14 var(--hue)), oklch(0.72 0.12 var(--hue)));
+  --seat-soft: light-dark(oklch(0.92 0.05 var(--hue)), oklch(0.34 0.06 var(--hue)));
+  --seat-text: light-dark(oklch(0.36 0.1 var(--hue)), oklch(0.92 0.05 var(--hue)));
+}
+
+.face { flex: none; background: var(--seat-soft); color: var(--seat-text) }
+.name-tag, .line { display: flex; align-items: center; gap: 0.6rem; min-width: 0 }
+.line { flex: 1 }
+.line > button, .line > .badge, .name-tag > small { flex: none }
+
+.rank {
+  flex: none;
+  min-width: 1.25rem;
+  color: var(--muted-foreground);
+  font-weight: 700;
+  font-variant-numeric: tabular-nums;
+  text-align: center;
+}
+
 .sign-in { width: 100%; max-width: 24rem; margin-inline: auto }
 .signed-out { visibility: hidden }
 .sign-in-again { width: 26rem; border: 0; background: none; box-shadow: none }

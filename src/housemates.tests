@@ -1,6 +1,7 @@
 import tasks
+import test_tabs { css, open_tab, wait }
 import server/scenarios
-import ./account { joined }
+import ./account { join_by_form, joined }
 import ./household { gathered, refusal }
 import ./main { play }
 import ./boards
@@ -65,5 +66,57 @@ test "an order has to have each housemate exactly once" {
 
     home.ann.send(Server.housemates.set_order(home.id, [cy, ann, bo]))
     expect home.names() == ["Cy", "Ann", "Bo"]
+  })
+}
+
+// ## Through the page
+
+test "a newcomer follows the link, creates an account, joins and leaves" with test_tabs {
+  play(() => {
+    home = gathered()
+    ann = home.tab_for(home.ann)
+    ann.click("Copy")
+    expect (ann.copied() else "").ends_with("/join/{home.code()}")
+
+    di = open_tab("/join/{home.code()}")
+    join_by_form(di, "Di")
+    expect di.texts(css("hgroup > *"))
+      == ["Ann invites you to", "Spring clean", "0 jobs · 3 housemates"]
+    di.click("Count me in")
+    wait(2s)
+    expect di.texts(css(".lineup strong")) == ["Ann", "Bo", "Cy", "Di"]
+    expect ann.texts(css(".lineup strong")) == ["Ann", "Bo", "Cy", "Di"]
+
+    di.click("Leave this cleanup")
+    di.click("Leave")
+    expect di.is_visible("Nothing to clean yet")
+  })
+}
+
+test "the organizer reorders, shuffles, removes someone and hands over" with test_tabs {
+  play(() => {
+    home = gathered()
+    tab = home.tab_for(home.ann)
+    tab.press_in("Move Cy", "space")
+    tab.press("arrowup")
+    tab.press("space")
+    expect home.names() == ["Ann", "Cy", "Bo"]
+
+    var orders = Set<List<Text>>()
+    for _ in 0..40 {
+      tab.click("Shuffle")
+      orders.add(home.names())
+    }
+
+    expect orders.size == 6
+
+    tab.click("Remove Bo")
+    tab.click("Remove")
+    expect tab.texts(css(".lineup strong")).sorted() == ["Ann", "Cy"]
+
+    tab.click("Manage this cleanup")
+    tab.click("Make Cy the organizer")
+    tab.click("Hand over")
+    expect tab.has_text(css("main"), "Organized by Cy") and not tab.is_visible("Shuffle")
   })
 }

@@ -6,6 +6,7 @@ import ./layout { Layout }
 import ./account_screen
 import ./cleanup_screen
 import ./home_screen
+import ./invitation_screen
 import ./reset_screens
 import ./sign_in { SignInForm }
 

@@ -5,8 +5,9 @@ import locale
 import router
 import widgets/dialog
 import widgets/menus
-import ../../share/board { Board, total_minutes }
+import ../../share/board { Board, Housemate, total_minutes }
 import ../../src/cleanups
+import ../../src/housemates
 import ./layout { Field }
 import ./wording { hours_and_minutes }
 
@@ -27,11 +28,29 @@ pub view CleanupHeader(board: Board) {
 view OrganizerMenu(board: Board) {
   var is_renaming = false
 
+  action hand_over(housemate: Housemate) {
+    skip if running
+
+    detail = "They'll run the draft from now on, and only they can hand it back."
+    if await dialog.confirm(
+      "Make {housemate.name} the organizer?",
+      detail: detail,
+      accept: "Hand over",
+    ) {
+      await Server.housemates.make_organizer(board.id, housemate.id)
+    }
+  }
+
   <menus.Menu aria-label="Manage this cleanup">
     view label() {
       <Icon name={icons.settings_2}/><span class="wide-only">"Manage"</span>
     }
     <menus.MenuItem on.click={@is_renaming = true}>"Change the name or day"</menus.MenuItem>
+    for housemate in board.housemates if not housemate.is_me {
+      <menus.MenuItem on.click={hand_over(housemate)}>
+        "Make {housemate.name} the organizer"
+      </menus.MenuItem>
+    }
     <menus.MenuItem on.click={delete(board.id, board.heading.title)}>
       "Delete this cleanup"
     </menus.MenuItem>
