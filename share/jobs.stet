@@ -1,4 +1,5 @@
 // A job, as both the server and the page know it.
+import fields
 import ./details { Title }
 
 pub type Minutes = Int where 1 <= it <= 600, "Enter 1 to 600 minutes."
@@ -17,6 +18,8 @@ pub table Room | label: Str {
 pub data JobDetails { title: Title, room: Room, minutes: Minutes }
 
 pub data Job { key id: Text, title: Title, room: Room, minutes: Minutes }
+
+pub Job is fields.Fields
 
 pub fn Job.new(id: Str, details: JobDetails) -> Job {
   Job { id, title: details.title, room: details.room, minutes: details.minutes }

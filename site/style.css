@@ -14,6 +14,7 @@ h1 { font-size: 2rem; font-weight: 800; letter-spacing: -0.02em }
 main, dialog { overflow-wrap: anywhere }
 
 .slim { max-width: 28rem }
+.ideas { --gap: 0.4rem }
 .bare { margin: 0; padding: 0; list-style: none }
 .bare > li { margin: 0 }
 .cleanup-header { flex-wrap: nowrap; align-items: start }
@@ -54,6 +55,17 @@ main, dialog { overflow-wrap: anywhere }
 .name-tag, .line { display: flex; align-items: center; gap: 0.6rem; min-width: 0 }
 .line { flex: 1 }
 .line > button, .line > .badge, .name-tag > small { flex: none }
+
+.room-icon {
+  display: grid;
+  flex: none;
+  place-items: center;
+  width: 2.1rem;
+  height: 2.1rem;
+  border-radius: 0.6rem;
+  background: color-mix(in oklab, var(--primary) 10%, transparent);
+  color: var(--primary-text);
+}
 
 .rank {
   flex: none;

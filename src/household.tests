@@ -3,11 +3,13 @@ import calls { ExportCall }
 import test_tabs { BrowserTab }
 import server/scenarios { TestClient }
 import ../share/board { Board }
-import ../share/details { Heading }
+import ../share/details { Heading, Title }
+import ../share/jobs { Job, JobDetails, Minutes }
 import ./account { joined }
 import ./boards
 import ./cleanups
 import ./housemates
+import ./planning
 
 // `id` is their cleanup's.
 pub data Household { id: Text, ann: TestClient, bo: TestClient, cy: TestClient }
@@ -20,6 +22,26 @@ pub fn gathered() -> Household {
   _ = home.bo.send(Server.housemates.join(home.code()))
   _ = home.cy.send(Server.housemates.join(home.code()))
   home
+}
+
+// The same household, with six jobs that come to 165 minutes.
+pub fn planned() -> Household {
+  home = gathered()
+  for (title, minutes) in [
+    ("Oven", 60), ("Fridge", 30), ("Floor", 20), ("Sink", 10), ("Bins", 10), ("Tiles", 35),
+  ] {
+    home.ann.send(Server.planning.add_job(home.id, kitchen_job(title, minutes)))
+  }
+
+  home
+}
+
+pub fn kitchen_job(title: Str, minutes: Minutes) -> JobDetails {
+  JobDetails { title: Title.of(title) else panic("not a title"), room: :kitchen, minutes }
+}
+
+pub fn Household.job(self, title: Str) -> Job {
+  @board().jobs.first_where(job => job.title == title) else panic("no such job")
 }
 
 pub fn Household.board(self) -> Board { @ann.send(Server.boards.one(@id)) }

@@ -6,6 +6,7 @@ import ./account_mail
 import ./cleanups
 import ./boards
 import ./housemates
+import ./planning
 import ./reset
 import ./state { database }
 
@@ -22,6 +23,7 @@ pub fn add(edit router: backend.Router) {
   cleanups.add_routes(edit router)
   boards.add_routes(edit router)
   housemates.add_routes(edit router)
+  planning.add_routes(edit router)
   reset.add_routes(edit router)
   backend.add_sign_out(edit router, database)
   router.background(() => account_mail.send_codes(database))

@@ -2,12 +2,12 @@
 import ../../src/boards
 import ./cleanup_header { CleanupHeader }
 import ./layout { Shell }
-import ./lineup { Lineup }
+import ./plan { Plan }
 
 view CleanupScreen(id: Text) at "/cleanups/{id}" in Shell {
   live board = await Server.boards.one(id)
 
   <title>{@board.heading.title}</title>
   <CleanupHeader board={@board}/>
-  <Lineup board={@board}/>
+  <Plan board={@board}/>
 }

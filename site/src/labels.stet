@@ -1,6 +1,8 @@
 // How a housemate or a job is named, on every screen.
 import avatar { Avatar }
+import icons { Icon }
 import ../../share/board { Housemate }
+import ../../share/jobs { Room }
 
 // Each seat has a color, which style.css gives out.
 pub view Face(housemate: Housemate) {
@@ -12,5 +14,19 @@ pub view NameTag(housemate: Housemate) {
     <Face housemate={housemate}/>
     <strong>{housemate.name}</strong>
     if housemate.is_me { <small class="muted">"you"</small> }
+  </span>
+}
+
+pub view RoomIcon(room: Room) {
+  <span class="room-icon">
+    match room {
+      :kitchen => <Icon name={icons.cooking_pot}/>
+      :bathroom => <Icon name={icons.bath}/>
+      :living_room => <Icon name={icons.sofa}/>
+      :bedrooms => <Icon name={icons.bed_double}/>
+      :laundry => <Icon name={icons.washing_machine}/>
+      :outside => <Icon name={icons.trees}/>
+      :all_over => <Icon name={icons.house}/>
+    }
   </span>
 }

@@ -1,0 +1,59 @@
+// The organizer lists the jobs, and then opens the draft.
+import calls { Edit, Seen }
+import unicode
+import server/backend { Tx, User }
+import ../share/jobs { Job, JobDetails }
+import ./access
+import ./state { State }
+
+const max_jobs = 100
+
+export mutation add_job(user: User, edit db: State, edit tx: Tx, id: Text, details: JobDetails) {
+  var cleanup = access.as_planner(db, user, id)
+  if cleanup.draft.jobs.size >= max_jobs {
+    fail calls.invalid("A cleanup can have up to {max_jobs} jobs.")
+  }
+
+  job = Job(tx.new_id(), details)
+  check_not_listed(cleanup.draft.jobs, job)
+  cleanup.draft.jobs.push(job)
+  db.cleanups.put(id, cleanup)
+}
+
+export mutation change_job(
+  user: User,
+  edit db: State,
+  id: Text,
+  job_id: Text,
+  change: Edit<JobDetails>,
+) -> JobDetails {
+  var cleanup = access.as_planner(db, user, id)
+  place = place_of(cleanup.draft.jobs, job_id)
+  job = Job(job_id, change.over(cleanup.draft.jobs[place].details()))
+  check_not_listed(cleanup.draft.jobs, job)
+  cleanup.draft.jobs[place] = job
+  db.cleanups.put(id, cleanup)
+  job.details()
+}
+
+export mutation remove_job(user: User, edit db: State, id: Text, seen: Seen<Job>) {
+  var cleanup = access.as_planner(db, user, id)
+  place = place_of(cleanup.draft.jobs, seen.value.id)
+  seen.check_unchanged(cleanup.draft.jobs[place])
+  _ = cleanup.draft.jobs.remove(place)
+  db.cleanups.put(id, cleanup)
+}
+
+fn place_of(listed: [Job], job_id: Str) -> Int {
+  listed.find_where(job => job.id == job_id) else fail calls.invalid("That job has been removed.")
+}
+
+// Two jobs that read alike would look like one that was drafted twice.
+fn check_not_listed(listed: [Job], job: Job) {
+  name = unicode.name_key(job.title)
+  if listed.any(
+    other => other.id != job.id and other.room == job.room and unicode.name_key(other.title) == name
+  ) {
+    fail calls.invalid("That job is already on the list.", field: "title")
+  }
+}
