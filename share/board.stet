@@ -1,9 +1,19 @@
 // A cleanup as its housemates see it. Nothing in it depends on what's in a wish list.
 import ./details { Heading }
-import ./jobs { Job, Stage }
+import ./jobs { Job, Method, Stage }
 
 // `seat` is their place in the order, from 1.
 pub data Housemate { key id: Text, name: Text, seat: Int, is_me: Bool, is_organizer: Bool }
+
+// `number` counts from 1, and `made_by` is the name of whoever pressed the button.
+pub data ShownPick {
+  key number: Int,
+  job: Job,
+  housemate: Housemate,
+  method: Method,
+  made_by: Text,
+  made_at: Moment,
+}
 
 pub data Board {
   id: Text,
@@ -13,7 +23,13 @@ pub data Board {
   invitation_code: Text?,  // only for the organizer
   housemates: List<Housemate>,
   jobs: List<Job>,
+  picks: List<ShownPick>,
+  turn: Housemate?,  // none unless the draft is under way
 }
+
+pub fn Board.order(self) -> List<Text> { @housemates.map(it => it.id) }
+
+pub fn Board.next_pick_number(self) -> Int { @picks.size + 1 }
 
 pub fn Board.organizer_name(self) -> Text {
   @housemates.first_where(it => it.is_organizer)?.name else panic("the organizer is a housemate")

@@ -4,6 +4,8 @@ import calls
 import server/backend { User }
 import ./state { Cleanup, State }
 
+pub fn is_self(user: User, housemate_id: Str) -> Bool { housemate_id == user.id }
+
 pub fn is_housemate(user: User, saved: Cleanup) -> Bool { saved.draft.order.has(user.id) }
 
 pub fn is_organizer(user: User, saved: Cleanup) -> Bool { saved.organizer_id == user.id }

@@ -1,6 +1,6 @@
 // What housemates are shown of their cleanups.
 import server/backend { User }
-import ../share/board { Board, Housemate, total_minutes }
+import ../share/board { Board, Housemate, ShownPick, total_minutes }
 import ../share/details { Heading }
 import ../share/jobs { Stage }
 import ./access
@@ -14,6 +14,7 @@ pub data Summary {
   names: List<Text>,
   job_count: Int,
   minutes: Int,
+  turn: Housemate?,
 }
 
 // The user's cleanups, newest first.
@@ -28,6 +29,7 @@ export query mine(user: User, db: State) -> List<Summary> {
       names: draft.order.map(housemate_id => name_of(db, housemate_id)),
       job_count: draft.jobs.size,
       minutes: total_minutes(draft.jobs),
+      turn: turn(db, user, cleanup),
     }
   })
 }
@@ -44,7 +46,28 @@ export query one(user: User, db: State, id: Text) -> Board {
     invitation_code: if i_organize { cleanup.invitation_code } else { none },
     housemates: draft.order.map(housemate_id => housemate(db, user, cleanup, housemate_id)),
     jobs: draft.jobs,
+    picks: shown_picks(db, user, cleanup),
+    turn: turn(db, user, cleanup),
   }
+}
+
+fn shown_picks(db: State, user: User, cleanup: Cleanup) -> List<ShownPick> {
+  List.filled_by(cleanup.draft.picks.size, index => {
+    pick = cleanup.draft.picks[index]
+    ShownPick {
+      number: index + 1,
+      job: pick.job,
+      housemate: housemate(db, user, cleanup, pick.housemate_id),
+      method: pick.method,
+      made_by: name_of(db, pick.made_by),
+      made_at: pick.made_at,
+    }
+  })
+}
+
+fn turn(db: State, user: User, cleanup: Cleanup) -> Housemate? {
+  if cleanup.draft.stage() is not :drafting { return none }
+  housemate(db, user, cleanup, try cleanup.draft.turn())
 }
 
 fn housemate(db: State, user: User, cleanup: Cleanup, id: Text) -> Housemate {

@@ -9,6 +9,7 @@ import ./account { joined }
 import ./boards
 import ./cleanups
 import ./housemates
+import ./picking
 import ./planning
 
 // `id` is their cleanup's.
@@ -36,6 +37,13 @@ pub fn planned() -> Household {
   home
 }
 
+// The same again, with the draft open.
+pub fn opened() -> Household {
+  home = planned()
+  home.ann.send(home.opening())
+  home
+}
+
 pub fn kitchen_job(title: Str, minutes: Minutes) -> JobDetails {
   JobDetails { title: Title.of(title) else panic("not a title"), room: :kitchen, minutes }
 }
@@ -56,6 +64,19 @@ pub fn Household.id_of(self, name: Str) -> Text {
 
 pub fn Household.tab_for(self, person: TestClient) -> BrowserTab {
   person.open_tab("/cleanups/{@id}")
+}
+
+pub fn Household.opening(self) -> ExportCall<()> {
+  Server.planning.open_draft(@id, @board().order())
+}
+
+// The call that would take this job with the next pick.
+pub fn Household.picking(self, title: Str) -> ExportCall<()> {
+  Server.picking.pick(@id, @board().next_pick_number(), @job(title).id)
+}
+
+pub fn Household.picks(self) -> List<Text> {
+  @board().picks.map(it => "{it.housemate.name} {it.job.title} {it.method.name}")
 }
 
 // Returns what the person is told, or "" if the call works.

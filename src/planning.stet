@@ -57,3 +57,27 @@ fn check_not_listed(listed: [Job], job: Job) {
     fail calls.invalid("That job is already on the list.", field: "title")
   }
 }
+
+// This fixes the order, so it has to be the one that the organizer was shown.
+export mutation open_draft(user: User, edit db: State, id: Text, order_seen: List<Text>) {
+  var cleanup = access.as_planner(db, user, id)
+  if cleanup.draft.jobs.is_empty() { fail calls.invalid("List at least one job first.") }
+  if cleanup.draft.order.size < 2 { fail calls.invalid("Invite at least one housemate first.") }
+  if cleanup.draft.order != order_seen {
+    fail calls.invalid("The order has just changed. Check it, and open the draft again.")
+  }
+
+  cleanup.draft.is_open = true
+  db.cleanups.put(id, cleanup)
+}
+
+// For a draft that was opened too soon.
+export mutation back_to_planning(user: User, edit db: State, id: Text) {
+  var cleanup = access.as_organizer(db, user, id)
+  if not cleanup.draft.picks.is_empty() {
+    fail calls.invalid("The first pick has been made, so the plan is final.")
+  }
+
+  cleanup.draft.is_open = false
+  db.cleanups.put(id, cleanup)
+}

@@ -7,6 +7,7 @@ import ./cleanups
 import ./boards
 import ./housemates
 import ./planning
+import ./picking
 import ./reset
 import ./state { database }
 
@@ -24,6 +25,7 @@ pub fn add(edit router: backend.Router) {
   boards.add_routes(edit router)
   housemates.add_routes(edit router)
   planning.add_routes(edit router)
+  picking.add_routes(edit router)
   reset.add_routes(edit router)
   backend.add_sign_out(edit router, database)
   router.background(() => account_mail.send_codes(database))

@@ -34,8 +34,7 @@ pub view Lineup(board: Board) {
 
 view OrderEditor(board: Board) {
   // A new order shows while it's being saved.
-  live order =
-    Server.housemates.set_order.pending_for(board.id)?.order else board.housemates.map(it => it.id)
+  live order = Server.housemates.set_order.pending_for(board.id)?.order else board.order()
   live in_order = @order.filter_map(id => board.housemates.first_where(it => it.id == id))
 
   fn move_one(move: sortable.Move<Text>) {

@@ -1,0 +1,41 @@
+// Making picks. Each call says which pick it's meant to be, counting from 1. Someone can have the
+// turn twice running, so a late or repeated press would otherwise give them a second job.
+import calls
+import server/backend { Now, User }
+import ./access
+import ./account { name_of }
+import ./draft { Draft }
+import ./state { State }
+
+export mutation pick(
+  user: User,
+  now: Now,
+  edit db: State,
+  id: Text,
+  pick_number: Int,
+  job_id: Text,
+) {
+  var cleanup = access.as_housemate(db, user, id)
+  job = cleanup.draft.job(job_id) else fail calls.invalid("That job has been removed.")
+  if cleanup.draft.is_taken(job_id) { fail calls.invalid("That job has already been drafted.") }
+  turn = turn_at(cleanup.draft, pick_number)
+  if not access.is_self(user, turn) { fail calls.forbidden("It's {name_of(db, turn)}'s pick.") }
+
+  cleanup.draft.pick(job, :in_person, user.id, now)
+  db.cleanups.put(id, cleanup)
+}
+
+// Returns who has the turn, and refuses unless that pick is the next one.
+fn turn_at(draft: Draft, pick_number: Int) -> Text {
+  match draft.stage() {
+    :planning => fail calls.invalid("The draft isn't open.")
+    :finished => fail calls.invalid("The draft has finished.")
+    :drafting => {}
+  }
+
+  if pick_number != draft.picks.size + 1 {
+    fail calls.invalid("Another pick was made just before that. Look at the board again.")
+  }
+
+  draft.turn() else panic("the organizer is always in the order")
+}
