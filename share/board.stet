@@ -31,8 +31,20 @@ pub fn Board.order(self) -> List<Text> { @housemates.map(it => it.id) }
 
 pub fn Board.next_pick_number(self) -> Int { @picks.size + 1 }
 
+pub fn Board.free_jobs(self) -> List<Job> {
+  @jobs.filter(job => not @picks.any(pick => pick.job.id == job.id))
+}
+
 pub fn Board.organizer_name(self) -> Text {
   @housemates.first_where(it => it.is_organizer)?.name else panic("the organizer is a housemate")
 }
 
 pub fn total_minutes(jobs: [Job]) -> Int { jobs.sum(job => Int(job.minutes)) }
+
+pub fn picks_of(picks: [ShownPick], housemate: Housemate) -> List<ShownPick> {
+  picks.filter(pick => pick.housemate.id == housemate.id)
+}
+
+pub fn minutes_of(picks: [ShownPick], housemate: Housemate) -> Int {
+  total_minutes(picks_of(picks, housemate).map(pick => pick.job))
+}

@@ -76,6 +76,31 @@ main, dialog { overflow-wrap: anywhere }
   text-align: center;
 }
 
+/* The band across a cleanup that says what happens next. */
+.banner {
+  display: flex;
+  flex-wrap: wrap;
+  align-items: center;
+  gap: 1rem 1.25rem;
+  padding: 1.25rem 1.5rem;
+  border-radius: calc(var(--radius) * 1.5);
+  background:
+    radial-gradient(circle at 97% 5%, #ffffff1c 4.5rem, transparent 4.55rem),
+    radial-gradient(circle at 82% 105%, #ffffff14 3rem, transparent 3.05rem),
+    radial-gradient(circle at 74% 25%, #ffffff14 1.1rem, transparent 1.15rem),
+    #1b3a94;
+  color: white;
+}
+
+.banner > div { flex: 1 1 12rem }
+.banner h2 { color: inherit; font-size: 1.6rem; font-weight: 800; line-height: 1.25 }
+.banner > .face { width: 3.5rem; height: 3.5rem; font-size: 1.4rem; box-shadow: 0 0 0 3px white }
+.banner > svg { width: 2.75rem; height: 2.75rem; color: var(--glove) }
+.banner > button { border-color: transparent; background: var(--glove); color: var(--on-glove); font-weight: 700 }
+.banner > button:focus-visible { outline: 2px solid white; outline-offset: 2px }
+.for-me { background-color: var(--glove); color: var(--on-glove) }
+.eyebrow { font-size: 0.75rem; font-weight: 700; letter-spacing: 0.08em; opacity: 0.85 }
+
 .sign-in { width: 100%; max-width: 24rem; margin-inline: auto }
 .signed-out { visibility: hidden }
 .sign-in-again { width: 26rem; border: 0; background: none; box-shadow: none }

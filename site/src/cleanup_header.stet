@@ -8,6 +8,7 @@ import widgets/menus
 import ../../share/board { Board, Housemate, total_minutes }
 import ../../src/cleanups
 import ../../src/housemates
+import ../../src/planning
 import ./layout { Field }
 import ./wording { hours_and_minutes }
 
@@ -46,6 +47,11 @@ view OrganizerMenu(board: Board) {
       <Icon name={icons.settings_2}/><span class="wide-only">"Manage"</span>
     }
     <menus.MenuItem on.click={@is_renaming = true}>"Change the name or day"</menus.MenuItem>
+    if board.stage is :drafting and board.picks.is_empty() {
+      <menus.MenuItem on.click={Server.planning.back_to_planning(board.id)}>
+        "Go back to planning"
+      </menus.MenuItem>
+    }
     for housemate in board.housemates if not housemate.is_me {
       <menus.MenuItem on.click={hand_over(housemate)}>
         "Make {housemate.name} the organizer"

@@ -63,7 +63,14 @@ view SummaryCard(summary: Summary) {
 view StageBadge(summary: Summary) {
   match summary.stage {
     :planning => <span class="badge">"Planning"</span>
-    :drafting => <span class="badge primary">"Drafting"</span>
+    :drafting => {
+      turn = summary.turn else return
+      if turn.is_me {
+        <span class="badge for-me">"Your pick"</span>
+      } else {
+        <span class="badge primary">"{turn.name}'s pick"</span>
+      }
+    }
     :finished => <span class="badge success">"Drafted"</span>
   }
 }

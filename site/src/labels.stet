@@ -1,8 +1,9 @@
 // How a housemate or a job is named, on every screen.
 import avatar { Avatar }
 import icons { Icon }
-import ../../share/board { Housemate }
+import ../../share/board { Housemate, ShownPick }
 import ../../share/jobs { Room }
+import ./wording { method_label }
 
 // Each seat has a color, which style.css gives out.
 pub view Face(housemate: Housemate) {
@@ -28,5 +29,16 @@ pub view RoomIcon(room: Room) {
       :outside => <Icon name={icons.trees}/>
       :all_over => <Icon name={icons.house}/>
     }
+  </span>
+}
+
+pub view PickLine(pick: ShownPick) {
+  <span class="line">
+    <span class="rank">{pick.number}</span>
+    <Face housemate={pick.housemate}/>
+    <span class="two-lines">
+      <strong>{pick.job.title}</strong>
+      <small>"{pick.housemate.name} · {pick.job.minutes} min · {method_label(pick.method)}"</small>
+    </span>
   </span>
 }

@@ -105,8 +105,11 @@ action leave(id: Text) {
 }
 
 view InvitationLink(code: Text) {
-  var origin: Text = window.origin
+  var origin = ""
   live link: Text = "{@origin}/join/{code}"
+
+  // The server can draw this view too, and only a browser knows its own address.
+  task read_origin { @origin = window.origin }
 
   action copy_link() {
     skip if running

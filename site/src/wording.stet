@@ -1,5 +1,7 @@
 // Words that several screens use.
-import ../../share/jobs { Stage }
+import locale
+import ../../share/board { Housemate, ShownPick, minutes_of }
+import ../../share/jobs { Method, Stage }
 
 // For a whole cleanup. Jobs and people's totals stay in minutes, which are easier to compare.
 pub fn hours_and_minutes(minutes: Int) -> Text {
@@ -18,4 +20,18 @@ pub table stage_label(stage: Stage) -> Str {
   :planning => "Plan"
   :drafting => "Draft"
   :finished => "Checklist"
+}
+
+pub table method_label(method: Method) -> Str {
+  :in_person     => "in person"
+  :wish_list     => "by wish list"
+  :shortest_left => "shortest job left"
+}
+
+// Why `picker` has the turn after these picks.
+pub fn reason_for_turn(housemates: [Housemate], picks: [ShownPick], picker: Housemate) -> Text {
+  minutes = minutes_of(picks, picker)
+  tied = housemates.filter(other => other.id != picker.id and minutes_of(picks, other) == minutes)
+  if tied.is_empty() { return "Fewest minutes so far, with {minutes}." }
+  "Tied with {locale.list(tied.map(it => it.name))} on {minutes} min, and earlier in the order."
 }

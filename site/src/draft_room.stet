@@ -1,0 +1,76 @@
+// A draft that's under way: whose pick it is, the jobs that are left, and the latest picks.
+import widgets/dialog
+import ../../share/board { Board, Housemate, minutes_of }
+import ../../share/jobs { Job }
+import ../../src/picking
+import ./labels { Face, PickLine, RoomIcon }
+import ./standings { Standings }
+import ./wording { reason_for_turn }
+
+pub view TurnBanner(board: Board, turn: Housemate) {
+  <div class="banner" class.for-me={turn.is_me}>
+    <Face housemate={turn}/>
+    <div role="status">
+      <p class="eyebrow">"Pick {board.next_pick_number()} of {board.jobs.size}"</p>
+      <h2>
+        if turn.is_me { "It's your pick" } else { "It's {turn.name}'s pick" }
+      </h2>
+      <p>{reason_for_turn(board.housemates, board.picks, turn)}</p>
+    </div>
+  </div>
+}
+
+pub view DraftRoom(board: Board) {
+  live free_jobs = board.free_jobs()
+
+  <div class="with-aside">
+    <div class="stack">
+      <h2>"{@free_jobs.size.with_noun("job", "jobs")} left"</h2>
+      <ul class="bare tiles">
+        for job in @free_jobs { <JobTile board={board} job={job}/> }
+      </ul>
+    </div>
+    <div class="stack">
+      <Standings board={board} picks={board.picks} current={board.turn}/>
+      if not board.picks.is_empty() { <LatestPicks board={board}/> }
+    </div>
+  </div>
+}
+
+view JobTile(board: Board, job: Job) {
+  <li class="card tile">
+    <RoomIcon room={job.room}/>
+    <div><h3>{job.title}</h3><small class="muted">{job.room.label}</small></div>
+    <p class="length"><b>{job.minutes}</b>" min"</p>
+    if board.turn is some(turn) and turn.is_me {
+      <button aria-label="Pick {job.title}" on.click={pick(board, turn, job)}>"Pick"</button>
+    }
+  </li>
+}
+
+// `board` is as it was at the press, so the server refuses if the draft moves on during the
+// question.
+action pick(board: Board, me: Housemate, job: Job) {
+  skip if running
+
+  total = minutes_of(board.picks, me) + job.minutes
+  detail = "That takes you to {total} min. A pick is final."
+  if await dialog.confirm(
+    "{job.title}, for {job.minutes} min?",
+    detail: detail,
+    accept: "Take it",
+  ) {
+    await Server.picking.pick(board.id, board.next_pick_number(), job.id)
+  }
+}
+
+view LatestPicks(board: Board) {
+  live latest = board.picks[max(0, board.picks.size - 4)..].reversed()
+
+  <section class="card stack">
+    <h2>"Latest picks"</h2>
+    <ol class="bare stack latest">
+      for shown in @latest { <li><PickLine pick={shown}/></li> }
+    </ol>
+  </section>
+}

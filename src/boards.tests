@@ -1,0 +1,90 @@
+// What the screens show of a draft. The expected figures are worked out by hand.
+import test_tabs { BrowserTab, css, wait }
+import server/scenarios
+import ./household { opened, planned }
+import ./main { play }
+
+with scenarios, test_tabs
+
+pub fn banner(tab: BrowserTab) -> List<Text> { tab.texts(css(".banner p, .banner h2")) }
+
+test "the organizer opens the draft, and each screen follows the turn" {
+  play(() => {
+    home = planned()
+    (ann, bo) = (home.tab_for(home.ann), home.tab_for(home.bo))
+    expect not bo.is_visible("Open the draft")
+    ann.click("Open the draft")
+    expect ann.has_text(css("dialog"), "The order will be Ann, Bo, and Cy.")
+    ann.click("Open it")
+    wait(2s)
+    expect banner(bo) == [
+      "Pick 1 of 6",
+      "It's Ann's pick",
+      "Tied with Bo and Cy on 0 min, and earlier in the order.",
+    ]
+    expect not bo.is_visible("Pick Oven")
+
+    ann.click("Pick Oven")
+    ann.click("Take it")
+    wait(2s)
+    expect banner(bo)
+      == ["Pick 2 of 6", "It's your pick", "Tied with Cy on 0 min, and earlier in the order."]
+    expect bo.is_visible("Pick Sink") and not ann.is_visible("Pick Sink")
+  })
+}
+
+test "the draft room shows the totals, their bars, the jobs left and the latest picks" {
+  play(() => {
+    home = opened()
+    home.ann.send(home.picking("Fridge"))
+    home.bo.send(home.picking("Sink"))
+    home.cy.send(home.picking("Floor"))
+    tab = home.tab_for(home.bo)
+    tab.click("Pick Oven")
+    expect tab.is_visible("That takes you to 70 min. A pick is final.")
+    tab.click("Take it")
+
+    expect banner(tab) == ["Pick 5 of 6", "It's Cy's pick", "Fewest minutes so far, with 20."]
+    expect tab.texts(css(".total")) == ["30 min", "70 min", "20 min"]
+    expect tab.texts(css(".lane.current strong")) == ["Cy"]
+    expect tab.is_visible("The line is an even share, 55 min.") and tab.is_visible("2 jobs left")
+    expect tab.texts(css(".tile h3, .tile .length")) == ["Bins", "10 min", "Tiles", "35 min"]
+    expect tab.texts(css(".latest strong")) == ["Oven", "Floor", "Sink", "Fridge"]
+
+    // Bo's 70 minutes fill the bar, so 30 is 42.8% of it, and 55 is 78.5%.
+    expect (tab.attribute(css(".seat-1 .block"), "style") else "").contains("42.8")
+    expect (tab.attribute(css(".seat-1 .even"), "style") else "").contains("78.5")
+    expect tab.count(css(".seat-2 .block")) == 2
+
+    expect home.cy.open_tab("/").texts(css(".summary p, .summary .badge"))
+      == ["6 jobs · 2 h 45 min", "Your pick"]
+    expect home.ann.open_tab("/").texts(css(".summary .badge")) == ["Cy's pick"]
+  })
+}
+
+test "a pick is made once, whatever the network does" {
+  play(() => {
+    home = opened()
+    tab = home.tab_for(home.ann)
+    tab.click("Pick Sink")
+    tab.set_network(each(:lost_request(1), :lost_reply(1), :repeat(5s)))
+    tab.click("Take it")
+    wait(45s)
+    expect home.picks() == ["Ann Sink in_person"]
+    expect tab.is_visible("It's Bo's pick")
+      and not tab.has_text(css("body"), "already been drafted")
+  })
+}
+
+test "someone whose pick was overtaken on another device is told so" {
+  play(() => {
+    home = opened()
+    tab = home.tab_for(home.ann)
+    tab.click("Pick Sink")
+    home.ann.send(home.picking("Bins"))
+    wait(2s)
+    expect not tab.is_visible("Take it")
+    expect tab.has_text(css("body"), "This page changed before you could answer")
+    expect home.picks() == ["Ann Bins in_person"]
+  })
+}
