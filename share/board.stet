@@ -3,7 +3,14 @@ import ./details { Heading }
 import ./jobs { Job, Method, Stage }
 
 // `seat` is their place in the order, from 1.
-pub data Housemate { key id: Text, name: Text, seat: Int, is_me: Bool, is_organizer: Bool }
+pub data Housemate {
+  key id: Text,
+  name: Text,
+  seat: Int,
+  is_me: Bool,
+  is_organizer: Bool,
+  has_wish_list: Bool,
+}
 
 // `number` counts from 1, and `made_by` is the name of whoever pressed the button.
 pub data ShownPick {

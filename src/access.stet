@@ -2,6 +2,7 @@
 // test the user themselves.
 import calls
 import server/backend { User }
+import server/private_rows
 import ./state { Cleanup, State }
 
 pub fn is_self(user: User, housemate_id: Str) -> Bool { housemate_id == user.id }
@@ -40,4 +41,14 @@ pub fn by_invitation(db: State, code: Str) -> (Text, Cleanup) {
 // The ids of the cleanups that the user is in, newest first.
 pub fn cleanup_ids(db: State, user: User) -> List<Text> {
   db.cleanups.all_with_key(it => it.housemate, user.id).keys().sorted().reversed()
+}
+
+// ## Wish lists
+// main.stet claims that no other code can look inside one.
+
+pub fn own_ranking(db: State, user: User, id: Str) -> List<Text> {
+  claim if not result.is_empty() { db.wish_lists.row((id, user.id))?.owner == user.id }
+
+  stored = db.wish_lists.get((id, user.id)) else return []
+  stored.read(private_rows.read_as(user.id))?.ranking else []
 }

@@ -11,7 +11,7 @@ pub data Summary {
   key id: Text,
   heading: Heading,
   stage: Stage,
-  names: List<Text>,
+  housemates: List<Housemate>,
   job_count: Int,
   minutes: Int,
   turn: Housemate?,
@@ -19,64 +19,63 @@ pub data Summary {
 
 // The user's cleanups, newest first.
 export query mine(user: User, db: State) -> List<Summary> {
-  access.cleanup_ids(db, user).map(id => {
-    cleanup = access.as_housemate(db, user, id)
-    draft = cleanup.draft
-    Summary {
-      id,
-      heading: cleanup.heading,
-      stage: draft.stage(),
-      names: draft.order.map(housemate_id => name_of(db, housemate_id)),
-      job_count: draft.jobs.size,
-      minutes: total_minutes(draft.jobs),
-      turn: turn(db, user, cleanup),
-    }
-  })
+  access.cleanup_ids(db, user).map(id => summarize(one(user, db, id)))
+}
+
+fn summarize(board: Board) -> Summary {
+  Summary {
+    id: board.id,
+    heading: board.heading,
+    stage: board.stage,
+    housemates: board.housemates,
+    job_count: board.jobs.size,
+    minutes: total_minutes(board.jobs),
+    turn: board.turn,
+  }
 }
 
 export query one(user: User, db: State, id: Text) -> Board {
   cleanup = access.as_housemate(db, user, id)
   draft = cleanup.draft
+  stage = draft.stage()
   i_organize = access.is_organizer(user, cleanup)
+  housemates = draft.order.map(housemate_id => Housemate {
+    id: housemate_id,
+    name: name_of(db, housemate_id),
+    seat: draft.place_of(housemate_id) + 1,
+    is_me: access.is_self(user, housemate_id),
+    is_organizer: housemate_id == cleanup.organizer_id,
+    has_wish_list: db.wish_lists.has((id, housemate_id)),
+  })
+
   Board {
     id,
     heading: cleanup.heading,
-    stage: draft.stage(),
+    stage,
     i_organize,
     invitation_code: if i_organize { cleanup.invitation_code } else { none },
-    housemates: draft.order.map(housemate_id => housemate(db, user, cleanup, housemate_id)),
+    housemates,
     jobs: draft.jobs,
-    picks: shown_picks(db, user, cleanup),
-    turn: turn(db, user, cleanup),
+    picks: shown_picks(cleanup, housemates),
+    turn: if stage is :drafting and draft.turn() is some(turn) {
+      housemates[draft.place_of(turn)]
+    } else {
+      none
+    },
   }
 }
 
-fn shown_picks(db: State, user: User, cleanup: Cleanup) -> List<ShownPick> {
-  List.filled_by(cleanup.draft.picks.size, index => {
-    pick = cleanup.draft.picks[index]
+fn shown_picks(cleanup: Cleanup, housemates: [Housemate]) -> List<ShownPick> {
+  draft = cleanup.draft
+  List.filled_by(draft.picks.size, index => {
+    pick = draft.picks[index]
     ShownPick {
       number: index + 1,
       job: pick.job,
-      housemate: housemate(db, user, cleanup, pick.housemate_id),
+      housemate: housemates[draft.place_of(pick.housemate_id)],
       method: pick.method,
-      made_by: name_of(db, pick.made_by),
+      made_by: housemates[draft.place_of(pick.made_by)].name,
       made_at: pick.made_at,
     }
   })
-}
-
-fn turn(db: State, user: User, cleanup: Cleanup) -> Housemate? {
-  if cleanup.draft.stage() is not :drafting { return none }
-  housemate(db, user, cleanup, try cleanup.draft.turn())
-}
-
-fn housemate(db: State, user: User, cleanup: Cleanup, id: Text) -> Housemate {
-  place = cleanup.draft.order.find(id) else panic("only housemates are shown")
-  Housemate {
-    id,
-    name: name_of(db, id),
-    seat: place + 1,
-    is_me: id == user.id,
-    is_organizer: id == cleanup.organizer_id,
-  }
 }

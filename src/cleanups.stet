@@ -22,6 +22,7 @@ export mutation rename(user: User, edit db: State, id: Text, change: Edit<Headin
 }
 
 export mutation delete(user: User, edit db: State, id: Text) {
-  _ = access.as_organizer(db, user, id)
+  cleanup = access.as_organizer(db, user, id)
+  for housemate_id in cleanup.draft.order { db.wish_lists.remove((id, housemate_id)) }
   db.cleanups.remove(id)
 }

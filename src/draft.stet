@@ -12,7 +12,16 @@ pub data Draft {
   picks: List<Pick> = [],
 }
 
+pub fn Draft.place_of(self, housemate_id: Text) -> Int {
+  @order.find(housemate_id) else panic("nobody leaves the order once they could have picked")
+}
+
 pub fn Draft.job(self, job_id: Str) -> Job? { @jobs.first_where(job => job.id == job_id) }
+
+// Leaves out the jobs that the organizer has removed.
+pub fn Draft.still_listed(self, job_ids: [Text]) -> List<Text> {
+  job_ids.filter(id => @job(id) is not none)
+}
 
 pub fn Draft.is_taken(self, job_id: Str) -> Bool { @picks.any(pick => pick.job.id == job_id) }
 

@@ -11,6 +11,7 @@ import ./cleanups
 import ./housemates
 import ./picking
 import ./planning
+import ./wishes
 
 // `id` is their cleanup's.
 pub data Household { id: Text, ann: TestClient, bo: TestClient, cy: TestClient }
@@ -77,6 +78,16 @@ pub fn Household.picking(self, title: Str) -> ExportCall<()> {
 
 pub fn Household.picks(self) -> List<Text> {
   @board().picks.map(it => "{it.housemate.name} {it.job.title} {it.method.name}")
+}
+
+// Adds these jobs to the end of the person's wish list.
+pub fn Household.wish(self, person: TestClient, titles: [Str]) {
+  for title in titles { person.send(Server.wishes.rank(@id, @job(title).id, :last)) }
+}
+
+pub fn Household.wishes_of(self, person: TestClient) -> List<Text> {
+  titles = Map.of(@board().jobs, job => (job.id, Text(job.title)))
+  person.send(Server.wishes.mine(@id)).map(id => titles.get(id) else "an unlisted job")
 }
 
 // Returns what the person is told, or "" if the call works.

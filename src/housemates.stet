@@ -70,6 +70,7 @@ fn take_out(edit db: State, id: Str, take cleanup: Cleanup, housemate_id: Str) {
   }
 
   cleanup.draft.order = cleanup.draft.order.filter(other => other != housemate_id)
+  db.wish_lists.remove((id, housemate_id))
   db.cleanups.put(id, cleanup)
 }
 

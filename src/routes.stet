@@ -8,6 +8,7 @@ import ./boards
 import ./housemates
 import ./planning
 import ./picking
+import ./wishes
 import ./reset
 import ./state { database }
 
@@ -26,6 +27,7 @@ pub fn add(edit router: backend.Router) {
   housemates.add_routes(edit router)
   planning.add_routes(edit router)
   picking.add_routes(edit router)
+  wishes.add_routes(edit router)
   reset.add_routes(edit router)
   backend.add_sign_out(edit router, database)
   router.background(() => account_mail.send_codes(database))

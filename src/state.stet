@@ -2,6 +2,7 @@
 // synced to a log on disk before the reply is sent.
 import calls
 import server/members
+import server/private_rows { Private }
 import server/saved_state
 import server/store
 import ../share/details { Heading }
@@ -30,10 +31,15 @@ pub CleanupIndexes is store.Indexes<Text, Cleanup> {
   }
 }
 
+pub data WishList { ranking: List<Text> }  // job ids, best first
+
 pub type State {
   // By user id. Show these to others, and not email addresses.
   pub names: store.Table<Text, UserName> = store.Table(),
   pub cleanups: store.Table<Text, Cleanup, store.InMemory, CleanupIndexes> = store.Table(),
+
+  // By cleanup and housemate. Only access.stet can look inside one.
+  pub wish_lists: store.Table<(Text, Text), Private<WishList>> = store.Table(),
 }
 
 pub State is store.Tables
@@ -52,7 +58,7 @@ pub State is saved_state.Stored {
   // This runs after every change. If a rule is broken, nothing is saved. Each `proved require` has
   // the prover show that no mutation ever breaks that rule.
   fn rules(before: State, after: State, edit tx: saved_state.Tx) {
-    State { names, cleanups } = after
+    State { names, cleanups, wish_lists } = after
 
     only_own_name = names.all_changes(before.names, (user_id, _, _) => user_id == tx.user_id)
     tx.guard_rule("nobody sets someone else's name", only_own_name)
@@ -90,5 +96,14 @@ pub State is saved_state.Stored {
 
     kept_organized = tx.keeps_rule("only the organizer changes the plan", is_organized)
     proved require kept_organized
+
+    // Someone else may only delete a list, and only along with its owner's place in the cleanup.
+    only_own_list = wish_lists.all_changes(before.wish_lists, ((id, owner_id), _, list) => {
+      if list is some(saved) { return owner_id == tx.user_id and saved.owner == owner_id }
+      owner_id == tx.user_id or cleanups.get(id)?.draft.order.has(owner_id) != true
+    })
+
+    kept_own_list = tx.keeps_rule("only its owner changes a wish list", only_own_list)
+    proved require kept_own_list
   }
 }

@@ -88,3 +88,18 @@ test "only the organizer changes the plan, though others can join it and leave i
   expect rule_against("bo", planning, it => { it.organizer_id = "bo" }) == rule
   expect broken_rule(planning, "bo", db => db.cleanups.remove("1")) == rule
 }
+
+test "only its owner changes a wish list" {
+  var before = mid_draft()
+  before.wish_lists.put(("1", "bo"), Private("bo", WishList { ranking: ["1"] }))
+  changed = WishList { ranking: ["2"] }
+
+  rule = "only its owner changes a wish list"
+  expect broken_rule(before, "bo", db => db.wish_lists.put(("1", "bo"), Private("bo", changed)))
+    == ""
+  expect broken_rule(before, "cy", db => db.wish_lists.put(("1", "bo"), Private("bo", changed)))
+    == rule
+  expect broken_rule(before, "bo", db => db.wish_lists.put(("1", "bo"), Private("cy", changed)))
+    == rule
+  expect broken_rule(before, "cy", db => db.wish_lists.remove(("1", "bo"))) == rule
+}

@@ -1,10 +1,10 @@
 // The first screen: someone's cleanups, and a form to start another.
-import avatar { Avatar }
 import icons { Icon }
 import locale
 import router
 import ../../src/boards { Summary }
 import ../../src/cleanups
+import ./labels { Face }
 import ./layout { Field, Shell }
 import ./wording { hours_and_minutes }
 
@@ -53,8 +53,8 @@ view SummaryCard(summary: Summary) {
         </p>
       </hgroup>
       <StageBadge summary={summary}/>
-      <div class="faces" role="img" aria-label={locale.list(summary.names)}>
-        for i, name in summary.names key i { <Avatar name={name}/> }
+      <div class="faces">
+        for housemate in summary.housemates { <Face housemate={housemate}/> }
       </div>
     </a>
   </li>
