@@ -3,6 +3,7 @@
 import calls
 import server/backend { User }
 import server/private_rows
+import ./draft { Choice }
 import ./state { Cleanup, State }
 
 pub fn is_self(user: User, housemate_id: Str) -> Bool { housemate_id == user.id }
@@ -51,4 +52,14 @@ pub fn own_ranking(db: State, user: User, id: Str) -> List<Text> {
 
   stored = db.wish_lists.get((id, user.id)) else return []
   stored.read(private_rows.read_as(user.id))?.ranking else []
+}
+
+// The one job that the list of whoever has the turn would pick. The list itself stays in here.
+pub fn choice_for_turn(db: State, user: User, id: Str) -> Choice? {
+  claim if succeeds { db.cleanups.row(id)?.organizer_id == user.id }
+
+  draft = as_organizer(db, user, id).draft
+  turn = try draft.turn()
+  stored = db.wish_lists.get((id, turn)) else return draft.choice_from([])
+  draft.choice_from(stored.read(private_rows.read_as(turn))?.ranking else [])
 }

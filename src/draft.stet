@@ -5,6 +5,8 @@ import ../share/jobs { Job, Method, Stage }
 // `made_by` is whoever pressed the button, which for a wish list is the organizer.
 pub data Pick { job: Job, housemate_id: Text, method: Method, made_by: Text, made_at: Moment }
 
+pub data Choice { job: Job, method: Method }
+
 pub data Draft {
   order: List<Text>,  // the housemates' ids, in the order that settles ties
   jobs: List<Job> = [],
@@ -75,6 +77,38 @@ pub fn Draft.pick(edit self, job: Job, method: Method, made_by: Str, made_at: Mo
 
   housemate_id = @turn() else panic("the organizer is always in the order")
   @picks.push(Pick { job, housemate_id, method, made_by, made_at })
+}
+
+// What a wish list picks: its highest-ranked job that's free, or else the shortest that's left.
+pub fn Draft.choice_from(self, ranking: [Text]) -> Choice? {
+  spec free = @free_jobs()
+
+  // Whatever is on the list, the draft isn't held up, and no job goes twice.
+  claim if result is some(choice) { free.has(choice.job) } else { free.is_empty() }
+  claim (result?.method == :wish_list) == (any id in ranking { is_among(free, id) })
+  claim if result is some(choice) {
+    if choice.method is :wish_list {
+      any rank in 0..ranking.size {
+        ranking[rank] == choice.job.id
+          and every higher in 0..rank { not is_among(free, ranking[higher]) }
+      }
+    } else {
+      choice.method is :shortest_left and every job in free { choice.job.minutes <= job.minutes }
+    }
+  }
+
+  jobs = @free_jobs()
+  for id in ranking {
+    if jobs.first_where(it => it.id == id) is some(job) {
+      return Choice { job, method: :wish_list }
+    }
+  }
+
+  Choice { job: try jobs.min_by(it => it.minutes), method: :shortest_left }
+}
+
+spec fn is_among(jobs: [Job], job_id: Str) -> Bool {
+  any job in jobs { job.id == job_id }
 }
 
 spec fn minutes_in(picks: [Pick], housemate_id: Str) -> Int {

@@ -42,3 +42,11 @@ test "every minute is shared out, to within the longest job" (lengths: List<Minu
   expect totals.sum() == lengths.sum(minutes => Int(minutes))
   expect totals[2] - totals[0] <= (lengths.max() else 0)
 }
+
+test "a wish list skips what's gone, and falls back on the first of the shortest jobs" {
+  var draft = open_draft([5, 60, 10, 30, 10])
+  draft.pick(job_of("0", 5), :in_person, "cy", Moment.epoch())
+  expect draft.choice_from(["removed", "0", "3", "1"])
+    == Choice { job: job_of("3", 30), method: :wish_list }
+  expect draft.choice_from(["0"]) == Choice { job: job_of("2", 10), method: :shortest_left }
+}

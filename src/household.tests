@@ -76,6 +76,11 @@ pub fn Household.picking(self, title: Str) -> ExportCall<()> {
   Server.picking.pick(@id, @board().next_pick_number(), @job(title).id)
 }
 
+// The call that would make the next pick from a wish list.
+pub fn Household.running(self) -> ExportCall<()> {
+  Server.picking.run_wish_list(@id, @board().next_pick_number())
+}
+
 pub fn Household.picks(self) -> List<Text> {
   @board().picks.map(it => "{it.housemate.name} {it.job.title} {it.method.name}")
 }

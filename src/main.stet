@@ -13,11 +13,14 @@ import server/http
 import server/private_rows
 import server/saved_state
 import ./access
+import ./picking
 import ./routes
 import ./state { database }
 
-// A saved wish list is opened only for its owner.
-claim never uses private_rows.read_as except [access.own_ranking]
+// A saved wish list is opened only for its owner, or to make their pick. Nothing can ask what a
+// list would pick without making that pick.
+claim never uses private_rows.read_as except [access.own_ranking, access.choice_for_turn]
+claim never uses access.choice_for_turn except [picking.run_wish_list]
 
 fn main() {
   system.private_file_modes()  // so that this machine's other users can't read what it saves

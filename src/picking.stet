@@ -25,6 +25,15 @@ export mutation pick(
   db.cleanups.put(id, cleanup)
 }
 
+// The organizer picks for whoever has the turn, and has no say in which job they get.
+export mutation run_wish_list(user: User, now: Now, edit db: State, id: Text, pick_number: Int) {
+  var cleanup = access.as_organizer(db, user, id)
+  _ = turn_at(cleanup.draft, pick_number)
+  choice = access.choice_for_turn(db, user, id) else panic("an unfinished draft has a free job")
+  cleanup.draft.pick(choice.job, choice.method, user.id, now)
+  db.cleanups.put(id, cleanup)
+}
+
 // Returns who has the turn, and refuses unless that pick is the next one.
 fn turn_at(draft: Draft, pick_number: Int) -> Text {
   match draft.stage() {

@@ -98,3 +98,46 @@ test "a pick is saved once, even if the server crashes or its disk fails" {
     expect home.picks() == ["Ann Oven in_person"] and home.board().turn?.name == "Bo"
   })
 }
+
+test "the organizer runs the lists of two who are away, across a restart" {
+  play(() => {
+    home = planned()
+    home.wish(home.bo, ["Oven", "Tiles", "Fridge"])
+    home.wish(home.cy, ["Tiles", "Floor"])
+    expect refusal(home.ann, home.running()) == "The draft isn't open."
+    home.ann.send(home.opening())
+    home.ann.send(home.picking("Oven"))
+    kill()
+    start([])
+
+    for _ in 0..5 { home.ann.send(home.running()) }
+    expect home.picks() == [
+      "Ann Oven in_person",
+      "Bo Tiles wish_list",
+      "Cy Floor wish_list",
+      "Cy Sink shortest_left",
+      "Cy Bins shortest_left",
+      "Bo Fridge wish_list",
+    ]
+    expect refusal(home.ann, home.running()) == "The draft has finished."
+  })
+}
+
+test "someone who picks just as their list is run gets one job, though they keep the turn" {
+  play(() => {
+    home = opened()
+    home.wish(home.cy, ["Sink", "Floor"])
+    home.ann.send(home.picking("Oven"))
+    home.bo.send(home.picking("Tiles"))
+    tries = [
+      (home.ann, home.running()),
+      (home.ann, home.running()),
+      (home.cy, home.picking("Bins")),
+    ]
+    simulate(only: [], () => {
+      replies = tasks.map_index(tries.size, i => tries[i].0.post_call(tries[i].1))
+      expect replies.count(reply => reply.contains("Another pick was made")) == 2
+      expect home.picks().size == 3 and home.board().turn?.name == "Cy"
+    })
+  })
+}
