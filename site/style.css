@@ -56,6 +56,11 @@ main, dialog { overflow-wrap: anywhere }
 .line { flex: 1 }
 .line > button, .line > .badge, .name-tag > small { flex: none }
 
+.two-lines { display: grid; min-width: 0; line-height: 1.3 }
+.two-lines > small { color: var(--muted-foreground); font-weight: 400 }
+.has-list { display: flex; flex: none; color: light-dark(#d6336c, #f783ac) }
+.has-list > svg { width: 0.9rem; height: 0.9rem; fill: currentColor }
+
 .room-icon {
   display: grid;
   flex: none;
@@ -98,7 +103,9 @@ main, dialog { overflow-wrap: anywhere }
 .banner > svg { width: 2.75rem; height: 2.75rem; color: var(--glove) }
 .banner > button { border-color: transparent; background: var(--glove); color: var(--on-glove); font-weight: 700 }
 .banner > button:focus-visible { outline: 2px solid white; outline-offset: 2px }
+.for-me > button:focus-visible { outline-color: var(--on-glove) }
 .for-me { background-color: var(--glove); color: var(--on-glove) }
+.for-me > button { background: var(--on-glove); color: white }
 .eyebrow { font-size: 0.75rem; font-weight: 700; letter-spacing: 0.08em; opacity: 0.85 }
 
 .sign-in { width: 100%; max-width: 24rem; margin-inline: auto }

@@ -1,3 +1,4 @@
+import test_tabs { css, wait }
 import server/scenarios { anonymous }
 import server/two_worlds
 import ./household { opened, planned, refusal }
@@ -46,5 +47,71 @@ test "not even the organizer can tell what's on a wish list" {
       () => home.bo.post_call(Server.wishes.rank(home.id, sink, :last)),
       () => home.bo.post_call(Server.wishes.rank(home.id, oven, :before(sink))),
     )
+  })
+}
+
+// ## Through the page
+
+test "a housemate ranks jobs and goes away, and the organizer runs their list" with test_tabs {
+  play(() => {
+    home = opened()
+    bo = home.tab_for(home.bo)
+    bo.click("My wish list")
+    for title in ["Oven", "Bins", "Sink", "Tiles"] { bo.click("Wish for {title}") }
+    bo.click("Take Bins off")
+    bo.press_in("Move Tiles", "space")
+    bo.press("arrowup")
+    bo.press("space")
+    expect home.wishes_of(home.bo) == ["Oven", "Tiles", "Sink"]
+
+    home.ann.send(home.picking("Oven"))
+    wait(2s)
+    expect bo.texts(css(".ranked .rank, .ranked strong")) == ["1", "Tiles", "2", "Sink"]
+    expect bo.texts(css(".unranked strong")) == ["Fridge", "Floor", "Bins"]
+    expect not home.tab_for(home.cy).is_visible("Run Bo's wish list")
+
+    ann = home.tab_for(home.ann)
+    expect ann.count(css(".has-list")) == 1 and ann.count(css(".seat-2 .has-list")) == 1
+    ann.click("Run Bo's wish list")
+    ann.click("Make the pick")
+    ann.click("Cy is away")
+    ann.click("Make the pick")
+    expect ann.texts(css(".latest strong, .latest small")) == [
+      "Sink",
+      "Cy · 10 min · shortest job left",
+      "Tiles",
+      "Bo · 35 min · by wish list",
+      "Oven",
+      "Ann · 60 min · in person",
+    ]
+  })
+}
+
+test "a wish shows at once, and goes back if it can't be saved" with test_tabs {
+  play(() => {
+    home = opened()
+    tab = home.tab_for(home.bo)
+    tab.click("My wish list")
+    tab.set_network(:offline)
+    tab.click("Wish for Sink")
+    expect tab.texts(css(".ranked strong")) == ["Sink"]
+    wait(1m)
+    expect tab.count(css(".ranked strong")) == 0
+    expect tab.has_text(css("body"), "The server can't be reached")
+  })
+}
+
+test "a run that arrives late doesn't pick for the next person" with test_tabs {
+  play(() => {
+    home = opened()
+    home.ann.send(home.picking("Oven"))
+    ann = home.tab_for(home.ann)
+    ann.click("Bo is away")
+    ann.set_network(:late_request(2s))
+    ann.click("Make the pick")
+    home.bo.send(home.picking("Floor"))
+    wait(5s)
+    expect ann.has_text(css("body"), "Another pick was made just before that.")
+    expect home.picks() == ["Ann Oven in_person", "Bo Floor in_person"]
   })
 }

@@ -1,12 +1,30 @@
 // One cleanup, from its plan to its checklist.
+import widgets/tabs
+import ../../share/board { Board }
 import ../../src/boards
+import ../../src/wishes
 import ./cleanup_header { CleanupHeader }
 import ./layout { Shell }
 import ./plan { Plan, PlanBanner }
 import ./draft_room { DraftRoom, TurnBanner }
+import ./wish_list { WishList }
+import ./wording { stage_label }
 
-view CleanupScreen(id: Text) at "/cleanups/{id}" in Shell {
+// `main` is the plan, the draft or the checklist, whichever the cleanup has come to.
+type Tab = main | wishes
+
+fn tabs_for(board: Board) -> List<Tab> {
+  Tab.all.filter(tab => match tab {
+    :main => true
+    :wishes => board.stage is not :finished
+  })
+}
+
+view CleanupScreen(id: Text, edit tab: Tab = :main) at "/cleanups/{id}" in Shell {
   live board = await Server.boards.one(id)
+  live ranking = await Server.wishes.mine(id)
+  live offered = tabs_for(@board)
+  live shown: Tab = if @offered.has(@tab) { @tab } else { :main }
 
   // Someone who is waiting in another tab can see that their turn has come.
   live alert = if @board.turn?.is_me == true { "Your pick! " } else { "" }
@@ -15,5 +33,25 @@ view CleanupScreen(id: Text) at "/cleanups/{id}" in Shell {
   <CleanupHeader board={@board}/>
   if @board.stage is :planning { <PlanBanner board={@board}/> }
   if @board.turn is some(turn) { <TurnBanner board={@board} turn={turn}/> }
-  if @board.stage is :planning { <Plan board={@board}/> } else { <DraftRoom board={@board}/> }
+  <tabs.Tabs
+    id="cleanup"
+    aria-label="This cleanup"
+    items={@offered}
+    selected={@shown}
+    on.select={@tab = value}
+  >
+    view label(item) {
+      match item {
+        :main => "{stage_label(@board.stage)}"
+        :wishes => "My wish list"
+      }
+    }
+  </tabs.Tabs>
+  <tabs.Panel id="cleanup">
+    match (@shown, @board.stage) {
+      (:main, :planning) => <Plan board={@board}/>
+      (:main, _) => <DraftRoom board={@board}/>
+      (:wishes, _) => <WishList board={@board} saved={@ranking}/>
+    }
+  </tabs.Panel>
 }

@@ -17,7 +17,28 @@ pub view TurnBanner(board: Board, turn: Housemate) {
       </h2>
       <p>{reason_for_turn(board.housemates, board.picks, turn)}</p>
     </div>
+    if board.i_organize and turn.has_wish_list {
+      <button on.click={run_wish_list(board, turn)}>
+        if turn.is_me { "Run my wish list" } else { "Run {turn.name}'s wish list" }
+      </button>
+    } else if board.i_organize and not turn.is_me {
+      <button on.click={run_wish_list(board, turn)}>"{turn.name} is away"</button>
+    }
   </div>
+}
+
+action run_wish_list(board: Board, turn: Housemate) {
+  skip if running
+
+  detail = if turn.has_wish_list {
+    "The list takes its top job that's still free, or else the shortest one left. A pick is final."
+  } else {
+    "There's no wish list to run, so this takes the shortest job left. A pick is final."
+  }
+
+  if await dialog.confirm("Pick for {turn.name}?", detail: detail, accept: "Make the pick") {
+    await Server.picking.run_wish_list(board.id, board.next_pick_number())
+  }
 }
 
 pub view DraftRoom(board: Board) {

@@ -2,7 +2,7 @@
 import avatar { Avatar }
 import icons { Icon }
 import ../../share/board { Housemate, ShownPick }
-import ../../share/jobs { Room }
+import ../../share/jobs { Job, Room }
 import ./wording { method_label }
 
 // Each seat has a color, which style.css gives out.
@@ -10,11 +10,21 @@ pub view Face(housemate: Housemate) {
   <Avatar name={housemate.name} class="face seat-{housemate.seat}"/>
 }
 
-pub view NameTag(housemate: Housemate) {
+pub view NameTag(housemate: Housemate, shows_wish_list: Bool = true) {
   <span class="name-tag">
     <Face housemate={housemate}/>
     <strong>{housemate.name}</strong>
     if housemate.is_me { <small class="muted">"you"</small> }
+    if shows_wish_list and housemate.has_wish_list {
+      <span
+        class="has-list"
+        role="img"
+        aria-label="{housemate.name} has a wish list"
+        title="Has a wish list"
+      >
+        <Icon name={icons.heart}/>
+      </span>
+    }
   </span>
 }
 
@@ -29,6 +39,15 @@ pub view RoomIcon(room: Room) {
       :outside => <Icon name={icons.trees}/>
       :all_over => <Icon name={icons.house}/>
     }
+  </span>
+}
+
+pub view JobLabel(job: Job) {
+  <span class="line">
+    <RoomIcon room={job.room}/>
+    <span class="two-lines">
+      <strong>{job.title}</strong><small>"{job.room.label} · {job.minutes} min"</small>
+    </span>
   </span>
 }
 
