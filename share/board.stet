@@ -20,6 +20,8 @@ pub data ShownPick {
   method: Method,
   made_by: Text,
   made_at: Moment,
+  is_done: Bool,
+  may_tick: Bool,
 }
 
 pub data Board {
@@ -38,6 +40,8 @@ pub fn Board.order(self) -> List<Text> { @housemates.map(it => it.id) }
 
 pub fn Board.next_pick_number(self) -> Int { @picks.size + 1 }
 
+pub fn Board.done_count(self) -> Int { @picks.count(pick => pick.is_done) }
+
 pub fn Board.free_jobs(self) -> List<Job> {
   @jobs.filter(job => not @picks.any(pick => pick.job.id == job.id))
 }
@@ -54,4 +58,8 @@ pub fn picks_of(picks: [ShownPick], housemate: Housemate) -> List<ShownPick> {
 
 pub fn minutes_of(picks: [ShownPick], housemate: Housemate) -> Int {
   total_minutes(picks_of(picks, housemate).map(pick => pick.job))
+}
+
+pub fn minutes_left(picks: [ShownPick]) -> Int {
+  total_minutes(picks.filter(pick => not pick.is_done).map(pick => pick.job))
 }

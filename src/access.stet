@@ -3,7 +3,7 @@
 import calls
 import server/backend { User }
 import server/private_rows
-import ./draft { Choice }
+import ./draft { Choice, Pick }
 import ./state { Cleanup, State }
 
 pub fn is_self(user: User, housemate_id: Str) -> Bool { housemate_id == user.id }
@@ -11,6 +11,10 @@ pub fn is_self(user: User, housemate_id: Str) -> Bool { housemate_id == user.id 
 pub fn is_housemate(user: User, saved: Cleanup) -> Bool { saved.draft.order.has(user.id) }
 
 pub fn is_organizer(user: User, saved: Cleanup) -> Bool { saved.organizer_id == user.id }
+
+pub fn may_tick(user: User, saved: Cleanup, pick: Pick) -> Bool {
+  is_self(user, pick.housemate_id) or is_organizer(user, saved)
+}
 
 // A stranger gets the same answer as if there were no such cleanup.
 pub fn as_housemate(db: State, user: User, id: Str) -> Cleanup {

@@ -13,6 +13,7 @@ pub data Summary {
   stage: Stage,
   housemates: List<Housemate>,
   job_count: Int,
+  done_count: Int,
   minutes: Int,
   turn: Housemate?,
 }
@@ -29,6 +30,7 @@ fn summarize(board: Board) -> Summary {
     stage: board.stage,
     housemates: board.housemates,
     job_count: board.jobs.size,
+    done_count: board.done_count(),
     minutes: total_minutes(board.jobs),
     turn: board.turn,
   }
@@ -56,7 +58,7 @@ export query one(user: User, db: State, id: Text) -> Board {
     invitation_code: if i_organize { cleanup.invitation_code } else { none },
     housemates,
     jobs: draft.jobs,
-    picks: shown_picks(cleanup, housemates),
+    picks: shown_picks(user, cleanup, housemates),
     turn: if stage is :drafting and draft.turn() is some(turn) {
       housemates[draft.place_of(turn)]
     } else {
@@ -65,7 +67,7 @@ export query one(user: User, db: State, id: Text) -> Board {
   }
 }
 
-fn shown_picks(cleanup: Cleanup, housemates: [Housemate]) -> List<ShownPick> {
+fn shown_picks(user: User, cleanup: Cleanup, housemates: [Housemate]) -> List<ShownPick> {
   draft = cleanup.draft
   List.filled_by(draft.picks.size, index => {
     pick = draft.picks[index]
@@ -76,6 +78,8 @@ fn shown_picks(cleanup: Cleanup, housemates: [Housemate]) -> List<ShownPick> {
       method: pick.method,
       made_by: housemates[draft.place_of(pick.made_by)].name,
       made_at: pick.made_at,
+      is_done: cleanup.done_job_ids.has(pick.job.id),
+      may_tick: access.may_tick(user, cleanup, pick),
     }
   })
 }

@@ -45,6 +45,19 @@ pub fn opened() -> Household {
   home
 }
 
+// A finished draft, which leaves Ann with 65 minutes, Bo with 70 and Cy with 30.
+pub fn drafted() -> Household {
+  home = opened()
+  home.wish(home.cy, ["Fridge", "Floor"])
+  home.ann.send(home.picking("Fridge"))
+  home.bo.send(home.picking("Sink"))
+  home.ann.send(home.running())  // Cy's list takes Floor.
+  home.bo.send(home.picking("Oven"))
+  home.ann.send(home.running())  // It has run out, so Cy gets Bins.
+  home.ann.send(home.picking("Tiles"))
+  home
+}
+
 pub fn kitchen_job(title: Str, minutes: Minutes) -> JobDetails {
   JobDetails { title: Title.of(title) else panic("not a title"), room: :kitchen, minutes }
 }

@@ -9,6 +9,7 @@ import ./housemates
 import ./planning
 import ./picking
 import ./wishes
+import ./checklist
 import ./reset
 import ./state { database }
 
@@ -28,6 +29,7 @@ pub fn add(edit router: backend.Router) {
   planning.add_routes(edit router)
   picking.add_routes(edit router)
   wishes.add_routes(edit router)
+  checklist.add_routes(edit router)
   reset.add_routes(edit router)
   backend.add_sign_out(edit router, database)
   router.background(() => account_mail.send_codes(database))

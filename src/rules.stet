@@ -64,3 +64,16 @@ pub fn is_planned_by_organizer(before: Cleanup?, after: Cleanup?, user_id: Str) 
       or new_order == old_order + [Text(user_id)]
       or new_order == old_order.filter(id => id != user_id))
 }
+
+pub fn is_ticked_by_owner(before: Cleanup?, after: Cleanup?, user_id: Str) -> Bool {
+  now = after else return true
+  was = before else return now.done_job_ids.is_empty()
+  now.done_job_ids.all(id => was.done_job_ids.has(id) or answers_for(was, id, user_id))
+    and was.done_job_ids.all(id => now.done_job_ids.has(id) or answers_for(was, id, user_id))
+}
+
+fn answers_for(cleanup: Cleanup, job_id: Str, user_id: Str) -> Bool {
+  cleanup.draft.stage() is :finished and cleanup.draft.picks.any(pick => {
+    pick.job.id == job_id and (pick.housemate_id == user_id or cleanup.organizer_id == user_id)
+  })
+}

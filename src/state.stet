@@ -13,8 +13,13 @@ import ./rules
 pub type UserName = Text
   where not it.is_blank() and it.char_count() <= 100, "Enter a name of up to 100 characters."
 
-pub data Cleanup { heading: Heading, organizer_id: Text, invitation_code: Text, draft: Draft }
-  where draft.order.has(organizer_id), Set.of(draft.order).size == draft.order.size
+pub data Cleanup {
+  heading: Heading,
+  organizer_id: Text,
+  invitation_code: Text,
+  draft: Draft,
+  done_job_ids: List<Text> = [],
+} where draft.order.has(organizer_id), Set.of(draft.order).size == draft.order.size
 
 pub fn Cleanup.check_planning(self) {
   if @draft.is_open {
@@ -96,6 +101,13 @@ pub State is saved_state.Stored {
 
     kept_organized = tx.keeps_rule("only the organizer changes the plan", is_organized)
     proved require kept_organized
+
+    is_own_tick = cleanups.all_changes(before.cleanups, (_, was, now) => {
+      rules.is_ticked_by_owner(was, now, tx.user_id)
+    })
+
+    kept_own_tick = tx.keeps_rule("only its owner or the organizer ticks off a job", is_own_tick)
+    proved require kept_own_tick
 
     // Someone else may only delete a list, and only along with its owner's place in the cleanup.
     only_own_list = wish_lists.all_changes(before.wish_lists, ((id, owner_id), _, list) => {

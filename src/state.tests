@@ -103,3 +103,19 @@ test "only its owner changes a wish list" {
     == rule
   expect broken_rule(before, "cy", db => db.wish_lists.remove(("1", "bo"))) == rule
 }
+
+test "only its owner or the organizer ticks off a job, and only after the draft" {
+  var finished = mid_draft()
+  _ = finished.cleanups.update("1", it => {
+    it.draft.picks.extend([
+      pick_of("1", "ann", :in_person, "ann"), pick_of("2", "bo", :in_person, "bo"),
+    ])
+    it.done_job_ids.push("0")
+  })
+
+  rule = "only its owner or the organizer ticks off a job"
+  expect rule_against(each("ann", "cy"), finished, it => it.done_job_ids.push("1")) == ""
+  expect rule_against("bo", finished, it => it.done_job_ids.push("1")) == rule
+  expect rule_against("bo", finished, it => it.done_job_ids.clear()) == rule
+  expect rule_against("cy", it => it.done_job_ids.push("0")) == rule
+}

@@ -3,6 +3,7 @@ import widgets/tabs
 import ../../share/board { Board }
 import ../../src/boards
 import ../../src/wishes
+import ./checklists { ChecklistBanner, Checklists }
 import ./cleanup_header { CleanupHeader }
 import ./layout { Shell }
 import ./plan { Plan, PlanBanner }
@@ -33,6 +34,7 @@ view CleanupScreen(id: Text, edit tab: Tab = :main) at "/cleanups/{id}" in Shell
   <CleanupHeader board={@board}/>
   if @board.stage is :planning { <PlanBanner board={@board}/> }
   if @board.turn is some(turn) { <TurnBanner board={@board} turn={turn}/> }
+  if @board.stage is :finished { <ChecklistBanner board={@board}/> }
   <tabs.Tabs
     id="cleanup"
     aria-label="This cleanup"
@@ -50,7 +52,8 @@ view CleanupScreen(id: Text, edit tab: Tab = :main) at "/cleanups/{id}" in Shell
   <tabs.Panel id="cleanup">
     match (@shown, @board.stage) {
       (:main, :planning) => <Plan board={@board}/>
-      (:main, _) => <DraftRoom board={@board}/>
+      (:main, :drafting) => <DraftRoom board={@board}/>
+      (:main, :finished) => <Checklists board={@board}/>
       (:wishes, _) => <WishList board={@board} saved={@ranking}/>
     }
   </tabs.Panel>

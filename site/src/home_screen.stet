@@ -71,6 +71,8 @@ view StageBadge(summary: Summary) {
         <span class="badge primary">"{turn.name}'s pick"</span>
       }
     }
-    :finished => <span class="badge success">"Drafted"</span>
+    :finished => <span class="badge success">
+      "{summary.done_count} of {summary.job_count} done"
+    </span>
   }
 }

@@ -1,0 +1,22 @@
+// Ticking off the jobs of a finished draft.
+import calls
+import server/backend { User }
+import ./access
+import ./state { State }
+
+export mutation set_done(user: User, edit db: State, id: Text, job_id: Text, is_done: Bool) {
+  var cleanup = access.as_housemate(db, user, id)
+  if cleanup.draft.stage() is not :finished {
+    fail calls.invalid("Jobs can be ticked off once the draft has finished.")
+  }
+
+  pick = cleanup.draft.picks.first_where(it => it.job.id == job_id)
+    else fail calls.invalid("That job isn't on the checklist.")
+  if not access.may_tick(user, cleanup, pick) {
+    fail calls.forbidden("Only whoever drafted a job, or the organizer, can tick it off.")
+  }
+
+  cleanup.done_job_ids = cleanup.done_job_ids.filter(other => other != job_id)
+  if is_done { cleanup.done_job_ids.push(job_id) }
+  db.cleanups.put(id, cleanup)
+}

@@ -1,0 +1,54 @@
+import test_tabs { css, wait }
+import server/scenarios
+import ./boards { banner }
+import ./household { drafted, opened, refusal }
+import ./main { play }
+
+with scenarios
+
+test "a job is ticked off only after the draft, by its owner or the organizer" {
+  play(() => {
+    home = opened()
+    home.ann.send(home.picking("Oven"))
+    home.bo.send(home.picking("Sink"))
+    ticking = Server.checklist.set_done(home.id, home.job("Sink").id, true)
+    expect refusal(home.bo, ticking) == "Jobs can be ticked off once the draft has finished."
+
+    for _ in 0..4 { home.ann.send(home.running()) }
+    expect refusal(home.cy, ticking)
+      == "Only whoever drafted a job, or the organizer, can tick it off."
+    home.bo.send(ticking)
+    home.ann.send(ticking)
+    expect home.board().picks.filter(it => it.is_done).map(it => it.number) == [2]
+  })
+}
+
+test "everyone gets a checklist, with their own first, and the figures follow the ticks"
+    with test_tabs {
+  play(() => {
+    home = drafted()
+    (bo, cy) = (home.tab_for(home.bo), home.tab_for(home.cy))
+    expect bo.texts(css(".checklist strong, .what"))
+      == ["Bo", "Sink", "Oven", "Ann", "Fridge", "Tiles", "Cy", "Floor", "Bins"]
+    expect bo.is_disabled("Floor")
+
+    bo.click("Sink")
+    bo.click("Oven")
+    bo.click("Sink")
+    cy.click("Floor")
+    wait(2s)
+    expect banner(bo)
+      == ["2 of 6 done", "You have 10 min to go", "The whole house has 1 h 25 min left."]
+    expect bo.texts(css(".tally")) == ["60 of 70 min", "0 of 65 min", "20 of 30 min"]
+    expect (bo.attribute(css(".seat-2 .meter span"), "style") else "").contains("85%")
+    expect bo.is_checked("Floor") and not bo.is_checked("Sink")
+    expect home.ann.open_tab("/").texts(css(".summary .badge")) == ["2 of 6 done"]
+
+    for job in home.board().jobs {
+      home.ann.send(Server.checklist.set_done(home.id, job.id, true))
+    }
+
+    wait(2s)
+    expect banner(cy) == ["6 of 6 done", "Spotless!", "Every job is done. Put your feet up."]
+  })
+}
