@@ -1,7 +1,7 @@
 // What the screens show of a draft. The expected figures are worked out by hand.
 import test_tabs { BrowserTab, css, wait }
 import server/scenarios
-import ./household { opened, planned }
+import ./household { drafted, opened, planned }
 import ./main { play }
 
 with scenarios, test_tabs
@@ -86,5 +86,59 @@ test "someone whose pick was overtaken on another device is told so" {
     expect not tab.is_visible("Take it")
     expect tab.has_text(css("body"), "This page changed before you could answer")
     expect home.picks() == ["Ann Bins in_person"]
+  })
+}
+
+fn story(tab: BrowserTab) -> List<Text> { tab.texts(css(".story h2, .story dd")) }
+
+test "the replay says why each turn came and how each job was chosen" {
+  play(() => {
+    home = drafted()
+    tab = home.tab_for(home.bo)
+    tab.click("Replay")
+    expect tab.texts(css(".log strong")) == ["Fridge", "Sink", "Floor", "Oven", "Bins", "Tiles"]
+    expect tab.texts(css(".total")) == ["30 min", "0 min", "0 min"]
+
+    tab.type("Pick number", "3")
+    expect story(tab) == [
+      "Cy got “Floor”",
+      "Fewest minutes so far, with 0.",
+      "The top free job on their wish list, which Ann ran.",
+      "From 0 to 20 min.",
+    ]
+
+    tab.click(css(".log li:last-child button"))
+    expect story(tab) == [
+      "Ann got “Tiles”",
+      "Tied with Cy on 30 min, and earlier in the order.",
+      "Picked in person.",
+      "From 30 to 65 min.",
+    ]
+
+    tab.click("Previous pick")
+    expect story(tab) == [
+      "Cy got “Bins”",
+      "Fewest minutes so far, with 20.",
+      "The shortest job left, as they had no free wish when Ann picked for them.",
+      "From 20 to 30 min.",
+    ]
+    expect tab.texts(css(".total")) == ["30 min", "70 min", "30 min"]
+  })
+}
+
+test "the replay plays, pauses, stops at the end and starts over" {
+  play(() => {
+    home = drafted()
+    tab = home.cy.open_tab("/cleanups/{home.id}?tab=replay")
+    tab.click("Play")
+    wait(3s)
+    tab.click("Pause")
+    wait(10s)
+    expect tab.is_visible("Bo got “Sink”")
+    tab.click("Play")
+    wait(20s)
+    expect tab.is_visible("Ann got “Tiles”") and tab.is_disabled("Next pick")
+    tab.click("Play")
+    expect tab.is_visible("Ann got “Fridge”")
   })
 }

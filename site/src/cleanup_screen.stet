@@ -8,16 +8,18 @@ import ./cleanup_header { CleanupHeader }
 import ./layout { Shell }
 import ./plan { Plan, PlanBanner }
 import ./draft_room { DraftRoom, TurnBanner }
+import ./replay { Replay }
 import ./wish_list { WishList }
 import ./wording { stage_label }
 
 // `main` is the plan, the draft or the checklist, whichever the cleanup has come to.
-type Tab = main | wishes
+type Tab = main | wishes | replay
 
 fn tabs_for(board: Board) -> List<Tab> {
   Tab.all.filter(tab => match tab {
     :main => true
     :wishes => board.stage is not :finished
+    :replay => not board.picks.is_empty()
   })
 }
 
@@ -46,6 +48,7 @@ view CleanupScreen(id: Text, edit tab: Tab = :main) at "/cleanups/{id}" in Shell
       match item {
         :main => "{stage_label(@board.stage)}"
         :wishes => "My wish list"
+        :replay => "Replay"
       }
     }
   </tabs.Tabs>
@@ -55,6 +58,7 @@ view CleanupScreen(id: Text, edit tab: Tab = :main) at "/cleanups/{id}" in Shell
       (:main, :drafting) => <DraftRoom board={@board}/>
       (:main, :finished) => <Checklists board={@board}/>
       (:wishes, _) => <WishList board={@board} saved={@ranking}/>
+      (:replay, _) => <Replay board={@board}/>
     }
   </tabs.Panel>
 }

@@ -3,7 +3,12 @@ import ../../share/board { Board, Housemate, ShownPick, minutes_of, picks_of, to
 import ./labels { NameTag }
 
 // `picks` may be just the first few of the board's, for a replay. `current` is highlighted.
-pub view Standings(board: Board, picks: [ShownPick], current: Housemate?) {
+pub view Standings(
+  board: Board,
+  picks: [ShownPick],
+  current: Housemate?,
+  shows_wish_lists: Bool = true,
+) {
   live even_share = F64(total_minutes(board.jobs)) / F64(board.housemates.size)
 
   // The scale goes by all of the board's picks, so that it stays still during a replay.
@@ -18,7 +23,7 @@ pub view Standings(board: Board, picks: [ShownPick], current: Housemate?) {
     <ol class="bare">
       for housemate in board.housemates {
         <li class="lane seat-{housemate.seat}" class.current={current?.id == housemate.id}>
-          <NameTag housemate={housemate}/>
+          <NameTag housemate={housemate} shows_wish_list={shows_wish_lists}/>
           <span class="total">"{minutes_of(picks, housemate)} min"</span>
           <div class="track" aria-hidden="true">
             for pick in picks_of(picks, housemate) {

@@ -1,0 +1,22 @@
+.controls { display: flex; align-items: center; gap: 0.5rem }
+.controls > button { flex: none }
+.controls > .primary { min-width: 6rem }
+.controls > input { flex: 1; min-width: 0 }
+
+.headline { padding: 1.25rem; border-radius: var(--radius); background: var(--seat-soft); color: var(--seat-text) }
+.headline h2 { color: inherit; font-size: 1.5rem; font-weight: 800 }
+
+dl { display: grid; grid-template-columns: max-content minmax(0, 1fr); gap: 0.5rem 1.25rem; margin: 1rem 0 0 }
+dt { color: var(--muted-foreground) }
+dd { margin: 0 }
+
+.log { columns: 17rem }
+.log li { break-inside: avoid }
+.log button { display: flex; width: 100%; padding: 0.5rem; border-radius: var(--radius); text-align: start }
+.log button:hover { background: var(--muted) }
+.log button[aria-current] { background: color-mix(in oklab, var(--primary) 12%, transparent) }
+
+@media (min-width: 60rem) {
+  .replay { grid-template-rows: auto 1fr }
+  .beside { grid-row: span 2 }
+}
