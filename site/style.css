@@ -13,6 +13,7 @@
 h1 { font-size: 2rem; font-weight: 800; letter-spacing: -0.02em }
 main, dialog { overflow-wrap: anywhere }
 
+.stack > h2 { margin-block: 0 }
 .slim { max-width: 28rem }
 .ideas { --gap: 0.4rem }
 .bare { margin: 0; padding: 0; list-style: none }
@@ -58,8 +59,8 @@ main, dialog { overflow-wrap: anywhere }
 
 .two-lines { display: grid; min-width: 0; line-height: 1.3 }
 .two-lines > small { color: var(--muted-foreground); font-weight: 400 }
-.has-list { display: flex; flex: none; color: light-dark(#d6336c, #f783ac) }
-.has-list > svg { width: 0.9rem; height: 0.9rem; fill: currentColor }
+.has-list { display: flex; align-items: center; gap: 0.2rem; color: light-dark(#c2255c, #f783ac) }
+.has-list > svg { width: 0.75rem; height: 0.75rem; fill: currentColor }
 
 .room-icon {
   display: grid;
@@ -98,7 +99,8 @@ main, dialog { overflow-wrap: anywhere }
 }
 
 .banner > div { flex: 1 1 12rem }
-.banner h2 { color: inherit; font-size: 1.6rem; font-weight: 800; line-height: 1.25 }
+.banner p { margin: 0 }
+.banner h2 { margin: 0.1rem 0 0.2rem; color: inherit; font-size: 1.6rem; font-weight: 800; line-height: 1.25 }
 .banner > .face { width: 3.5rem; height: 3.5rem; font-size: 1.4rem; box-shadow: 0 0 0 3px white }
 .banner > svg { width: 2.75rem; height: 2.75rem; color: var(--glove) }
 .banner > button { border-color: transparent; background: var(--glove); color: var(--on-glove); font-weight: 700 }
@@ -107,6 +109,18 @@ main, dialog { overflow-wrap: anywhere }
 .for-me { background-color: var(--glove); color: var(--on-glove) }
 .for-me > button { background: var(--on-glove); color: white }
 .eyebrow { font-size: 0.75rem; font-weight: 700; letter-spacing: 0.08em; opacity: 0.85 }
+
+@media (max-width: 40rem) {
+  h1 { font-size: 1.4rem }
+  .banner { gap: 0.75rem 1rem; padding: 1rem }
+  .banner h2 { font-size: 1.25rem }
+  .banner > button { width: 100% }
+}
+
+/* A printout is for the fridge door, so it has just the lists. */
+@media print {
+  .banner, [role=tablist] { display: none }
+}
 
 .sign-in { width: 100%; max-width: 24rem; margin-inline: auto }
 .signed-out { visibility: hidden }

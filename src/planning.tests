@@ -26,7 +26,7 @@ test "the organizer adds, edits and removes jobs, and a housemate watches" with 
     ann.click("Remove Mop the floors")
 
     wait(2s)
-    expect bo.texts(css("tbody td"))
+    expect bo.texts(css("td strong, td small, td.minutes"))
       == ["Scrub the oven", "Kitchen", "50", "Sweep the yard", "Outside", "25"]
     expect bo.is_visible("2 jobs · 1 h 15 min · Organized by Ann")
   })

@@ -6,7 +6,7 @@
 
 .checklist { align-content: start; break-inside: avoid }
 .tally { font-size: 0.875rem; font-weight: 500 }
-.meter { height: 0.5rem; overflow: hidden; border-radius: 1rem; background: var(--seat-soft) }
+.meter { height: 0.5rem; overflow: hidden; border-radius: 1rem; background: var(--muted) }
 .meter > span { display: block; height: 100%; background: var(--seat); transition: width 0.3s }
 
 li + li { border-top: 1px solid var(--border) }

@@ -12,11 +12,19 @@ pub view JobTable(board: Board) {
   live columns = job_columns(board.i_organize)
   live table = data_table.table(board.jobs, job => job.id, @columns, is_paged: false)
 
-  <data_table.Table table={@table} label="Jobs" empty="No jobs have been listed yet.">
+  <data_table.Table
+    table={@table}
+    label="Jobs"
+    class="jobs"
+    cards={false}
+    empty="No jobs have been listed yet."
+  >
     view cell(job, field) {
       match field {
-        "title" => <span class="line"><RoomIcon room={job.room}/><strong>{job.title}</strong></span>
-        "room" => "{job.room.label}"
+        "title" => <span class="line">
+          <RoomIcon room={job.room}/>
+          <span class="two-lines"><strong>{job.title}</strong><small>{job.room.label}</small></span>
+        </span>
         "minutes" => "{job.minutes}"
         else => <JobButtons id={board.id} job={job}/>
       }
@@ -27,8 +35,7 @@ pub view JobTable(board: Board) {
 fn job_columns(has_buttons: Bool) -> List<data_table.Column> {
   var columns: List<data_table.Column> = [
     data_table.column("title", "Job", cell_class: "wrap"),
-    data_table.column("room", "Where"),
-    data_table.column("minutes", "Minutes"),
+    data_table.column("minutes", "Minutes", cell_class: "minutes"),
   ]
   if has_buttons { columns.push(data_table.actions_column("Change", width: 96)) }
   columns

@@ -16,14 +16,7 @@ pub view NameTag(housemate: Housemate, shows_wish_list: Bool = true) {
     <strong>{housemate.name}</strong>
     if housemate.is_me { <small class="muted">"you"</small> }
     if shows_wish_list and housemate.has_wish_list {
-      <span
-        class="has-list"
-        role="img"
-        aria-label="{housemate.name} has a wish list"
-        title="Has a wish list"
-      >
-        <Icon name={icons.heart}/>
-      </span>
+      <small class="has-list"><Icon name={icons.heart}/>"has a list"</small>
     }
   </span>
 }

@@ -4,9 +4,17 @@
 .controls > input { flex: 1; min-width: 0 }
 
 .headline { padding: 1.25rem; border-radius: var(--radius); background: var(--seat-soft); color: var(--seat-text) }
-.headline h2 { color: inherit; font-size: 1.5rem; font-weight: 800 }
+.headline p { margin: 0 }
+.headline h2 { margin: 0.25rem 0 0; color: inherit; font-size: 1.5rem; font-weight: 800 }
 
-dl { display: grid; grid-template-columns: max-content minmax(0, 1fr); gap: 0.5rem 1.25rem; margin: 1rem 0 0 }
+dl {
+  display: grid;
+  grid-template-columns: max-content minmax(0, 1fr);
+  align-items: baseline;
+  gap: 0.5rem 1.25rem;
+  margin: 1rem 0 0;
+}
+
 dt { color: var(--muted-foreground) }
 dd { margin: 0 }
 

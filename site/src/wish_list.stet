@@ -42,7 +42,7 @@ view RankedJobs(id: Text, jobs: List<Job>) {
         <span class="badge end"><Icon name={icons.lock}/>"Only you can see this"</span>
       </h2>
       <p>
-        "If it's run for you, you get the top job. When it has none left, you get the shortest."
+        "If you're away, the organizer can run this list, and you get its top job. If it's empty by then, you get the shortest job left."
       </p>
     </hgroup>
     if jobs.is_empty() {
