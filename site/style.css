@@ -99,8 +99,8 @@ main, dialog { overflow-wrap: anywhere }
 }
 
 .banner > div { flex: 1 1 12rem }
-.banner p { margin: 0 }
-.banner h2 { margin: 0.1rem 0 0.2rem; color: inherit; font-size: 1.6rem; font-weight: 800; line-height: 1.25 }
+.banner > div > p { margin: 0 }
+.banner > div > h2 { margin: 0.1rem 0 0.2rem; color: inherit; font-size: 1.6rem; font-weight: 800; line-height: 1.25 }
 .banner > .face { width: 3.5rem; height: 3.5rem; font-size: 1.4rem; box-shadow: 0 0 0 3px white }
 .banner > svg { width: 2.75rem; height: 2.75rem; color: var(--glove) }
 .banner > button { border-color: transparent; background: var(--glove); color: var(--on-glove); font-weight: 700 }
@@ -113,7 +113,7 @@ main, dialog { overflow-wrap: anywhere }
 @media (max-width: 40rem) {
   h1 { font-size: 1.4rem }
   .banner { gap: 0.75rem 1rem; padding: 1rem }
-  .banner h2 { font-size: 1.25rem }
+  .banner > div > h2 { font-size: 1.25rem }
   .banner > button { width: 100% }
 }
 

@@ -8,9 +8,27 @@ import ./access
 
 // Returns the new cleanup's id.
 export mutation start(user: User, edit db: State, edit tx: Tx, heading: Heading) -> Text {
+  add(edit db, edit tx, user, heading, Draft { order: [user.id] })
+}
+
+// Starts a cleanup with the jobs and housemates of a finished draft, and returns its id. Whoever
+// picked first last time goes last.
+export mutation start_again(
+  user: User,
+  edit db: State,
+  edit tx: Tx,
+  id: Text,
+  heading: Heading,
+) -> Text {
+  earlier = access.as_housemate(db, user, id).draft
+  if earlier.stage() is not :finished { fail calls.invalid("Finish this draft first.") }
+  order = earlier.order[1..] + earlier.order[..1]
+  add(edit db, edit tx, user, heading, Draft { order, jobs: earlier.jobs })
+}
+
+fn add(edit db: State, edit tx: Tx, organizer: User, heading: Heading, draft: Draft) -> Text {
   (id, invitation_code) = (tx.new_id(), tx.new_id())
-  draft = Draft { order: [user.id] }
-  db.cleanups.insert(id, Cleanup { heading, organizer_id: user.id, invitation_code, draft })
+  db.cleanups.insert(id, Cleanup { heading, organizer_id: organizer.id, invitation_code, draft })
   id
 }
 

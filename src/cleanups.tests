@@ -1,6 +1,9 @@
 import test_tabs { css, open_tab }
+import time
 import server/scenarios
 import ./account { join_by_form }
+import ./checklist
+import ./household { drafted, opened }
 import ./main { play }
 
 with scenarios
@@ -30,5 +33,42 @@ test "someone starts a cleanup, renames it and deletes it" with test_tabs {
     tab.click("Delete this cleanup")
     tab.click("Delete")
     expect tab.address() == "/" and tab.is_visible("Nothing to clean yet")
+  })
+}
+
+test "any housemate can plan the next one, which has no picks, ticks or wish lists" with test_tabs {
+  play(() => {
+    home = drafted()
+    tab = home.tab_for(home.cy)
+    tab.click("Floor")
+    tab.click("Plan the next one")
+    tab.type("Name", "Summer clean")
+    tab.click("Start planning")
+    expect tab.is_visible("6 jobs · 2 h 45 min · Organized by Cy")
+    expect tab.texts(css(".lineup strong")) == ["Bo", "Cy", "Ann"]
+    expect tab.count(css(".has-list")) == 0
+
+    expect home.bo.open_tab("/").texts(css(".summary h2, .summary .badge"))
+      == ["Summer clean", "Planning", "Spring clean", "1 of 6 done"]
+  })
+}
+
+test "the next one can't be planned until this draft has finished" {
+  play(() => {
+    home = opened()
+    expect home.bo.send(Server.cleanups.start_again(home.id, home.board().heading)) fails e
+      and e.message == "Finish this draft first."
+  })
+}
+
+test "a cleanup whose day has passed can still be drafted and ticked off" {
+  play(() => {
+    home = opened()
+    heading = home.board().heading
+    overdue = Heading { ..heading, day: time.Date.parse("2027-01-02") }
+    _ = home.ann.send(Server.cleanups.rename(home.id, Edit.of(heading, overdue)))
+    for _ in 0..6 { home.ann.send(home.running()) }
+    home.ann.send(Server.checklist.set_done(home.id, home.job("Oven").id, true))
+    expect home.board().done_count() == 1
   })
 }

@@ -3,6 +3,7 @@ import icons { Icon }
 import ../../share/board { Board, Housemate, ShownPick, minutes_left, minutes_of, picks_of }
 import ../../src/checklist
 import ./labels { NameTag }
+import ./next_cleanup { NextCleanupButton }
 import ./wording { hours_and_minutes }
 
 pub view ChecklistBanner(board: Board) {
@@ -27,6 +28,7 @@ pub view ChecklistBanner(board: Board) {
         <p>"The whole house has {hours_and_minutes(@left)} left."</p>
       }
     </div>
+    <NextCleanupButton id={board.id}/>
   </div>
 }
 
