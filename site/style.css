@@ -8,6 +8,12 @@
   /* The yellow of rubber gloves marks what's waiting for you. */
   --glove: #ffd84d;
   --on-glove: #2b2100;
+
+  --suds:
+    radial-gradient(circle at 97% 5%, #ffffff1c 4.5rem, transparent 4.55rem),
+    radial-gradient(circle at 82% 105%, #ffffff14 3rem, transparent 3.05rem),
+    radial-gradient(circle at 74% 25%, #ffffff14 1.1rem, transparent 1.15rem),
+    #1b3a94;
 }
 
 h1 { font-size: 2rem; font-weight: 800; letter-spacing: -0.02em }
@@ -90,11 +96,7 @@ main, dialog { overflow-wrap: anywhere }
   gap: 1rem 1.25rem;
   padding: 1.25rem 1.5rem;
   border-radius: calc(var(--radius) * 1.5);
-  background:
-    radial-gradient(circle at 97% 5%, #ffffff1c 4.5rem, transparent 4.55rem),
-    radial-gradient(circle at 82% 105%, #ffffff14 3rem, transparent 3.05rem),
-    radial-gradient(circle at 74% 25%, #ffffff14 1.1rem, transparent 1.15rem),
-    #1b3a94;
+  background: var(--suds);
   color: white;
 }
 

@@ -79,6 +79,7 @@ test "a newcomer follows the link, creates an account, joins and leaves" with te
     expect (ann.copied() else "").ends_with("/join/{home.code()}")
 
     di = open_tab("/join/{home.code()}")
+    expect di.has_text(css(".alert"), "You've been invited to a cleanup.")
     join_by_form(di, "Di")
     expect di.texts(css("hgroup > *"))
       == ["Ann invites you to", "Spring clean", "0 jobs · 3 housemates"]
