@@ -15,3 +15,9 @@ input { width: 1.4rem; height: 1.4rem }
 .what { font-weight: 600 }
 .length { margin-inline-start: auto; white-space: nowrap }
 .done .what { color: var(--muted-foreground); text-decoration: line-through }
+
+.again { margin-top: 1.5rem }
+
+@media print {
+  .again { display: none }
+}

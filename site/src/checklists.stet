@@ -28,7 +28,6 @@ pub view ChecklistBanner(board: Board) {
         <p>"The whole house has {hours_and_minutes(@left)} left."</p>
       }
     </div>
-    <NextCleanupButton id={board.id}/>
   </div>
 }
 
@@ -38,6 +37,7 @@ pub view Checklists(board: Board) {
   <div class="checklists">
     for housemate in @mine_first { <Checklist board={board} housemate={housemate}/> }
   </div>
+  <div class="again"><NextCleanupButton id={board.id}/></div>
 }
 
 view Checklist(board: Board, housemate: Housemate) {

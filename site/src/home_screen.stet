@@ -14,7 +14,7 @@ view HomeScreen() at "/" in Shell {
   <h1>"Your cleanups"</h1>
   <div class="with-aside">
     if @summaries.is_empty() {
-      <div class="empty card">
+      <div class="empty card nothing-yet">
         <Icon name={icons.house}/>
         <h2>"Nothing to clean yet"</h2>
         <p>"Start a cleanup, or ask whoever is organizing one for their invitation link."</p>

@@ -35,9 +35,9 @@ pub view JobTable(board: Board) {
 fn job_columns(has_buttons: Bool) -> List<data_table.Column> {
   var columns: List<data_table.Column> = [
     data_table.column("title", "Job", cell_class: "wrap"),
-    data_table.column("minutes", "Minutes", cell_class: "minutes"),
+    data_table.column("minutes", "Minutes", width: 80, cell_class: "minutes"),
   ]
-  if has_buttons { columns.push(data_table.actions_column("Change", width: 96)) }
+  if has_buttons { columns.push(data_table.actions_column("Change", width: 80)) }
   columns
 }
 
