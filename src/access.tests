@@ -1,11 +1,78 @@
+import calls { Edit, Seen }
 import server/access_test { Customer }
-import server/scenarios
+import server/scenarios { TestClient, anonymous }
+import ../share/details { Heading, Title }
 import ./account { joined }
+import ./boards
+import ./checklist
+import ./cleanups
+import ./household { Household, drafted, kitchen_job, planned, refusal }
+import ./housemates
 import ./main { play }
+import ./planning
+import ./wishes
+
+with scenarios
+
+// What the person is told when they try each thing that the page offers only to the organizer.
+fn organizer_refusals(home: Household, person: TestClient) -> Set<Text> {
+  (id, board, oven, cy) = (home.id, home.board(), home.job("Oven"), home.id_of("Cy"))
+  new_heading = Edit.of(board.heading, Heading { title: "Mine now", day: none })
+  shorter = Edit.of(oven.details(), kitchen_job("Oven", 1))
+  Set.of([
+    refusal(person, Server.cleanups.rename(id, new_heading)),
+    refusal(person, Server.cleanups.delete(id)),
+    refusal(person, Server.housemates.remove(id, cy)),
+    refusal(person, Server.housemates.make_organizer(id, cy)),
+    refusal(person, Server.housemates.set_order(id, board.order().reversed())),
+    refusal(person, Server.planning.add_job(id, kitchen_job("Hob", 5))),
+    refusal(person, Server.planning.change_job(id, oven.id, shorter)),
+    refusal(person, Server.planning.remove_job(id, Seen.of(oven))),
+    refusal(person, Server.planning.back_to_planning(id)),
+    refusal(person, home.opening()),
+    refusal(person, home.running()),
+  ])
+}
+
+test "a housemate is refused whatever is only for the organizer" {
+  play(() => {
+    home = planned()
+    if each(false, true) { home.ann.send(home.opening()) }
+    expect organizer_refusals(home, home.bo) == Set.of([Text("Only the organizer can do that.")])
+  })
+}
+
+test "a stranger who knows a cleanup's id can't see it or change it" {
+  play(() => {
+    (home, stranger) = (drafted(), joined("Mal"))
+    (id, oven) = (home.id, home.job("Oven").id)
+    var told = organizer_refusals(home, stranger)
+    told.add(refusal(stranger, Server.boards.one(id)))
+    told.add(refusal(stranger, Server.wishes.mine(id)))
+    told.add(refusal(stranger, Server.wishes.rank(id, oven, :last)))
+    told.add(refusal(stranger, Server.housemates.leave(id)))
+    told.add(refusal(stranger, Server.checklist.set_done(id, oven, true)))
+    told.add(refusal(stranger, Server.cleanups.start_again(id, home.board().heading)))
+    told.add(refusal(stranger, home.picking("Oven")))
+    expect told == Set.of([Text("That cleanup has been deleted, or you aren't in it.")])
+
+    expect stranger.send(Server.housemates.join(id)) fails e and e.kind is :not_found
+    expect anonymous().send(Server.boards.one(id)) fails e and e.kind is :signed_out
+  })
+}
+
+test "housemates aren't sent each other's email addresses" {
+  play(() => {
+    home = drafted()
+    expect not home.ann.post_call(Server.boards.one(home.id)).contains("example.com")
+    expect not home.ann.post_call(Server.boards.mine()).contains("example.com")
+    expect not home.bo.post_call(Server.housemates.invitation(home.code())).contains("example.com")
+  })
+}
 
 // This finds each export by itself, and fails if it lets one household see or change another's.
-test "each route keeps households apart" with scenarios {
-  set_time_limit(5m)
+test "each route keeps households apart" {
+  set_time_limit(10m)
   access_test.run(play, set_up_household, [
     :shared("/_calls/account/join"),
     :shared("/_calls/reset/*"),
@@ -16,9 +83,54 @@ test "each route keeps households apart" with scenarios {
   ])
 }
 
-// This is called for each of two households, on one server.
+// This is called for each of two households, on one server. It sends a working request to each
+// route, for the test to copy.
 fn set_up_household(name: Str) -> Customer {
-  (organizer, signed_out) = (joined(name), joined("old-{name}"))
+  (ann, bo, cy, signed_out) =
+    (joined(name), joined("bo-{name}"), joined("cy-{name}"), joined("old-{name}"))
   expect signed_out.post("/_calls/sign_out", "").status() == 204
-  Customer { people: [organizer], refused: [(signed_out, "/_calls/account/my_name")] }
+
+  heading = Heading { title: Title.of(name) else panic("not a title"), day: none }
+  for is_drafted in [true, false] {
+    home = Household { id: ann.send(Server.cleanups.start(heading)), ann, bo, cy }
+    change_housemates(home)
+    change_plan(home, name)
+    if is_drafted { run_draft(home, name) }
+  }
+
+  Customer { people: [ann, bo], refused: [(signed_out, "/_calls/account/my_name")] }
+}
+
+fn change_housemates(home: Household) {
+  _ = home.bo.send(Server.housemates.join(home.code()))
+  _ = home.cy.send(Server.housemates.join(home.code()))
+  order = home.board().order()
+  home.cy.send(Server.housemates.leave(home.id))
+  _ = home.cy.send(Server.housemates.join(home.code()))
+  home.ann.send(Server.housemates.remove(home.id, order[2]))
+  home.ann.send(Server.housemates.make_organizer(home.id, order[1]))
+  home.bo.send(Server.housemates.make_organizer(home.id, order[0]))
+  home.ann.send(Server.housemates.set_order(home.id, order[..2]))
+}
+
+fn change_plan(home: Household, name: Str) {
+  for n in 1..=3 {
+    home.ann.send(Server.planning.add_job(home.id, kitchen_job("{name} {n}", 10)))
+  }
+
+  (first, heading) = (home.job("{name} 1"), home.board().heading)
+  _ = home.ann.send(Server.cleanups.rename(home.id, Edit.of(heading, heading)))
+  _ = home.ann.send(
+    Server.planning.change_job(home.id, first.id, Edit.of(first.details(), first.details()))
+  )
+  home.ann.send(Server.planning.remove_job(home.id, Seen.of(home.job("{name} 3"))))
+  home.ann.send(Server.wishes.rank(home.id, first.id, :last))
+}
+
+fn run_draft(home: Household, name: Str) {
+  home.ann.send(home.opening())
+  home.ann.send(home.picking("{name} 1"))
+  home.ann.send(home.running())
+  home.ann.send(Server.checklist.set_done(home.id, home.job("{name} 1").id, true))
+  _ = home.ann.send(Server.cleanups.start_again(home.id, home.board().heading))
 }
