@@ -105,8 +105,8 @@ fn change_housemates(home: Household) {
   _ = home.bo.send(Server.housemates.join(home.code()))
   _ = home.cy.send(Server.housemates.join(home.code()))
   order = home.board().order()
-  home.cy.send(Server.housemates.leave(home.id))
-  _ = home.cy.send(Server.housemates.join(home.code()))
+  home.bo.send(Server.housemates.leave(home.id))
+  _ = home.bo.send(Server.housemates.join(home.code()))
   home.ann.send(Server.housemates.remove(home.id, order[2]))
   home.ann.send(Server.housemates.make_organizer(home.id, order[1]))
   home.bo.send(Server.housemates.make_organizer(home.id, order[0]))

@@ -1,6 +1,5 @@
 // The household that most scenes start from.
 import calls { ExportCall }
-import json { Json }
 import test_tabs { BrowserTab }
 import server/scenarios { TestClient }
 import ../share/board { Board }
@@ -110,7 +109,7 @@ pub fn Household.wishes_of(self, person: TestClient) -> List<Text> {
 }
 
 // Returns what the person is told, or "" if the call works.
-pub fn refusal<T: Json + Owned>(person: TestClient, call: ExportCall<T>) -> Text {
+pub fn refusal<T: Owned>(person: TestClient, call: ExportCall<T>) -> Text {
   _ = person.send(call) catch error { return error.message }
   ""
 }

@@ -37,6 +37,7 @@ test "someone who leaves loses their wish list, and a cleanup with lists can be 
 // The others then make every call there is, and none of their replies may differ.
 test "not even the organizer can tell what's on a wish list" {
   set_time_limit(10m)
+  is_run = each(false, true)
   two_worlds.run(play, worlds => {
     home = planned()
     home.wish(home.bo, ["Sink", "Bins"])
@@ -47,6 +48,15 @@ test "not even the organizer can tell what's on a wish list" {
       () => home.bo.post_call(Server.wishes.rank(home.id, sink, :last)),
       () => home.bo.post_call(Server.wishes.rank(home.id, oven, :before(sink))),
     )
+
+    // Once Sink and Oven have gone, both lists choose Bins, though from different ranks.
+    if is_run {
+      home.ann.send(Server.planning.remove_job(home.id, calls.Seen.of(home.job("Sink"))))
+      home.ann.send(home.opening())
+      home.ann.send(home.picking("Oven"))
+      home.ann.send(home.running())
+      home.cy.send(home.picking("Floor"))
+    }
   })
 }
 
