@@ -1,0 +1,95 @@
+#!/usr/bin/env node
+// Runs the largest draft there can be, 12 housemates and 100 jobs, on the built server. Every pick
+// is compared with a plain model, and the result has to outlast a kill.
+import assert from "node:assert/strict";
+import { spawn } from "node:child_process";
+import { once } from "node:events";
+import { setTimeout as sleep } from "node:timers/promises";
+
+const { PROGRAM, URL } = process.env;
+let server;
+let log = "";
+process.on("exit", () => server?.kill("SIGKILL"));
+
+async function waitFor(find) {
+  for (let tries = 0; tries < 600; tries++) {
+    const found = await find();
+    if (found) return found;
+    await sleep(50);
+  }
+  assert.fail(`gave up waiting. The server logged:\n${log}`);
+}
+
+async function start() {
+  server = spawn(PROGRAM, { env: { ...process.env, SMTP: "log" } });
+  for (const stream of [server.stdout, server.stderr]) stream.on("data", (text) => (log += text));
+  await waitFor(() => fetch(`${URL}/healthz`).then((reply) => reply.ok, () => false));
+}
+
+async function call(person, name, args) {
+  const reply = await fetch(`${URL}/_calls/${name}`, {
+    method: "POST",
+    headers: { "content-type": "application/json", origin: URL, cookie: person.cookie },
+    body: JSON.stringify(args),
+  });
+  const body = await reply.text();
+  assert.ok(reply.ok, `${name}: ${reply.status} ${body}`);
+  person.cookie = reply.headers.get("set-cookie")?.split(";")[0] ?? person.cookie;
+  return body && JSON.parse(body);
+}
+
+async function signUp(name) {
+  const person = { name, cookie: "", minutes: 0, wishes: [] };
+  const account = { name, email: `${name}@example.com`, password: "a long enough password" };
+  log = "";
+  await call(person, "account/join", account);
+  const [, code] = await waitFor(() => log.match(/"Your code to join"\n.*?mail: +(\S+)\n/));
+  await call(person, "account/join", { ...account, code });
+  return person;
+}
+
+await start();
+const people = [];
+for (let n = 0; n < 12; n++) people.push(await signUp(`housemate${n}`));
+const [organizer] = people;
+const id = await call(organizer, "cleanups/start", { heading: { title: "Everything" } });
+const board = () => call(organizer, "boards/one", { id });
+
+for (let n = 0; n < 100; n++) {
+  const details = { title: `Job ${n}`, room: "kitchen", minutes: 100 * (1 + (n % 6)) };
+  await call(organizer, "planning/add_job", { id, details });
+}
+
+// The lists run from empty to all but one of the jobs, each in its own order.
+const { invitation_code: code, jobs } = await board();
+for (const [seat, person] of people.entries()) {
+  await call(person, "housemates/join", { code });
+  person.wishes = Array.from({ length: seat * 9 }, (_, rank) => jobs[(seat + rank * 7) % 100]);
+  for (const job of person.wishes) {
+    await call(person, "wishes/rank", { id, job_id: job.id, spot: "last" });
+  }
+}
+
+const order_seen = (await board()).housemates.map((housemate) => housemate.id);
+await call(organizer, "planning/open_draft", { id, order_seen });
+
+const fewestMinutes = (items) =>
+  items.reduce((best, it) => (it.minutes < best.minutes ? it : best));
+const free = new Set(jobs);
+const expected = [];
+while (free.size > 0) {
+  const picker = fewestMinutes(people);
+  const job = picker.wishes.find((wish) => free.has(wish)) ?? fewestMinutes([...free]);
+  free.delete(job);
+  picker.minutes += job.minutes;
+  expected.push([picker.name, job.title]);
+  await call(organizer, "picking/run_wish_list", { id, pick_number: expected.length });
+}
+
+server.kill("SIGKILL");
+await once(server, "exit");
+await start();
+const { stage, picks } = await board();
+assert.equal(stage, "finished");
+assert.deepEqual(picks.map((pick) => [pick.housemate.name, pick.job.title]), expected);
+process.exit(0);
