@@ -102,10 +102,25 @@ main, dialog { overflow-wrap: anywhere }
 
 .banner > div { flex: 1 1 12rem }
 .banner > div > p { margin: 0 }
-.banner > div > h2 { margin: 0.1rem 0 0.2rem; color: inherit; font-size: 1.6rem; font-weight: 800; line-height: 1.25 }
+
+.banner > div > h2 {
+  margin: 0.1rem 0 0.2rem;
+  color: inherit;
+  font-size: 1.6rem;
+  font-weight: 800;
+  line-height: 1.25;
+}
+
 .banner > .face { width: 3.5rem; height: 3.5rem; font-size: 1.4rem; box-shadow: 0 0 0 3px white }
 .banner > svg { width: 2.75rem; height: 2.75rem; color: var(--glove) }
-.banner > button { border-color: transparent; background: var(--glove); color: var(--on-glove); font-weight: 700 }
+
+.banner > button {
+  border-color: transparent;
+  background: var(--glove);
+  color: var(--on-glove);
+  font-weight: 700;
+}
+
 .banner > button:focus-visible { outline: 2px solid white; outline-offset: 2px }
 .for-me > button:focus-visible { outline-color: var(--on-glove) }
 .for-me { background-color: var(--glove); color: var(--on-glove) }

@@ -15,7 +15,7 @@ import server/saved_state
 import ./access
 import ./picking
 import ./routes
-import ./secrecy
+import ./secrecy  // so that its proofs are checked
 import ./state { database }
 
 // A saved wish list is opened only for its owner, or to make their pick. Nothing can ask what a

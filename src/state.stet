@@ -68,18 +68,17 @@ pub State is saved_state.Stored {
     only_own_name = names.all_changes(before.names, (user_id, _, _) => user_id == tx.user_id)
     tx.guard_rule("nobody sets someone else's name", only_own_name)
 
-    is_final =
-      cleanups.all_changes(before.cleanups, (_, was, now) => { rules.keeps_picks(was, now) })
+    is_final = cleanups.all_changes(before.cleanups, (_, was, now) => rules.keeps_picks(was, now))
     kept_final = tx.keeps_rule("a pick is final", is_final)
     proved require kept_final
 
     is_once =
-      cleanups.all_changes(before.cleanups, (_, was, now) => { rules.picks_a_free_job(was, now) })
+      cleanups.all_changes(before.cleanups, (_, was, now) => rules.picks_a_free_job(was, now))
     kept_once = tx.keeps_rule("a job is drafted only once", is_once)
     proved require kept_once
 
     is_in_turn =
-      cleanups.all_changes(before.cleanups, (_, was, now) => { rules.picks_in_turn(was, now) })
+      cleanups.all_changes(before.cleanups, (_, was, now) => rules.picks_in_turn(was, now))
     kept_in_turn = tx.keeps_rule("each pick goes to whoever has the turn", is_in_turn)
     proved require kept_in_turn
 
@@ -91,7 +90,7 @@ pub State is saved_state.Stored {
     proved require kept_own
 
     is_fixed =
-      cleanups.all_changes(before.cleanups, (_, was, now) => { rules.keeps_an_open_plan(was, now) })
+      cleanups.all_changes(before.cleanups, (_, was, now) => rules.keeps_an_open_plan(was, now))
     kept_fixed = tx.keeps_rule("an open draft keeps its jobs and order", is_fixed)
     proved require kept_fixed
 

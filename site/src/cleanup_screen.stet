@@ -5,9 +5,9 @@ import ../../src/boards
 import ../../src/wishes
 import ./checklists { ChecklistBanner, Checklists }
 import ./cleanup_header { CleanupHeader }
+import ./draft_room { DraftRoom, TurnBanner }
 import ./layout { Shell }
 import ./plan { Plan, PlanBanner }
-import ./draft_room { DraftRoom, TurnBanner }
 import ./replay { Replay }
 import ./wish_list { WishList }
 import ./wording { stage_label }

@@ -8,9 +8,25 @@
 }
 
 .tile > div { grid-area: name }
-.tile > button { grid-area: button; border-color: transparent; background: var(--glove); color: var(--on-glove); font-weight: 700 }
+
+.tile > button {
+  grid-area: button;
+  border-color: transparent;
+  background: var(--glove);
+  color: var(--on-glove);
+  font-weight: 700;
+}
+
 .tile h3 { margin: 0; font-size: 1rem }
-.length { grid-area: length; margin: 0; align-self: center; color: var(--muted-foreground); white-space: nowrap }
+
+.length {
+  grid-area: length;
+  margin: 0;
+  align-self: center;
+  color: var(--muted-foreground);
+  white-space: nowrap;
+}
+
 .length b { color: var(--foreground); font-size: 1.5rem; font-weight: 800 }
 
 @media (max-width: 40rem) {
