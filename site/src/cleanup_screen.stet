@@ -29,10 +29,7 @@ view CleanupScreen(id: Text, edit tab: Tab = :main) at "/cleanups/{id}" in Shell
   live offered = tabs_for(@board)
   live shown: Tab = if @offered.has(@tab) { @tab } else { :main }
 
-  // Someone who is waiting in another tab can see that their turn has come.
-  live alert = if @board.turn?.is_me == true { "Your pick! " } else { "" }
-
-  <title>"{@alert}{@board.heading.title}"</title>
+  <title>{@board.heading.title}</title>
   <CleanupHeader board={@board}/>
   if @board.stage is :planning { <PlanBanner board={@board}/> }
   if @board.turn is some(turn) { <TurnBanner board={@board} turn={turn}/> }
