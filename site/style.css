@@ -61,7 +61,8 @@ main, dialog { overflow-wrap: anywhere }
 .face { flex: none; background: var(--seat-soft); color: var(--seat-text) }
 .name-tag, .line { display: flex; align-items: center; gap: 0.6rem; min-width: 0 }
 .line { flex: 1 }
-.line > button, .line > .badge, .name-tag > small { flex: none }
+.line > button { flex: none }
+.name-tag > .words { display: flex; flex-wrap: wrap; align-items: center; gap: 0 0.6rem }
 
 .two-lines { display: grid; min-width: 0; line-height: 1.3 }
 .two-lines > small { color: var(--muted-foreground); font-weight: 400 }

@@ -84,7 +84,7 @@ test "a housemate ranks jobs and goes away, and the organizer runs their list" w
     expect ann.count(css(".has-list")) == 1 and ann.count(css(".seat-2 .has-list")) == 1
     ann.click("Run Bo's wish list")
     ann.click("Make the pick")
-    ann.click("Cy is away")
+    ann.click("Pick for Cy")
     ann.click("Make the pick")
     expect ann.texts(css(".latest strong, .latest small")) == [
       "Sink",
@@ -116,7 +116,7 @@ test "a run that arrives late doesn't pick for the next person" with test_tabs {
     home = opened()
     home.ann.send(home.picking("Oven"))
     ann = home.tab_for(home.ann)
-    ann.click("Bo is away")
+    ann.click("Pick for Bo")
     ann.set_network(:late_request(2s))
     ann.click("Make the pick")
     home.bo.send(home.picking("Floor"))

@@ -22,7 +22,7 @@ pub view TurnBanner(board: Board, turn: Housemate) {
         if turn.is_me { "Run my wish list" } else { "Run {turn.name}'s wish list" }
       </button>
     } else if board.i_organize and not turn.is_me {
-      <button on.click={run_wish_list(board, turn)}>"{turn.name} is away"</button>
+      <button on.click={run_wish_list(board, turn)}>"Pick for {turn.name}"</button>
     }
   </div>
 }

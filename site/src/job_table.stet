@@ -35,7 +35,7 @@ pub view JobTable(board: Board) {
 fn job_columns(has_buttons: Bool) -> List<data_table.Column> {
   var columns: List<data_table.Column> = [
     data_table.column("title", "Job", cell_class: "wrap"),
-    data_table.column("minutes", "Minutes", width: 80, cell_class: "minutes"),
+    data_table.column("minutes", "Minutes", width: 104, cell_class: "minutes"),
   ]
   if has_buttons { columns.push(data_table.actions_column("Change", width: 80)) }
   columns

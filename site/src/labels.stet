@@ -13,11 +13,13 @@ pub view Face(housemate: Housemate) {
 pub view NameTag(housemate: Housemate, shows_wish_list: Bool = true) {
   <span class="name-tag">
     <Face housemate={housemate}/>
-    <strong>{housemate.name}</strong>
-    if housemate.is_me { <small class="muted">"you"</small> }
-    if shows_wish_list and housemate.has_wish_list {
-      <small class="has-list"><Icon name={icons.heart}/>"has a list"</small>
-    }
+    <span class="words">
+      <strong>{housemate.name}</strong>
+      if housemate.is_me { <small class="muted">"you"</small> }
+      if shows_wish_list and housemate.has_wish_list {
+        <small class="has-list"><Icon name={icons.heart}/>"has a list"</small>
+      }
+    </span>
   </span>
 }
 
