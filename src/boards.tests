@@ -33,6 +33,22 @@ test "the organizer opens the draft, and each screen follows the turn" {
   })
 }
 
+test "the organizer can go back to planning, until the first pick" {
+  play(() => {
+    home = opened()
+    tab = home.tab_for(home.ann)
+    tab.click("Manage this cleanup")
+    tab.click("Go back to planning")
+    expect tab.is_visible("Ready when you are")
+
+    home.ann.send(home.opening())
+    home.ann.send(home.picking("Oven"))
+    wait(2s)
+    tab.click("Manage this cleanup")
+    expect tab.is_visible("Delete this cleanup") and not tab.is_visible("Go back to planning")
+  })
+}
+
 test "the draft room shows the totals, their bars, the jobs left and the latest picks" {
   play(() => {
     home = opened()
@@ -98,6 +114,7 @@ test "the replay says why each turn came and how each job was chosen" {
     tab.click("Replay")
     expect tab.texts(css(".log strong")) == ["Fridge", "Sink", "Floor", "Oven", "Bins", "Tiles"]
     expect tab.texts(css(".total")) == ["30 min", "0 min", "0 min"]
+    expect tab.count(css(".block")) == 1
 
     tab.type("Pick number", "3")
     expect story(tab) == [

@@ -42,6 +42,7 @@ test "everyone gets a checklist, with their own first, and the figures follow th
     expect bo.texts(css(".tally")) == ["60 of 70 min", "0 of 65 min", "20 of 30 min"]
     expect (bo.attribute(css(".seat-2 .meter span"), "style") else "").contains("85%")
     expect bo.is_checked("Floor") and not bo.is_checked("Sink")
+    expect home.tab_for(home.ann).is_visible("You have 65 min to go")
     expect home.ann.open_tab("/").texts(css(".summary .badge")) == ["2 of 6 done"]
 
     for job in home.board().jobs {
