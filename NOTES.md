@@ -4,6 +4,7 @@
 - **What if someone is away, and their wish list is empty or used up?** The brief doesn't say, and the draft would wait for ever. For now, running their list gives them the shortest job that's left (the first listed, if several tie), and the replay says so.
 - **How much may a run give away?** Everyone sees the job that a wish list chose, or that it had nothing left to choose. They also see who has saved a list, so that the organizer knows whom to wait for. They never see its length, its ranks or its other jobs.
 - **What if the organizer is the one who's away?** Only the organizer can run a list, so they have to hand the role to a housemate before they go.
+- **Should someone who has moved out be able to drop an old cleanup?** For now nobody leaves once picks have been made, so they still see it, and they're in any cleanup that's planned from it until they leave that one or are removed.
 
 ## Rules that always hold
 Anyone can create an account. Whoever starts a cleanup is its *organizer*, and its *housemates* are the organizer and those who have joined it. Nobody is in charge of the whole site.
@@ -31,10 +32,11 @@ Anyone can create an account. Whoever starts a cleanup is its *organizer*, and i
 
 ## Other rules
 - A draft needs two housemates and one job. It finishes when the last job is taken.
-- A cleanup has up to 12 housemates and 100 jobs, and a job takes 1 to 600 minutes.
+- A cleanup has up to 12 housemates and 100 jobs, and a job takes 1 to 600 minutes. Two jobs in one room can't have the same name.
 - People join by the link, at the end of the order, and can leave, until the draft opens. Until the first pick, the organizer can go back to planning.
 - Removing a housemate replaces the link, so that they can't come back by it. Whoever leaves or is removed loses their wish list.
 - A wish list can rank any of the jobs, and can be changed until the draft finishes.
 - A pick or a run is refused if another pick was made since that screen was drawn.
+- The organizer can delete a cleanup at any stage, for everyone.
 - A cleanup's day is only a reminder. Nothing closes when it has passed.
 - Once a draft has finished, any of its housemates can plan another from it, and organizes that one. It has the same jobs and housemates, with whoever was first now last, and no wish lists.
