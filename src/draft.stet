@@ -27,7 +27,13 @@ pub fn Draft.still_listed(self, job_ids: [Text]) -> List<Text> {
 
 pub fn Draft.is_taken(self, job_id: Str) -> Bool { @picks.any(pick => pick.job.id == job_id) }
 
-pub fn Draft.free_jobs(self) -> List<Job> { @jobs.filter(job => not @is_taken(job.id)) }
+pub fn Draft.free_jobs(self) -> List<Job> {
+  claim every job: Job {
+    result.has(job) == (@jobs.has(job) and every pick in @picks { pick.job.id != job.id })
+  }
+
+  @jobs.filter(job => not @is_taken(job.id))
+}
 
 pub fn Draft.stage(self) -> Stage {
   claim (result is :finished)
