@@ -53,6 +53,7 @@ pub fn cleanup_ids(db: State, user: User) -> List<Text> {
 
 pub fn own_ranking(db: State, user: User, id: Str) -> List<Text> {
   claim if not result.is_empty() { db.wish_lists.row((id, user.id))?.owner == user.id }
+  claim result == db.wishes_of(id, user.id)
 
   stored = db.wish_lists.get((id, user.id)) else return []
   stored.read(private_rows.read_as(user.id))?.ranking else []

@@ -22,6 +22,8 @@ pub fn Draft.job(self, job_id: Str) -> Job? { @jobs.first_where(job => job.id ==
 
 // Leaves out the jobs that the organizer has removed.
 pub fn Draft.still_listed(self, job_ids: [Text]) -> List<Text> {
+  claim result == job_ids.filter(id => is_among(@jobs, id))
+
   job_ids.filter(id => @job(id) is not none)
 }
 
@@ -113,7 +115,7 @@ pub fn Draft.choice_from(self, ranking: [Text]) -> Choice? {
   Choice { job: try jobs.min_by(it => it.minutes), method: :shortest_left }
 }
 
-spec fn is_among(jobs: [Job], job_id: Str) -> Bool {
+pub spec fn is_among(jobs: [Job], job_id: Str) -> Bool {
   any job in jobs { job.id == job_id }
 }
 

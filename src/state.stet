@@ -49,6 +49,17 @@ pub type State {
 
 pub State is store.Tables
 
+pub spec fn State.has_housemate(self, id: Text, user_id: Text) -> Bool {
+  @cleanups.row(id) is some(cleanup) and cleanup.draft.order.has(user_id)
+}
+
+// What's on someone's saved wish list. Only claims can ask this, and they never run.
+pub spec fn State.wishes_of(self, id: Text, housemate_id: Text) -> [Text] {
+  stored = @wish_lists.row((id, housemate_id)) else return []
+  list = stored.read(private_rows.read_as(housemate_id)) else return []
+  list.ranking
+}
+
 pub const database = saved_state.Database<State>.new()
 
 // Users sign in with an email address that they've shown is theirs. Their session is in a cookie.
