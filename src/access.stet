@@ -62,6 +62,11 @@ pub fn own_ranking(db: State, user: User, id: Str) -> List<Text> {
 // The one job that the list of whoever has the turn would pick. The list itself stays in here.
 pub fn choice_for_turn(db: State, user: User, id: Str) -> Choice? {
   claim if succeeds { db.cleanups.row(id)?.organizer_id == user.id }
+  claim if succeeds and result is some(choice) {
+    db.cleanups.row(id) is some(saved)
+      and saved.draft.turn() is some(owner_id)
+      and saved.draft.is_chosen_by(db.wishes_of(id, owner_id), choice.job, choice.method)
+  }
 
   draft = as_organizer(db, user, id).draft
   turn = try draft.turn()

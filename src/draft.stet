@@ -93,17 +93,7 @@ pub fn Draft.choice_from(self, ranking: [Text]) -> Choice? {
 
   // Whatever is on the list, the draft isn't held up, and no job goes twice.
   claim if result is some(choice) { free.has(choice.job) } else { free.is_empty() }
-  claim (result?.method == :wish_list) == (any id in ranking { is_among(free, id) })
-  claim if result is some(choice) {
-    if choice.method is :wish_list {
-      any rank in 0..ranking.size {
-        ranking[rank] == choice.job.id
-          and every higher in 0..rank { not is_among(free, ranking[higher]) }
-      }
-    } else {
-      choice.method is :shortest_left and every job in free { choice.job.minutes <= job.minutes }
-    }
-  }
+  claim if result is some(choice) { @is_chosen_by(ranking, choice.job, choice.method) }
 
   jobs = @free_jobs()
   for id in ranking {
@@ -113,6 +103,25 @@ pub fn Draft.choice_from(self, ranking: [Text]) -> Choice? {
   }
 
   Choice { job: try jobs.min_by(it => it.minutes), method: :shortest_left }
+}
+
+// The rule for a run, spelled out. It allows just one job, and one account of how that was chosen.
+pub spec fn Draft.is_chosen_by(self, ranking: [Text], job: Job, method: Method) -> Bool {
+  free = @jobs.filter(it => @picks.all(pick => pick.job.id != it.id))
+  match method {
+    :in_person => false
+    :wish_list => free.has(job) and any rank in 0..ranking.size {
+      ranking[rank] == job.id and every higher in 0..rank { not is_among(free, ranking[higher]) }
+    }
+    :shortest_left => is_first_shortest(free, job)
+      and every id in ranking { not is_among(free, id) }
+  }
+}
+
+spec fn is_first_shortest(jobs: [Job], job: Job) -> Bool {
+  (every other in jobs { job.minutes <= other.minutes }) and any place in 0..jobs.size {
+    jobs[place] == job and every earlier in 0..place { job.minutes < jobs[earlier].minutes }
+  }
 }
 
 pub spec fn is_among(jobs: [Job], job_id: Str) -> Bool {

@@ -1,7 +1,7 @@
 // How a cleanup may change. `State.rules` asks these of every save, so they don't trust the code
 // that made the change. A cleanup is none before it's started, and after it's deleted.
 import ./draft { Pick }
-import ./state { Cleanup }
+import ./state { Cleanup, State }
 
 pub fn keeps_picks(before: Cleanup?, after: Cleanup?) -> Bool {
   now = after else return true
@@ -40,6 +40,26 @@ pub fn is_pickers_to_make(before: Cleanup?, after: Cleanup?, user_id: Str) -> Bo
     }
 
     may_pick and pick.made_by == user_id
+  })
+}
+
+// A run records what its housemate's saved list chooses. Only proofs can ask this, since a save
+// opens nobody's list.
+pub spec fn follows_the_wish_list(before: State, after: State, id: Text) -> Bool {
+  (some(was), some(now)) = (before.cleanups.row(id), after.cleanups.row(id)) else return true
+  pick = now.draft.picks.get(was.draft.picks.size) else return true
+  pick.method is :in_person
+    or was.draft.is_chosen_by(before.wishes_of(id, pick.housemate_id), pick.job, pick.method)
+}
+
+// As much of that as can be checked without opening the list.
+pub fn could_be_a_run(before: Cleanup?, after: Cleanup?, has_list: fn(Text) -> Bool) -> Bool {
+  new_pick_passes(before, after, (was, pick) => match pick.method {
+    :in_person => true
+    :wish_list => has_list(pick.housemate_id)
+    :shortest_left => was.draft.jobs.all(job => {
+      job.minutes >= pick.job.minutes or was.draft.picks.any(earlier => earlier.job.id == job.id)
+    })
   })
 }
 

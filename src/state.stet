@@ -100,6 +100,13 @@ pub State is saved_state.Stored {
     kept_own = tx.keeps_rule("only the organizer picks for someone else", is_own)
     proved require kept_own
 
+    is_run = cleanups.all_changes(before.cleanups, (id, was, now) => {
+      rules.could_be_a_run(was, now, owner_id => before.wish_lists.has((id, owner_id)))
+    })
+
+    kept_run = tx.keeps_rule("a run takes a wish or a shortest job", is_run)
+    proved require kept_run
+
     is_fixed =
       cleanups.all_changes(before.cleanups, (_, was, now) => rules.keeps_an_open_plan(was, now))
     kept_fixed = tx.keeps_rule("an open draft keeps its jobs and order", is_fixed)
@@ -127,5 +134,10 @@ pub State is saved_state.Stored {
 
     kept_own_list = tx.keeps_rule("only its owner changes a wish list", only_own_list)
     proved require kept_own_list
+
+    // This is only proved, since checking it would mean opening someone's wish list.
+    if not tx.skips_proof {
+      proved require every id: Text { rules.follows_the_wish_list(before, after, id) }
+    }
   }
 }

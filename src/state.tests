@@ -18,11 +18,13 @@ test "nobody sets someone else's name" {
 }
 
 // Cy organizes, and has taken job 0. Ann and Bo tie on no minutes, and Ann is earlier in the order.
+// She wishes for job 1.
 fn mid_draft() -> State {
   var db = State {}, draft = open_draft([30, 30, 30])
   draft.picks.push(pick_of("0", "cy", :in_person, "cy"))
   heading = Heading { title: "Spring clean", day: none }
   db.cleanups.insert("1", Cleanup { heading, organizer_id: "cy", invitation_code: "code", draft })
+  db.wish_lists.put(("1", "ann"), Private("ann", WishList { ranking: ["1"] }))
   db
 }
 
@@ -62,6 +64,19 @@ test "only the organizer picks for someone else, and never by hand" {
   expect rule_against_pick("1", "ann", :wish_list, "cy") == ""
   expect rule_against_pick("1", "ann", :wish_list, "bo") == rule
   expect rule_against_pick("1", "ann", :in_person, "cy") == rule
+}
+
+test "a run can't be put down to a list that isn't there, or call a long job the shortest" {
+  var before = mid_draft()
+  before.wish_lists.remove(("1", "ann"))
+  before.wish_lists.put(("1", "cy"), Private("cy", WishList { ranking: ["1"] }))
+  _ = before.cleanups.update("1", it => { it.draft.jobs[2].minutes = 29 })
+  shortest = Pick { ..pick_of("2", "ann", :shortest_left, "cy"), job: job_of("2", 29) }
+  expect rule_against("cy", before, it => it.draft.picks.push(shortest)) == ""
+
+  longer = pick_of("1", "ann", each(Method.wish_list, Method.shortest_left), "cy")
+  expect rule_against("cy", before, it => it.draft.picks.push(longer))
+    == "a run takes a wish or a shortest job"
 }
 
 test "an open draft keeps its jobs and order" {
