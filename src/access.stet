@@ -62,6 +62,10 @@ pub fn own_ranking(db: State, user: User, id: Str) -> List<Text> {
 // The one job that the list of whoever has the turn would pick. The list itself stays in here.
 pub fn choice_for_turn(db: State, user: User, id: Str) -> Choice? {
   claim if succeeds { db.cleanups.row(id)?.organizer_id == user.id }
+  claim if succeeds and result is none {
+    db.cleanups.row(id) is some(saved) and saved.draft.stage() is not :drafting
+  }
+
   claim if succeeds and result is some(choice) {
     db.cleanups.row(id) is some(saved)
       and saved.draft.turn() is some(owner_id)

@@ -62,6 +62,9 @@ pub fn Draft.minutes_of(self, housemate_id: Str) -> Int {
 pub fn Draft.turn(self) -> Text? {
   claim (result is none) == @order.is_empty()
   claim if result is some(id) { @is_due(id) }
+  claim every id: Text {
+    if @is_due(id) { result == id }
+  }
 
   @order.min_by(id => @minutes_of(id))
 }
