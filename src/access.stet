@@ -39,13 +39,17 @@ pub fn as_planner(db: State, user: User, id: Str) -> Cleanup {
 
 // A link works for whoever has it. This returns its cleanup, and that cleanup's id.
 pub fn by_invitation(db: State, code: Str) -> (Text, Cleanup) {
+  claim if succeeds {
+    identical(db.cleanups.row(result.0), some(result.1)) and result.1.invitation_code == code
+  }
+
   db.cleanups.find(it => it.invitation_code, code)
     else fail calls.not_found("That invitation no longer works. Ask the organizer for a new link.")
 }
 
 // The ids of the cleanups that the user is in, newest first.
 pub fn cleanup_ids(db: State, user: User) -> List<Text> {
-  db.cleanups.all_with_key(it => it.housemate, user.id).keys().sorted().reversed()
+  db.cleanup_ids_of(user.id).sorted().reversed()
 }
 
 // ## Wish lists

@@ -5,6 +5,7 @@ import ../share/details { Heading }
 import ./state { Cleanup, State }
 import ./draft { Draft }
 import ./access
+import ./rules
 
 // Returns the new cleanup's id.
 export mutation start(user: User, edit db: State, edit tx: Tx, heading: Heading) -> Text {
@@ -20,9 +21,18 @@ export mutation start_again(
   id: Text,
   heading: Heading,
 ) -> Text {
+  claim if succeeds {
+    (old db).cleanups.row(id)?.draft is some(was)
+      and db.cleanups.row(result)?.draft is some(next)
+      and next.jobs == was.jobs
+      and next.order == was.order[1..] + was.order[..1]
+  }
+
   earlier = access.as_housemate(db, user, id).draft
   if earlier.stage() is not :finished { fail calls.invalid("Finish this draft first.") }
   order = earlier.order[1..] + earlier.order[..1]
+  prove every it in order { earlier.order.has(it) }
+  prove rules.is_carried_over(earlier, order)
   add(edit db, edit tx, user, heading, Draft { order, jobs: earlier.jobs })
 }
 

@@ -44,6 +44,11 @@ fn joining_refusal(cleanup: Cleanup) -> Text? {
 
 // Returns the cleanup's id.
 export mutation join(user: User, edit db: State, code: Text) -> Text {
+  // Only a cleanup's current link lets anyone in.
+  claim if succeeds {
+    (old db).cleanups.row(result)?.invitation_code == code and db.has_housemate(result, user.id)
+  }
+
   (id, found) = access.by_invitation(db, code)
   if access.is_housemate(user, found) { return id }
   if joining_refusal(found) is some(reason) { fail calls.invalid(reason) }
@@ -59,7 +64,9 @@ export mutation leave(user: User, edit db: State, id: Text) {
 export mutation remove(user: User, edit db: State, edit tx: Tx, id: Text, housemate_id: Text) {
   var cleanup = access.as_organizer(db, user, id)
   check_still_in(cleanup, housemate_id)
-  cleanup.invitation_code = tx.new_id()
+  code = tx.new_id()
+  if code == cleanup.invitation_code { panic("the store never gives out an id twice") }
+  cleanup.invitation_code = code
   take_out(edit db, id, cleanup, housemate_id)
 }
 
@@ -75,11 +82,17 @@ fn take_out(edit db: State, id: Str, take cleanup: Cleanup, housemate_id: Str) {
 }
 
 export mutation set_order(user: User, edit db: State, id: Text, order: List<Text>) {
+  claim if succeeds { db.cleanups.row(id)?.draft.order == order }
+
   var cleanup = access.as_planner(db, user, id)
+  spec old_order = cleanup.draft.order
   if order.sorted() != cleanup.draft.order.sorted() {
     fail calls.invalid("Someone has just joined or left. Set the order again.")
   }
 
+  prove is_permutation(order, old_order)
+  prove every it in order { old_order.has(it) }
+  prove every it in old_order { order.has(it) }
   cleanup.draft.order = order
   db.cleanups.put(id, cleanup)
 }

@@ -1,6 +1,6 @@
 // How a cleanup may change. `State.rules` asks these of every save, so they don't trust the code
 // that made the change. A cleanup is none before it's started, and after it's deleted.
-import ./draft { Pick }
+import ./draft { Draft, Pick }
 import ./state { Cleanup, State }
 
 pub fn keeps_picks(before: Cleanup?, after: Cleanup?) -> Bool {
@@ -83,6 +83,40 @@ pub fn is_planned_by_organizer(before: Cleanup?, after: Cleanup?, user_id: Str) 
     and (new_order == old_order
       or new_order == old_order + [Text(user_id)]
       or new_order == old_order.filter(id => id != user_id))
+}
+
+// Nobody can put anyone else in the order, except by carrying them over from a
+// finished draft that they were in too. `db` is the state before the change.
+pub fn seats_only_joiners(db: State, before: Cleanup?, after: Cleanup?, user_id: Text) -> Bool {
+  order = after?.draft.order else return true
+  if before is some(was) {
+    return order.all(id => id == user_id or was.draft.order.has(id))
+  }
+
+  order.all(id => id == user_id) or have_drafted_with(db, order, user_id)
+}
+
+fn have_drafted_with(db: State, order: [Text], user_id: Text) -> Bool {
+  claim every id: Text {
+    if db.cleanups.row(id) is some(earlier)
+        and earlier.draft.order.has(user_id)
+        and is_carried_over(earlier.draft, order) {
+      result
+    }
+  }
+
+  ids = db.cleanup_ids_of(user_id)
+  ids.any(id => db.cleanups.get(id) is some(earlier) and is_carried_over(earlier.draft, order))
+}
+
+pub fn is_carried_over(earlier: Draft, order: [Text]) -> Bool {
+  order.all(id => earlier.order.has(id)) and earlier.stage() is :finished
+}
+
+pub fn replaces_link_on_removal(before: Cleanup?, after: Cleanup?, user_id: Str) -> Bool {
+  (some(was), some(now)) = (before, after) else return true
+  now.invitation_code != was.invitation_code
+    or was.draft.order.all(id => id == user_id or now.draft.order.has(id))
 }
 
 pub fn is_ticked_by_owner(before: Cleanup?, after: Cleanup?, user_id: Str) -> Bool {

@@ -31,6 +31,15 @@ pub data CleanupIndexes { housemate: store.Index<Text>, invitation_code: store.I
 
 pub CleanupIndexes is store.Indexes<Text, Cleanup> {
   fn add_keys(edit self, _id: Text, cleanup: Cleanup) {
+    claim every id: Text {
+      @housemate.has(id) == ((old @housemate).has(id) or cleanup.draft.order.has(id))
+    }
+
+    claim every code: Text {
+      @invitation_code.has(code)
+        == ((old @invitation_code).has(code) or code == cleanup.invitation_code)
+    }
+
     for housemate_id in cleanup.draft.order { @housemate.add(housemate_id) }
     @invitation_code.add_unique(cleanup.invitation_code)
   }
@@ -48,6 +57,12 @@ pub type State {
 }
 
 pub State is store.Tables
+
+pub fn State.cleanup_ids_of(self, user_id: Text) -> List<Text> {
+  claim every id: Text { result.has(id) == @has_housemate(id, user_id) }
+
+  @cleanups.all_with_key(it => it.housemate, user_id).keys()
+}
 
 pub spec fn State.has_housemate(self, id: Text, user_id: Text) -> Bool {
   @cleanups.row(id) is some(cleanup) and cleanup.draft.order.has(user_id)
@@ -118,6 +133,20 @@ pub State is saved_state.Stored {
 
     kept_organized = tx.keeps_rule("only the organizer changes the plan", is_organized)
     proved require kept_organized
+
+    has_joined = cleanups.all_changes(before.cleanups, (_, was, now) => {
+      rules.seats_only_joiners(before, was, now, tx.user_id)
+    })
+
+    kept_joined = tx.keeps_rule("nobody is in the order without having joined", has_joined)
+    proved require kept_joined
+
+    is_relinked = cleanups.all_changes(before.cleanups, (_, was, now) => {
+      rules.replaces_link_on_removal(was, now, tx.user_id)
+    })
+
+    kept_relinked = tx.keeps_rule("removing a housemate replaces the link", is_relinked)
+    proved require kept_relinked
 
     is_own_tick = cleanups.all_changes(before.cleanups, (_, was, now) => {
       rules.is_ticked_by_owner(was, now, tx.user_id)

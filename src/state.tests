@@ -28,6 +28,26 @@ fn mid_draft() -> State {
   db
 }
 
+fn still_planning() -> State {
+  var db = mid_draft()
+  _ = db.cleanups.update("1", it => { it.draft = Draft { ..open_draft([30]), is_open: false } })
+
+  db
+}
+
+// Job 0 has been ticked off.
+fn after_draft() -> State {
+  var db = mid_draft()
+  _ = db.cleanups.update("1", it => {
+    it.draft.picks.extend([
+      pick_of("1", "ann", :in_person, "ann"), pick_of("2", "bo", :in_person, "bo"),
+    ])
+    it.done_job_ids.push("0")
+  })
+
+  db
+}
+
 fn pick_of(job_id: Str, housemate_id: Str, method: Method, made_by: Str) -> Pick {
   Pick { job: job_of(job_id, 30), housemate_id, method, made_by, made_at: Moment.epoch() }
 }
@@ -87,11 +107,7 @@ test "an open draft keeps its jobs and order" {
 }
 
 test "only the organizer changes the plan, though others can join it and leave it" {
-  var planning = mid_draft()
-  _ = planning.cleanups.update("1", it => {
-    it.draft = Draft { ..open_draft([30]), is_open: false }
-  })
-
+  planning = still_planning()
   rule = "only the organizer changes the plan"
   expect rule_against("cy", planning, it => it.draft.order.reverse()) == ""
   expect rule_against("di", planning, it => it.draft.order.push("di")) == ""
@@ -102,6 +118,41 @@ test "only the organizer changes the plan, though others can join it and leave i
   expect rule_against("bo", planning, it => { it.draft.is_open = true }) == rule
   expect rule_against("bo", planning, it => { it.organizer_id = "bo" }) == rule
   expect broken_rule(planning, "bo", db => db.cleanups.remove("1")) == rule
+}
+
+test "not even the organizer can put someone else in the order" {
+  planning = still_planning()
+  rule = "nobody is in the order without having joined"
+  expect rule_against("cy", planning, it => it.draft.order.push("di")) == rule
+  expect rule_against("cy", planning, it => {
+    it.draft.order[2] = "di"
+    it.invitation_code = "new"
+  }) == rule
+}
+
+fn rule_against_starting(before: State, organizer_id: Str, order: List<Text>) -> Text {
+  heading = Heading { title: "Summer clean", day: none }
+  next = Cleanup { heading, organizer_id, invitation_code: "next", draft: Draft { order } }
+  broken_rule(before, organizer_id, db => db.cleanups.insert("2", next))
+}
+
+test "a new cleanup has just its organizer, or the household of a draft that they finished" {
+  rule = "nobody is in the order without having joined"
+  expect rule_against_starting(mid_draft(), "di", ["di"]) == ""
+  expect rule_against_starting(after_draft(), "bo", ["ann", "bo", "cy"]) == ""
+  expect rule_against_starting(mid_draft(), "bo", ["ann", "bo", "cy"]) == rule
+  expect rule_against_starting(after_draft(), each("bo", "di"), ["ann", "bo", "cy", "di"]) == rule
+}
+
+test "removing a housemate replaces the link, though leaving needn't" {
+  planning = still_planning()
+  expect rule_against("bo", planning, it => it.draft.order.truncate(2)) == ""
+  expect rule_against("cy", planning, it => it.draft.order.truncate(2))
+    == "removing a housemate replaces the link"
+  expect rule_against("cy", planning, it => {
+    it.draft.order.truncate(2)
+    it.invitation_code = "new"
+  }) == ""
 }
 
 test "only its owner changes a wish list" {
@@ -120,14 +171,7 @@ test "only its owner changes a wish list" {
 }
 
 test "only its owner or the organizer ticks off a job, and only after the draft" {
-  var finished = mid_draft()
-  _ = finished.cleanups.update("1", it => {
-    it.draft.picks.extend([
-      pick_of("1", "ann", :in_person, "ann"), pick_of("2", "bo", :in_person, "bo"),
-    ])
-    it.done_job_ids.push("0")
-  })
-
+  finished = after_draft()
   rule = "only its owner or the organizer ticks off a job"
   expect rule_against(each("ann", "cy"), finished, it => it.done_job_ids.push("1")) == ""
   expect rule_against("bo", finished, it => it.done_job_ids.push("1")) == rule
