@@ -86,6 +86,13 @@ pub fn Draft.pick(edit self, job: Job, method: Method, made_by: Str, made_at: Mo
     if job.minutes <= gap and is_within(old self, gap) { is_within(self, gap) }
   }
 
+  claim if (old self).is_sound()
+      and @is_open
+      and (old self).free_jobs().has(job)
+      and @order.has(made_by) {
+    @is_sound()
+  }
+
   housemate_id = @turn() else panic("the organizer is always in the order")
   @picks.push(Pick { job, housemate_id, method, made_by, made_at })
 }
@@ -141,4 +148,40 @@ spec fn is_within(draft: Draft, gap: Int) -> Bool {
       minutes_in(draft.picks, one) - minutes_in(draft.picks, other) <= gap
     }
   }
+}
+
+// ## What's true of every saved draft
+
+pub spec fn Draft.is_sound(self) -> Bool {
+  opaque
+
+  claim if @picks.is_empty() or not @is_open { result == @picks.is_empty() }
+
+  @has_sound_picks() and is_within(self, @longest_job())
+}
+
+// Only an open draft has picks. Each gave a listed job to a housemate, and no two gave the same.
+pub fn Draft.has_sound_picks(self) -> Bool {
+  @picks.all(pick => {
+    @is_open
+      and @jobs.has(pick.job)
+      and @order.has(pick.housemate_id)
+      and @order.has(pick.made_by)
+      and @picks.count(other => other.job.id == pick.job.id) == 1
+  })
+}
+
+// Nobody is ahead of a housemate by more than the longest job.
+pub fn Draft.is_even(self) -> Bool {
+  claim result == is_within(self, @longest_job())
+
+  (totals, longest) = (@order.map(id => @minutes_of(id)), @longest_job())
+  totals.all(one => totals.all(other => one - other <= longest))
+}
+
+fn Draft.longest_job(self) -> Int {
+  claim every job in @jobs { job.minutes <= result }
+  claim result == 0 or any job in @jobs { job.minutes == result }
+
+  @jobs.max_by(job => job.minutes).map(job => Int(job.minutes)) else 0
 }

@@ -75,6 +75,25 @@ pub spec fn State.wishes_of(self, id: Text, housemate_id: Text) -> [Text] {
   list.ranking
 }
 
+spec fn State.is_valid(self) -> Bool {
+  every id: Text {
+    if @cleanups.row(id) is some(cleanup) { cleanup.draft.is_sound() }
+  }
+}
+
+pub proof fn new_state_is_valid() { claim State {}.is_valid() }
+
+fn State.has_sound_drafts(self) -> Bool {
+  claim if result { @is_valid() }
+
+  for row in @cleanups.all() {
+    draft = row.value().draft
+    if not (draft.has_sound_picks() and draft.is_even()) { return false }
+  }
+
+  true
+}
+
 pub const database = saved_state.Database<State>.new()
 
 // Users sign in with an email address that they've shown is theirs. Their session is in a cookie.
@@ -164,9 +183,32 @@ pub State is saved_state.Stored {
     kept_own_list = tx.keeps_rule("only its owner changes a wish list", only_own_list)
     proved require kept_own_list
 
-    // This is only proved, since checking it would mean opening someone's wish list.
     if not tx.skips_proof {
+      // This is only proved, since checking it would mean opening someone's wish list.
       proved require every id: Text { rules.follows_the_wish_list(before, after, id) }
+
+      // No mutation is ever stopped by the invariants below.
+      proved require if before.is_valid() { after.is_valid() }
     }
+  }
+
+  // This runs after every change too, and on all the rows that another release has saved.
+  fn invariants(before: State, after: State, edit checks: saved_state.Checks) {
+    State { cleanups, .. } = after
+
+    are_sound =
+      cleanups.all_changes(before.cleanups, (_, _, now) => now?.draft.has_sound_picks() != false)
+    checks.guard_rule("each pick gives a housemate a different job of an open draft", are_sound)
+
+    are_even = cleanups.all_changes(before.cleanups, (_, _, now) => now?.draft.is_even() != false)
+    checks.guard_rule("nobody is ahead by more than the longest job", are_even)
+
+    // A start has an empty `before`. The prover can't follow the guards above there, so this walks
+    // the rows for it.
+    is_valid = before.cleanups.size() > 0 or after.has_sound_drafts()
+    checks.guard_rule("every saved draft is sound", is_valid)
+    prove if checks.have_passed() { is_valid }
+    prove if is_valid and before.cleanups.size() == 0 { after.is_valid() }
+    proved require if before.is_valid() and checks.have_passed() { after.is_valid() }
   }
 }

@@ -178,3 +178,34 @@ test "only its owner or the organizer ticks off a job, and only after the draft"
   expect rule_against("bo", finished, it => it.done_job_ids.clear()) == rule
   expect rule_against("cy", it => it.done_job_ids.push("0")) == rule
 }
+
+// ## Invariants
+// No fair change could lead to these drafts, so each is planted, and then saved under a new name.
+
+fn rule_against_keeping(plant: fn(edit Draft)) -> Text {
+  var before = mid_draft()
+  _ = before.cleanups.update("1", it => plant(edit it.draft))
+  rule_against("cy", before, it => { it.heading.title = "Renamed" })
+}
+
+test "someone may be ahead by the longest job, but not by a minute more" {
+  expect rule_against_keeping(_ => {}) == ""
+  expect rule_against_keeping(draft => {
+    draft.jobs[2] = job_of("2", 1)
+    draft.picks.push(pick_of("1", "ann", :in_person, "ann"))
+    draft.picks.push(Pick { ..pick_of("2", "cy", :in_person, "cy"), job: job_of("2", 1) })
+  }) == "nobody is ahead by more than the longest job"
+}
+
+test "each saved pick gives a housemate a different job of an open draft" {
+  rule = "each pick gives a housemate a different job of an open draft"
+  expect rule_against_keeping(draft => { draft.is_open = false }) == rule
+  for pick in [
+    pick_of("0", "ann", :in_person, "ann"),
+    pick_of("unlisted", "ann", :in_person, "ann"),
+    pick_of("1", "di", :wish_list, "cy"),
+    pick_of("1", "ann", :wish_list, "di"),
+  ] {
+    expect rule_against_keeping(draft => draft.picks.push(pick)) == rule
+  }
+}
