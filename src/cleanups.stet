@@ -51,6 +51,12 @@ export mutation rename(user: User, edit db: State, id: Text, change: Edit<Headin
 
 export mutation delete(user: User, edit db: State, id: Text) {
   cleanup = access.as_organizer(db, user, id)
-  for housemate_id in cleanup.draft.order { db.wish_lists.remove((id, housemate_id)) }
+  order = cleanup.draft.order
+  for place, housemate_id in order {
+    invariant every earlier in 0..place { db.wish_lists.row((id, order[earlier])) is none }
+
+    db.wish_lists.remove((id, housemate_id))
+  }
+
   db.cleanups.remove(id)
 }

@@ -119,6 +119,20 @@ pub fn replaces_link_on_removal(before: Cleanup?, after: Cleanup?, user_id: Str)
     or was.draft.order.all(id => id == user_id or now.draft.order.has(id))
 }
 
+pub fn leaves_no_list_behind(
+  before: Cleanup?,
+  after: Cleanup?,
+  has_list: fn(Text) -> Bool,
+) -> Bool {
+  was = before else return true
+  was.draft.order.all(id => after?.draft.order.has(id) == true or not has_list(id))
+}
+
+pub spec fn repeats_no_wish(before: State, after: State, id: Text, owner_id: Text) -> Bool {
+  (was, now) = (before.wishes_of(id, owner_id), after.wishes_of(id, owner_id))
+  if was.all_distinct(wish => wish) { now.all_distinct(wish => wish) }
+}
+
 pub fn is_ticked_by_owner(before: Cleanup?, after: Cleanup?, user_id: Str) -> Bool {
   now = after else return true
   was = before else return now.done_job_ids.is_empty()

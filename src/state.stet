@@ -183,9 +183,24 @@ pub State is saved_state.Stored {
     kept_own_list = tx.keeps_rule("only its owner changes a wish list", only_own_list)
     proved require kept_own_list
 
+    is_housemates = wish_lists.all_changes(before.wish_lists, ((id, owner_id), _, list) => {
+      list is none or cleanups.get(id)?.draft.order.has(owner_id) == true
+    })
+
+    kept_housemates = tx.keeps_rule("only a housemate saves a wish list", is_housemates)
+    proved require kept_housemates
+
+    is_erased = cleanups.all_changes(before.cleanups, (id, was, now) => {
+      rules.leaves_no_list_behind(was, now, owner_id => wish_lists.has((id, owner_id)))
+    })
+
+    kept_erased = tx.keeps_rule("a wish list goes when its owner does", is_erased)
+    proved require kept_erased
+
     if not tx.skips_proof {
-      // This is only proved, since checking it would mean opening someone's wish list.
+      // These two are only proved, since checking them would mean opening someone's wish list.
       proved require every id: Text { rules.follows_the_wish_list(before, after, id) }
+      proved require every key: (Text, Text) { rules.repeats_no_wish(before, after, key.0, key.1) }
 
       // No mutation is ever stopped by the invariants below.
       proved require if before.is_valid() { after.is_valid() }

@@ -170,6 +170,29 @@ test "only its owner changes a wish list" {
   expect broken_rule(before, "cy", db => db.wish_lists.remove(("1", "bo"))) == rule
 }
 
+test "only a housemate saves a wish list" {
+  (id, user_id) = each(("1", "di"), ("deleted", "bo"))
+  list = Private(user_id, WishList { ranking: ["1"] })
+  expect broken_rule(mid_draft(), user_id, db => db.wish_lists.put((id, user_id), list))
+    == "only a housemate saves a wish list"
+}
+
+test "a wish list goes when its owner leaves or is removed, or the cleanup is deleted" {
+  planning = still_planning()
+  rule = "a wish list goes when its owner does"
+  expect rule_against("ann", planning, it => { it.draft.order = ["cy", "bo"] }) == rule
+  expect rule_against("cy", planning, it => {
+    it.draft.order = ["cy", "bo"]
+    it.invitation_code = "new"
+  }) == rule
+
+  expect broken_rule(planning, "cy", db => db.cleanups.remove("1")) == rule
+  expect broken_rule(planning, "cy", db => {
+    db.cleanups.remove("1")
+    db.wish_lists.remove(("1", "ann"))
+  }) == ""
+}
+
 test "only its owner or the organizer ticks off a job, and only after the draft" {
   finished = after_draft()
   rule = "only its owner or the organizer ticks off a job"
