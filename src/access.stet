@@ -49,6 +49,8 @@ pub fn by_invitation(db: State, code: Str) -> (Text, Cleanup) {
 
 // The ids of the cleanups that the user is in, newest first.
 pub fn cleanup_ids(db: State, user: User) -> List<Text> {
+  claim every id: Text { result.has(id) == db.has_housemate(id, user.id) }
+
   db.cleanup_ids_of(user.id).sorted().reversed()
 }
 

@@ -5,6 +5,7 @@ import ../share/details { Heading }
 import ../share/jobs { Stage }
 import ./access
 import ./account { name_of }
+import ./draft { Draft }
 import ./state { Cleanup, State }
 
 pub data Summary {
@@ -20,6 +21,11 @@ pub data Summary {
 
 // The user's cleanups, newest first.
 export query mine(user: User, db: State) -> List<Summary> {
+  claim succeeds and result.map(it => it.id) == access.cleanup_ids(db, user)
+  claim succeeds and every summary in result {
+    db.cleanups.row(summary.id) is some(saved) and is_the_turn(summary.turn, saved.draft)
+  }
+
   access.cleanup_ids(db, user).map(id => summarize(one(user, db, id)))
 }
 
@@ -37,6 +43,16 @@ fn summarize(board: Board) -> Summary {
 }
 
 export query one(user: User, db: State, id: Text) -> Board {
+  claim succeeds == db.has_housemate(id, user.id)
+  claim if succeeds and db.cleanups.row(id) is some(saved) {
+    result.id == id
+      and shows_the_plan(result, saved, user.id)
+      and shows_the_housemates(result, db, saved, user.id)
+      and shows_the_picks(result, db, saved, user.id)
+      and is_the_turn(result.turn, saved.draft)
+      and (if result.turn is some(next) { result.housemates.has(next) })
+  }
+
   cleanup = access.as_housemate(db, user, id)
   draft = cleanup.draft
   stage = draft.stage()
@@ -82,4 +98,49 @@ fn shown_picks(user: User, cleanup: Cleanup, housemates: [Housemate]) -> List<Sh
       may_tick: access.may_tick(user, cleanup, pick),
     }
   })
+}
+
+// ## What a board has to show
+
+spec fn shows_the_plan(board: Board, saved: Cleanup, user_id: Text) -> Bool {
+  is_organizer = user_id == saved.organizer_id
+  board.heading == saved.heading
+    and board.jobs == saved.draft.jobs
+    and board.stage == saved.draft.stage()
+    and board.i_organize == is_organizer
+    and board.invitation_code == (if is_organizer { some(saved.invitation_code) } else { none })
+}
+
+spec fn shows_the_housemates(board: Board, db: State, saved: Cleanup, user_id: Text) -> Bool {
+  board.housemates.size == saved.draft.order.size and every place, shown in board.housemates {
+    shown.id == saved.draft.order[place]
+      and shown.seat == place + 1
+      and shown.name == (db.names.row(shown.id) else "")
+      and shown.is_me == (shown.id == user_id)
+      and shown.is_organizer == (shown.id == saved.organizer_id)
+      and shown.has_wish_list == (db.wish_lists.row((board.id, shown.id)) is not none)
+  }
+}
+
+spec fn shows_the_picks(board: Board, db: State, saved: Cleanup, user_id: Text) -> Bool {
+  board.picks.size == saved.draft.picks.size and every index, shown in board.picks {
+    pick = saved.draft.picks[index]
+    shown.number == index + 1
+      and shown.job == pick.job
+      and shown.housemate.id == pick.housemate_id
+      and board.housemates.has(shown.housemate)
+      and shown.method == pick.method
+      and shown.made_by == (db.names.row(pick.made_by) else "")
+      and shown.made_at == pick.made_at
+      and shown.is_done == saved.done_job_ids.has(pick.job.id)
+      and shown.may_tick == (user_id == pick.housemate_id or user_id == saved.organizer_id)
+  }
+}
+
+spec fn is_the_turn(shown: Housemate?, draft: Draft) -> Bool {
+  if draft.stage() is :drafting {
+    shown is some(next) and draft.is_due(next.id)
+  } else {
+    shown is none
+  }
 }

@@ -19,6 +19,11 @@ pub data Invitation {
 }
 
 export query invitation(user: User, db: State, code: Text) -> Invitation {
+  claim succeeds == any id: Text { db.cleanups.row(id)?.invitation_code == code }
+  claim if succeeds and result.cleanup_id is some(joined_id) {
+    db.has_housemate(joined_id, user.id)
+  }
+
   (id, cleanup) = access.by_invitation(db, code)
   Invitation {
     heading: cleanup.heading,
