@@ -22,14 +22,16 @@ pub data Summary {
 // The user's cleanups, newest first.
 export query mine(user: User, db: State) -> List<Summary> {
   claim succeeds and result.map(it => it.id) == access.cleanup_ids(db, user)
-  claim succeeds and every summary in result {
-    db.cleanups.row(summary.id) is some(saved) and is_the_turn(summary.turn, saved.draft)
-  }
+  claim succeeds and every summary in result { summary.is_true_of(db, user.id) }
 
-  access.cleanup_ids(db, user).map(id => summarize(one(user, db, id)))
+  access.cleanup_ids(db, user).map(id => summarize(user, db, id))
 }
 
-fn summarize(board: Board) -> Summary {
+fn summarize(user: User, db: State, id: Text) -> Summary {
+  claim succeeds == db.has_housemate(id, user.id)
+  claim if succeeds { result.id == id and result.is_true_of(db, user.id) }
+
+  board = one(user, db, id)
   Summary {
     id: board.id,
     heading: board.heading,
@@ -47,10 +49,9 @@ export query one(user: User, db: State, id: Text) -> Board {
   claim if succeeds and db.cleanups.row(id) is some(saved) {
     result.id == id
       and shows_the_plan(result, saved, user.id)
-      and shows_the_housemates(result, db, saved, user.id)
+      and are_the_housemates(result.housemates, db, id, user.id)
       and shows_the_picks(result, db, saved, user.id)
-      and is_the_turn(result.turn, saved.draft)
-      and (if result.turn is some(next) { result.housemates.has(next) })
+      and is_the_turn(result.turn, result.housemates, saved.draft)
   }
 
   cleanup = access.as_housemate(db, user, id)
@@ -111,14 +112,15 @@ spec fn shows_the_plan(board: Board, saved: Cleanup, user_id: Text) -> Bool {
     and board.invitation_code == (if is_organizer { some(saved.invitation_code) } else { none })
 }
 
-spec fn shows_the_housemates(board: Board, db: State, saved: Cleanup, user_id: Text) -> Bool {
-  board.housemates.size == saved.draft.order.size and every place, shown in board.housemates {
+spec fn are_the_housemates(housemates: [Housemate], db: State, id: Text, user_id: Text) -> Bool {
+  saved = db.cleanups.row(id) else return false
+  housemates.size == saved.draft.order.size and every place, shown in housemates {
     shown.id == saved.draft.order[place]
       and shown.seat == place + 1
       and shown.name == (db.names.row(shown.id) else "")
       and shown.is_me == (shown.id == user_id)
       and shown.is_organizer == (shown.id == saved.organizer_id)
-      and shown.has_wish_list == (db.wish_lists.row((board.id, shown.id)) is not none)
+      and shown.has_wish_list == (db.wish_lists.row((id, shown.id)) is not none)
   }
 }
 
@@ -137,10 +139,18 @@ spec fn shows_the_picks(board: Board, db: State, saved: Cleanup, user_id: Text) 
   }
 }
 
-spec fn is_the_turn(shown: Housemate?, draft: Draft) -> Bool {
-  if draft.stage() is :drafting {
-    shown is some(next) and draft.is_due(next.id)
-  } else {
-    shown is none
-  }
+spec fn is_the_turn(shown: Housemate?, housemates: [Housemate], draft: Draft) -> Bool {
+  if draft.stage() is not :drafting { return shown is none }
+  shown is some(next) and draft.is_due(next.id) and housemates.has(next)
+}
+
+pub spec fn Summary.is_true_of(self, db: State, user_id: Text) -> Bool {
+  saved = db.cleanups.row(@id) else return false
+  @heading == saved.heading
+    and @stage == saved.draft.stage()
+    and are_the_housemates(@housemates, db, @id, user_id)
+    and @job_count == saved.draft.jobs.size
+    and @done_count == saved.draft.picks.count(pick => saved.done_job_ids.has(pick.job.id))
+    and @minutes == saved.draft.jobs.sum(job => Int(job.minutes))
+    and is_the_turn(@turn, @housemates, saved.draft)
 }
