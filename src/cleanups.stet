@@ -1,11 +1,12 @@
 // Starting a cleanup, and what can be done to one as a whole.
 import calls { Edit }
 import server/backend { Tx, User }
+import server/private_rows { Private }
+import server/store
 import ../share/details { Heading }
-import ./state { Cleanup, State }
+import ./state { Cleanup, State, WishList }
 import ./draft { Draft }
 import ./access
-import ./rules
 
 // Returns the new cleanup's id.
 export mutation start(user: User, edit db: State, edit tx: Tx, heading: Heading) -> Text {
@@ -30,10 +31,13 @@ export mutation start_again(
 
   earlier = access.as_housemate(db, user, id).draft
   if earlier.stage() is not :finished { fail calls.invalid("Finish this draft first.") }
-  order = earlier.order[1..] + earlier.order[..1]
-  prove every it in order { earlier.order.has(it) }
-  prove rules.is_carried_over(earlier, order)
-  add(edit db, edit tx, user, heading, Draft { order, jobs: earlier.jobs })
+  add(edit db, edit tx, user, heading, carried_over(earlier))
+}
+
+fn carried_over(earlier: Draft) -> Draft {
+  claim every id in result.order { earlier.order.has(id) }
+
+  Draft { order: earlier.order[1..] + earlier.order[..1], jobs: earlier.jobs }
 }
 
 fn add(edit db: State, edit tx: Tx, organizer: User, heading: Heading, draft: Draft) -> Text {
@@ -51,12 +55,21 @@ export mutation rename(user: User, edit db: State, id: Text, change: Edit<Headin
 
 export mutation delete(user: User, edit db: State, id: Text) {
   cleanup = access.as_organizer(db, user, id)
-  order = cleanup.draft.order
-  for place, housemate_id in order {
-    invariant every earlier in 0..place { db.wish_lists.row((id, order[earlier])) is none }
+  remove_lists(edit db.wish_lists, id, cleanup.draft.order)
+  db.cleanups.remove(id)
+}
 
-    db.wish_lists.remove((id, housemate_id))
+fn remove_lists(
+  edit lists: store.Table<(Text, Text), Private<WishList>>,
+  id: Text,
+  owner_ids: [Text],
+) {
+  claim every key: (Text, Text) {
+    identical(
+      lists.row(key),
+      if key.0 == id and owner_ids.has(key.1) { none } else { (old lists).row(key) },
+    )
   }
 
-  db.cleanups.remove(id)
+  for owner_id in owner_ids { lists.remove((id, owner_id)) }
 }

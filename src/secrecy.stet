@@ -1,9 +1,19 @@
 // Proofs that nobody is told anything of what's in another's wish list. Each makes one call on two
 // servers that differ only in that, and compares the replies or refusals. None is ever called.
-import server/backend { User }
+// Add each new query or mutation that takes the State.
+import calls { Edit, Seen }
+import server/backend { Tx, User }
+import ../share/details { Heading }
+import ../share/jobs { Job, JobDetails }
+import ../share/ranking { Spot }
 import ./account
 import ./boards { Summary }
+import ./checklist
+import ./cleanups
+import ./draft { Choice }
 import ./housemates
+import ./picking
+import ./planning
 import ./state { State }
 import ./wishes
 
@@ -83,4 +93,149 @@ proof fn summaries_agree(
   claim identical(summary, other_summary)
 
   prove identical(summary.housemates, other_summary.housemates)
+}
+
+// ## Mutations
+
+// The two servers, each about to make a change in a copy of `tx`.
+pub type Servers { one: State, other: State, owner_id: Text, tx: Tx }
+  claim differ_only_in_wishes(@one, @other, @owner_id)
+
+// They also have to be left differing only in those lists. So a mutation can't copy a wish to where
+// a later call would show it.
+fn Servers.agree<T, E>(self, call: fn(edit State, edit Tx) -> T fails E) -> ProofOnly<Bool> {
+  (reply, one) = tried(copy @one, copy @tx, call)
+  (other_reply, other) = tried(copy @other, copy @tx, call)
+  proof_only(identical(reply, other_reply) and differ_only_in_wishes(one, other, @owner_id))
+}
+
+fn tried<T, E>(
+  take db: State,
+  take tx: Tx,
+  call: fn(edit State, edit Tx) -> T fails E,
+) -> (Outcome<T, E>, State) {
+  // allow(lost-edit): nothing here is meant to be saved.
+  reply = outcome(() => call(edit db, edit tx))
+  (reply, db)
+}
+
+pub fn cleanups_hide_wishes(
+  both: Servers,
+  user: User,
+  id: Text,
+  heading: Heading,
+  change: Edit<Heading>,
+) -> ProofOnly<Bool> fails nothing {
+  claim result
+
+  start = both.agree((db, tx) => cleanups.start(user, edit db, edit tx, heading))
+  start_again = both.agree((db, tx) => cleanups.start_again(user, edit db, edit tx, id, heading))
+  rename = both.agree((db, _) => cleanups.rename(user, edit db, id, change))
+  delete = both.agree((db, _) => cleanups.delete(user, edit db, id))
+  proof_only(start and start_again and rename and delete)
+}
+
+pub fn coming_and_going_hide_wishes(
+  both: Servers,
+  user: User,
+  id: Text,
+  code: Text,
+  who: Text,
+) -> ProofOnly<Bool> fails nothing {
+  claim result
+
+  join = both.agree((db, _) => housemates.join(user, edit db, code))
+  leave = both.agree((db, _) => housemates.leave(user, edit db, id))
+  remove = both.agree((db, tx) => housemates.remove(user, edit db, edit tx, id, who))
+  proof_only(join and leave and remove)
+}
+
+pub fn organizing_hides_wishes(
+  both: Servers,
+  user: User,
+  id: Text,
+  order: List<Text>,
+  who: Text,
+) -> ProofOnly<Bool> fails nothing {
+  claim result
+
+  set_order = both.agree((db, _) => housemates.set_order(user, edit db, id, order))
+  make_organizer = both.agree((db, _) => housemates.make_organizer(user, edit db, id, who))
+  proof_only(set_order and make_organizer)
+}
+
+pub fn planning_hides_wishes(
+  both: Servers,
+  user: User,
+  id: Text,
+  job_id: Text,
+  details: JobDetails,
+  change: Edit<JobDetails>,
+  seen: Seen<Job>,
+  order: List<Text>,
+) -> ProofOnly<Bool> fails nothing {
+  claim result
+
+  add_job = both.agree((db, tx) => planning.add_job(user, edit db, edit tx, id, details))
+  change_job = both.agree((db, _) => planning.change_job(user, edit db, id, job_id, change))
+  remove_job = both.agree((db, _) => planning.remove_job(user, edit db, id, seen))
+  open_draft = both.agree((db, _) => planning.open_draft(user, edit db, id, order))
+  back_to_planning = both.agree((db, _) => planning.back_to_planning(user, edit db, id))
+  proof_only(add_job and change_job and remove_job and open_draft and back_to_planning)
+}
+
+pub fn drafting_hides_wishes(
+  both: Servers,
+  user: User,
+  id: Text,
+  number: Int,
+  job_id: Text,
+  spot: Spot,
+  is_done: Bool,
+) -> ProofOnly<Bool> fails nothing {
+  proved require user.id != both.owner_id
+  claim result
+
+  pick = both.agree((db, tx) => picking.pick(user, tx.now, edit db, id, number, job_id))
+  rank = both.agree((db, _) => wishes.rank(user, edit db, id, job_id, spot))
+  set_done = both.agree((db, _) => checklist.set_done(user, edit db, id, job_id, is_done))
+  proof_only(pick and rank and set_done)
+}
+
+// A run shows the job that it chose and how, and nothing more.
+pub fn run_shows_only_its_choice(
+  both: Servers,
+  user: User,
+  id: Text,
+  number: Int,
+) -> ProofOnly<Bool> fails nothing {
+  proved require not would_choose_differently(both.one, both.other, id, both.owner_id)
+  claim result
+
+  both.agree((db, tx) => picking.run_wish_list(user, tx.now, edit db, id, number))
+}
+
+// Even lists that would choose differently get the same refusal, so a list can't be sounded out.
+pub fn refused_run_hides_wishes(both: Servers, user: User, id: Text, number: Int) -> ProofOnly<Bool>
+    fails nothing {
+  claim result
+
+  reply_alike(both.one, both.other, saved => {
+    var db = copy saved
+
+    // allow(lost-edit): only the reply is compared.
+    picking.run_wish_list(user, both.tx.now, edit db, id, number)
+  })
+}
+
+spec fn would_choose_differently(one: State, other: State, id: Text, owner_id: Text) -> Bool {
+  draft = one.cleanups.row(id)?.draft else return false
+  (ranking, other_ranking) = (one.wishes_of(id, owner_id), other.wishes_of(id, owner_id))
+  draft.is_due(owner_id) and any choice: Choice {
+    any other_choice: Choice {
+      choice != other_choice
+        and draft.is_chosen_by(ranking, choice.job, choice.method)
+        and draft.is_chosen_by(other_ranking, other_choice.job, other_choice.method)
+    }
+  }
 }
