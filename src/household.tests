@@ -1,7 +1,8 @@
 // The household that most scenes start from.
 import calls { ExportCall }
+import tasks
 import test_tabs { BrowserTab }
-import server/scenarios { TestClient }
+import server/scenarios { Reply, TestClient }
 import ../share/board { Board }
 import ../share/details { Heading, Title }
 import ../share/jobs { Job, JobDetails, Minutes }
@@ -112,4 +113,13 @@ pub fn Household.wishes_of(self, person: TestClient) -> List<Text> {
 pub fn refusal<T: Owned>(person: TestClient, call: ExportCall<T>) -> Text {
   _ = person.send(call) catch error { return error.message }
   ""
+}
+
+// Makes `count` calls at once, and returns each one's reply. A scene is too long for one simulation
+// to try many schedules, so the test is repeated for every order in which the calls could start.
+pub fn race(count: Int, send: concurrent fn(Int) -> Reply) -> List<Reply> {
+  var order = List<Int>()
+  for call in 0..count { order.insert(each(0..=call), call) }
+  replies = simulate(only: [], () => tasks.map_index(count, i => (order[i], send(order[i]))))
+  replies.sorted_by(it => it.0).map(it => it.1)
 }

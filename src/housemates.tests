@@ -1,10 +1,11 @@
 import tasks
 import test_tabs { css, open_tab, wait }
-import server/scenarios
+import server/scenarios { stored_rows }
 import ./account { join_by_form, joined }
-import ./household { gathered, refusal }
+import ./household { gathered, planned, race, refusal }
 import ./main { play }
 import ./boards
+import ./wishes
 
 with scenarios
 
@@ -35,6 +36,24 @@ test "someone who is removed can't see the cleanup, or come back by their link" 
     expect home.bo.send(Server.boards.mine()).is_empty()
     expect home.bo.send(Server.boards.one(home.id)) fails e and e.kind is :not_found
     expect home.bo.send(Server.housemates.join(old_code)) fails e and e.kind is :not_found
+  })
+}
+
+test "someone who rejoins and wishes just as they're removed ends up out, with no list" {
+  play(() => {
+    home = planned()
+    home.wish(home.cy, ["Oven"])
+    removing = Server.housemates.remove(home.id, home.id_of("Bo"))
+    joining = Server.housemates.join(home.code())
+    wishing = Server.wishes.rank(home.id, home.job("Sink").id, :last)
+    _ = race(3, i => match i {
+      0 => home.ann.post_call(removing)
+      1 => home.bo.post_call(joining)
+      else => home.bo.post_call(wishing)
+    })
+
+    expect home.names() == ["Ann", "Cy"]
+    expect stored_rows("wish_lists").size == 1 and home.wishes_of(home.cy) == ["Oven"]
   })
 }
 

@@ -1,8 +1,7 @@
 import calls { Edit, Seen }
-import tasks
 import server/scenarios { kill, start }
 import ./account { joined }
-import ./household { gathered, kitchen_job, opened, planned, refusal }
+import ./household { gathered, kitchen_job, opened, planned, race, refusal }
 import ./main { play }
 import ./planning
 import ./housemates
@@ -78,11 +77,10 @@ test "of several picks that are sent at once, just one is made" {
       (home.cy, home.picking("Bins")),
       (home.bo, home.picking("Sink")),
     ]
-    simulate(only: [], () => {
-      replies = tasks.map_index(tries.size, i => tries[i].0.post_call(tries[i].1))
-      expect replies.count(reply => reply.status() == 200) == 1
-      expect home.board().picks.map(it => it.housemate.name) == ["Ann", "Bo", "Cy"]
-    })
+    replies = race(tries.size, i => tries[i].0.post_call(tries[i].1))
+    expect replies.count(reply => reply.status() == 200) == 1 and replies[3].status() != 200
+    won = if replies[2].status() == 200 { "Bins" } else { "Sink" }
+    expect home.picks() == ["Ann Oven in_person", "Bo Tiles in_person", "Cy {won} in_person"]
   })
 }
 
@@ -134,10 +132,26 @@ test "someone who picks just as their list is run gets one job, though they keep
       (home.ann, home.running()),
       (home.cy, home.picking("Bins")),
     ]
-    simulate(only: [], () => {
-      replies = tasks.map_index(tries.size, i => tries[i].0.post_call(tries[i].1))
-      expect replies.count(reply => reply.contains("Another pick was made")) == 2
-      expect home.picks().size == 3 and home.board().turn?.name == "Cy"
+    replies = race(tries.size, i => tries[i].0.post_call(tries[i].1))
+    expect replies.count(reply => reply.contains("Another pick was made")) == 2
+    won = if replies[2].status() == 200 { "Bins in_person" } else { "Sink wish_list" }
+    expect home.picks() == ["Ann Oven in_person", "Bo Tiles in_person", "Cy {won}"]
+    expect home.board().turn?.name == "Cy"
+  })
+}
+
+test "while people come and go, a draft opens with the order that was seen or not at all" {
+  play(() => {
+    (home, di) = (planned(), joined("Di"))
+    (opening, joining) = (home.opening(), Server.housemates.join(home.code()))
+    replies = race(3, i => match i {
+      0 => home.ann.post_call(opening)
+      1 => home.bo.post_call(Server.housemates.leave(home.id))
+      else => di.post_call(joining)
     })
+
+    outcome = (replies.map(reply => reply.status()), home.board().stage, home.names().join(" "))
+    expect outcome is ([200, 400, 400], :drafting, "Ann Bo Cy")
+      | ([400, 200, 200], :planning, "Ann Cy Di")
   })
 }
