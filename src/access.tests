@@ -70,6 +70,20 @@ test "housemates aren't sent each other's email addresses" {
   })
 }
 
+test "the link is in no reply to a housemate, even one who used to organize" {
+  play(() => {
+    home = planned()
+    (board, code) = (Server.boards.one(home.id), home.code())
+    home.ann.send(Server.housemates.make_organizer(home.id, home.id_of("Cy")))
+    expect home.cy.post_call(board).contains(code)
+    for person in [home.ann, home.bo] {
+      for reply in [person.post_call(board), person.post_call(Server.boards.mine())] {
+        expect reply.contains("Spring clean") and not reply.contains(code)
+      }
+    }
+  })
+}
+
 // This finds each export by itself, and fails if it lets one household see or change another's.
 test "each route keeps households apart" {
   set_time_limit(10m)

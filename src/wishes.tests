@@ -1,7 +1,9 @@
 import test_tabs { css, wait }
 import server/scenarios { anonymous }
 import server/two_worlds
-import ./household { opened, planned, refusal }
+import ../share/jobs { Stage }
+import ./checklist
+import ./household { Household, opened, planned, refusal }
 import ./housemates
 import ./main { play }
 import ./planning
@@ -37,7 +39,7 @@ test "someone who leaves loses their wish list, and a cleanup with lists can be 
 // The others then make every call there is, and none of their replies may differ.
 test "not even the organizer can tell what's on a wish list" {
   set_time_limit(10m)
-  is_run = each(false, true)
+  stage = each(Stage.all)
   two_worlds.run(play, worlds => {
     home = planned()
     home.wish(home.bo, ["Sink", "Bins"])
@@ -49,15 +51,43 @@ test "not even the organizer can tell what's on a wish list" {
       () => home.bo.post_call(Server.wishes.rank(home.id, oven, :before(sink))),
     )
 
+    replan(home)
+
     // Once Sink and Oven have gone, both lists choose Bins, though from different ranks.
-    if is_run {
+    if stage is not :planning {
       home.ann.send(Server.planning.remove_job(home.id, calls.Seen.of(home.job("Sink"))))
       home.ann.send(home.opening())
       home.ann.send(home.picking("Oven"))
       home.ann.send(home.running())
       home.cy.send(home.picking("Floor"))
     }
+
+    // Both lists have now run out.
+    if stage is :finished {
+      for _ in 0..2 { home.ann.send(home.running()) }
+      _ = home.cy.send(Server.cleanups.start_again(home.id, home.board().heading))
+    }
+
+    // These need arguments that agree, which two_worlds can't make up. Most are refused.
+    for person in [home.ann, home.cy] {
+      _ = person.post_call(Server.checklist.set_done(home.id, oven, true))
+      _ = person.post_call(home.picking("Oven"))
+    }
+
+    expect home.board().stage == stage
   })
+}
+
+// The others change the plan, in ways that leave it as it was.
+fn replan(home: Household) {
+  oven = home.job("Oven")
+  unchanged = calls.Edit.of(oven.details(), oven.details())
+  _ = home.ann.send(Server.planning.change_job(home.id, oven.id, unchanged))
+  home.cy.send(Server.housemates.leave(home.id))
+  _ = home.cy.send(Server.housemates.join(home.code()))
+  home.ann.send(Server.housemates.set_order(home.id, home.board().order()))
+  home.ann.send(home.opening())
+  home.ann.send(Server.planning.back_to_planning(home.id))
 }
 
 // ## Through the page
