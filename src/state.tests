@@ -65,6 +65,10 @@ fn rule_against_pick(job_id: Str, housemate_id: Str, method: Method, made_by: St
 test "a pick is final" {
   expect rule_against("cy", it => it.draft.picks.clear()) == "a pick is final"
   expect rule_against("cy", it => { it.draft.picks[0].housemate_id = "bo" }) == "a pick is final"
+
+  // The other rules look at one new pick, so a second would get past them.
+  two_picks = [pick_of("1", "ann", :in_person, "ann"), pick_of("2", "bo", :in_person, "ann")]
+  expect rule_against("ann", it => it.draft.picks.extend(two_picks)) == "a pick is final"
 }
 
 test "a job is drafted only once, and only if it's listed" {
@@ -79,11 +83,19 @@ test "a pick can't go to someone with more minutes, or to the later of two who t
     == "each pick goes to whoever has the turn"
 }
 
+test "nobody has the turn until the draft opens" {
+  first = pick_of("0", "cy", :in_person, "cy")
+  expect rule_against("cy", still_planning(), it => it.draft.picks.push(first))
+    == "each pick goes to whoever has the turn"
+}
+
 test "only the organizer picks for someone else, and never by hand" {
   rule = "only the organizer picks for someone else"
   expect rule_against_pick("1", "ann", :wish_list, "cy") == ""
   expect rule_against_pick("1", "ann", :wish_list, "bo") == rule
   expect rule_against_pick("1", "ann", :in_person, "cy") == rule
+  expect rule_against("cy", it => it.draft.picks.push(pick_of("1", "ann", :wish_list, "bo")))
+    == rule
 }
 
 test "a run can't be put down to a list that isn't there, or call a long job the shortest" {
@@ -117,6 +129,8 @@ test "only the organizer changes the plan, though others can join it and leave i
   expect rule_against("bo", planning, it => it.draft.jobs.clear()) == rule
   expect rule_against("bo", planning, it => { it.draft.is_open = true }) == rule
   expect rule_against("bo", planning, it => { it.organizer_id = "bo" }) == rule
+  expect rule_against("bo", planning, it => { it.heading.title = "Mine now" }) == rule
+  expect rule_against("bo", planning, it => { it.invitation_code = "known to Bo" }) == rule
   expect broken_rule(planning, "bo", db => db.cleanups.remove("1")) == rule
 }
 
@@ -142,6 +156,24 @@ test "a new cleanup has just its organizer, or the household of a draft that the
   expect rule_against_starting(after_draft(), "bo", ["ann", "bo", "cy"]) == ""
   expect rule_against_starting(mid_draft(), "bo", ["ann", "bo", "cy"]) == rule
   expect rule_against_starting(after_draft(), each("bo", "di"), ["ann", "bo", "cy", "di"]) == rule
+}
+
+test "a cleanup can't be started for someone else, or with picks or ticks" {
+  alone = Draft { ..open_draft([30]), order: ["di"] }
+  heading = Heading { title: "Summer clean", day: none }
+  fresh = Cleanup { heading, organizer_id: "di", invitation_code: "next", draft: alone }
+  picked = Draft { ..alone, picks: [pick_of("0", "di", :in_person, "di")] }
+  (user_id, next, rule) = each(
+    ("bo", fresh, "only the organizer changes the plan"),
+    ("di", Cleanup { ..fresh, draft: picked }, "a pick is final"),
+    (
+      "di",
+      Cleanup { ..fresh, done_job_ids: ["0"] },
+      "only its owner or the organizer ticks off a job",
+    ),
+  )
+
+  expect broken_rule(State {}, user_id, db => db.cleanups.insert("2", next)) == rule
 }
 
 test "removing a housemate replaces the link, though leaving needn't" {
