@@ -15,7 +15,8 @@ Anyone can create an account. Whoever starts a cleanup is its *organizer*, and i
 - The jobs, their lengths, the housemates and their order can't change while the draft is open, or after its first pick.
 - A pick is final.
 - You make your own picks. Only the organizer can pick for you, and only by running your wish list.
-- A wish list takes its highest-ranked job that's still free.
+- A run takes the highest-ranked free job on the list of whoever has the turn, and records how it was chosen.
+- Moving or removing one wish keeps the others in their order, and no job is on a list twice.
 - Nobody ends up ahead of a housemate by more than the longest job.
 
 ### Who may see what
@@ -27,15 +28,16 @@ Anyone can create an account. Whoever starts a cleanup is its *organizer*, and i
 ### Who may do what
 - Only the organizer can change the jobs, the order, the name or the day, open the draft, remove a housemate, hand over the role, or delete the cleanup.
 - The organizer is always one of the housemates, and nobody is in the order twice.
-- Only you can change your wish list.
+- Nobody is in the order unless they started the cleanup, joined it by its link, or were in the finished one that it was planned from.
+- Removing a housemate replaces the link, so that they can't come back by it.
+- Only you can change your wish list, and you lose it if you leave or are removed.
 - A job is ticked off only by whoever drafted it, or by the organizer, and only once the draft has finished.
 
 ## Other rules
 - A draft needs two housemates and one job. It finishes when the last job is taken.
 - A cleanup has up to 12 housemates and 100 jobs, and a job takes 1 to 600 minutes. Two jobs in one room can't have the same name.
 - People join by the link, at the end of the order, and can leave, until the draft opens. Until the first pick, the organizer can go back to planning.
-- Removing a housemate replaces the link, so that they can't come back by it. Whoever leaves or is removed loses their wish list.
-- A wish list can rank any of the jobs, and can be changed until the draft finishes.
+- A wish list can rank any of the jobs, and can be changed until the draft finishes. A wish that's moved in front of one that has since left the list goes last.
 - A pick or a run is refused if another pick was made since that screen was drawn.
 - The organizer can delete a cleanup at any stage, for everyone.
 - A cleanup's day is only a reminder. Nothing closes when it has passed.

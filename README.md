@@ -9,26 +9,51 @@ A household divides a big cleanup by taking turns picking jobs. One housemate li
 Start reading at src/draft.stet, which is the draft itself. src/state.stet and src/rules.stet hold every save to the rules, and src/access.stet says who may see and do what. The page is in site/, and share/ has what both sides use.
 
 ## What's proved
-These are proved for every mutation, and checked again on every save.
+### Of every save
+These are proved for every mutation, even one that's added later, and checked again on every save.
 - A job is drafted only once, and a pick never changes while its cleanup exists.
 - Each pick goes to whoever has the fewest minutes, and a tie to the earliest in the order.
+- In every saved cleanup, nobody is ahead of a housemate by more than its longest job. A new release also checks that of the cleanups that it finds, and doesn't start if one breaks it.
 - An open draft keeps its jobs and its order, and can't be closed after its first pick.
 - A pick in person is made by whoever gets the job, and any other pick by the organizer.
 - Only the organizer changes the plan, though others can join it and leave it.
-- Only its owner changes a wish list, unless it's deleted along with their place in the cleanup.
+- Nobody can put anyone else in the order, except by starting a cleanup with housemates from a finished draft of their own.
+- Only its owner changes a wish list. It's deleted when they leave or are removed, or with the cleanup.
 - Only whoever drafted a job, or the organizer, ticks it off, and only after the draft.
 
-These are proved of particular functions.
-- A ranking chooses its highest job that's free, or else a shortest one. That a run passes it the right person's list is only tested.
-- If nobody is ahead of a housemate by more than the longest job, that's still so after a pick.
-- What's in someone else's wish list makes no difference to the board or the wish list that you're sent. The compiler also checks that only two functions can open a list: one for its owner, and one for the organizer's run. A run does show the job that it chose.
+These two are proved in the same way, but a save doesn't check them, since it would have to open a wish list.
+- A run records the top free job on the saved list of whoever has the turn, or else the first listed of the shortest jobs left, and says which of those it was. A save checks only that they have a list, or that no shorter job was free.
+- No job comes to be on a wish list twice.
 
-The proofs take the word of Stet's store for what it saves, and say nothing of a call that panics.
+### Of particular calls
+- A pick is accepted just when it's the next one, it's your turn and the job is free, and it saves that job. A run is accepted just when it's the next pick and you're the organizer.
+- Adding, moving or removing a wish puts that job where you asked, and keeps the others in their order. Wishes for jobs that have been removed drop out. Any housemate can rank any listed job until the draft finishes, and is sent the list that they saved.
+- A board is sent to its housemates and nobody else. It has the saved jobs, order, picks and ticks and the true turn, and has the invitation link only for the organizer.
+- The home screen is sent just the cleanups that you're in, with their true turns and counts.
+- Only a cleanup's current link shows its invitation, or lets someone join.
+
+### That wish lists are private
+src/secrecy.stet makes each call that's given the saved cleanups on two servers, which differ only in what's on someone else's lists. A new call has to be added there by hand.
+- Every query and mutation gives the same reply or refusal on both, at any stage of a draft.
+- Every mutation saves the same on both, except that a run records the job that the list chose, and how.
+- The compiler also checks that only two functions can open a list: one for its owner, and one for the organizer's run.
+
+Who has saved a list isn't a secret, and nothing is proved about how long a call takes.
+
+### Where the proofs stop
+They take the word of Stet's store for what it saves, and of its sign-in for who is calling. They say nothing of a call that panics, and they end at what the server sends, before the page draws it.
+
+## What's checked on every call
+- Removing a housemate replaces the link. It's proved that no mutation saves a removal with the same link, but only because `remove` compares the new link with the old, and would panic if they matched. That a link can't be guessed, and never comes up again, rests on the store's ids.
+- Nobody sets someone else's name.
 
 ## What's only tested
-- That fair calls succeed, and that the rest are refused in plain words.
-- That strangers and other households see nothing, and that the remaining calls give away nothing of a wish list. That comparison doesn't reach `checklist.set_done` or a password reset, neither of which reads a list.
-- People acting at once, old screens, lost replies, crashes and restarts.
+- That the other fair calls succeed, and that refusals are in plain words.
+- The limits of 12 housemates and 100 jobs, that no job is listed twice in a room, and that a draft needs two housemates and a job.
+- That a stranger can't tell whether a cleanup exists, and that nobody is sent another's email address.
+- That the whole server, with its sign-in, gives away nothing of a wish list before, during or after a draft. That comparison doesn't reach the last step of a password reset, which reads no list.
+- Accounts, old screens, lost replies, crashes and restarts.
+- People acting at once. Four races are each run in every order in which their calls could start, with a sample of about ten schedules for each order.
 - The page, including its totals, bars, checklists and replay.
 - The largest draft, which test/full_house.mjs runs on the built server and compares with a plain model.
 
