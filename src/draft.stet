@@ -38,6 +38,7 @@ pub fn Draft.free_jobs(self) -> List<Job> {
 }
 
 pub fn Draft.stage(self) -> Stage {
+  claim (result is :planning) == (not @is_open)
   claim (result is :finished)
     == (@is_open and every job in @jobs {
       any pick in @picks { pick.job.id == job.id }

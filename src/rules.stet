@@ -85,8 +85,8 @@ pub fn is_planned_by_organizer(before: Cleanup?, after: Cleanup?, user_id: Str) 
       or new_order == old_order.filter(id => id != user_id))
 }
 
-// Nobody can put anyone else in the order, except by carrying them over from a
-// finished draft that they were in too. `db` is the state before the change.
+// Nobody can put anyone else in the order, except by carrying them over from a finished draft that
+// they were in too. `db` is the state before the change.
 pub fn seats_only_joiners(db: State, before: Cleanup?, after: Cleanup?, user_id: Text) -> Bool {
   order = after?.draft.order else return true
   if before is some(was) {
@@ -109,7 +109,7 @@ fn have_drafted_with(db: State, order: [Text], user_id: Text) -> Bool {
   ids.any(id => db.cleanups.get(id) is some(earlier) and is_carried_over(earlier.draft, order))
 }
 
-pub fn is_carried_over(earlier: Draft, order: [Text]) -> Bool {
+fn is_carried_over(earlier: Draft, order: [Text]) -> Bool {
   order.all(id => earlier.order.has(id)) and earlier.stage() is :finished
 }
 
