@@ -1,8 +1,11 @@
 // What the screens show of a draft. The expected figures are worked out by hand.
+import calls { Edit }
 import test_tabs { BrowserTab, css, wait }
 import server/scenarios
-import ./household { drafted, opened, planned }
+import ./household { drafted, kitchen_job, opened, planned }
+import ./housemates
 import ./main { play }
+import ./planning
 
 with scenarios, test_tabs
 
@@ -102,6 +105,25 @@ test "someone whose pick was overtaken on another device is told so" {
     expect not tab.is_visible("Take it")
     expect tab.has_text(css("body"), "This page changed before you could answer")
     expect home.picks() == ["Ann Bins in_person"]
+  })
+}
+
+test "a pick that arrives late doesn't take a job that has since been rewritten" {
+  play(() => {
+    home = opened()
+    home.ann.send(Server.housemates.make_organizer(home.id, home.id_of("Bo")))
+    (ann, sink) = (home.tab_for(home.ann), home.job("Sink"))
+    ann.click("Pick Sink")
+    ann.set_network(:late_request(2s))
+    ann.click("Take it")
+
+    rewritten = Edit.of(sink.details(), kitchen_job("Drains", 600))
+    home.bo.send(Server.planning.back_to_planning(home.id))
+    _ = home.bo.send(Server.planning.change_job(home.id, sink.id, rewritten))
+    home.bo.send(home.opening())
+    wait(5s)
+    expect home.picks() == []
+    expect ann.has_text(css("body"), "The plan has just changed.")
   })
 }
 

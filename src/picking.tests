@@ -64,6 +64,30 @@ test "an open draft's plan is fixed, and it can be closed again only before the 
   })
 }
 
+test "a pick, a run or an opening is refused if the plan has changed since it was shown" {
+  play(() => {
+    home = opened()
+    (id, sink) = (home.id, home.job("Sink"))
+    (picking, running, opening) = (home.picking("Sink"), home.running(), home.opening())
+    home.ann.send(Server.planning.back_to_planning(id))
+    longer = Edit.of(sink.details(), kitchen_job("Sink", 600))
+    match each(0..4) {
+      0 => _ = home.ann.send(Server.planning.change_job(id, sink.id, longer))
+      1 => home.ann.send(Server.planning.add_job(id, kitchen_job("Hob", 5)))
+      2 => home.ann.send(Server.planning.remove_job(id, Seen.of(home.job("Bins"))))
+      else => home.ann.send(Server.housemates.set_order(id, home.board().order().reversed()))
+    }
+
+    expect home.ann.send(opening) fails e and e.message.contains("has just changed")
+    home.ann.send(home.opening())
+    for call in [picking, running] {
+      expect refusal(home.ann, call) == "The plan has just changed. Look at the board again."
+    }
+
+    expect home.picks().is_empty()
+  })
+}
+
 test "of several picks that are sent at once, just one is made" {
   play(() => {
     home = opened()
