@@ -36,6 +36,14 @@ pub data Board {
   turn: Housemate?,  // none unless the draft is under way
 }
 
+// The draft as someone saw it when they chose to open it or to make a pick. Picks never change, so
+// their count is enough.
+pub data Position { order: List<Text>, jobs: List<Job>, pick_count: Int }
+
+pub fn Board.position(self) -> Position {
+  Position { order: @order(), jobs: @jobs, pick_count: @picks.size }
+}
+
 pub fn Board.order(self) -> List<Text> { @housemates.map(it => it.id) }
 
 pub fn Board.next_pick_number(self) -> Int { @picks.size + 1 }

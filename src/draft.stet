@@ -1,5 +1,6 @@
 // The draft itself: whose turn it is, and what a pick does. Nothing here knows about accounts or
 // the store.
+import ../share/board { Position }
 import ../share/jobs { Job, Method, Stage }
 
 // `made_by` is whoever pressed the button, which for a wish list is the organizer.
@@ -46,6 +47,11 @@ pub fn Draft.stage(self) -> Stage {
 
   if not @is_open { return :planning }
   if @jobs.all(job => @is_taken(job.id)) { :finished } else { :drafting }
+}
+
+pub spec fn Draft.is_at(self, seen: Position) -> Bool {
+  Draft { order, jobs, is_open: _, picks } = self  // A new field won't compile until it's listed.
+  order == seen.order and jobs == seen.jobs and picks.size == seen.pick_count
 }
 
 pub fn Draft.minutes_of(self, housemate_id: Str) -> Int {

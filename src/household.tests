@@ -82,17 +82,17 @@ pub fn Household.tab_for(self, person: TestClient) -> BrowserTab {
 }
 
 pub fn Household.opening(self) -> ExportCall<()> {
-  Server.planning.open_draft(@id, @board().order())
+  Server.planning.open_draft(@id, @board().position())
 }
 
 // The call that would take this job with the next pick.
 pub fn Household.picking(self, title: Str) -> ExportCall<()> {
-  Server.picking.pick(@id, @board().next_pick_number(), @job(title).id)
+  Server.picking.pick(@id, @board().position(), @job(title).id)
 }
 
 // The call that would make the next pick from a wish list.
 pub fn Household.running(self) -> ExportCall<()> {
-  Server.picking.run_wish_list(@id, @board().next_pick_number())
+  Server.picking.run_wish_list(@id, @board().position())
 }
 
 pub fn Household.picks(self) -> List<Text> {

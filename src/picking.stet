@@ -1,23 +1,17 @@
-// Making picks. Each call says which pick it's meant to be, counting from 1. Someone can have the
-// turn twice running, so a late or repeated press would otherwise give them a second job.
+// Making picks. A pick is final, so each call says what the draft looked like to whoever pressed
+// the button. A late or repeated press could otherwise take a second job, or one that has changed.
 import calls
 import server/backend { Now, User }
+import ../share/board { Position }
 import ./access
 import ./account { name_of }
 import ./draft { Draft, Pick, is_among }
 import ./state { State }
 
-export mutation pick(
-  user: User,
-  now: Now,
-  edit db: State,
-  id: Text,
-  pick_number: Int,
-  job_id: Text,
-) {
+export mutation pick(user: User, now: Now, edit db: State, id: Text, seen: Position, job_id: Text) {
   claim succeeds
     == ((old db).cleanups.row(id) is some(was)
-      and is_next_pick(was.draft, pick_number)
+      and is_drafting_at(was.draft, seen)
       and was.draft.is_due(user.id)
       and is_among(was.draft.jobs, job_id)
       and every earlier in was.draft.picks { earlier.job.id != job_id })
@@ -28,7 +22,7 @@ export mutation pick(
   var cleanup = access.as_housemate(db, user, id)
   job = cleanup.draft.job(job_id) else fail calls.invalid("That job has been removed.")
   if cleanup.draft.is_taken(job_id) { fail calls.invalid("That job has already been drafted.") }
-  turn = turn_at(cleanup.draft, pick_number)
+  turn = turn_at(cleanup.draft, seen)
   if not access.is_self(user, turn) { fail calls.forbidden("It's {name_of(db, turn)}'s pick.") }
 
   cleanup.draft.pick(job, :in_person, user.id, now)
@@ -36,10 +30,10 @@ export mutation pick(
 }
 
 // The organizer picks for whoever has the turn, and has no say in which job they get.
-export mutation run_wish_list(user: User, now: Now, edit db: State, id: Text, pick_number: Int) {
+export mutation run_wish_list(user: User, now: Now, edit db: State, id: Text, seen: Position) {
   claim succeeds
     == ((old db).cleanups.row(id) is some(was)
-      and is_next_pick(was.draft, pick_number)
+      and is_drafting_at(was.draft, seen)
       and was.organizer_id == user.id)
 
   // `State.rules` then settles who got which job, and how.
@@ -48,29 +42,29 @@ export mutation run_wish_list(user: User, now: Now, edit db: State, id: Text, pi
   }
 
   var cleanup = access.as_organizer(db, user, id)
-  _ = turn_at(cleanup.draft, pick_number)
+  _ = turn_at(cleanup.draft, seen)
   choice = access.choice_for_turn(db, user, id) else panic("an unfinished draft has a free job")
   cleanup.draft.pick(choice.job, choice.method, user.id, now)
   db.cleanups.put(id, cleanup)
 }
 
 // Returns who has the turn, and refuses unless that pick is the next one.
-fn turn_at(draft: Draft, pick_number: Int) -> Text {
+fn turn_at(draft: Draft, seen: Position) -> Text {
   match draft.stage() {
     :planning => fail calls.invalid("The draft isn't open.")
     :finished => fail calls.invalid("The draft has finished.")
     :drafting => {}
   }
 
-  if pick_number != draft.picks.size + 1 {
+  if seen.pick_count != draft.picks.size {
     fail calls.invalid("Another pick was made just before that. Look at the board again.")
   }
 
   draft.turn() else panic("the organizer is always in the order")
 }
 
-spec fn is_next_pick(draft: Draft, pick_number: Int) -> Bool {
-  draft.stage() is :drafting and pick_number == draft.picks.size + 1
+spec fn is_drafting_at(draft: Draft, seen: Position) -> Bool {
+  draft.stage() is :drafting and draft.is_at(seen)
 }
 
 // The pick that a change has added to this cleanup.

@@ -2,6 +2,7 @@
 import calls { Edit, Seen }
 import unicode
 import server/backend { Tx, User }
+import ../share/board { Position }
 import ../share/jobs { Job, JobDetails }
 import ./access
 import ./state { State }
@@ -58,12 +59,23 @@ fn check_not_listed(listed: [Job], job: Job) {
   }
 }
 
-// This fixes the order, so it has to be the one that the organizer was shown.
-export mutation open_draft(user: User, edit db: State, id: Text, order_seen: List<Text>) {
+// This fixes the jobs and the order, so they have to be the ones that the organizer was shown.
+export mutation open_draft(user: User, edit db: State, id: Text, seen: Position) {
+  claim succeeds
+    == ((old db).cleanups.row(id) is some(was)
+      and was.organizer_id == user.id
+      and not was.draft.is_open
+      and was.draft.is_at(seen)
+      and seen.jobs.size >= 1
+      and seen.order.size >= 2)
+  claim if succeeds {
+    db.cleanups.row(id)?.draft is some(draft) and draft.is_open and draft.is_at(seen)
+  }
+
   var cleanup = access.as_planner(db, user, id)
   if cleanup.draft.jobs.is_empty() { fail calls.invalid("List at least one job first.") }
   if cleanup.draft.order.size < 2 { fail calls.invalid("Invite at least one housemate first.") }
-  if cleanup.draft.order != order_seen {
+  if cleanup.draft.order != seen.order {
     fail calls.invalid("The order has just changed. Check it, and open the draft again.")
   }
 

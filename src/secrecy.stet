@@ -3,6 +3,7 @@
 // Add each new query or mutation that takes the State.
 import calls { Edit, Seen }
 import server/backend { Tx, User }
+import ../share/board { Position }
 import ../share/details { Heading }
 import ../share/jobs { Job, JobDetails }
 import ../share/ranking { Spot }
@@ -172,14 +173,14 @@ pub fn planning_hides_wishes(
   details: JobDetails,
   change: Edit<JobDetails>,
   seen: Seen<Job>,
-  order: List<Text>,
+  position: Position,
 ) -> ProofOnly<Bool> fails nothing {
   claim result
 
   add_job = both.agree((db, tx) => planning.add_job(user, edit db, edit tx, id, details))
   change_job = both.agree((db, _) => planning.change_job(user, edit db, id, job_id, change))
   remove_job = both.agree((db, _) => planning.remove_job(user, edit db, id, seen))
-  open_draft = both.agree((db, _) => planning.open_draft(user, edit db, id, order))
+  open_draft = both.agree((db, _) => planning.open_draft(user, edit db, id, position))
   back_to_planning = both.agree((db, _) => planning.back_to_planning(user, edit db, id))
   proof_only(add_job and change_job and remove_job and open_draft and back_to_planning)
 }
@@ -188,7 +189,7 @@ pub fn drafting_hides_wishes(
   both: Servers,
   user: User,
   id: Text,
-  number: Int,
+  seen: Position,
   job_id: Text,
   spot: Spot,
   is_done: Bool,
@@ -196,7 +197,7 @@ pub fn drafting_hides_wishes(
   proved require user.id != both.owner_id
   claim result
 
-  pick = both.agree((db, tx) => picking.pick(user, tx.now, edit db, id, number, job_id))
+  pick = both.agree((db, tx) => picking.pick(user, tx.now, edit db, id, seen, job_id))
   rank = both.agree((db, _) => wishes.rank(user, edit db, id, job_id, spot))
   set_done = both.agree((db, _) => checklist.set_done(user, edit db, id, job_id, is_done))
   proof_only(pick and rank and set_done)
@@ -207,24 +208,28 @@ pub fn run_shows_only_its_choice(
   both: Servers,
   user: User,
   id: Text,
-  number: Int,
+  seen: Position,
 ) -> ProofOnly<Bool> fails nothing {
   proved require not would_choose_differently(both.one, both.other, id, both.owner_id)
   claim result
 
-  both.agree((db, tx) => picking.run_wish_list(user, tx.now, edit db, id, number))
+  both.agree((db, tx) => picking.run_wish_list(user, tx.now, edit db, id, seen))
 }
 
 // Even lists that would choose differently get the same refusal, so a list can't be sounded out.
-pub fn refused_run_hides_wishes(both: Servers, user: User, id: Text, number: Int) -> ProofOnly<Bool>
-    fails nothing {
+pub fn refused_run_hides_wishes(
+  both: Servers,
+  user: User,
+  id: Text,
+  seen: Position,
+) -> ProofOnly<Bool> fails nothing {
   claim result
 
   reply_alike(both.one, both.other, saved => {
     var db = copy saved
 
     // allow(lost-edit): only the reply is compared.
-    picking.run_wish_list(user, both.tx.now, edit db, id, number)
+    picking.run_wish_list(user, both.tx.now, edit db, id, seen)
   })
 }
 

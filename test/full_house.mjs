@@ -70,8 +70,8 @@ for (const [seat, person] of people.entries()) {
   }
 }
 
-const order_seen = (await board()).housemates.map((housemate) => housemate.id);
-await call(organizer, "planning/open_draft", { id, order_seen });
+const order = (await board()).housemates.map((housemate) => housemate.id);
+await call(organizer, "planning/open_draft", { id, seen: { order, jobs, pick_count: 0 } });
 
 const fewestMinutes = (items) =>
   items.reduce((best, it) => (it.minutes < best.minutes ? it : best));
@@ -82,8 +82,9 @@ while (free.size > 0) {
   const job = picker.wishes.find((wish) => free.has(wish)) ?? fewestMinutes([...free]);
   free.delete(job);
   picker.minutes += job.minutes;
+  const seen = { order, jobs, pick_count: expected.length };
+  await call(organizer, "picking/run_wish_list", { id, seen });
   expected.push([picker.name, job.title]);
-  await call(organizer, "picking/run_wish_list", { id, pick_number: expected.length });
 }
 
 server.kill("SIGKILL");

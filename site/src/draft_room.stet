@@ -37,7 +37,7 @@ action run_wish_list(board: Board, turn: Housemate) {
   }
 
   if await dialog.confirm("Pick for {turn.name}?", detail: detail, accept: "Make the pick") {
-    await Server.picking.run_wish_list(board.id, board.next_pick_number())
+    await Server.picking.run_wish_list(board.id, board.position())
   }
 }
 
@@ -81,7 +81,7 @@ action pick(board: Board, me: Housemate, job: Job) {
     detail: detail,
     accept: "Take it",
   ) {
-    await Server.picking.pick(board.id, board.next_pick_number(), job.id)
+    await Server.picking.pick(board.id, board.position(), job.id)
   }
 }
 

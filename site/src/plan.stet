@@ -57,6 +57,6 @@ action open_draft(board: Board) {
   names = locale.list(board.housemates.map(it => it.name))
   detail = "The order will be {names}. Nobody else can join, and the jobs can't change."
   if await dialog.confirm("Open the draft?", detail: detail, accept: "Open it") {
-    await Server.planning.open_draft(board.id, board.order())
+    await Server.planning.open_draft(board.id, board.position())
   }
 }
