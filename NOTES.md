@@ -38,7 +38,7 @@ Anyone can create an account. Whoever starts a cleanup is its *organizer*, and i
 - A cleanup has up to 12 housemates and 100 jobs, and a job takes 1 to 600 minutes. Two jobs in one room can't have the same name.
 - People join by the link, at the end of the order, and can leave, until the draft opens. Until the first pick, the organizer can go back to planning.
 - A wish list can rank any of the jobs, and can be changed until the draft finishes. A wish that's moved in front of one that has since left the list goes last.
-- A pick or a run is refused if another pick was made since that screen was drawn.
+- A pick, a run or the opening of a draft is refused if the jobs, the order or the picks have changed since that screen was drawn.
 - The organizer can delete a cleanup at any stage, for everyone.
 - A cleanup's day is only a reminder. Nothing closes when it has passed.
 - Once a draft has finished, any of its housemates can plan another from it, and organizes that one. It has the same jobs and housemates, with whoever was first now last, and no wish lists.

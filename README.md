@@ -26,7 +26,10 @@ These two are proved in the same way, but a save doesn't check them, since it wo
 - No job comes to be on a wish list twice.
 
 ### Of particular calls
-- A pick is accepted just when it's the next one, it's your turn and the job is free, and it saves that job. A run is accepted just when it's the next pick and you're the organizer.
+- A pick, a run or an opening says what jobs, order and number of picks its sender saw, and is refused unless the draft is still like that. If it is:
+  - A pick is accepted just when the draft is under way, it's your turn and the job is free, and it saves that job.
+  - A run is accepted just when the draft is under way and you're the organizer.
+  - A draft that's being planned opens just when you're the organizer, and it has two housemates and a job.
 - Adding, moving or removing a wish puts that job where you asked, and keeps the others in their order. Wishes for jobs that have been removed drop out. Any housemate can rank any listed job until the draft finishes, and is sent the list that they saved.
 - A board is sent to its housemates and nobody else. It has the saved jobs, order, picks and ticks and the true turn, and has the invitation link only for the organizer.
 - The home screen is sent just the cleanups that you're in, with their true turns and counts.
@@ -49,12 +52,12 @@ They take the word of Stet's store for what it saves, and of its sign-in for who
 
 ## What's only tested
 - That the other fair calls succeed, and that refusals are in plain words.
-- The limits of 12 housemates and 100 jobs, that no job is listed twice in a room, and that a draft needs two housemates and a job.
+- The limits of 12 housemates and 100 jobs, and that no job is listed twice in a room.
 - That a stranger can't tell whether a cleanup exists, and that nobody is sent another's email address.
 - That the whole server, with its sign-in, gives away nothing of a wish list before, during or after a draft. That comparison doesn't reach the last step of a password reset, which reads no list.
 - Accounts, old screens, lost replies, crashes and restarts.
 - People acting at once. Four races are each run in every order in which their calls could start, with a sample of about ten schedules for each order.
-- The page, including its totals, bars, checklists and replay.
+- The page, including its totals, bars, checklists and replay, and that a pick is sent with the draft that was shown.
 - The largest draft, which test/full_house.mjs runs on the built server and compares with a plain model.
 
 ## Stet's parts

@@ -6,7 +6,7 @@ import ../share/board { Position }
 import ./access
 import ./account { name_of }
 import ./draft { Draft, Pick, is_among }
-import ./state { State }
+import ./state { Cleanup, State }
 
 export mutation pick(user: User, now: Now, edit db: State, id: Text, seen: Position, job_id: Text) {
   claim succeeds
@@ -22,7 +22,7 @@ export mutation pick(user: User, now: Now, edit db: State, id: Text, seen: Posit
   var cleanup = access.as_housemate(db, user, id)
   job = cleanup.draft.job(job_id) else fail calls.invalid("That job has been removed.")
   if cleanup.draft.is_taken(job_id) { fail calls.invalid("That job has already been drafted.") }
-  turn = turn_at(cleanup.draft, seen)
+  turn = turn_at(cleanup, seen)
   if not access.is_self(user, turn) { fail calls.forbidden("It's {name_of(db, turn)}'s pick.") }
 
   cleanup.draft.pick(job, :in_person, user.id, now)
@@ -42,25 +42,22 @@ export mutation run_wish_list(user: User, now: Now, edit db: State, id: Text, se
   }
 
   var cleanup = access.as_organizer(db, user, id)
-  _ = turn_at(cleanup.draft, seen)
+  _ = turn_at(cleanup, seen)
   choice = access.choice_for_turn(db, user, id) else panic("an unfinished draft has a free job")
   cleanup.draft.pick(choice.job, choice.method, user.id, now)
   db.cleanups.put(id, cleanup)
 }
 
-// Returns who has the turn, and refuses unless that pick is the next one.
-fn turn_at(draft: Draft, seen: Position) -> Text {
-  match draft.stage() {
+// Returns who has the turn, and refuses unless the draft is under way and as it was seen.
+fn turn_at(cleanup: Cleanup, seen: Position) -> Text {
+  match cleanup.draft.stage() {
     :planning => fail calls.invalid("The draft isn't open.")
     :finished => fail calls.invalid("The draft has finished.")
     :drafting => {}
   }
 
-  if seen.pick_count != draft.picks.size {
-    fail calls.invalid("Another pick was made just before that. Look at the board again.")
-  }
-
-  draft.turn() else panic("the organizer is always in the order")
+  cleanup.check_still_at(seen)
+  cleanup.draft.turn() else panic("the organizer is always in the order")
 }
 
 spec fn is_drafting_at(draft: Draft, seen: Position) -> Bool {

@@ -16,7 +16,7 @@ test "a draft needs a job, two housemates, and the order that the organizer saw"
     home.ann.send(Server.planning.add_job(home.id, kitchen_job("Oven", 60)))
     home.bo.send(Server.housemates.leave(home.id))
     expect refusal(home.ann, opening_for_three)
-      == "The order has just changed. Check it, and open the draft again."
+      == "The plan has just changed. Look at the board again."
     home.cy.send(Server.housemates.leave(home.id))
     expect refusal(home.ann, home.opening()) == "Invite at least one housemate first."
   })

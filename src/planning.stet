@@ -75,9 +75,7 @@ export mutation open_draft(user: User, edit db: State, id: Text, seen: Position)
   var cleanup = access.as_planner(db, user, id)
   if cleanup.draft.jobs.is_empty() { fail calls.invalid("List at least one job first.") }
   if cleanup.draft.order.size < 2 { fail calls.invalid("Invite at least one housemate first.") }
-  if cleanup.draft.order != seen.order {
-    fail calls.invalid("The order has just changed. Check it, and open the draft again.")
-  }
+  cleanup.check_still_at(seen)
 
   cleanup.draft.is_open = true
   db.cleanups.put(id, cleanup)

@@ -5,6 +5,7 @@ import server/members
 import server/private_rows { Private }
 import server/saved_state
 import server/store
+import ../share/board { Position }
 import ../share/details { Heading }
 import ./draft { Draft }
 import ./rules
@@ -24,6 +25,19 @@ pub data Cleanup {
 pub fn Cleanup.check_planning(self) {
   if @draft.is_open {
     fail calls.invalid("The draft has opened, so its jobs and housemates are fixed.")
+  }
+}
+
+// Refuses a call that was made from a screen that's out of date.
+pub fn Cleanup.check_still_at(self, seen: Position) {
+  claim succeeds == @draft.is_at(seen)
+
+  if seen.pick_count != @draft.picks.size {
+    fail calls.invalid("Another pick was made just before that. Look at the board again.")
+  }
+
+  if seen.order != @draft.order or seen.jobs != @draft.jobs {
+    fail calls.invalid("The plan has just changed. Look at the board again.")
   }
 }
 
