@@ -1,9 +1,11 @@
+import tasks
 import test_tabs { css, open_tab }
 import time
 import server/scenarios
 import ./account { join_by_form }
 import ./checklist
 import ./household { drafted, opened }
+import ./housemates
 import ./main { play }
 
 with scenarios
@@ -58,6 +60,31 @@ test "the next one can't be planned until this draft has finished" {
     home = opened()
     expect home.bo.send(Server.cleanups.start_again(home.id, home.board().heading)) fails e
       and e.message == "Finish this draft first."
+  })
+}
+
+test "one account can start 200 cleanups, and only deleting one makes room for another" {
+  set_time_limit(2m)
+  play(() => {
+    home = drafted()
+    fresh = Server.cleanups.start(home.board().heading)
+    again = Server.cleanups.start_again(home.id, home.board().heading)
+    first = home.bo.send(again)
+    for _ in 2..200 { _ = home.bo.send(again) }
+    replies = tasks.map_index(4, i => home.bo.post_call(if i < 2 { again } else { fresh }))
+    expect replies.count(reply => reply.status() == 200) == 1
+
+    home.bo.send(Server.housemates.make_organizer(first, home.id_of("Ann")))
+    home.bo.send(Server.housemates.leave(first))
+    for call in [fresh, again] {
+      expect home.bo.send(call) fails e
+        and e.message == "You can start up to 200 cleanups. Delete one of them to make room."
+    }
+
+    // Being put in Bo's cleanups has cost Ann nothing.
+    _ = home.ann.send(again)
+    home.ann.send(Server.cleanups.delete(first))
+    _ = home.bo.send(again)
   })
 }
 
