@@ -42,7 +42,14 @@ fn carried_over(earlier: Draft) -> Draft {
 
 fn add(edit db: State, edit tx: Tx, organizer: User, heading: Heading, draft: Draft) -> Text {
   (id, invitation_code) = (tx.new_id(), tx.new_id())
-  db.cleanups.insert(id, Cleanup { heading, organizer_id: organizer.id, invitation_code, draft })
+  db.cleanups.insert(id, Cleanup {
+    heading,
+    organizer_id: organizer.id,
+    invitation_code,
+    draft,
+    starter_id: organizer.id,
+  })
+
   id
 }
 

@@ -113,6 +113,22 @@ fn is_carried_over(earlier: Draft, order: [Text]) -> Bool {
   order.all(id => earlier.order.has(id)) and earlier.stage() is :finished
 }
 
+// Anyone can create an account, so one account mustn't be able to fill the server.
+pub const max_cleanups_started = 200
+
+// A cleanup counts until it's deleted, even if it's handed over. `db` is the state after the
+// change.
+pub fn counts_against_its_starter(
+  db: State,
+  before: Cleanup?,
+  after: Cleanup?,
+  user_id: Text,
+) -> Bool {
+  now = after else return true
+  if before is some(was) { return now.starter_id == was.starter_id }
+  now.starter_id == user_id and db.count_started_by(user_id) <= max_cleanups_started
+}
+
 pub fn replaces_link_on_removal(before: Cleanup?, after: Cleanup?, user_id: Str) -> Bool {
   (some(was), some(now)) = (before, after) else return true
   now.invitation_code != was.invitation_code

@@ -20,6 +20,7 @@ pub data Cleanup {
   invitation_code: Text,
   draft: Draft,
   done_job_ids: List<Text> = [],
+  starter_id: Text? = none,  // none if it was saved before starters were recorded
 } where draft.order.has(organizer_id), Set.of(draft.order).size == draft.order.size
 
 pub fn Cleanup.check_planning(self) {
@@ -41,7 +42,11 @@ pub fn Cleanup.check_still_at(self, seen: Position) {
   }
 }
 
-pub data CleanupIndexes { housemate: store.Index<Text>, invitation_code: store.Index<Text> }
+pub data CleanupIndexes {
+  housemate: store.Index<Text>,
+  invitation_code: store.Index<Text>,
+  starter: store.Index<Text>,
+}
 
 pub CleanupIndexes is store.Indexes<Text, Cleanup> {
   fn add_keys(edit self, _id: Text, cleanup: Cleanup) {
@@ -54,8 +59,13 @@ pub CleanupIndexes is store.Indexes<Text, Cleanup> {
         == ((old @invitation_code).has(code) or code == cleanup.invitation_code)
     }
 
+    claim every id: Text {
+      @starter.has(id) == ((old @starter).has(id) or cleanup.starter_id == id)
+    }
+
     for housemate_id in cleanup.draft.order { @housemate.add(housemate_id) }
     @invitation_code.add_unique(cleanup.invitation_code)
+    if cleanup.starter_id is some(starter_id) { @starter.add(starter_id) }
   }
 }
 
@@ -76,6 +86,10 @@ pub fn State.cleanup_ids_of(self, user_id: Text) -> List<Text> {
   claim every id: Text { result.has(id) == @has_housemate(id, user_id) }
 
   @cleanups.all_with_key(it => it.housemate, user_id).keys()
+}
+
+pub fn State.count_started_by(self, user_id: Text) -> Int {
+  @cleanups.count_by(it => it.starter, user_id)
 }
 
 pub spec fn State.has_housemate(self, id: Text, user_id: Text) -> Bool {
@@ -173,6 +187,13 @@ pub State is saved_state.Stored {
 
     kept_joined = tx.keeps_rule("nobody is in the order without having joined", has_joined)
     proved require kept_joined
+
+    is_counted = cleanups.all_changes(before.cleanups, (_, was, now) => {
+      rules.counts_against_its_starter(after, was, now, tx.user_id)
+    })
+
+    kept_counted = tx.keeps_rule("nobody starts more than their share of cleanups", is_counted)
+    proved require kept_counted
 
     is_relinked = cleanups.all_changes(before.cleanups, (_, was, now) => {
       rules.replaces_link_on_removal(was, now, tx.user_id)

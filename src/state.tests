@@ -146,7 +146,14 @@ test "not even the organizer can put someone else in the order" {
 
 fn rule_against_starting(before: State, organizer_id: Str, order: List<Text>) -> Text {
   heading = Heading { title: "Summer clean", day: none }
-  next = Cleanup { heading, organizer_id, invitation_code: "next", draft: Draft { order } }
+  next = Cleanup {
+    heading,
+    organizer_id,
+    invitation_code: "next",
+    draft: Draft { order },
+    starter_id: organizer_id,
+  }
+
   broken_rule(before, organizer_id, db => db.cleanups.insert("2", next))
 }
 
@@ -158,10 +165,40 @@ test "a new cleanup has just its organizer, or the household of a draft that the
   expect rule_against_starting(after_draft(), each("bo", "di"), ["ann", "bo", "cy", "di"]) == rule
 }
 
+test "a cleanup counts against whoever started it, up to 200" {
+  rule = "nobody starts more than their share of cleanups"
+  expect rule_against_starting(started_by_di(199), "di", ["di"]) == ""
+  expect rule_against_starting(started_by_di(200), "di", ["di"]) == rule
+  expect rule_against_starting(started_by_di(200), "bo", ["bo"]) == ""
+
+  starter_id: Text? = each(none, some("bo"))
+  expect broken_rule(started_by_di(each(0, 1)), "di", db => {
+    db.cleanups.put("di-0", Cleanup { ..cleanup_for_di("0"), starter_id })
+  }) == rule
+}
+
+fn started_by_di(count: Int) -> State {
+  var db = State {}
+  for n in 0..count { db.cleanups.insert("di-{n}", cleanup_for_di("{n}")) }
+  db
+}
+
+fn cleanup_for_di(invitation_code: Text) -> Cleanup {
+  (heading, draft) = (Heading { title: "Summer clean", day: none }, Draft { order: ["di"] })
+  Cleanup { heading, organizer_id: "di", invitation_code, draft, starter_id: "di" }
+}
+
 test "a cleanup can't be started for someone else, or with picks or ticks" {
   alone = Draft { ..open_draft([30]), order: ["di"] }
   heading = Heading { title: "Summer clean", day: none }
-  fresh = Cleanup { heading, organizer_id: "di", invitation_code: "next", draft: alone }
+  fresh = Cleanup {
+    heading,
+    organizer_id: "di",
+    invitation_code: "next",
+    draft: alone,
+    starter_id: "di",
+  }
+
   picked = Draft { ..alone, picks: [pick_of("0", "di", :in_person, "di")] }
   (user_id, next, rule) = each(
     ("bo", fresh, "only the organizer changes the plan"),
