@@ -30,6 +30,7 @@ Anyone can create an account. Whoever starts a cleanup is its *organizer*, and i
 - The organizer is always one of the housemates, and nobody is in the order twice.
 - Nobody is in the order unless they started the cleanup, joined it by its link, or were in the finished one that it was planned from.
 - Removing a housemate replaces the link, so that they can't come back by it.
+- One account can start up to 200 cleanups. Each counts against whoever started it until it's deleted, even if they hand it over. Those that were saved without a starter don't count.
 - Only you can change your wish list, and you lose it if you leave or are removed.
 - A job is ticked off only by whoever drafted it, or by the organizer, and only once the draft has finished.
 

@@ -18,6 +18,7 @@ These are proved for every mutation, even one that's added later, and checked ag
 - A pick in person is made by whoever gets the job, and any other pick by the organizer.
 - Only the organizer changes the plan, though others can join it and leave it.
 - Nobody can put anyone else in the order, except by starting a cleanup with housemates from a finished draft of their own.
+- A new cleanup counts against whoever started it, for as long as it exists, and never takes them past 200.
 - Only its owner changes a wish list. It's deleted when they leave or are removed, or with the cleanup.
 - Only whoever drafted a job, or the organizer, ticks it off, and only after the draft.
 
@@ -58,7 +59,7 @@ They take the word of Stet's store for what it saves, and of its sign-in for who
 - Accounts, old screens, lost replies, crashes and restarts.
 - People acting at once. Four races are each run in every order in which their calls could start, with a sample of about ten schedules for each order.
 - The page, including its totals, bars, checklists and replay, and that a pick is sent with the draft that was shown.
-- The largest draft, which test/full_house.mjs runs on the built server and compares with a plain model.
+- The largest draft, which test/full_house.mjs runs on the built server and compares with a plain model, and that one account can have 200 of that size.
 
 ## Stet's parts
 The page uses the starter's look, icons, avatar, data_table, sortable, dialog, menus, tabs and toasts. The jobs in the draft room, the checklists and the replay's picks aren't in a data_table, since they're things to press in a fixed order, with no columns to sort. Stet has no part for charts, so the bars are plain markup.

@@ -6,6 +6,7 @@ import server/store
 import ../share/details { Heading }
 import ./state { Cleanup, State, WishList }
 import ./draft { Draft }
+import ./rules { max_cleanups_started }
 import ./access
 
 // Returns the new cleanup's id.
@@ -41,6 +42,12 @@ fn carried_over(earlier: Draft) -> Draft {
 }
 
 fn add(edit db: State, edit tx: Tx, organizer: User, heading: Heading, draft: Draft) -> Text {
+  if db.count_started_by(organizer.id) >= max_cleanups_started {
+    fail calls.invalid(
+      "You can start up to {max_cleanups_started} cleanups. Delete one of them to make room."
+    )
+  }
+
   (id, invitation_code) = (tx.new_id(), tx.new_id())
   db.cleanups.insert(id, Cleanup {
     heading,

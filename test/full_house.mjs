@@ -1,6 +1,7 @@
 #!/usr/bin/env node
 // Runs the largest draft there can be, 12 housemates and 100 jobs, on the built server. Every pick
-// is compared with a plain model, and the result has to outlast a kill.
+// is compared with a plain model. Its organizer then plans as many more as one account may, and it
+// all has to outlast a kill.
 import assert from "node:assert/strict";
 import { spawn } from "node:child_process";
 import { once } from "node:events";
@@ -87,10 +88,15 @@ while (free.size > 0) {
   expected.push([picker.name, job.title]);
 }
 
+const planAgain = () => call(organizer, "cleanups/start_again", { id, heading: { title: "More" } });
+for (let started = 1; started < 200; started++) await planAgain();
+
 server.kill("SIGKILL");
 await once(server, "exit");
 await start();
 const { stage, picks } = await board();
 assert.equal(stage, "finished");
 assert.deepEqual(picks.map((pick) => [pick.housemate.name, pick.job.title]), expected);
+assert.equal((await call(people[11], "boards/mine", {})).length, 200);
+await assert.rejects(planAgain(), /400 .*up to 200 cleanups/);
 process.exit(0);
