@@ -2,7 +2,7 @@
 import calls { Edit }
 import test_tabs { BrowserTab, css, wait }
 import server/scenarios
-import ./household { drafted, kitchen_job, opened, planned }
+import ./household { drafted, kitchen_job, opened, planned, with_two_floors }
 import ./housemates
 import ./main { play }
 import ./planning
@@ -179,5 +179,15 @@ test "the replay plays, pauses, stops at the end and starts over" {
     expect tab.is_visible("Ann got “Tiles”") and tab.is_disabled("Next pick")
     tab.click("Play")
     expect tab.is_visible("Ann got “Fridge”")
+  })
+}
+
+test "the replay tells apart two jobs that have one name" {
+  play(() => {
+    home = with_two_floors()
+    home.ann.send(home.opening())
+    for _ in 0..2 { home.ann.send(home.running()) }
+    tab = home.cy.open_tab("/cleanups/{home.id}?tab=replay")
+    expect tab.texts(css(".log strong")) == ["Floor (Kitchen)", "Floor (Laundry)"]
   })
 }

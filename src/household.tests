@@ -59,6 +59,14 @@ pub fn drafted() -> Household {
   home
 }
 
+// The household again, with just two jobs, which differ only in their room.
+pub fn with_two_floors() -> Household {
+  (home, floor) = (gathered(), kitchen_job("Floor", 20))
+  home.ann.send(Server.planning.add_job(home.id, floor))
+  home.ann.send(Server.planning.add_job(home.id, JobDetails { ..floor, room: :laundry }))
+  home
+}
+
 pub fn kitchen_job(title: Str, minutes: Minutes) -> JobDetails {
   JobDetails { title: Title.of(title) else panic("not a title"), room: :kitchen, minutes }
 }
