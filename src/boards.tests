@@ -191,3 +191,31 @@ test "the replay tells apart two jobs that have one name" {
     expect tab.texts(css(".log strong")) == ["Floor (Kitchen)", "Floor (Laundry)"]
   })
 }
+
+test "wherever a screen, a button or a question names a job, its room comes next" {
+  play(() => {
+    home = with_two_floors()
+    home.wish(home.ann, ["Floor"])
+    tab = home.tab_for(home.ann)
+    var screens: List<Text> = [tab.screen()]
+    for (selector, text) in [
+      ("[role=tab]", "My wish list"),
+      ("button", "Open the draft"),
+      ("button", "Open it"),
+      ("[role=tab]", "Draft"),
+      (".tile:first-child button", "Pick"),
+      ("button", "Take it"),
+      ("button", "Pick for Bo"),
+      ("button", "Make the pick"),
+      ("[role=tab]", "Replay"),
+    ] {
+      tab.click(css(selector, text: text))
+      screens.push(tab.screen())
+    }
+
+    what_follows = screens.join("\n").split_text("Floor").list()[1..].map(it => it.first_bytes(12))
+    expect what_follows.filter(it => not it.contains("Kitchen") and not it.contains("Laundry"))
+      == []
+    expect what_follows.size >= screens.size
+  })
+}
