@@ -25,6 +25,9 @@ pub fn Job.new(id: Str, details: JobDetails) -> Job {
   Job { id, title: details.title, room: details.room, minutes: details.minutes }
 }
 
+// Jobs in different rooms may share a title, so use this wherever the room isn't shown beside it.
+pub fn Job.full_name(self) -> Text { "{@title} ({@room.label})" }
+
 pub fn Job.details(self) -> JobDetails {
   JobDetails { title: @title, room: @room, minutes: @minutes }
 }

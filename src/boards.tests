@@ -25,14 +25,14 @@ test "the organizer opens the draft, and each screen follows the turn" {
       "It's Ann's pick",
       "Tied with Bo and Cy on 0 min, and earlier in the order.",
     ]
-    expect not bo.is_visible("Pick Oven")
+    expect not bo.is_visible("Pick Oven (Kitchen)")
 
-    ann.click("Pick Oven")
+    ann.click("Pick Oven (Kitchen)")
     ann.click("Take it")
     wait(2s)
     expect banner(bo)
       == ["Pick 2 of 6", "It's your pick", "Tied with Cy on 0 min, and earlier in the order."]
-    expect bo.is_visible("Pick Sink") and not ann.is_visible("Pick Sink")
+    expect bo.is_visible("Pick Sink (Kitchen)") and not ann.is_visible("Pick Sink (Kitchen)")
   })
 }
 
@@ -59,7 +59,7 @@ test "the draft room shows the totals, their bars, the jobs left and the latest 
     home.bo.send(home.picking("Sink"))
     home.cy.send(home.picking("Floor"))
     tab = home.tab_for(home.bo)
-    tab.click("Pick Oven")
+    tab.click("Pick Oven (Kitchen)")
     expect tab.is_visible("That takes you to 70 min. A pick is final.")
     tab.click("Take it")
 
@@ -68,7 +68,8 @@ test "the draft room shows the totals, their bars, the jobs left and the latest 
     expect tab.texts(css(".lane.current strong")) == ["Cy"]
     expect tab.is_visible("The line is an even share, 55 min.") and tab.is_visible("2 jobs left")
     expect tab.texts(css(".tile h3, .tile .length")) == ["Bins", "10 min", "Tiles", "35 min"]
-    expect tab.texts(css(".latest strong")) == ["Oven", "Floor", "Sink", "Fridge"]
+    expect tab.texts(css(".latest strong"))
+      == ["Oven (Kitchen)", "Floor (Kitchen)", "Sink (Kitchen)", "Fridge (Kitchen)"]
 
     // Bo's 70 minutes fill the bar, so 30 is 42.8% of it, and 55 is 78.5%.
     expect (tab.attribute(css(".seat-1 .block"), "style") else "").contains("42.8")
@@ -85,7 +86,7 @@ test "a pick is made once, whatever the network does" {
   play(() => {
     home = opened()
     tab = home.tab_for(home.ann)
-    tab.click("Pick Sink")
+    tab.click("Pick Sink (Kitchen)")
     tab.set_network(each(:lost_request(1), :lost_reply(1), :repeat(5s)))
     tab.click("Take it")
     wait(45s)
@@ -99,7 +100,7 @@ test "someone whose pick was overtaken on another device is told so" {
   play(() => {
     home = opened()
     tab = home.tab_for(home.ann)
-    tab.click("Pick Sink")
+    tab.click("Pick Sink (Kitchen)")
     home.ann.send(home.picking("Bins"))
     wait(2s)
     expect not tab.is_visible("Take it")
@@ -113,7 +114,7 @@ test "a pick that arrives late doesn't take a job that has since been rewritten"
     home = opened()
     home.ann.send(Server.housemates.make_organizer(home.id, home.id_of("Bo")))
     (ann, sink) = (home.tab_for(home.ann), home.job("Sink"))
-    ann.click("Pick Sink")
+    ann.click("Pick Sink (Kitchen)")
     ann.set_network(:late_request(2s))
     ann.click("Take it")
 
@@ -134,13 +135,16 @@ test "the replay says why each turn came and how each job was chosen" {
     home = drafted()
     tab = home.tab_for(home.bo)
     tab.click("Replay")
-    expect tab.texts(css(".log strong")) == ["Fridge", "Sink", "Floor", "Oven", "Bins", "Tiles"]
+    expect tab.texts(css(".log strong")) == [
+      "Fridge (Kitchen)", "Sink (Kitchen)", "Floor (Kitchen)", "Oven (Kitchen)", "Bins (Kitchen)",
+      "Tiles (Kitchen)",
+    ]
     expect tab.texts(css(".total")) == ["30 min", "0 min", "0 min"]
     expect tab.count(css(".block")) == 1
 
     tab.type("Pick number", "3")
     expect story(tab) == [
-      "Cy got “Floor”",
+      "Cy got “Floor (Kitchen)”",
       "Fewest minutes so far, with 0.",
       "The top free job on their wish list, which Ann ran.",
       "From 0 to 20 min.",
@@ -148,7 +152,7 @@ test "the replay says why each turn came and how each job was chosen" {
 
     tab.click(css(".log li:last-child button"))
     expect story(tab) == [
-      "Ann got “Tiles”",
+      "Ann got “Tiles (Kitchen)”",
       "Tied with Cy on 30 min, and earlier in the order.",
       "Picked in person.",
       "From 30 to 65 min.",
@@ -156,7 +160,7 @@ test "the replay says why each turn came and how each job was chosen" {
 
     tab.click("Previous pick")
     expect story(tab) == [
-      "Cy got “Bins”",
+      "Cy got “Bins (Kitchen)”",
       "Fewest minutes so far, with 20.",
       "The shortest job left, as they had no free wish when Ann picked for them.",
       "From 20 to 30 min.",
@@ -173,12 +177,12 @@ test "the replay plays, pauses, stops at the end and starts over" {
     wait(3s)
     tab.click("Pause")
     wait(10s)
-    expect tab.is_visible("Bo got “Sink”")
+    expect tab.is_visible("Bo got “Sink (Kitchen)”")
     tab.click("Play")
     wait(20s)
-    expect tab.is_visible("Ann got “Tiles”") and tab.is_disabled("Next pick")
+    expect tab.is_visible("Ann got “Tiles (Kitchen)”") and tab.is_disabled("Next pick")
     tab.click("Play")
-    expect tab.is_visible("Ann got “Fridge”")
+    expect tab.is_visible("Ann got “Fridge (Kitchen)”")
   })
 }
 

@@ -42,7 +42,7 @@ test "any housemate can plan the next one, which has no picks, ticks or wish lis
   play(() => {
     home = drafted()
     tab = home.tab_for(home.cy)
-    tab.click("Floor")
+    tab.click("Floor (Kitchen)")
     tab.click("Plan the next one")
     tab.type("Name", "Summer clean")
     tab.click("Start planning")

@@ -20,10 +20,10 @@ test "the organizer adds, edits and removes jobs, and a housemate watches" with 
     expect ann.is_visible("Enter 1 to 600 minutes.")
     ann.type("Minutes for the new job", "25")
     ann.click("Add")
-    ann.click("Edit Scrub the oven")
+    ann.click("Edit Scrub the oven (Kitchen)")
     ann.type("Length in minutes", "50")
     ann.click("Save")
-    ann.click("Remove Mop the floors")
+    ann.click("Remove Mop the floors (All over)")
 
     wait(2s)
     expect bo.texts(css("td strong, td small, td.minutes"))

@@ -97,9 +97,9 @@ test "a housemate ranks jobs and goes away, and the organizer runs their list" w
     home = opened()
     bo = home.tab_for(home.bo)
     bo.click("My wish list")
-    for title in ["Oven", "Bins", "Sink", "Tiles"] { bo.click("Wish for {title}") }
-    bo.click("Take Bins off")
-    bo.press_in("Move Tiles", "space")
+    for title in ["Oven", "Bins", "Sink", "Tiles"] { bo.click("Wish for {title} (Kitchen)") }
+    bo.click("Take Bins (Kitchen) off")
+    bo.press_in("Move Tiles (Kitchen)", "space")
     bo.press("arrowup")
     bo.press("space")
     expect home.wishes_of(home.bo) == ["Oven", "Tiles", "Sink"]
@@ -117,11 +117,11 @@ test "a housemate ranks jobs and goes away, and the organizer runs their list" w
     ann.click("Pick for Cy")
     ann.click("Make the pick")
     expect ann.texts(css(".latest strong, .latest small")) == [
-      "Sink",
+      "Sink (Kitchen)",
       "Cy · 10 min · shortest job left",
-      "Tiles",
+      "Tiles (Kitchen)",
       "Bo · 35 min · by wish list",
-      "Oven",
+      "Oven (Kitchen)",
       "Ann · 60 min · in person",
     ]
   })
@@ -133,7 +133,7 @@ test "a wish shows at once, and goes back if it can't be saved" with test_tabs {
     tab = home.tab_for(home.bo)
     tab.click("My wish list")
     tab.set_network(:offline)
-    tab.click("Wish for Sink")
+    tab.click("Wish for Sink (Kitchen)")
     expect tab.texts(css(".ranked strong")) == ["Sink"]
     wait(1m)
     expect tab.count(css(".ranked strong")) == 0

@@ -74,7 +74,7 @@ view CheckRow(id: Text, pick: ShownPick) {
     <label class="line">
       <input
         type="checkbox"
-        aria-label={pick.job.title}
+        aria-label={pick.job.full_name()}
         checked={@is_done}
         disabled={not pick.may_tick}
         on.change={Server.checklist.set_done(id, pick.job.id, checked)}

@@ -64,7 +64,7 @@ view JobTile(board: Board, job: Job) {
     <div><h3>{job.title}</h3><small class="muted">{job.room.label}</small></div>
     <p class="length"><b>{job.minutes}</b>" min"</p>
     if board.turn is some(turn) and turn.is_me {
-      <button aria-label="Pick {job.title}" on.click={pick(board, turn, job)}>"Pick"</button>
+      <button aria-label="Pick {job.full_name()}" on.click={pick(board, turn, job)}>"Pick"</button>
     }
   </li>
 }
@@ -77,7 +77,7 @@ action pick(board: Board, me: Housemate, job: Job) {
   total = minutes_of(board.picks, me) + job.minutes
   detail = "That takes you to {total} min. A pick is final."
   if await dialog.confirm(
-    "{job.title}, for {job.minutes} min?",
+    "{job.full_name()}, for {job.minutes} min?",
     detail: detail,
     accept: "Take it",
   ) {

@@ -45,12 +45,16 @@ view JobButtons(id: Text, job: Job) {
   live decision = calls.deciding_on(job)
   var is_editing = false
 
-  <button class="ghost icon small" aria-label="Edit {job.title}" on.click={@is_editing = true}>
+  <button
+    class="ghost icon small"
+    aria-label="Edit {job.full_name()}"
+    on.click={@is_editing = true}
+  >
     <Icon name={icons.pencil}/>
   </button>
   <button
     class="ghost icon small"
-    aria-label="Remove {job.title}"
+    aria-label="Remove {job.full_name()}"
     on.click={await Server.planning.remove_job(id, @decision.seen)}
   >
     <Icon name={icons.x}/>

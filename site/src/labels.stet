@@ -51,7 +51,7 @@ pub view PickLine(pick: ShownPick) {
     <span class="rank">{pick.number}</span>
     <Face housemate={pick.housemate}/>
     <span class="two-lines">
-      <strong>{pick.job.title}</strong>
+      <strong>{pick.job.full_name()}</strong>
       <small>"{pick.housemate.name} · {pick.job.minutes} min · {method_label(pick.method)}"</small>
     </span>
   </span>

@@ -84,7 +84,7 @@ view PickStory(board: Board, pick: ShownPick) {
       <p class="eyebrow">
         "Pick {pick.number} of {board.jobs.size} · {locale.date_time(pick.made_at)}"
       </p>
-      <h2>"{pick.housemate.name} got “{pick.job.title}”"</h2>
+      <h2>"{pick.housemate.name} got “{pick.job.full_name()}”"</h2>
     </div>
     <dl>
       <dt>"Why them"</dt>

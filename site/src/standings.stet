@@ -29,7 +29,7 @@ pub view Standings(
             for pick in picks_of(picks, housemate) {
               <span
                 class="block"
-                title={pick.job.title}
+                title={pick.job.full_name()}
                 style.width="{F64(pick.job.minutes) * @percent_a_minute}%"
               ></span>
             }

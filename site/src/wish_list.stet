@@ -51,7 +51,7 @@ view RankedJobs(id: Text, jobs: List<Job>) {
       <Sortable
         items={jobs}
         id={job => job.id}
-        name={job => job.title}
+        name={job => job.full_name()}
         label="Your ranking"
         on.move={move_one(value)}
       >
@@ -61,7 +61,7 @@ view RankedJobs(id: Text, jobs: List<Job>) {
             <JobLabel job={job}/>
             <button
               class="ghost icon small"
-              aria-label="Take {job.title} off"
+              aria-label="Take {job.full_name()} off"
               on.click={Server.wishes.rank(id, job.id, :off)}
             >
               <Icon name={icons.x}/>
@@ -84,7 +84,7 @@ view UnrankedJobs(id: Text, jobs: List<Job>) {
           <JobLabel job={job}/>
           <button
             class="small"
-            aria-label="Wish for {job.title}"
+            aria-label="Wish for {job.full_name()}"
             on.click={Server.wishes.rank(id, job.id, :last)}
           >
             <Icon name={icons.heart}/>"Wish"
