@@ -45,6 +45,19 @@ test "a job can't be listed twice in one room" {
   })
 }
 
+test "a job can't be listed again with other spaces between its words" {
+  play(() => {
+    home = gathered()
+    home.ann.send(Server.planning.add_job(home.id, kitchen_job("Mop up", 5)))
+    for title in ["Mop  up", "Mop\tup", "Mop\u{a0}up"] {
+      expect refusal(home.ann, Server.planning.add_job(home.id, kitchen_job(title, 5)))
+        == "That job is already on the list."
+    }
+
+    home.ann.send(Server.planning.add_job(home.id, kitchen_job("Mopup", 5)))
+  })
+}
+
 test "a cleanup has up to 100 jobs" {
   play(() => {
     home = gathered()
