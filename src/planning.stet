@@ -1,8 +1,8 @@
 // The organizer lists the jobs, and then opens the draft.
 import calls { Edit, Seen }
-import unicode
 import server/backend { Tx, User }
 import ../share/board { Position }
+import ../share/details { title_key }
 import ../share/jobs { Job, JobDetails }
 import ./access
 import ./state { State }
@@ -51,9 +51,9 @@ fn place_of(listed: [Job], job_id: Str) -> Int {
 
 // Two jobs that read alike would look like one that was drafted twice.
 fn check_not_listed(listed: [Job], job: Job) {
-  name = unicode.name_key(job.title)
+  name = title_key(job.title)
   if listed.any(
-    other => other.id != job.id and other.room == job.room and unicode.name_key(other.title) == name
+    other => other.id != job.id and other.room == job.room and title_key(other.title) == name
   ) {
     fail calls.invalid("That job is already on the list.", field: "title")
   }
