@@ -19,7 +19,7 @@ These are proved for every mutation, even one that's added later, and checked ag
 - Only the organizer changes the plan, though others can join it and leave it.
 - Nobody can put anyone else in the order, except by starting a cleanup with housemates from a finished draft of their own.
 - A new cleanup counts against whoever started it, for as long as it exists, and never takes them past 200.
-- Only its owner changes a wish list. It's deleted when they leave or are removed, or with the cleanup.
+- Only its owner changes a wish list. It's deleted when they leave or are removed, or with the cleanup. No other change to that cleanup touches it, not even their own pick.
 - Only whoever drafted a job, or the organizer, ticks it off, and only after the draft.
 
 These two are proved in the same way, but a save doesn't check them, since it would have to open a wish list.

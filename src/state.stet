@@ -225,6 +225,16 @@ pub State is saved_state.Stored {
     kept_housemates = tx.keeps_rule("only a housemate saves a wish list", is_housemates)
     proved require kept_housemates
 
+    // So a pick, say, can't cost whoever makes it their wishes.
+    is_by_itself = wish_lists.all_changes(before.wish_lists, ((id, owner_id), _, _) => {
+      cleanups.get(id) == before.cleanups.get(id)
+        or cleanups.get(id)?.draft.order.has(owner_id) != true
+    })
+
+    kept_by_itself =
+      tx.keeps_rule("a change to a cleanup keeps its housemates' lists", is_by_itself)
+    proved require kept_by_itself
+
     is_erased = cleanups.all_changes(before.cleanups, (id, was, now) => {
       rules.leaves_no_list_behind(was, now, owner_id => wish_lists.has((id, owner_id)))
     })

@@ -246,6 +246,15 @@ test "only a housemate saves a wish list" {
     == "only a housemate saves a wish list"
 }
 
+test "picking in person can't erase or change the picker's own wish list" {
+  is_erased = each(true, false)
+  expect broken_rule(mid_draft(), "ann", db => {
+    _ = db.cleanups.update("1", it => it.draft.picks.push(pick_of("2", "ann", :in_person, "ann")))
+    db.wish_lists.put(("1", "ann"), Private("ann", WishList { ranking: ["2"] }))
+    if is_erased { db.wish_lists.remove(("1", "ann")) }
+  }) == "a change to a cleanup keeps its housemates' lists"
+}
+
 test "a wish list goes when its owner leaves or is removed, or the cleanup is deleted" {
   planning = still_planning()
   rule = "a wish list goes when its owner does"
