@@ -194,13 +194,14 @@ pub fn drafting_hides_wishes(
   spot: Spot,
   is_done: Bool,
 ) -> ProofOnly<Bool> fails nothing {
-  proved require user.id != both.owner_id
   claim result
 
   pick = both.agree((db, tx) => picking.pick(user, tx.now, edit db, id, seen, job_id))
   rank = both.agree((db, _) => wishes.rank(user, edit db, id, job_id, spot))
   set_done = both.agree((db, _) => checklist.set_done(user, edit db, id, job_id, is_done))
-  proof_only(pick and rank and set_done)
+
+  // Its owner may empty a list on just one server. `rank` claims that it changes nothing else.
+  proof_only(pick and set_done and (rank or user.id == both.owner_id))
 }
 
 // A run shows the job that it chose and how, and nothing more.

@@ -27,6 +27,10 @@ export mutation rank(user: User, edit db: State, id: Text, job_id: Text, spot: S
     is_reranked(listed_wishes(old db, id, user.id), db.wishes_of(id, user.id), job_id, spot)
   }
 
+  // A wish is saved nowhere but on this list, so nobody else can come to see it.
+  claim identical(db, State { ..old db, wish_lists: db.wish_lists })
+  claim db.wish_lists.differs_only_at((old db).wish_lists, (id, user.id))
+
   draft = access.as_housemate(db, user, id).draft
   if draft.stage() is :finished { fail calls.invalid("The draft has finished.") }
   if draft.job(job_id) is none { fail calls.invalid("That job has been removed.") }
