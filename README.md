@@ -37,11 +37,11 @@ These two are proved in the same way, but a save doesn't check them, since it wo
 - Only a cleanup's current link shows its invitation, or lets someone join.
 
 ### That wish lists are private
-src/secrecy.stet makes each call that's given the saved cleanups on two servers, which differ only in what's on someone else's lists. A new call has to be added there by hand.
-- Every query and mutation gives the same reply or refusal on both, at any stage of a draft.
+src/secrecy.stet makes each call that's given the saved cleanups on two servers, which differ only in what's on one person's lists. A new call has to be added there by hand, and test/secrecy_lists_every_call.sh fails until that file names it. The five calls for accounts and passwords are left out.
+- Every query and mutation gives anyone else the same reply or refusal on both, at any stage of a draft.
 - Every mutation saves the same on both, even if the lists' owner makes it, except that a run records the job that the list chose, and how.
 - The owner's own change to a list can't be compared in that way. It's proved to change nothing but that list.
-- The compiler also checks that only two functions can open a list: one for its owner, and one for the organizer's run.
+- The compiler also checks that only two functions can open a list: one for its owner, and one for the organizer's run. That alone wouldn't stop code from comparing a list with a guess.
 
 Who has saved a list isn't a secret, and nothing is proved about how long a call takes.
 
