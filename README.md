@@ -43,10 +43,10 @@ src/secrecy.stet makes each call that's given the saved cleanups on two servers,
 - The owner's own change to a list can't be compared in that way. It's proved to change nothing but that list.
 - The compiler also checks that only two functions can open a list: one for its owner, and one for the organizer's run. That alone wouldn't stop code from comparing a list with a guess.
 
-Who has saved a list isn't a secret, and nothing is proved about how long a call takes.
+Each run shows one wish, so enough runs show a whole list in its order (NOTES.md's first question). Who has saved a list isn't a secret, and nothing is proved about how long a call takes.
 
 ### Where the proofs stop
-They take the word of Stet's store for what it saves, and of its sign-in for who is calling. They say nothing of a call that panics, and they end at what the server sends, before the page draws it.
+They take the word of Stet's store for what it saves, and of its sign-in for who is calling. That two jobs never share an id, so that a finished draft has given out every one, rests on the store's ids. The proofs say nothing of a call that panics, and they end at what the server sends, before the page draws it.
 
 ## What's checked on every call
 - Removing a housemate replaces the link. It's proved that no mutation saves a removal with the same link, but only because `remove` compares the new link with the old, and would panic if they matched. That a link can't be guessed, and never comes up again, rests on the store's ids.

@@ -1,5 +1,5 @@
 // A wish list is changed one job at a time, so that a screen that's out of date can't undo what was
-// done on another. The page makes the same change while it waits for the server.
+// done to the other jobs. The page makes the same change while it waits for the server.
 
 pub type Spot = before(job_id: Text) | last | off
 
