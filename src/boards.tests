@@ -128,6 +128,20 @@ test "a pick that arrives late doesn't take a job that has since been rewritten"
   })
 }
 
+test "a job with a strange name isn't mistaken for a change of plan" {
+  play(() => {
+    home = planned()
+    strange = kitchen_job("\u{feff} a\u{0}\r\n</script>\"\\\u{2028}e\u{301}😀 ", 5)
+    home.ann.send(Server.planning.add_job(home.id, strange))
+    tab = home.tab_for(home.ann)
+    for label in ["Open the draft", "Open it", "Pick Sink (Kitchen)", "Take it"] {
+      tab.click(label)
+    }
+
+    expect home.picks() == ["Ann Sink in_person"]
+  })
+}
+
 fn story(tab: BrowserTab) -> List<Text> { tab.texts(css(".story h2, .story dd")) }
 
 test "the replay says why each turn came and how each job was chosen" {
