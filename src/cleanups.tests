@@ -2,7 +2,7 @@ import tasks
 import test_tabs { css, open_tab }
 import time
 import server/scenarios
-import ./account { join_by_form }
+import ./account { join_by_form, joined }
 import ./checklist
 import ./household { drafted, opened }
 import ./housemates
@@ -35,6 +35,16 @@ test "someone starts a cleanup, renames it and deletes it" with test_tabs {
     tab.click("Delete this cleanup")
     tab.click("Delete")
     expect tab.address() == "/" and tab.is_visible("Nothing to clean yet")
+  })
+}
+
+test "a zero-width space doesn't name a cleanup" with test_tabs {
+  play(() => {
+    tab = joined("Ann").open_tab("/")
+    tab.type("Name", "\u{200b}")
+    tab.click("Start planning")
+    expect tab.texts(css(".field-error")) == ["Enter a name of up to 60 characters."]
+    expect tab.is_visible("Nothing to clean yet")
   })
 }
 

@@ -58,6 +58,21 @@ test "a job can't be listed again with other spaces between its words" {
   })
 }
 
+test "a zero-width space doesn't name a job, or make Sink a new one" with test_tabs {
+  play(() => {
+    home = planned()
+    (title, message) = each(
+      ("\u{200b}", "Enter a name of up to 60 characters."),
+      ("Sink\u{200b}", "That job is already on the list."),
+    )
+
+    tab = home.tab_for(home.ann)
+    tab.type("New job", title)
+    tab.click("Add")
+    expect tab.texts(css(".field-error")) == [message] and home.board().jobs.size == 6
+  })
+}
+
 test "a cleanup has up to 100 jobs" {
   play(() => {
     home = gathered()
