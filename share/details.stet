@@ -6,6 +6,29 @@ pub type Title = Text
   where not unicode.trim(it).is_empty() and it.char_count() <= 60,
     "Enter a name of up to 60 characters."
 
+// Whether a reader would see nothing but space.
+pub fn looks_blank(name: Str) -> Bool { unicode.trim(as_it_shows(name)).is_empty() }
+
+fn as_it_shows(name: Str) -> Text {
+  var shown = ""
+  for c in name.chars {
+    if c.is_space() or c == blank_braille_cell {
+      shown.push(' ')
+    } else if not is_invisible(c) {
+      shown.push_char(c)
+    }
+  }
+
+  shown
+}
+
+const blank_braille_cell: Char = '\u{2800}'
+
+fn is_invisible(c: Char) -> Bool {
+  marks_an_annotation = c is '\u{fff9}'..='\u{fffb}'
+  unicode.is_default_ignorable(c) or unicode.category(c) is :control or marks_an_annotation
+}
+
 // Titles have the same key if they differ only in their case or their spacing.
 pub fn title_key(title: Str) -> Text { unicode.name_key(unicode.words(title).join(" ")) }
 

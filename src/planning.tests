@@ -1,5 +1,8 @@
 import test_tabs { css, wait }
-import server/scenarios
+import server/scenarios { anonymous }
+import ../share/details { Heading, Title }
+import ./account { UserName }
+import ./cleanups
 import ./household { gathered, kitchen_job, planned, refusal }
 import ./main { play }
 
@@ -70,6 +73,93 @@ test "a zero-width space doesn't name a job, or make Sink a new one" with test_t
     tab.type("New job", title)
     tab.click("Add")
     expect tab.texts(css(".field-error")) == [message] and home.board().jobs.size == 6
+  })
+}
+
+// One of each kind: controls, a soft hyphen, joiners, marks of direction, fillers, selectors, an
+// annotation's anchor and a tag.
+const invisibles: List<Text> = [
+  "\u{0}",
+  "\u{7f}",
+  "\u{9c}",
+  "\u{ad}",
+  "\u{34f}",
+  "\u{61c}",
+  "\u{115f}",
+  "\u{180e}",
+  "\u{200b}",
+  "\u{200d}",
+  "\u{200f}",
+  "\u{202a}",
+  "\u{2060}",
+  "\u{3164}",
+  "\u{fe0f}",
+  "\u{feff}",
+  "\u{fff9}",
+  "\u{e0041}",
+]
+
+test "no call takes a name in which nothing shows" {
+  play(() => {
+    home = planned()
+    (id, sink, heading) = (home.id, home.job("Sink"), home.board().heading)
+    blanks = (invisibles + ["\u{2800}"]).flat_map(it => [it, "{it} \u{a0}{it}\u{200c}"])
+    var told = Set<Text>()
+
+    // Each of the two types refuses a few of them by itself.
+    for name in blanks.filter_map(it => UserName.of(it)) {
+      joining = Server.account.join(name, "di@example.com", "a-password", none)
+      told.add(refusal(anonymous(), joining))
+    }
+
+    titles = blanks.filter_map(name => Title.of(name))
+    for title in titles {
+      (job, unnamed) = (kitchen_job(title, 5), Heading { title, day: none })
+      told.add(refusal(home.ann, Server.planning.add_job(id, job)))
+      told.add(
+        refusal(home.ann, Server.planning.change_job(id, sink.id, Edit.of(sink.details(), job)))
+      )
+      told.add(refusal(home.ann, Server.cleanups.start(unnamed)))
+      told.add(refusal(home.ann, Server.cleanups.rename(id, Edit.of(heading, unnamed))))
+    }
+
+    home.ann.send(home.opening())
+    for _ in home.board().jobs { home.ann.send(home.running()) }
+    for title in titles {
+      told.add(refusal(home.ann, Server.cleanups.start_again(id, Heading { title, day: none })))
+    }
+
+    expect told == Set.of([
+      Text("Enter a name of up to 100 characters."),
+      "Enter a name of up to 60 characters.",
+    ])
+  })
+}
+
+test "nothing that doesn't show makes a job's name different, wherever it's put" {
+  play(() => {
+    home = planned()
+    home.ann.send(Server.planning.add_job(home.id, kitchen_job("Café sink", 5)))
+    oven = home.job("Oven")
+    for unseen in invisibles {
+      for pattern in [
+        "_Café sink",
+        "Cafe_\u{301} sink",
+        "Café _ sink",
+        "Café si_nk",
+        "Café sink _",
+      ] {
+        again = kitchen_job(pattern.replace("_", unseen), 5)
+        renaming = Server.planning.change_job(home.id, oven.id, Edit.of(oven.details(), again))
+        expect refusal(home.ann, renaming) == "That job is already on the list."
+        expect refusal(home.ann, Server.planning.add_job(home.id, again))
+          == "That job is already on the list."
+      }
+    }
+
+    // A name that needs a joiner keeps it.
+    home.ann.send(Server.planning.add_job(home.id, kitchen_job("🧑\u{200d}🍳", 5)))
+    expect home.board().jobs.last()?.title == "🧑\u{200d}🍳"
   })
 }
 

@@ -1,5 +1,6 @@
 // How a cleanup may change. `State.rules` asks these of every save, so they don't trust the code
 // that made the change. A cleanup is none before it's started, and after it's deleted.
+import ../share/details { looks_blank }
 import ./draft { Draft, Pick }
 import ./state { Cleanup, State }
 
@@ -83,6 +84,14 @@ pub fn is_planned_by_organizer(before: Cleanup?, after: Cleanup?, user_id: Str) 
     and (new_order == old_order
       or new_order == old_order + [Text(user_id)]
       or new_order == old_order.filter(id => id != user_id))
+}
+
+// A name that's already saved may look blank, and a new cleanup's jobs are copies of saved ones.
+pub fn gives_no_blank_name(before: Cleanup?, after: Cleanup?) -> Bool {
+  now = after else return true
+  was = before else return not looks_blank(now.heading.title)
+  (now.heading.title == was.heading.title or not looks_blank(now.heading.title))
+    and now.draft.jobs.all(job => not looks_blank(job.title) or was.draft.job(job.id)?.title == job.title)
 }
 
 // Nobody can put anyone else in the order, except by carrying them over from a finished draft that

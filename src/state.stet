@@ -6,7 +6,7 @@ import server/private_rows { Private }
 import server/saved_state
 import server/store
 import ../share/board { Position }
-import ../share/details { Heading }
+import ../share/details { Heading, looks_blank }
 import ./draft { Draft }
 import ./rules
 
@@ -140,6 +140,13 @@ pub State is saved_state.Stored {
 
     only_own_name = names.all_changes(before.names, (user_id, _, _) => user_id == tx.user_id)
     tx.guard_rule("nobody sets someone else's name", only_own_name)
+
+    names_show = names.all_new_values(before.names, name => name, name => not looks_blank(name))
+      and cleanups.all_changes(
+        before.cleanups,
+        (_, was, now) => rules.gives_no_blank_name(was, now),
+      )
+    tx.guard_rule("no new name looks blank", names_show)
 
     is_final = cleanups.all_changes(before.cleanups, (_, was, now) => rules.keeps_picks(was, now))
     kept_final = tx.keeps_rule("a pick is final", is_final)

@@ -134,6 +134,23 @@ test "only the organizer changes the plan, though others can join it and leave i
   expect broken_rule(planning, "bo", db => db.cleanups.remove("1")) == rule
 }
 
+test "no new name looks blank, though a saved one may" {
+  rule = "no new name looks blank"
+  expect broken_rule(State {}, "ann", db => db.names.put("ann", "\u{ad}")) == rule
+  expect rule_against("cy", it => { it.heading.title = "\u{200b}" }) == rule
+  expect rule_against("cy", still_planning(), it => { it.draft.jobs[0].title = "\u{200b}" }) == rule
+  unnamed = Cleanup { ..cleanup_for_di("0"), heading: Heading { title: "\u{200b}", day: none } }
+  expect broken_rule(State {}, "di", db => db.cleanups.insert("2", unnamed)) == rule
+
+  var saved = still_planning()
+  _ = saved.cleanups.update("1", it => {
+    it.heading.title = "\u{200b}"
+    it.draft.jobs[0].title = "\u{200b}"
+  })
+
+  expect rule_against("cy", saved, it => { it.draft.jobs[0].minutes = 5 }) == ""
+}
+
 test "not even the organizer can put someone else in the order" {
   planning = still_planning()
   rule = "nobody is in the order without having joined"
