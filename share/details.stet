@@ -1,10 +1,21 @@
 // What people type in. A form shows the message that follows each `where`.
+import calls
 import time
 import unicode
 
 pub type Title = Text
   where not unicode.trim(it).is_empty() and it.char_count() <= 60,
     "Enter a name of up to 60 characters."
+
+// Names have the same key if they differ only in their case, their spacing or what doesn't show.
+pub fn name_key(name: Str) -> Text { unicode.name_key(unicode.words(as_it_shows(name)).join(" ")) }
+
+// A Title can't refuse these itself, since some were saved that look blank.
+pub fn check_shows(title: Str) {
+  if looks_blank(title) {
+    fail calls.invalid("Enter a name of up to 60 characters.", field: "title")
+  }
+}
 
 // Whether a reader would see nothing but space.
 pub fn looks_blank(name: Str) -> Bool { unicode.trim(as_it_shows(name)).is_empty() }
@@ -28,9 +39,6 @@ fn is_invisible(c: Char) -> Bool {
   marks_an_annotation = c is '\u{fff9}'..='\u{fffb}'
   unicode.is_default_ignorable(c) or unicode.category(c) is :control or marks_an_annotation
 }
-
-// Titles have the same key if they differ only in their case or their spacing.
-pub fn title_key(title: Str) -> Text { unicode.name_key(unicode.words(title).join(" ")) }
 
 // A cleanup's name, and the day that it's planned for.
 pub data Heading { title: Title, day: time.Date? }

@@ -1,5 +1,7 @@
 // Joining, signing in, and a user's own account.
+import calls
 import server/backend { Password, Session, User }
+import ../share/details { looks_blank }
 import ./account_mail
 import ./state { database, State }
 
@@ -21,6 +23,10 @@ export mutation join(
   code: Text?,
 ) by anyone {
   safe to repeat
+
+  if looks_blank(name) {
+    fail calls.invalid("Enter a name of up to 100 characters.", field: "name")
+  }
 
   account_mail.check_can_send()
   backend.sign_up_with_code(edit session, email, password, code, database, (draft, user) => {

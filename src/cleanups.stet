@@ -3,7 +3,7 @@ import calls { Edit }
 import server/backend { Tx, User }
 import server/private_rows { Private }
 import server/store
-import ../share/details { Heading }
+import ../share/details { Heading, check_shows }
 import ./state { Cleanup, State, WishList }
 import ./draft { Draft }
 import ./rules { max_cleanups_started }
@@ -42,6 +42,7 @@ fn carried_over(earlier: Draft) -> Draft {
 }
 
 fn add(edit db: State, edit tx: Tx, organizer: User, heading: Heading, draft: Draft) -> Text {
+  check_shows(heading.title)
   if db.count_started_by(organizer.id) >= max_cleanups_started {
     fail calls.invalid(
       "You can start up to {max_cleanups_started} cleanups. Delete one of them to make room."
@@ -62,7 +63,9 @@ fn add(edit db: State, edit tx: Tx, organizer: User, heading: Heading, draft: Dr
 
 export mutation rename(user: User, edit db: State, id: Text, change: Edit<Heading>) -> Heading {
   var cleanup = access.as_organizer(db, user, id)
-  cleanup.heading = change.over(cleanup.heading)
+  heading = change.over(cleanup.heading)
+  if heading.title != cleanup.heading.title { check_shows(heading.title) }
+  cleanup.heading = heading
   db.cleanups.put(id, cleanup)
   cleanup.heading
 }

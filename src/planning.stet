@@ -2,7 +2,7 @@
 import calls { Edit, Seen }
 import server/backend { Tx, User }
 import ../share/board { Position }
-import ../share/details { title_key }
+import ../share/details { check_shows, name_key }
 import ../share/jobs { Job, JobDetails }
 import ./access
 import ./state { State }
@@ -16,7 +16,7 @@ export mutation add_job(user: User, edit db: State, edit tx: Tx, id: Text, detai
   }
 
   job = Job(tx.new_id(), details)
-  check_not_listed(cleanup.draft.jobs, job)
+  check_name(cleanup.draft.jobs, job)
   cleanup.draft.jobs.push(job)
   db.cleanups.put(id, cleanup)
 }
@@ -31,7 +31,7 @@ export mutation change_job(
   var cleanup = access.as_planner(db, user, id)
   place = place_of(cleanup.draft.jobs, job_id)
   job = Job(job_id, change.over(cleanup.draft.jobs[place].details()))
-  check_not_listed(cleanup.draft.jobs, job)
+  check_name(cleanup.draft.jobs, job)
   cleanup.draft.jobs[place] = job
   db.cleanups.put(id, cleanup)
   job.details()
@@ -49,11 +49,19 @@ fn place_of(listed: [Job], job_id: Str) -> Int {
   listed.find_where(job => job.id == job_id) else fail calls.invalid("That job has been removed.")
 }
 
+// A job may keep the name that it was saved with, even if that would now be refused.
+fn check_name(listed: [Job], job: Job) {
+  saved = listed.first_where(it => it.id == job.id)
+  is_new_name = saved?.title != job.title
+  if is_new_name { check_shows(job.title) }
+  if is_new_name or saved?.room != job.room { check_not_listed(listed, job) }
+}
+
 // Two jobs that read alike would look like one that was drafted twice.
 fn check_not_listed(listed: [Job], job: Job) {
-  name = title_key(job.title)
+  name = name_key(job.title)
   if listed.any(
-    other => other.id != job.id and other.room == job.room and title_key(other.title) == name
+    other => other.id != job.id and other.room == job.room and name_key(other.title) == name
   ) {
     fail calls.invalid("That job is already on the list.", field: "title")
   }

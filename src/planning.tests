@@ -163,6 +163,20 @@ test "nothing that doesn't show makes a job's name different, wherever it's put"
   })
 }
 
+test "a job that was saved with a blank or repeated name can keep it through an edit" {
+  (sink, twin, blank) = (
+    Job("1", kitchen_job("Sink", 10)),
+    Job("2", kitchen_job("Sink\u{200b}", 10)),
+    Job("3", kitchen_job("\u{200b}", 10)),
+  )
+
+  saved = [sink, twin, blank, Job { ..sink, id: "4", room: :bathroom }]
+  for job in saved { check_name(saved, Job { ..job, minutes: 15 }) }
+  check_name(saved, Job { ..blank, room: :bathroom })
+  expect check_name(saved, Job { ..twin, room: :bathroom }) fails e
+    and e.message == "That job is already on the list."
+}
+
 test "a cleanup has up to 100 jobs" {
   play(() => {
     home = gathered()

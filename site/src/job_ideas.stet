@@ -1,7 +1,7 @@
 // Common jobs, which the organizer can add with one press.
 import icons { Icon }
 import ../../share/board { Board }
-import ../../share/details { title_key }
+import ../../share/details { name_key }
 import ../../share/jobs { JobDetails }
 import ../../src/planning
 
@@ -21,7 +21,7 @@ const ideas: List<JobDetails> = [
 ]
 
 pub view JobIdeas(board: Board) {
-  live listed = board.jobs.map(job => title_key(job.title))
+  live listed = board.jobs.map(job => name_key(job.title))
   var starts_open = board.jobs.is_empty()
 
   <details open={@starts_open}>
@@ -29,7 +29,7 @@ pub view JobIdeas(board: Board) {
     <div class="row ideas">
       // One that's been added stays in its place, so that the rest don't move under a finger.
       for idea in ideas key idea.title {
-        is_listed = @listed.has(title_key(idea.title))
+        is_listed = @listed.has(name_key(idea.title))
         <button
           class="small"
           aria-label="Add {idea.title}"
