@@ -1,4 +1,4 @@
-import test_tabs { css, wait }
+import test_tabs { BrowserTab, css, wait }
 import server/scenarios { anonymous }
 import ../share/details { Heading, Title }
 import ./account { UserName }
@@ -32,6 +32,31 @@ test "the organizer adds, edits and removes jobs, and a housemate watches" with 
     expect bo.texts(css("td strong, td small, td.minutes"))
       == ["Scrub the oven", "Kitchen", "50", "Sweep the yard", "Outside", "25"]
     expect bo.is_visible("2 jobs · 1 h 15 min · Organized by Ann")
+  })
+}
+
+fn new_job_form(tab: BrowserTab) -> List<Text> {
+  ["New job", "Room", "Minutes for the new job"].map(field => tab.value(field))
+}
+
+test "a half-typed job is still there after a visit to the wish list" with test_tabs {
+  play(() => {
+    home = planned()
+    tab = home.tab_for(home.ann)
+    tab.type("New job", "Descale")
+    tab.type("Room", "Laundry")
+    tab.type("Minutes for the new job", "35")
+    tab.click("My wish list")
+    expect not tab.is_visible("New job")
+    tab.click("Plan")
+    expect new_job_form(tab) == ["Descale", "laundry", "35"]
+
+    tab.click("Add")
+    expect home.job("Descale").details()
+      == JobDetails { title: "Descale", room: :laundry, minutes: 35 }
+    tab.click("My wish list")
+    tab.click("Plan")
+    expect new_job_form(tab) == ["", "kitchen", "20"]
   })
 }
 
