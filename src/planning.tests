@@ -3,7 +3,7 @@ import server/scenarios { anonymous }
 import ../share/details { Heading, Title }
 import ./account { UserName }
 import ./cleanups
-import ./household { gathered, kitchen_job, planned, refusal }
+import ./household { Household, gathered, kitchen_job, planned, refusal }
 import ./main { play }
 
 with scenarios
@@ -57,6 +57,40 @@ test "a half-typed job is still there after a visit to the wish list" with test_
     tab.click("My wish list")
     tab.click("Plan")
     expect new_job_form(tab) == ["", "kitchen", "20"]
+  })
+}
+
+type Detour = look_at_wishes | make_a_wish | use_arrow_keys | see_a_job_added | reload
+
+fn take_detour(home: Household, tab: BrowserTab, detour: Detour) {
+  match detour {
+    :look_at_wishes => tab.click("My wish list")
+    :make_a_wish => {
+      tab.click("My wish list")
+      tab.click(css(".unranked li:first-child button"))
+    }
+    :use_arrow_keys => tab.press_in(css("[role=tab][aria-selected=true]"), "arrowright")
+    :see_a_job_added => {
+      job = kitchen_job("Job {home.board().jobs.size}", 5)
+      home.ann.send(Server.planning.add_job(home.id, job))
+      wait(2s)
+    }
+    :reload => tab.reload()
+  }
+}
+
+test "whatever is in the job form, valid or not, outlasts any two detours" with test_tabs {
+  set_time_limit(2m)
+  play(() => {
+    home = planned()
+    tab = home.tab_for(home.ann)
+    (title, minutes) = each((" Descale ", ""), ("", "3x"))
+    tab.type("New job", title)
+    tab.type("Room", "Outside")
+    tab.type("Minutes for the new job", minutes)
+    for _ in 0..2 { take_detour(home, tab, each(Detour.all)) }
+    tab.click("Plan")
+    expect new_job_form(tab) == [title, "outside", minutes]
   })
 }
 
