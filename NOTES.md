@@ -40,6 +40,7 @@ Anyone can create an account. Whoever starts a cleanup is its *organizer*, and i
 - A draft needs two housemates and one job. It finishes when the last job is taken.
 - A cleanup has up to 12 housemates and 100 jobs, and a job takes 1 to 600 minutes. Two jobs in one room can't have the same name, whatever its case or spacing.
 - Characters that don't show, such as a zero-width space, don't make the name of a job, a cleanup or a person non-empty or different. A name is saved as it was typed, and one that's already saved can be kept through other edits.
+- A half-typed job stays in its form during a visit to the wish list tab, unless the page is reloaded there.
 - People join by the link, at the end of the order, and can leave, until the draft opens. Until the first pick, the organizer can go back to planning.
 - A wish list can rank any of the jobs, and can be changed until the draft finishes. A wish that's moved in front of one that has since left the list goes last.
 - Someone still shows as having a list when all of its jobs have been taken or removed, since the organizer could otherwise sound it out by removing jobs.

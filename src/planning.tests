@@ -60,7 +60,7 @@ test "a half-typed job is still there after a visit to the wish list" with test_
   })
 }
 
-type Detour = look_at_wishes | make_a_wish | use_arrow_keys | see_a_job_added | reload
+type Detour = look_at_wishes | make_a_wish | use_arrow_keys | see_a_job_added | reload_the_plan
 
 fn take_detour(home: Household, tab: BrowserTab, detour: Detour) {
   match detour {
@@ -75,7 +75,10 @@ fn take_detour(home: Household, tab: BrowserTab, detour: Detour) {
       home.ann.send(Server.planning.add_job(home.id, job))
       wait(2s)
     }
-    :reload => tab.reload()
+    :reload_the_plan => {
+      tab.click("Plan")
+      tab.reload()
+    }
   }
 }
 
@@ -88,9 +91,13 @@ test "whatever is in the job form, valid or not, outlasts any two detours" with 
     tab.type("New job", title)
     tab.type("Room", "Outside")
     tab.type("Minutes for the new job", minutes)
-    for _ in 0..2 { take_detour(home, tab, each(Detour.all)) }
-    tab.click("Plan")
-    expect new_job_form(tab) == [title, "outside", minutes]
+    for first in Detour.all {
+      for second in Detour.all {
+        for detour in [first, second] { take_detour(home, tab, detour) }
+        tab.click("Plan")
+        expect new_job_form(tab) == [title, "outside", minutes]
+      }
+    }
   })
 }
 

@@ -50,8 +50,12 @@ view CleanupScreen(id: Text, edit tab: Tab = :main) at "/cleanups/{id}" in Shell
     }
   </tabs.Tabs>
   <tabs.Panel id="cleanup">
+    // The plan stays drawn behind the other tab, so that it keeps a half-typed job.
+    if @board.stage is :planning {
+      <div hidden={@shown is not :main}><Plan board={@board}/></div>
+    }
     match (@shown, @board.stage) {
-      (:main, :planning) => <Plan board={@board}/>
+      (:main, :planning) => {}
       (:main, :drafting) => <DraftRoom board={@board}/>
       (:main, :finished) => <Checklists board={@board}/>
       (:wishes, _) => <WishList board={@board} saved={@ranking}/>

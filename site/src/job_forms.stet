@@ -8,6 +8,7 @@ import ./layout { Field }
 pub view NewJobForm(id: Text) {
   <form
     class="new-job"
+    key={id}
     on.submit={
       await Server.planning.add_job(id, form)
       form.reset()
