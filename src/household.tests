@@ -1,5 +1,5 @@
 // The household that most scenes start from.
-import calls { ExportCall }
+import calls { Edit, ExportCall }
 import tasks
 import test_tabs { BrowserTab }
 import server/scenarios { Reply, TestClient }
@@ -30,11 +30,9 @@ pub fn gathered() -> Household {
 // The same household, with six jobs that come to 165 minutes.
 pub fn planned() -> Household {
   home = gathered()
-  for (title, minutes) in [
+  home.list([
     ("Oven", 60), ("Fridge", 30), ("Floor", 20), ("Sink", 10), ("Bins", 10), ("Tiles", 35),
-  ] {
-    home.ann.send(Server.planning.add_job(home.id, kitchen_job(title, minutes)))
-  }
+  ])
 
   home
 }
@@ -65,6 +63,25 @@ pub fn with_two_floors() -> Household {
   home.ann.send(Server.planning.add_job(home.id, floor))
   home.ann.send(Server.planning.add_job(home.id, JobDetails { ..floor, room: :laundry }))
   home
+}
+
+// Just Ann and Bo, in that order, with these jobs in the kitchen. Cy has joined and left.
+pub fn two_with(jobs: [(Str, Minutes)]) -> Household {
+  home = gathered()
+  home.cy.send(Server.housemates.leave(home.id))
+  home.list(jobs)
+  home
+}
+
+pub fn Household.list(self, jobs: [(Str, Minutes)]) {
+  for (title, minutes) in jobs {
+    @ann.send(Server.planning.add_job(@id, kitchen_job(title, minutes)))
+  }
+}
+
+pub fn Household.rewrite(self, title: Str, details: JobDetails) {
+  job = @job(title)
+  _ = @ann.send(Server.planning.change_job(@id, job.id, Edit.of(job.details(), details)))
 }
 
 pub fn kitchen_job(title: Str, minutes: Minutes) -> JobDetails {

@@ -3,7 +3,7 @@ import server/scenarios { anonymous }
 import server/two_worlds
 import ../share/jobs { Stage }
 import ./checklist
-import ./household { Household, opened, planned, refusal }
+import ./household { Household, kitchen_job, opened, planned, refusal, two_with }
 import ./housemates
 import ./main { play }
 import ./planning
@@ -34,6 +34,32 @@ test "someone who leaves loses their wish list, and a cleanup with lists can be 
     home.ann.send(Server.cleanups.delete(home.id))
   })
 }
+
+// ## Jobs that change
+
+// Bo wishes for Sink and then Bins, and Ann rewrites Sink as Drains.
+fn with_sink_rewritten() -> Household {
+  home = two_with([("Oven", 30), ("Sink", 10), ("Bins", 5)])
+  home.wish(home.bo, ["Sink", "Bins"])
+  home.rewrite("Sink", kitchen_job("Drains", 600))
+  home
+}
+
+// Ann opens the draft, picks Oven and runs Bo's list.
+fn run_for_bo(home: Household) -> Text {
+  home.ann.send(home.opening())
+  home.ann.send(home.picking("Oven"))
+  home.ann.send(home.running())
+  home.picks()[1]
+}
+
+test "a run skips a wish for a job that has been rewritten" {
+  play(() => {
+    expect run_for_bo(with_sink_rewritten()) == "Bo Bins wish_list"
+  })
+}
+
+// ## Privacy
 
 // This is played twice, with lists that differ in their length, their order and their first choice.
 // The others then make every call there is, and none of their replies may differ.
