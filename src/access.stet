@@ -3,6 +3,7 @@
 import calls
 import server/backend { User }
 import server/private_rows
+import ../share/ranking { Wish }
 import ./draft { Choice, Pick }
 import ./state { Cleanup, State }
 
@@ -57,7 +58,7 @@ pub fn cleanup_ids(db: State, user: User) -> List<Text> {
 // ## Wish lists
 // main.stet claims that no other code can look inside one.
 
-pub fn own_ranking(db: State, user: User, id: Str) -> List<Text> {
+pub fn own_ranking(db: State, user: User, id: Str) -> List<Wish> {
   claim if not result.is_empty() { db.wish_lists.row((id, user.id))?.owner == user.id }
   claim result == db.wishes_of(id, user.id)
 

@@ -49,6 +49,7 @@ test "a stranger who knows a cleanup's id can't see it or change it" {
     var told = organizer_refusals(home, stranger)
     told.add(refusal(stranger, Server.boards.one(id)))
     told.add(refusal(stranger, Server.wishes.mine(id)))
+    told.add(refusal(stranger, Server.wishes.wish(id, home.job("Oven"))))
     told.add(refusal(stranger, Server.wishes.rank(id, oven, :last)))
     told.add(refusal(stranger, Server.housemates.leave(id)))
     told.add(refusal(stranger, Server.checklist.set_done(id, oven, true)))
@@ -138,6 +139,7 @@ fn change_plan(home: Household, name: Str) {
     Server.planning.change_job(home.id, first.id, Edit.of(first.details(), first.details()))
   )
   home.ann.send(Server.planning.remove_job(home.id, Seen.of(home.job("{name} 3"))))
+  home.ann.send(Server.wishes.wish(home.id, first))
   home.ann.send(Server.wishes.rank(home.id, first.id, :last))
 }
 

@@ -2,6 +2,7 @@
 // the store.
 import ../share/board { Position }
 import ../share/jobs { Job, Method, Stage }
+import ../share/ranking { Wish }
 
 // `made_by` is whoever pressed the button, which for a wish list is the organizer.
 pub data Pick { job: Job, housemate_id: Text, method: Method, made_by: Text, made_at: Moment }
@@ -21,11 +22,11 @@ pub fn Draft.place_of(self, housemate_id: Text) -> Int {
 
 pub fn Draft.job(self, job_id: Str) -> Job? { @jobs.first_where(job => job.id == job_id) }
 
-// Leaves out the jobs that the organizer has removed.
-pub fn Draft.still_listed(self, job_ids: [Text]) -> List<Text> {
-  claim result == job_ids.filter(id => is_among(@jobs, id))
+// Leaves out the wishes for jobs that the organizer has removed.
+pub fn Draft.still_listed(self, ranking: [Wish]) -> List<Wish> {
+  claim result == ranking.filter(wish => is_among(@jobs, wish.job_id))
 
-  job_ids.filter(id => @job(id) is not none)
+  ranking.filter(wish => @job(wish.job_id) is not none)
 }
 
 pub fn Draft.is_taken(self, job_id: Str) -> Bool { @picks.any(pick => pick.job.id == job_id) }
@@ -105,7 +106,7 @@ pub fn Draft.pick(edit self, job: Job, method: Method, made_by: Str, made_at: Mo
 }
 
 // What a wish list picks: its highest-ranked job that's free, or else the shortest that's left.
-pub fn Draft.choice_from(self, ranking: [Text]) -> Choice? {
+pub fn Draft.choice_from(self, ranking: [Wish]) -> Choice? {
   spec free = @free_jobs()
 
   // Whatever is on the list, the draft isn't held up, and no job goes twice.
@@ -113,8 +114,8 @@ pub fn Draft.choice_from(self, ranking: [Text]) -> Choice? {
   claim if result is some(choice) { @is_chosen_by(ranking, choice.job, choice.method) }
 
   jobs = @free_jobs()
-  for id in ranking {
-    if jobs.first_where(it => it.id == id) is some(job) {
+  for wish in ranking {
+    if jobs.first_where(it => it.id == wish.job_id) is some(job) {
       return Choice { job, method: :wish_list }
     }
   }
@@ -123,16 +124,21 @@ pub fn Draft.choice_from(self, ranking: [Text]) -> Choice? {
 }
 
 // The rule for a run, spelled out. It allows just one job, and one account of how that was chosen.
-pub spec fn Draft.is_chosen_by(self, ranking: [Text], job: Job, method: Method) -> Bool {
+pub spec fn Draft.is_chosen_by(self, ranking: [Wish], job: Job, method: Method) -> Bool {
   free = @jobs.filter(it => @picks.all(pick => pick.job.id != it.id))
   match method {
     :in_person => false
     :wish_list => free.has(job) and any rank in 0..ranking.size {
-      ranking[rank] == job.id and every higher in 0..rank { not is_among(free, ranking[higher]) }
+      ranking[rank].asks_for(job)
+        and every higher in 0..rank { not is_usable(ranking[higher], free) }
     }
     :shortest_left => is_first_shortest(free, job)
-      and every id in ranking { not is_among(free, id) }
+      and every wish in ranking { not is_usable(wish, free) }
   }
+}
+
+spec fn is_usable(wish: Wish, free: [Job]) -> Bool {
+  any job in free { wish.asks_for(job) }
 }
 
 spec fn is_first_shortest(jobs: [Job], job: Job) -> Bool {

@@ -46,7 +46,8 @@ test "every minute is shared out, to within the longest job" (lengths: List<Minu
 test "a wish list skips what's gone, and falls back on the first of the shortest jobs" {
   var draft = open_draft([5, 60, 10, 30, 10])
   draft.pick(job_of("0", 5), :in_person, "cy", Moment.epoch())
-  expect draft.choice_from(["removed", "0", "3", "1"])
-    == Choice { job: job_of("3", 30), method: :wish_list }
-  expect draft.choice_from(["0"]) == Choice { job: job_of("2", 10), method: :shortest_left }
+  ranking =
+    [job_of("removed", 5), draft.jobs[0], draft.jobs[3], draft.jobs[1]].map(job => Wish(job))
+  expect draft.choice_from(ranking) == Choice { job: job_of("3", 30), method: :wish_list }
+  expect draft.choice_from(ranking[..2]) == Choice { job: job_of("2", 10), method: :shortest_left }
 }

@@ -126,12 +126,12 @@ pub fn Household.picks(self) -> List<Text> {
 
 // Adds these jobs to the end of the person's wish list.
 pub fn Household.wish(self, person: TestClient, titles: [Str]) {
-  for title in titles { person.send(Server.wishes.rank(@id, @job(title).id, :last)) }
+  for title in titles { person.send(Server.wishes.wish(@id, @job(title))) }
 }
 
 pub fn Household.wishes_of(self, person: TestClient) -> List<Text> {
   titles = Map.of(@board().jobs, job => (job.id, Text(job.title)))
-  person.send(Server.wishes.mine(@id)).map(id => titles.get(id) else "an unlisted job")
+  person.send(Server.wishes.mine(@id)).map(wish => titles.get(wish.job_id) else "an unlisted job")
 }
 
 // Returns what the person is told, or "" if the call works.

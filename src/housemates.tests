@@ -45,7 +45,7 @@ test "someone who rejoins and wishes just as they're removed ends up out, with n
     home.wish(home.cy, ["Oven"])
     removing = Server.housemates.remove(home.id, home.id_of("Bo"))
     joining = Server.housemates.join(home.code())
-    wishing = Server.wishes.rank(home.id, home.job("Sink").id, :last)
+    wishing = Server.wishes.wish(home.id, home.job("Sink"))
     _ = race(3, i => match i {
       0 => home.ann.post_call(removing)
       1 => home.bo.post_call(joining)

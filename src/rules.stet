@@ -1,6 +1,7 @@
 // How a cleanup may change. `State.rules` asks these of every save, so they don't trust the code
 // that made the change. A cleanup is none before it's started, and after it's deleted.
 import ../share/details { looks_blank }
+import ../share/ranking { repeats_no_job }
 import ./draft { Draft, Pick }
 import ./state { Cleanup, State }
 
@@ -53,7 +54,16 @@ pub spec fn follows_the_wish_list(before: State, after: State, id: Text) -> Bool
     or was.draft.is_chosen_by(before.wishes_of(id, pick.housemate_id), pick.job, pick.method)
 }
 
-// As much of that as can be checked without opening the list.
+// However a run chooses, nobody is said to have wished for a job that they didn't ask for.
+pub spec fn calls_it_a_wish_only_if_asked(before: State, after: State, id: Text) -> Bool {
+  (some(was), some(now)) = (before.cleanups.row(id), after.cleanups.row(id)) else return true
+  pick = now.draft.picks.get(was.draft.picks.size) else return true
+  if pick.method is :wish_list {
+    any wish in before.wishes_of(id, pick.housemate_id) { wish.asks_for(pick.job) }
+  }
+}
+
+// As much of a run as can be checked without opening the list.
 pub fn could_be_a_run(before: Cleanup?, after: Cleanup?, has_list: fn(Text) -> Bool) -> Bool {
   new_pick_passes(before, after, (was, pick) => match pick.method {
     :in_person => true
@@ -91,7 +101,9 @@ pub fn gives_no_blank_name(before: Cleanup?, after: Cleanup?) -> Bool {
   now = after else return true
   was = before else return not looks_blank(now.heading.title)
   (now.heading.title == was.heading.title or not looks_blank(now.heading.title))
-    and now.draft.jobs.all(job => not looks_blank(job.title) or was.draft.job(job.id)?.title == job.title)
+    and now.draft.jobs.all(
+      job => not looks_blank(job.title) or was.draft.job(job.id)?.title == job.title
+    )
 }
 
 // Nobody can put anyone else in the order, except by carrying them over from a finished draft that
@@ -155,7 +167,15 @@ pub fn leaves_no_list_behind(
 
 pub spec fn repeats_no_wish(before: State, after: State, id: Text, owner_id: Text) -> Bool {
   (was, now) = (before.wishes_of(id, owner_id), after.wishes_of(id, owner_id))
-  if was.all_distinct(wish => wish) { now.all_distinct(wish => wish) }
+  if repeats_no_job(was) { repeats_no_job(now) }
+}
+
+// So no new wish can pass for one that was saved without its job's details.
+pub spec fn records_each_new_wish(before: State, after: State, id: Text, owner_id: Text) -> Bool {
+  every wish in after.wishes_of(id, owner_id) {
+    before.wishes_of(id, owner_id).has(wish)
+      or (before.cleanups.row(id) is some(was) and any job in was.draft.jobs { wish.records(job) })
+  }
 }
 
 pub fn is_ticked_by_owner(before: Cleanup?, after: Cleanup?, user_id: Str) -> Bool {

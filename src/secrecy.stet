@@ -191,17 +191,29 @@ pub fn drafting_hides_wishes(
   id: Text,
   seen: Position,
   job_id: Text,
-  spot: Spot,
   is_done: Bool,
 ) -> ProofOnly<Bool> fails nothing {
   claim result
 
   pick = both.agree((db, tx) => picking.pick(user, tx.now, edit db, id, seen, job_id))
-  rank = both.agree((db, _) => wishes.rank(user, edit db, id, job_id, spot))
   set_done = both.agree((db, _) => checklist.set_done(user, edit db, id, job_id, is_done))
+  proof_only(pick and set_done)
+}
+
+pub fn wishing_hides_wishes(
+  both: Servers,
+  user: User,
+  id: Text,
+  job: Job,
+  spot: Spot,
+) -> ProofOnly<Bool> fails nothing {
+  claim result
+
+  wish = both.agree((db, _) => wishes.wish(user, edit db, id, job))
+  rank = both.agree((db, _) => wishes.rank(user, edit db, id, job.id, spot))
 
   // Its owner may empty a list on just one server. `rank` claims that it changes nothing else.
-  proof_only(pick and set_done and (rank or user.id == both.owner_id))
+  proof_only(wish and (rank or user.id == both.owner_id))
 }
 
 // A run shows the job that it chose and how, and nothing more.

@@ -7,6 +7,7 @@ import server/saved_state
 import server/store
 import ../share/board { Position }
 import ../share/details { Heading, looks_blank }
+import ../share/ranking { Wish }
 import ./draft { Draft }
 import ./rules
 
@@ -69,7 +70,19 @@ pub CleanupIndexes is store.Indexes<Text, Cleanup> {
   }
 }
 
-pub data WishList { ranking: List<Text> }  // job ids, best first
+pub data WishList { ranking: List<Wish> }  // best first
+
+pub WishList is store.Row {
+  version = 2
+
+  fn upgrade(take old: WishListV1) -> WishList {
+    WishList { ranking: old.ranking.map(job_id => Wish { job_id, asked_for: none }) }
+  }
+}
+
+data WishListV1 { ranking: List<Text> }  // job ids
+
+pub WishListV1 is store.Row
 
 pub type State {
   // By user id. Show these to others, and not email addresses.
@@ -97,7 +110,7 @@ pub spec fn State.has_housemate(self, id: Text, user_id: Text) -> Bool {
 }
 
 // What's on someone's saved wish list. Only claims can ask this, and they never run.
-pub spec fn State.wishes_of(self, id: Text, housemate_id: Text) -> [Text] {
+pub spec fn State.wishes_of(self, id: Text, housemate_id: Text) -> [Wish] {
   stored = @wish_lists.row((id, housemate_id)) else return []
   list = stored.read(private_rows.read_as(housemate_id)) else return []
   list.ranking
@@ -250,9 +263,13 @@ pub State is saved_state.Stored {
     proved require kept_erased
 
     if not tx.skips_proof {
-      // These two are only proved, since checking them would mean opening someone's wish list.
+      // These are only proved, since checking them would mean opening someone's wish list.
       proved require every id: Text { rules.follows_the_wish_list(before, after, id) }
       proved require every key: (Text, Text) { rules.repeats_no_wish(before, after, key.0, key.1) }
+      proved require every id: Text { rules.calls_it_a_wish_only_if_asked(before, after, id) }
+      proved require every key: (Text, Text) {
+        rules.records_each_new_wish(before, after, key.0, key.1)
+      }
 
       // No mutation is ever stopped by the invariants below.
       proved require if before.is_valid() { after.is_valid() }

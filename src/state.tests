@@ -24,7 +24,7 @@ fn mid_draft() -> State {
   draft.picks.push(pick_of("0", "cy", :in_person, "cy"))
   heading = Heading { title: "Spring clean", day: none }
   db.cleanups.insert("1", Cleanup { heading, organizer_id: "cy", invitation_code: "code", draft })
-  db.wish_lists.put(("1", "ann"), Private("ann", WishList { ranking: ["1"] }))
+  db.wish_lists.put(("1", "ann"), Private("ann", list_of("1")))
   db
 }
 
@@ -47,6 +47,8 @@ fn after_draft() -> State {
 
   db
 }
+
+fn list_of(job_id: Str) -> WishList { WishList { ranking: [Wish(job_of(job_id, 30))] } }
 
 fn pick_of(job_id: Str, housemate_id: Str, method: Method, made_by: Str) -> Pick {
   Pick { job: job_of(job_id, 30), housemate_id, method, made_by, made_at: Moment.epoch() }
@@ -101,7 +103,7 @@ test "only the organizer picks for someone else, and never by hand" {
 test "a run can't be put down to a list that isn't there, or call a long job the shortest" {
   var before = mid_draft()
   before.wish_lists.remove(("1", "ann"))
-  before.wish_lists.put(("1", "cy"), Private("cy", WishList { ranking: ["1"] }))
+  before.wish_lists.put(("1", "cy"), Private("cy", list_of("1")))
   _ = before.cleanups.update("1", it => { it.draft.jobs[2].minutes = 29 })
   shortest = Pick { ..pick_of("2", "ann", :shortest_left, "cy"), job: job_of("2", 29) }
   expect rule_against("cy", before, it => it.draft.picks.push(shortest)) == ""
@@ -243,8 +245,8 @@ test "removing a housemate replaces the link, though leaving needn't" {
 
 test "only its owner changes a wish list" {
   var before = mid_draft()
-  before.wish_lists.put(("1", "bo"), Private("bo", WishList { ranking: ["1"] }))
-  changed = WishList { ranking: ["2"] }
+  before.wish_lists.put(("1", "bo"), Private("bo", list_of("1")))
+  changed = list_of("2")
 
   rule = "only its owner changes a wish list"
   expect broken_rule(before, "bo", db => db.wish_lists.put(("1", "bo"), Private("bo", changed)))
@@ -258,7 +260,7 @@ test "only its owner changes a wish list" {
 
 test "only a housemate saves a wish list" {
   (id, user_id) = each(("1", "di"), ("deleted", "bo"))
-  list = Private(user_id, WishList { ranking: ["1"] })
+  list = Private(user_id, list_of("1"))
   expect broken_rule(mid_draft(), user_id, db => db.wish_lists.put((id, user_id), list))
     == "only a housemate saves a wish list"
 }
@@ -267,7 +269,7 @@ test "picking in person can't erase or change the picker's own wish list" {
   is_erased = each(true, false)
   expect broken_rule(mid_draft(), "ann", db => {
     _ = db.cleanups.update("1", it => it.draft.picks.push(pick_of("2", "ann", :in_person, "ann")))
-    db.wish_lists.put(("1", "ann"), Private("ann", WishList { ranking: ["2"] }))
+    db.wish_lists.put(("1", "ann"), Private("ann", list_of("2")))
     if is_erased { db.wish_lists.remove(("1", "ann")) }
   }) == "a change to a cleanup keeps its housemates' lists"
 }

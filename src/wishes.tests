@@ -1,5 +1,5 @@
 import test_tabs { css, wait }
-import server/scenarios { anonymous }
+import server/scenarios { Reply, anonymous }
 import server/two_worlds
 import ../share/jobs { Stage }
 import ./checklist
@@ -20,6 +20,7 @@ test "a job that's removed drops out of the wish lists" {
     expect home.wishes_of(home.bo) == ["Sink", "Bins"]
     expect refusal(home.bo, Server.wishes.rank(home.id, oven.id, :last))
       == "That job has been removed."
+    expect refusal(home.bo, Server.wishes.wish(home.id, oven)) == "That job has been removed."
   })
 }
 
@@ -69,12 +70,12 @@ test "not even the organizer can tell what's on a wish list" {
   two_worlds.run(play, worlds => {
     home = planned()
     home.wish(home.bo, ["Sink", "Bins"])
-    (sink, oven) = (home.job("Sink").id, home.job("Oven").id)
+    (sink, oven) = (home.job("Sink"), home.job("Oven"))
     _ = worlds.secretly_either(
       owner: home.bo,
       outsiders: [home.ann, home.cy, anonymous()],
-      () => home.bo.post_call(Server.wishes.rank(home.id, sink, :last)),
-      () => home.bo.post_call(Server.wishes.rank(home.id, oven, :before(sink))),
+      () => wish_and_move(home, sink, :last),
+      () => wish_and_move(home, oven, :before(sink.id)),
     )
 
     replan(home)
@@ -96,12 +97,17 @@ test "not even the organizer can tell what's on a wish list" {
 
     // These need arguments that agree, which two_worlds can't make up. Most are refused.
     for person in [home.ann, home.cy] {
-      _ = person.post_call(Server.checklist.set_done(home.id, oven, true))
+      _ = person.post_call(Server.checklist.set_done(home.id, oven.id, true))
       _ = person.post_call(home.picking("Oven"))
     }
 
     expect home.board().stage == stage
   })
+}
+
+fn wish_and_move(home: Household, job: Job, spot: Spot) -> Reply {
+  home.bo.send(Server.wishes.wish(home.id, job))
+  home.bo.post_call(Server.wishes.rank(home.id, job.id, spot))
 }
 
 // The others change the plan, in ways that leave it as it was.

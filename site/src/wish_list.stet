@@ -4,24 +4,28 @@ import icons { Icon }
 import extra/sortable { Sortable }
 import ../../share/board { Board }
 import ../../share/jobs { Job }
-import ../../share/ranking { Spot, reranked }
+import ../../share/ranking { Spot, Wish, reranked, with_wish }
 import ../../src/wishes
 import ./labels { JobLabel }
 
 // `saved` is the ranking that the server has.
-pub view WishList(board: Board, saved: List<Text>) {
+pub view WishList(board: Board, saved: List<Wish>) {
   live ranking = {
-    var ids = copy saved
-    for call in Server.wishes.rank.pending {
-      if call.args.id == board.id { ids = reranked(ids, call.args.job_id, call.args.spot) }
+    var wishes = copy saved
+    for call in Server.wishes.wish.pending {
+      if call.args.id == board.id { wishes = with_wish(wishes, call.args.seen) }
     }
 
-    ids
+    for call in Server.wishes.rank.pending {
+      if call.args.id == board.id { wishes = reranked(wishes, call.args.job_id, call.args.spot) }
+    }
+
+    wishes
   }
 
   live free_jobs = board.free_jobs()
-  live ranked = @ranking.filter_map(id => @free_jobs.first_where(job => job.id == id))
-  live unranked = @free_jobs.filter(job => not @ranking.has(job.id))
+  live ranked = @ranking.filter_map(wish => @free_jobs.first_where(job => job.id == wish.job_id))
+  live unranked = @free_jobs.filter(job => not @ranking.any(wish => wish.job_id == job.id))
 
   <div class="columns wish-columns">
     <RankedJobs id={board.id} jobs={@ranked}/>
@@ -85,7 +89,7 @@ view UnrankedJobs(id: Text, jobs: List<Job>) {
           <button
             class="small"
             aria-label="Wish for {job.full_name()}"
-            on.click={Server.wishes.rank(id, job.id, :last)}
+            on.click={Server.wishes.wish(id, job)}
           >
             <Icon name={icons.heart}/>"Wish"
           </button>
