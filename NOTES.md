@@ -12,14 +12,17 @@ Anyone can create an account. Whoever starts a cleanup is its *organizer*, and i
 - The jobs, their lengths, the housemates and their order can't change while the draft is open, or after its first pick.
 - A pick is final.
 - You make your own picks. Only the organizer can pick for you, and only by a run. They may run anyone's turn, with no wait or consent, and the replay names who ran it.
-- A run takes the highest-ranked free job on the list of whoever has the turn, and records how it was chosen.
-- With no such wish, it takes the longest free job that leaves them at or under an *even share*, which is all the jobs' minutes divided by the number of housemates, unrounded. If there's none, it takes the shortest. Ties go to the first listed.
+- A run takes the highest-ranked free job on the list of whoever has the turn, skipping any wish that's on hold, and records how it was chosen.
+- A wish is for the job as its owner saw it. It's *on hold* while the job has another name (beyond case and spacing), another room, or more minutes than it had then. Moving it doesn't lift the hold.
+- Wishes saved before there were holds aside, a pick is called someone's wish only if they asked for that job, by that name, in that room, and at that length or longer.
+- With no usable wish, a run takes the longest free job that leaves them at or under an *even share*, which is all the jobs' minutes divided by the number of housemates, unrounded. If there's none, it takes the shortest. Ties go to the first listed. This looks at every free job, whether or not a wish for it is on hold.
 - A run that takes no wish puts you over an even share only if every free job would.
 - Moving or removing one wish keeps the others in their order, and no job is on a list twice.
 - Nobody ends up ahead of a housemate by more than the longest job.
 
 ### Who may see what
 - Nobody else can read your wish list, not even the organizer. But each run shows everyone what it took, so many runs can show a whole list.
+- Nobody else can tell whether you wished for a job, or whether a wish is on hold, except from what a run takes.
 - Only its housemates can see a cleanup. Someone who has its invitation link sees its name, its day, its organizer, and how many jobs and housemates it has.
 - Only the organizer is shown the invitation link.
 - Nobody sees another person's email address.
@@ -42,7 +45,10 @@ Anyone can create an account. Whoever starts a cleanup is its *organizer*, and i
 - Characters that don't show, such as a zero-width space, don't make the name of a job, a cleanup or a person non-empty or different. A name is saved as it was typed, and one that's already saved can be kept through other edits.
 - A half-typed job stays in its form during a visit to the wish list tab, unless the page is reloaded there.
 - People join by the link, at the end of the order, and can leave, until the draft opens. Until the first pick, the organizer can go back to planning.
-- A wish list can rank any of the jobs, and can be changed until the draft finishes. A wish that's moved in front of one that has since left the list goes last.
+- A wish list can rank any of the jobs, and can be changed until the draft finishes. A wish that's moved in front of one that has since left the list goes last, and one that has itself left can't be moved.
+- Its owner sees a wish that's on hold in its place, marked, with what the job was. They can remove it or press Keep, which makes it a wish for the job as it now is.
+- Wish and Keep are refused if the job has changed in any way since that screen was drawn.
+- A wish that was saved before there were holds is never on hold, whatever happens to its job, since nothing says what its owner saw. Taking it off and wishing again makes it an ordinary wish.
 - Someone still shows as having a list when all of its jobs have been taken or removed, since the organizer could otherwise sound it out by removing jobs.
 - A pick, a run or the opening of a draft is refused if the jobs, the order or the picks have changed since that screen was drawn.
 - The replay says whether a run took a wish, the longest job within an even share, or the shortest left. A pick from before runs went by an even share keeps its explanation.

@@ -105,7 +105,8 @@ pub fn Draft.pick(edit self, job: Job, method: Method, made_by: Str, made_at: Mo
   @picks.push(Pick { job, housemate_id, method, made_by, made_at })
 }
 
-// What a wish list picks: its highest-ranked job that's free, or else the shortest that's left.
+// What a wish list picks: its highest-ranked job that's free and not on hold, or else the shortest
+// that's left.
 pub fn Draft.choice_from(self, ranking: [Wish]) -> Choice? {
   spec free = @free_jobs()
 
@@ -115,7 +116,7 @@ pub fn Draft.choice_from(self, ranking: [Wish]) -> Choice? {
 
   jobs = @free_jobs()
   for wish in ranking {
-    if jobs.first_where(it => it.id == wish.job_id) is some(job) {
+    if jobs.first_where(it => it.id == wish.job_id and not wish.is_on_hold(it)) is some(job) {
       return Choice { job, method: :wish_list }
     }
   }

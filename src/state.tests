@@ -1,7 +1,7 @@
 // These tests break each rule in `State.rules` on purpose. The mutations never do, so nothing else
 // would notice if a rule were weakened or removed.
 import ../share/jobs { Method }
-import ./draft { Pick, job_of, open_draft }
+import ./draft { Choice, Pick, job_of, open_draft }
 
 // Returns the name of the rule that stops `user_id` from making this edit, or "" if none does.
 fn broken_rule(before: State, user_id: Str, make_edit: fn(edit State)) -> Text {
@@ -328,4 +328,13 @@ test "each saved pick gives a housemate a different job of an open draft" {
   ] {
     expect rule_against_keeping(draft => draft.picks.push(pick)) == rule
   }
+}
+
+// ## Old rows
+
+test "wishes that were saved without their jobs' details keep their order, and stay in force" {
+  ranking = WishList.upgrade(WishListV1 { ranking: ["2", "0"] }).ranking
+  expect ranking.map(wish => wish.job_id) == ["2", "0"]
+  expect open_draft([5, 5, 600]).choice_from(ranking)
+    == Choice { job: job_of("2", 600), method: :wish_list }
 }

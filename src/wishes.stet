@@ -18,7 +18,7 @@ export query mine(user: User, db: State, id: Text) -> List<Wish> {
   cleanup.draft.still_listed(access.own_ranking(db, user, id))
 }
 
-// Wishes for a job as the user saw it.
+// Wishes for a job as the user saw it. That's also how they keep a wish that's on hold.
 export mutation wish(user: User, edit db: State, id: Text, seen: Job) {
   claim succeeds
     == (is_open_to_wishes(old db, id, user.id)
@@ -29,8 +29,11 @@ export mutation wish(user: User, edit db: State, id: Text, seen: Job) {
 
   claim changes_only_the_list(old db, db, id, user.id)
 
-  job = job_to_rank(db, user, id, seen.id)
-  save(edit db, user, id, with_wish(mine(user, db, id), job))
+  if job_to_rank(db, user, id, seen.id) != seen {
+    fail calls.invalid("That job has just changed. Look at it again.")
+  }
+
+  save(edit db, user, id, with_wish(mine(user, db, id), seen))
 }
 
 // Moves or removes a wish. It can't add one, since it doesn't say what the user saw of the job.

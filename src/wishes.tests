@@ -1,9 +1,9 @@
 import test_tabs { css, wait }
 import server/scenarios { Reply, anonymous }
 import server/two_worlds
-import ../share/jobs { Stage }
+import ../share/jobs { JobDetails, Stage }
 import ./checklist
-import ./household { Household, kitchen_job, opened, planned, refusal, two_with }
+import ./household { Household, kitchen_job, opened, planned, race, refusal, two_with }
 import ./housemates
 import ./main { play }
 import ./planning
@@ -60,6 +60,70 @@ test "a run skips a wish for a job that has been rewritten" {
   })
 }
 
+test "moving a wish doesn't lift its hold, but keeping it does" {
+  play(() => {
+    home = with_sink_rewritten()
+    drains = home.job("Drains")
+    home.bo.send(Server.wishes.rank(home.id, drains.id, :last))
+    home.bo.send(Server.wishes.rank(home.id, drains.id, :before(home.job("Bins").id)))
+    (is_kept, pick) = each((false, "Bo Bins wish_list"), (true, "Bo Drains wish_list"))
+    if is_kept { home.wish(home.bo, ["Drains"]) }
+    expect home.wishes_of(home.bo) == ["Drains", "Bins"]
+    expect run_for_bo(home) == pick
+  })
+}
+
+test "a wish is on hold only while its job has another name or room, or more minutes" {
+  play(() => {
+    home = with_sink_rewritten()
+    (details, pick) = each(
+      (kitchen_job("sink", 8), "Bo sink wish_list"),
+      (kitchen_job(" Sink\u{200b}", 10), "Bo  Sink\u{200b} wish_list"),
+      (kitchen_job("Sinks", 10), "Bo Bins wish_list"),
+      (kitchen_job("Sink", 11), "Bo Bins wish_list"),
+      (JobDetails { title: "Sink", room: :bathroom, minutes: 10 }, "Bo Bins wish_list"),
+    )
+
+    home.rewrite("Drains", details)
+    expect run_for_bo(home) == pick
+  })
+}
+
+test "an old screen can't wish for a job that has changed, keep it, or move it onto the list" {
+  play(() => {
+    home = with_sink_rewritten()
+    (oven, drains, mine) = (home.job("Oven"), home.job("Drains"), Server.wishes.mine(home.id))
+    before = home.bo.send(mine)
+    home.rewrite("Oven", kitchen_job("Oven", each(29, 31)))
+    home.rewrite("Drains", kitchen_job("Gutters", 600))
+    for seen in [oven, drains] {
+      expect refusal(home.bo, Server.wishes.wish(home.id, seen))
+        == "That job has just changed. Look at it again."
+    }
+
+    expect refusal(home.bo, Server.wishes.rank(home.id, oven.id, :last))
+      == "That job isn't on your wish list. Look at the list again."
+    expect home.bo.send(mine) == before
+  })
+}
+
+test "a wish that's made just as its job is rewritten never takes the new job" {
+  play(() => {
+    home = two_with([("Oven", 30), ("Sink", 10), ("Bins", 5)])
+    sink = home.job("Sink")
+    drains = calls.Edit.of(sink.details(), kitchen_job("Drains", 600))
+    replies = race(2, i => match i {
+      0 => home.ann.post_call(Server.planning.change_job(home.id, sink.id, drains))
+      else => home.bo.post_call(Server.wishes.wish(home.id, sink))
+    })
+
+    home.wish(home.bo, ["Bins"])
+    outcome = (replies.map(reply => reply.status()), home.wishes_of(home.bo).join(" "))
+    expect outcome is ([200, 200], "Drains Bins") | ([200, 400], "Bins")
+    expect run_for_bo(home) == "Bo Bins wish_list"
+  })
+}
+
 // ## Privacy
 
 // This is played twice, with lists that differ in their length, their order and their first choice.
@@ -102,6 +166,29 @@ test "not even the organizer can tell what's on a wish list" {
     }
 
     expect home.board().stage == stage
+  })
+}
+
+// Bo keeps his wish in just one world. Ann then takes that job, so both lists choose Bins.
+test "nobody else can tell whether a wish is on hold" {
+  set_time_limit(10m)
+  two_worlds.run(play, worlds => {
+    home = planned()
+    home.wish(home.bo, ["Sink", "Bins"])
+    home.rewrite("Sink", kitchen_job("Drains", 600))
+    (drains, bins) = (home.job("Drains"), home.job("Bins"))
+    _ = worlds.secretly_either(
+      owner: home.bo,
+      outsiders: [home.ann, home.cy],
+      () => home.bo.post_call(Server.wishes.wish(home.id, drains)),
+      () => home.bo.post_call(Server.wishes.wish(home.id, bins)),
+    )
+
+    replan(home)
+    home.rewrite("Drains", kitchen_job("Sink", 10))
+    home.ann.send(home.opening())
+    home.ann.send(home.picking("Sink"))
+    home.ann.send(home.running())
   })
 }
 
