@@ -12,7 +12,9 @@ pub fn Wish.new(job: Job) -> Wish { Wish { job_id: job.id, asked_for: job.detail
 // `job` is the wish's job as it is now.
 pub fn Wish.is_on_hold(self, job: Job) -> Bool {
   asked = @asked_for else return false
-  job.minutes > asked.minutes or job.room != asked.room or name_key(job.title) != name_key(asked.title)
+  job.minutes > asked.minutes
+    or job.room != asked.room
+    or name_key(job.title) != name_key(asked.title)
 }
 
 // Its owner asked for this job, by this name, in this room, and at this length or longer.

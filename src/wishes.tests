@@ -260,6 +260,85 @@ test "a wish shows at once, and goes back if it can't be saved" with test_tabs {
   })
 }
 
+test "a wish that's on hold stays in its place, marked, until it's kept or removed" with test_tabs {
+  play(() => {
+    home = with_sink_rewritten()
+    bo = home.tab_for(home.bo)
+    bo.click("My wish list")
+    list = css(".ranked strong, .hold .badge, .hold small")
+    held: List<Text> = ["Drains", "On hold", "It was Sink (Kitchen), at 10 min."]
+    expect bo.texts(list) == held + ["Bins"]
+    for (key, moved) in [("arrowdown", ["Bins"] + held), ("arrowup", held + ["Bins"])] {
+      bo.press_in("Move Drains (Kitchen)", "space")
+      bo.press(key)
+      bo.press("space")
+      expect bo.texts(list) == moved
+    }
+
+    (button, left, pick) = each(
+      ("Keep Drains (Kitchen)", "Drains Bins", "Bo Drains wish_list"),
+      ("Take Drains (Kitchen) off", "Bins", "Bo Bins wish_list"),
+    )
+
+    bo.click(button)
+    expect bo.texts(list).join(" ") == left
+    expect run_for_bo(home) == pick
+  })
+}
+
+test "Wish and Keep are refused if the job changes before they arrive" with test_tabs {
+  play(() => {
+    home = with_sink_rewritten()
+    (bo, mine) = (home.tab_for(home.bo), Server.wishes.mine(home.id))
+    before = home.bo.send(mine)
+    (button, title) = each(("Wish for", "Oven"), ("Keep", "Drains"))
+    bo.click("My wish list")
+    bo.set_network(:late_request(2s))
+    bo.click("{button} {title} (Kitchen)")
+    home.rewrite(title, kitchen_job("Gutters", 600))
+    wait(5s)
+    expect bo.has_text(css("body"), "That job has just changed. Look at it again.")
+    expect home.bo.send(mine) == before
+    expect bo.count(css(".ranked strong")) == 2 and bo.count(css(".hold")) == 1
+  })
+}
+
+test "the form that edits a job says what puts wishes on hold, whether or not it has any"
+    with test_tabs {
+  play(() => {
+    home = with_sink_rewritten()
+    ann = home.tab_for(home.ann)
+    ann.click("Edit {each("Oven", "Bins")} (Kitchen)")
+    expect ann.has_text(
+      css("dialog"),
+      "Another name, another room or more minutes puts wishes for this job on hold",
+    )
+  })
+}
+
+test "changes that are waiting to be saved show in the order that they were made" with test_tabs {
+  play(() => {
+    home = opened()
+    home.wish(home.bo, ["Sink", "Bins"])
+    tab = home.tab_for(home.bo)
+    tab.click("My wish list")
+    tab.set_network(:offline)
+    for label in [
+      "Take Sink (Kitchen) off",
+      "Wish for Sink (Kitchen)",
+      "Wish for Oven (Kitchen)",
+      "Take Oven (Kitchen) off",
+    ] {
+      tab.click(label)
+    }
+
+    expect tab.texts(css(".ranked strong")) == ["Bins", "Sink"]
+    tab.set_network(:ok)
+    wait(20s)
+    expect home.wishes_of(home.bo) == ["Bins", "Sink"]
+  })
+}
+
 test "a run that arrives late doesn't pick for the next person" with test_tabs {
   play(() => {
     home = opened()
