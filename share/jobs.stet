@@ -32,7 +32,8 @@ pub fn Job.details(self) -> JobDetails {
   JobDetails { title: @title, room: @room, minutes: @minutes }
 }
 
-// How a job was chosen. `shortest_left` is for a wish list that had no free job on it.
-pub type Method = in_person | wish_list | shortest_left
+// How a job was chosen. The last three are for a run that took no wish. Only picks from before runs
+// went by an even share say `shortest_left`.
+pub type Method = in_person | wish_list | shortest_left | longest_within_share | shortest_over_share
 
 pub type Stage = planning | drafting | finished

@@ -76,11 +76,11 @@ pub fn choice_for_turn(db: State, user: User, id: Str) -> Choice? {
   claim if succeeds and result is some(choice) {
     db.cleanups.row(id) is some(saved)
       and saved.draft.turn() is some(owner_id)
-      and saved.draft.is_chosen_by(db.wishes_of(id, owner_id), choice.job, choice.method)
+      and saved.draft.is_chosen_by(owner_id, db.wishes_of(id, owner_id), choice.job, choice.method)
   }
 
   draft = as_organizer(db, user, id).draft
   turn = try draft.turn()
-  stored = db.wish_lists.get((id, turn)) else return draft.choice_from([])
-  draft.choice_from(stored.read(private_rows.read_as(turn))?.ranking else [])
+  stored = db.wish_lists.get((id, turn)) else return draft.choice_for(turn, [])
+  draft.choice_for(turn, stored.read(private_rows.read_as(turn))?.ranking else [])
 }

@@ -2,7 +2,7 @@
 import calls { Edit }
 import test_tabs { BrowserTab, css, wait }
 import server/scenarios
-import ./household { drafted, kitchen_job, opened, planned, with_two_floors }
+import ./household { drafted, gathered, kitchen_job, opened, planned, two_with, with_two_floors }
 import ./housemates
 import ./main { play }
 import ./planning
@@ -150,11 +150,14 @@ test "the replay says why each turn came and how each job was chosen" {
     tab = home.tab_for(home.bo)
     tab.click("Replay")
     expect tab.texts(css(".log strong")) == [
-      "Fridge (Kitchen)", "Sink (Kitchen)", "Floor (Kitchen)", "Oven (Kitchen)", "Bins (Kitchen)",
-      "Tiles (Kitchen)",
+      "Fridge (Kitchen)", "Sink (Kitchen)", "Floor (Kitchen)", "Oven (Kitchen)", "Tiles (Kitchen)",
+      "Bins (Kitchen)",
     ]
     expect tab.texts(css(".total")) == ["30 min", "0 min", "0 min"]
     expect tab.count(css(".block")) == 1
+
+    tab.click("Next pick")
+    expect story(tab)[1] == "Tied with Cy on 0 min, and earlier in the order."
 
     tab.type("Pick number", "3")
     expect story(tab) == [
@@ -166,20 +169,68 @@ test "the replay says why each turn came and how each job was chosen" {
 
     tab.click(css(".log li:last-child button"))
     expect story(tab) == [
-      "Ann got “Tiles (Kitchen)”",
-      "Tied with Cy on 30 min, and earlier in the order.",
+      "Ann got “Bins (Kitchen)”",
+      "Fewest minutes so far, with 30.",
       "Picked in person.",
-      "From 30 to 65 min.",
+      "From 30 to 40 min.",
     ]
 
     tab.click("Previous pick")
     expect story(tab) == [
-      "Cy got “Bins (Kitchen)”",
+      "Cy got “Tiles (Kitchen)”",
       "Fewest minutes so far, with 20.",
-      "The shortest job left, as they had no free wish when Ann picked for them.",
-      "From 20 to 30 min.",
+      "The longest job within an even share, as they had no usable wish when Ann picked for them.",
+      "From 20 to 55 min.",
     ]
-    expect tab.texts(css(".total")) == ["30 min", "70 min", "30 min"]
+    expect tab.texts(css(".total")) == ["30 min", "70 min", "55 min"]
+  })
+}
+
+test "runs without a list take the longest job that fits, up to exactly an even share" {
+  play(() => {
+    home = two_with([("Garage", 60), ("Oven", 40), ("Floor", 30), ("Sink", 20), ("Bins", 10)])
+    home.ann.send(home.opening())
+    home.ann.send(home.picking("Garage"))
+    for _ in 0..2 { home.ann.send(home.running()) }
+    home.ann.send(home.picking("Sink"))
+    home.ann.send(home.running())
+
+    tab = home.bo.open_tab("/cleanups/{home.id}?tab=replay")
+    for (number, title, from, to) in [
+      (2, "Oven", 0, 40), (3, "Floor", 40, 70), (5, "Bins", 70, 80),
+    ] {
+      tab.type("Pick number", "{number}")
+      expect story(tab) == [
+        "Bo got “{title} (Kitchen)”",
+        "Fewest minutes so far, with {from}.",
+        "The longest job within an even share, as they had no usable wish when Ann picked for them.",
+        "From {from} to {to} min.",
+      ]
+    }
+  })
+}
+
+test "a run takes the shortest job only if none is within an even share, and the replay says so" {
+  play(() => {
+    (home, has_shed) = (gathered(), each(false, true))
+    home.list([("Bins", 10), ("Garage", 90), ("Attic", 80)])
+    if has_shed { home.list([("Shed", 80)]) }
+    home.ann.send(home.opening())
+    home.ann.send(home.picking("Bins"))
+    home.ann.send(home.running())
+
+    tab = home.cy.open_tab("/cleanups/{home.id}?tab=replay")
+    tab.click("Next pick")
+    expect story(tab)[0] == "Bo got “Attic (Kitchen)”"
+    (how, line) = (story(tab)[2], tab.texts(css(".log small"))[1])
+    if has_shed {
+      expect how.starts_with("The longest job within an even share,")
+      expect line == "Bo · 80 min · longest job within an even share"
+    } else {
+      expect how
+        == "The shortest job left, as they had no usable wish when Ann picked for them, and every free job would have put them over an even share."
+      expect line == "Bo · 80 min · shortest job left"
+    }
   })
 }
 
@@ -194,7 +245,7 @@ test "the replay plays, pauses, stops at the end and starts over" {
     expect tab.is_visible("Bo got “Sink (Kitchen)”")
     tab.click("Play")
     wait(20s)
-    expect tab.is_visible("Ann got “Tiles (Kitchen)”") and tab.is_disabled("Next pick")
+    expect tab.is_visible("Ann got “Bins (Kitchen)”") and tab.is_disabled("Next pick")
     tab.click("Play")
     expect tab.is_visible("Ann got “Fridge (Kitchen)”")
   })

@@ -29,7 +29,7 @@ test "everyone gets a checklist, with their own first, and the figures follow th
     home = drafted()
     (bo, cy) = (home.tab_for(home.bo), home.tab_for(home.cy))
     expect bo.texts(css(".checklist strong, .what"))
-      == ["Bo", "Sink", "Oven", "Ann", "Fridge", "Tiles", "Cy", "Floor", "Bins"]
+      == ["Bo", "Sink", "Oven", "Ann", "Fridge", "Bins", "Cy", "Floor", "Tiles"]
     expect bo.is_disabled("Floor (Kitchen)")
 
     bo.click("Sink (Kitchen)")
@@ -39,10 +39,10 @@ test "everyone gets a checklist, with their own first, and the figures follow th
     wait(2s)
     expect banner(bo)
       == ["2 of 6 done", "You have 10 min to go", "The whole house has 1 h 25 min left."]
-    expect bo.texts(css(".tally")) == ["60 of 70 min", "0 of 65 min", "20 of 30 min"]
+    expect bo.texts(css(".tally")) == ["60 of 70 min", "0 of 40 min", "20 of 55 min"]
     expect (bo.attribute(css(".seat-2 .meter span"), "style") else "").contains("85%")
     expect bo.is_checked("Floor (Kitchen)") and not bo.is_checked("Sink (Kitchen)")
-    expect home.tab_for(home.ann).is_visible("You have 65 min to go")
+    expect home.tab_for(home.ann).is_visible("You have 40 min to go")
     expect home.ann.open_tab("/").texts(css(".summary .badge")) == ["2 of 6 done"]
 
     for job in home.board().jobs {

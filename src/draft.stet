@@ -1,6 +1,6 @@
 // The draft itself: whose turn it is, and what a pick does. Nothing here knows about accounts or
 // the store.
-import ../share/board { Position }
+import ../share/board { Position, total_minutes }
 import ../share/jobs { Job, Method, Stage }
 import ../share/ranking { Wish }
 
@@ -105,14 +105,29 @@ pub fn Draft.pick(edit self, job: Job, method: Method, made_by: Str, made_at: Mo
   @picks.push(Pick { job, housemate_id, method, made_by, made_at })
 }
 
-// What a wish list picks: its highest-ranked job that's free and not on hold, or else the shortest
-// that's left.
-pub fn Draft.choice_from(self, ranking: [Wish]) -> Choice? {
+// How much more they can take without going over an even share. Minutes are whole, so dropping the
+// share's fraction changes no comparison.
+pub fn Draft.minutes_to_spare(self, housemate_id: Str) -> Int {
+  claim every job: Job { (job.minutes <= result) == @fits_share(housemate_id, job) }
+
+  total_minutes(@jobs) / @order.size - @minutes_of(housemate_id)
+}
+
+// Whether this job leaves them at or under an even share, unrounded.
+pub spec fn Draft.fits_share(self, housemate_id: Str, job: Job) -> Bool {
+  (minutes_in(@picks, housemate_id) + job.minutes) * @order.size <= @jobs.sum(it => Int(it.minutes))
+}
+
+// What a run picks for this housemate: their highest-ranked job that's free and not on hold, or
+// else the longest that's within their even share, or else the shortest.
+pub fn Draft.choice_for(self, housemate_id: Str, ranking: [Wish]) -> Choice? {
   spec free = @free_jobs()
 
   // Whatever is on the list, the draft isn't held up, and no job goes twice.
   claim if result is some(choice) { free.has(choice.job) } else { free.is_empty() }
-  claim if result is some(choice) { @is_chosen_by(ranking, choice.job, choice.method) }
+  claim if result is some(choice) {
+    @is_chosen_by(housemate_id, ranking, choice.job, choice.method)
+  }
 
   jobs = @free_jobs()
   for wish in ranking {
@@ -121,25 +136,46 @@ pub fn Draft.choice_from(self, ranking: [Wish]) -> Choice? {
     }
   }
 
-  Choice { job: try jobs.min_by(it => it.minutes), method: :shortest_left }
+  spare = @minutes_to_spare(housemate_id)
+  if jobs.filter(it => it.minutes <= spare).max_by(it => it.minutes) is some(job) {
+    return Choice { job, method: :longest_within_share }
+  }
+
+  Choice { job: try jobs.min_by(it => it.minutes), method: :shortest_over_share }
 }
 
 // The rule for a run, spelled out. It allows just one job, and one account of how that was chosen.
-pub spec fn Draft.is_chosen_by(self, ranking: [Wish], job: Job, method: Method) -> Bool {
+pub spec fn Draft.is_chosen_by(
+  self,
+  housemate_id: Str,
+  ranking: [Wish],
+  job: Job,
+  method: Method,
+) -> Bool {
   free = @jobs.filter(it => @picks.all(pick => pick.job.id != it.id))
+  has_no_usable_wish = every wish in ranking { not is_usable(wish, free) }
   match method {
-    :in_person => false
+    :in_person | :shortest_left => false
     :wish_list => free.has(job) and any rank in 0..ranking.size {
       ranking[rank].asks_for(job)
         and every higher in 0..rank { not is_usable(ranking[higher], free) }
     }
-    :shortest_left => is_first_shortest(free, job)
-      and every wish in ranking { not is_usable(wish, free) }
+    :longest_within_share =>
+      has_no_usable_wish and is_first_longest(free.filter(it => @fits_share(housemate_id, it)), job)
+    :shortest_over_share => has_no_usable_wish
+      and is_first_shortest(free, job)
+      and every other in free { not @fits_share(housemate_id, other) }
   }
 }
 
 spec fn is_usable(wish: Wish, free: [Job]) -> Bool {
   any job in free { wish.asks_for(job) }
+}
+
+spec fn is_first_longest(jobs: [Job], job: Job) -> Bool {
+  (every other in jobs { job.minutes >= other.minutes }) and any place in 0..jobs.size {
+    jobs[place] == job and every earlier in 0..place { job.minutes > jobs[earlier].minutes }
+  }
 }
 
 spec fn is_first_shortest(jobs: [Job], job: Job) -> Bool {

@@ -43,11 +43,31 @@ test "every minute is shared out, to within the longest job" (lengths: List<Minu
   expect totals[2] - totals[0] <= (lengths.max() else 0)
 }
 
-test "a wish list skips what's gone, and falls back on the first of the shortest jobs" {
-  var draft = open_draft([5, 60, 10, 30, 10])
+test "a wish list skips what's gone, and falls back on the first of the longest jobs that fit" {
+  var draft = open_draft([5, 60, 30, 10, 30])
   draft.pick(job_of("0", 5), :in_person, "cy", Moment.epoch())
-  ranking =
-    [job_of("removed", 5), draft.jobs[0], draft.jobs[3], draft.jobs[1]].map(job => Wish(job))
-  expect draft.choice_from(ranking) == Choice { job: job_of("3", 30), method: :wish_list }
-  expect draft.choice_from(ranking[..2]) == Choice { job: job_of("2", 10), method: :shortest_left }
+  wished = [job_of("removed", 5), draft.jobs[0], draft.jobs[3], draft.jobs[1]]
+  ranking = wished.map(job => Wish(job))
+  expect draft.choice_for("ann", ranking) == Choice { job: job_of("3", 10), method: :wish_list }
+  expect draft.choice_for("ann", ranking[..2])
+    == Choice { job: job_of("2", 30), method: :longest_within_share }
+}
+
+test "an even share isn't rounded up" {
+  // It's 86⅔ here.
+  expect open_draft([87, 86, 87]).choice_for("cy", [])
+    == Choice { job: job_of("1", 86), method: :longest_within_share }
+}
+
+test "if nothing fits, a run takes the first of the shortest jobs" {
+  var draft = open_draft([1, 50, 50])
+  draft.pick(job_of("0", 1), :in_person, "cy", Moment.epoch())
+  expect draft.choice_for("ann", [])
+    == Choice { job: job_of("1", 50), method: :shortest_over_share }
+}
+
+test "a list whose wishes are all on hold picks just as no list does" (lengths: List<Minutes>) {
+  draft = open_draft(lengths)
+  held = draft.jobs.map(job => Wish(Job { ..job, room: :outside }))
+  expect draft.choice_for("cy", held) == draft.choice_for("cy", [])
 }

@@ -44,7 +44,7 @@ pub fn opened() -> Household {
   home
 }
 
-// A finished draft, which leaves Ann with 65 minutes, Bo with 70 and Cy with 30.
+// A finished draft, which leaves Ann with 40 minutes, Bo with 70 and Cy with 55.
 pub fn drafted() -> Household {
   home = opened()
   home.wish(home.cy, ["Fridge", "Floor"])
@@ -52,8 +52,8 @@ pub fn drafted() -> Household {
   home.bo.send(home.picking("Sink"))
   home.ann.send(home.running())  // Cy's list takes Floor.
   home.bo.send(home.picking("Oven"))
-  home.ann.send(home.running())  // It has run out, so Cy gets Bins.
-  home.ann.send(home.picking("Tiles"))
+  home.ann.send(home.running())  // It has run out, so Cy gets Tiles.
+  home.ann.send(home.picking("Bins"))
   home
 }
 

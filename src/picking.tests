@@ -124,7 +124,7 @@ test "a pick is saved once, even if the server crashes or its disk fails" {
 test "the organizer runs the lists of two who are away, across a restart" {
   play(() => {
     home = planned()
-    home.wish(home.bo, ["Oven", "Tiles", "Fridge"])
+    home.wish(home.bo, ["Oven", "Tiles", "Fridge", "Bins"])
     home.wish(home.cy, ["Tiles", "Floor"])
     expect refusal(home.ann, home.running()) == "The draft isn't open."
     home.ann.send(home.opening())
@@ -137,9 +137,9 @@ test "the organizer runs the lists of two who are away, across a restart" {
       "Ann Oven in_person",
       "Bo Tiles wish_list",
       "Cy Floor wish_list",
-      "Cy Sink shortest_left",
-      "Cy Bins shortest_left",
-      "Bo Fridge wish_list",
+      "Cy Fridge longest_within_share",
+      "Bo Bins wish_list",
+      "Bo Sink longest_within_share",
     ]
     expect refusal(home.ann, home.running()) == "The draft has finished."
   })

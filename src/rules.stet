@@ -51,7 +51,12 @@ pub spec fn follows_the_wish_list(before: State, after: State, id: Text) -> Bool
   (some(was), some(now)) = (before.cleanups.row(id), after.cleanups.row(id)) else return true
   pick = now.draft.picks.get(was.draft.picks.size) else return true
   pick.method is :in_person
-    or was.draft.is_chosen_by(before.wishes_of(id, pick.housemate_id), pick.job, pick.method)
+    or was.draft.is_chosen_by(
+      pick.housemate_id,
+      before.wishes_of(id, pick.housemate_id),
+      pick.job,
+      pick.method,
+    )
 }
 
 // However a run chooses, nobody is said to have wished for a job that they didn't ask for.
@@ -65,13 +70,30 @@ pub spec fn calls_it_a_wish_only_if_asked(before: State, after: State, id: Text)
 
 // As much of a run as can be checked without opening the list.
 pub fn could_be_a_run(before: Cleanup?, after: Cleanup?, has_list: fn(Text) -> Bool) -> Bool {
-  new_pick_passes(before, after, (was, pick) => match pick.method {
-    :in_person => true
-    :wish_list => has_list(pick.housemate_id)
-    :shortest_left => was.draft.jobs.all(job => {
-      job.minutes >= pick.job.minutes or was.draft.picks.any(earlier => earlier.job.id == job.id)
-    })
+  new_pick_passes(before, after, (was, pick) => {
+    (free, spare) = (was.draft.free_jobs(), was.draft.minutes_to_spare(pick.housemate_id))
+    minutes = pick.job.minutes
+    match pick.method {
+      :in_person => true
+      :wish_list => has_list(pick.housemate_id)
+      :shortest_left => false
+      :longest_within_share =>
+        minutes <= spare and not free.any(job => minutes < job.minutes <= spare)
+      :shortest_over_share => minutes > spare and free.all(job => job.minutes >= minutes)
+    }
   })
+}
+
+// However a run chooses, a job that they didn't ask for puts nobody over an even share unless every
+// free job would.
+pub spec fn goes_over_a_share_only_if_it_must(before: State, after: State, id: Text) -> Bool {
+  (some(was), some(now)) = (before.cleanups.row(id), after.cleanups.row(id)) else return true
+  pick = now.draft.picks.get(was.draft.picks.size) else return true
+  (pick.method is :in_person | :wish_list)
+    or was.draft.fits_share(pick.housemate_id, pick.job)
+    or every job in was.draft.jobs {
+      was.draft.is_taken(job.id) or not was.draft.fits_share(pick.housemate_id, job)
+    }
 }
 
 pub fn keeps_an_open_plan(before: Cleanup?, after: Cleanup?) -> Bool {

@@ -252,8 +252,8 @@ spec fn would_choose_differently(one: State, other: State, id: Text, owner_id: T
   draft.is_due(owner_id) and any choice: Choice {
     any other_choice: Choice {
       choice != other_choice
-        and draft.is_chosen_by(ranking, choice.job, choice.method)
-        and draft.is_chosen_by(other_ranking, other_choice.job, other_choice.method)
+        and draft.is_chosen_by(owner_id, ranking, choice.job, choice.method)
+        and draft.is_chosen_by(owner_id, other_ranking, other_choice.job, other_choice.method)
     }
   }
 }

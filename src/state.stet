@@ -186,7 +186,7 @@ pub State is saved_state.Stored {
       rules.could_be_a_run(was, now, owner_id => before.wish_lists.has((id, owner_id)))
     })
 
-    kept_run = tx.keeps_rule("a run takes a wish or a shortest job", is_run)
+    kept_run = tx.keeps_rule("a run takes a wish or goes by an even share", is_run)
     proved require kept_run
 
     is_fixed =
@@ -267,6 +267,7 @@ pub State is saved_state.Stored {
       proved require every id: Text { rules.follows_the_wish_list(before, after, id) }
       proved require every key: (Text, Text) { rules.repeats_no_wish(before, after, key.0, key.1) }
       proved require every id: Text { rules.calls_it_a_wish_only_if_asked(before, after, id) }
+      proved require every id: Text { rules.goes_over_a_share_only_if_it_must(before, after, id) }
       proved require every key: (Text, Text) {
         rules.records_each_new_wish(before, after, key.0, key.1)
       }

@@ -100,17 +100,27 @@ test "only the organizer picks for someone else, and never by hand" {
     == rule
 }
 
-test "a run can't be put down to a list that isn't there, or call a long job the shortest" {
+test "a run can't be put down to a list that isn't there, or misname the job that it took" {
+  // Cy has taken 30 minutes. Of the other two jobs, both fit an even share, or one does, or
+  // neither.
+  (fair, other, fair_method) = each(
+    (job_of("1", 11), job_of("2", 10), Method.longest_within_share),
+    (job_of("1", 29), job_of("2", 31), Method.longest_within_share),
+    (job_of("1", 40), job_of("2", 41), Method.shortest_over_share),
+  )
+
   var before = mid_draft()
   before.wish_lists.remove(("1", "ann"))
   before.wish_lists.put(("1", "cy"), Private("cy", list_of("1")))
-  _ = before.cleanups.update("1", it => { it.draft.jobs[2].minutes = 29 })
-  shortest = Pick { ..pick_of("2", "ann", :shortest_left, "cy"), job: job_of("2", 29) }
-  expect rule_against("cy", before, it => it.draft.picks.push(shortest)) == ""
-
-  longer = pick_of("1", "ann", each(Method.wish_list, Method.shortest_left), "cy")
-  expect rule_against("cy", before, it => it.draft.picks.push(longer))
-    == "a run takes a wish or a shortest job"
+  _ = before.cleanups.update("1", it => { it.draft.jobs = [job_of("0", 30), fair, other] })
+  for job in [fair, other] {
+    for method in Method.all.filter(it => it is not :in_person) {
+      pick = Pick { ..pick_of(job.id, "ann", method, "cy"), job }
+      is_fair = job == fair and method == fair_method
+      expect rule_against("cy", before, it => it.draft.picks.push(pick))
+        == if is_fair { "" } else { "a run takes a wish or goes by an even share" }
+    }
+  }
 }
 
 test "an open draft keeps its jobs and order" {
@@ -335,6 +345,6 @@ test "each saved pick gives a housemate a different job of an open draft" {
 test "wishes that were saved without their jobs' details keep their order, and stay in force" {
   ranking = WishList.upgrade(WishListV1 { ranking: ["2", "0"] }).ranking
   expect ranking.map(wish => wish.job_id) == ["2", "0"]
-  expect open_draft([5, 5, 600]).choice_from(ranking)
+  expect open_draft([5, 5, 600]).choice_for("cy", ranking)
     == Choice { job: job_of("2", 600), method: :wish_list }
 }

@@ -211,11 +211,16 @@ fn replan(home: Household) {
 
 // ## Through the page
 
+fn rule_for(whom: Str) -> Text {
+  "the longest free job that leaves {whom} at or under an even share, or the shortest if none does."
+}
+
 test "a housemate ranks jobs and goes away, and the organizer runs their list" with test_tabs {
   play(() => {
     home = opened()
     bo = home.tab_for(home.bo)
     bo.click("My wish list")
+    expect bo.has_text(css(".ranked"), "{rule_for("you")} Everyone sees what a run takes.")
     for title in ["Oven", "Bins", "Sink", "Tiles"] { bo.click("Wish for {title} (Kitchen)") }
     bo.click("Take Bins (Kitchen) off")
     bo.press_in("Move Tiles (Kitchen)", "space")
@@ -232,12 +237,14 @@ test "a housemate ranks jobs and goes away, and the organizer runs their list" w
     ann = home.tab_for(home.ann)
     expect ann.count(css(".has-list")) == 1 and ann.count(css(".seat-2 .has-list")) == 1
     ann.click("Run Bo's wish list")
+    expect ann.has_text(css("dialog"), "isn't on hold. Failing that, it takes {rule_for("Bo")}")
     ann.click("Make the pick")
     ann.click("Pick for Cy")
+    expect ann.has_text(css("dialog"), "so this takes {rule_for("Cy")}")
     ann.click("Make the pick")
     expect ann.texts(css(".latest strong, .latest small")) == [
-      "Sink (Kitchen)",
-      "Cy · 10 min · shortest job left",
+      "Fridge (Kitchen)",
+      "Cy · 30 min · longest job within an even share",
       "Tiles (Kitchen)",
       "Bo · 35 min · by wish list",
       "Oven (Kitchen)",

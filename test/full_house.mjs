@@ -67,8 +67,16 @@ for (const [seat, person] of people.entries()) {
   await call(person, "housemates/join", { code });
   person.wishes = Array.from({ length: seat * 9 }, (_, rank) => jobs[(seat + rank * 7) % 100]);
   for (const job of person.wishes) {
-    await call(person, "wishes/rank", { id, job_id: job.id, spot: "last" });
+    await call(person, "wishes/wish", { id, seen: job });
   }
+}
+
+// Every fifth job then moves to another room, which puts the wishes for it on hold.
+for (const job of jobs.filter((_, n) => n % 5 === 0)) {
+  const { id: job_id, ...was } = job;
+  job.room = "laundry";
+  const change = { was, now: { ...was, room: job.room } };
+  await call(organizer, "planning/change_job", { id, job_id, change });
 }
 
 const order = (await board()).housemates.map((housemate) => housemate.id);
@@ -76,11 +84,16 @@ await call(organizer, "planning/open_draft", { id, seen: { order, jobs, pick_cou
 
 const fewestMinutes = (items) =>
   items.reduce((best, it) => (it.minutes < best.minutes ? it : best));
+const evenShare = jobs.reduce((sum, job) => sum + job.minutes, 0) / people.length;
 const free = new Set(jobs);
 const expected = [];
 while (free.size > 0) {
   const picker = fewestMinutes(people);
-  const job = picker.wishes.find((wish) => free.has(wish)) ?? fewestMinutes([...free]);
+  const fitting = [...free].filter((job) => picker.minutes + job.minutes <= evenShare);
+  const job =
+    picker.wishes.find((wish) => free.has(wish) && wish.room === "kitchen") ??
+    fitting.sort((one, other) => other.minutes - one.minutes)[0] ??
+    fewestMinutes([...free]);
   free.delete(job);
   picker.minutes += job.minutes;
   const seen = { order, jobs, pick_count: expected.length };

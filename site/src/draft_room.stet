@@ -5,7 +5,7 @@ import ../../share/jobs { Job }
 import ../../src/picking
 import ./labels { Face, PickLine, RoomIcon }
 import ./standings { Standings }
-import ./wording { reason_for_turn }
+import ./wording { job_without_a_wish, reason_for_turn }
 
 pub view TurnBanner(board: Board, turn: Housemate) {
   <div class="banner" class.for-me={turn.is_me}>
@@ -30,10 +30,11 @@ pub view TurnBanner(board: Board, turn: Housemate) {
 action run_wish_list(board: Board, turn: Housemate) {
   skip if running
 
+  otherwise = job_without_a_wish(if turn.is_me { "you" } else { turn.name })
   detail = if turn.has_wish_list {
-    "The list takes its top job that's still free, or else the shortest one left. A pick is final."
+    "The list takes its top job that's still free and isn't on hold. Failing that, it takes {otherwise}. A pick is final."
   } else {
-    "There's no wish list to run, so this takes the shortest job left. A pick is final."
+    "There's no wish list to run, so this takes {otherwise}. A pick is final."
   }
 
   if await dialog.confirm("Pick for {turn.name}?", detail: detail, accept: "Make the pick") {

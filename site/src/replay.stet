@@ -103,5 +103,7 @@ fn how_chosen(pick: ShownPick) -> Text {
     :wish_list => "The top free job on their wish list, which {pick.made_by} ran."
     :shortest_left =>
       "The shortest job left, as they had no free wish when {pick.made_by} picked for them."
+    :longest_within_share => "The longest job within an even share, as they had no usable wish when {pick.made_by} picked for them."
+    :shortest_over_share => "The shortest job left, as they had no usable wish when {pick.made_by} picked for them, and every free job would have put them over an even share."
   }
 }

@@ -7,6 +7,7 @@ import ../../share/jobs { Job }
 import ../../share/ranking { Spot, Wish, reranked, with_wish }
 import ../../src/wishes
 import ./labels { JobLabel }
+import ./wording { job_without_a_wish }
 
 // A wish for a job that's still free, and that job as it is now.
 data RankedJob { wish: Wish, job: Job }
@@ -68,7 +69,7 @@ view RankedJobs(id: Text, ranked: List<RankedJob>) {
         <span class="badge end"><Icon name={icons.lock}/>"Only you can see this"</span>
       </h2>
       <p>
-        "If you're away, the organizer can run this list, and you get its top job that isn't on hold. If there's none, you get the shortest job left."
+        "If you're away, the organizer can run this list, and you get its top job that isn't on hold. Failing that, you get {job_without_a_wish("you")}. Everyone sees what a run takes."
       </p>
     </hgroup>
     if ranked.is_empty() {

@@ -23,9 +23,15 @@ pub table stage_label(stage: Stage) -> Str {
 }
 
 pub table method_label(method: Method) -> Str {
-  :in_person     => "in person"
-  :wish_list     => "by wish list"
-  :shortest_left => "shortest job left"
+  :in_person                             => "in person"
+  :wish_list                             => "by wish list"
+  :longest_within_share                  => "longest job within an even share"
+  :shortest_left or :shortest_over_share => "shortest job left"
+}
+
+// What a run gives someone who has no usable wish. `whom` is their name, or "you".
+pub fn job_without_a_wish(whom: Str) -> Text {
+  "the longest free job that leaves {whom} at or under an even share, or the shortest if none does"
 }
 
 // Why `picker` has the turn after these picks.
