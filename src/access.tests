@@ -23,6 +23,7 @@ fn organizer_refusals(home: Household, person: TestClient) -> Set<Text> {
     refusal(person, Server.cleanups.rename(id, new_heading)),
     refusal(person, Server.cleanups.delete(id)),
     refusal(person, Server.housemates.remove(id, cy)),
+    refusal(person, Server.housemates.replace_link(id)),
     refusal(person, Server.housemates.make_organizer(id, cy)),
     refusal(person, Server.housemates.set_order(id, board.order().reversed())),
     refusal(person, Server.planning.add_job(id, kitchen_job("Hob", 5))),
@@ -121,6 +122,7 @@ fn change_housemates(home: Household) {
   _ = home.cy.send(Server.housemates.join(home.code()))
   order = home.board().order()
   home.bo.send(Server.housemates.leave(home.id))
+  home.ann.send(Server.housemates.replace_link(home.id))
   _ = home.bo.send(Server.housemates.join(home.code()))
   home.ann.send(Server.housemates.remove(home.id, order[2]))
   home.ann.send(Server.housemates.make_organizer(home.id, order[1]))

@@ -69,10 +69,34 @@ export mutation leave(user: User, edit db: State, id: Text) {
 export mutation remove(user: User, edit db: State, edit tx: Tx, id: Text, housemate_id: Text) {
   var cleanup = access.as_organizer(db, user, id)
   check_still_in(cleanup, housemate_id)
-  code = tx.new_id()
-  if code == cleanup.invitation_code { panic("the store never gives out an id twice") }
-  cleanup.invitation_code = code
+  cleanup.invitation_code = code_other_than(cleanup.invitation_code, edit tx)
   take_out(edit db, id, cleanup, housemate_id)
+}
+
+export mutation replace_link(user: User, edit db: State, edit tx: Tx, id: Text) {
+  claim succeeds
+    == ((old db).cleanups.row(id) is some(was)
+      and was.organizer_id == user.id
+      and not was.draft.is_open)
+
+  // The link is all that changes, so nobody loses their place or their list.
+  claim if succeeds {
+    (old db).cleanups.row(id) is some(was)
+      and db.cleanups.row(id) is some(now)
+      and now.invitation_code != was.invitation_code
+      and now == Cleanup { ..was, invitation_code: now.invitation_code }
+      and identical(db.wish_lists, (old db).wish_lists)
+  }
+
+  var cleanup = access.as_planner(db, user, id)
+  cleanup.invitation_code = code_other_than(cleanup.invitation_code, edit tx)
+  db.cleanups.put(id, cleanup)
+}
+
+fn code_other_than(old_code: Str, edit tx: Tx) -> Text {
+  code = tx.new_id()
+  if code == old_code { panic("the store never gives out an id twice") }
+  code
 }
 
 fn take_out(edit db: State, id: Str, take cleanup: Cleanup, housemate_id: Str) {

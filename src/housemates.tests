@@ -57,6 +57,20 @@ test "someone who rejoins and wishes just as they're removed ends up out, with n
   })
 }
 
+test "someone who joins just as the link is replaced is either refused or stays in" {
+  play(() => {
+    (home, di) = (gathered(), joined("Di"))
+    joining = Server.housemates.join(home.code())
+    replies = race(2, i => match i {
+      0 => home.ann.post_call(Server.housemates.replace_link(home.id))
+      else => di.post_call(joining)
+    })
+
+    outcome = (replies.map(reply => reply.status()), home.names().join(" "))
+    expect outcome is ([200, 200], "Ann Bo Cy Di") | ([200, 404], "Ann Bo Cy")
+  })
+}
+
 test "the organizer can leave only after handing over" {
   play(() => {
     home = gathered()
@@ -110,6 +124,30 @@ test "a newcomer follows the link, creates an account, joins and leaves" with te
     di.click("Leave this cleanup")
     di.click("Leave")
     expect di.is_visible("Nothing to clean yet")
+  })
+}
+
+test "the organizer replaces the link, which shuts out only those who had the old one"
+    with test_tabs {
+  play(() => {
+    home = planned()
+    home.wish(home.bo, ["Sink"])
+    home.cy.send(Server.housemates.leave(home.id))
+    (old_code, ann) = (home.code(), home.tab_for(home.ann))
+    expect not home.tab_for(home.bo).is_visible("Replace the link")
+    ann.click("Replace the link")
+    ann.click("Cancel")
+    expect home.code() == old_code
+    ann.click("Replace the link")
+    ann.click("Replace")
+    expect ann.value("Invitation link").ends_with("/join/{home.code()}")
+
+    gone = "That invitation no longer works. Ask the organizer for a new link."
+    expect home.cy.open_tab("/join/{old_code}").texts(css("h1")) == [gone]
+    expect refusal(home.cy, Server.housemates.join(old_code)) == gone
+    expect home.names() == ["Ann", "Bo"] and home.wishes_of(home.bo) == ["Sink"]
+    home.cy.open_tab("/join/{home.code()}").click("Count me in")
+    expect home.names() == ["Ann", "Bo", "Cy"]
   })
 }
 

@@ -49,6 +49,7 @@ test "an open draft's plan is fixed, and it can be closed again only before the 
       == fixed
     expect refusal(home.ann, Server.housemates.remove(id, home.id_of("Bo"))) == fixed
     expect refusal(home.bo, Server.housemates.leave(id)) == fixed
+    expect refusal(home.ann, Server.housemates.replace_link(id)) == fixed
     longer = Edit.of(sink.details(), kitchen_job("Sink", 90))
     expect home.ann.send(Server.planning.change_job(id, sink.id, longer)) fails e
       and e.message == fixed

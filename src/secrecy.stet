@@ -162,7 +162,8 @@ pub fn organizing_hides_wishes(
 
   set_order = both.agree((db, _) => housemates.set_order(user, edit db, id, order))
   make_organizer = both.agree((db, _) => housemates.make_organizer(user, edit db, id, who))
-  proof_only(set_order and make_organizer)
+  replace_link = both.agree((db, tx) => housemates.replace_link(user, edit db, edit tx, id))
+  proof_only(set_order and make_organizer and replace_link)
 }
 
 pub fn planning_hides_wishes(

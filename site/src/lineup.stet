@@ -28,7 +28,7 @@ pub view Lineup(board: Board) {
       </ol>
       <button class="ghost" on.click={leave(board.id)}>"Leave this cleanup"</button>
     }
-    if board.invitation_code is some(code) { <InvitationLink code={code}/> }
+    if board.invitation_code is some(code) { <InvitationLink id={board.id} code={code}/> }
   </section>
 }
 
@@ -104,7 +104,7 @@ action leave(id: Text) {
   }
 }
 
-view InvitationLink(code: Text) {
+view InvitationLink(id: Text, code: Text) {
   var origin = ""
   live link: Text = "{@origin}/join/{code}"
 
@@ -124,8 +124,19 @@ view InvitationLink(code: Text) {
     }
   }
 
+  action replace_link() {
+    skip if running
+
+    detail = "The old link stops working. Everyone who has joined stays in."
+    if await dialog.confirm("Replace the invitation link?", detail: detail, accept: "Replace") {
+      await Server.housemates.replace_link(id)
+      toasts.show("The link has been replaced.", kind: :success)
+    }
+  }
+
   <div class="invite">
     <label>"Invitation link" <input readonly value={@link}/></label>
     <button on.click={copy_link()}><Icon name={icons.link}/>"Copy"</button>
   </div>
+  <button class="ghost" on.click={replace_link()}>"Replace the link"</button>
 }
