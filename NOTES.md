@@ -52,7 +52,7 @@ Anyone can create an account. Whoever starts a cleanup is its *organizer*, and i
 - Someone still shows as having a list when all of its jobs have been taken or removed, since the organizer could otherwise sound it out by removing jobs.
 - A pick, a run or the opening of a draft is refused if the jobs, the order or the picks have changed since that screen was drawn.
 - The replay says whether a run took a wish, the longest job within an even share, or the shortest left. A pick from before runs went by an even share keeps its explanation.
-- Two housemates may have the same name. Wherever a cleanup names housemates whose names differ at most in case or spacing, it adds their places in the order: "Sam (2)" and "Sam (3)". Nobody can change their name.
+- Two housemates may have the same name. Wherever a cleanup names housemates whose names differ at most in case or spacing, it adds their places in the order: "Sam (2)" and "Sam (3)". An invitation leaves the place out for someone who hasn't joined, since it would tell them a housemate's name. Nobody can change their name.
 - The organizer can delete a cleanup at any stage, for everyone.
 - A cleanup's day is only a reminder. Nothing closes when it has passed.
 - Whoever plans a cleanup from a finished one organizes it. It has the same jobs and housemates, with whoever was first now last, and no wish lists.

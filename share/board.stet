@@ -5,7 +5,8 @@ import ./jobs { Job, Method, Stage }
 // `seat` is their place in the order, from 1.
 pub data Housemate {
   key id: Text,
-  name: Text,
+  name: Text,  // followed by their seat, if a housemate's reads alike
+  plain_name: Text,
   seat: Int,
   is_me: Bool,
   is_organizer: Bool,

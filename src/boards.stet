@@ -6,6 +6,7 @@ import ../share/jobs { Stage }
 import ./access
 import ./account { name_of }
 import ./draft { Draft }
+import ./names { is_name_at, names_in }
 import ./state { Cleanup, State }
 
 pub data Summary {
@@ -50,7 +51,7 @@ export query one(user: User, db: State, id: Text) -> Board {
     result.id == id
       and shows_the_plan(result, saved, user.id)
       and are_the_housemates(result.housemates, db, id, user.id)
-      and shows_the_picks(result, db, saved, user.id)
+      and shows_the_picks(result, saved, user.id)
       and is_the_turn(result.turn, result.housemates, saved.draft)
   }
 
@@ -58,9 +59,11 @@ export query one(user: User, db: State, id: Text) -> Board {
   draft = cleanup.draft
   stage = draft.stage()
   i_organize = access.is_organizer(user, cleanup)
+  names = names_in(db, draft)
   housemates = draft.order.map(housemate_id => Housemate {
     id: housemate_id,
-    name: name_of(db, housemate_id),
+    name: names[draft.place_of(housemate_id)],
+    plain_name: name_of(db, housemate_id),
     seat: draft.place_of(housemate_id) + 1,
     is_me: access.is_self(user, housemate_id),
     is_organizer: housemate_id == cleanup.organizer_id,
@@ -117,14 +120,15 @@ spec fn are_the_housemates(housemates: [Housemate], db: State, id: Text, user_id
   housemates.size == saved.draft.order.size and every place, shown in housemates {
     shown.id == saved.draft.order[place]
       and shown.seat == place + 1
-      and shown.name == (db.names.row(shown.id) else "")
+      and is_name_at(db, saved.draft, place, shown.name)
+      and shown.plain_name == (db.names.row(shown.id) else "")
       and shown.is_me == (shown.id == user_id)
       and shown.is_organizer == (shown.id == saved.organizer_id)
       and shown.has_wish_list == (db.wish_lists.row((id, shown.id)) is not none)
   }
 }
 
-spec fn shows_the_picks(board: Board, db: State, saved: Cleanup, user_id: Text) -> Bool {
+spec fn shows_the_picks(board: Board, saved: Cleanup, user_id: Text) -> Bool {
   board.picks.size == saved.draft.picks.size and every index, shown in board.picks {
     pick = saved.draft.picks[index]
     shown.number == index + 1
@@ -132,7 +136,9 @@ spec fn shows_the_picks(board: Board, db: State, saved: Cleanup, user_id: Text) 
       and shown.housemate.id == pick.housemate_id
       and board.housemates.has(shown.housemate)
       and shown.method == pick.method
-      and shown.made_by == (db.names.row(pick.made_by) else "")
+      and (any maker in board.housemates {
+        maker.id == pick.made_by and maker.name == shown.made_by
+      })
       and shown.made_at == pick.made_at
       and shown.is_done == saved.done_job_ids.has(pick.job.id)
       and shown.may_tick == (user_id == pick.housemate_id or user_id == saved.organizer_id)

@@ -4,6 +4,7 @@ import server/backend { Tx, User }
 import ../share/details { Heading }
 import ./access
 import ./account { name_of }
+import ./names { name_in }
 import ./state { Cleanup, State }
 
 const max_housemates = 12
@@ -25,12 +26,19 @@ export query invitation(user: User, db: State, code: Text) -> Invitation {
   }
 
   (id, cleanup) = access.by_invitation(db, code)
+  has_joined = access.is_housemate(user, cleanup)
   Invitation {
     heading: cleanup.heading,
-    organizer_name: name_of(db, cleanup.organizer_id),
+
+    // A place after the name would tell an outsider what another housemate is called.
+    organizer_name: if has_joined {
+      name_in(db, cleanup.draft, cleanup.organizer_id)
+    } else {
+      name_of(db, cleanup.organizer_id)
+    },
     job_count: cleanup.draft.jobs.size,
     housemate_count: cleanup.draft.order.size,
-    cleanup_id: if access.is_housemate(user, cleanup) { id } else { none },
+    cleanup_id: if has_joined { id } else { none },
     refusal: joining_refusal(cleanup),
   }
 }

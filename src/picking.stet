@@ -4,8 +4,8 @@ import calls
 import server/backend { Now, User }
 import ../share/board { Position }
 import ./access
-import ./account { name_of }
 import ./draft { Draft, Pick, is_among }
+import ./names { name_in }
 import ./state { Cleanup, State }
 
 export mutation pick(user: User, now: Now, edit db: State, id: Text, seen: Position, job_id: Text) {
@@ -23,7 +23,9 @@ export mutation pick(user: User, now: Now, edit db: State, id: Text, seen: Posit
   job = cleanup.draft.job(job_id) else fail calls.invalid("That job has been removed.")
   if cleanup.draft.is_taken(job_id) { fail calls.invalid("That job has already been drafted.") }
   turn = turn_at(cleanup, seen)
-  if not access.is_self(user, turn) { fail calls.forbidden("It's {name_of(db, turn)}'s pick.") }
+  if not access.is_self(user, turn) {
+    fail calls.forbidden("It's {name_in(db, cleanup.draft, turn)}'s pick.")
+  }
 
   cleanup.draft.pick(job, :in_person, user.id, now)
   db.cleanups.put(id, cleanup)

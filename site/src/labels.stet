@@ -7,7 +7,7 @@ import ./wording { method_label }
 
 // Each seat has a color, which style.css gives out.
 pub view Face(housemate: Housemate) {
-  <Avatar name={housemate.name} class="face seat-{housemate.seat}"/>
+  <Avatar name={housemate.plain_name} class="face seat-{housemate.seat}"/>
 }
 
 pub view NameTag(housemate: Housemate, shows_wish_list: Bool = true) {

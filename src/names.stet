@@ -1,0 +1,30 @@
+// What a cleanup calls its housemates. Those whose names read alike get their places in the order.
+import ../share/details { name_key }
+import ./account { name_of }
+import ./draft { Draft }
+import ./state { State }
+
+pub fn names_in(db: State, draft: Draft) -> List<Text> {
+  claim result.size == draft.order.size
+  claim every place, name in result { is_name_at(db, draft, place, name) }
+
+  names = draft.order.map(id => name_of(db, id))
+  keys = names.map(name => name_key(name))
+  List.filled_by(names.size, place => {
+    has_namesake = keys[..place].has(keys[place]) or keys[place + 1..].has(keys[place])
+    if has_namesake { "{names[place]} ({place + 1})" } else { names[place] }
+  })
+}
+
+pub fn name_in(db: State, draft: Draft, housemate_id: Text) -> Text {
+  names_in(db, draft)[draft.place_of(housemate_id)]
+}
+
+pub spec fn is_name_at(db: State, draft: Draft, place: Int, shown: Text) -> Bool {
+  own = db.names.row(draft.order[place]) else ""
+  is_shared = any other in 0..draft.order.size {
+    other != place and name_key(db.names.row(draft.order[other]) else "") == name_key(own)
+  }
+
+  if is_shared { shown == "{own} ({place + 1})" } else { shown == own }
+}

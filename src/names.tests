@@ -1,0 +1,76 @@
+import test_tabs { css, wait }
+import server/scenarios
+import ../share/details { Heading }
+import ./account { joined, joined_as }
+import ./cleanups
+import ./household { Household, refusal }
+import ./housemates
+import ./main { play }
+
+fn shown(names: [state.UserName]) -> List<Text> {
+  var db = State {}
+  for place, name in names { db.names.put("{place}", name) }
+  db.names.put("in another cleanup", "Ann")
+  names_in(db, Draft { order: List.filled_by(names.size, place => "{place}") })
+}
+
+test "names get their places only if they differ at most in case, spacing or what doesn't show" {
+  expect shown(["Sam", "Ann", "SAM", "Sam\u{200b}", "Sámi"])
+    == ["Sam (1)", "Ann", "SAM (3)", "Sam\u{200b} (4)", "Sámi"]
+  expect shown(["Jo  Ann", "Jo", "jo ann"]) == ["Jo  Ann (1)", "Jo", "jo ann (3)"]
+}
+
+// The two who are usually Bo and Cy are both called Sam.
+fn with_two_sams() -> Household {
+  ann = joined("Ann")
+  id = ann.send(Server.cleanups.start(Heading { title: "Spring clean", day: none }))
+  home = Household { id, ann, bo: joined_as("Sam", "bo"), cy: joined_as("Sam", "cy") }
+  for sam in [home.bo, home.cy] { _ = sam.send(Server.housemates.join(home.code())) }
+  home.list([("Oven", 30), ("Sink", 20), ("Bins", 10)])
+  home
+}
+
+test "every screen of a cleanup tells two Sams apart" with scenarios, test_tabs {
+  play(() => {
+    home = with_two_sams()
+    tab = home.tab_for(home.ann)
+    names: List<Text> = ["Ann", "Sam (2)", "Sam (3)"]
+    expect tab.texts(css(".lineup strong")) == names
+    expect tab.texts(css(".lineup .face")) == ["A", "S", "S"]
+
+    home.ann.send(home.opening())
+    home.ann.send(home.picking("Oven"))
+    wait(2s)
+    expect tab.is_visible("It's Sam (2)'s pick")
+    expect tab.is_visible("Tied with Sam (3) on 0 min, and earlier in the order.")
+    expect tab.texts(css(".lane strong")) == names
+    expect home.ann.open_tab("/").texts(css(".summary .badge")) == ["Sam (2)'s pick"]
+    expect refusal(home.cy, home.picking("Sink")) == "It's Sam (2)'s pick."
+
+    home.ann.send(Server.housemates.make_organizer(home.id, home.id_of("Sam (3)")))
+    for _ in 0..2 { home.cy.send(home.running()) }
+    wait(2s)
+    expect tab.texts(css(".checklist strong")) == names
+    expect tab.has_text(css("main"), "Organized by Sam (3)")
+    tab.click("Replay")
+    tab.click("Next pick")
+    expect tab.is_visible("Sam (2) got “Sink (Kitchen)”")
+    expect tab.has_text(css(".story"), "when Sam (3) picked for them")
+  })
+}
+
+test "a place follows the order, goes with the namesake, and is kept from outsiders"
+    with scenarios {
+  play(() => {
+    home = with_two_sams()
+    invitation = Server.housemates.invitation(home.code())
+    home.ann.send(Server.housemates.set_order(home.id, home.board().order().reversed()))
+    expect home.names() == ["Sam (1)", "Sam (2)", "Ann"]
+
+    home.ann.send(Server.housemates.make_organizer(home.id, home.id_of("Sam (1)")))
+    expect home.bo.send(invitation).organizer_name == "Sam (1)"
+    expect joined("Di").send(invitation).organizer_name == "Sam"
+    home.bo.send(Server.housemates.leave(home.id))
+    expect home.names() == ["Sam", "Ann"]
+  })
+}
