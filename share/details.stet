@@ -8,7 +8,18 @@ pub type Title = Text
     "Enter a name of up to 60 characters."
 
 // Names have the same key if they differ only in their case, their spacing or what doesn't show.
-pub fn name_key(name: Str) -> Text { unicode.name_key(unicode.words(as_it_shows(name)).join(" ")) }
+pub fn name_key(name: Str) -> Text {
+  claim never panics
+  claim terminates
+
+  unicode.name_key(unicode.words(as_it_shows(name)).join(" "))
+}
+
+// A rule on every save can't assume that code returns, so this asks. The claims above say that it
+// does.
+pub spec fn read_alike(one: Title, other: Title) -> Bool {
+  if name_key(one) returns key and name_key(other) returns other_key { key == other_key }
+}
 
 // A Title can't refuse these itself, since some were saved that look blank.
 pub fn check_shows(title: Str) {

@@ -1,6 +1,6 @@
 // A wish list is changed one job at a time, so that a screen that's out of date can't undo what was
 // done to the other jobs. The page makes the same change while it waits for the server.
-import ./details { name_key }
+import ./details { name_key, read_alike }
 import ./jobs { Job, JobDetails }
 
 // `asked_for` is the job as its owner saw it, or none if the wish was saved before that was
@@ -11,6 +11,8 @@ pub fn Wish.new(job: Job) -> Wish { Wish { job_id: job.id, asked_for: job.detail
 
 // `job` is the wish's job as it is now.
 pub fn Wish.is_on_hold(self, job: Job) -> Bool {
+  claim if @job_id == job.id { result == not @asks_for(job) }
+
   asked = @asked_for else return false
   job.minutes > asked.minutes
     or job.room != asked.room
@@ -19,11 +21,13 @@ pub fn Wish.is_on_hold(self, job: Job) -> Bool {
 
 // Its owner asked for this job, by this name, in this room, and at this length or longer.
 pub spec fn Wish.asks_for(self, job: Job) -> Bool {
+  opaque
+
+  claim if result { @job_id == job.id }
+
   @job_id == job.id
     and if @asked_for is some(asked) {
-      name_key(asked.title) == name_key(job.title)
-        and asked.room == job.room
-        and asked.minutes >= job.minutes
+      read_alike(asked.title, job.title) and asked.room == job.room and asked.minutes >= job.minutes
     }
 }
 

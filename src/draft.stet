@@ -115,6 +115,8 @@ pub fn Draft.minutes_to_spare(self, housemate_id: Str) -> Int {
 
 // Whether this job leaves them at or under an even share, unrounded.
 pub spec fn Draft.fits_share(self, housemate_id: Str, job: Job) -> Bool {
+  opaque
+
   (minutes_in(@picks, housemate_id) + job.minutes) * @order.size <= @jobs.sum(it => Int(it.minutes))
 }
 

@@ -120,20 +120,30 @@ fn tried<T, E>(
   (reply, db)
 }
 
-pub fn cleanups_hide_wishes(
+pub fn starting_hides_wishes(
   both: Servers,
   user: User,
   id: Text,
   heading: Heading,
-  change: Edit<Heading>,
 ) -> ProofOnly<Bool> fails nothing {
   claim result
 
   start = both.agree((db, tx) => cleanups.start(user, edit db, edit tx, heading))
   start_again = both.agree((db, tx) => cleanups.start_again(user, edit db, edit tx, id, heading))
+  proof_only(start and start_again)
+}
+
+pub fn renaming_and_deleting_hide_wishes(
+  both: Servers,
+  user: User,
+  id: Text,
+  change: Edit<Heading>,
+) -> ProofOnly<Bool> fails nothing {
+  claim result
+
   rename = both.agree((db, _) => cleanups.rename(user, edit db, id, change))
   delete = both.agree((db, _) => cleanups.delete(user, edit db, id))
-  proof_only(start and start_again and rename and delete)
+  proof_only(rename and delete)
 }
 
 pub fn coming_and_going_hide_wishes(

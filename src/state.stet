@@ -264,10 +264,10 @@ pub State is saved_state.Stored {
 
     if not tx.skips_proof {
       // These are only proved, since checking them would mean opening someone's wish list.
-      proved require every id: Text { rules.follows_the_wish_list(before, after, id) }
-      proved require every key: (Text, Text) { rules.repeats_no_wish(before, after, key.0, key.1) }
       proved require every id: Text { rules.calls_it_a_wish_only_if_asked(before, after, id) }
       proved require every id: Text { rules.goes_over_a_share_only_if_it_must(before, after, id) }
+      proved require every id: Text { rules.follows_the_wish_list(before, after, id) }
+      proved require every key: (Text, Text) { rules.repeats_no_wish(before, after, key.0, key.1) }
       proved require every key: (Text, Text) {
         rules.records_each_new_wish(before, after, key.0, key.1)
       }
