@@ -2,6 +2,7 @@
 
 ## Open questions
 - **Should everyone still see who has saved a list?** They do, so that the organizer knows whom to wait for. But if a cleanup has only ever had one job, "has a list" can only mean a wish for that job, which nobody is meant to be able to tell. Closing that would mean dropping the mark, and giving the organizer the same button for everyone.
+- **What if someone's own name is "Sam (2)"?** For now it's shown as it is, so it could match what's shown for one of two Sams. Their colors would still differ.
 
 ## Rules that always hold
 Anyone can create an account. Whoever starts a cleanup is its *organizer*, and its *housemates* are the organizer and those who have joined it. Nobody is in charge of the whole site.
@@ -51,7 +52,8 @@ Anyone can create an account. Whoever starts a cleanup is its *organizer*, and i
 - A wish that was saved before there were holds is never on hold, whatever happens to its job, since nothing says what its owner saw. Taking it off and wishing again makes it an ordinary wish.
 - Someone still shows as having a list when all of its jobs have been taken or removed, since the organizer could otherwise sound it out by removing jobs.
 - A pick, a run or the opening of a draft is refused if the jobs, the order or the picks have changed since that screen was drawn.
-- The replay says whether a run took a wish, the longest job within an even share, or the shortest left. A pick from before runs went by an even share keeps its explanation.
+- The replay says whether a run took a wish, the longest job within an even share, or the shortest left. A pick from before runs went by an even share keeps its explanation. It never says whether a wish was on hold.
+- The bars give an even share to the nearest minute, though a run doesn't round it.
 - Two housemates may have the same name. Wherever a cleanup names housemates whose names differ at most in case or spacing, it adds their places in the order: "Sam (2)" and "Sam (3)". An invitation leaves the place out for someone who hasn't joined, since it would tell them a housemate's name. Nobody can change their name.
 - The organizer can delete a cleanup at any stage, for everyone.
 - A cleanup's day is only a reminder. Nothing closes when it has passed.

@@ -8,6 +8,14 @@ A household divides a big cleanup by taking turns picking jobs. One housemate li
 
 Start reading at src/draft.stet, which is the draft itself. src/state.stet and src/rules.stet hold every save to the rules, and src/access.stet says who may see and do what. The page is in site/, and share/ has what both sides use.
 
+## Limits
+- Each run shows everyone what it took, so many runs can show a whole wish list, in order.
+- The organizer may run anyone's turn, with no wait or consent. The replay names who ran it.
+- Only the organizer can run a turn, so one who's leaving has to hand over the role first.
+- Nobody leaves a draft that has opened. Once it has finished, any of its housemates can plan another from it, with all of them in it.
+- An account can start 200 cleanups. Deleting one makes room for another.
+- A wish is put on hold if its job gets another name, another room or more minutes. One that was saved before there were holds stays in force, whatever happens to its job.
+
 ## What's proved
 ### Of every save
 These are proved for every mutation, even one that's added later, and checked again on every save.
@@ -22,8 +30,10 @@ These are proved for every mutation, even one that's added later, and checked ag
 - Only its owner changes a wish list. It's deleted when they leave or are removed, or with the cleanup. No other change to that cleanup touches it, not even their own pick.
 - Only whoever drafted a job, or the organizer, ticks it off, and only after the draft.
 
-These two are proved in the same way, but a save doesn't check them, since it would have to open a wish list.
-- A run records the top free job on the saved list of whoever has the turn, or else the first listed of the shortest jobs left, and says which of those it was. A save checks only that they have a list, or that no shorter job was free.
+These are proved in the same way, but a save doesn't check them in full, since it opens nobody's wish list.
+- A run records the top free job on the saved list of whoever has the turn, skipping wishes that are on hold. Failing that, it records the longest free job that leaves them at or under an even share, or else the shortest, and the first listed if several tie. It says which of the three it was. A save checks only that they have a list, or that the job's length is right.
+- A pick is called a wish only if its owner's list asked for that job, by that name, in that room, and at that length or longer, or has a wish for it from before there were holds. Every new wish records its job as it's listed then.
+- A run that takes no wish puts someone over an even share only if every free job would.
 - No job comes to be on a wish list twice.
 
 ### Of particular calls
@@ -31,39 +41,45 @@ These two are proved in the same way, but a save doesn't check them, since it wo
   - A pick is accepted just when the draft is under way, it's your turn and the job is free, and it saves that job.
   - A run is accepted just when the draft is under way and you're the organizer.
   - A draft that's being planned opens just when you're the organizer, and it has two housemates and a job.
-- Adding, moving or removing a wish puts that job where you asked, and keeps the others in their order. Wishes for jobs that have been removed drop out. Any housemate can rank any listed job until the draft finishes, and is sent the list that they saved.
-- A board is sent to its housemates and nobody else. It has the saved jobs, order, picks and ticks and the true turn, and has the invitation link only for the organizer.
+- Wish and Keep are accepted just when you're a housemate, the draft hasn't finished, and the job is exactly as you saw it. They record that job, in its place if it was on your list and otherwise last, and change no other wish.
+- Moving or removing a wish puts it where you asked, and keeps the others in their order. It never adds a wish or changes what one asked for, so it can't lift a hold.
+- A housemate is sent the list that they saved. Wishes for jobs that have been removed drop out.
+- A board is sent to its housemates and nobody else. It has the saved jobs, order, picks and ticks and the true turn, and has the invitation link only for the organizer. A housemate's name there is followed by their place just when another's reads alike.
 - The home screen is sent just the cleanups that you're in, with their true turns and counts.
 - Only a cleanup's current link shows its invitation, or lets someone join.
+- Replacing the link is accepted just when you're the organizer and the draft isn't open. It changes nothing else about the cleanup, and no wish list.
 
 ### That wish lists are private
-src/secrecy.stet makes each call that's given the saved cleanups on two servers, which differ only in what's on one person's lists. A new call has to be added there by hand, and test/secrecy_lists_every_call.sh fails until that file names it. The five calls for accounts and passwords are left out.
+src/secrecy.stet makes each call that's given the saved cleanups on two servers, which differ only in what's on one person's lists, which includes whether each wish is on hold. A new call has to be added there by hand, and test/secrecy_lists_every_call.sh fails until that file names it. The five calls for accounts and passwords are left out.
 - Every query and mutation gives anyone else the same reply or refusal on both, at any stage of a draft.
 - Every mutation saves the same on both, even if the lists' owner makes it, except that a run records the job that the list chose, and how.
-- The owner's own change to a list can't be compared in that way. It's proved to change nothing but that list.
+- The owner's own move or removal of a wish can't be compared in that way. It's proved to change nothing but that list.
 - The compiler also checks that only two functions can open a list: one for its owner, and one for the organizer's run. That alone wouldn't stop code from comparing a list with a guess.
 
-Each run shows one wish, so enough runs show a whole list in its order (NOTES.md's first question). Who has saved a list isn't a secret, and nothing is proved about how long a call takes.
+Each run shows one wish, so enough runs show a whole list in its order. Who has saved a list isn't a secret (NOTES.md's first question), and nothing is proved about how long a call takes.
 
 ### Where the proofs stop
-They take the word of Stet's store for what it saves, and of its sign-in for who is calling. That two jobs never share an id, so that a finished draft has given out every one, rests on the store's ids. The proofs say nothing of a call that panics, and they end at what the server sends, before the page draws it.
+They take the word of Stet's store for what it saves, and of its sign-in for who is calling. That two jobs never share an id, so that a finished draft has given out every one, rests on the store's ids. The code and its claims share one function that says whether two names read alike, whose answers are only tested. The proofs say nothing of a call that panics, and they end at what the server sends, before the page draws it.
 
 ## What's checked on every call
-- Removing a housemate replaces the link. It's proved that no mutation saves a removal with the same link, but only because `remove` compares the new link with the old, and would panic if they matched. That a link can't be guessed, and never comes up again, rests on the store's ids.
+- Replacing the link, or removing a housemate, gives a different link. That's proved, but only because the code compares the new link with the old, and would panic if they matched. That a link can't be guessed, and never comes up again, rests on the store's ids.
 - Nobody sets someone else's name.
+- No job, cleanup or person is given a new name in which nothing shows.
 
 ## What's only tested
 - That the other fair calls succeed, and that refusals are in plain words.
 - The limits of 12 housemates and 100 jobs, and that no job is listed twice in a room.
+- Which characters don't show, and that case, spacing and those characters don't make a name different.
+- That wishes, job names and picks' explanations from earlier releases still work. Those tests call the functions, and don't open an old release's files.
 - That a stranger can't tell whether a cleanup exists, and that nobody is sent another's email address.
 - That the whole server, with its sign-in, gives away nothing of a wish list before, during or after a draft. That comparison doesn't reach the last step of a password reset, which reads no list.
 - Accounts, old screens, lost replies, crashes and restarts.
-- People acting at once. Four races are each run in every order in which their calls could start, with a sample of about ten schedules for each order.
-- The page, including its totals, bars, checklists and replay, and that a pick is sent with the draft that was shown.
+- People acting at once. Six races are each run in every order in which their calls could start, with a sample of about ten schedules for each order.
+- The page, including its totals, bars, checklists and replay, its marks on wishes that are on hold, that it keeps a half-typed job, and that a pick or a wish is sent with what was shown.
 - The largest draft, which test/full_house.mjs runs on the built server and compares with a plain model, and that one account can have 200 of that size.
 
 ## Stet's parts
-The page uses the starter's look, icons, avatar, data_table, sortable, dialog, menus, tabs and toasts. The jobs in the draft room, the checklists and the replay's picks aren't in a data_table, since they're things to press in a fixed order, with no columns to sort. Stet has no part for charts, so the bars are plain markup.
+The page uses the starter's look, icons, avatar, data_table, sortable, dialog, menus, tabs and toasts. The jobs in the draft room, the checklists and the replay's picks aren't in a data_table, since they're things to press in a fixed order, with no columns to sort. Stet has no part for charts, so the bars are plain markup. The form for a new job doesn't use drafts.Autosave, which would put up a notice at every return from the wish list tab.
 
 ## Putting it online
 Stet's pages are experimental, and `stet doc KNOWN.pages` lists their known bugs.
