@@ -129,6 +129,7 @@ pub fn starting_hides_wishes(
   claim result
 
   start = both.agree((db, tx) => cleanups.start(user, edit db, edit tx, heading))
+  prove start
   start_again = both.agree((db, tx) => cleanups.start_again(user, edit db, edit tx, id, heading))
   proof_only(start and start_again)
 }
