@@ -1,8 +1,7 @@
 # Notes
 
 ## Open questions
-- **Should everyone still see who has saved a list?** They do, so that the organizer knows whom to wait for. But if a cleanup has only ever had one job, "has a list" can only mean a wish for that job, which nobody is meant to be able to tell. Closing that would mean dropping the mark, and giving the organizer the same button for everyone.
-- **What if someone's own name is "Sam (2)"?** For now it's shown as it is, so it could match what's shown for one of two Sams. Their colors would still differ.
+None.
 
 ## Rules that always hold
 Anyone can create an account. Whoever starts a cleanup is its *organizer*, and its *housemates* are the organizer and those who have joined it. Nobody is in charge of the whole site.
@@ -19,11 +18,19 @@ Anyone can create an account. Whoever starts a cleanup is its *organizer*, and i
 - With no usable wish, a run takes the longest free job that leaves them at or under an *even share*, which is all the jobs' minutes divided by the number of housemates, unrounded. If there's none, it takes the shortest. Ties go to the first listed. This looks at every free job, whether or not a wish for it is on hold.
 - A run that takes no wish puts you over an even share only if every free job would.
 - Moving or removing one wish keeps the others in their order, and no job is on a list twice.
-- Nobody ends up ahead of a housemate by more than the longest job.
+- The picks leave nobody ahead of a housemate by more than the longest job. Trades may go beyond that.
+
+### Trades
+- After the draft, every job is on exactly one checklist, which is its *holder's*. It changes hands only while unticked, and only by a trade whose exact jobs both people agreed to.
+- Accepting an offer moves all of its jobs at once. They can be traded again.
+- An offer lapses for good when any of its jobs is ticked off or changes hands. One that has ended can't be answered, even if the same trade has been offered again.
+- No offer or trade changes a pick, or shows anything of a wish list.
 
 ### Who may see what
 - Nobody else can read your wish list, not even the organizer. But each run shows everyone what it took, so many runs can show a whole list.
 - Nobody else can tell whether you wished for a job, or whether a wish is on hold, except from what a run takes.
+- Everyone sees who has a list. That's the one exception: it gives the wish away in a cleanup that has only ever had one job.
+- Nobody but its two people, not even the organizer, can tell that an offer was made, unless it's accepted. Every housemate sees every trade.
 - Only its housemates can see a cleanup. Someone who has its invitation link sees its name, its day, its organizer, and how many jobs and housemates it has.
 - Only the organizer is shown the invitation link.
 - Nobody sees another person's email address.
@@ -38,7 +45,8 @@ Anyone can create an account. Whoever starts a cleanup is its *organizer*, and i
 - Until the draft opens, the organizer can replace the link whenever they like, after confirming. The old one stops working, and nobody is removed.
 - One account can start up to 200 cleanups. Each counts against whoever started it until it's deleted, even if they hand it over. Those that were saved without a starter don't count.
 - Only you can change your wish list, and you lose it if you leave or are removed.
-- A job is ticked off only by whoever drafted it, or by the organizer, and only once the draft has finished.
+- A job is ticked or unticked only by its holder, or by the organizer, and only once the draft has finished.
+- Only its recipient can accept or decline an offer, and only its sender can withdraw it. The organizer has no extra power here.
 
 ## Other rules
 - A draft needs two housemates and one job. It finishes when the last job is taken.
@@ -55,6 +63,21 @@ Anyone can create an account. Whoever starts a cleanup is its *organizer*, and i
 - The replay says whether a run took a wish, the longest job within an even share, or the shortest left. A pick from before runs went by an even share keeps its explanation. It never says whether a wish was on hold.
 - The bars give an even share to the nearest minute, though a run doesn't round it.
 - Two housemates may have the same name. Wherever a cleanup names housemates whose names differ at most in case or spacing, it adds their places in the order: "Sam (2)" and "Sam (3)". An invitation leaves the place out for someone who hasn't joined, since it would tell them a housemate's name. Nobody can change their name.
+- Someone whose own name is "Sam (2)" is shown as that, even if it matches what's shown for one of two Sams.
 - The organizer can delete a cleanup at any stage, for everyone.
 - A cleanup's day is only a reminder. Nothing closes when it has passed.
-- Whoever plans a cleanup from a finished one organizes it. It has the same jobs and housemates, with whoever was first now last, and no wish lists.
+- Whoever plans a cleanup from a finished one organizes it. It has the same jobs and housemates, with whoever was first now last, and no wish lists, offers or trades.
+- Each person can sort the free jobs as listed, by room (in the order that the job form offers rooms) or by length (shortest first). Ties stay as listed. The choice is kept in their page's address, and covers both the draft and the wish list tab.
+- On a phone, the draft's totals come before the free jobs.
+
+### Offers and trades
+- Once the draft has finished, even if that was before there were trades, any housemate can offer another any of their own unticked jobs for any of the other's. One side may be empty, but not both. The recipient confirms before accepting.
+- Both see each one's total now and after the trade, ticked jobs included. An offer stays open if other trades change those totals.
+- You can have one open offer to each housemate, who can also have one to you. A job may be in several offers.
+- If a job is ticked off or traded while it's chosen in the form, it stays there, marked, and the offer can't be sent until it's taken out.
+- Suggest fills in the trade that leaves the two totals closest, out of one job for one, or one for nothing either way. Ties go to fewer jobs, then the sender's first-listed job, then the other's, going by the plan's list. If none narrows the gap, it says so and leaves the form as it was.
+- An offer that's waiting for you shows above the checklists, and marks that cleanup on your home screen. Offers are left off a printout.
+- A sender sees that theirs was declined or lapsed, until they dismiss it or make that person another. For its recipient, an offer that has ended just goes.
+- The checklists, their totals and "min to go" follow each job's holder. A job that isn't with its drafter says who drafted it, and comes after those that its holder drafted.
+- The replay shows the draft as it happened, and then each trade in order: who, what, when and the new totals.
+- A cleanup can have 200 trades. Then open offers lapse, and new ones are refused.

@@ -10,6 +10,8 @@ Start reading at src/draft.stet, which is the draft itself. src/state.stet and s
 
 ## Limits
 - Each run shows everyone what it took, so many runs can show a whole wish list, in order.
+- Everyone sees who has a list. In a cleanup that has only ever had one job, that gives the wish away.
+- Someone whose own name is "Sam (2)" is shown as that, which could match one of two Sams. Their colors still differ.
 - The organizer may run anyone's turn, with no wait or consent. The replay names who ran it.
 - Only the organizer can run a turn, so one who's leaving has to hand over the role first.
 - Nobody leaves a draft that has opened. Once it has finished, any of its housemates can plan another from it, with all of them in it.
@@ -56,7 +58,7 @@ src/secrecy.stet makes each call that's given the saved cleanups on two servers,
 - The owner's own move or removal of a wish can't be compared in that way. It's proved to change nothing but that list.
 - The compiler also checks that only two functions can open a list: one for its owner, and one for the organizer's run. That alone wouldn't stop code from comparing a list with a guess.
 
-Each run shows one wish, so enough runs show a whole list in its order. Who has saved a list isn't a secret (NOTES.md's first question), and nothing is proved about how long a call takes.
+Each run shows one wish, so enough runs show a whole list in its order. Who has saved a list isn't a secret, and nothing is proved about how long a call takes.
 
 ### Where the proofs stop
 They take the word of Stet's store for what it saves, and of its sign-in for who is calling. That two jobs never share an id, so that a finished draft has given out every one, rests on the store's ids. The code and its claims share one function that says whether two names read alike, whose answers are only tested. The proofs say nothing of a call that panics, and they end at what the server sends, before the page draws it.
