@@ -59,6 +59,10 @@ main, dialog { overflow-wrap: anywhere }
 }
 
 .face { flex: none; background: var(--seat-soft); color: var(--seat-text) }
+
+/* A color stands for a seat in one cleanup, so the top bar's avatar has none. */
+.own-face { background: var(--muted); color: var(--foreground); box-shadow: 0 0 0 1px var(--border) }
+
 .name-tag, .line { display: flex; align-items: center; gap: 0.6rem; min-width: 0 }
 .line { flex: 1 }
 .line > button { flex: none }

@@ -138,5 +138,5 @@ view InvitationLink(id: Text, code: Text) {
     <label>"Invitation link" <input readonly value={@link}/></label>
     <button on.click={copy_link()}><Icon name={icons.link}/>"Copy"</button>
   </div>
-  <button class="ghost" on.click={replace_link()}>"Replace the link"</button>
+  <button on.click={replace_link()}><Icon name={icons.refresh_cw}/>"Replace the link"</button>
 }
