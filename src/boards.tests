@@ -82,6 +82,24 @@ test "the draft room shows the totals, their bars, the jobs left and the latest 
   })
 }
 
+test "the totals are above the free jobs on a phone, and beside them on a wide screen" {
+  play(() => {
+    home = opened()
+    home.ann.send(home.picking("Fridge"))
+    tab = home.tab_for(home.bo)
+    (totals, jobs) = (css(".standings"), css(".free-jobs"))
+    tab.resize(1280, 800)
+    expect tab.bounding_box(totals).y == tab.bounding_box(jobs).y
+    full_height = tab.bounding_box(totals).height
+
+    tab.resize(390, 800)
+    compact = tab.bounding_box(totals)
+    expect compact.y + compact.height <= tab.bounding_box(jobs).y
+    expect compact.height < full_height / 2.0
+    expect tab.texts(css(".lane strong, .total")) == ["Ann", "30 min", "Bo", "0 min", "Cy", "0 min"]
+  })
+}
+
 test "a pick is made once, whatever the network does" {
   play(() => {
     home = opened()

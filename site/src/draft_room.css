@@ -29,6 +29,12 @@
 
 .length b { color: var(--foreground); font-size: 1.5rem; font-weight: 800 }
 
+/* The totals come first in one column, and go beside the jobs when there's room for two. */
+@media (min-width: 60rem) {
+  .draft-room { grid-template-rows: auto 1fr }
+  .free-jobs { grid-area: 1 / 1 / span 2 }
+}
+
 @media (max-width: 40rem) {
   .tiles { grid-template-columns: minmax(0, 1fr); gap: 0.5rem }
   .tile { display: flex; align-items: center; padding: 0.75rem }

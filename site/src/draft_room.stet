@@ -45,17 +45,15 @@ action run_wish_list(board: Board, turn: Housemate) {
 pub view DraftRoom(board: Board) {
   live free_jobs = board.free_jobs()
 
-  <div class="with-aside">
-    <div class="stack">
+  <div class="with-aside draft-room">
+    <Standings board={board} picks={board.picks} current={board.turn} is_compact_on_phones={true}/>
+    <div class="stack free-jobs">
       <h2>"{@free_jobs.size.with_noun("job", "jobs")} left"</h2>
       <ul class="bare tiles">
         for job in @free_jobs { <JobTile board={board} job={job}/> }
       </ul>
     </div>
-    <div class="stack">
-      <Standings board={board} picks={board.picks} current={board.turn}/>
-      if not board.picks.is_empty() { <LatestPicks board={board}/> }
-    </div>
+    if not board.picks.is_empty() { <LatestPicks board={board}/> }
   </div>
 }
 

@@ -8,6 +8,7 @@ pub view Standings(
   picks: [ShownPick],
   current: Housemate?,
   shows_wish_lists: Bool = true,
+  is_compact_on_phones: Bool = false,
 ) {
   live even_share = F64(total_minutes(board.jobs)) / F64(board.housemates.size)
 
@@ -15,7 +16,7 @@ pub view Standings(
   live most = board.housemates.map(it => minutes_of(board.picks, it)).max() else 0
   live percent_a_minute = 100.0 / max(F64(@most), @even_share * 1.25)
 
-  <section class="card stack standings">
+  <section class="card stack standings" class.compact={is_compact_on_phones}>
     <hgroup>
       <h2>"Minutes taken"</h2>
       <p>"The line is an even share, {@even_share.round().to_fixed(0)} min."</p>
