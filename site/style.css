@@ -19,7 +19,7 @@
 h1 { font-size: 2rem; font-weight: 800; letter-spacing: -0.02em }
 main, dialog { overflow-wrap: anywhere }
 
-.stack > h2 { margin-block: 0 }
+.stack > h2, .row > h2 { margin-block: 0 }
 .slim { max-width: 28rem }
 .ideas { --gap: 0.4rem }
 .bare { margin: 0; padding: 0; list-style: none }

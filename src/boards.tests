@@ -2,6 +2,7 @@
 import calls { Edit }
 import test_tabs { BrowserTab, css, wait }
 import server/scenarios
+import ../share/jobs { JobDetails }
 import ./household { drafted, gathered, kitchen_job, opened, planned, two_with, with_two_floors }
 import ./housemates
 import ./main { play }
@@ -97,6 +98,31 @@ test "the totals are above the free jobs on a phone, and beside them on a wide s
     expect compact.y + compact.height <= tab.bounding_box(jobs).y
     expect compact.height < full_height / 2.0
     expect tab.texts(css(".lane strong, .total")) == ["Ann", "30 min", "Bo", "0 min", "Cy", "0 min"]
+  })
+}
+
+test "each person sorts the free jobs for themselves, and ties stay as listed" {
+  play(() => {
+    home = planned()
+    home.rewrite("Oven", JobDetails { title: "Oven", room: :outside, minutes: 60 })
+    home.rewrite("Sink", JobDetails { title: "Sink", room: :bathroom, minutes: 10 })
+    home.ann.send(home.opening())
+    (ann, bo, tiles) = (home.tab_for(home.ann), home.tab_for(home.bo), css(".tile h3"))
+    ann.click("By room")
+    expect ann.texts(tiles) == ["Fridge", "Floor", "Bins", "Tiles", "Sink", "Oven"]
+    ann.click("By length")
+    expect ann.texts(tiles) == ["Sink", "Bins", "Floor", "Fridge", "Tiles", "Oven"]
+    expect bo.texts(tiles) == ["Oven", "Fridge", "Floor", "Sink", "Bins", "Tiles"]
+
+    ann.click("Pick Bins (Kitchen)")
+    ann.click("Take it")
+    expect home.picks() == ["Ann Bins in_person"]
+    ann.reload()
+    expect ann.texts(css("[aria-pressed=true]")) == ["By length"]
+    ann.click("My wish list")
+    expect ann.texts(css(".unranked strong")) == ["Sink", "Floor", "Fridge", "Tiles", "Oven"]
+    ann.click("As listed")
+    expect ann.texts(css(".unranked strong")) == ["Oven", "Fridge", "Floor", "Sink", "Tiles"]
   })
 }
 

@@ -6,6 +6,7 @@ import ../../src/wishes
 import ./checklists { ChecklistBanner, Checklists }
 import ./cleanup_header { CleanupHeader }
 import ./draft_room { DraftRoom, TurnBanner }
+import ./job_sorting { JobSort }
 import ./layout { Shell }
 import ./plan { Plan, PlanBanner }
 import ./replay { Replay }
@@ -23,7 +24,7 @@ fn tabs_for(board: Board) -> List<Tab> {
   })
 }
 
-view CleanupScreen(id: Text, edit tab: Tab = :main) at "/cleanups/{id}" in Shell {
+view CleanupScreen(id: Text, edit tab: Tab = :main, edit sort: JobSort = :listed) at "/cleanups/{id}" in Shell {
   live board = await Server.boards.one(id)
   live ranking = await Server.wishes.mine(id)
   live offered = tabs_for(@board)
@@ -56,9 +57,9 @@ view CleanupScreen(id: Text, edit tab: Tab = :main) at "/cleanups/{id}" in Shell
     }
     match (@shown, @board.stage) {
       (:main, :planning) => {}
-      (:main, :drafting) => <DraftRoom board={@board}/>
+      (:main, :drafting) => <DraftRoom board={@board} sort={edit @sort}/>
       (:main, :finished) => <Checklists board={@board}/>
-      (:wishes, _) => <WishList board={@board} saved={@ranking}/>
+      (:wishes, _) => <WishList board={@board} saved={@ranking} sort={edit @sort}/>
       (:replay, _) => <Replay board={@board}/>
     }
   </tabs.Panel>

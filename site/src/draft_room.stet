@@ -3,6 +3,7 @@ import widgets/dialog
 import ../../share/board { Board, Housemate, minutes_of }
 import ../../share/jobs { Job }
 import ../../src/picking
+import ./job_sorting { JobSort, SortButtons }
 import ./labels { Face, PickLine, RoomIcon }
 import ./standings { Standings }
 import ./wording { job_without_a_wish, reason_for_turn }
@@ -42,13 +43,16 @@ action run_wish_list(board: Board, turn: Housemate) {
   }
 }
 
-pub view DraftRoom(board: Board) {
-  live free_jobs = board.free_jobs()
+pub view DraftRoom(board: Board, edit sort: JobSort) {
+  live free_jobs = @sort.apply(board.free_jobs())
 
   <div class="with-aside draft-room">
     <Standings board={board} picks={board.picks} current={board.turn} is_compact_on_phones={true}/>
     <div class="stack free-jobs">
-      <h2>"{@free_jobs.size.with_noun("job", "jobs")} left"</h2>
+      <div class="row">
+        <h2>"{@free_jobs.size.with_noun("job", "jobs")} left"</h2>
+        <SortButtons sort={edit @sort}/>
+      </div>
       <ul class="bare tiles">
         for job in @free_jobs { <JobTile board={board} job={job}/> }
       </ul>

@@ -6,6 +6,7 @@ import ../../share/board { Board }
 import ../../share/jobs { Job }
 import ../../share/ranking { Spot, Wish, reranked, with_wish }
 import ../../src/wishes
+import ./job_sorting { JobSort, SortButtons }
 import ./labels { JobLabel }
 import ./wording { job_without_a_wish }
 
@@ -13,7 +14,7 @@ import ./wording { job_without_a_wish }
 data RankedJob { wish: Wish, job: Job }
 
 // `saved` is the ranking that the server has.
-pub view WishList(board: Board, saved: List<Wish>) {
+pub view WishList(board: Board, saved: List<Wish>, edit sort: JobSort) {
   live ranking = {
     var changes = List<(Int, Change)>()
     for call in Server.wishes.wish.pending {
@@ -38,7 +39,7 @@ pub view WishList(board: Board, saved: List<Wish>) {
 
   <div class="columns wish-columns">
     <RankedJobs id={board.id} ranked={@ranked}/>
-    <UnrankedJobs id={board.id} jobs={@unranked}/>
+    <UnrankedJobs id={board.id} jobs={@unranked} sort={edit @sort}/>
   </div>
 }
 
@@ -125,12 +126,12 @@ view WishRow(id: Text, rank: Int, wish: Wish, job: Job) {
   </div>
 }
 
-view UnrankedJobs(id: Text, jobs: List<Job>) {
+view UnrankedJobs(id: Text, jobs: List<Job>, edit sort: JobSort) {
   <section class="card stack unranked">
-    <h2>"Other free jobs"</h2>
+    <div class="row"><h2>"Other free jobs"</h2><SortButtons sort={edit @sort}/></div>
     if jobs.is_empty() { <p class="empty">"There are no other jobs to rank."</p> }
     <ul class="bare stack">
-      for job in jobs {
+      for job in @sort.apply(jobs) {
         <li class="line">
           <JobLabel job={job}/>
           <button
