@@ -4,8 +4,9 @@ import calls
 import server/backend { User }
 import server/private_rows
 import ../share/ranking { Wish }
+import ../share/trades { Offer }
 import ./draft { Choice, Pick }
-import ./state { Cleanup, State }
+import ./state { Cleanup, SavedOffer, State }
 
 pub fn is_self(user: User, housemate_id: Str) -> Bool { housemate_id == user.id }
 
@@ -53,6 +54,34 @@ pub fn cleanup_ids(db: State, user: User) -> List<Text> {
   claim every id: Text { result.has(id) == db.has_housemate(id, user.id) }
 
   db.cleanup_ids_of(user.id).sorted().reversed()
+}
+
+// ## Offers
+// The user is always one of the two people in the key, so nobody else's offer is even looked for.
+
+pub fn offer_from(db: State, user: User, id: Text, sender_id: Text) -> SavedOffer? {
+  db.offers.get((id, sender_id, user.id))
+}
+
+pub fn offer_to(db: State, user: User, id: Text, recipient_id: Text) -> SavedOffer? {
+  db.offers.get((id, user.id, recipient_id))
+}
+
+// These two return the last offer between the people in `seen`, which may be a later one.
+pub fn as_recipient(db: State, user: User, id: Text, seen: Offer) -> SavedOffer? {
+  if not is_self(user, seen.recipient_id) {
+    fail calls.forbidden("Only the housemate who was offered a trade can answer it.")
+  }
+
+  offer_from(db, user, id, seen.sender_id)
+}
+
+pub fn as_sender(db: State, user: User, id: Text, seen: Offer) -> SavedOffer? {
+  if not is_self(user, seen.sender_id) {
+    fail calls.forbidden("Only the housemate who made an offer can take it back.")
+  }
+
+  offer_to(db, user, id, seen.recipient_id)
 }
 
 // ## Wish lists

@@ -9,6 +9,7 @@ import ./cleanups
 import ./household { Household, drafted, kitchen_job, planned, refusal }
 import ./housemates
 import ./main { play }
+import ./offers
 import ./planning
 import ./wishes
 
@@ -56,6 +57,12 @@ test "a stranger who knows a cleanup's id can't see it or change it" {
     told.add(refusal(stranger, Server.checklist.set_done(id, oven, true)))
     told.add(refusal(stranger, Server.cleanups.start_again(id, home.board().heading)))
     told.add(refusal(stranger, home.picking("Oven")))
+    offer = home.offer(home.bo, "Cy", ["Sink"], [])
+    told.add(refusal(stranger, Server.offers.mine(id)))
+    told.add(refusal(stranger, home.offering("Bo", [], ["Sink"])))
+    told.add(refusal(stranger, Server.offers.decline(id, offer)))
+    told.add(refusal(stranger, Server.offers.withdraw(id, offer)))
+    told.add(refusal(stranger, Server.offers.dismiss(id, offer)))
     expect told == Set.of([Text("That cleanup has been deleted, or you aren't in it.")])
 
     expect stranger.send(Server.housemates.join(id)) fails e and e.kind is :not_found
@@ -149,6 +156,16 @@ fn run_draft(home: Household, name: Str) {
   home.ann.send(home.opening())
   home.ann.send(home.picking("{name} 1"))
   home.ann.send(home.running())
+  make_offers(home, name)
   home.ann.send(Server.checklist.set_done(home.id, home.job("{name} 1").id, true))
   _ = home.ann.send(Server.cleanups.start_again(home.id, home.board().heading))
+}
+
+fn make_offers(home: Household, name: Str) {
+  (bo, job) = ("bo-{name}", "{name} 1")
+  home.ann.send(Server.offers.withdraw(home.id, home.offer(home.ann, bo, [job], [])))
+  declined = home.offer(home.ann, bo, [job], [])
+  home.bo.send(Server.offers.decline(home.id, declined))
+  home.ann.send(Server.offers.dismiss(home.id, declined))
+  _ = home.offer(home.ann, bo, [], ["{name} 2"])
 }

@@ -22,6 +22,11 @@ pub fn Draft.place_of(self, housemate_id: Text) -> Int {
 
 pub fn Draft.job(self, job_id: Str) -> Job? { @jobs.first_where(job => job.id == job_id) }
 
+// Picks are numbered from 1.
+pub fn Draft.pick_numbered(self, number: Int) -> read Pick? {
+  if 1 <= number <= @picks.size { @picks[number - 1] } else { none }
+}
+
 // Leaves out the wishes for jobs that the organizer has removed.
 pub fn Draft.still_listed(self, ranking: [Wish]) -> List<Wish> {
   claim result == ranking.filter(wish => is_among(@jobs, wish.job_id))

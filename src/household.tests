@@ -6,10 +6,13 @@ import server/scenarios { Reply, TestClient }
 import ../share/board { Board }
 import ../share/details { Heading, Title }
 import ../share/jobs { Job, JobDetails, Minutes }
+import ../share/trades { Offer, Terms }
 import ./account { joined }
 import ./boards
+import ./checklist
 import ./cleanups
 import ./housemates
+import ./offers
 import ./picking
 import ./planning
 import ./wishes
@@ -132,6 +135,45 @@ pub fn Household.wish(self, person: TestClient, titles: [Str]) {
 pub fn Household.wishes_of(self, person: TestClient) -> List<Text> {
   titles = Map.of(@board().jobs, job => (job.id, Text(job.title)))
   person.send(Server.wishes.mine(@id)).map(wish => titles.get(wish.job_id) else "an unlisted job")
+}
+
+pub fn Household.ticking(self, title: Str, is_done: Bool = true) -> ExportCall<()> {
+  Server.checklist.set_done(@id, @job(title).id, is_done)
+}
+
+pub fn Household.terms(self, gives: [Str], takes: [Str]) -> Terms {
+  numbers = Map.of(@board().picks, pick => (Text(pick.job.title), pick.number))
+  Terms {
+    gives: gives.map(title => numbers.get(title) else panic("not drafted")),
+    takes: takes.map(title => numbers.get(title) else panic("not drafted")),
+  }
+}
+
+pub fn Household.offering(self, name: Str, gives: [Str], takes: [Str]) -> ExportCall<()> {
+  Server.offers.make(@id, @id_of(name), @terms(gives, takes))
+}
+
+// Makes an offer, and returns it as its two people see it.
+pub fn Household.offer(self, sender: TestClient, name: Str, gives: [Str], takes: [Str]) -> Offer {
+  sender.send(@offering(name, gives, takes))
+  recipient_id = @id_of(name)
+  sender.send(Server.offers.mine(@id)).first_where(it => it.offer.recipient_id == recipient_id)?.offer
+    else panic("the offer isn't shown")
+}
+
+pub fn Household.offers_of(self, person: TestClient) -> List<Text> {
+  board = @board()
+  names = Map.of(board.housemates, it => (it.id, it.name))
+  person.send(Server.offers.mine(@id)).map(shown => {
+    Offer { sender_id, recipient_id, terms, .. } = shown.offer
+    trade = "{titles_of(board, terms.gives)} for {titles_of(board, terms.takes)}"
+    "{names.get(sender_id) else "?"} to {names.get(recipient_id) else "?"}, {trade}, {shown.status.name}"
+  })
+}
+
+fn titles_of(board: Board, numbers: [Int]) -> Text {
+  if numbers.is_empty() { return "nothing" }
+  numbers.map(number => Text(board.picks[number - 1].job.title)).join(" and ")
 }
 
 // Returns what the person is told, or "" if the call works.

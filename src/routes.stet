@@ -10,6 +10,7 @@ import ./planning
 import ./picking
 import ./wishes
 import ./checklist
+import ./offers
 import ./reset
 import ./state { database }
 
@@ -30,6 +31,7 @@ pub fn add(edit router: backend.Router) {
   picking.add_routes(edit router)
   wishes.add_routes(edit router)
   checklist.add_routes(edit router)
+  offers.add_routes(edit router)
   reset.add_routes(edit router)
   backend.add_sign_out(edit router, database)
   router.background(() => account_mail.send_codes(database))

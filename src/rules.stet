@@ -3,7 +3,7 @@
 import ../share/details { looks_blank }
 import ../share/ranking { repeats_no_job }
 import ./draft { Draft, Pick }
-import ./state { Cleanup, State }
+import ./state { Cleanup, SavedOffer, State }
 
 pub fn keeps_picks(before: Cleanup?, after: Cleanup?) -> Bool {
   now = after else return true
@@ -211,4 +211,22 @@ fn answers_for(cleanup: Cleanup, job_id: Str, user_id: Str) -> Bool {
   cleanup.draft.stage() is :finished and cleanup.draft.picks.any(pick => {
     pick.job.id == job_id and (pick.housemate_id == user_id or cleanup.organizer_id == user_id)
   })
+}
+
+// ## Offers and trades
+
+// An offer's jobs never change, and one that has been answered isn't awaited again.
+pub fn is_theirs_to_change(
+  before: SavedOffer?,
+  now: SavedOffer,
+  is_sender: Bool,
+  is_recipient: Bool,
+) -> Bool {
+  was = before else return is_sender and now.answer is :awaited
+  if now.number > was.number { return is_sender and now.answer is :awaited }
+  now == SavedOffer { ..was, answer: now.answer } and match now.answer {
+    :awaited => was.answer is :awaited
+    :declined => is_recipient and was.answer is :awaited
+    :dropped => is_sender
+  }
 }

@@ -20,9 +20,11 @@ import ./wishes
 
 // The owner has saved a list for the same cleanups in both, but may have put anything on them.
 spec fn differ_only_in_wishes(one: State, other: State, owner_id: Text) -> Bool {
-  State { names, cleanups, wish_lists } = one  // A new table won't compile until it's listed here.
+  // A new table won't compile until it's listed here.
+  State { names, cleanups, wish_lists, offers } = one
   identical(names, other.names)
     and identical(cleanups, other.cleanups)
+    and identical(offers, other.offers)
     and every key: (Text, Text) {
       (list, other_list) = (wish_lists.row(key), other.wish_lists.row(key))
       if key.1 == owner_id {

@@ -8,6 +8,7 @@ import server/store
 import ../share/board { Position }
 import ../share/details { Heading, looks_blank }
 import ../share/ranking { Wish }
+import ../share/trades { Offer, OfferStatus, Terms }
 import ./draft { Draft }
 import ./rules
 
@@ -84,6 +85,25 @@ data WishListV1 { ranking: List<Text> }  // job ids
 
 pub WishListV1 is store.Row
 
+// The last offer that one housemate made to another. It's kept once it has ended, so that the next
+// can't be given its number.
+pub data SavedOffer { number: Int, terms: Terms, answer: Answer = :awaited }
+
+// An offer is dropped when its sender withdraws or dismisses it.
+pub type Answer = awaited | declined | dropped
+
+pub fn SavedOffer.matches(self, seen: Offer) -> Bool {
+  @number == seen.number and @terms == seen.terms
+}
+
+pub fn SavedOffer.status(self) -> OfferStatus {
+  match @answer {
+    :awaited => :open
+    :declined => :declined
+    :dropped => :closed
+  }
+}
+
 pub type State {
   // By user id. Show these to others, and not email addresses.
   pub names: store.Table<Text, UserName> = store.Table(),
@@ -91,6 +111,9 @@ pub type State {
 
   // By cleanup and housemate. Only access.stet can look inside one.
   pub wish_lists: store.Table<(Text, Text), Private<WishList>> = store.Table(),
+
+  // By cleanup, sender and recipient. Get one from access.stet.
+  pub offers: store.Table<(Text, Text, Text), SavedOffer> = store.Table(),
 }
 
 pub State is store.Tables
@@ -149,7 +172,7 @@ pub State is saved_state.Stored {
   // This runs after every change. If a rule is broken, nothing is saved. Each `proved require` has
   // the prover show that no mutation ever breaks that rule.
   fn rules(before: State, after: State, edit tx: saved_state.Tx) {
-    State { names, cleanups, wish_lists } = after
+    State { names, cleanups, wish_lists, offers } = after
 
     only_own_name = names.all_changes(before.names, (user_id, _, _) => user_id == tx.user_id)
     tx.guard_rule("nobody sets someone else's name", only_own_name)
@@ -261,6 +284,22 @@ pub State is saved_state.Stored {
 
     kept_erased = tx.keeps_rule("a wish list goes when its owner does", is_erased)
     proved require kept_erased
+
+    is_own_offer = offers.all_changes(before.offers, ((id, sender_id, recipient_id), was, now) => {
+      saved = now else return not cleanups.has(id)
+      rules.is_theirs_to_change(was, saved, tx.user_id == sender_id, tx.user_id == recipient_id)
+    })
+
+    kept_own_offer =
+      tx.keeps_rule("its sender makes an offer, and its recipient answers", is_own_offer)
+    proved require kept_own_offer
+
+    leaves_no_offer = cleanups.all_changes(
+      before.cleanups,
+      (id, _, now) => now is not none or offers.count_under(id) == 0,
+    )
+    kept_no_offer = tx.keeps_rule("offers go when their cleanup does", leaves_no_offer)
+    proved require kept_no_offer
 
     if not tx.skips_proof {
       // These are only proved, since checking them would mean opening someone's wish list.

@@ -309,6 +309,56 @@ test "only its owner or the organizer ticks off a job, and only after the draft"
   expect rule_against("cy", it => it.done_job_ids.push("0")) == rule
 }
 
+// ## Offers and trades
+
+const ann_to_bo: (Text, Text, Text) = ("1", "ann", "bo")
+
+// Ann has offered Bo the job of pick 2, for that of pick 3.
+fn with_offer(answer: Answer = :awaited) -> State {
+  var db = after_draft()
+  db.offers.put(ann_to_bo, SavedOffer {
+    number: 1,
+    terms: Terms { gives: [2], takes: [3] },
+    answer,
+  })
+
+  db
+}
+
+fn rule_against_offer(user_id: Str, before: State, make_edit: fn(edit SavedOffer)) -> Text {
+  broken_rule(before, user_id, db => {
+    _ = db.offers.update(ann_to_bo, offer => make_edit(edit offer))
+  })
+}
+
+test "its sender makes an offer, and its recipient answers" {
+  (rule, user_id) =
+    ("its sender makes an offer, and its recipient answers", each("ann", "bo", "cy"))
+  unless_ann = if user_id == "ann" { "" } else { rule }
+  unless_bo = if user_id == "bo" { "" } else { rule }
+  expect broken_rule(after_draft(), user_id, db => { db.offers = with_offer().offers })
+    == unless_ann
+  expect rule_against_offer(user_id, with_offer(), it => { it.answer = :dropped }) == unless_ann
+  expect rule_against_offer(user_id, with_offer(), it => { it.answer = :declined }) == unless_bo
+  expect rule_against_offer(user_id, with_offer(), it => it.terms.gives.clear()) == rule
+  expect rule_against_offer(user_id, with_offer(:declined), it => { it.answer = :awaited }) == rule
+  expect rule_against_offer(user_id, with_offer(:declined), it => {
+    it.answer = :awaited
+    it.number += 1
+  }) == unless_ann
+
+  expect broken_rule(with_offer(), user_id, db => db.offers.remove(ann_to_bo)) == rule
+}
+
+test "offers go when their cleanup does" {
+  (is_removed, rule) = each((true, ""), (false, "offers go when their cleanup does"))
+  expect broken_rule(with_offer(), "cy", db => {
+    db.cleanups.remove("1")
+    db.wish_lists.remove(("1", "ann"))
+    if is_removed { db.offers.remove(ann_to_bo) }
+  }) == rule
+}
+
 // ## Invariants
 // No fair change could lead to these drafts, so each is planted, and then saved under a new name.
 

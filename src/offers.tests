@@ -1,0 +1,118 @@
+// Most scenes here start from `drafted`, where Ann has Fridge and Bins, Bo has Sink and Oven, and
+// Cy has Floor and Tiles.
+import server/scenarios
+import ./account { joined }
+import ./checklist
+import ./cleanups
+import ./household { drafted, opened, refusal }
+import ./main { play }
+import ./boards
+
+with scenarios
+
+const ended = "That offer is no longer open, so nothing has changed."
+const not_recipient = "Only the housemate who was offered a trade can answer it."
+const not_sender = "Only the housemate who made an offer can take it back."
+
+test "an offer that couldn't be a trade is refused in plain words" {
+  play(() => {
+    home = drafted()
+    (bo, cy, terms) = (home.bo, home.id_of("Cy"), home.terms(["Sink"], []))
+    expect refusal(bo, home.offering("Bo", ["Sink"], [])) == "You can't trade with yourself."
+    expect refusal(bo, home.offering("Cy", [], [])) == "Choose at least one job to trade."
+    expect refusal(bo, home.offering("Cy", ["Fridge"], []))
+      == "Fridge (Kitchen) isn't on Bo's checklist."
+    expect refusal(bo, home.offering("Cy", ["Sink"], ["Bins"]))
+      == "Bins (Kitchen) isn't on Cy's checklist."
+    expect refusal(bo, home.offering("Cy", ["Sink", "Oven", "Sink"], []))
+      == "A job can be in an offer only once."
+    for number in [Int.min_value(), 0, 7, Int.max_value()] {
+      expect refusal(bo, Server.offers.make(home.id, cy, Terms { gives: [number], takes: [] }))
+        == "That job isn't on the checklist."
+    }
+
+    di = joined("Di")
+    elsewhere = di.send(Server.cleanups.start(home.board().heading))
+    for stranger_id in [di.send(Server.boards.one(elsewhere)).order()[0], "nobody"] {
+      expect refusal(bo, Server.offers.make(home.id, stranger_id, terms))
+        == "You can only trade with a housemate in this cleanup."
+    }
+
+    bo.send(home.ticking("Sink"))
+    expect refusal(bo, home.offering("Cy", ["Sink"], []))
+      == "Sink (Kitchen) has been ticked off, so it can't be traded."
+    expect home.offers_of(bo) == []
+  })
+}
+
+test "nothing can be offered before the last pick" {
+  play(() => {
+    home = opened()
+    offering = Server.offers.make(home.id, home.id_of("Cy"), Terms { gives: [2], takes: [] })
+    for _ in 0..6 {
+      expect refusal(home.bo, offering) == "Jobs can be traded once the draft has finished."
+      home.ann.send(home.running())
+    }
+
+    home.bo.send(offering)
+  })
+}
+
+test "only its recipient declines an offer, and only its sender withdraws or dismisses it" {
+  play(() => {
+    home = drafted()
+    (id, offer) = (home.id, home.offer(home.bo, "Cy", ["Sink"], []))
+    expect home.offers_of(home.ann) == []
+    for person in [home.ann, home.bo] {
+      expect refusal(person, Server.offers.decline(id, offer)) == not_recipient
+    }
+
+    for person in [home.ann, home.cy] {
+      expect refusal(person, Server.offers.withdraw(id, offer)) == not_sender
+      expect refusal(person, Server.offers.dismiss(id, offer)) == not_sender
+    }
+
+    expect refusal(home.bo, Server.offers.dismiss(id, offer)) == "That offer is still open."
+    expect home.offers_of(home.cy) == ["Bo to Cy, Sink for nothing, open"]
+  })
+}
+
+test "a sender sees that an offer was declined, until they dismiss it or make another" {
+  play(() => {
+    home = drafted()
+    (id, first) = (home.id, home.offer(home.bo, "Cy", ["Sink"], []))
+    home.cy.send(Server.offers.decline(id, first))
+    expect home.offers_of(home.bo) == ["Bo to Cy, Sink for nothing, declined"]
+    expect home.offers_of(home.cy) == []
+    expect refusal(home.bo, Server.offers.withdraw(id, first)) == ended
+
+    // The same jobs again are another offer, which an old screen can't touch.
+    second = home.offer(home.bo, "Cy", ["Sink"], [])
+    expect refusal(home.cy, Server.offers.decline(id, first)) == ended
+    home.bo.send(Server.offers.dismiss(id, first))
+    expect home.offers_of(home.bo) == ["Bo to Cy, Sink for nothing, open"]
+
+    home.cy.send(Server.offers.decline(id, second))
+    for _ in 0..2 { home.bo.send(Server.offers.dismiss(id, second)) }
+    expect home.offers_of(home.bo) == []
+  })
+}
+
+test "you can have one open offer to each housemate, and a job may be in several" {
+  play(() => {
+    home = drafted()
+    first = home.offer(home.bo, "Cy", ["Sink"], ["Floor"])
+    expect refusal(home.bo, home.offering("Cy", ["Oven"], ["Floor"]))
+      == "You already have an open offer to Cy. Withdraw it first."
+    home.cy.send(home.offering("Bo", ["Floor"], ["Sink"]))
+    home.bo.send(home.offering("Ann", ["Sink"], []))
+    home.bo.send(Server.offers.withdraw(home.id, first))
+    expect home.offers_of(home.bo)
+      == ["Cy to Bo, Floor for Sink, open", "Bo to Ann, Sink for nothing, open"]
+
+    home.bo.send(home.offering("Cy", ["Oven"], ["Floor"]))
+    expect home.offers_of(home.cy)
+      == ["Bo to Cy, Oven for Floor, open", "Cy to Bo, Floor for Sink, open"]
+    home.ann.send(Server.cleanups.delete(home.id))
+  })
+}
