@@ -1,6 +1,7 @@
 // A cleanup as its housemates see it. Nothing in it depends on what's in a wish list.
 import ./details { Heading }
 import ./jobs { Job, Method, Stage }
+import ./trades { Trade }
 
 // `seat` is their place in the order, from 1.
 pub data Housemate {
@@ -13,7 +14,8 @@ pub data Housemate {
   has_wish_list: Bool,
 }
 
-// `number` counts from 1, and `made_by` is the name of whoever pressed the button.
+// `number` counts from 1, and `made_by` is the name of whoever pressed the button. `housemate`
+// drafted the job, and `holder_id` has it now.
 pub data ShownPick {
   key number: Int,
   job: Job,
@@ -21,6 +23,7 @@ pub data ShownPick {
   method: Method,
   made_by: Text,
   made_at: Moment,
+  holder_id: Text,
   is_done: Bool,
   may_tick: Bool,
 }
@@ -34,6 +37,7 @@ pub data Board {
   housemates: List<Housemate>,
   jobs: List<Job>,
   picks: List<ShownPick>,
+  trades: List<Trade>,
   turn: Housemate?,  // none unless the draft is under way
 }
 

@@ -5,7 +5,7 @@ import server/backend { User }
 import server/private_rows
 import ../share/ranking { Wish }
 import ../share/trades { Offer }
-import ./draft { Choice, Pick }
+import ./draft { Choice }
 import ./state { Cleanup, SavedOffer, State }
 
 pub fn is_self(user: User, housemate_id: Str) -> Bool { housemate_id == user.id }
@@ -14,8 +14,8 @@ pub fn is_housemate(user: User, saved: Cleanup) -> Bool { saved.draft.order.has(
 
 pub fn is_organizer(user: User, saved: Cleanup) -> Bool { saved.organizer_id == user.id }
 
-pub fn may_tick(user: User, saved: Cleanup, pick: Pick) -> Bool {
-  is_self(user, pick.housemate_id) or is_organizer(user, saved)
+pub fn may_tick(user: User, saved: Cleanup, holder_id: Str) -> Bool {
+  is_self(user, holder_id) or is_organizer(user, saved)
 }
 
 // A stranger gets the same answer as if there were no such cleanup.

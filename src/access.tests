@@ -60,6 +60,7 @@ test "a stranger who knows a cleanup's id can't see it or change it" {
     offer = home.offer(home.bo, "Cy", ["Sink"], [])
     told.add(refusal(stranger, Server.offers.mine(id)))
     told.add(refusal(stranger, home.offering("Bo", [], ["Sink"])))
+    told.add(refusal(stranger, home.accepting(offer)))
     told.add(refusal(stranger, Server.offers.decline(id, offer)))
     told.add(refusal(stranger, Server.offers.withdraw(id, offer)))
     told.add(refusal(stranger, Server.offers.dismiss(id, offer)))
@@ -167,5 +168,6 @@ fn make_offers(home: Household, name: Str) {
   declined = home.offer(home.ann, bo, [job], [])
   home.bo.send(Server.offers.decline(home.id, declined))
   home.ann.send(Server.offers.dismiss(home.id, declined))
-  _ = home.offer(home.ann, bo, [], ["{name} 2"])
+  home.bo.send(home.accepting(home.offer(home.ann, bo, [], ["{name} 2"])))
+  _ = home.offer(home.ann, bo, ["{name} 2"], [])
 }

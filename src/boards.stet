@@ -3,6 +3,7 @@ import server/backend { User }
 import ../share/board { Board, Housemate, ShownPick, total_minutes }
 import ../share/details { Heading }
 import ../share/jobs { Stage }
+import ../share/trades { holder_after }
 import ./access
 import ./account { name_of }
 import ./draft { Draft }
@@ -52,6 +53,7 @@ export query one(user: User, db: State, id: Text) -> Board {
       and shows_the_plan(result, saved, user.id)
       and are_the_housemates(result.housemates, db, id, user.id)
       and shows_the_picks(result, saved, user.id)
+      and result.trades == saved.trades
       and is_the_turn(result.turn, result.housemates, saved.draft)
   }
 
@@ -79,6 +81,7 @@ export query one(user: User, db: State, id: Text) -> Board {
     housemates,
     jobs: draft.jobs,
     picks: shown_picks(user, cleanup, housemates),
+    trades: cleanup.trades,
     turn: if stage is :drafting and draft.turn() is some(turn) {
       housemates[draft.place_of(turn)]
     } else {
@@ -91,6 +94,7 @@ fn shown_picks(user: User, cleanup: Cleanup, housemates: [Housemate]) -> List<Sh
   draft = cleanup.draft
   List.filled_by(draft.picks.size, index => {
     pick = draft.picks[index]
+    holder_id = holder_after(cleanup.trades, index + 1, pick.housemate_id)
     ShownPick {
       number: index + 1,
       job: pick.job,
@@ -98,8 +102,9 @@ fn shown_picks(user: User, cleanup: Cleanup, housemates: [Housemate]) -> List<Sh
       method: pick.method,
       made_by: housemates[draft.place_of(pick.made_by)].name,
       made_at: pick.made_at,
+      holder_id,
       is_done: cleanup.done_job_ids.has(pick.job.id),
-      may_tick: access.may_tick(user, cleanup, pick),
+      may_tick: access.may_tick(user, cleanup, holder_id),
     }
   })
 }
@@ -140,8 +145,9 @@ spec fn shows_the_picks(board: Board, saved: Cleanup, user_id: Text) -> Bool {
         maker.id == pick.made_by and maker.name == shown.made_by
       })
       and shown.made_at == pick.made_at
+      and saved.holder_of(index + 1) == shown.holder_id
       and shown.is_done == saved.done_job_ids.has(pick.job.id)
-      and shown.may_tick == (user_id == pick.housemate_id or user_id == saved.organizer_id)
+      and shown.may_tick == (user_id == shown.holder_id or user_id == saved.organizer_id)
   }
 }
 

@@ -10,10 +10,11 @@ export mutation set_done(user: User, edit db: State, id: Text, job_id: Text, is_
     fail calls.invalid("Jobs can be ticked off once the draft has finished.")
   }
 
-  pick = cleanup.draft.picks.first_where(it => it.job.id == job_id)
+  index = cleanup.draft.picks.find_where(it => it.job.id == job_id)
     else fail calls.invalid("That job isn't on the checklist.")
-  if not access.may_tick(user, cleanup, pick) {
-    fail calls.forbidden("Only whoever drafted a job, or the organizer, can tick it off.")
+  holder_id = cleanup.holder_of(index + 1) else panic("every drafted job has a holder")
+  if not access.may_tick(user, cleanup, holder_id) {
+    fail calls.forbidden("Only whoever has a job now, or the organizer, can tick it off.")
   }
 
   cleanup.done_job_ids = cleanup.done_job_ids.filter(other => other != job_id)

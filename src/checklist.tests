@@ -16,7 +16,7 @@ test "a job is ticked off only after the draft, by its owner or the organizer" {
 
     for _ in 0..4 { home.ann.send(home.running()) }
     expect refusal(home.cy, ticking)
-      == "Only whoever drafted a job, or the organizer, can tick it off."
+      == "Only whoever has a job now, or the organizer, can tick it off."
     home.bo.send(ticking)
     home.ann.send(ticking)
     expect home.board().picks.filter(it => it.is_done).map(it => it.number) == [2]

@@ -157,8 +157,21 @@ pub fn Household.offering(self, name: Str, gives: [Str], takes: [Str]) -> Export
 pub fn Household.offer(self, sender: TestClient, name: Str, gives: [Str], takes: [Str]) -> Offer {
   sender.send(@offering(name, gives, takes))
   recipient_id = @id_of(name)
-  sender.send(Server.offers.mine(@id)).first_where(it => it.offer.recipient_id == recipient_id)?.offer
+  sender.send(Server.offers.mine(@id))
+      .first_where(it => it.offer.recipient_id == recipient_id)?.offer
     else panic("the offer isn't shown")
+}
+
+pub fn Household.accepting(self, offer: Offer) -> ExportCall<()> {
+  Server.offers.accept(@id, offer)
+}
+
+// Each housemate's jobs, in the order of the housemates and then of the picks.
+pub fn Household.holdings(self) -> List<Text> {
+  board = @board()
+  board.housemates.map(housemate => {
+    titles_of(board, board.picks.filter(it => it.holder_id == housemate.id).map(it => it.number))
+  })
 }
 
 pub fn Household.offers_of(self, person: TestClient) -> List<Text> {

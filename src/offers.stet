@@ -1,8 +1,8 @@
 // Offering a trade, and answering an offer. A call that ends one says which offer its sender saw,
 // so a late press can't act on the next.
 import calls
-import server/backend { User }
-import ../share/trades { Offer, ShownOffer, Terms }
+import server/backend { Now, User }
+import ../share/trades { Offer, ShownOffer, Terms, Trade, max_trades }
 import ./access
 import ./names { name_in }
 import ./state { Cleanup, SavedOffer, State }
@@ -34,6 +34,16 @@ export mutation make(user: User, edit db: State, id: Text, recipient_id: Text, t
 
   number = (last?.number else 0) + 1
   db.offers.put((id, user.id, recipient_id), SavedOffer { number, terms })
+}
+
+export mutation accept(user: User, now: Now, edit db: State, id: Text, seen: Offer) {
+  var cleanup = access.as_housemate(db, user, id)
+  offer = still_open(access.as_recipient(db, user, id, seen), seen)
+  Offer { sender_id, recipient_id, terms, .. } = seen
+  check_trade(db, cleanup, sender_id, recipient_id, terms)
+  cleanup.trades.push(Trade { sender_id, recipient_id, terms, made_at: now })
+  db.cleanups.put(id, cleanup)
+  db.offers.put((id, sender_id, user.id), SavedOffer { ..offer, answer: :accepted })
 }
 
 export mutation decline(user: User, edit db: State, id: Text, seen: Offer) {
@@ -68,8 +78,12 @@ fn check_trade(db: State, cleanup: Cleanup, sender_id: Text, recipient_id: Text,
     fail calls.invalid("Jobs can be traded once the draft has finished.")
   }
 
+  if cleanup.trades.size >= max_trades {
+    fail calls.invalid("This cleanup has had {max_trades} trades, which is as many as it can.")
+  }
+
   if recipient_id == sender_id { fail calls.invalid("You can't trade with yourself.") }
-  if not cleanup.draft.order.has(recipient_id) {
+  if not (cleanup.draft.order.has(sender_id) and cleanup.draft.order.has(recipient_id)) {
     fail calls.invalid("You can only trade with a housemate in this cleanup.")
   }
 
@@ -85,12 +99,12 @@ fn check_trade(db: State, cleanup: Cleanup, sender_id: Text, recipient_id: Text,
 fn check_job(db: State, cleanup: Cleanup, number: Int, holder_id: Text) {
   pick =
     cleanup.draft.pick_numbered(number) else fail calls.invalid("That job isn't on the checklist.")
-  if pick.housemate_id != holder_id {
+  if cleanup.holder_of(number) != holder_id {
     name = name_in(db, cleanup.draft, holder_id)
     fail calls.invalid("{pick.job.full_name()} isn't on {name}'s checklist.")
   }
 
-  if cleanup.done_job_ids.has(pick.job.id) {
+  if cleanup.is_done(number) {
     fail calls.invalid("{pick.job.full_name()} has been ticked off, so it can't be traded.")
   }
 }

@@ -1,15 +1,15 @@
 // Most scenes here start from `drafted`, where Ann has Fridge and Bins, Bo has Sink and Oven, and
 // Cy has Floor and Tiles.
-import server/scenarios
+import server/scenarios { kill, start }
 import ./account { joined }
-import ./checklist
 import ./cleanups
-import ./household { drafted, opened, refusal }
+import ./household { Household, drafted, opened, refusal }
 import ./main { play }
 import ./boards
 
 with scenarios
 
+const as_drafted: List<Text> = ["Fridge and Bins", "Sink and Oven", "Floor and Tiles"]
 const ended = "That offer is no longer open, so nothing has changed."
 const not_recipient = "Only the housemate who was offered a trade can answer it."
 const not_sender = "Only the housemate who made an offer can take it back."
@@ -58,12 +58,13 @@ test "nothing can be offered before the last pick" {
   })
 }
 
-test "only its recipient declines an offer, and only its sender withdraws or dismisses it" {
+test "only its recipient answers an offer, and only its sender withdraws or dismisses it" {
   play(() => {
     home = drafted()
     (id, offer) = (home.id, home.offer(home.bo, "Cy", ["Sink"], []))
     expect home.offers_of(home.ann) == []
     for person in [home.ann, home.bo] {
+      expect refusal(person, home.accepting(offer)) == not_recipient
       expect refusal(person, Server.offers.decline(id, offer)) == not_recipient
     }
 
@@ -85,9 +86,11 @@ test "a sender sees that an offer was declined, until they dismiss it or make an
     expect home.offers_of(home.bo) == ["Bo to Cy, Sink for nothing, declined"]
     expect home.offers_of(home.cy) == []
     expect refusal(home.bo, Server.offers.withdraw(id, first)) == ended
+    expect refusal(home.cy, home.accepting(first)) == ended
 
     // The same jobs again are another offer, which an old screen can't touch.
     second = home.offer(home.bo, "Cy", ["Sink"], [])
+    expect refusal(home.cy, home.accepting(first)) == ended
     expect refusal(home.cy, Server.offers.decline(id, first)) == ended
     home.bo.send(Server.offers.dismiss(id, first))
     expect home.offers_of(home.bo) == ["Bo to Cy, Sink for nothing, open"]
@@ -113,6 +116,76 @@ test "you can have one open offer to each housemate, and a job may be in several
     home.bo.send(home.offering("Cy", ["Oven"], ["Floor"]))
     expect home.offers_of(home.cy)
       == ["Bo to Cy, Oven for Floor, open", "Cy to Bo, Floor for Sink, open"]
+    expect refusal(home.cy, home.accepting(first)) == ended
+    expect refusal(home.cy, home.accepting(Offer { ..first, number: 2 })) == ended
+    expect home.holdings() == as_drafted
     home.ann.send(Server.cleanups.delete(home.id))
+  })
+}
+
+// ## Trades
+
+test "accepting moves all of an offer's jobs, once, and changes no pick" {
+  play(() => {
+    home = drafted()
+    (picks, offer) = (home.picks(), home.offer(home.bo, "Ann", ["Oven"], ["Fridge", "Bins"]))
+    home.ann.send(home.accepting(offer))
+    expect home.holdings() == ["Oven", "Fridge and Sink and Bins", "Floor and Tiles"]
+    expect home.picks() == picks
+    expect home.offers_of(home.bo) == [] and home.offers_of(home.ann) == []
+
+    home.bo.send(home.accepting(home.offer(home.ann, "Bo", ["Oven"], ["Fridge", "Bins"])))
+    expect refusal(home.ann, home.accepting(offer)) == ended
+    expect home.holdings() == as_drafted and home.board().trades.size == 2
+  })
+}
+
+test "a job that has been traded is ticked by its holder or the organizer, and not its drafter" {
+  play(() => {
+    home = drafted()
+    home.cy.send(home.accepting(home.offer(home.bo, "Cy", ["Sink"], [])))
+    for (person, is_done) in [
+      (home.cy, true),
+      (home.ann, false),
+      (home.ann, true),
+      (home.cy, false),
+    ] {
+      expect refusal(home.bo, home.ticking("Sink", is_done: is_done))
+        == "Only whoever has a job now, or the organizer, can tick it off."
+      person.send(home.ticking("Sink", is_done: is_done))
+      expect home.board().picks[1].is_done == is_done
+    }
+  })
+}
+
+test "trades and offers outlast a restart, and aren't carried into the next cleanup" {
+  play(() => {
+    home = drafted()
+    home.ann.send(home.accepting(home.offer(home.cy, "Ann", [], ["Fridge", "Bins"])))
+    home.bo.send(home.offering("Ann", ["Sink"], []))
+    kill()
+    start([])
+    expect home.holdings() == ["nothing", "Sink and Oven", "Fridge and Floor and Tiles and Bins"]
+    expect home.offers_of(home.ann) == ["Bo to Ann, Sink for nothing, open"]
+
+    next_id = home.ann.send(Server.cleanups.start_again(home.id, home.board().heading))
+    next = Household { ..home, id: next_id }
+    expect next.board().jobs == home.board().jobs and next.names() == ["Bo", "Cy", "Ann"]
+    expect next.board().trades == [] and next.offers_of(home.ann) == []
+  })
+}
+
+test "a trade is saved once and whole, even if the server crashes or its disk fails" {
+  set_time_limit(5m)
+  play(() => {
+    home = drafted()
+    accepting = home.accepting(home.offer(home.bo, "Ann", ["Oven"], ["Fridge", "Bins"]))
+    same_call = home.ann.with_header("idempotency-key", "first")
+    _ = simulate(() => same_call.post_call(accepting))
+    same_call.send(accepting)
+    kill()
+    start([])
+    expect home.holdings() == ["Oven", "Fridge and Sink and Bins", "Floor and Tiles"]
+    expect home.board().trades.size == 1 and home.offers_of(home.bo) == []
   })
 }

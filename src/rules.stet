@@ -2,6 +2,7 @@
 // that made the change. A cleanup is none before it's started, and after it's deleted.
 import ../share/details { looks_blank }
 import ../share/ranking { repeats_no_job }
+import ../share/trades { Terms, Trade, max_trades }
 import ./draft { Draft, Pick }
 import ./state { Cleanup, SavedOffer, State }
 
@@ -200,7 +201,7 @@ pub spec fn records_each_new_wish(before: State, after: State, id: Text, owner_i
   }
 }
 
-pub fn is_ticked_by_owner(before: Cleanup?, after: Cleanup?, user_id: Str) -> Bool {
+pub fn is_ticked_by_holder(before: Cleanup?, after: Cleanup?, user_id: Str) -> Bool {
   now = after else return true
   was = before else return now.done_job_ids.is_empty()
   now.done_job_ids.all(id => was.done_job_ids.has(id) or answers_for(was, id, user_id))
@@ -208,9 +209,9 @@ pub fn is_ticked_by_owner(before: Cleanup?, after: Cleanup?, user_id: Str) -> Bo
 }
 
 fn answers_for(cleanup: Cleanup, job_id: Str, user_id: Str) -> Bool {
-  cleanup.draft.stage() is :finished and cleanup.draft.picks.any(pick => {
-    pick.job.id == job_id and (pick.housemate_id == user_id or cleanup.organizer_id == user_id)
-  })
+  index = cleanup.draft.picks.find_where(pick => pick.job.id == job_id) else return false
+  cleanup.draft.stage() is :finished
+    and (cleanup.holder_of(index + 1) == user_id or cleanup.organizer_id == user_id)
 }
 
 // ## Offers and trades
@@ -226,7 +227,66 @@ pub fn is_theirs_to_change(
   if now.number > was.number { return is_sender and now.answer is :awaited }
   now == SavedOffer { ..was, answer: now.answer } and match now.answer {
     :awaited => was.answer is :awaited
-    :declined => is_recipient and was.answer is :awaited
+    :accepted | :declined => is_recipient and was.answer is :awaited
     :dropped => is_sender
   }
+}
+
+pub fn keeps_trades(before: Cleanup?, after: Cleanup?) -> Bool {
+  now = after else return true
+  was = before else return now.trades.is_empty()
+  count = was.trades.size
+  count <= now.trades.size <= count + 1 and now.trades[..count] == was.trades
+}
+
+// If the change adds a trade, this asks about it, with the cleanup as it stood before that trade.
+fn new_trade_passes(
+  before: Cleanup?,
+  after: Cleanup?,
+  is_fair: fn(Cleanup, Trade) -> Bool,
+) -> Bool {
+  (some(was), some(now)) = (before, after) else return true
+  trade = now.trades.get(was.trades.size) else return true
+  is_fair(was, trade)
+}
+
+pub fn trades_own_unticked_jobs(before: Cleanup?, after: Cleanup?) -> Bool {
+  new_trade_passes(before, after, (was, trade) => {
+    could_be_traded(was, trade.sender_id, trade.recipient_id, trade.terms)
+  })
+}
+
+pub fn could_be_traded(
+  cleanup: Cleanup,
+  sender_id: Text,
+  recipient_id: Text,
+  terms: Terms,
+) -> Bool {
+  cleanup.draft.stage() is :finished
+    and cleanup.trades.size < max_trades
+    and sender_id != recipient_id
+    and cleanup.draft.order.has(sender_id)
+    and cleanup.draft.order.has(recipient_id)
+    and not (terms.gives.is_empty() and terms.takes.is_empty())
+    and terms.gives.all(
+      number => cleanup.holder_of(number) == sender_id and not cleanup.is_done(number)
+    )
+    and terms.takes.all(
+      number => cleanup.holder_of(number) == recipient_id and not cleanup.is_done(number)
+    )
+    and Set.of(terms.numbers()).size == terms.numbers().size
+}
+
+// `db` is the state before the change.
+pub fn trades_as_agreed(
+  db: State,
+  id: Text,
+  before: Cleanup?,
+  after: Cleanup?,
+  user_id: Text,
+) -> Bool {
+  new_trade_passes(before, after, (was, trade) => {
+    offer = db.offers.get((id, trade.sender_id, trade.recipient_id)) else return false
+    user_id == trade.recipient_id and offer.terms == trade.terms and offer.status() is :open
+  })
 }

@@ -8,7 +8,7 @@ import server/store
 import ../share/board { Position }
 import ../share/details { Heading, looks_blank }
 import ../share/ranking { Wish }
-import ../share/trades { Offer, OfferStatus, Terms }
+import ../share/trades { Offer, OfferStatus, Terms, Trade, holder_after }
 import ./draft { Draft }
 import ./rules
 
@@ -23,6 +23,7 @@ pub data Cleanup {
   draft: Draft,
   done_job_ids: List<Text> = [],
   starter_id: Text? = none,  // none if it was saved before starters were recorded
+  trades: List<Trade> = [],  // oldest first
 } where draft.order.has(organizer_id), Set.of(draft.order).size == draft.order.size
 
 pub fn Cleanup.check_planning(self) {
@@ -42,6 +43,15 @@ pub fn Cleanup.check_still_at(self, seen: Position) {
   if seen.order != @draft.order or seen.jobs != @draft.jobs {
     fail calls.invalid("The plan has just changed. Look at the board again.")
   }
+}
+
+// Whose checklist has the job of this pick. It's none if there's no such pick.
+pub fn Cleanup.holder_of(self, number: Int) -> Text? {
+  holder_after(@trades, number, (try @draft.pick_numbered(number)).housemate_id)
+}
+
+pub fn Cleanup.is_done(self, number: Int) -> Bool {
+  @draft.pick_numbered(number) is some(pick) and @done_job_ids.has(pick.job.id)
 }
 
 pub data CleanupIndexes {
@@ -90,7 +100,7 @@ pub WishListV1 is store.Row
 pub data SavedOffer { number: Int, terms: Terms, answer: Answer = :awaited }
 
 // An offer is dropped when its sender withdraws or dismisses it.
-pub type Answer = awaited | declined | dropped
+pub type Answer = awaited | accepted | declined | dropped
 
 pub fn SavedOffer.matches(self, seen: Offer) -> Bool {
   @number == seen.number and @terms == seen.terms
@@ -100,7 +110,7 @@ pub fn SavedOffer.status(self) -> OfferStatus {
   match @answer {
     :awaited => :open
     :declined => :declined
-    :dropped => :closed
+    :accepted | :dropped => :closed
   }
 }
 
@@ -246,10 +256,10 @@ pub State is saved_state.Stored {
     proved require kept_relinked
 
     is_own_tick = cleanups.all_changes(before.cleanups, (_, was, now) => {
-      rules.is_ticked_by_owner(was, now, tx.user_id)
+      rules.is_ticked_by_holder(was, now, tx.user_id)
     })
 
-    kept_own_tick = tx.keeps_rule("only its owner or the organizer ticks off a job", is_own_tick)
+    kept_own_tick = tx.keeps_rule("only its holder or the organizer ticks off a job", is_own_tick)
     proved require kept_own_tick
 
     // Someone else may only delete a list, and only along with its owner's place in the cleanup.
@@ -293,6 +303,24 @@ pub State is saved_state.Stored {
     kept_own_offer =
       tx.keeps_rule("its sender makes an offer, and its recipient answers", is_own_offer)
     proved require kept_own_offer
+
+    is_kept = cleanups.all_changes(before.cleanups, (_, was, now) => rules.keeps_trades(was, now))
+    kept_trades = tx.keeps_rule("a trade is final", is_kept)
+    proved require kept_trades
+
+    is_tradable = cleanups.all_changes(
+      before.cleanups,
+      (_, was, now) => rules.trades_own_unticked_jobs(was, now),
+    )
+    kept_tradable = tx.keeps_rule("two housemates trade their own unticked jobs", is_tradable)
+    proved require kept_tradable
+
+    is_agreed = cleanups.all_changes(before.cleanups, (id, was, now) => {
+      rules.trades_as_agreed(before, id, was, now, tx.user_id)
+    })
+
+    kept_agreed = tx.keeps_rule("a trade is an open offer that its recipient accepts", is_agreed)
+    proved require kept_agreed
 
     leaves_no_offer = cleanups.all_changes(
       before.cleanups,

@@ -235,7 +235,7 @@ test "a cleanup can't be started for someone else, or with picks or ticks" {
     (
       "di",
       Cleanup { ..fresh, done_job_ids: ["0"] },
-      "only its owner or the organizer ticks off a job",
+      "only its holder or the organizer ticks off a job",
     ),
   )
 
@@ -300,9 +300,9 @@ test "a wish list goes when its owner leaves or is removed, or the cleanup is de
   }) == ""
 }
 
-test "only its owner or the organizer ticks off a job, and only after the draft" {
+test "only its holder or the organizer ticks off a job, and only after the draft" {
   finished = after_draft()
-  rule = "only its owner or the organizer ticks off a job"
+  rule = "only its holder or the organizer ticks off a job"
   expect rule_against(each("ann", "cy"), finished, it => it.done_job_ids.push("1")) == ""
   expect rule_against("bo", finished, it => it.done_job_ids.push("1")) == rule
   expect rule_against("bo", finished, it => it.done_job_ids.clear()) == rule
@@ -340,6 +340,7 @@ test "its sender makes an offer, and its recipient answers" {
     == unless_ann
   expect rule_against_offer(user_id, with_offer(), it => { it.answer = :dropped }) == unless_ann
   expect rule_against_offer(user_id, with_offer(), it => { it.answer = :declined }) == unless_bo
+  expect rule_against_offer(user_id, with_offer(), it => { it.answer = :accepted }) == unless_bo
   expect rule_against_offer(user_id, with_offer(), it => it.terms.gives.clear()) == rule
   expect rule_against_offer(user_id, with_offer(:declined), it => { it.answer = :awaited }) == rule
   expect rule_against_offer(user_id, with_offer(:declined), it => {
@@ -348,6 +349,69 @@ test "its sender makes an offer, and its recipient answers" {
   }) == unless_ann
 
   expect broken_rule(with_offer(), user_id, db => db.offers.remove(ann_to_bo)) == rule
+}
+
+fn trade_of(gives: List<Int>, takes: List<Int>, recipient_id: Str = "bo") -> Trade {
+  Trade { sender_id: "ann", recipient_id, terms: Terms { gives, takes }, made_at: Moment.epoch() }
+}
+
+fn rule_against_trade(user_id: Str, before: State, trade: Trade) -> Text {
+  rule_against(user_id, before, it => it.trades.push(trade))
+}
+
+fn changed(take db: State, make_edit: fn(edit Cleanup)) -> State {
+  _ = db.cleanups.update("1", cleanup => make_edit(edit cleanup))
+  db
+}
+
+test "a trade is an open offer that its recipient accepts" {
+  (rule, offered) = ("a trade is an open offer that its recipient accepts", trade_of([2], [3]))
+  expect rule_against_trade("bo", with_offer(), offered) == ""
+  expect rule_against_trade("bo", with_offer(), trade_of([2], [])) == rule
+  expect rule_against_trade("bo", after_draft(), offered) == rule
+  for user_id in ["ann", "cy"] {
+    expect rule_against_trade(user_id, with_offer(), offered) == rule
+  }
+
+  for answer in [Answer.accepted, :declined, :dropped] {
+    expect rule_against_trade("bo", with_offer(answer), offered) == rule
+  }
+}
+
+test "two housemates trade their own unticked jobs, after the draft, up to 200 times" {
+  rule = "two housemates trade their own unticked jobs"
+  for trade in [
+    trade_of([], []), trade_of([3], []), trade_of([], [2]), trade_of([4], []), trade_of([2, 2], []),
+    trade_of([2], [], recipient_id: "ann"), trade_of([2], [], recipient_id: "di"),
+  ] {
+    expect rule_against_trade("bo", with_offer(), trade) == rule
+  }
+
+  for before in [
+    changed(with_offer(), it => it.done_job_ids.push("1")),
+    changed(with_offer(), it => it.done_job_ids.push("2")),
+    changed(with_offer(), it => it.draft.jobs.push(job_of("3", 30))),
+    changed(with_offer(), it => { it.trades = List.filled(200, trade_of([], [1])) }),
+  ] {
+    expect rule_against_trade("bo", before, trade_of([2], [3])) == rule
+  }
+}
+
+test "a trade is final, and takes the right to tick with it" {
+  traded = changed(after_draft(), it => it.trades.push(trade_of([2], [3])))
+  expect rule_against("cy", traded, it => it.trades.clear()) == "a trade is final"
+  expect rule_against("cy", traded, it => it.trades[0].terms.takes.clear()) == "a trade is final"
+  expect rule_against("bo", with_offer(), it => it.trades.extend([
+    trade_of([2], [3]),
+    trade_of([], [2]),
+  ])) == "a trade is final"
+  expect broken_rule(State {}, "di", db => {
+    db.cleanups.insert("2", Cleanup { ..cleanup_for_di("0"), trades: [trade_of([1], [])] })
+  }) == "a trade is final"
+
+  expect rule_against("bo", traded, it => it.done_job_ids.push("1")) == ""
+  expect rule_against("ann", traded, it => it.done_job_ids.push("1"))
+    == "only its holder or the organizer ticks off a job"
 }
 
 test "offers go when their cleanup does" {

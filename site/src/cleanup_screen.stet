@@ -24,7 +24,11 @@ fn tabs_for(board: Board) -> List<Tab> {
   })
 }
 
-view CleanupScreen(id: Text, edit tab: Tab = :main, edit sort: JobSort = :listed) at "/cleanups/{id}" in Shell {
+view CleanupScreen(
+  id: Text,
+  edit tab: Tab = :main,
+  edit sort: JobSort = :listed,
+) at "/cleanups/{id}" in Shell {
   live board = await Server.boards.one(id)
   live ranking = await Server.wishes.mine(id)
   live offered = tabs_for(@board)

@@ -20,6 +20,7 @@ test "a pick from before runs went by an even share keeps its explanation" {
     method: :shortest_left,
     made_by: "Ann",
     made_at: Moment.epoch(),
+    holder_id: "bo",
     is_done: false,
     may_tick: false,
   }
