@@ -15,7 +15,7 @@ pub fn Terms.moves(self, number: Int) -> Bool { @gives.has(number) or @takes.has
 pub data Offer { sender_id: Text, recipient_id: Text, number: Int, terms: Terms }
 
 // An offer is closed once nobody has to be told about it.
-pub type OfferStatus = open | declined | closed
+pub type OfferStatus = open | declined | lapsed | closed
 
 pub data ShownOffer { offer: Offer, status: OfferStatus }
 

@@ -11,64 +11,73 @@ import ./state { Cleanup, SavedOffer, State }
 export query mine(user: User, db: State, id: Text) -> List<ShownOffer> {
   cleanup = access.as_housemate(db, user, id)
   order = cleanup.draft.order
-  received = order.map(other => shown(access.offer_from(db, user, id, other), other, user.id))
-  sent = order.map(other => shown(access.offer_to(db, user, id, other), user.id, other))
+  received =
+    order.map(other => shown(cleanup, access.offer_from(db, user, id, other), other, user.id))
+  sent = order.map(other => shown(cleanup, access.offer_to(db, user, id, other), user.id, other))
   received.filter_map(it => it).filter(it => it.status is :open)
     + sent.filter_map(it => it).filter(it => it.status is not :closed)
 }
 
-fn shown(found: SavedOffer?, sender_id: Text, recipient_id: Text) -> ShownOffer? {
+fn shown(cleanup: Cleanup, found: SavedOffer?, sender_id: Text, recipient_id: Text) -> ShownOffer? {
   saved = try found
   offer = Offer { sender_id, recipient_id, number: saved.number, terms: saved.terms }
-  ShownOffer { offer, status: saved.status() }
+  ShownOffer { offer, status: saved.status(cleanup) }
 }
 
 export mutation make(user: User, edit db: State, id: Text, recipient_id: Text, terms: Terms) {
   cleanup = access.as_housemate(db, user, id)
   check_trade(db, cleanup, user.id, recipient_id, terms)
   last = access.offer_to(db, user, id, recipient_id)
-  if last is some(earlier) and earlier.status() is :open {
+  if last is some(earlier) and earlier.status(cleanup) is :open {
     name = name_in(db, cleanup.draft, recipient_id)
     fail calls.invalid("You already have an open offer to {name}. Withdraw it first.")
   }
 
   number = (last?.number else 0) + 1
-  db.offers.put((id, user.id, recipient_id), SavedOffer { number, terms })
+  db.offers.put((id, user.id, recipient_id), SavedOffer {
+    number,
+    terms,
+    versions: cleanup.versions_of(terms),
+  })
 }
 
 export mutation accept(user: User, now: Now, edit db: State, id: Text, seen: Offer) {
   var cleanup = access.as_housemate(db, user, id)
-  offer = still_open(access.as_recipient(db, user, id, seen), seen)
+  offer = still_open(cleanup, access.as_recipient(db, user, id, seen), seen)
   Offer { sender_id, recipient_id, terms, .. } = seen
   check_trade(db, cleanup, sender_id, recipient_id, terms)
   cleanup.trades.push(Trade { sender_id, recipient_id, terms, made_at: now })
+  cleanup.lapse_offers_of(terms.numbers())
   db.cleanups.put(id, cleanup)
   db.offers.put((id, sender_id, user.id), SavedOffer { ..offer, answer: :accepted })
 }
 
 export mutation decline(user: User, edit db: State, id: Text, seen: Offer) {
-  _ = access.as_housemate(db, user, id)
-  offer = still_open(access.as_recipient(db, user, id, seen), seen)
+  cleanup = access.as_housemate(db, user, id)
+  offer = still_open(cleanup, access.as_recipient(db, user, id, seen), seen)
   db.offers.put((id, seen.sender_id, user.id), SavedOffer { ..offer, answer: :declined })
 }
 
 export mutation withdraw(user: User, edit db: State, id: Text, seen: Offer) {
-  _ = access.as_housemate(db, user, id)
-  offer = still_open(access.as_sender(db, user, id, seen), seen)
+  cleanup = access.as_housemate(db, user, id)
+  offer = still_open(cleanup, access.as_sender(db, user, id, seen), seen)
   db.offers.put((id, user.id, seen.recipient_id), SavedOffer { ..offer, answer: :dropped })
 }
 
 // Puts away the news that an offer has ended. It may have gone already.
 export mutation dismiss(user: User, edit db: State, id: Text, seen: Offer) {
-  _ = access.as_housemate(db, user, id)
+  cleanup = access.as_housemate(db, user, id)
   offer = access.as_sender(db, user, id, seen) else return
-  if not offer.matches(seen) or offer.status() is :closed { return }
-  if offer.status() is :open { fail calls.invalid("That offer is still open.") }
+  if not offer.matches(seen) or offer.status(cleanup) is :closed { return }
+  if offer.status(cleanup) is :open { fail calls.invalid("That offer is still open.") }
   db.offers.put((id, user.id, seen.recipient_id), SavedOffer { ..offer, answer: :dropped })
 }
 
-fn still_open(found: SavedOffer?, seen: Offer) -> SavedOffer {
-  if found is some(offer) and offer.matches(seen) and offer.status() is :open { return offer }
+fn still_open(cleanup: Cleanup, found: SavedOffer?, seen: Offer) -> SavedOffer {
+  if found is some(offer) and offer.matches(seen) and offer.status(cleanup) is :open {
+    return offer
+  }
+
   fail calls.invalid("That offer is no longer open, so nothing has changed.")
 }
 

@@ -3,7 +3,7 @@
 import server/scenarios { kill, start }
 import ./account { joined }
 import ./cleanups
-import ./household { Household, drafted, opened, refusal }
+import ./household { Household, drafted, opened, race, refusal }
 import ./main { play }
 import ./boards
 
@@ -187,5 +187,94 @@ test "a trade is saved once and whole, even if the server crashes or its disk fa
     start([])
     expect home.holdings() == ["Oven", "Fridge and Sink and Bins", "Floor and Tiles"]
     expect home.board().trades.size == 1 and home.offers_of(home.bo) == []
+  })
+}
+
+// ## Lapsing
+
+test "a tick lapses an offer for good, though it can be made afresh once that's undone" {
+  play(() => {
+    home = drafted()
+    first = home.offer(home.bo, "Cy", ["Sink"], ["Floor"])
+    home.ann.send(home.ticking("Tiles"))
+    home.ann.send(home.ticking("Floor", is_done: false))
+    expect home.offers_of(home.bo) == ["Bo to Cy, Sink for Floor, open"]
+
+    (title, holder) = each(("Floor", home.cy), ("Sink", home.bo))
+    home.ann.send(home.ticking(title))
+    expect home.offers_of(home.bo) == ["Bo to Cy, Sink for Floor, lapsed"]
+    expect refusal(home.bo, home.offering("Cy", ["Sink"], ["Floor"]))
+      == "{title} (Kitchen) has been ticked off, so it can't be traded."
+
+    holder.send(home.ticking(title, is_done: false))
+    expect home.offers_of(home.bo) == ["Bo to Cy, Sink for Floor, lapsed"]
+    expect home.offers_of(home.cy) == []
+    expect refusal(home.cy, home.accepting(first)) == ended
+    expect refusal(home.cy, Server.offers.decline(home.id, first)) == ended
+
+    second = home.offer(home.bo, "Cy", ["Sink"], ["Floor"])
+    expect refusal(home.cy, home.accepting(first)) == ended
+    home.cy.send(home.accepting(second))
+    expect home.holdings() == ["Fridge and Bins", "Floor and Oven", "Sink and Tiles"]
+  })
+}
+
+test "of two who accept the same job at once, one gets it, and the other's offer stays lapsed" {
+  play(() => {
+    home = drafted()
+    (people, names) = ([home.ann, home.cy], ["Ann", "Cy"])
+    accepting = names.map(name => home.accepting(home.offer(home.bo, name, ["Sink"], [])))
+    replies = race(2, i => people[i].post_call(accepting[i]))
+    (winner, loser) = if replies[0].status() == 200 { (0, 1) } else { (1, 0) }
+    expect replies[winner].status() == 200 and replies[loser].contains(ended)
+    expect home.board().trades.size == 1
+    expect home.board().picks[1].holder_id == home.id_of(names[winner])
+
+    home.bo.send(home.accepting(home.offer(people[winner], "Bo", ["Sink"], [])))
+    expect refusal(people[loser], accepting[loser]) == ended
+    expect home.offers_of(home.bo) == ["Bo to {names[loser]}, Sink for nothing, lapsed"]
+    expect home.holdings() == as_drafted
+  })
+}
+
+test "an offer that's accepted, withdrawn and ticked at once goes just one of those ways" {
+  play(() => {
+    home = drafted()
+    offer = home.offer(home.bo, "Cy", ["Sink"], ["Floor"])
+    tries = [
+      (home.cy, home.accepting(offer)),
+      (home.bo, Server.offers.withdraw(home.id, offer)),
+      (home.bo, home.ticking("Sink")),
+    ]
+    replies = race(tries.size, i => tries[i].0.post_call(tries[i].1))
+    board = home.board()
+    outcome = (replies.map(reply => reply.status()), board.trades.size, board.done_count())
+    expect outcome is ([200, 400, 403], 1, 0) | ([400, 200, 200], 0, 1) | ([400, 400, 200], 0, 1)
+  })
+}
+
+test "after 200 trades, open offers lapse and new ones are refused, but ticks go on" {
+  set_time_limit(2m)
+  play(() => {
+    home = drafted()
+    waiting = home.offer(home.ann, "Cy", ["Bins"], [])
+    (bo, cy, sink) = (home.id_of("Bo"), home.id_of("Cy"), home.terms(["Sink"], []))
+    for number in 1..=100 {
+      expect home.ann.send(Server.offers.mine(home.id))
+        == [ShownOffer { offer: waiting, status: :open }]
+      home.bo.send(Server.offers.make(home.id, cy, sink))
+      home.cy.send(home.accepting(Offer { sender_id: bo, recipient_id: cy, number, terms: sink }))
+      home.cy.send(Server.offers.make(home.id, bo, sink))
+      home.bo.send(home.accepting(Offer { sender_id: cy, recipient_id: bo, number, terms: sink }))
+    }
+
+    expect home.offers_of(home.ann) == ["Ann to Cy, Bins for nothing, lapsed"]
+    expect refusal(home.cy, home.accepting(waiting)) == ended
+    full = "This cleanup has had 200 trades, which is as many as it can."
+    expect refusal(home.bo, home.offering("Cy", ["Sink"], [])) == full
+    expect refusal(home.ann, home.offering("Bo", ["Fridge"], ["Oven"])) == full
+    home.bo.send(home.ticking("Sink"))
+    home.ann.send(Server.offers.dismiss(home.id, waiting))
+    expect home.board().trades.size == 200 and home.offers_of(home.ann) == []
   })
 }

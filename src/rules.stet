@@ -287,6 +287,20 @@ pub fn trades_as_agreed(
 ) -> Bool {
   new_trade_passes(before, after, (was, trade) => {
     offer = db.offers.get((id, trade.sender_id, trade.recipient_id)) else return false
-    user_id == trade.recipient_id and offer.terms == trade.terms and offer.status() is :open
+    user_id == trade.recipient_id and offer.terms == trade.terms and offer.status(was) is :open
   })
+}
+
+// A job's version goes up just when it's ticked off or changes hands, and never comes back down.
+pub fn counts_ticks_and_trades(before: Cleanup?, after: Cleanup?) -> Bool {
+  (some(was), some(now)) = (before, after) else return true
+  for index in 0..was.draft.picks.size {
+    number = index + 1
+    is_ticked = now.is_done(number) and not was.is_done(number)
+    is_moved = now.holder_of(number) != was.holder_of(number)
+    (version, old_version) = (now.version_of(number), was.version_of(number))
+    if version < old_version or (version > old_version) != (is_ticked or is_moved) { return false }
+  }
+
+  true
 }

@@ -8,7 +8,7 @@ import server/store
 import ../share/board { Position }
 import ../share/details { Heading, looks_blank }
 import ../share/ranking { Wish }
-import ../share/trades { Offer, OfferStatus, Terms, Trade, holder_after }
+import ../share/trades { Offer, OfferStatus, Terms, Trade, holder_after, max_trades }
 import ./draft { Draft }
 import ./rules
 
@@ -24,6 +24,10 @@ pub data Cleanup {
   done_job_ids: List<Text> = [],
   starter_id: Text? = none,  // none if it was saved before starters were recorded
   trades: List<Trade> = [],  // oldest first
+
+  // By pick number, how many times each job has been ticked off or has changed hands. Offers lapse
+  // by these, so a tick or a trade never has to look at anyone else's offers.
+  versions: Map<Int, Int> = Map(),
 } where draft.order.has(organizer_id), Set.of(draft.order).size == draft.order.size
 
 pub fn Cleanup.check_planning(self) {
@@ -52,6 +56,16 @@ pub fn Cleanup.holder_of(self, number: Int) -> Text? {
 
 pub fn Cleanup.is_done(self, number: Int) -> Bool {
   @draft.pick_numbered(number) is some(pick) and @done_job_ids.has(pick.job.id)
+}
+
+pub fn Cleanup.version_of(self, number: Int) -> Int { @versions.get(number) else 0 }
+
+pub fn Cleanup.versions_of(self, terms: Terms) -> List<Int> {
+  terms.numbers().map(number => @version_of(number))
+}
+
+pub fn Cleanup.lapse_offers_of(edit self, numbers: [Int]) {
+  for number in numbers { @versions[number] = @version_of(number) + 1 }
 }
 
 pub data CleanupIndexes {
@@ -96,8 +110,8 @@ data WishListV1 { ranking: List<Text> }  // job ids
 pub WishListV1 is store.Row
 
 // The last offer that one housemate made to another. It's kept once it has ended, so that the next
-// can't be given its number.
-pub data SavedOffer { number: Int, terms: Terms, answer: Answer = :awaited }
+// can't be given its number. `versions` are its jobs' when it was made.
+pub data SavedOffer { number: Int, terms: Terms, versions: List<Int>, answer: Answer = :awaited }
 
 // An offer is dropped when its sender withdraws or dismisses it.
 pub type Answer = awaited | accepted | declined | dropped
@@ -106,8 +120,10 @@ pub fn SavedOffer.matches(self, seen: Offer) -> Bool {
   @number == seen.number and @terms == seen.terms
 }
 
-pub fn SavedOffer.status(self) -> OfferStatus {
+pub fn SavedOffer.status(self, cleanup: Cleanup) -> OfferStatus {
   match @answer {
+    :awaited if cleanup.trades.size >= max_trades or cleanup.versions_of(@terms) != @versions =>
+      :lapsed
     :awaited => :open
     :declined => :declined
     :accepted | :dropped => :closed
@@ -321,6 +337,13 @@ pub State is saved_state.Stored {
 
     kept_agreed = tx.keeps_rule("a trade is an open offer that its recipient accepts", is_agreed)
     proved require kept_agreed
+
+    is_lapsed = cleanups.all_changes(
+      before.cleanups,
+      (_, was, now) => rules.counts_ticks_and_trades(was, now),
+    )
+    kept_lapsed = tx.keeps_rule("a tick or a trade lapses the offers of its jobs", is_lapsed)
+    proved require kept_lapsed
 
     leaves_no_offer = cleanups.all_changes(
       before.cleanups,

@@ -300,10 +300,15 @@ test "a wish list goes when its owner leaves or is removed, or the cleanup is de
   }) == ""
 }
 
+fn tick_second_pick(edit cleanup: Cleanup) {
+  cleanup.done_job_ids.push("1")
+  cleanup.lapse_offers_of([2])
+}
+
 test "only its holder or the organizer ticks off a job, and only after the draft" {
   finished = after_draft()
   rule = "only its holder or the organizer ticks off a job"
-  expect rule_against(each("ann", "cy"), finished, it => it.done_job_ids.push("1")) == ""
+  expect rule_against(each("ann", "cy"), finished, it => tick_second_pick(edit it)) == ""
   expect rule_against("bo", finished, it => it.done_job_ids.push("1")) == rule
   expect rule_against("bo", finished, it => it.done_job_ids.clear()) == rule
   expect rule_against("cy", it => it.done_job_ids.push("0")) == rule
@@ -319,6 +324,7 @@ fn with_offer(answer: Answer = :awaited) -> State {
   db.offers.put(ann_to_bo, SavedOffer {
     number: 1,
     terms: Terms { gives: [2], takes: [3] },
+    versions: [0, 0],
     answer,
   })
 
@@ -356,7 +362,10 @@ fn trade_of(gives: List<Int>, takes: List<Int>, recipient_id: Str = "bo") -> Tra
 }
 
 fn rule_against_trade(user_id: Str, before: State, trade: Trade) -> Text {
-  rule_against(user_id, before, it => it.trades.push(trade))
+  rule_against(user_id, before, it => {
+    it.trades.push(trade)
+    it.lapse_offers_of(trade.terms.numbers())
+  })
 }
 
 fn changed(take db: State, make_edit: fn(edit Cleanup)) -> State {
@@ -373,6 +382,8 @@ test "a trade is an open offer that its recipient accepts" {
     expect rule_against_trade(user_id, with_offer(), offered) == rule
   }
 
+  lapsed = changed(with_offer(), it => it.lapse_offers_of([3]))
+  expect rule_against_trade("bo", lapsed, offered) == rule
   for answer in [Answer.accepted, :declined, :dropped] {
     expect rule_against_trade("bo", with_offer(answer), offered) == rule
   }
@@ -409,9 +420,18 @@ test "a trade is final, and takes the right to tick with it" {
     db.cleanups.insert("2", Cleanup { ..cleanup_for_di("0"), trades: [trade_of([1], [])] })
   }) == "a trade is final"
 
-  expect rule_against("bo", traded, it => it.done_job_ids.push("1")) == ""
+  expect rule_against("bo", traded, it => tick_second_pick(edit it)) == ""
   expect rule_against("ann", traded, it => it.done_job_ids.push("1"))
     == "only its holder or the organizer ticks off a job"
+}
+
+test "a tick or a trade lapses the offers of its jobs, and nothing else does or undoes that" {
+  rule = "a tick or a trade lapses the offers of its jobs"
+  expect rule_against("ann", with_offer(), it => it.done_job_ids.push("1")) == rule
+  expect rule_against("bo", with_offer(), it => it.trades.push(trade_of([2], [3]))) == rule
+  expect rule_against("cy", with_offer(), it => it.lapse_offers_of([2])) == rule
+  ticked = changed(with_offer(), it => tick_second_pick(edit it))
+  expect rule_against("cy", ticked, it => it.versions.clear()) == rule
 }
 
 test "offers go when their cleanup does" {
