@@ -28,6 +28,8 @@ pub data ShownPick {
   may_tick: Bool,
 }
 
+pub fn ShownPick.is_with_drafter(self) -> Bool { @holder_id == @housemate.id }
+
 pub data Board {
   id: Text,
   heading: Heading,
@@ -59,6 +61,10 @@ pub fn Board.free_jobs(self) -> List<Job> {
   @jobs.filter(job => not @picks.any(pick => pick.job.id == job.id))
 }
 
+pub fn Board.me(self) -> Housemate {
+  @housemates.first_where(it => it.is_me) else panic("only housemates are sent a board")
+}
+
 pub fn Board.organizer_name(self) -> Text {
   @housemates.first_where(it => it.is_organizer)?.name else panic("the organizer is a housemate")
 }
@@ -71,6 +77,15 @@ pub fn picks_of(picks: [ShownPick], housemate: Housemate) -> List<ShownPick> {
 
 pub fn minutes_of(picks: [ShownPick], housemate: Housemate) -> Int {
   total_minutes(picks_of(picks, housemate).map(pick => pick.job))
+}
+
+// What's on someone's checklist, where `picks_of` is what they drafted.
+pub fn held_by(picks: [ShownPick], housemate_id: Str) -> List<ShownPick> {
+  picks.filter(pick => pick.holder_id == housemate_id)
+}
+
+pub fn minutes_held(picks: [ShownPick], housemate_id: Str) -> Int {
+  total_minutes(held_by(picks, housemate_id).map(pick => pick.job))
 }
 
 pub fn minutes_left(picks: [ShownPick]) -> Int {

@@ -1,7 +1,7 @@
 import test_tabs { css, wait }
 import server/scenarios
 import ./boards { banner }
-import ./household { drafted, opened, refusal }
+import ./household { drafted, gathered, opened, refusal }
 import ./main { play }
 
 with scenarios
@@ -51,5 +51,56 @@ test "everyone gets a checklist, with their own first, and the figures follow th
 
     wait(2s)
     expect banner(cy) == ["6 of 6 done", "Spotless!", "Every job is done. Put your feet up."]
+  })
+}
+
+test "the checklists and their figures follow whoever holds each job" with test_tabs {
+  play(() => {
+    home = drafted()
+    (ann, bo, cy) = (home.tab_for(home.ann), home.tab_for(home.bo), home.tab_for(home.cy))
+    home.ann.send(home.accepting(home.offer(home.bo, "Ann", ["Oven"], ["Fridge", "Bins"])))
+    wait(2s)
+    for tab in [ann, bo, cy] {
+      expect tab.texts(css(".seat-1 .tally, .seat-1 .what, .seat-1 li small"))
+        == ["0 of 60 min", "Oven", "Kitchen · drafted by Bo"]
+      expect tab.texts(css(".seat-2 .tally, .seat-2 .what"))
+        == ["0 of 50 min", "Sink", "Fridge", "Bins"]
+      expect tab.texts(css(".seat-2 li small"))
+        == ["Kitchen", "Kitchen · drafted by Ann", "Kitchen · drafted by Ann"]
+    }
+
+    expect banner(bo)[1] == "You have 50 min to go" and bo.is_disabled("Oven (Kitchen)")
+    bo.click("Fridge (Kitchen)")
+    expect banner(bo)[1] == "You have 20 min to go" and bo.is_visible("30 of 50 min")
+
+    home.bo.send(home.accepting(home.offer(home.ann, "Bo", ["Oven"], [])))
+    wait(2s)
+    expect cy.texts(css(".seat-2 .what")) == ["Sink", "Oven", "Fridge", "Bins"]
+    expect not cy.has_text(css("body"), "drafted by Bo")
+  })
+}
+
+test "an empty checklist says that the jobs ran out only if they did" with test_tabs {
+  play(() => {
+    home = drafted()
+    home.ann.send(home.accepting(home.offer(home.cy, "Ann", [], ["Fridge", "Bins"])))
+    tab = home.tab_for(home.ann)
+    expect tab.texts(css(".tally")) == ["0 of 0 min", "0 of 70 min", "0 of 95 min"]
+    expect tab.texts(css(".checklist p")) == ["Every job on this list has been traded away."]
+    expect banner(tab)[1] == "You have nothing left to do"
+  })
+}
+
+test "someone who never had a turn can be traded a job" with test_tabs {
+  play(() => {
+    home = gathered()
+    home.list([("Oven", 60), ("Sink", 10)])
+    home.ann.send(home.opening())
+    for _ in 0..2 { home.ann.send(home.running()) }
+    tab = home.tab_for(home.cy)
+    expect tab.texts(css(".checklist p")) == ["The jobs ran out before this turn came."]
+    home.cy.send(home.accepting(home.offer(home.bo, "Cy", ["Oven"], [])))
+    wait(2s)
+    expect tab.texts(css(".seat-3 .what, .seat-3 p")) == ["Oven"]
   })
 }

@@ -1,6 +1,8 @@
 // A finished draft, as a checklist for each housemate.
 import icons { Icon }
-import ../../share/board { Board, Housemate, ShownPick, minutes_left, minutes_of, picks_of }
+import ../../share/board {
+  Board, Housemate, ShownPick, held_by, minutes_held, minutes_left, picks_of,
+}
 import ../../src/checklist
 import ./labels { NameTag }
 import ./next_cleanup { NextCleanupButton }
@@ -8,7 +10,7 @@ import ./wording { hours_and_minutes }
 
 pub view ChecklistBanner(board: Board) {
   live left = minutes_left(board.picks)
-  live mine_left = minutes_left(board.picks.filter(pick => pick.housemate.is_me))
+  live mine_left = minutes_left(held_by(board.picks, board.me().id))
 
   <div class="banner">
     <Icon name={if @left == 0 { icons.party_popper } else { icons.list_checks }}/>
@@ -41,8 +43,8 @@ pub view Checklists(board: Board) {
 }
 
 view Checklist(board: Board, housemate: Housemate) {
-  live picks = picks_of(board.picks, housemate)
-  live total = minutes_of(board.picks, housemate)
+  live picks = held_by(board.picks, housemate.id).sorted_by(pick => not pick.is_with_drafter())
+  live total = minutes_held(board.picks, housemate.id)
   live done = @total - minutes_left(@picks)
 
   <section class="card stack checklist seat-{housemate.seat}">
@@ -51,7 +53,13 @@ view Checklist(board: Board, housemate: Housemate) {
       <small class="muted end tally">"{@done} of {@total} min"</small>
     </h2>
     if @picks.is_empty() {
-      <p class="muted">"The jobs ran out before this turn came."</p>
+      <p class="muted">
+        if picks_of(board.picks, housemate).is_empty() {
+          "The jobs ran out before this turn came."
+        } else {
+          "Every job on this list has been traded away."
+        }
+      </p>
     } else {
       <div class="meter" aria-hidden="true">
         <span style.width="{100 * @done / @total}%"></span>
@@ -80,7 +88,11 @@ view CheckRow(id: Text, pick: ShownPick) {
         on.change={Server.checklist.set_done(id, pick.job.id, checked)}
       />
       <span class="two-lines">
-        <span class="what">{pick.job.title}</span><small>{pick.job.room.label}</small>
+        <span class="what">{pick.job.title}</span>
+        <small>
+          {pick.job.room.label}
+          if not pick.is_with_drafter() { " · drafted by {pick.housemate.name}" }
+        </small>
       </span>
       <span class="muted length">"{pick.job.minutes} min"</span>
     </label>
