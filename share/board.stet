@@ -1,7 +1,7 @@
 // A cleanup as its housemates see it. Nothing in it depends on what's in a wish list.
 import ./details { Heading }
 import ./jobs { Job, Method, Stage }
-import ./trades { Trade }
+import ./trades { Terms, Trade, holder_after }
 
 // `seat` is their place in the order, from 1.
 pub data Housemate {
@@ -63,6 +63,26 @@ pub fn Board.free_jobs(self) -> List<Job> {
 
 pub fn Board.me(self) -> Housemate {
   @housemates.first_where(it => it.is_me) else panic("only housemates are sent a board")
+}
+
+pub fn Board.housemate(self, id: Str) -> Housemate {
+  @housemates.first_where(it => it.id == id) else panic("nobody leaves a draft that has opened")
+}
+
+// The picks, with whoever held each job after the first `trade_count` trades.
+pub fn Board.picks_after(self, trade_count: Int) -> List<ShownPick> {
+  @picks.map(pick => ShownPick {
+    ..pick,
+    holder_id: holder_after(@trades[..trade_count], pick.number, pick.housemate.id),
+  })
+}
+
+pub fn Board.job_of_pick(self, number: Int) -> read Job { @picks[number - 1].job }
+
+// What these terms add to their sender's total, and so take off their recipient's.
+pub fn Board.minutes_gained(self, terms: Terms) -> Int {
+  terms.takes.sum(number => Int(@job_of_pick(number).minutes))
+    - terms.gives.sum(number => Int(@job_of_pick(number).minutes))
 }
 
 pub fn Board.organizer_name(self) -> Text {

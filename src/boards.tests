@@ -230,6 +230,56 @@ test "the replay says why each turn came and how each job was chosen" {
   })
 }
 
+test "the replay shows the draft as it happened, and then each trade" {
+  play(() => {
+    home = drafted()
+    tab = home.cy.open_tab("/cleanups/{home.id}?tab=replay")
+    offer = home.offer(home.bo, "Ann", ["Oven"], ["Fridge", "Bins"])
+    wait(5m)
+    home.ann.send(home.accepting(offer))
+    home.ann.send(home.accepting(home.offer(home.cy, "Ann", [], ["Oven"])))
+    home.bo.send(home.accepting(home.offer(home.cy, "Bo", ["Floor"], [])))
+    wait(2s)
+    expect tab.texts(css(".log strong"))[5..]
+      == ["Bins (Kitchen)", "Bo traded with Ann", "Cy traded with Ann", "Cy traded with Bo"]
+    expect tab.texts(css(".log small"))[6..7] == ["Oven (Kitchen) for 2 jobs"]
+
+    tab.type("Step number", "4")
+    expect story(tab) == [
+      "Bo got “Oven (Kitchen)”",
+      "Fewest minutes so far, with 10.",
+      "Picked in person.",
+      "From 10 to 70 min.",
+    ]
+    tab.type("Step number", "6")
+    expect tab.texts(css(".total")) == ["40 min", "70 min", "55 min"]
+
+    // The bars are scaled to Cy's 115 minutes after the second trade, of which 30 is 26%.
+    expect (tab.attribute(css(".seat-1 .block:first-child"), "style") else "").contains("26.0")
+
+    tab.click("Next step")
+    expect tab.texts(css(".story .eyebrow"))[0].starts_with("Trade 1 of 3 · Mar 1, 2027, 9:05")
+    expect story(tab) == [
+      "Bo traded with Ann",
+      "Bo gave Oven (Kitchen).",
+      "Ann gave Fridge (Kitchen) and Bins (Kitchen).",
+      "Bo from 70 to 50 min, and Ann from 40 to 60 min.",
+    ]
+    expect tab.texts(css(".total")) == ["60 min", "50 min", "55 min"]
+    expect tab.texts(css(".lane.current strong")) == ["Ann", "Bo"]
+
+    tab.click("Next step")
+    expect story(tab)[1..] == [
+      "Cy gave nothing.",
+      "Ann gave Oven (Kitchen).",
+      "Cy from 55 to 115 min, and Ann from 60 to 0 min.",
+    ]
+    tab.click(css(".log li:last-child button"))
+    expect tab.texts(css(".total")) == ["0 min", "70 min", "95 min"]
+      and tab.is_disabled("Next step")
+  })
+}
+
 test "runs without a list take the longest job that fits, up to exactly an even share" {
   play(() => {
     home = two_with([("Garage", 60), ("Oven", 40), ("Floor", 30), ("Sink", 20), ("Bins", 10)])

@@ -47,7 +47,12 @@ pub view DraftRoom(board: Board, edit sort: JobSort) {
   live free_jobs = @sort.apply(board.free_jobs())
 
   <div class="with-aside draft-room">
-    <Standings board={board} picks={board.picks} current={board.turn} is_compact_on_phones={true}/>
+    <Standings
+      board={board}
+      picks={board.picks}
+      highlighted_ids={if board.turn is some(turn) { [turn.id] } else { [] }}
+      is_compact_on_phones={true}
+    />
     <div class="stack free-jobs">
       <div class="row">
         <h2>"{@free_jobs.size.with_noun("job", "jobs")} left"</h2>

@@ -1,7 +1,8 @@
 // Words that several screens use.
 import locale
-import ../../share/board { Housemate, ShownPick, minutes_of }
+import ../../share/board { Board, Housemate, ShownPick, minutes_held, minutes_of }
 import ../../share/jobs { Method, Stage }
+import ../../share/trades { Terms }
 
 // For a whole cleanup. Jobs and people's totals stay in minutes, which are easier to compare.
 pub fn hours_and_minutes(minutes: Int) -> Text {
@@ -40,4 +41,23 @@ pub fn reason_for_turn(housemates: [Housemate], picks: [ShownPick], picker: Hous
   tied = housemates.filter(other => other.id != picker.id and minutes_of(picks, other) == minutes)
   if tied.is_empty() { return "Fewest minutes so far, with {minutes}." }
   "Tied with {locale.list(tied.map(it => it.name))} on {minutes} min, and earlier in the order."
+}
+
+// One side of a trade.
+pub fn job_names(board: Board, numbers: [Int]) -> Text {
+  if numbers.is_empty() { return "nothing" }
+  locale.list(numbers.map(number => board.job_of_pick(number).full_name()))
+}
+
+// What a trade does to its two people's totals, if `picks` are as they stand before it.
+pub fn change_in_totals(
+  board: Board,
+  picks: [ShownPick],
+  sender: Housemate,
+  recipient: Housemate,
+  terms: Terms,
+) -> Text {
+  gained = board.minutes_gained(terms)
+  (senders, recipients) = (minutes_held(picks, sender.id), minutes_held(picks, recipient.id))
+  "{sender.name} from {senders} to {senders + gained} min, and {recipient.name} from {recipients} to {recipients - gained} min."
 }
