@@ -73,6 +73,17 @@ main, dialog { overflow-wrap: anywhere }
 .has-list { display: flex; align-items: center; gap: 0.2rem; color: light-dark(#c2255c, #f783ac) }
 .has-list > svg { width: 0.75rem; height: 0.75rem; fill: currentColor }
 
+.facts {
+  display: grid;
+  grid-template-columns: max-content minmax(0, 1fr);
+  align-items: baseline;
+  gap: 0.5rem 1.25rem;
+  margin: 0;
+}
+
+.facts > dt { color: var(--muted-foreground) }
+.facts > dd { margin: 0 }
+
 .room-icon {
   display: grid;
   flex: none;

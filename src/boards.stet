@@ -19,6 +19,7 @@ pub data Summary {
   done_count: Int,
   minutes: Int,
   turn: Housemate?,
+  has_offer_waiting: Bool,
 }
 
 // The user's cleanups, newest first.
@@ -33,16 +34,21 @@ fn summarize(user: User, db: State, id: Text) -> Summary {
   claim succeeds == db.has_housemate(id, user.id)
   claim if succeeds { result.id == id and result.is_true_of(db, user.id) }
 
-  board = one(user, db, id)
+  cleanup = access.as_housemate(db, user, id)
+  draft = cleanup.draft
+  stage = draft.stage()
+  housemates = housemates_of(user, db, id, cleanup)
+  received = draft.order.map(sender_id => access.offer_from(db, user, id, sender_id))
   Summary {
-    id: board.id,
-    heading: board.heading,
-    stage: board.stage,
-    housemates: board.housemates,
-    job_count: board.jobs.size,
-    done_count: board.done_count(),
-    minutes: total_minutes(board.jobs),
-    turn: board.turn,
+    id,
+    heading: cleanup.heading,
+    stage,
+    housemates,
+    job_count: draft.jobs.size,
+    done_count: draft.picks.count(pick => cleanup.done_job_ids.has(pick.job.id)),
+    minutes: total_minutes(draft.jobs),
+    turn: shown_turn(draft, stage, housemates),
+    has_offer_waiting: received.any(it => it is some(offer) and offer.status(cleanup) is :open),
   }
 }
 
@@ -61,17 +67,7 @@ export query one(user: User, db: State, id: Text) -> Board {
   draft = cleanup.draft
   stage = draft.stage()
   i_organize = access.is_organizer(user, cleanup)
-  names = names_in(db, draft)
-  housemates = draft.order.map(housemate_id => Housemate {
-    id: housemate_id,
-    name: names[draft.place_of(housemate_id)],
-    plain_name: name_of(db, housemate_id),
-    seat: draft.place_of(housemate_id) + 1,
-    is_me: access.is_self(user, housemate_id),
-    is_organizer: housemate_id == cleanup.organizer_id,
-    has_wish_list: db.wish_lists.has((id, housemate_id)),
-  })
-
+  housemates = housemates_of(user, db, id, cleanup)
   Board {
     id,
     heading: cleanup.heading,
@@ -82,12 +78,27 @@ export query one(user: User, db: State, id: Text) -> Board {
     jobs: draft.jobs,
     picks: shown_picks(user, cleanup, housemates),
     trades: cleanup.trades,
-    turn: if stage is :drafting and draft.turn() is some(turn) {
-      housemates[draft.place_of(turn)]
-    } else {
-      none
-    },
+    turn: shown_turn(draft, stage, housemates),
   }
+}
+
+fn housemates_of(user: User, db: State, id: Text, cleanup: Cleanup) -> List<Housemate> {
+  draft = cleanup.draft
+  names = names_in(db, draft)
+  draft.order.map(housemate_id => Housemate {
+    id: housemate_id,
+    name: names[draft.place_of(housemate_id)],
+    plain_name: name_of(db, housemate_id),
+    seat: draft.place_of(housemate_id) + 1,
+    is_me: access.is_self(user, housemate_id),
+    is_organizer: housemate_id == cleanup.organizer_id,
+    has_wish_list: db.wish_lists.has((id, housemate_id)),
+  })
+}
+
+fn shown_turn(draft: Draft, stage: Stage, housemates: [Housemate]) -> Housemate? {
+  if stage is not :drafting { return none }
+  housemates[draft.place_of(try draft.turn())]
 }
 
 fn shown_picks(user: User, cleanup: Cleanup, housemates: [Housemate]) -> List<ShownPick> {
@@ -165,4 +176,7 @@ pub spec fn Summary.is_true_of(self, db: State, user_id: Text) -> Bool {
     and @done_count == saved.draft.picks.count(pick => saved.done_job_ids.has(pick.job.id))
     and @minutes == saved.draft.jobs.sum(job => Int(job.minutes))
     and is_the_turn(@turn, @housemates, saved.draft)
+    and @has_offer_waiting == any sender_id in saved.draft.order {
+      db.offers.row((@id, sender_id, user_id)) is some(offer) and offer.status(saved) is :open
+    }
 }

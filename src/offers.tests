@@ -1,5 +1,6 @@
 // Most scenes here start from `drafted`, where Ann has Fridge and Bins, Bo has Sink and Oven, and
 // Cy has Floor and Tiles.
+import test_tabs { BrowserTab, css, wait }
 import server/scenarios { kill, start }
 import ./account { joined }
 import ./cleanups
@@ -276,5 +277,93 @@ test "after 200 trades, open offers lapse and new ones are refused, but ticks go
     home.bo.send(home.ticking("Sink"))
     home.ann.send(Server.offers.dismiss(home.id, waiting))
     expect home.board().trades.size == 200 and home.offers_of(home.ann) == []
+  })
+}
+
+// ## Through the page
+
+fn cards(tab: BrowserTab) -> List<Text> { tab.texts(css(".offer .title, .offer dd")) }
+
+test "both see an offer and its totals, and its recipient accepts after confirming" with test_tabs {
+  play(() => {
+    home = drafted()
+    home.ann.send(home.ticking("Sink"))
+    (ann, bo, cy) = (home.ann.open_tab("/"), home.tab_for(home.bo), home.tab_for(home.cy))
+    home.bo.send(home.offering("Ann", ["Oven"], ["Fridge", "Bins"]))
+    wait(2s)
+    expect ann.texts(css(".summary .badge")) == ["1 of 6 done", "Offer for you"]
+    for person in [home.bo, home.cy] { expect not person.open_tab("/").is_visible("Offer for you") }
+
+    ann.click(css(".summary"))
+    (oven, others) = ("Oven (Kitchen)", "Fridge (Kitchen) and Bins (Kitchen)")
+    totals = "Bo from 70 to 50 min, and Ann from 40 to 60 min."
+    expect cards(ann) == ["Bo offers you a trade", others, oven, totals]
+    expect cards(bo) == ["Your offer to Ann", oven, others, totals] and cards(cy) == []
+    expect ann.bounding_box(css(".offer")).y < ann.bounding_box(css(".checklists")).y
+    ann.set_printing(true)
+    expect not ann.is_visible("Bo offers you a trade")
+    ann.set_printing(false)
+
+    ann.click("Accept Bo's offer")
+    expect ann.is_visible("You give {others}, and get {oven}. That takes {totals}")
+    ann.click("Cancel")
+    expect home.holdings() == as_drafted
+    ann.click("Accept Bo's offer")
+    ann.click("Make the trade")
+    wait(2s)
+    expect ann.is_visible("You have 60 min to go") and cards(ann) == [] and cards(bo) == []
+    expect not home.ann.open_tab("/").is_visible("Offer for you")
+  })
+}
+
+test "a sender is told of an offer that was declined or lapsed, and can withdraw another"
+    with test_tabs {
+  play(() => {
+    home = drafted()
+    for name in ["Ann", "Cy"] { home.bo.send(home.offering(name, ["Sink"], [])) }
+    (bo, cy) = (home.tab_for(home.bo), home.tab_for(home.cy))
+    cy.click("Decline Bo's offer")
+    home.ann.send(home.ticking("Sink"))
+    wait(2s)
+    expect cards(bo) == [
+      "Your offer to Ann has lapsed",
+      "Sink (Kitchen)",
+      "nothing",
+      "A job in it was ticked off or changed hands.",
+      "Cy declined your offer",
+      "Sink (Kitchen)",
+      "nothing",
+    ]
+    for person in [home.ann, home.cy] {
+      expect not person.open_tab("/").is_visible("Offer for you")
+    }
+
+    bo.click("Dismiss your offer to Ann")
+    home.bo.send(home.offering("Cy", ["Oven"], []))
+    wait(2s)
+    expect bo.texts(css(".offer .title")) == ["Your offer to Cy"]
+    bo.click("Withdraw your offer to Cy")
+    wait(2s)
+    expect cards(bo) == [] and cards(cy) == []
+  })
+}
+
+test "an offer that's replaced while it's being accepted moves no job" with test_tabs {
+  play(() => {
+    home = drafted()
+    first = home.offer(home.bo, "Cy", ["Sink"], ["Floor"])
+    (cy, is_confirmed) = (home.tab_for(home.cy), each(true, false))
+    cy.click("Accept Bo's offer")
+    if is_confirmed {
+      cy.set_network(:late_request(2s))
+      cy.click("Make the trade")
+    }
+
+    home.bo.send(Server.offers.withdraw(home.id, first))
+    home.bo.send(home.offering("Cy", ["Oven"], ["Floor"]))
+    wait(10s)
+    expect not cy.is_visible("Make the trade") and home.holdings() == as_drafted
+    expect cy.has_text(css("body"), ended) == is_confirmed
+    expect cards(cy)[1..3] == ["Floor (Kitchen)", "Oven (Kitchen)"]
   })
 }

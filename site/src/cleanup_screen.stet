@@ -2,12 +2,14 @@
 import widgets/tabs
 import ../../share/board { Board }
 import ../../src/boards
+import ../../src/offers
 import ../../src/wishes
 import ./checklists { ChecklistBanner, Checklists }
 import ./cleanup_header { CleanupHeader }
 import ./draft_room { DraftRoom, TurnBanner }
 import ./job_sorting { JobSort }
 import ./layout { Shell }
+import ./offer_cards { OfferCards }
 import ./plan { Plan, PlanBanner }
 import ./replay { Replay }
 import ./wish_list { WishList }
@@ -31,6 +33,7 @@ view CleanupScreen(
 ) at "/cleanups/{id}" in Shell {
   live board = await Server.boards.one(id)
   live ranking = await Server.wishes.mine(id)
+  live my_offers = await Server.offers.mine(id)
   live offered = tabs_for(@board)
   live shown: Tab = if @offered.has(@tab) { @tab } else { :main }
 
@@ -62,7 +65,10 @@ view CleanupScreen(
     match (@shown, @board.stage) {
       (:main, :planning) => {}
       (:main, :drafting) => <DraftRoom board={@board} sort={edit @sort}/>
-      (:main, :finished) => <Checklists board={@board}/>
+      (:main, :finished) => {
+        <OfferCards board={@board} shown={@my_offers}/>
+        <Checklists board={@board}/>
+      }
       (:wishes, _) => <WishList board={@board} saved={@ranking} sort={edit @sort}/>
       (:replay, _) => <Replay board={@board}/>
     }

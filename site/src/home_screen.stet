@@ -56,6 +56,7 @@ view SummaryCard(summary: Summary) {
       <div class="faces">
         for housemate in summary.housemates { <Face housemate={housemate}/> }
       </div>
+      if summary.has_offer_waiting { <span class="badge for-me offer-mark">"Offer for you"</span> }
     </a>
   </li>
 }

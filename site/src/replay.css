@@ -13,16 +13,7 @@
 .headline p { margin: 0 }
 .headline h2 { margin: 0.25rem 0 0; color: inherit; font-size: 1.5rem; font-weight: 800 }
 
-dl {
-  display: grid;
-  grid-template-columns: max-content minmax(0, 1fr);
-  align-items: baseline;
-  gap: 0.5rem 1.25rem;
-  margin: 1rem 0 0;
-}
-
-dt { color: var(--muted-foreground) }
-dd { margin: 0 }
+.facts { margin-top: 1rem }
 
 .log { columns: 17rem }
 .log li { break-inside: avoid }

@@ -134,7 +134,7 @@ view PickStory(board: Board, pick: ShownPick) {
       </p>
       <h2>"{pick.housemate.name} got “{pick.job.full_name()}”"</h2>
     </div>
-    <dl>
+    <dl class="facts">
       <dt>"Why them"</dt>
       <dd>{reason_for_turn(board.housemates, @earlier, pick.housemate)}</dd>
       <dt>"How"</dt>
@@ -168,7 +168,7 @@ view TradeStory(board: Board, trade: Trade, number: Int) {
       </p>
       <h2>"{@sender.name} traded with {@recipient.name}"</h2>
     </div>
-    <dl>
+    <dl class="facts">
       <dt>"Offered"</dt>
       <dd>"{@sender.name} gave {job_names(board, trade.terms.gives)}."</dd>
       <dt>"In return"</dt>
