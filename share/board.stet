@@ -30,6 +30,10 @@ pub data ShownPick {
 
 pub fn ShownPick.is_with_drafter(self) -> Bool { @holder_id == @housemate.id }
 
+pub fn ShownPick.can_be_traded_by(self, housemate_id: Str) -> Bool {
+  @holder_id == housemate_id and not @is_done
+}
+
 pub data Board {
   id: Text,
   heading: Heading,
@@ -67,6 +71,11 @@ pub fn Board.me(self) -> Housemate {
 
 pub fn Board.housemate(self, id: Str) -> Housemate {
   @housemates.first_where(it => it.id == id) else panic("nobody leaves a draft that has opened")
+}
+
+// The picks, in the order of the plan's jobs.
+pub fn Board.picks_as_listed(self) -> List<ShownPick> {
+  @jobs.filter_map(job => @picks.first_where(pick => pick.job.id == job.id))
 }
 
 // The picks, with whoever held each job after the first `trade_count` trades.

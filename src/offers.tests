@@ -367,3 +367,51 @@ test "an offer that's replaced while it's being accepted moves no job" with test
     expect cards(cy)[1..3] == ["Floor (Kitchen)", "Oven (Kitchen)"]
   })
 }
+
+fn outcome(tab: BrowserTab) -> Text { tab.texts(css(".outcome")).join("") }
+
+test "the form offers each side's unticked jobs, and shows the totals as they're chosen"
+    with test_tabs {
+  play(() => {
+    home = drafted()
+    home.cy.send(home.ticking("Floor"))
+    bo = home.tab_for(home.bo)
+    bo.click("Offer a trade")
+    bo.click("Send the offer")
+    expect bo.has_text(css("dialog"), "Choose at least one job to trade.")
+
+    bo.type("Trade with", "Cy")
+    expect bo.texts(css(".sides .two-lines > span")) == ["Oven", "Sink", "Tiles"]
+    for label in ["Give Oven (Kitchen)", "Get Tiles (Kitchen)"] { bo.click(label) }
+    expect outcome(bo) == "That takes Bo from 70 to 45 min, and Cy from 55 to 80 min."
+
+    bo.type("Trade with", "Ann")
+    for label in ["Get Bins (Kitchen)", "Get Fridge (Kitchen)"] { bo.click(label) }
+    expect outcome(bo) == "That takes Bo from 70 to 50 min, and Ann from 40 to 60 min."
+    bo.click("Send the offer")
+    expect bo.count(css("dialog")) == 0
+    expect home.offers_of(home.ann) == ["Bo to Ann, Oven for Fridge and Bins, open"]
+  })
+}
+
+test "a chosen job that's ticked off or traded stays in the form, and holds up the offer"
+    with test_tabs {
+  play(() => {
+    home = drafted()
+    bo = home.tab_for(home.bo)
+    for label in ["Offer a trade", "Give Sink (Kitchen)", "Get Bins (Kitchen)"] { bo.click(label) }
+    mark = each("Ticked off", "Traded")
+    if mark == "Traded" {
+      home.cy.send(home.accepting(home.offer(home.ann, "Cy", ["Bins"], [])))
+    } else {
+      home.ann.send(home.ticking("Bins"))
+    }
+
+    wait(2s)
+    expect bo.texts(css(".sides .badge")) == [mark] and bo.is_disabled("Send the offer")
+    bo.click("Get Bins (Kitchen)")
+    expect bo.texts(css(".sides .two-lines > span")) == ["Oven", "Sink", "Fridge"]
+    bo.click("Send the offer")
+    expect home.offers_of(home.bo) == ["Bo to Ann, Sink for nothing, open"]
+  })
+}

@@ -10,6 +10,7 @@ import ./draft_room { DraftRoom, TurnBanner }
 import ./job_sorting { JobSort }
 import ./layout { Shell }
 import ./offer_cards { OfferCards }
+import ./offer_form { OfferButton }
 import ./plan { Plan, PlanBanner }
 import ./replay { Replay }
 import ./wish_list { WishList }
@@ -67,6 +68,7 @@ view CleanupScreen(
       (:main, :drafting) => <DraftRoom board={@board} sort={edit @sort}/>
       (:main, :finished) => {
         <OfferCards board={@board} shown={@my_offers}/>
+        <OfferButton board={@board}/>
         <Checklists board={@board}/>
       }
       (:wishes, _) => <WishList board={@board} saved={@ranking} sort={edit @sort}/>
