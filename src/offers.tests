@@ -4,7 +4,7 @@ import test_tabs { BrowserTab, css, wait }
 import server/scenarios { kill, start }
 import ./account { joined }
 import ./cleanups
-import ./household { Household, drafted, opened, race, refusal }
+import ./household { Household, drafted, opened, race, refusal, two_with }
 import ./main { play }
 import ./boards
 
@@ -413,5 +413,58 @@ test "a chosen job that's ticked off or traded stays in the form, and holds up t
     expect bo.texts(css(".sides .two-lines > span")) == ["Oven", "Sink", "Fridge"]
     bo.click("Send the offer")
     expect home.offers_of(home.bo) == ["Bo to Ann, Sink for nothing, open"]
+  })
+}
+
+// Presses Suggest in an open form, and returns what's then chosen, and what that would do.
+fn suggestion(tab: BrowserTab, name: Str) -> List<Text> {
+  tab.type("Trade with", name)
+  tab.click("Suggest")
+  tab.texts(css(".sides label:has(:checked) .two-lines > span, .offer-form .alert, .outcome"))
+}
+
+test "Suggest fills in the small trade that leaves the totals closest" with test_tabs {
+  set_time_limit(2m)
+  play(() => {
+    home = drafted()
+    (ann, bo, cy) = (home.tab_for(home.ann), home.tab_for(home.bo), home.tab_for(home.cy))
+    for tab in [ann, bo, cy] { tab.click("Offer a trade") }
+    bo.click("Give Oven (Kitchen)")
+    expect suggestion(bo, "Ann")
+      == ["Sink", "That takes Bo from 70 to 60 min, and Ann from 40 to 50 min."]
+    expect suggestion(ann, "Bo")
+      == ["Sink", "That takes Ann from 40 to 50 min, and Bo from 70 to 60 min."]
+    expect suggestion(ann, "Cy")
+      == ["Fridge", "Tiles", "That takes Ann from 40 to 45 min, and Cy from 55 to 50 min."]
+    expect suggestion(cy, "Ann")
+      == ["Floor", "Bins", "That takes Cy from 55 to 45 min, and Ann from 40 to 50 min."]
+
+    home.cy.send(home.ticking("Tiles"))
+    wait(2s)
+    expect suggestion(ann, "Cy")
+      == ["Bins", "Floor", "That takes Ann from 40 to 50 min, and Cy from 55 to 45 min."]
+    ann.click("Send the offer")
+    expect home.offers_of(home.cy) == ["Ann to Cy, Bins for Floor, open"]
+
+    home.cy.send(home.ticking("Tiles", is_done: false))
+    home.cy.send(home.accepting(home.offer(home.bo, "Cy", ["Sink"], [])))
+    wait(2s)
+    expect suggestion(bo, "Cy")[0]
+      == "No trade of one job for one, or one for nothing, narrows the gap between you and Cy."
+    bo.type("Trade with", "Ann")
+    expect bo.count(css(".offer-form .alert")) == 0
+  })
+}
+
+test "Suggest settles a tie by the plan's list, and not by the order of the picks" with test_tabs {
+  play(() => {
+    home = two_with([("Sink", 10), ("Bins", 10), ("Oven", 60), ("Tiles", 50)])
+    home.ann.send(home.opening())
+    home.ann.send(home.picking("Tiles"))
+    for title in ["Bins", "Sink", "Oven"] { home.bo.send(home.picking(title)) }
+    bo = home.tab_for(home.bo)
+    bo.click("Offer a trade")
+    expect suggestion(bo, "Ann")
+      == ["Sink", "That takes Bo from 80 to 70 min, and Ann from 50 to 60 min."]
   })
 }

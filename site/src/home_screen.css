@@ -10,4 +10,5 @@
 .summary:hover { border-color: var(--primary) }
 .faces { display: flex; flex-wrap: wrap; gap: 0.25rem }
 .nothing-yet { align-self: stretch; place-content: center }
-.offer-mark { place-self: center end }
+.summary > .badge { justify-self: end }
+.offer-mark { align-self: center }

@@ -1,5 +1,6 @@
 .offer-button { margin-bottom: 1.25rem }
 .offer-form { width: 36rem }
+.with-whom { display: grid; grid-template-columns: minmax(0, 1fr) auto; align-items: end; gap: 0.5rem }
 .sides { display: grid; grid-template-columns: repeat(2, minmax(0, 1fr)); align-items: start; gap: 1rem }
 
 /* Long lists scroll, so that the totals stay in sight. */

@@ -4,6 +4,7 @@ import widgets/dialog
 import ../../share/board { Board, Housemate, ShownPick }
 import ../../share/trades { Terms }
 import ../../src/offers
+import ./suggestion { suggest }
 import ./wording { change_in_totals }
 
 pub view OfferButton(board: Board) {
@@ -26,14 +27,24 @@ view OfferDialog(board: Board, on.close) {
     board.housemates.first_where(it => not it.is_me)?.id else panic("a draft takes two")
   var gives = List<Int>()
   var takes = List<Int>()
+  var was_asked = false
   live recipient = board.housemate(@recipient_id)
   live terms = Terms { gives: @gives.sorted(), takes: @takes.sorted() }
   live is_stale = @gives.any(number => not board.picks[number - 1].can_be_traded_by(@me.id))
     or @takes.any(number => not board.picks[number - 1].can_be_traded_by(@recipient_id))
+  live suggestion = suggest(board, @me.id, @recipient_id)
 
   fn choose_recipient(id: Text) {
     @recipient_id = id
     @takes.clear()
+    @was_asked = false
+  }
+
+  fn fill_in() {
+    @was_asked = true
+    suggested = @suggestion else return
+    @gives = suggested.gives
+    @takes = suggested.takes
   }
 
   <dialog.Dialog aria-label="Offer a trade" class="offer-form" on.close={on.close()}>
@@ -48,12 +59,20 @@ view OfferDialog(board: Board, on.close) {
         <h2>"Offer a trade"</h2>
         <p>"Only the two of you will know of it, unless it's accepted."</p>
       </hgroup>
-      <label>
-        "Trade with"
-        <select value={@recipient_id} on.change={choose_recipient(value)}>
-          for other in @others { <option value={other.id}>{other.name}</option> }
-        </select>
-      </label>
+      <div class="with-whom">
+        <label>
+          "Trade with"
+          <select value={@recipient_id} on.change={choose_recipient(value)}>
+            for other in @others { <option value={other.id}>{other.name}</option> }
+          </select>
+        </label>
+        <button type="button" on.click={fill_in()}><Icon name={icons.scale}/>"Suggest"</button>
+      </div>
+      if @was_asked and @suggestion is none {
+        <p class="alert" role="alert">
+          "No trade of one job for one, or one for nothing, narrows the gap between you and {@recipient.name}."
+        </p>
+      }
       <div class="sides">
         <Side legend="You give" verb="Give" board={board} holder={@me} chosen={edit @gives}/>
         <Side legend="You get" verb="Get" board={board} holder={@recipient} chosen={edit @takes}/>
