@@ -2,6 +2,7 @@
 // Cy has Floor and Tiles.
 import test_tabs { BrowserTab, css, wait }
 import server/scenarios { kill, start }
+import server/two_worlds
 import ./account { joined }
 import ./cleanups
 import ./household { Household, drafted, opened, race, refusal, two_with }
@@ -277,6 +278,56 @@ test "after 200 trades, open offers lapse and new ones are refused, but ticks go
     home.bo.send(home.ticking("Sink"))
     home.ann.send(Server.offers.dismiss(home.id, waiting))
     expect home.board().trades.size == 200 and home.offers_of(home.ann) == []
+  })
+}
+
+// ## Privacy
+
+// This is played with and without Bo's offer to Cy. Ann, who organizes, then makes every call there
+// is, and none of her replies may differ.
+test "not even the organizer can tell that an offer was made, whatever becomes of it" {
+  set_time_limit(10m)
+  fate = each(trades.OfferStatus.all)
+  two_worlds.run(play, worlds => {
+    home = drafted()
+    (bo, cy) = (home.id_of("Bo"), home.id_of("Cy"))
+    offer = Offer { sender_id: bo, recipient_id: cy, number: 1, terms: home.terms(["Sink"], []) }
+    making = Server.offers.make(home.id, cy, offer.terms)
+    _ = worlds.secretly(owner: home.bo, outsiders: [home.ann], () => home.bo.post_call(making))
+    _ = home.bo.send(Server.offers.mine(home.id))
+    for call in [
+      home.accepting(offer),
+      Server.offers.decline(home.id, offer),
+      Server.offers.withdraw(home.id, offer),
+      Server.offers.dismiss(home.id, offer),
+    ] {
+      _ = home.ann.post_call(call)
+    }
+
+    // In the world with no offer, the answers are refused.
+    match fate {
+      :open => {}
+      :declined => _ = home.cy.post_call(Server.offers.decline(home.id, offer))
+      :lapsed => home.ann.send(home.accepting(home.offer(home.bo, "Ann", ["Sink"], [])))
+      :closed => _ = home.bo.post_call(Server.offers.withdraw(home.id, offer))
+    }
+
+    // Nor does it show in her own offers, her ticks, or the ids that she's given next.
+    home.ann.send(Server.offers.withdraw(home.id, home.offer(home.ann, "Cy", ["Bins"], [])))
+    home.ann.send(home.ticking("Floor"))
+    _ = home.ann.send(Server.cleanups.start_again(home.id, home.board().heading))
+  })
+}
+
+test "a third housemate's open page is sent nothing until an offer is accepted" with test_tabs {
+  play(() => {
+    home = drafted()
+    cy = home.cy.open_tab(if each(true, false) { "/" } else { "/cleanups/{home.id}" })
+    wait(2s)
+    before = cy.received_text()
+    home.bo.send(home.offering("Ann", ["Oven"], ["Fridge", "Bins"]))
+    wait(2s)
+    expect cy.received_text() == before
   })
 }
 

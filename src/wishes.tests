@@ -2,10 +2,12 @@ import test_tabs { css, wait }
 import server/scenarios { Reply, anonymous }
 import server/two_worlds
 import ../share/jobs { JobDetails, Stage }
+import ../share/trades { Terms }
 import ./checklist
 import ./household { Household, kitchen_job, opened, planned, race, refusal, two_with }
 import ./housemates
 import ./main { play }
+import ./offers
 import ./planning
 import ./cleanups
 
@@ -156,6 +158,8 @@ test "not even the organizer can tell what's on a wish list" {
     // Both lists have now run out.
     if stage is :finished {
       for _ in 0..2 { home.ann.send(home.running()) }
+      home.cy.send(home.accepting(home.offer(home.bo, "Cy", ["Bins"], ["Floor"])))
+      home.bo.send(home.offering("Ann", ["Floor"], []))
       _ = home.cy.send(Server.cleanups.start_again(home.id, home.board().heading))
     }
 
@@ -163,6 +167,10 @@ test "not even the organizer can tell what's on a wish list" {
     for person in [home.ann, home.cy] {
       _ = person.post_call(Server.checklist.set_done(home.id, oven.id, true))
       _ = person.post_call(home.picking("Oven"))
+      _ = person.post_call(Server.offers.make(home.id, home.id_of("Bo"), Terms {
+        gives: [1],
+        takes: [],
+      }))
     }
 
     expect home.board().stage == stage
