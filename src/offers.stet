@@ -64,11 +64,12 @@ export mutation withdraw(user: User, edit db: State, id: Text, seen: Offer) {
   db.offers.put((id, user.id, seen.recipient_id), SavedOffer { ..offer, answer: :dropped })
 }
 
-// Puts away the news that an offer has ended. It may have gone already.
+// Puts away the news that an offer was declined or has lapsed.
 export mutation dismiss(user: User, edit db: State, id: Text, seen: Offer) {
   cleanup = access.as_housemate(db, user, id)
-  offer = access.as_sender(db, user, id, seen) else return
-  if not offer.matches(seen) or offer.status(cleanup) is :closed { return }
+  gone = calls.invalid("That offer has already gone.")
+  offer = access.as_sender(db, user, id, seen) else fail gone
+  if not offer.matches(seen) or offer.status(cleanup) is :closed { fail gone }
   if offer.status(cleanup) is :open { fail calls.invalid("That offer is still open.") }
   db.offers.put((id, user.id, seen.recipient_id), SavedOffer { ..offer, answer: :dropped })
 }

@@ -94,11 +94,12 @@ test "a sender sees that an offer was declined, until they dismiss it or make an
     second = home.offer(home.bo, "Cy", ["Sink"], [])
     expect refusal(home.cy, home.accepting(first)) == ended
     expect refusal(home.cy, Server.offers.decline(id, first)) == ended
-    home.bo.send(Server.offers.dismiss(id, first))
+    expect refusal(home.bo, Server.offers.dismiss(id, first)) == "That offer has already gone."
     expect home.offers_of(home.bo) == ["Bo to Cy, Sink for nothing, open"]
 
     home.cy.send(Server.offers.decline(id, second))
-    for _ in 0..2 { home.bo.send(Server.offers.dismiss(id, second)) }
+    home.bo.send(Server.offers.dismiss(id, second))
+    expect refusal(home.bo, Server.offers.dismiss(id, second)) == "That offer has already gone."
     expect home.offers_of(home.bo) == []
   })
 }
