@@ -1,7 +1,8 @@
 #!/usr/bin/env node
 // Runs the largest draft there can be, 12 housemates and 100 jobs, on the built server. Every pick
-// is compared with a plain model. Its organizer then plans as many more as one account may, and it
-// all has to outlast a kill.
+// is compared with a plain model, and so are the offers and ticks that follow, up to the last trade
+// there can be. Its organizer then plans as many more as one account may, and it all has to outlast
+// a kill.
 import assert from "node:assert/strict";
 import { spawn } from "node:child_process";
 import { once } from "node:events";
@@ -101,6 +102,87 @@ while (free.size > 0) {
   expected.push([picker.name, job.title]);
 }
 
+// The model lapses offers one by one, as the ticket words it. Jobs go by their picks' numbers.
+const idOf = (person) => order[people.indexOf(person)];
+const drafted = expected.map(([name, title], index) => ({
+  number: index + 1,
+  id: jobs.find((job) => job.title === title).id,
+  holder: people.find((person) => person.name === name),
+  isDone: false,
+}));
+const offers = [];
+const trades = [];
+
+let seed = 1;
+const below = (count) => (seed = (seed * 48271) % 2147483647) % count;
+const oneOf = (items) => items[below(items.length)];
+
+async function tryCall(person, name, args, isAllowed) {
+  const reply = call(person, name, { id, ...args });
+  await (isAllowed ? reply : assert.rejects(reply, /: 40[03] /));
+  return isAllowed;
+}
+
+function lapse(isAffected) {
+  for (const it of offers) if (it.status === "open" && isAffected(it)) it.status = "lapsed";
+}
+
+async function makeOffer(sender, recipient) {
+  const rarity = oneOf([1, 4, 8]);
+  const someOf = (holder) =>
+    drafted.filter((job) => job.holder === holder && !job.isDone && below(rarity) === 0);
+  const [gives, takes] = [someOf(sender), someOf(recipient)];
+  const terms = { gives: gives.map((job) => job.number), takes: takes.map((job) => job.number) };
+  const earlier = offers.filter((it) => it.sender === sender && it.recipient === recipient);
+  const isAllowed =
+    sender !== recipient &&
+    gives.length + takes.length > 0 &&
+    trades.length < 200 &&
+    earlier.every((it) => it.status !== "open");
+  const recipient_id = idOf(recipient);
+  if (!(await tryCall(sender, "offers/make", { recipient_id, terms }, isAllowed))) return;
+  for (const it of earlier) it.status = "closed";
+  const offer = { sender_id: idOf(sender), recipient_id, number: earlier.length + 1, terms };
+  offers.push({ sender, recipient, jobs: [...gives, ...takes], offer, status: "open" });
+}
+
+async function answer(it, verb) {
+  const person = verb === "accept" || verb === "decline" ? it.recipient : it.sender;
+  const from = verb === "dismiss" ? ["declined", "lapsed"] : ["open"];
+  const isAllowed = from.includes(it.status);
+  if (!(await tryCall(person, `offers/${verb}`, { seen: it.offer }, isAllowed))) return;
+  it.status = verb === "decline" ? "declined" : "closed";
+  if (verb !== "accept") return;
+  for (const job of it.jobs) job.holder = job.holder === it.sender ? it.recipient : it.sender;
+  trades.push(it.offer.terms);
+  lapse((other) => trades.length === 200 || other.jobs.some((job) => it.jobs.includes(job)));
+}
+
+async function tick(job, person, is_done) {
+  const isAllowed = person === job.holder || person === organizer;
+  if (!(await tryCall(person, "checklist/set_done", { job_id: job.id, is_done }, isAllowed))) return;
+  job.isDone = is_done;
+  if (is_done) lapse((it) => it.jobs.includes(job));
+}
+
+async function compareOffers(person) {
+  const isShown = (it) =>
+    it.sender === person ? it.status !== "closed" : it.recipient === person && it.status === "open";
+  const modeled = offers.filter(isShown).map(({ offer, status }) => ({ offer, status }));
+  assert.deepEqual(new Set(await call(person, "offers/mine", { id })), new Set(modeled));
+}
+
+while (trades.length < 200) {
+  for (let n = 0; n < 3; n++) await makeOffer(oneOf(people), oneOf(people));
+  await answer(oneOf(offers.slice(-6)), "accept");
+  await answer(oneOf(offers.slice(-30)), oneOf(["accept", "decline", "withdraw", "dismiss"]));
+  const job = oneOf(drafted);
+  await tick(job, oneOf([job.holder, organizer, oneOf(people)]), below(4) === 0);
+  await compareOffers(oneOf(people));
+}
+
+await makeOffer(people[0], people[1]);
+
 const planAgain = () => call(organizer, "cleanups/start_again", { id, heading: { title: "More" } });
 for (let started = 1; started < 200; started++) await planAgain();
 
@@ -110,6 +192,10 @@ await start();
 const { stage, picks } = await board();
 assert.equal(stage, "finished");
 assert.deepEqual(picks.map((pick) => [pick.housemate.name, pick.job.title]), expected);
+assert.deepEqual(picks.map((pick) => pick.holder_id), drafted.map((job) => idOf(job.holder)));
+assert.deepEqual(picks.map((pick) => pick.is_done), drafted.map((job) => job.isDone));
+assert.deepEqual((await board()).trades.map((trade) => trade.terms), trades);
+for (const person of people) await compareOffers(person);
 assert.equal((await call(people[11], "boards/mine", {})).length, 200);
 await assert.rejects(planAgain(), /400 .*up to 200 cleanups/);
 process.exit(0);
