@@ -17,6 +17,7 @@ import ./picking
 import ./routes
 import ./secrecy  // so that its proofs are checked
 import ./state { database }
+import ./trade_proofs  // so that its proofs are checked
 
 // A saved wish list is opened only for its owner, or to make their pick. Nothing can ask what a
 // list would pick without making that pick.

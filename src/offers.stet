@@ -2,18 +2,45 @@
 // so a late press can't act on the next.
 import calls
 import server/backend { Now, User }
-import ../share/trades { Offer, ShownOffer, Terms, Trade, max_trades }
+import ../share/trades { Offer, OfferStatus, ShownOffer, Terms, Trade, max_trades }
 import ./access
 import ./names { name_in }
+import ./rules { could_be_traded }
 import ./state { Cleanup, SavedOffer, State }
 
 // The offers that are waiting for the user, and then those of their own that aren't closed.
 export query mine(user: User, db: State, id: Text) -> List<ShownOffer> {
+  claim succeeds == db.has_housemate(id, user.id)
+  claim if succeeds {
+    every it: ShownOffer { result.has(it) == is_shown_to(db, id, user.id, it) }
+  }
+
   cleanup = access.as_housemate(db, user, id)
   order = cleanup.draft.order
   received =
     order.map(other => shown(cleanup, access.offer_from(db, user, id, other), other, user.id))
   sent = order.map(other => shown(cleanup, access.offer_to(db, user, id, other), user.id, other))
+  prove every it: ShownOffer {
+    if status_of(db, id, it.offer) == it.status and it.offer.sender_id == user.id {
+      if order.find(it.offer.recipient_id) is some(place) { sent[place] == it }
+    }
+  }
+
+  prove every it: ShownOffer {
+    if status_of(db, id, it.offer) == it.status and it.offer.recipient_id == user.id {
+      if order.find(it.offer.sender_id) is some(place) { received[place] == it }
+    }
+  }
+
+  worth_showing(received, sent)
+}
+
+fn worth_showing(received: [ShownOffer?], sent: [ShownOffer?]) -> List<ShownOffer> {
+  claim every it: ShownOffer {
+    result.has(it)
+      == ((received.has(it) and it.status is :open) or (sent.has(it) and it.status is not :closed))
+  }
+
   received.filter_map(it => it).filter(it => it.status is :open)
     + sent.filter_map(it => it).filter(it => it.status is not :closed)
 }
@@ -25,6 +52,20 @@ fn shown(cleanup: Cleanup, found: SavedOffer?, sender_id: Text, recipient_id: Te
 }
 
 export mutation make(user: User, edit db: State, id: Text, recipient_id: Text, terms: Terms) {
+  spec key = (id, Text(user.id), recipient_id)
+  claim succeeds
+    == ((old db).cleanups.row(id) is some(was)
+      and could_be_traded(was, user.id, recipient_id, terms)
+      and not ((old db).offers.row(key) is some(earlier) and earlier.status(was) is :open))
+  claim if succeeds {
+    db.offers.row(key) is some(made)
+      and made.terms == terms
+      and db.cleanups.row(id) is some(saved)
+      and made.status(saved) is :open
+  }
+
+  claim changes_only_the_offer(old db, db, key)
+
   cleanup = access.as_housemate(db, user, id)
   check_trade(db, cleanup, user.id, recipient_id, terms)
   last = access.offer_to(db, user, id, recipient_id)
@@ -42,23 +83,50 @@ export mutation make(user: User, edit db: State, id: Text, recipient_id: Text, t
 }
 
 export mutation accept(user: User, now: Now, edit db: State, id: Text, seen: Offer) {
+  claim succeeds
+    == (user.id == seen.recipient_id
+      and status_of(old db, id, seen) == :open
+      and (old db).cleanups.row(id) is some(was)
+      and could_be_traded(was, seen.sender_id, seen.recipient_id, seen.terms))
+  claim if succeeds {
+    (old db).cleanups.row(id) is some(was)
+      and db.cleanups.row(id) is some(saved)
+      and has_traded(was, saved, seen, now)
+      and status_of(db, id, seen) == :closed
+  }
+
+  claim identical(db.wish_lists, (old db).wish_lists)
+
   var cleanup = access.as_housemate(db, user, id)
   offer = still_open(cleanup, access.as_recipient(db, user, id, seen), seen)
   Offer { sender_id, recipient_id, terms, .. } = seen
   check_trade(db, cleanup, sender_id, recipient_id, terms)
-  cleanup.trades.push(Trade { sender_id, recipient_id, terms, made_at: now })
-  cleanup.lapse_offers_of(terms.numbers())
+  cleanup.add_trade(Trade { sender_id, recipient_id, terms, made_at: now })
   db.cleanups.put(id, cleanup)
   db.offers.put((id, sender_id, user.id), SavedOffer { ..offer, answer: :accepted })
 }
 
 export mutation decline(user: User, edit db: State, id: Text, seen: Offer) {
+  claim succeeds
+    == (user.id == seen.recipient_id
+      and (old db).has_housemate(id, user.id)
+      and status_of(old db, id, seen) == :open)
+  claim if succeeds { status_of(db, id, seen) == :declined }
+  claim changes_only_the_offer(old db, db, (id, seen.sender_id, seen.recipient_id))
+
   cleanup = access.as_housemate(db, user, id)
   offer = still_open(cleanup, access.as_recipient(db, user, id, seen), seen)
   db.offers.put((id, seen.sender_id, user.id), SavedOffer { ..offer, answer: :declined })
 }
 
 export mutation withdraw(user: User, edit db: State, id: Text, seen: Offer) {
+  claim succeeds
+    == (user.id == seen.sender_id
+      and (old db).has_housemate(id, user.id)
+      and status_of(old db, id, seen) == :open)
+  claim if succeeds { status_of(db, id, seen) == :closed }
+  claim changes_only_the_offer(old db, db, (id, seen.sender_id, seen.recipient_id))
+
   cleanup = access.as_housemate(db, user, id)
   offer = still_open(cleanup, access.as_sender(db, user, id, seen), seen)
   db.offers.put((id, user.id, seen.recipient_id), SavedOffer { ..offer, answer: :dropped })
@@ -66,6 +134,13 @@ export mutation withdraw(user: User, edit db: State, id: Text, seen: Offer) {
 
 // Puts away the news that an offer was declined or has lapsed.
 export mutation dismiss(user: User, edit db: State, id: Text, seen: Offer) {
+  claim succeeds
+    == (user.id == seen.sender_id
+      and (old db).has_housemate(id, user.id)
+      and status_of(old db, id, seen) is some(:declined | :lapsed))
+  claim if succeeds { status_of(db, id, seen) == :closed }
+  claim changes_only_the_offer(old db, db, (id, seen.sender_id, seen.recipient_id))
+
   cleanup = access.as_housemate(db, user, id)
   gone = calls.invalid("That offer has already gone.")
   offer = access.as_sender(db, user, id, seen) else fail gone
@@ -84,6 +159,8 @@ fn still_open(cleanup: Cleanup, found: SavedOffer?, seen: Offer) -> SavedOffer {
 
 // Refuses a trade that couldn't be made now.
 fn check_trade(db: State, cleanup: Cleanup, sender_id: Text, recipient_id: Text, terms: Terms) {
+  claim succeeds == could_be_traded(cleanup, sender_id, recipient_id, terms)
+
   if cleanup.draft.stage() is not :finished {
     fail calls.invalid("Jobs can be traded once the draft has finished.")
   }
@@ -99,22 +176,64 @@ fn check_trade(db: State, cleanup: Cleanup, sender_id: Text, recipient_id: Text,
 
   numbers = terms.numbers()
   if numbers.is_empty() { fail calls.invalid("Choose at least one job to trade.") }
-  for number in terms.gives { check_job(db, cleanup, number, sender_id) }
-  for number in terms.takes { check_job(db, cleanup, number, recipient_id) }
+  check_jobs(db, cleanup, terms.gives, sender_id)
+  check_jobs(db, cleanup, terms.takes, recipient_id)
   if Set.of(numbers).size < numbers.size {
     fail calls.invalid("A job can be in an offer only once.")
   }
 }
 
-fn check_job(db: State, cleanup: Cleanup, number: Int, holder_id: Text) {
-  pick =
-    cleanup.draft.pick_numbered(number) else fail calls.invalid("That job isn't on the checklist.")
-  if cleanup.holder_of(number) != holder_id {
-    name = name_in(db, cleanup.draft, holder_id)
-    fail calls.invalid("{pick.job.full_name()} isn't on {name}'s checklist.")
-  }
+fn check_jobs(db: State, cleanup: Cleanup, numbers: [Int], holder_id: Text) {
+  claim succeeds == rules.are_unticked_jobs_of(cleanup, numbers, holder_id)
 
-  if cleanup.is_done(number) {
-    fail calls.invalid("{pick.job.full_name()} has been ticked off, so it can't be traded.")
+  for number in numbers {
+    pick = cleanup.draft.pick_numbered(number)
+      else fail calls.invalid("That job isn't on the checklist.")
+    if cleanup.holder_of(number) != holder_id {
+      name = name_in(db, cleanup.draft, holder_id)
+      fail calls.invalid("{pick.job.full_name()} isn't on {name}'s checklist.")
+    }
+
+    if cleanup.is_done(number) {
+      fail calls.invalid("{pick.job.full_name()} has been ticked off, so it can't be traded.")
+    }
   }
+}
+
+// ## What the claims mean
+
+// It's none unless this is the last offer between its two people, with just these jobs.
+spec fn status_of(db: State, id: Text, offer: Offer) -> OfferStatus? {
+  saved = try db.offers.row((id, offer.sender_id, offer.recipient_id))
+  if saved.number != offer.number or saved.terms != offer.terms { return none }
+  saved.status(try db.cleanups.row(id))
+}
+
+spec fn is_shown_to(db: State, id: Text, user_id: Text, it: ShownOffer) -> Bool {
+  Offer { sender_id, recipient_id, .. } = it.offer
+  db.has_housemate(id, sender_id)
+    and db.has_housemate(id, recipient_id)
+    and status_of(db, id, it.offer) == it.status
+    and ((user_id == sender_id and it.status is not :closed)
+      or (user_id == recipient_id and it.status is :open))
+}
+
+spec fn changes_only_the_offer(before: State, after: State, key: (Text, Text, Text)) -> Bool {
+  identical(after, State { ..before, offers: after.offers })
+    and after.offers.differs_only_at(before.offers, key)
+}
+
+// All of the offer's jobs have changed hands, and no others. The picks and ticks are as they were.
+spec fn has_traded(was: Cleanup, now: Cleanup, offer: Offer, made_at: Moment) -> Bool {
+  Offer { sender_id, recipient_id, terms, .. } = offer
+  now.draft == was.draft
+    and now.done_job_ids == was.done_job_ids
+    and now.trades.last() == Trade { sender_id, recipient_id, terms, made_at }
+    and (every number in terms.gives { now.holder_of(number) == recipient_id })
+    and (every number in terms.takes { now.holder_of(number) == sender_id })
+    and every number: Int {
+      terms.gives.has(number)
+        or terms.takes.has(number)
+        or now.holder_of(number) == was.holder_of(number)
+    }
 }

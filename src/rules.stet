@@ -268,13 +268,13 @@ pub fn could_be_traded(
     and cleanup.draft.order.has(sender_id)
     and cleanup.draft.order.has(recipient_id)
     and not (terms.gives.is_empty() and terms.takes.is_empty())
-    and terms.gives.all(
-      number => cleanup.holder_of(number) == sender_id and not cleanup.is_done(number)
-    )
-    and terms.takes.all(
-      number => cleanup.holder_of(number) == recipient_id and not cleanup.is_done(number)
-    )
+    and are_unticked_jobs_of(cleanup, terms.gives, sender_id)
+    and are_unticked_jobs_of(cleanup, terms.takes, recipient_id)
     and Set.of(terms.numbers()).size == terms.numbers().size
+}
+
+pub fn are_unticked_jobs_of(cleanup: Cleanup, numbers: [Int], holder_id: Text) -> Bool {
+  numbers.all(number => cleanup.holder_of(number) == holder_id and not cleanup.is_done(number))
 }
 
 // `db` is the state before the change.
@@ -291,16 +291,41 @@ pub fn trades_as_agreed(
   })
 }
 
-// A job's version goes up just when it's ticked off or changes hands, and never comes back down.
+pub fn is_made_in(
+  cleanup: Cleanup,
+  sender_id: Text,
+  recipient_id: Text,
+  offer: SavedOffer,
+) -> Bool {
+  could_be_traded(cleanup, sender_id, recipient_id, offer.terms)
+    and offer.versions == cleanup.versions_of(offer.terms)
+}
+
+// A job's version goes up when it's ticked off or traded, and otherwise stays as it is.
 pub fn counts_ticks_and_trades(before: Cleanup?, after: Cleanup?) -> Bool {
   (some(was), some(now)) = (before, after) else return true
-  for index in 0..was.draft.picks.size {
-    number = index + 1
-    is_ticked = now.is_done(number) and not was.is_done(number)
-    is_moved = now.holder_of(number) != was.holder_of(number)
-    (version, old_version) = (now.version_of(number), was.version_of(number))
-    if version < old_version or (version > old_version) != (is_ticked or is_moved) { return false }
+  if now.versions == was.versions
+      and now.done_job_ids == was.done_job_ids
+      and now.trades == was.trades {
+    return true
+  }
+
+  counts_each_job(was, now)
+}
+
+fn counts_each_job(was: Cleanup, now: Cleanup) -> Bool {
+  claim result == every number in 1..=was.draft.picks.size { is_counted(was, now, number) }
+
+  for number in 1..=was.draft.picks.size {
+    if not is_counted(was, now, number) { return false }
   }
 
   true
+}
+
+pub fn is_counted(was: Cleanup, now: Cleanup, number: Int) -> Bool {
+  is_ticked = now.is_done(number) and not was.is_done(number)
+  is_traded = now.trades.get(was.trades.size) is some(trade) and trade.terms.moves(number)
+  (version, old_version) = (now.version_of(number), was.version_of(number))
+  if is_ticked or is_traded { version > old_version } else { version == old_version }
 }

@@ -1,5 +1,6 @@
-// Proofs that nobody is told anything of what's in another's wish list. Each makes one call on two
-// servers that differ only in that, and compares the replies or refusals. None is ever called.
+// Proofs that nobody is told anything of what's in another's wish list, or of an offer between two
+// others. Each makes one call on two servers that differ only in those, and compares the replies or
+// refusals. None is ever called.
 // Add each new query or mutation that takes the State.
 import calls { Edit, Seen }
 import server/backend { Tx, User }
@@ -7,27 +8,40 @@ import ../share/board { Position }
 import ../share/details { Heading }
 import ../share/jobs { Job, JobDetails }
 import ../share/ranking { Spot }
+import ../share/trades { Offer }
 import ./account
 import ./boards { Summary }
 import ./checklist
 import ./cleanups
 import ./draft { Choice }
 import ./housemates
+import ./offers
 import ./picking
 import ./planning
 import ./state { State }
 import ./wishes
 
-// The owner has saved a list for the same cleanups in both, but may have put anything on them.
-spec fn differ_only_in_wishes(one: State, other: State, owner_id: Text) -> Bool {
+// The secrets are one person's lists, and one person's offers to another. The proofs hold for any
+// three ids, so someone who is in on one secret is still shown to learn nothing of the other.
+pub data Whose { owner_id: Text, sender_id: Text, recipient_id: Text }
+
+fn Whose.is_pair(self, sender_id: Text, recipient_id: Text) -> Bool {
+  sender_id == @sender_id and recipient_id == @recipient_id
+}
+
+// The owner has saved a list for the same cleanups in both, but may have put anything on them. The
+// sender may have made any offers in each, or none.
+spec fn differ_only_in_secrets(one: State, other: State, whose: Whose) -> Bool {
   // A new table won't compile until it's listed here.
-  State { names, cleanups, wish_lists, offers } = one
+  State { names, cleanups, wish_lists, offers: _ } = one
   identical(names, other.names)
     and identical(cleanups, other.cleanups)
-    and identical(offers, other.offers)
+    and (every key: (Text, Text, Text) {
+      whose.is_pair(key.1, key.2) or identical(one.offers.row(key), other.offers.row(key))
+    })
     and every key: (Text, Text) {
       (list, other_list) = (wish_lists.row(key), other.wish_lists.row(key))
-      if key.1 == owner_id {
+      if key.1 == whose.owner_id {
         (list is none) == (other_list is none)
       } else {
         identical(list, other_list)
@@ -48,27 +62,41 @@ fn reply_alike<T, E>(one: State, other: State, ask: fn(State) -> T fails E) -> P
   proof_only(identical(reply, other_reply))
 }
 
-pub fn queries_hide_wishes(
+pub fn queries_hide_secrets(
   one: State,
   other: State,
-  owner_id: Text,
+  whose: Whose,
   user: User,
   id: Text,
   code: Text,
 ) -> ProofOnly<Bool> fails nothing {
-  proved require differ_only_in_wishes(one, other, owner_id)
+  proved require differ_only_in_secrets(one, other, whose)
   claim result
 
   name = reply_alike(one, other, db => account.my_name(user, db))
   board = reply_alike(one, other, db => boards.one(user, db, id))
   invitation = reply_alike(one, other, db => housemates.invitation(user, db, code))
   wish_list = reply_alike(one, other, db => wishes.mine(user, db, id))
-  proof_only(name and board and invitation and (wish_list or user.id == owner_id))
+  proof_only(name and board and invitation and (wish_list or user.id == whose.owner_id))
+}
+
+pub fn offer_list_hides_secrets(
+  one: State,
+  other: State,
+  whose: Whose,
+  user: User,
+  id: Text,
+) -> ProofOnly<Bool> fails nothing {
+  proved require differ_only_in_secrets(one, other, whose)
+  proved require user.id != whose.sender_id and user.id != whose.recipient_id
+  claim result
+
+  reply_alike(one, other, db => offers.mine(user, db, id))
 }
 
 // There's no refusal to compare here, since `boards.mine` claims that it always succeeds.
-pub proof fn home_screen_hides_wishes(one: State, other: State, owner_id: Text, user: User) {
-  require differ_only_in_wishes(one, other, owner_id)
+pub proof fn home_screen_hides_secrets(one: State, other: State, whose: Whose, user: User) {
+  require differ_only_in_secrets(one, other, whose), user.id != whose.recipient_id
   claim if boards.mine(user, one) returns reply and boards.mine(user, other) returns other_reply {
     identical(reply, other_reply)
   }
@@ -78,7 +106,7 @@ pub proof fn home_screen_hides_wishes(one: State, other: State, owner_id: Text, 
     prove reply.size == other_reply.size
     prove every i in 0..reply.size { identical(reply[i], other_reply[i]) } by {
       prove reply[i].id == other_reply[i].id
-      summaries_agree(one, other, owner_id, user.id, reply[i], other_reply[i])
+      summaries_agree(one, other, whose, user.id, reply[i], other_reply[i])
     }
   }
 }
@@ -86,12 +114,13 @@ pub proof fn home_screen_hides_wishes(one: State, other: State, owner_id: Text, 
 proof fn summaries_agree(
   one: State,
   other: State,
-  owner_id: Text,
+  whose: Whose,
   user_id: Text,
   summary: Summary,
   other_summary: Summary,
 ) {
-  require differ_only_in_wishes(one, other, owner_id), summary.id == other_summary.id
+  require differ_only_in_secrets(one, other, whose), summary.id == other_summary.id
+  require user_id != whose.recipient_id
   require summary.is_true_of(one, user_id), other_summary.is_true_of(other, user_id)
   claim identical(summary, other_summary)
 
@@ -101,15 +130,15 @@ proof fn summaries_agree(
 // ## Mutations
 
 // The two servers, each about to make a change in a copy of `tx`.
-pub type Servers { one: State, other: State, owner_id: Text, tx: Tx }
-  claim differ_only_in_wishes(@one, @other, @owner_id)
+pub type Servers { one: State, other: State, whose: Whose, tx: Tx }
+  claim differ_only_in_secrets(@one, @other, @whose)
 
-// They also have to be left differing only in those lists. So a mutation can't copy a wish to where
+// They also have to be left differing only in those secrets. So a mutation can't copy one to where
 // a later call would show it.
 fn Servers.agree<T, E>(self, call: fn(edit State, edit Tx) -> T fails E) -> ProofOnly<Bool> {
   (reply, one) = tried(copy @one, copy @tx, call)
   (other_reply, other) = tried(copy @other, copy @tx, call)
-  proof_only(identical(reply, other_reply) and differ_only_in_wishes(one, other, @owner_id))
+  proof_only(identical(reply, other_reply) and differ_only_in_secrets(one, other, @whose))
 }
 
 fn tried<T, E>(
@@ -122,7 +151,7 @@ fn tried<T, E>(
   (reply, db)
 }
 
-pub fn starting_hides_wishes(
+pub fn starting_hides_secrets(
   both: Servers,
   user: User,
   id: Text,
@@ -136,7 +165,7 @@ pub fn starting_hides_wishes(
   proof_only(start and start_again)
 }
 
-pub fn renaming_and_deleting_hide_wishes(
+pub fn renaming_and_deleting_hide_secrets(
   both: Servers,
   user: User,
   id: Text,
@@ -149,7 +178,7 @@ pub fn renaming_and_deleting_hide_wishes(
   proof_only(rename and delete)
 }
 
-pub fn coming_and_going_hide_wishes(
+pub fn coming_and_going_hide_secrets(
   both: Servers,
   user: User,
   id: Text,
@@ -164,7 +193,7 @@ pub fn coming_and_going_hide_wishes(
   proof_only(join and leave and remove)
 }
 
-pub fn organizing_hides_wishes(
+pub fn organizing_hides_secrets(
   both: Servers,
   user: User,
   id: Text,
@@ -179,7 +208,7 @@ pub fn organizing_hides_wishes(
   proof_only(set_order and make_organizer and replace_link)
 }
 
-pub fn planning_hides_wishes(
+pub fn planning_hides_secrets(
   both: Servers,
   user: User,
   id: Text,
@@ -199,7 +228,7 @@ pub fn planning_hides_wishes(
   proof_only(add_job and change_job and remove_job and open_draft and back_to_planning)
 }
 
-pub fn drafting_hides_wishes(
+pub fn drafting_hides_secrets(
   both: Servers,
   user: User,
   id: Text,
@@ -214,7 +243,7 @@ pub fn drafting_hides_wishes(
   proof_only(pick and set_done)
 }
 
-pub fn wishing_hides_wishes(
+pub fn wishing_hides_secrets(
   both: Servers,
   user: User,
   id: Text,
@@ -227,7 +256,30 @@ pub fn wishing_hides_wishes(
   rank = both.agree((db, _) => wishes.rank(user, edit db, id, job.id, spot))
 
   // Its owner may empty a list on just one server. `rank` claims that it changes nothing else.
-  proof_only(wish and (rank or user.id == both.owner_id))
+  proof_only(wish and (rank or user.id == both.whose.owner_id))
+}
+
+// Only the pair's own calls about their offer are let off. Each but `accept` claims that it changes
+// nothing else.
+pub fn offering_hides_secrets(both: Servers, user: User, id: Text, seen: Offer) -> ProofOnly<Bool>
+    fails nothing {
+  proved require not both.whose.is_pair(user.id, seen.recipient_id)
+  claim result
+
+  make = both.agree((db, _) => offers.make(user, edit db, id, seen.recipient_id, seen.terms))
+  withdraw = both.agree((db, _) => offers.withdraw(user, edit db, id, seen))
+  dismiss = both.agree((db, _) => offers.dismiss(user, edit db, id, seen))
+  proof_only(make and withdraw and dismiss)
+}
+
+pub fn answering_hides_secrets(both: Servers, user: User, id: Text, seen: Offer) -> ProofOnly<Bool>
+    fails nothing {
+  proved require not both.whose.is_pair(seen.sender_id, user.id)
+  claim result
+
+  accept = both.agree((db, tx) => offers.accept(user, tx.now, edit db, id, seen))
+  decline = both.agree((db, _) => offers.decline(user, edit db, id, seen))
+  proof_only(accept and decline)
 }
 
 // A run shows the job that it chose and how, and nothing more.
@@ -237,14 +289,14 @@ pub fn run_shows_only_its_choice(
   id: Text,
   seen: Position,
 ) -> ProofOnly<Bool> fails nothing {
-  proved require not would_choose_differently(both.one, both.other, id, both.owner_id)
+  proved require not would_choose_differently(both.one, both.other, id, both.whose.owner_id)
   claim result
 
   both.agree((db, tx) => picking.run_wish_list(user, tx.now, edit db, id, seen))
 }
 
 // Even lists that would choose differently get the same refusal, so a list can't be sounded out.
-pub fn refused_run_hides_wishes(
+pub fn refused_run_hides_secrets(
   both: Servers,
   user: User,
   id: Text,

@@ -58,6 +58,16 @@ pub fn Cleanup.is_done(self, number: Int) -> Bool {
   @draft.pick_numbered(number) is some(pick) and @done_job_ids.has(pick.job.id)
 }
 
+// Trades are between housemates, and come after the picks that fix who those are.
+fn Cleanup.has_sound_trades(self) -> Bool {
+  @trades.all(trade => {
+    @draft.is_open
+      and not @draft.picks.is_empty()
+      and @draft.order.has(trade.sender_id)
+      and @draft.order.has(trade.recipient_id)
+  })
+}
+
 pub fn Cleanup.version_of(self, number: Int) -> Int { @versions.get(number) else 0 }
 
 pub fn Cleanup.versions_of(self, terms: Terms) -> List<Int> {
@@ -65,7 +75,37 @@ pub fn Cleanup.versions_of(self, terms: Terms) -> List<Int> {
 }
 
 pub fn Cleanup.lapse_offers_of(edit self, numbers: [Int]) {
+  claim identical(self, Cleanup { ..old self, versions: @versions })
+  claim every number: Int {
+    (version, old_version) = (@version_of(number), (old self).version_of(number))
+    if numbers.has(number) { version > old_version } else { version == old_version }
+  }
+
   for number in numbers { @versions[number] = @version_of(number) + 1 }
+}
+
+pub fn Cleanup.add_trade(edit self, trade: Trade) {
+  claim identical(self, Cleanup { ..old self, trades: @trades, versions: @versions })
+  claim @trades == old @trades + [trade]
+  claim rules.counts_ticks_and_trades(old self, self)
+  claim if (old self).has_sound_trades()
+      and rules.could_be_traded(old self, trade.sender_id, trade.recipient_id, trade.terms) {
+    @has_sound_trades()
+  }
+
+  claim every number in 1..=@draft.picks.size {
+    @holder_of(number)
+      == if trade.terms.gives.has(number) {
+        some(trade.recipient_id)
+      } else if trade.terms.takes.has(number) {
+        some(trade.sender_id)
+      } else {
+        (old self).holder_of(number)
+      }
+  }
+
+  @trades.push(trade)
+  @lapse_offers_of(trade.terms.numbers())
 }
 
 pub data CleanupIndexes {
@@ -167,7 +207,22 @@ pub spec fn State.wishes_of(self, id: Text, housemate_id: Text) -> [Wish] {
 
 spec fn State.is_valid(self) -> Bool {
   every id: Text {
-    if @cleanups.row(id) is some(cleanup) { cleanup.draft.is_sound() }
+    if @cleanups.row(id) is some(cleanup) {
+      cleanup.draft.is_sound() and cleanup.has_sound_trades()
+    }
+  }
+}
+
+// So every job of a finished draft is on exactly one checklist.
+pub proof fn each_job_has_one_holder(db: State, id: Text) {
+  require db.is_valid()
+  claim if db.cleanups.row(id) is some(cleanup) and cleanup.draft.stage() is :finished {
+    (every job in cleanup.draft.jobs {
+      cleanup.draft.picks.count(pick => pick.job.id == job.id) == 1
+    })
+      and every number in 1..=cleanup.draft.picks.size {
+        cleanup.holder_of(number) is some(holder_id) and cleanup.draft.order.has(holder_id)
+      }
   }
 }
 
@@ -178,7 +233,9 @@ fn State.has_sound_drafts(self) -> Bool {
 
   for row in @cleanups.all() {
     draft = row.value().draft
-    if not (draft.has_sound_picks() and draft.is_even()) { return false }
+    if not (draft.has_sound_picks() and draft.is_even() and row.value().has_sound_trades()) {
+      return false
+    }
   }
 
   true
@@ -342,8 +399,17 @@ pub State is saved_state.Stored {
       before.cleanups,
       (_, was, now) => rules.counts_ticks_and_trades(was, now),
     )
-    kept_lapsed = tx.keeps_rule("a tick or a trade lapses the offers of its jobs", is_lapsed)
-    proved require kept_lapsed
+    tx.guard_rule("a tick or a trade lapses the offers of its jobs", is_lapsed)
+
+    is_current = offers.all_changes(before.offers, ((id, sender_id, recipient_id), was, now) => {
+      made = now else return true
+      was?.number == made.number
+        or (cleanups.get(id) is some(cleanup)
+          and rules.is_made_in(cleanup, sender_id, recipient_id, made))
+    })
+
+    kept_current = tx.keeps_rule("a new offer is of a trade that could be made now", is_current)
+    proved require kept_current
 
     leaves_no_offer = cleanups.all_changes(
       before.cleanups,
@@ -361,6 +427,9 @@ pub State is saved_state.Stored {
       proved require every key: (Text, Text) {
         rules.records_each_new_wish(before, after, key.0, key.1)
       }
+
+      // A tick names its job by id, so this rests on no two picks having the same job.
+      proved require if before.is_valid() { is_lapsed }
 
       // No mutation is ever stopped by the invariants below.
       proved require if before.is_valid() { after.is_valid() }

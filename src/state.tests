@@ -362,10 +362,7 @@ fn trade_of(gives: List<Int>, takes: List<Int>, recipient_id: Str = "bo") -> Tra
 }
 
 fn rule_against_trade(user_id: Str, before: State, trade: Trade) -> Text {
-  rule_against(user_id, before, it => {
-    it.trades.push(trade)
-    it.lapse_offers_of(trade.terms.numbers())
-  })
+  rule_against(user_id, before, it => it.add_trade(trade))
 }
 
 fn changed(take db: State, make_edit: fn(edit Cleanup)) -> State {
@@ -432,6 +429,19 @@ test "a tick or a trade lapses the offers of its jobs, and nothing else does or 
   expect rule_against("cy", with_offer(), it => it.lapse_offers_of([2])) == rule
   ticked = changed(with_offer(), it => tick_second_pick(edit it))
   expect rule_against("cy", ticked, it => it.versions.clear()) == rule
+}
+
+test "a new offer is of a trade that could be made now" {
+  rule = "a new offer is of a trade that could be made now"
+  expect rule_against_offer("ann", with_offer(), it => {
+    it.number += 1
+    it.versions[0] += 1
+  }) == rule
+
+  expect rule_against_offer("ann", with_offer(), it => {
+    it.number += 1
+    it.terms.gives = [1]
+  }) == rule
 }
 
 test "offers go when their cleanup does" {

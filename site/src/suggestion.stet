@@ -24,6 +24,21 @@ fn numbers_of(side: Tradable?) -> List<Int> {
 
 // `lead` is how far the sender is ahead.
 fn closest(lead: Int, mine: [Tradable], theirs: [Tradable]) -> Swap? {
+  spec best_gap = if result is some(swap) { gap_after(lead, swap) } else { lead.abs() }
+  claim if result is some(swap) {
+    best_gap < lead.abs()
+      and (if swap.given is some(job) { mine.has(job) })
+      and (if swap.taken is some(job) { theirs.has(job) })
+  }
+
+  claim every given in mine { best_gap <= (lead - 2 * given.minutes).abs() }
+  claim every taken in theirs { best_gap <= (lead + 2 * taken.minutes).abs() }
+  claim every given in mine {
+    every taken in theirs {
+      best_gap <= (lead - 2 * given.minutes + 2 * taken.minutes).abs()
+    }
+  }
+
   // These are in the order that settles ties, since `min_by` gives the first of those who tie.
   swaps = mine.map(job => Swap { given: job, taken: none })
     + theirs.map(job => Swap { given: none, taken: job })
