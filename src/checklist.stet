@@ -17,8 +17,6 @@ export mutation set_done(user: User, edit db: State, id: Text, job_id: Text, is_
     fail calls.forbidden("Only whoever has a job now, or the organizer, can tick it off.")
   }
 
-  if is_done and not cleanup.is_done(index + 1) { cleanup.lapse_offers_of([index + 1]) }
-  cleanup.done_job_ids = cleanup.done_job_ids.filter(other => other != job_id)
-  if is_done { cleanup.done_job_ids.push(job_id) }
+  cleanup.set_done(job_id, is_done)
   db.cleanups.put(id, cleanup)
 }

@@ -27,6 +27,20 @@ pub fn Draft.pick_numbered(self, number: Int) -> read Pick? {
   if 1 <= number <= @picks.size { @picks[number - 1] } else { none }
 }
 
+// The numbers of the picks that took this job, of which a sound draft has at most one.
+pub fn Draft.numbers_of(self, job_id: Str) -> List<Int> {
+  claim every number: Int {
+    result.has(number) == (@pick_numbered(number)?.job.id == job_id)
+  }
+
+  var numbers = List<Int>()
+  for index, pick in @picks {
+    if pick.job.id == job_id { numbers.push(index + 1) }
+  }
+
+  numbers
+}
+
 // Leaves out the wishes for jobs that the organizer has removed.
 pub fn Draft.still_listed(self, ranking: [Wish]) -> List<Wish> {
   claim result == ranking.filter(wish => is_among(@jobs, wish.job_id))

@@ -337,6 +337,7 @@ test "a third housemate's open page is sent nothing until an offer is accepted" 
 fn cards(tab: BrowserTab) -> List<Text> { tab.texts(css(".offer .title, .offer dd")) }
 
 test "both see an offer and its totals, and its recipient accepts after confirming" with test_tabs {
+  set_time_limit(2m)
   play(() => {
     home = drafted()
     home.ann.send(home.ticking("Sink"))

@@ -239,6 +239,7 @@ pub fn drafting_hides_secrets(
   claim result
 
   pick = both.agree((db, tx) => picking.pick(user, tx.now, edit db, id, seen, job_id))
+  prove pick
   set_done = both.agree((db, _) => checklist.set_done(user, edit db, id, job_id, is_done))
   proof_only(pick and set_done)
 }

@@ -84,6 +84,19 @@ pub fn Cleanup.lapse_offers_of(edit self, numbers: [Int]) {
   for number in numbers { @versions[number] = @version_of(number) + 1 }
 }
 
+pub fn Cleanup.set_done(edit self, job_id: Text, is_done: Bool) {
+  claim identical(self, Cleanup { ..old self, done_job_ids: @done_job_ids, versions: @versions })
+  claim every id: Text {
+    @done_job_ids.has(id) == if id == job_id { is_done } else { (old @done_job_ids).has(id) }
+  }
+
+  claim rules.counts_ticks_and_trades(old self, self)
+
+  if is_done and not @done_job_ids.has(job_id) { @lapse_offers_of(@draft.numbers_of(job_id)) }
+  @done_job_ids = @done_job_ids.filter(other => other != job_id)
+  if is_done { @done_job_ids.push(job_id) }
+}
+
 pub fn Cleanup.add_trade(edit self, trade: Trade) {
   claim identical(self, Cleanup { ..old self, trades: @trades, versions: @versions })
   claim @trades == old @trades + [trade]
@@ -399,7 +412,8 @@ pub State is saved_state.Stored {
       before.cleanups,
       (_, was, now) => rules.counts_ticks_and_trades(was, now),
     )
-    tx.guard_rule("a tick or a trade lapses the offers of its jobs", is_lapsed)
+    kept_lapsed = tx.keeps_rule("a tick or a trade lapses the offers of its jobs", is_lapsed)
+    proved require kept_lapsed
 
     is_current = offers.all_changes(before.offers, ((id, sender_id, recipient_id), was, now) => {
       made = now else return true
@@ -427,9 +441,6 @@ pub State is saved_state.Stored {
       proved require every key: (Text, Text) {
         rules.records_each_new_wish(before, after, key.0, key.1)
       }
-
-      // A tick names its job by id, so this rests on no two picks having the same job.
-      proved require if before.is_valid() { is_lapsed }
 
       // No mutation is ever stopped by the invariants below.
       proved require if before.is_valid() { after.is_valid() }

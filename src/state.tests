@@ -300,15 +300,10 @@ test "a wish list goes when its owner leaves or is removed, or the cleanup is de
   }) == ""
 }
 
-fn tick_second_pick(edit cleanup: Cleanup) {
-  cleanup.done_job_ids.push("1")
-  cleanup.lapse_offers_of([2])
-}
-
 test "only its holder or the organizer ticks off a job, and only after the draft" {
   finished = after_draft()
   rule = "only its holder or the organizer ticks off a job"
-  expect rule_against(each("ann", "cy"), finished, it => tick_second_pick(edit it)) == ""
+  expect rule_against(each("ann", "cy"), finished, it => it.set_done("1", true)) == ""
   expect rule_against("bo", finished, it => it.done_job_ids.push("1")) == rule
   expect rule_against("bo", finished, it => it.done_job_ids.clear()) == rule
   expect rule_against("cy", it => it.done_job_ids.push("0")) == rule
@@ -417,7 +412,7 @@ test "a trade is final, and takes the right to tick with it" {
     db.cleanups.insert("2", Cleanup { ..cleanup_for_di("0"), trades: [trade_of([1], [])] })
   }) == "a trade is final"
 
-  expect rule_against("bo", traded, it => tick_second_pick(edit it)) == ""
+  expect rule_against("bo", traded, it => it.set_done("1", true)) == ""
   expect rule_against("ann", traded, it => it.done_job_ids.push("1"))
     == "only its holder or the organizer ticks off a job"
 }
@@ -427,7 +422,7 @@ test "a tick or a trade lapses the offers of its jobs, and nothing else does or 
   expect rule_against("ann", with_offer(), it => it.done_job_ids.push("1")) == rule
   expect rule_against("bo", with_offer(), it => it.trades.push(trade_of([2], [3]))) == rule
   expect rule_against("cy", with_offer(), it => it.lapse_offers_of([2])) == rule
-  ticked = changed(with_offer(), it => tick_second_pick(edit it))
+  ticked = changed(with_offer(), it => it.set_done("1", true))
   expect rule_against("cy", ticked, it => it.versions.clear()) == rule
 }
 
