@@ -1,7 +1,8 @@
 # Notes
 
 ## Open questions
-None.
+- Should last time's list outlive the earlier cleanup for someone who hasn't yet gone to their wish list? For now it doesn't, since deleting a cleanup promises that its lists go for everyone.
+- Should a wish from before there were holds be able to go on hold once it comes back? For now it can't, since nothing says what its owner saw. It could go by the job as it was when the earlier draft finished.
 
 ## Rules that always hold
 Anyone can create an account. Whoever starts a cleanup is its *organizer*, and its *housemates* are the organizer and those who have joined it. Nobody is in charge of the whole site.
@@ -19,6 +20,11 @@ Anyone can create an account. Whoever starts a cleanup is its *organizer*, and i
 - A run that takes no wish puts you over an even share only if every free job would.
 - Moving or removing one wish keeps the others in their order, and no job is on a list twice.
 - The picks leave nobody ahead of a housemate by more than the longest job. Trades may go beyond that.
+
+### Last time's list
+- A list that comes back has only jobs that were on it, in their old order, and none twice.
+- It never overwrites a list that its owner has changed, and never refills one that they've emptied unless they ask.
+- Nothing done in the new cleanup changes the finished one, or its lists.
 
 ### Trades
 - After the draft, every job is on exactly one checklist, which is its *holder's*. It changes hands only while unticked, and only by a trade whose exact jobs both people agreed to.
@@ -66,12 +72,21 @@ Anyone can create an account. Whoever starts a cleanup is its *organizer*, and i
 - Someone whose own name is "Sam (2)" is shown as that, even if it matches what's shown for one of two Sams.
 - The organizer can delete a cleanup at any stage, for everyone.
 - A cleanup's day is only a reminder. Nothing closes when it has passed.
-- Whoever plans a cleanup from a finished one organizes it. It has the same jobs and housemates, with whoever was first now last, and no wish lists, offers or trades.
+- Whoever plans a cleanup from a finished one organizes it. It has the same jobs and housemates, with whoever was first now last, and no offers or trades. It has no wish lists until their owners go to them.
 - Each person can sort the free jobs as listed, by room (in the order that the job form offers rooms) or by length (shortest first). Ties stay as listed. The choice is kept in their page's address, and covers both the draft and the wish list tab.
 - On a phone, the draft's totals come before the free jobs.
 
+### Bringing lists along
+- In a cleanup that was planned from a finished one, last time's list comes back when its owner goes to their wish list tab, until the new draft finishes. Until then they have no list there, for a run or for the next cleanup.
+- It's their list as it stood when that draft finished, drafted jobs included. A removed job drops out, and a new one isn't added. Each wish still goes by the job as they saw it when they made it, so it may come back on hold.
+- They then show as having a list, even if all of its jobs have been removed.
+- Once it's back, it's an ordinary list, and stays if the earlier cleanup is deleted. If that's deleted first, nothing comes back.
+- Only the cleanup that this one was planned from counts, even if it finished before lists could come back. One that was planned before then gets no lists.
+- Once someone has emptied their list in a cleanup, last time's comes back there only by a button, even if they leave and join again. Anyone else who leaves and joins again gets it as they did at first.
+
 ### Offers and trades
 - Once the draft has finished, even if that was before there were trades, any housemate can offer another any of their own unticked jobs for any of the other's. One side may be empty, but not both. The recipient confirms before accepting.
+- An offer's card and its confirmation give each job's minutes. Until a job is chosen, the form gives the two totals and asks for one.
 - Both see each one's total now and after the trade, ticked jobs included. An offer stays open if other trades change those totals.
 - You can have one open offer to each housemate, who can also have one to you. A job may be in several offers.
 - If a job is ticked off or traded while it's chosen in the form, it stays there, marked, and the offer can't be sent until it's taken out.
