@@ -348,7 +348,8 @@ test "both see an offer and its totals, and its recipient accepts after confirmi
     for person in [home.bo, home.cy] { expect not person.open_tab("/").is_visible("Offer for you") }
 
     ann.click(css(".summary"))
-    (oven, others) = ("Oven (Kitchen)", "Fridge (Kitchen) and Bins (Kitchen)")
+    (oven, others) =
+      ("Oven (Kitchen, 60 min)", "Fridge (Kitchen, 30 min) and Bins (Kitchen, 10 min)")
     totals = "Bo from 70 to 50 min, and Ann from 40 to 60 min."
     expect cards(ann) == ["Bo offers you a trade", others, oven, totals]
     expect cards(bo) == ["Your offer to Ann", oven, others, totals] and cards(cy) == []
@@ -380,11 +381,11 @@ test "a sender is told of an offer that was declined or lapsed, and can withdraw
     wait(2s)
     expect cards(bo) == [
       "Your offer to Ann has lapsed",
-      "Sink (Kitchen)",
+      "Sink (Kitchen, 10 min)",
       "nothing",
       "A job in it was ticked off or changed hands.",
       "Cy declined your offer",
-      "Sink (Kitchen)",
+      "Sink (Kitchen, 10 min)",
       "nothing",
     ]
     for person in [home.ann, home.cy] {
@@ -417,7 +418,7 @@ test "an offer that's replaced while it's being accepted moves no job" with test
     wait(10s)
     expect not cy.is_visible("Make the trade") and home.holdings() == as_drafted
     expect cy.has_text(css("body"), ended) == is_confirmed
-    expect cards(cy)[1..3] == ["Floor (Kitchen)", "Oven (Kitchen)"]
+    expect cards(cy)[1..3] == ["Floor (Kitchen, 20 min)", "Oven (Kitchen, 60 min)"]
   })
 }
 

@@ -4,7 +4,7 @@ import ../../share/board { Board }
 import ../../share/trades { Offer, OfferStatus, ShownOffer, max_trades }
 import ../../src/offers
 import ./labels { Face }
-import ./wording { change_in_totals, job_names }
+import ./wording { change_in_totals, jobs_with_minutes }
 
 pub view OfferCards(board: Board, shown: List<ShownOffer>) {
   if shown.is_empty() { return }
@@ -22,8 +22,8 @@ view OfferCard(board: Board, offer: Offer, status: OfferStatus) {
   live recipient = board.housemate(offer.recipient_id)
   live is_for_me = @recipient.is_me
   live other = if @is_for_me { @sender } else { @recipient }
-  live given = job_names(board, if @is_for_me { offer.terms.takes } else { offer.terms.gives })
-  live taken = job_names(board, if @is_for_me { offer.terms.gives } else { offer.terms.takes })
+  live given = jobs_with_minutes(board, if @is_for_me { offer.terms.takes } else { offer.terms.gives })
+  live taken = jobs_with_minutes(board, if @is_for_me { offer.terms.gives } else { offer.terms.takes })
   live totals = change_in_totals(board, board.picks, @sender, @recipient, offer.terms)
 
   action accept() {

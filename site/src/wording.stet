@@ -1,7 +1,7 @@
 // Words that several screens use.
 import locale
 import ../../share/board { Board, Housemate, ShownPick, minutes_held, minutes_of }
-import ../../share/jobs { Method, Stage }
+import ../../share/jobs { Job, Method, Stage }
 import ../../share/trades { Terms }
 
 // For a whole cleanup. Jobs and people's totals stay in minutes, which are easier to compare.
@@ -45,8 +45,16 @@ pub fn reason_for_turn(housemates: [Housemate], picks: [ShownPick], picker: Hous
 
 // One side of a trade.
 pub fn job_names(board: Board, numbers: [Int]) -> Text {
+  list_jobs(board, numbers, job => job.full_name())
+}
+
+pub fn jobs_with_minutes(board: Board, numbers: [Int]) -> Text {
+  list_jobs(board, numbers, job => "{job.title} ({job.room.label}, {job.minutes} min)")
+}
+
+fn list_jobs(board: Board, numbers: [Int], describe: fn(Job) -> Text) -> Text {
   if numbers.is_empty() { return "nothing" }
-  locale.list(numbers.map(number => board.job_of_pick(number).full_name()))
+  locale.list(numbers.map(number => describe(board.job_of_pick(number))))
 }
 
 // What a trade does to its two people's totals, if `picks` are as they stand before it.
