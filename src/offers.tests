@@ -448,6 +448,27 @@ test "the form offers each side's unticked jobs, and shows the totals as they're
   })
 }
 
+test "until a job is chosen, the form gives the two totals and asks for one" with test_tabs {
+  play(() => {
+    home = drafted()
+    cy = home.tab_for(home.cy)
+    cy.click("Offer a trade")
+    with_ann = "Cy has 55 min, and Ann has 40 min. Choose a job to trade."
+    expect outcome(cy) == with_ann
+    cy.click("Get Bins (Kitchen)")
+    expect outcome(cy) == "That takes Cy from 55 to 65 min, and Ann from 40 to 30 min."
+    cy.click("Get Bins (Kitchen)")
+    expect outcome(cy) == with_ann
+
+    // The totals follow trades, and include ticked jobs.
+    home.cy.send(home.accepting(home.offer(home.bo, "Cy", ["Sink"], [])))
+    home.bo.send(home.ticking("Oven"))
+    wait(2s)
+    cy.type("Trade with", "Bo")
+    expect outcome(cy) == "Cy has 65 min, and Bo has 60 min. Choose a job to trade."
+  })
+}
+
 test "a chosen job that's ticked off or traded stays in the form, and holds up the offer"
     with test_tabs {
   play(() => {

@@ -1,7 +1,7 @@
 // Putting an offer together.
 import icons { Icon }
 import widgets/dialog
-import ../../share/board { Board, Housemate, ShownPick }
+import ../../share/board { Board, Housemate, ShownPick, minutes_held }
 import ../../share/trades { Terms }
 import ../../src/offers
 import ./suggestion { suggest }
@@ -80,6 +80,10 @@ view OfferDialog(board: Board, on.close) {
       <p class="outcome" role="status">
         if @is_stale {
           "A job that you chose can no longer be traded. Take it out to go on."
+        } else if @terms.numbers().is_empty() {
+          mine = minutes_held(board.picks, @me.id)
+          theirs = minutes_held(board.picks, @recipient_id)
+          "{@me.name} has {mine} min, and {@recipient.name} has {theirs} min. Choose a job to trade."
         } else {
           "That takes {change_in_totals(board, board.picks, @me, @recipient, @terms)}"
         }
