@@ -8,6 +8,7 @@ import ./checklist
 import ./cleanups
 import ./household { Household, drafted, kitchen_job, planned, refusal }
 import ./housemates
+import ./last_time
 import ./main { play }
 import ./offers
 import ./planning
@@ -53,6 +54,7 @@ test "a stranger who knows a cleanup's id can't see it or change it" {
     told.add(refusal(stranger, Server.wishes.mine(id)))
     told.add(refusal(stranger, Server.wishes.wish(id, home.job("Oven"))))
     told.add(refusal(stranger, Server.wishes.rank(id, oven, :last)))
+    told.add(refusal(stranger, Server.last_time.bring_back(id)))
     told.add(refusal(stranger, Server.housemates.leave(id)))
     told.add(refusal(stranger, Server.checklist.set_done(id, oven, true)))
     told.add(refusal(stranger, Server.cleanups.start_again(id, home.board().heading)))
@@ -159,7 +161,8 @@ fn run_draft(home: Household, name: Str) {
   home.ann.send(home.running())
   make_offers(home, name)
   home.ann.send(Server.checklist.set_done(home.id, home.job("{name} 1").id, true))
-  _ = home.ann.send(Server.cleanups.start_again(home.id, home.board().heading))
+  next_id = home.ann.send(Server.cleanups.start_again(home.id, home.board().heading))
+  home.ann.send(Server.last_time.bring_back(next_id))
 }
 
 fn make_offers(home: Household, name: Str) {

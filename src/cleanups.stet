@@ -32,7 +32,7 @@ export mutation start_again(
 
   earlier = access.as_housemate(db, user, id).draft
   if earlier.stage() is not :finished { fail calls.invalid("Finish this draft first.") }
-  add(edit db, edit tx, user, heading, carried_over(earlier))
+  add(edit db, edit tx, user, heading, carried_over(earlier), planned_from: id)
 }
 
 fn carried_over(earlier: Draft) -> Draft {
@@ -41,7 +41,14 @@ fn carried_over(earlier: Draft) -> Draft {
   Draft { order: earlier.order[1..] + earlier.order[..1], jobs: earlier.jobs }
 }
 
-fn add(edit db: State, edit tx: Tx, organizer: User, heading: Heading, draft: Draft) -> Text {
+fn add(
+  edit db: State,
+  edit tx: Tx,
+  organizer: User,
+  heading: Heading,
+  draft: Draft,
+  planned_from: Text? = none,
+) -> Text {
   check_shows(heading.title)
   if db.count_started_by(organizer.id) >= max_cleanups_started {
     fail calls.invalid(
@@ -56,6 +63,7 @@ fn add(edit db: State, edit tx: Tx, organizer: User, heading: Heading, draft: Dr
     invitation_code,
     draft,
     starter_id: organizer.id,
+    planned_from,
   })
 
   id

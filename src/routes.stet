@@ -9,6 +9,7 @@ import ./housemates
 import ./planning
 import ./picking
 import ./wishes
+import ./last_time
 import ./checklist
 import ./offers
 import ./reset
@@ -30,6 +31,7 @@ pub fn add(edit router: backend.Router) {
   planning.add_routes(edit router)
   picking.add_routes(edit router)
   wishes.add_routes(edit router)
+  last_time.add_routes(edit router)
   checklist.add_routes(edit router)
   offers.add_routes(edit router)
   reset.add_routes(edit router)

@@ -15,6 +15,7 @@ import ./checklist
 import ./cleanups
 import ./draft { Choice }
 import ./housemates
+import ./last_time
 import ./offers
 import ./picking
 import ./planning
@@ -258,6 +259,14 @@ pub fn wishing_hides_secrets(
 
   // Its owner may empty a list on just one server. `rank` claims that it changes nothing else.
   proof_only(wish and (rank or user.id == both.whose.owner_id))
+}
+
+// This holds of the list's owner too, so that they have a list afterwards says nothing of its jobs.
+pub fn bringing_back_hides_secrets(both: Servers, user: User, id: Text) -> ProofOnly<Bool>
+    fails nothing {
+  claim result
+
+  both.agree((db, _) => last_time.bring_back(user, edit db, id))
 }
 
 // Only the pair's own calls about their offer are let off. Each but `accept` claims that it changes

@@ -25,6 +25,10 @@ pub data Cleanup {
   starter_id: Text? = none,  // none if it was saved before starters were recorded
   trades: List<Trade> = [],  // oldest first
 
+  // The id of a finished cleanup, which may since have been deleted. It's none if this was started
+  // afresh, or planned before lists could be brought along.
+  planned_from: Text? = none,
+
   // By pick number, how many times each job has been ticked off or has changed hands. Offers lapse
   // by these, so a tick or a trade never has to look at anyone else's offers.
   versions: Map<Int, Int> = Map(),

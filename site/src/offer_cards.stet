@@ -22,8 +22,10 @@ view OfferCard(board: Board, offer: Offer, status: OfferStatus) {
   live recipient = board.housemate(offer.recipient_id)
   live is_for_me = @recipient.is_me
   live other = if @is_for_me { @sender } else { @recipient }
-  live given = jobs_with_minutes(board, if @is_for_me { offer.terms.takes } else { offer.terms.gives })
-  live taken = jobs_with_minutes(board, if @is_for_me { offer.terms.gives } else { offer.terms.takes })
+  live given =
+    jobs_with_minutes(board, if @is_for_me { offer.terms.takes } else { offer.terms.gives })
+  live taken =
+    jobs_with_minutes(board, if @is_for_me { offer.terms.gives } else { offer.terms.takes })
   live totals = change_in_totals(board, board.picks, @sender, @recipient, offer.terms)
 
   action accept() {

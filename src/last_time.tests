@@ -1,0 +1,148 @@
+import server/scenarios { TestClient }
+import ./account { joined }
+import ./boards
+import ./cleanups
+import ./draft { job_of }
+import ./household { Household, kitchen_job, opened, refusal }
+import ./housemates
+import ./main { play }
+import ./planning
+import ./wishes
+
+with scenarios
+
+// The ticket's finished draft. Bo's list was Tiles, Oven, Sink, Cy's was Fridge, Floor, and Ann had
+// none.
+fn last_time() -> Household {
+  home = opened()
+  home.wish(home.bo, ["Tiles", "Oven", "Sink"])
+  home.wish(home.cy, ["Fridge", "Floor"])
+  for (person, title) in [
+    (home.ann, "Fridge"), (home.bo, "Sink"), (home.cy, "Floor"),
+    (home.bo, "Oven"), (home.cy, "Tiles"), (home.ann, "Bins"),
+  ] {
+    person.send(home.picking(title))
+  }
+
+  home
+}
+
+fn planned_by(organizer: TestClient, earlier: Household) -> Household {
+  id = organizer.send(Server.cleanups.start_again(earlier.id, earlier.board().heading))
+  Household { ..earlier, id }
+}
+
+// The person goes to their wish list, and this returns what's then on it.
+fn visit(home: Household, person: TestClient) -> List<Text> {
+  person.send(Server.last_time.bring_back(home.id))
+  home.wishes_of(person)
+}
+
+fn who_has_a_list(home: Household) -> List<Text> {
+  home.board().housemates.filter(it => it.has_wish_list).map(it => it.name)
+}
+
+// ## What Bo does as the organizer
+
+fn remove_job(home: Household, title: Str) {
+  home.bo.send(Server.planning.remove_job(home.id, calls.Seen.of(home.job(title))))
+}
+
+fn play_out(home: Household) {
+  home.bo.send(home.opening())
+  for _ in home.board().jobs { home.bo.send(home.running()) }
+}
+
+// ## Coming back
+
+test "each gets last time's list back, drafted jobs included, and runs go by it" {
+  play(() => {
+    next = planned_by_bo()
+    expect next.names() == ["Bo", "Cy", "Ann"] and who_has_a_list(next) == []
+    expect visit(next, next.bo) == ["Tiles", "Oven", "Sink"]
+    expect visit(next, next.cy) == ["Fridge", "Floor"]
+    expect visit(next, next.ann) == []
+    expect who_has_a_list(next) == ["Bo", "Cy"]
+
+    next.bo.send(next.opening())
+    for _ in 0..3 { next.bo.send(next.running()) }
+    expect next.picks()
+      == ["Bo Tiles wish_list", "Cy Fridge wish_list", "Ann Floor longest_within_share"]
+  })
+}
+
+fn planned_by_bo() -> Household {
+  first = last_time()
+  planned_by(first.bo, first)
+}
+
+test "a list comes back during the draft, but not once it has finished" {
+  play(() => {
+    next = planned_by_bo()
+    next.bo.send(next.opening())
+    next.bo.send(next.picking("Fridge"))
+    expect visit(next, next.cy) == ["Fridge", "Floor"]
+    next.bo.send(next.running())
+    expect next.picks()[1] == "Cy Floor wish_list"
+
+    for _ in 0..4 { next.bo.send(next.running()) }
+    expect refusal(next.bo, Server.last_time.bring_back(next.id)) == "The draft has finished."
+    expect who_has_a_list(next) == ["Cy"]
+  })
+}
+
+test "a list comes back even if all of its jobs have been removed, so it can't be sounded out" {
+  play(() => {
+    next = planned_by_bo()
+    for title in ["Fridge", "Floor"] { remove_job(next, title) }
+    next.bo.send(Server.planning.add_job(next.id, kitchen_job("Fridge", 30)))
+    expect visit(next, next.cy) == [] and who_has_a_list(next) == ["Cy"]
+  })
+}
+
+test "last time's list doesn't overwrite one that has been changed" {
+  play(() => {
+    next = planned_by_bo()
+    _ = visit(next, next.cy)
+    next.cy.send(Server.wishes.rank(next.id, next.job("Fridge").id, :last))
+    next.wish(next.bo, ["Bins"])
+    expect visit(next, next.cy) == ["Floor", "Fridge"] and visit(next, next.bo) == ["Bins"]
+  })
+}
+
+test "only the cleanup that this one was planned from counts" {
+  play(() => {
+    next = planned_by_bo()
+    _ = visit(next, next.cy)
+    next.cy.send(Server.wishes.rank(next.id, next.job("Fridge").id, :off))
+    next.wish(next.cy, ["Bins"])
+    play_out(next)
+
+    // Bo never went to his list in the second.
+    third = planned_by(next.ann, next)
+    expect visit(third, third.cy) == ["Floor", "Bins"] and visit(third, third.bo) == []
+
+    fresh_id = next.cy.send(Server.cleanups.start(next.board().heading))
+    next.cy.send(Server.last_time.bring_back(fresh_id))
+    expect not next.cy.send(Server.boards.one(fresh_id)).me().has_wish_list
+  })
+}
+
+test "a list that has come back outlasts the earlier cleanup, and a newcomer has none" {
+  play(() => {
+    first = last_time()
+    (next, di) = (planned_by(first.bo, first), joined("Di"))
+    code = next.bo.send(Server.boards.one(next.id)).invitation_code else panic("Bo has no link")
+    _ = visit(next, next.cy)
+    is_deleted = each(true, false)
+    if is_deleted { first.ann.send(Server.cleanups.delete(first.id)) }
+    _ = di.send(Server.housemates.join(code))
+    expect visit(next, next.cy) == ["Fridge", "Floor"] and visit(next, di) == []
+    expect visit(next, next.bo).is_empty() == is_deleted
+  })
+}
+
+test "a job that was saved twice comes back once, in its higher place" {
+  (oven, sink) = (Wish(job_of("oven", 60)), Wish(job_of("sink", 10)))
+  expect each_job_once([oven, sink, Wish(job_of("oven", 5))]) == [oven, sink]
+}
