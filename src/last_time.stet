@@ -6,20 +6,36 @@ import server/backend { User }
 import server/private_rows { Private }
 import ../share/ranking { Wish }
 import ./access
-import ./state { State, WishList }
+import ./state { Cleanup, State, WishList }
 
-// The page calls this when the user goes to their wish list. It does nothing if they have a list
-// already, or had none last time.
-export mutation bring_back(user: User, edit db: State, id: Text) {
+// Whether last time's list can come back, and if so, whether the user has to ask for it.
+pub type Comeback = unavailable | unasked | if_asked
+
+export query comeback(user: User, db: State, id: Text) -> Comeback {
   cleanup = access.as_housemate(db, user, id)
-  if cleanup.draft.stage() is :finished { fail calls.invalid("The draft has finished.") }
-  earlier_id = cleanup.planned_from else return
-  if access.has_list(db, user, id) or not access.has_list(db, user, earlier_id) { return }
+  if list_to_bring(db, user, id, cleanup) is none { return :unavailable }
+  if access.has_emptied_list(db, user, id) { :if_asked } else { :unasked }
+}
+
+// The page calls this unasked when the user goes to their wish list. That screen may be out of
+// date, so the call then just does nothing.
+export mutation bring_back(user: User, edit db: State, id: Text, is_asked: Bool) {
+  cleanup = access.as_housemate(db, user, id)
+  if not is_asked and comeback(user, db, id) is not :unasked { return }
+  earlier_id = list_to_bring(db, user, id, cleanup)
+    else fail calls.invalid("Last time's list can't come back now. Look at the list again.")
 
   // This is saved even if no job is left on it. Everyone sees who has a list, so the organizer
   // could otherwise sound it out by removing jobs.
   ranking = each_job_once(cleanup.draft.still_listed(access.own_ranking(db, user, earlier_id)))
   db.wish_lists.put((id, user.id), Private(user.id, WishList { ranking }))
+}
+
+// Returns the id of the cleanup whose list the user could bring back now.
+fn list_to_bring(db: State, user: User, id: Text, cleanup: Cleanup) -> Text? {
+  earlier_id = try cleanup.planned_from
+  if access.has_list(db, user, id) or not access.has_list(db, user, earlier_id) { return none }
+  if cleanup.draft.stage() is :finished { none } else { earlier_id }
 }
 
 // No call puts a job on a list twice, but nothing opens the lists that a release finds to check.

@@ -1,9 +1,10 @@
-import server/scenarios { TestClient }
+import calls { ExportCall }
+import server/scenarios { TestClient, kill, start }
 import ./account { joined }
 import ./boards
 import ./cleanups
 import ./draft { job_of }
-import ./household { Household, kitchen_job, opened, refusal }
+import ./household { Household, kitchen_job, opened, race, refusal }
 import ./housemates
 import ./main { play }
 import ./planning
@@ -34,8 +35,18 @@ fn planned_by(organizer: TestClient, earlier: Household) -> Household {
 
 // The person goes to their wish list, and this returns what's then on it.
 fn visit(home: Household, person: TestClient) -> List<Text> {
-  person.send(Server.last_time.bring_back(home.id))
+  person.send(Server.last_time.bring_back(home.id, false))
   home.wishes_of(person)
+}
+
+fn asking(home: Household) -> ExportCall<()> { Server.last_time.bring_back(home.id, true) }
+
+const too_late = "Last time's list can't come back now. Look at the list again."
+
+fn take_off(home: Household, person: TestClient, titles: [Str]) {
+  for title in titles {
+    person.send(Server.wishes.rank(home.id, home.job(title).id, :off))
+  }
 }
 
 fn who_has_a_list(home: Household) -> List<Text> {
@@ -43,6 +54,10 @@ fn who_has_a_list(home: Household) -> List<Text> {
 }
 
 // ## What Bo does as the organizer
+
+fn link_to(home: Household) -> Text {
+  home.bo.send(Server.boards.one(home.id)).invitation_code else panic("Bo has no link")
+}
 
 fn remove_job(home: Household, title: Str) {
   home.bo.send(Server.planning.remove_job(home.id, calls.Seen.of(home.job(title))))
@@ -86,7 +101,7 @@ test "a list comes back during the draft, but not once it has finished" {
     expect next.picks()[1] == "Cy Floor wish_list"
 
     for _ in 0..4 { next.bo.send(next.running()) }
-    expect refusal(next.bo, Server.last_time.bring_back(next.id)) == "The draft has finished."
+    expect visit(next, next.bo) == [] and refusal(next.bo, asking(next)) == too_late
     expect who_has_a_list(next) == ["Cy"]
   })
 }
@@ -106,6 +121,7 @@ test "last time's list doesn't overwrite one that has been changed" {
     _ = visit(next, next.cy)
     next.cy.send(Server.wishes.rank(next.id, next.job("Fridge").id, :last))
     next.wish(next.bo, ["Bins"])
+    for person in [next.cy, next.bo] { expect refusal(person, asking(next)) == too_late }
     expect visit(next, next.cy) == ["Floor", "Fridge"] and visit(next, next.bo) == ["Bins"]
   })
 }
@@ -114,7 +130,7 @@ test "only the cleanup that this one was planned from counts" {
   play(() => {
     next = planned_by_bo()
     _ = visit(next, next.cy)
-    next.cy.send(Server.wishes.rank(next.id, next.job("Fridge").id, :off))
+    take_off(next, next.cy, ["Fridge"])
     next.wish(next.cy, ["Bins"])
     play_out(next)
 
@@ -123,7 +139,7 @@ test "only the cleanup that this one was planned from counts" {
     expect visit(third, third.cy) == ["Floor", "Bins"] and visit(third, third.bo) == []
 
     fresh_id = next.cy.send(Server.cleanups.start(next.board().heading))
-    next.cy.send(Server.last_time.bring_back(fresh_id))
+    next.cy.send(Server.last_time.bring_back(fresh_id, false))
     expect not next.cy.send(Server.boards.one(fresh_id)).me().has_wish_list
   })
 }
@@ -132,11 +148,10 @@ test "a list that has come back outlasts the earlier cleanup, and a newcomer has
   play(() => {
     first = last_time()
     (next, di) = (planned_by(first.bo, first), joined("Di"))
-    code = next.bo.send(Server.boards.one(next.id)).invitation_code else panic("Bo has no link")
     _ = visit(next, next.cy)
     is_deleted = each(true, false)
     if is_deleted { first.ann.send(Server.cleanups.delete(first.id)) }
-    _ = di.send(Server.housemates.join(code))
+    _ = di.send(Server.housemates.join(link_to(next)))
     expect visit(next, next.cy) == ["Fridge", "Floor"] and visit(next, di) == []
     expect visit(next, next.bo).is_empty() == is_deleted
   })
@@ -145,4 +160,83 @@ test "a list that has come back outlasts the earlier cleanup, and a newcomer has
 test "a job that was saved twice comes back once, in its higher place" {
   (oven, sink) = (Wish(job_of("oven", 60)), Wish(job_of("sink", 10)))
   expect each_job_once([oven, sink, Wish(job_of("oven", 5))]) == [oven, sink]
+}
+
+// ## Lists that are changed or emptied
+
+test "a list stays changed or emptied through a restart, and the old one is untouched" {
+  play(() => {
+    first = last_time()
+    before = first.board()
+    next = planned_by(first.bo, first)
+    _ = visit(next, next.cy)
+    next.cy.send(Server.wishes.rank(next.id, next.job("Floor").id, :before(next.job("Fridge").id)))
+    kill()
+    start([])
+    expect visit(next, next.cy) == ["Floor", "Fridge"]
+
+    take_off(next, next.cy, ["Floor", "Fridge"])
+    kill()
+    start([])
+    expect visit(next, next.cy) == [] and who_has_a_list(next) == []
+
+    another = planned_by(first.ann, first)
+    expect visit(another, another.cy) == ["Fridge", "Floor"]
+    next.bo.send(Server.cleanups.delete(next.id))
+    expect first.board() == before and first.wishes_of(first.cy) == ["Fridge", "Floor"]
+  })
+}
+
+test "a list that has been emptied is refilled only by asking, each time" {
+  play(() => {
+    next = planned_by_bo()
+    next.wish(next.cy, ["Bins"])
+    take_off(next, next.cy, ["Bins"])
+    for _ in 0..2 {
+      expect visit(next, next.cy) == []
+      next.cy.send(asking(next))
+      expect next.wishes_of(next.cy) == ["Fridge", "Floor"]
+      take_off(next, next.cy, ["Fridge", "Floor"])
+    }
+  })
+}
+
+test "someone who leaves and joins again gets last time's list, unless they had emptied theirs" {
+  play(() => {
+    (next, is_emptied) = (planned_by_bo(), each(true, false))
+    _ = visit(next, next.cy)
+    take_off(next, next.cy, ["Fridge"])
+    if is_emptied { take_off(next, next.cy, ["Floor"]) }
+    next.cy.send(Server.housemates.leave(next.id))
+    _ = next.cy.send(Server.housemates.join(link_to(next)))
+    expect visit(next, next.cy).join(" ") == if is_emptied { "" } else { "Fridge Floor" }
+  })
+}
+
+test "a list that comes back on two devices at once doesn't undo a change that's made meanwhile" {
+  play(() => {
+    next = planned_by_bo()
+    (bins, coming) = (next.job("Bins"), Server.last_time.bring_back(next.id, false))
+    replies = race(
+      3,
+      i => next.cy.post_call(if i == 0 { Server.wishes.wish(next.id, bins) } else { coming }),
+    )
+    expect replies.all(reply => reply.status() == 200)
+    expect next.wishes_of(next.cy).join(" ") is "Bins" | "Fridge Floor Bins"
+  })
+}
+
+test "a list comes back whole or not at all if the earlier cleanup is deleted just then" {
+  play(() => {
+    first = last_time()
+    next = planned_by(first.bo, first)
+    replies = race(2, i => match i {
+      0 => first.ann.post_call(Server.cleanups.delete(first.id))
+      else => next.cy.post_call(Server.last_time.bring_back(next.id, false))
+    })
+
+    expect replies.all(reply => reply.status() == 200)
+    expect (next.wishes_of(next.cy).join(" "), who_has_a_list(next)) is ("Fridge Floor", ["Cy"])
+      | ("", [])
+  })
 }

@@ -30,13 +30,14 @@ fn Whose.is_pair(self, sender_id: Text, recipient_id: Text) -> Bool {
   sender_id == @sender_id and recipient_id == @recipient_id
 }
 
-// The owner has saved a list for the same cleanups in both, but may have put anything on them. The
-// sender may have made any offers in each, or none.
+// The owner has saved and emptied lists for the same cleanups in both, but may have put anything on
+// them. The sender may have made any offers in each, or none.
 spec fn differ_only_in_secrets(one: State, other: State, whose: Whose) -> Bool {
   // A new table won't compile until it's listed here.
-  State { names, cleanups, wish_lists, offers: _ } = one
+  State { names, cleanups, wish_lists, emptied_lists, offers: _ } = one
   identical(names, other.names)
     and identical(cleanups, other.cleanups)
+    and (every key: (Text, Text) { identical(emptied_lists.row(key), other.emptied_lists.row(key)) })
     and (every key: (Text, Text, Text) {
       whose.is_pair(key.1, key.2) or identical(one.offers.row(key), other.offers.row(key))
     })
@@ -78,7 +79,8 @@ pub fn queries_hide_secrets(
   board = reply_alike(one, other, db => boards.one(user, db, id))
   invitation = reply_alike(one, other, db => housemates.invitation(user, db, code))
   wish_list = reply_alike(one, other, db => wishes.mine(user, db, id))
-  proof_only(name and board and invitation and (wish_list or user.id == whose.owner_id))
+  comeback = reply_alike(one, other, db => last_time.comeback(user, db, id))
+  proof_only(name and board and invitation and comeback and (wish_list or user.id == whose.owner_id))
 }
 
 pub fn offer_list_hides_secrets(
@@ -262,11 +264,11 @@ pub fn wishing_hides_secrets(
 }
 
 // This holds of the list's owner too, so that they have a list afterwards says nothing of its jobs.
-pub fn bringing_back_hides_secrets(both: Servers, user: User, id: Text) -> ProofOnly<Bool>
+pub fn bringing_back_hides_secrets(both: Servers, user: User, id: Text, is_asked: Bool) -> ProofOnly<Bool>
     fails nothing {
   claim result
 
-  both.agree((db, _) => last_time.bring_back(user, edit db, id))
+  both.agree((db, _) => last_time.bring_back(user, edit db, id, is_asked))
 }
 
 // Only the pair's own calls about their offer are let off. Each but `accept` claims that it changes

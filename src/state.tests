@@ -300,6 +300,36 @@ test "a wish list goes when its owner leaves or is removed, or the cleanup is de
   }) == ""
 }
 
+fn empty_anns_list(edit db: State) {
+  db.wish_lists.remove(("1", "ann"))
+  db.emptied_lists.put(("1", "ann"), ())
+}
+
+test "a list that's emptied is marked, and no other is, until its cleanup is deleted" {
+  expect broken_rule(mid_draft(), "ann", db => empty_anns_list(edit db)) == ""
+  expect broken_rule(mid_draft(), "ann", db => db.wish_lists.remove(("1", "ann")))
+    == "a list that's emptied is marked"
+
+  rule = "only emptying a list marks it, and for good"
+  for user_id in ["ann", "bo"] {
+    expect broken_rule(mid_draft(), user_id, db => db.emptied_lists.put(("1", user_id), ())) == rule
+  }
+
+  expect broken_rule(still_planning(), "cy", db => {
+    empty_anns_list(edit db)
+    _ = db.cleanups.update("1", it => {
+      it.draft.order = ["cy", "bo"]
+      it.invitation_code = "new"
+    })
+  }) == rule
+
+  var emptied = mid_draft()
+  empty_anns_list(edit emptied)
+  expect broken_rule(emptied, "ann", db => db.emptied_lists.remove(("1", "ann"))) == rule
+  expect broken_rule(emptied, "cy", db => db.cleanups.remove("1"))
+    == "marks go when their cleanup does"
+}
+
 test "only its holder or the organizer ticks off a job, and only after the draft" {
   finished = after_draft()
   rule = "only its holder or the organizer ticks off a job"
