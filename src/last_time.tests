@@ -1,5 +1,7 @@
 import calls { ExportCall }
+import test_tabs { BrowserTab, css, wait }
 import server/scenarios { TestClient, kill, start }
+import ../share/jobs { Minutes }
 import ./account { joined }
 import ./boards
 import ./cleanups
@@ -61,6 +63,12 @@ fn link_to(home: Household) -> Text {
 
 fn remove_job(home: Household, title: Str) {
   home.bo.send(Server.planning.remove_job(home.id, calls.Seen.of(home.job(title))))
+}
+
+fn set_minutes(home: Household, title: Str, minutes: Minutes) {
+  job = home.job(title)
+  change = calls.Edit.of(job.details(), kitchen_job(title, minutes))
+  _ = home.bo.send(Server.planning.change_job(home.id, job.id, change))
 }
 
 fn play_out(home: Household) {
@@ -238,5 +246,111 @@ test "a list comes back whole or not at all if the earlier cleanup is deleted ju
     expect replies.all(reply => reply.status() == 200)
     expect (next.wishes_of(next.cy).join(" "), who_has_a_list(next)) is ("Fridge Floor", ["Cy"])
       | ("", [])
+  })
+}
+
+// ## Through the page
+
+const ask_button = "Bring back last time's list"
+
+fn wish_tab(home: Household, person: TestClient) -> BrowserTab {
+  tab = home.tab_for(person)
+  tab.click("My wish list")
+  tab
+}
+
+fn ranking(tab: BrowserTab) -> List<Text> {
+  tab.texts(css(".ranked strong, .hold .badge, .hold small"))
+}
+
+test "going to the wish list tab brings last time's list back, with no wish on hold"
+    with test_tabs {
+  play(() => {
+    next = planned_by_bo()
+    bo = next.tab_for(next.bo)
+    expect who_has_a_list(next) == []
+    bo.click("My wish list")
+    expect ranking(bo) == ["Tiles", "Oven", "Sink"]
+    expect bo.texts(css(".unranked strong")) == ["Fridge", "Floor", "Bins"]
+
+    next.bo.send(next.opening())
+    next.bo.send(next.picking("Fridge"))
+    expect ranking(next.cy.open_tab("/cleanups/{next.id}?tab=wishes")) == ["Floor"]
+    ann = wish_tab(next, next.ann)
+    expect ranking(ann) == [] and not ann.is_visible(ask_button)
+    expect who_has_a_list(next) == ["Bo", "Cy"]
+  })
+}
+
+test "a removed job drops out, a new one isn't added, and a longer one is on hold until it's kept"
+    with test_tabs {
+  play(() => {
+    (next, is_longer) = (planned_by_bo(), each(true, false))
+    remove_job(next, "Fridge")
+    next.bo.send(Server.planning.add_job(next.id, kitchen_job("Windows", 25)))
+    set_minutes(next, "Floor", if is_longer { 40 } else { 15 })
+    cy = wish_tab(next, next.cy)
+    if is_longer {
+      expect ranking(cy) == ["Floor", "On hold", "It was Floor (Kitchen), at 20 min."]
+      cy.click("Keep Floor (Kitchen)")
+    }
+
+    cy.reload()
+    expect ranking(cy) == ["Floor"]
+  })
+}
+
+test "an emptied list is still empty after a reload, until its owner asks" with test_tabs {
+  play(() => {
+    next = planned_by_bo()
+    cy = wish_tab(next, next.cy)
+    expect not cy.is_visible(ask_button)
+    for title in ["Fridge", "Floor"] { cy.click("Take {title} (Kitchen) off") }
+    cy.reload()
+    wait(2s)
+    expect ranking(cy) == [] and who_has_a_list(next) == []
+    cy.click(ask_button)
+    expect ranking(cy) == ["Fridge", "Floor"]
+  })
+}
+
+test "a wish that's made while the list is on its way goes at its end" with test_tabs {
+  play(() => {
+    next = planned_by_bo()
+    cy = next.tab_for(next.cy)
+    cy.set_network(:late_request(2s))
+    cy.click("My wish list")
+    expect cy.is_visible("Bringing back last time's list…")
+    cy.set_network(:ok)
+    cy.click("Wish for Bins (Kitchen)")
+    wait(10s)
+    expect ranking(cy) == ["Fridge", "Floor", "Bins"]
+  })
+}
+
+test "a late call doesn't refill a list that was emptied on another device" with test_tabs {
+  play(() => {
+    next = planned_by_bo()
+    cy = next.tab_for(next.cy)
+    cy.set_network(:late_request(2s))
+    cy.click("My wish list")
+    _ = visit(next, next.cy)
+    take_off(next, next.cy, ["Fridge", "Floor"])
+    wait(10s)
+    expect ranking(cy) == [] and cy.is_visible(ask_button) and who_has_a_list(next) == []
+  })
+}
+
+test "a list that couldn't come back in an outage can be asked for" with test_tabs {
+  play(() => {
+    next = planned_by_bo()
+    cy = next.tab_for(next.cy)
+    cy.set_network(:offline)
+    cy.click("My wish list")
+    wait(1m)
+    cy.set_network(:ok)
+    wait(1m)
+    cy.click(ask_button)
+    expect ranking(cy) == ["Fridge", "Floor"]
   })
 }

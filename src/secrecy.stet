@@ -37,7 +37,9 @@ spec fn differ_only_in_secrets(one: State, other: State, whose: Whose) -> Bool {
   State { names, cleanups, wish_lists, emptied_lists, offers: _ } = one
   identical(names, other.names)
     and identical(cleanups, other.cleanups)
-    and (every key: (Text, Text) { identical(emptied_lists.row(key), other.emptied_lists.row(key)) })
+    and (every key: (Text, Text) {
+      identical(emptied_lists.row(key), other.emptied_lists.row(key))
+    })
     and (every key: (Text, Text, Text) {
       whose.is_pair(key.1, key.2) or identical(one.offers.row(key), other.offers.row(key))
     })
@@ -80,7 +82,9 @@ pub fn queries_hide_secrets(
   invitation = reply_alike(one, other, db => housemates.invitation(user, db, code))
   wish_list = reply_alike(one, other, db => wishes.mine(user, db, id))
   comeback = reply_alike(one, other, db => last_time.comeback(user, db, id))
-  proof_only(name and board and invitation and comeback and (wish_list or user.id == whose.owner_id))
+  proof_only(
+    name and board and invitation and comeback and (wish_list or user.id == whose.owner_id)
+  )
 }
 
 pub fn offer_list_hides_secrets(
@@ -264,8 +268,12 @@ pub fn wishing_hides_secrets(
 }
 
 // This holds of the list's owner too, so that they have a list afterwards says nothing of its jobs.
-pub fn bringing_back_hides_secrets(both: Servers, user: User, id: Text, is_asked: Bool) -> ProofOnly<Bool>
-    fails nothing {
+pub fn bringing_back_hides_secrets(
+  both: Servers,
+  user: User,
+  id: Text,
+  is_asked: Bool,
+) -> ProofOnly<Bool> fails nothing {
   claim result
 
   both.agree((db, _) => last_time.bring_back(user, edit db, id, is_asked))

@@ -82,10 +82,15 @@ spec fn is_open_to_wishes(db: State, id: Text, housemate_id: Text) -> Bool {
 // A wish is saved nowhere but on its owner's list, so nobody else can come to see it. All that's
 // saved beside it is the mark that it has been emptied.
 spec fn changes_only_the_list(before: State, after: State, id: Text, owner_id: Text) -> Bool {
-  identical(after, State { ..before, wish_lists: after.wish_lists, emptied_lists: after.emptied_lists })
+  identical(after, State {
+    ..before,
+    wish_lists: after.wish_lists,
+    emptied_lists: after.emptied_lists,
+  })
     and after.wish_lists.differs_only_at(before.wish_lists, (id, owner_id))
     and after.emptied_lists.differs_only_at(before.emptied_lists, (id, owner_id))
-    and (after.wish_lists.row((id, owner_id)) is none or identical(after.emptied_lists, before.emptied_lists))
+    and (after.wish_lists.row((id, owner_id)) is none
+      or identical(after.emptied_lists, before.emptied_lists))
 }
 
 // Someone's saved wishes, without any for a job that the organizer has since removed.

@@ -2,6 +2,7 @@
 import widgets/tabs
 import ../../share/board { Board }
 import ../../src/boards
+import ../../src/last_time
 import ../../src/offers
 import ../../src/wishes
 import ./checklists { ChecklistBanner, Checklists }
@@ -34,6 +35,7 @@ view CleanupScreen(
 ) at "/cleanups/{id}" in Shell {
   live board = await Server.boards.one(id)
   live ranking = await Server.wishes.mine(id)
+  live comeback = await Server.last_time.comeback(id)
   live my_offers = await Server.offers.mine(id)
   live offered = tabs_for(@board)
   live shown: Tab = if @offered.has(@tab) { @tab } else { :main }
@@ -71,7 +73,12 @@ view CleanupScreen(
         <OfferButton board={@board}/>
         <Checklists board={@board}/>
       }
-      (:wishes, _) => <WishList board={@board} saved={@ranking} sort={edit @sort}/>
+      (:wishes, _) => <WishList
+        board={@board}
+        saved={@ranking}
+        comeback={@comeback}
+        sort={edit @sort}
+      />
       (:replay, _) => <Replay board={@board}/>
     }
   </tabs.Panel>

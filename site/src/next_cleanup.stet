@@ -18,7 +18,9 @@ pub view NextCleanupButton(id: Text) {
       >
         <hgroup>
           <h2>"The next cleanup"</h2>
-          <p>"You'll organize it, starting from the same jobs and housemates."</p>
+          <p>
+            "You'll organize it, starting from the same jobs and housemates. Each of you gets your wish list back when you go to it."
+          </p>
         </hgroup>
         <Field label="Name" name="title" required autocomplete="off"/>
         <Field label="Day (optional)" name="day" type="date"/>
