@@ -1,6 +1,7 @@
 import calls { ExportCall }
 import test_tabs { BrowserTab, css, wait }
 import server/scenarios { TestClient, kill, start }
+import server/two_worlds
 import ../share/jobs { Minutes }
 import ./account { joined }
 import ./boards
@@ -20,14 +21,22 @@ fn last_time() -> Household {
   home = opened()
   home.wish(home.bo, ["Tiles", "Oven", "Sink"])
   home.wish(home.cy, ["Fridge", "Floor"])
+  pick_in_person(home)
+  home
+}
+
+fn pick_in_person(home: Household) {
   for (person, title) in [
     (home.ann, "Fridge"), (home.bo, "Sink"), (home.cy, "Floor"),
     (home.bo, "Oven"), (home.cy, "Tiles"), (home.ann, "Bins"),
   ] {
     person.send(home.picking(title))
   }
+}
 
-  home
+fn planned_by_bo() -> Household {
+  first = last_time()
+  planned_by(first.bo, first)
 }
 
 fn planned_by(organizer: TestClient, earlier: Household) -> Household {
@@ -92,11 +101,6 @@ test "each gets last time's list back, drafted jobs included, and runs go by it"
     expect next.picks()
       == ["Bo Tiles wish_list", "Cy Fridge wish_list", "Ann Floor longest_within_share"]
   })
-}
-
-fn planned_by_bo() -> Household {
-  first = last_time()
-  planned_by(first.bo, first)
 }
 
 test "a list comes back during the draft, but not once it has finished" {
@@ -246,6 +250,43 @@ test "a list comes back whole or not at all if the earlier cleanup is deleted ju
     expect replies.all(reply => reply.status() == 200)
     expect (next.wishes_of(next.cy).join(" "), who_has_a_list(next)) is ("Fridge Floor", ["Cy"])
       | ("", [])
+  })
+}
+
+// ## Privacy
+
+// Bo's old list is Sink in both worlds, and then Tiles in just one. Ann removes Sink, so in the
+// other his list comes back with nothing on it.
+test "not even the organizer can tell what's on a list that has come back" {
+  set_time_limit(10m)
+  two_worlds.run(play, worlds => {
+    first = opened()
+    first.wish(first.bo, ["Sink"])
+    (sink, tiles) = (first.job("Sink"), first.job("Tiles"))
+    _ = worlds.secretly_either(
+      owner: first.bo,
+      outsiders: [first.ann],
+      () => first.bo.post_call(Server.wishes.wish(first.id, sink)),
+      () => first.bo.post_call(Server.wishes.wish(first.id, tiles)),
+    )
+
+    pick_in_person(first)
+    next = planned_by(first.ann, first)
+    next.ann.send(Server.planning.remove_job(next.id, calls.Seen.of(sink)))
+    for person in [next.bo, next.ann] { person.send(Server.last_time.bring_back(next.id, false)) }
+    expect who_has_a_list(next) == ["Bo"]
+
+    // These need arguments that agree, which two_worlds can't make up. The run is of Ann's turn.
+    next.rewrite("Tiles", kitchen_job("Tiles", 40))
+    next.ann.send(Server.housemates.set_order(next.id, next.board().order().reversed()))
+    next.ann.send(Server.housemates.make_organizer(next.id, next.id_of("Bo")))
+    next.ann.send(Server.housemates.leave(next.id))
+    _ = next.ann.send(Server.housemates.join(link_to(next)))
+    next.bo.send(Server.housemates.set_order(next.id, first.board().order()))
+    next.bo.send(Server.housemates.make_organizer(next.id, next.id_of("Ann")))
+    next.ann.send(next.opening())
+    next.ann.send(next.running())
+    first.ann.send(first.offering("Bo", ["Bins"], []))
   })
 }
 

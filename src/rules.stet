@@ -157,6 +157,15 @@ fn is_carried_over(earlier: Draft, order: [Text]) -> Bool {
   order.all(id => earlier.order.has(id)) and earlier.stage() is :finished
 }
 
+// `db` is the state before the change.
+pub fn keeps_its_origin(db: State, before: Cleanup?, after: Cleanup?, user_id: Text) -> Bool {
+  now = after else return true
+  if before is some(was) { return now.planned_from == was.planned_from }
+  earlier_id = now.planned_from else return true
+  earlier = db.cleanups.get(earlier_id) else return false
+  earlier.draft.order.has(user_id) and earlier.draft.stage() is :finished
+}
+
 // Anyone can create an account, so one account mustn't be able to fill the server.
 pub const max_cleanups_started = 200
 

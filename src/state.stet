@@ -389,6 +389,20 @@ pub State is saved_state.Stored {
     kept_erased = tx.keeps_rule("a wish list goes when its owner does", is_erased)
     proved require kept_erased
 
+    is_frozen = wish_lists.all_changes(before.wish_lists, ((id, _), _, _) => {
+      not cleanups.has(id) or before.cleanups.get(id)?.draft.stage() != :finished
+    })
+
+    kept_frozen = tx.keeps_rule("a finished draft keeps its wish lists", is_frozen)
+    proved require kept_frozen
+
+    has_origin = cleanups.all_changes(before.cleanups, (_, was, now) => {
+      rules.keeps_its_origin(before, was, now, tx.user_id)
+    })
+
+    kept_origin = tx.keeps_rule("a cleanup is planned from one finished draft", has_origin)
+    proved require kept_origin
+
     is_marked = wish_lists.all_changes(before.wish_lists, ((id, owner_id), _, list) => {
       list is not none
         or emptied_lists.has((id, owner_id))

@@ -300,6 +300,37 @@ test "a wish list goes when its owner leaves or is removed, or the cleanup is de
   }) == ""
 }
 
+test "a finished draft keeps its wish lists, until it's deleted" {
+  rule = "a finished draft keeps its wish lists"
+  expect broken_rule(after_draft(), "ann", db => empty_anns_list(edit db)) == rule
+  for user_id in ["ann", "bo"] {
+    list = Private(user_id, list_of("2"))
+    expect broken_rule(after_draft(), user_id, db => db.wish_lists.put(("1", user_id), list))
+      == rule
+  }
+}
+
+test "a cleanup is planned from a finished draft of its starter's, and never from another" {
+  rule = "a cleanup is planned from one finished draft"
+  (before, user_id, earlier_id, broken) = each(
+    (after_draft(), "bo", "1", ""),
+    (mid_draft(), "bo", "1", rule),
+    (after_draft(), "di", "1", rule),
+    (after_draft(), "bo", "deleted", rule),
+  )
+
+  next = Cleanup {
+    ..cleanup_for_di("next"),
+    organizer_id: user_id,
+    draft: Draft { order: [user_id] },
+    starter_id: user_id,
+    planned_from: earlier_id,
+  }
+
+  expect broken_rule(before, user_id, db => db.cleanups.insert("2", next)) == broken
+  expect rule_against("cy", it => { it.planned_from = "2" }) == rule
+}
+
 fn empty_anns_list(edit db: State) {
   db.wish_lists.remove(("1", "ann"))
   db.emptied_lists.put(("1", "ann"), ())
