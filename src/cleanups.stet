@@ -28,6 +28,7 @@ export mutation start_again(
       and db.cleanups.row(result)?.draft is some(next)
       and next.jobs == was.jobs
       and next.order == was.order[1..] + was.order[..1]
+      and db.cleanups.row(result)?.planned_from == id
   }
 
   earlier = access.as_housemate(db, user, id).draft

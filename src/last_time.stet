@@ -4,14 +4,22 @@
 import calls
 import server/backend { User }
 import server/private_rows { Private }
-import ../share/ranking { Wish }
+import ../share/jobs { Job }
+import ../share/ranking { Wish, repeats_no_job }
 import ./access
+import ./draft { Draft, is_among }
 import ./state { Cleanup, State, WishList }
 
 // Whether last time's list can come back, and if so, whether the user has to ask for it.
 pub type Comeback = unavailable | unasked | if_asked
 
 export query comeback(user: User, db: State, id: Text) -> Comeback {
+  claim succeeds == db.has_housemate(id, user.id)
+  claim if succeeds {
+    (result is not :unavailable) == could_come_back(db, id, user.id)
+      and (result is :unasked) == would_come_back(db, id, user.id, false)
+  }
+
   cleanup = access.as_housemate(db, user, id)
   if list_to_bring(db, user, id, cleanup) is none { return :unavailable }
   if access.has_emptied_list(db, user, id) { :if_asked } else { :unasked }
@@ -20,6 +28,25 @@ export query comeback(user: User, db: State, id: Text) -> Comeback {
 // The page calls this unasked when the user goes to their wish list. That screen may be out of
 // date, so the call then just does nothing.
 export mutation bring_back(user: User, edit db: State, id: Text, is_asked: Bool) {
+  claim succeeds
+    == ((old db).has_housemate(id, user.id)
+      and (not is_asked or could_come_back(old db, id, user.id)))
+  claim if would_come_back(old db, id, user.id, is_asked) {
+    (old db).cleanups.row(id) is some(cleanup)
+      and cleanup.planned_from is some(from_id)
+      and db.wish_lists.row((id, user.id)) is not none
+      and is_brought_along(
+        (old db).wishes_of(from_id, user.id),
+        db.wishes_of(id, user.id),
+        cleanup.draft.jobs,
+      )
+  } else {
+    identical(db, old db)
+  }
+
+  claim identical(db, State { ..old db, wish_lists: db.wish_lists })
+    and db.wish_lists.differs_only_at((old db).wish_lists, (id, user.id))
+
   cleanup = access.as_housemate(db, user, id)
   if not is_asked and comeback(user, db, id) is not :unasked { return }
   earlier_id = list_to_bring(db, user, id, cleanup)
@@ -27,7 +54,7 @@ export mutation bring_back(user: User, edit db: State, id: Text, is_asked: Bool)
 
   // This is saved even if no job is left on it. Everyone sees who has a list, so the organizer
   // could otherwise sound it out by removing jobs.
-  ranking = each_job_once(cleanup.draft.still_listed(access.own_ranking(db, user, earlier_id)))
+  ranking = brought_along(access.own_ranking(db, user, earlier_id), cleanup.draft)
   db.wish_lists.put((id, user.id), Private(user.id, WishList { ranking }))
 }
 
@@ -38,12 +65,49 @@ fn list_to_bring(db: State, user: User, id: Text, cleanup: Cleanup) -> Text? {
   if cleanup.draft.stage() is :finished { none } else { earlier_id }
 }
 
+fn brought_along(ranking: [Wish], draft: Draft) -> List<Wish> {
+  claim is_brought_along(ranking, result, draft.jobs)
+
+  listed = draft.still_listed(ranking)
+  prove if repeats_no_job(ranking) { repeats_no_job(listed) }
+  each_job_once(listed)
+}
+
 // No call puts a job on a list twice, but nothing opens the lists that a release finds to check.
 fn each_job_once(ranking: [Wish]) -> List<Wish> {
+  claim repeats_no_job(result)
+  claim every wish in result { ranking.has(wish) }
+  claim if repeats_no_job(ranking) { result == ranking }
+
   var kept = List<Wish>()
   for wish in ranking {
     if not kept.any(it => it.job_id == wish.job_id) { kept.push(wish) }
   }
 
   kept
+}
+
+// ## What has to come back, and when
+
+spec fn could_come_back(db: State, id: Text, owner_id: Text) -> Bool {
+  cleanup = db.cleanups.row(id) else return false
+  earlier_id = cleanup.planned_from else return false
+  cleanup.draft.order.has(owner_id)
+    and cleanup.draft.stage() is not :finished
+    and db.wish_lists.row((earlier_id, owner_id)) is not none
+    and db.wish_lists.row((id, owner_id)) is none
+}
+
+spec fn would_come_back(db: State, id: Text, owner_id: Text, is_asked: Bool) -> Bool {
+  could_come_back(db, id, owner_id) and (is_asked or db.emptied_lists.row((id, owner_id)) is none)
+}
+
+// Each wish is as it was, so it's on hold by the job that its owner saw then.
+spec fn is_brought_along(was: [Wish], now: [Wish], jobs: [Job]) -> Bool {
+  no_wish_is_new = every wish in now { was.has(wish) and is_among(jobs, wish.job_id) }
+  is_whole_and_in_order = if repeats_no_job(was) {
+    now == was.filter(wish => is_among(jobs, wish.job_id))
+  }
+
+  no_wish_is_new and repeats_no_job(now) and is_whole_and_in_order
 }

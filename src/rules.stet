@@ -202,12 +202,35 @@ pub spec fn repeats_no_wish(before: State, after: State, id: Text, owner_id: Tex
   if repeats_no_job(was) { repeats_no_job(now) }
 }
 
-// So no new wish can pass for one that was saved without its job's details.
+// So no new wish can pass for one that was saved without its job's details. A wish that comes back
+// from last time isn't new, but it never joins a list that's already there.
 pub spec fn records_each_new_wish(before: State, after: State, id: Text, owner_id: Text) -> Bool {
   every wish in after.wishes_of(id, owner_id) {
     before.wishes_of(id, owner_id).has(wish)
       or (before.cleanups.row(id) is some(was) and any job in was.draft.jobs { wish.records(job) })
+      or (before.wish_lists.row((id, owner_id)) is none
+        and before.cleanups.row(id)?.planned_from is some(earlier_id)
+        and before.wishes_of(earlier_id, owner_id).has(wish))
   }
+}
+
+// So nothing that's done in one cleanup changes another, such as the one that it was planned from.
+pub spec fn changes_one_cleanup(before: State, after: State, id: Text, other_id: Text) -> Bool {
+  id == other_id or leaves_alone(before, after, id) or leaves_alone(before, after, other_id)
+}
+
+spec fn leaves_alone(before: State, after: State, id: Text) -> Bool {
+  // A new table won't compile until it's listed here.
+  State { names: _, cleanups, wish_lists, emptied_lists, offers } = before
+  identical(cleanups.row(id), after.cleanups.row(id))
+    and (every owner_id: Text {
+      key = (id, owner_id)
+      identical(wish_lists.row(key), after.wish_lists.row(key))
+        and identical(emptied_lists.row(key), after.emptied_lists.row(key))
+    })
+    and every pair: (Text, Text) {
+      identical(offers.row((id, pair.0, pair.1)), after.offers.row((id, pair.0, pair.1)))
+    }
 }
 
 pub fn is_ticked_by_holder(before: Cleanup?, after: Cleanup?, user_id: Str) -> Bool {

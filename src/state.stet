@@ -490,6 +490,10 @@ pub State is saved_state.Stored {
         rules.records_each_new_wish(before, after, key.0, key.1)
       }
 
+      proved require every ids: (Text, Text) {
+        rules.changes_one_cleanup(before, after, ids.0, ids.1)
+      }
+
       // No mutation is ever stopped by the invariants below.
       proved require if before.is_valid() { after.is_valid() }
     }
