@@ -1,8 +1,8 @@
 #!/usr/bin/env node
 // Runs the largest draft there can be, 12 housemates and 100 jobs, on the built server. Every pick
 // is compared with a plain model, and so are the offers and ticks that follow, up to the last trade
-// there can be. Its organizer then plans as many more as one account may, and it all has to outlast
-// a kill.
+// there can be. Its organizer then plans as many more as one account may, everyone brings their list
+// along to one of those, and it all has to outlast a kill.
 import assert from "node:assert/strict";
 import { spawn } from "node:child_process";
 import { once } from "node:events";
@@ -184,7 +184,16 @@ while (trades.length < 200) {
 await makeOffer(people[0], people[1]);
 
 const planAgain = () => call(organizer, "cleanups/start_again", { id, heading: { title: "More" } });
-for (let started = 1; started < 200; started++) await planAgain();
+const nextId = await planAgain();
+for (let started = 2; started < 200; started++) await planAgain();
+
+const listsIn = (id) => Promise.all(people.map((person) => call(person, "wishes/mine", { id })));
+const oldLists = await listsIn(id);
+assert.deepEqual(oldLists.map((list) => list.length), people.map((person) => person.wishes.length));
+const removed = jobs[11];
+await call(organizer, "planning/remove_job", { id: nextId, seen: removed });
+const bringBack = (person) => call(person, "last_time/bring_back", { id: nextId, is_asked: false });
+await Promise.all(people.map(bringBack));
 
 server.kill("SIGKILL");
 await once(server, "exit");
@@ -196,6 +205,9 @@ assert.deepEqual(picks.map((pick) => pick.holder_id), drafted.map((job) => idOf(
 assert.deepEqual(picks.map((pick) => pick.is_done), drafted.map((job) => job.isDone));
 assert.deepEqual((await board()).trades.map((trade) => trade.terms), trades);
 for (const person of people) await compareOffers(person);
+const withoutRemoved = (list) => list.filter((wish) => wish.job_id !== removed.id);
+assert.deepEqual(await listsIn(nextId), oldLists.map(withoutRemoved));
+assert.deepEqual(await listsIn(id), oldLists);
 assert.equal((await call(people[11], "boards/mine", {})).length, 200);
 await assert.rejects(planAgain(), /400 .*up to 200 cleanups/);
 process.exit(0);
