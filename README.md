@@ -1,12 +1,12 @@
 # The Chore Draft
 
-A household divides a big cleanup by taking turns picking jobs. One housemate lists the jobs and sends the others a link. Whoever has the fewest minutes picks next, and a private wish list picks for anyone who is away. The finished draft becomes everyone's checklist, with a replay of how each job was chosen, and housemates can then trade jobs. NOTES.md has the rules.
+A household divides a big cleanup by taking turns picking jobs. One housemate lists the jobs and sends the others a link. Whoever has the fewest minutes picks next, and a private wish list picks for anyone who is away. The finished draft becomes everyone's checklist, with a replay of how each job was chosen, and housemates can then trade jobs. The next cleanup starts from the same jobs, and each person gets their wish list back. NOTES.md has the rules.
 
     stet run     # serves it, and prints its address and the sign-up codes that it would mail
     stet test    # needs Node 22.15 or later, and Chromium
     stet prove
 
-Start reading at src/draft.stet, which is the draft itself, and then src/offers.stet, for trades. src/state.stet and src/rules.stet hold every save to the rules, and src/access.stet says who may see and do what. The page is in site/, and share/ has what both sides use.
+Start reading at src/draft.stet, which is the draft itself, and then src/offers.stet, for trades, and src/last_time.stet, for lists that come back. src/state.stet and src/rules.stet hold every save to the rules, and src/access.stet says who may see and do what. The page is in site/, and share/ has what both sides use.
 
 ## Limits
 - Each run shows everyone what it took, so many runs can show a whole wish list, in order.
@@ -19,7 +19,8 @@ Start reading at src/draft.stet, which is the draft itself, and then src/offers.
 - A cleanup can have 200 trades, and you can have one open offer to each housemate.
 - Trades can leave someone ahead by more than the longest job. Suggest tries only one job for one, or one for nothing, between two people.
 - Nobody is mailed about an offer. They see it when they next open the app.
-- A wish is put on hold if its job gets another name, another room or more minutes. One that was saved before there were holds stays in force, whatever happens to its job.
+- A wish is put on hold if its job gets another name, another room or more minutes. One that was saved before there were holds stays in force, whatever happens to its job, and still does if it comes back in the next cleanup.
+- Last time's list comes back only when its owner goes to their wish list, and only while the earlier cleanup exists. Until then a run treats them as having no list.
 
 ## What's proved
 ### Of every save
@@ -33,6 +34,9 @@ These are proved for every mutation, even one that's added later, and checked ag
 - Nobody can put anyone else in the order, except by starting a cleanup with housemates from a finished draft of their own.
 - A new cleanup counts against whoever started it, for as long as it exists, and never takes them past 200.
 - Only its owner changes a wish list. It's deleted when they leave or are removed, or with the cleanup. No other change to that cleanup touches it, not even their own pick.
+- Once a draft has finished, its wish lists never change, until they're deleted with it.
+- A cleanup can only be planned from a finished draft that its starter was in, and which one never changes.
+- A list is marked as emptied just when its owner empties it, and the mark stays until the cleanup is deleted.
 - Only whoever holds a job, or the organizer, ticks or unticks it, and only after the draft.
 - A new offer is made by its sender, after the draft, to another housemate, of unticked jobs that those two hold. Its jobs never change. Only its recipient accepts or declines it, and only its sender withdraws or dismisses it. It's deleted with its cleanup.
 - A trade has exactly the jobs of an open offer, and is made by that offer's recipient. It never changes afterwards. A cleanup starts with none, and has at most 200.
@@ -43,9 +47,10 @@ src/trade_proofs.stet shows what any change that passes those checks comes to.
 
 These are proved in the same way, but a save doesn't check them in full, since it opens nobody's wish list.
 - A run records the top free job on the saved list of whoever has the turn, skipping wishes that are on hold. Failing that, it records the longest free job that leaves them at or under an even share, or else the shortest, and the first listed if several tie. It says which of the three it was. A save checks only that they have a list, or that the job's length is right.
-- A pick is called a wish only if its owner's list asked for that job, by that name, in that room, and at that length or longer, or has a wish for it from before there were holds. Every new wish records its job as it's listed then.
+- A pick is called a wish only if its owner's list asked for that job, by that name, in that room, and at that length or longer, or has a wish for it from before there were holds. Every new wish records its job as it's listed then, unless it's an exact copy from its owner's list in the cleanup that this one was planned from.
 - A run that takes no wish puts someone over an even share only if every free job would.
 - No job comes to be on a wish list twice.
+- No save touches two cleanups, counting their lists and offers. So nothing done in a new cleanup changes the one that it was planned from.
 
 It's also proved, and tested of the cleanups that a new release finds, that each job of a finished draft has exactly one pick, whose holder is a housemate. The page puts a job on its holder's checklist, which is only tested.
 
@@ -56,6 +61,8 @@ It's also proved, and tested of the cleanups that a new release finds, that each
   - A draft that's being planned opens just when you're the organizer, and it has two housemates and a job.
 - Wish and Keep are accepted just when you're a housemate, the draft hasn't finished, and the job is exactly as you saw it. They record that job, in its place if it was on your list and otherwise last, and change no other wish.
 - Moving or removing a wish puts it where you asked, and keeps the others in their order. It never adds a wish or changes what one asked for, so it can't lift a hold.
+- A call to bring back last time's list does so just when you're a housemate, the draft hasn't finished, you had a list in the cleanup that this one was planned from, and you have none here. If you've ever emptied one here, the call also has to say that you asked. Otherwise it changes nothing. That the page makes the call when you go to your wish list, and says that you asked only for its button, is only tested.
+- A list that comes back has only wishes that were on it, each as it was, for jobs that are still listed, and no job twice. It has all of those, in their old order. That last part is only tested of an old list that had a job twice, which no call can save.
 - An offer is made just when its trade could be made now, and you have no open offer to that housemate. It's then open, with the jobs that you gave.
 - Accepting works just when you're the recipient, that very offer is open, and its trade could still be made. It moves all of the offer's jobs and no others, and changes no pick, tick or wish list.
 - Declining works just when you're the recipient and that very offer is open, and withdrawing just when you're its sender. Dismissing works just when it's yours, and was declined or has lapsed. Like making one, these change nothing but that offer.
@@ -71,11 +78,11 @@ It's also proved, and tested of the cleanups that a new release finds, that each
 src/secrecy.stet makes each call that's given the saved cleanups on two servers, which differ only in what's on one person's lists, which includes whether each wish is on hold, and in what offers one person has made to another, if any. A new call has to be added there by hand, and test/secrecy_lists_every_call.sh fails until that file names it. The five calls for accounts and passwords are left out.
 - Every query and mutation gives anyone who isn't in on a secret the same reply or refusal on both, at any stage of a draft. So the two people in an offer learn nothing of anyone else's list by it.
 - Every mutation saves the same on both, even if the lists' owner makes it, except that a run records the job that the list chose, and how.
-- The owner's own move or removal of a wish can't be compared in that way. It's proved to change nothing but that list.
+- The owner's own move or removal of a wish can't be compared in that way. It's proved to change nothing but that list, and the mark that it has been emptied.
 - Nor can the two people's own calls about their offer. Making, declining, withdrawing and dismissing are proved to change nothing but that offer, and accepting is meant to show.
 - The compiler also checks that only two functions can open a list: one for its owner, and one for the organizer's run. That alone wouldn't stop code from comparing a list with a guess.
 
-Each run shows one wish, so enough runs show a whole list in its order. Who has saved a list isn't a secret, and nothing is proved about how long a call takes.
+Each run shows one wish, so enough runs show a whole list in its order. Who has saved a list or emptied one isn't a secret, and nothing is proved about how long a call takes.
 
 ### Where the proofs stop
 They take the word of Stet's store for what it saves, and of its sign-in for who is calling. That two jobs never share an id, so that a finished draft has given out every one, rests on the store's ids. The code and its claims share one function that says whether two names read alike, whose answers are only tested. They also share the functions that give a job's holder and an offer's status. A holder is proved to follow each new trade, but that it starts as the drafter, that the 200th trade lapses every offer, and that an offer which is still open can always be accepted are only tested. The proofs say nothing of a call that panics, and they end at what the server sends, before the page draws it.
@@ -91,12 +98,12 @@ They take the word of Stet's store for what it saves, and of its sign-in for who
 - Which characters don't show, and that case, spacing and those characters don't make a name different.
 - That wishes, job names and picks' explanations from earlier releases still work. Those tests call the functions, and don't open an old release's files.
 - That a stranger can't tell whether a cleanup exists, and that nobody is sent another's email address.
-- That the whole server, with its sign-in, gives away nothing of a wish list before, during or after a draft. That comparison doesn't reach the last step of a password reset, which reads no list.
+- That the whole server, with its sign-in, gives away nothing of a wish list before, during or after a draft, or once it has come back. That comparison doesn't reach the last step of a password reset, which reads no list.
 - That it gives the organizer no sign of an offer between two others, whether that's open, declined, lapsed or withdrawn. That comparison leaves out the same step, and four calls that a finished draft refuses.
 - Accounts, old screens, lost replies, crashes and restarts.
-- People acting at once. Eight races are each run in every order in which their calls could start, with a sample of about ten schedules for each order.
+- People acting at once. Ten races are each run in every order in which their calls could start, with a sample of about ten schedules for each order.
 - The page, including its totals, bars, checklists, offers, sorting and replay, its marks on wishes that are on hold, that it keeps a half-typed job, and that a pick, a wish or an answer to an offer is sent with what was shown.
-- The largest draft and 200 trades after it, which test/full_house.mjs runs on the built server and compares with a plain model, and that one account can have 200 of that size.
+- The largest draft and 200 trades after it, which test/full_house.mjs runs on the built server and compares with a plain model, that one account can have 200 of that size, and that its lists come back.
 
 ## Stet's parts
 The page uses the starter's look, icons, avatar, data_table, sortable, dialog, menus, tabs and toasts. The checklists and the replay's steps aren't in a data_table, since they're things to press in a fixed order. Nor are the free jobs, which are tiles with three orders and no columns. The offer form has checkboxes in place of combobox's MultiSelect, so that both people's jobs and their lengths are in sight without typing. Stet has no part for charts, so the bars are plain markup. The form for a new job doesn't use drafts.Autosave, which would put up a notice at every return from the wish list tab.
