@@ -417,6 +417,7 @@ pub State is saved_state.Stored {
       owner_id == tx.user_id
         and before.wish_lists.has((id, owner_id))
         and not wish_lists.has((id, owner_id))
+        and cleanups.get(id)?.draft.order.has(owner_id) == true
     })
 
     kept_own_mark = tx.keeps_rule("only emptying a list marks it, and for good", is_own_mark)

@@ -346,11 +346,13 @@ test "a list that's emptied is marked, and no other is, until its cleanup is del
     expect broken_rule(mid_draft(), user_id, db => db.emptied_lists.put(("1", user_id), ())) == rule
   }
 
-  expect broken_rule(still_planning(), "cy", db => {
+  // Leaving or being removed isn't emptying.
+  actor_id = each("ann", "cy")
+  expect broken_rule(still_planning(), actor_id, db => {
     empty_anns_list(edit db)
     _ = db.cleanups.update("1", it => {
       it.draft.order = ["cy", "bo"]
-      it.invitation_code = "new"
+      if actor_id == "cy" { it.invitation_code = "new" }
     })
   }) == rule
 
