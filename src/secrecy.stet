@@ -131,6 +131,11 @@ proof fn summaries_agree(
   require summary.is_true_of(one, user_id), other_summary.is_true_of(other, user_id)
   claim identical(summary, other_summary)
 
+  prove summary.housemates.size == other_summary.housemates.size
+  prove every place, housemate in summary.housemates {
+    identical(housemate, other_summary.housemates[place])
+  }
+
   prove identical(summary.housemates, other_summary.housemates)
 }
 
