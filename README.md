@@ -1,6 +1,6 @@
 # The Chore Draft
 
-A household divides a big cleanup by taking turns picking jobs. One housemate lists the jobs and sends the others a link. Whoever has the fewest minutes picks next, and a private wish list picks for anyone who is away. The finished draft becomes everyone's checklist, with a replay of how each job was chosen, and housemates can then trade jobs. The next cleanup starts from the same jobs, and each person gets their wish list back. NOTES.md has the rules.
+A household divides a big cleanup by taking turns picking jobs. One housemate lists the jobs and sends the others a link. Whoever has the fewest minutes picks next, and a private wish list picks for anyone who is away. The finished draft becomes everyone's checklist, with a replay of how each job was chosen, and housemates can then trade jobs. The next cleanup starts from the same jobs, and each person gets their wish list back. NOTES.md has the rules, and REVIEWS.md has the bugs that a review found.
 
     stet run     # serves it, and prints its address and the sign-up codes that it would mail
     stet test    # needs Node 22.15 or later, and Chromium
@@ -9,8 +9,8 @@ A household divides a big cleanup by taking turns picking jobs. One housemate li
 Start reading at src/draft.stet, which is the draft itself, and then src/offers.stet, for trades, and src/last_time.stet, for lists that come back. src/state.stet and src/rules.stet hold every save to the rules, and src/access.stet says who may see and do what. The page is in site/, and share/ has what both sides use.
 
 ## Limits
-- Each run shows everyone what it took, so many runs can show a whole wish list, in order.
-- Everyone sees who has a list. In a cleanup that has only ever had one job, that gives the wish away.
+- Each run shows everyone what it took, so many runs can show a whole wish list, in order. Any housemate can do that to last time's list, in a cleanup that they plan for the purpose, once its owner has gone to their wish list there.
+- Everyone sees who has a list. That gives a wish away if the list is started while there's only one job to wish for.
 - Someone whose own name is "Sam (2)" is shown as that, which could match one of two Sams. Their colors still differ.
 - The organizer may run anyone's turn, with no wait or consent. The replay names who ran it.
 - Only the organizer can run a turn, so one who's leaving has to hand over the role first.
@@ -36,23 +36,24 @@ These are proved for every mutation, even one that's added later, and checked ag
 - Only its owner changes a wish list. It's deleted when they leave or are removed, or with the cleanup. No other change to that cleanup touches it, not even their own pick.
 - Once a draft has finished, its wish lists never change, until they're deleted with it.
 - A cleanup can only be planned from a finished draft that its starter was in, and which one never changes.
-- A list is marked as emptied just when its owner empties it, and the mark stays until the cleanup is deleted.
+- Once someone has emptied their list, the cleanup remembers that until it's deleted, and nothing else counts as emptying it. A list that still has a wish for a drafted job isn't empty, though the page hides that wish.
 - Only whoever holds a job, or the organizer, ticks or unticks it, and only after the draft.
 - A new offer is made by its sender, after the draft, to another housemate, of unticked jobs that those two hold. Its jobs never change. Only its recipient accepts or declines it, and only its sender withdraws or dismisses it. It's deleted with its cleanup.
 - A trade has exactly the jobs of an open offer, and is made by that offer's recipient. It never changes afterwards. A cleanup starts with none, and has at most 200.
 
-src/trade_proofs.stet shows what any change that passes those checks comes to.
-- A job changes hands only while it's unticked, and only if one of its two holders had an open offer to the other that moved it that way, and the other is making the change.
+These two follow from those rules, as src/trade_proofs.stet proves.
+- A job changes hands only while it's unticked, and only if both people agree: one has an open offer that moves it that way, and the other accepts.
 - An offer lapses when one of its jobs is ticked off or changes hands, and no later change to the cleanup reopens it.
 
-These are proved in the same way, but a save doesn't check them in full, since it opens nobody's wish list.
-- A run records the top free job on the saved list of whoever has the turn, skipping wishes that are on hold. Failing that, it records the longest free job that leaves them at or under an even share, or else the shortest, and the first listed if several tie. It says which of the three it was. A save checks only that they have a list, or that the job's length is right.
-- A pick is called a wish only if its owner's list asked for that job, by that name, in that room, and at that length or longer, or has a wish for it from before there were holds. Every new wish records its job as it's listed then, unless it's an exact copy from its owner's list in the cleanup that this one was planned from.
+These are also proved for every mutation, but a save doesn't check them in full, since it opens nobody's wish list.
+- A run records the top free job on the saved list of whoever has the turn, skipping wishes that are on hold. Failing that, it records the longest free job that leaves them at or under an even share, or else the shortest, and the first listed if several tie. It says which of the three it was.
+- A pick is called a wish only if its owner's list asked for that job, by that name, in that room, and at that length or longer, or has a wish for it from before there were holds.
+- A new wish records its job as it's listed then, unless it's an exact copy from last time's list.
 - A run that takes no wish puts someone over an even share only if every free job would.
 - No job comes to be on a wish list twice.
-- No save touches two cleanups, counting their lists and offers. So nothing done in a new cleanup changes the one that it was planned from.
+- Nothing done in a new cleanup changes the one that it was planned from. What's proved of that is that no save touches two cleanups, counting their lists and offers. It isn't proved of every call that it changes the right one: renaming, deleting, handing over and ticking off have no such claim.
 
-It's also proved, and tested of the cleanups that a new release finds, that each job of a finished draft has exactly one pick, whose holder is a housemate. The page puts a job on its holder's checklist, which is only tested.
+It's also proved that each job of a finished draft was picked exactly once, and that a housemate holds it. A new release checks that of the cleanups that it finds. That the page puts a job on its holder's checklist is only tested.
 
 ### Of particular calls
 - A pick, a run or an opening says what jobs, order and number of picks its sender saw, and is refused unless the draft is still like that. If it is:
@@ -61,13 +62,13 @@ It's also proved, and tested of the cleanups that a new release finds, that each
   - A draft that's being planned opens just when you're the organizer, and it has two housemates and a job.
 - Wish and Keep are accepted just when you're a housemate, the draft hasn't finished, and the job is exactly as you saw it. They record that job, in its place if it was on your list and otherwise last, and change no other wish.
 - Moving or removing a wish puts it where you asked, and keeps the others in their order. It never adds a wish or changes what one asked for, so it can't lift a hold.
-- A call to bring back last time's list does so just when you're a housemate, the draft hasn't finished, you had a list in the cleanup that this one was planned from, and you have none here. If you've ever emptied one here, the call also has to say that you asked. Otherwise it changes nothing. That the page makes the call when you go to your wish list, and says that you asked only for its button, is only tested.
-- A list that comes back has only wishes that were on it, each as it was, for jobs that are still listed, and no job twice. It has all of those, in their old order. That last part is only tested of an old list that had a job twice, which no call can save.
+- A call to bring back last time's list does so just when you're a housemate, the draft hasn't finished, you had a list in the cleanup that this one was planned from, and you have none here. If you've emptied one here, you also have to ask for it. Otherwise the call changes nothing. When the page makes that call, and whether it says that you asked, are only tested. After a long outage, a new wish can get there first and keep the list from coming back (REVIEWS.md).
+- A list that comes back has just its old wishes for jobs that are still listed, each as it was, in their old order, and none twice. If an old list had a job twice, which no call can save, the order and that nothing is lost are only tested.
 - An offer is made just when its trade could be made now, and you have no open offer to that housemate. It's then open, with the jobs that you gave.
 - Accepting works just when you're the recipient, that very offer is open, and its trade could still be made. It moves all of the offer's jobs and no others, and changes no pick, tick or wish list.
 - Declining works just when you're the recipient and that very offer is open, and withdrawing just when you're its sender. Dismissing works just when it's yours, and was declined or has lapsed. Like making one, these change nothing but that offer.
 - You're sent just the open offers to you, and your own that are open, declined or lapsed.
-- Of the jobs that it's given, Suggest finds the trade of one for one, or one for nothing, that leaves the smallest gap, and finds none just when none narrows it. Which jobs and totals it's given, and how it settles ties, are only tested.
+- Suggest finds the trade of one job for one, or one for nothing, that leaves the smallest gap, and finds none just when none narrows it. The proof trusts Suggest's own sum for the gap that its trade leaves. That sum, which jobs and totals it's given, and how it settles ties are only tested.
 - A housemate is sent the list that they saved. Wishes for jobs that have been removed drop out.
 - A board is sent to its housemates and nobody else. It has the saved jobs, order, picks, trades and ticks, each job's holder and the true turn, and has the invitation link only for the organizer. A housemate's name there is followed by their place just when another's reads alike.
 - The home screen is sent just the cleanups that you're in, with their true turns and counts, and whether an offer is open to you.
@@ -75,17 +76,20 @@ It's also proved, and tested of the cleanups that a new release finds, that each
 - Replacing the link is accepted just when you're the organizer and the draft isn't open. It changes nothing else about the cleanup, and no wish list.
 
 ### That wish lists and offers are private
-src/secrecy.stet makes each call that's given the saved cleanups on two servers, which differ only in what's on one person's lists, which includes whether each wish is on hold, and in what offers one person has made to another, if any. A new call has to be added there by hand, and test/secrecy_lists_every_call.sh fails until that file names it. The five calls for accounts and passwords are left out.
+src/secrecy.stet compares each call on two servers that differ only in two secrets. One is what's on one person's lists, including which wishes are on hold. The other is what offers, if any, one person has made to another. The five calls for accounts and passwords are left out. A new call has to be added by hand, and test/secrecy_lists_every_call.sh fails until it is.
 - Every query and mutation gives anyone who isn't in on a secret the same reply or refusal on both, at any stage of a draft. So the two people in an offer learn nothing of anyone else's list by it.
 - Every mutation saves the same on both, even if the lists' owner makes it, except that a run records the job that the list chose, and how.
-- The owner's own move or removal of a wish can't be compared in that way. It's proved to change nothing but that list, and the mark that it has been emptied.
+- The owner's own move or removal of a wish can't be compared in that way. It's proved to change nothing but that list, and the record of whether it has been emptied.
 - Nor can the two people's own calls about their offer. Making, declining, withdrawing and dismissing are proved to change nothing but that offer, and accepting is meant to show.
 - The compiler also checks that only two functions can open a list: one for its owner, and one for the organizer's run. That alone wouldn't stop code from comparing a list with a guess.
 
-Each run shows one wish, so enough runs show a whole list in its order. Who has saved a list or emptied one isn't a secret, and nothing is proved about how long a call takes.
+These proofs don't hide what a run takes, or who has saved a list or emptied one. Both can give wishes away, as Limits says. Nothing is proved about how long a call takes.
 
 ### Where the proofs stop
-They take the word of Stet's store for what it saves, and of its sign-in for who is calling. That two jobs never share an id, so that a finished draft has given out every one, rests on the store's ids. The code and its claims share one function that says whether two names read alike, whose answers are only tested. They also share the functions that give a job's holder and an offer's status. A holder is proved to follow each new trade, but that it starts as the drafter, that the 200th trade lapses every offer, and that an offer which is still open can always be accepted are only tested. The proofs say nothing of a call that panics, and they end at what the server sends, before the page draws it.
+- They take the word of Stet's store for what it saves, and of its sign-in for who is calling. That two jobs never share an id, so that a finished draft has given out every one, rests on the store's ids.
+- Whether two names read alike is only tested, and holds and the places after names rely on it. It misses a character that turns text round, so a job can show another name without its wishes going on hold (REVIEWS.md).
+- The code and its claims share the functions that give a job's holder and an offer's status. A holder is proved to follow each new trade. It's only tested that it starts as the drafter, that the 200th trade lapses every offer, and that an open offer can always be accepted.
+- They say nothing of a call that panics. Apart from Suggest, they end at what the server sends, before the page draws it.
 
 ## What's checked on every call
 - Replacing the link, or removing a housemate, gives a different link. That's proved, but only because the code compares the new link with the old, and would panic if they matched. That a link can't be guessed, and never comes up again, rests on the store's ids.
