@@ -39,3 +39,32 @@ I saw each of these. README.md or NOTES.md allows them, but they could hurt some
 4. **Should a wish from before there were holds go on hold?** One for Sink, 10 minutes, came back in the next cleanup. The job was changed to Drains, 600 minutes, and a run gave it to Bo "by wish list". NOTES.md asks this too.
 5. **Should someone be able to leave a cleanup that they never joined?** Cy planned one from the finished draft and opened it at once, and Ann could neither leave it nor delete it. Each housemate can put 200 on her home screen.
 6. **Should a trade's confirmation follow other trades?** While Ann's said "Bo from 70 to 50 min", Bo accepted another offer. The card behind it changed, but the confirmation didn't, and the trade took Bo from 105 to 85.
+
+## 2027-01-08, a second review, of commit 98a56bd
+The code is as it was for the review above, so its findings stand, and I didn't repeat them. On the built server, by its calls and in Chromium, I tried:
+- accounts: wrong and reused codes, a taken address, resetting and changing a password, and two people at one browser
+- phones of 320 to 390 pixels, dragging by touch and by keys, the print styles, far time zones and odd addresses
+- slow networks: typing ahead, pressing before the page is ready, a lost reply to "Plan the next one", and signing out, reloading or closing with wishes unsent
+- a job edited in two places, being removed with the page open, and a plan that changes behind a confirmation
+- each data file cut short, emptied, damaged or missing, the folder reached by a link, and two servers on one folder
+
+Nobody saw what wasn't theirs. Where typing, a wish or the end of a data file was lost, the page or the log said so. I couldn't try backups, since this machine lacks the tool that `stet deploy docker` needs. Both bugs are small. Unless it says otherwise, each input has Ann, Bo and Cy, and the six jobs above.
+
+### Bugs, worst first
+**1. The replay says that a run took someone's top free job when it didn't.**
+- Input: Bo wishes for Sink and then Tiles. Ann makes Sink 15 minutes, opens the draft, picks Oven, and runs Bo's turn, which rightly takes Tiles.
+- Right answer: a true account, since SPEC.md promises a replay of how each job was chosen. The run's own confirmation gives one, "its top job that's still free and isn't on hold". By NOTES.md it has to read the same whether or not a wish was skipped.
+- What it did: the replay tells everyone that Tiles was "The top free job on their wish list, which Ann ran." Bo's own tab shows Sink, still free, as his first wish. So the record says that he preferred 35 minutes of Tiles to the Sink.
+
+**2. On a phone, a long name makes the home screen's card unreadable.**
+- Input: "Alexandra Montgomery-Richardson", which is 31 of the 100 characters allowed, has a list and the turn in "Spring clean". Ann opens her home screen, and then the draft, at a width of 360 pixels.
+- Right answer: the cleanup's name can be read, and the button's words stay in the button.
+- What it did: the card's name and figures run down the screen one letter to a line. At 390 pixels the name is "Spri / ng / clea / n". In the draft, "Run Alexandra Montgomery-Richardson's wish list" spills out of its button and off both edges of the screen. Nobody can shorten their name afterwards.
+
+### For the owner to decide
+I saw each of these. No rule clearly forbids them, but they could hurt someone.
+1. **Should removing a job ask first, or be undoable?** One press on the × beside Oven's pencil removed it. Ann listed Oven again exactly as it was, but Bo's first wish had gone, with no mark on his list, and his run took Sink while Oven was free. Editing a job warns of holds, and removing a housemate asks.
+2. **Should moving a wish also move it past drafted ones, which its owner can't see?** Cy's list was Tiles, Fridge, Oven, and Ann picked Fridge. Cy moved Tiles down one and back up, so the tab was as before. In the next cleanup the list came back as Fridge, Tiles, Oven.
+3. **Should the offer form name the jobs that Suggest chose?** Ann and Bo listed jobs with the twelve common names and lengths, longest first, and always picked the shortest. On a phone of 390 by 800, Suggest ticked "Vacuum the sofa" below the part of the list that shows. The form gave new totals with no tick in sight, and "Send the offer" sent it without naming the job.
+4. **Should a stranger be able to slow every household's saves?** Two new accounts drafted 100 jobs and made 199 trades of the same 99, which took a script about a second. An offer that listed the other job 500,000 times was then refused, but only after 3 seconds in which nothing else could be saved. Twenty at once kept that up for 30 seconds, and a pick in another household took 2.6 seconds. The page can't send such an offer.
+5. **Is "Bathtub" the same name as "Bath tub"?** NOTES.md and the form that edits a job say that spacing makes no difference. But that rename put Bo's wish on hold, and one room can list both. A test expects the latter, so it may be the words that should change. "Işık" and "IŞIK" can both be listed too, while two names that differ only in an English or a Scottish flag can't.
