@@ -395,3 +395,47 @@ test "a list that couldn't come back in an outage can be asked for" with test_ta
     expect ranking(cy) == ["Fridge", "Floor"]
   })
 }
+
+// ## A list that hasn't been asked for
+
+// Cy plans a spare cleanup without Ann, goes first, and lists a job that outlasts all the others.
+fn planned_to_sound_out(first: Household) -> Household {
+  ann_id = first.id_of("Ann")
+  spare = planned_by(first.cy, first)
+  order = spare.board().order().filter(id => id != ann_id).reversed()
+  spare.cy.send(Server.housemates.remove(spare.id, ann_id))
+  spare.cy.send(Server.housemates.set_order(spare.id, order))
+  spare.cy.send(Server.planning.add_job(spare.id, kitchen_job("Attic", 600)))
+
+  // A Household's helpers look through `ann`.
+  Household { ..spare, ann: spare.cy }
+}
+
+// Cy takes Attic and runs all of Bo's turns.
+fn sound_out(spare: Household) -> List<Text> {
+  spare.cy.send(spare.opening())
+  spare.cy.send(spare.picking("Attic"))
+  for _ in 0..6 { spare.cy.send(spare.running()) }
+  spare.picks()[1..].list()
+}
+
+fn runs_without_a_list() -> List<Text> {
+  ["Oven", "Tiles", "Fridge", "Floor", "Sink", "Bins"].map(it => "Bo {it} longest_within_share")
+}
+
+test "opening a link to the wish list tab shows its sender nothing of last time's list"
+    with test_tabs {
+  play(() => {
+    spare = planned_to_sound_out(last_time())
+    bo = spare.bo.open_tab("/cleanups/{spare.id}?tab=wishes")
+    bo.reload()
+    wait(1m)
+    (listed, notice) = (who_has_a_list(spare), bo.texts(css(".comeback p, .comeback button")))
+    expect sound_out(spare) == runs_without_a_list()
+    expect listed == []
+    expect notice == [
+      "Cy organizes this cleanup, and can run your list. Everyone sees what a run takes.",
+      ask_button,
+    ]
+  })
+}
