@@ -439,3 +439,43 @@ test "opening a link to the wish list tab shows its sender nothing of last time'
     ]
   })
 }
+
+type Doing = looking | wishing_and_emptying | reconnecting | rejoining | organizing | drafting
+
+test "whatever else its owner does in the new cleanup, a list stays behind" with test_tabs {
+  set_time_limit(3m)
+  play(() => {
+    next = planned_by_bo()
+    (doing, is_by_link) = (each(Doing.all), each(true, false))
+    cy = next.cy.open_tab(if is_by_link { "/cleanups/{next.id}?tab=wishes" } else { "/" })
+    if not is_by_link { cy.click(css(".summary[href$='{next.id}']")) }
+    cy.click("My wish list")
+    match doing {
+      :looking => for label in ["By length", "Plan", "My wish list"] { cy.click(label) }
+      :wishing_and_emptying => for label in ["Wish for Bins (Kitchen)", "Take Bins (Kitchen) off"] {
+        cy.click(label)
+      }
+      :reconnecting => {
+        cy.set_network(:offline)
+        wait(1m)
+        cy.set_network(:ok)
+      }
+      :rejoining => {
+        next.cy.send(Server.housemates.leave(next.id))
+        _ = next.cy.send(Server.housemates.join(link_to(next)))
+      }
+      :organizing => next.bo.send(Server.housemates.make_organizer(next.id, next.id_of("Cy")))
+      :drafting => {
+        next.bo.send(next.opening())
+        next.bo.send(next.picking("Oven"))
+      }
+    }
+
+    wait(1m)
+    cy.reload()
+    wait(5s)
+    expect next.wishes_of(next.cy) == [] and who_has_a_list(next) == []
+    cy.click(ask_button)
+    expect next.wishes_of(next.cy) == ["Fridge", "Floor"]
+  })
+}

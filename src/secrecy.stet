@@ -23,8 +23,14 @@ import ./state { State }
 import ./wishes
 
 // The secrets are one person's lists, and one person's offers to another. The proofs hold for any
-// three ids, so someone who is in on one secret is still shown to learn nothing of the other.
-pub data Whose { owner_id: Text, sender_id: Text, recipient_id: Text }
+// ids, so someone who is in on one secret is still shown to learn nothing of the other.
+// `unasked_id` is a cleanup in which the owner hasn't asked for last time's list. Their list there
+// has to stay the same on both servers, so that not even a run can show anything of the old one.
+pub data Whose { owner_id: Text, unasked_id: Text, sender_id: Text, recipient_id: Text }
+
+fn Whose.is_secret_list(self, id: Text, owner_id: Text) -> Bool {
+  owner_id == @owner_id and id != @unasked_id
+}
 
 fn Whose.is_pair(self, sender_id: Text, recipient_id: Text) -> Bool {
   sender_id == @sender_id and recipient_id == @recipient_id
@@ -45,7 +51,7 @@ spec fn differ_only_in_secrets(one: State, other: State, whose: Whose) -> Bool {
     })
     and every key: (Text, Text) {
       (list, other_list) = (wish_lists.row(key), other.wish_lists.row(key))
-      if key.1 == whose.owner_id {
+      if whose.is_secret_list(key.0, key.1) {
         (list is none) == (other_list is none)
       } else {
         identical(list, other_list)
@@ -269,7 +275,7 @@ pub fn wishing_hides_secrets(
   rank = both.agree((db, _) => wishes.rank(user, edit db, id, job.id, spot))
 
   // Its owner may empty a list on just one server. `rank` claims that it changes nothing else.
-  proof_only(wish and (rank or user.id == both.whose.owner_id))
+  proof_only(wish and (rank or both.whose.is_secret_list(id, user.id)))
 }
 
 // This holds of the list's owner too, so that they have a list afterwards says nothing of its jobs.
@@ -279,6 +285,7 @@ pub fn bringing_back_hides_secrets(
   id: Text,
   is_asked: Bool,
 ) -> ProofOnly<Bool> fails nothing {
+  proved require not (is_asked and user.id == both.whose.owner_id and id == both.whose.unasked_id)
   claim result
 
   both.agree((db, _) => last_time.bring_back(user, edit db, id, is_asked))
@@ -314,7 +321,8 @@ pub fn run_shows_only_its_choice(
   id: Text,
   seen: Position,
 ) -> ProofOnly<Bool> fails nothing {
-  proved require not would_choose_differently(both.one, both.other, id, both.whose.owner_id)
+  proved require id == both.whose.unasked_id
+    or not would_choose_differently(both.one, both.other, id, both.whose.owner_id)
   claim result
 
   both.agree((db, tx) => picking.run_wish_list(user, tx.now, edit db, id, seen))
