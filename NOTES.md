@@ -1,7 +1,7 @@
 # Notes
 
 ## Open questions
-- Should last time's list outlive the earlier cleanup for someone who hasn't yet gone to their wish list? For now it doesn't, since deleting a cleanup promises that its lists go for everyone.
+- Should last time's list outlive the earlier cleanup for someone who hasn't yet asked for it? For now it doesn't, since deleting a cleanup promises that its lists go for everyone.
 - Should a wish from before there were holds be able to go on hold once it comes back? For now it can't, since nothing says what its owner saw. It could go by the job as it was when the earlier draft finished.
 
 ## Rules that always hold
@@ -22,6 +22,7 @@ Anyone can create an account. Whoever starts a cleanup is its *organizer*, and i
 - The picks leave nobody ahead of a housemate by more than the longest job. Trades may go beyond that.
 
 ### Last time's list
+- Nobody else can learn anything of last time's list from a new cleanup in which its owner hasn't asked for it.
 - A list that comes back has only jobs that were on it, in their old order, and none twice.
 - It never overwrites a list that its owner has changed, and never refills one that they've emptied unless they ask.
 - Nothing done in the new cleanup changes the finished one, or its lists.
@@ -72,17 +73,17 @@ Anyone can create an account. Whoever starts a cleanup is its *organizer*, and i
 - Someone whose own name is "Sam (2)" is shown as that, even if it matches what's shown for one of two Sams.
 - The organizer can delete a cleanup at any stage, for everyone.
 - A cleanup's day is only a reminder. Nothing closes when it has passed.
-- Whoever plans a cleanup from a finished one organizes it. It has the same jobs and housemates, with whoever was first now last, and no offers or trades. It has no wish lists until their owners go to them.
+- Whoever plans a cleanup from a finished one organizes it. It has the same jobs and housemates, with whoever was first now last, and no offers or trades. It starts with no wish lists.
 - Each person can sort the free jobs as listed, by room (in the order that the job form offers rooms) or by length (shortest first). Ties stay as listed. The choice is kept in their page's address, and covers both the draft and the wish list tab.
 - On a phone, the draft's totals come before the free jobs.
 
 ### Bringing lists along
-- In a cleanup that was planned from a finished one, last time's list comes back when its owner goes to their wish list tab, until the new draft finishes. Until then they have no list there, for a run or for the next cleanup.
+- In a cleanup that was planned from a finished one, last time's list comes back only when its owner presses the button for it, at the top of their wish list tab there. Until then it counts for nothing, in a run or in the next cleanup. Beside the button, the page says who organizes this cleanup, that they can run the list, and that everyone sees what a run takes.
 - It's their list as it stood when that draft finished, drafted jobs included. A removed job drops out, and a new one isn't added. Each wish still goes by the job as they saw it when they made it, so it may come back on hold.
 - They then show as having a list, even if all of its jobs have been removed.
 - Once it's back, it's an ordinary list, and stays if the earlier cleanup is deleted. If that's deleted first, nothing comes back.
 - Only the cleanup that this one was planned from counts, even if it finished before lists could come back. One that was planned before then gets no lists.
-- Once someone has emptied their list in a cleanup, last time's comes back there only by a button, even if they leave and join again. Anyone else who leaves and joins again gets it as they did at first.
+- Someone who leaves and joins again has to ask for it again.
 
 ### Offers and trades
 - Once the draft has finished, even if that was before there were trades, any housemate can offer another any of their own unticked jobs for any of the other's. One side may be empty, but not both. The recipient confirms before accepting.

@@ -89,10 +89,6 @@ pub fn as_sender(db: State, user: User, id: Text, seen: Offer) -> SavedOffer? {
 
 pub fn has_list(db: State, user: User, id: Str) -> Bool { db.wish_lists.has((id, user.id)) }
 
-pub fn has_emptied_list(db: State, user: User, id: Str) -> Bool {
-  db.emptied_lists.has((id, user.id))
-}
-
 pub fn own_ranking(db: State, user: User, id: Str) -> List<Wish> {
   claim if not result.is_empty() { db.wish_lists.row((id, user.id))?.owner == user.id }
   claim result == db.wishes_of(id, user.id)

@@ -54,8 +54,8 @@ test "a stranger who knows a cleanup's id can't see it or change it" {
     told.add(refusal(stranger, Server.wishes.mine(id)))
     told.add(refusal(stranger, Server.wishes.wish(id, home.job("Oven"))))
     told.add(refusal(stranger, Server.wishes.rank(id, oven, :last)))
-    told.add(refusal(stranger, Server.last_time.comeback(id)))
-    told.add(refusal(stranger, Server.last_time.bring_back(id, false)))
+    told.add(refusal(stranger, Server.last_time.is_offered(id)))
+    told.add(refusal(stranger, Server.last_time.bring_back(id)))
     told.add(refusal(stranger, Server.housemates.leave(id)))
     told.add(refusal(stranger, Server.checklist.set_done(id, oven, true)))
     told.add(refusal(stranger, Server.cleanups.start_again(id, home.board().heading)))
@@ -163,7 +163,7 @@ fn run_draft(home: Household, name: Str) {
   make_offers(home, name)
   home.ann.send(Server.checklist.set_done(home.id, home.job("{name} 1").id, true))
   next_id = home.ann.send(Server.cleanups.start_again(home.id, home.board().heading))
-  home.ann.send(Server.last_time.bring_back(next_id, true))
+  home.ann.send(Server.last_time.bring_back(next_id))
 }
 
 fn make_offers(home: Household, name: Str) {

@@ -1,6 +1,5 @@
-// Bringing a wish list along from the finished cleanup that this one was planned from. Only its
-// owner can change a list, so it's copied when they come for it, and not when the cleanup is
-// planned.
+// Bringing a wish list along from the finished cleanup that this one was planned from. Any
+// housemate can plan one and run the lists in it, so a list is copied only when its owner asks.
 import calls
 import server/backend { User }
 import server/private_rows { Private }
@@ -10,28 +9,18 @@ import ./access
 import ./draft { Draft, is_among }
 import ./state { Cleanup, State, WishList }
 
-// Whether last time's list can come back, and if so, whether the user has to ask for it.
-pub type Comeback = unavailable | unasked | if_asked
-
-export query comeback(user: User, db: State, id: Text) -> Comeback {
+// Whether to offer the user the button for last time's list.
+export query is_offered(user: User, db: State, id: Text) -> Bool {
   claim succeeds == db.has_housemate(id, user.id)
-  claim if succeeds {
-    (result is not :unavailable) == could_come_back(db, id, user.id)
-      and (result is :unasked) == would_come_back(db, id, user.id, false)
-  }
+  claim if succeeds { result == could_come_back(db, id, user.id) }
 
-  cleanup = access.as_housemate(db, user, id)
-  if list_to_bring(db, user, id, cleanup) is none { return :unavailable }
-  if access.has_emptied_list(db, user, id) { :if_asked } else { :unasked }
+  list_to_bring(db, user, id, access.as_housemate(db, user, id)) is not none
 }
 
-// The page calls this unasked when the user goes to their wish list. That screen may be out of
-// date, so the call then just does nothing.
-export mutation bring_back(user: User, edit db: State, id: Text, is_asked: Bool) {
-  claim succeeds
-    == ((old db).has_housemate(id, user.id)
-      and (not is_asked or could_come_back(old db, id, user.id)))
-  claim if would_come_back(old db, id, user.id, is_asked) {
+// This call is the owner's consent, so the page makes it only when they press that button.
+export mutation bring_back(user: User, edit db: State, id: Text) {
+  claim succeeds == could_come_back(old db, id, user.id)
+  claim if succeeds {
     (old db).cleanups.row(id) is some(cleanup)
       and cleanup.planned_from is some(from_id)
       and db.wish_lists.row((id, user.id)) is not none
@@ -48,7 +37,6 @@ export mutation bring_back(user: User, edit db: State, id: Text, is_asked: Bool)
     and db.wish_lists.differs_only_at((old db).wish_lists, (id, user.id))
 
   cleanup = access.as_housemate(db, user, id)
-  if not is_asked and comeback(user, db, id) is not :unasked { return }
   earlier_id = list_to_bring(db, user, id, cleanup)
     else fail calls.invalid("Last time's list can't come back now. Look at the list again.")
 
@@ -96,10 +84,6 @@ spec fn could_come_back(db: State, id: Text, owner_id: Text) -> Bool {
     and cleanup.draft.stage() is not :finished
     and db.wish_lists.row((earlier_id, owner_id)) is not none
     and db.wish_lists.row((id, owner_id)) is none
-}
-
-spec fn would_come_back(db: State, id: Text, owner_id: Text, is_asked: Bool) -> Bool {
-  could_come_back(db, id, owner_id) and (is_asked or db.emptied_lists.row((id, owner_id)) is none)
 }
 
 // Each wish is as it was, so it's on hold by the job that its owner saw then.

@@ -44,13 +44,25 @@ fn planned_by(organizer: TestClient, earlier: Household) -> Household {
   Household { ..earlier, id }
 }
 
-// The person goes to their wish list, and this returns what's then on it.
-fn visit(home: Household, person: TestClient) -> List<Text> {
-  person.send(Server.last_time.bring_back(home.id, false))
+fn asking(home: Household) -> ExportCall<()> { Server.last_time.bring_back(home.id) }
+
+fn is_offered_to(home: Household, person: TestClient) -> Bool {
+  person.send(Server.last_time.is_offered(home.id))
+}
+
+// The person asks for last time's list, and this returns what's then on theirs.
+fn ask(home: Household, person: TestClient) -> List<Text> {
+  expect is_offered_to(home, person)
+  person.send(asking(home))
   home.wishes_of(person)
 }
 
-fn asking(home: Household) -> ExportCall<()> { Server.last_time.bring_back(home.id, true) }
+fn cannot_ask(home: Household, person: TestClient) -> Bool {
+  before = home.wishes_of(person)
+  not is_offered_to(home, person)
+    and refusal(person, asking(home)) == too_late
+    and home.wishes_of(person) == before
+}
 
 const too_late = "Last time's list can't come back now. Look at the list again."
 
@@ -91,9 +103,9 @@ test "each gets last time's list back, drafted jobs included, and runs go by it"
   play(() => {
     next = planned_by_bo()
     expect next.names() == ["Bo", "Cy", "Ann"] and who_has_a_list(next) == []
-    expect visit(next, next.bo) == ["Tiles", "Oven", "Sink"]
-    expect visit(next, next.cy) == ["Fridge", "Floor"]
-    expect visit(next, next.ann) == []
+    expect ask(next, next.bo) == ["Tiles", "Oven", "Sink"]
+    expect ask(next, next.cy) == ["Fridge", "Floor"]
+    expect cannot_ask(next, next.ann)
     expect who_has_a_list(next) == ["Bo", "Cy"]
 
     next.bo.send(next.opening())
@@ -108,12 +120,12 @@ test "a list comes back during the draft, but not once it has finished" {
     next = planned_by_bo()
     next.bo.send(next.opening())
     next.bo.send(next.picking("Fridge"))
-    expect visit(next, next.cy) == ["Fridge", "Floor"]
+    expect ask(next, next.cy) == ["Fridge", "Floor"]
     next.bo.send(next.running())
     expect next.picks()[1] == "Cy Floor wish_list"
 
     for _ in 0..4 { next.bo.send(next.running()) }
-    expect visit(next, next.bo) == [] and refusal(next.bo, asking(next)) == too_late
+    expect cannot_ask(next, next.bo)
     expect who_has_a_list(next) == ["Cy"]
   })
 }
@@ -123,35 +135,35 @@ test "a list comes back even if all of its jobs have been removed, so it can't b
     next = planned_by_bo()
     for title in ["Fridge", "Floor"] { remove_job(next, title) }
     next.bo.send(Server.planning.add_job(next.id, kitchen_job("Fridge", 30)))
-    expect visit(next, next.cy) == [] and who_has_a_list(next) == ["Cy"]
+    expect ask(next, next.cy) == [] and who_has_a_list(next) == ["Cy"]
   })
 }
 
 test "last time's list doesn't overwrite one that has been changed" {
   play(() => {
     next = planned_by_bo()
-    _ = visit(next, next.cy)
+    _ = ask(next, next.cy)
     next.cy.send(Server.wishes.rank(next.id, next.job("Fridge").id, :last))
     next.wish(next.bo, ["Bins"])
-    for person in [next.cy, next.bo] { expect refusal(person, asking(next)) == too_late }
-    expect visit(next, next.cy) == ["Floor", "Fridge"] and visit(next, next.bo) == ["Bins"]
+    for person in [next.cy, next.bo] { expect cannot_ask(next, person) }
+    expect next.wishes_of(next.cy) == ["Floor", "Fridge"] and next.wishes_of(next.bo) == ["Bins"]
   })
 }
 
 test "only the cleanup that this one was planned from counts" {
   play(() => {
     next = planned_by_bo()
-    _ = visit(next, next.cy)
+    _ = ask(next, next.cy)
     take_off(next, next.cy, ["Fridge"])
     next.wish(next.cy, ["Bins"])
     play_out(next)
 
-    // Bo never went to his list in the second.
+    // Bo never asked for his list in the second.
     third = planned_by(next.ann, next)
-    expect visit(third, third.cy) == ["Floor", "Bins"] and visit(third, third.bo) == []
+    expect ask(third, third.cy) == ["Floor", "Bins"] and cannot_ask(third, third.bo)
 
     fresh_id = next.cy.send(Server.cleanups.start(next.board().heading))
-    next.cy.send(Server.last_time.bring_back(fresh_id, false))
+    expect refusal(next.cy, Server.last_time.bring_back(fresh_id)) == too_late
     expect not next.cy.send(Server.boards.one(fresh_id)).me().has_wish_list
   })
 }
@@ -160,12 +172,12 @@ test "a list that has come back outlasts the earlier cleanup, and a newcomer has
   play(() => {
     first = last_time()
     (next, di) = (planned_by(first.bo, first), joined("Di"))
-    _ = visit(next, next.cy)
+    _ = ask(next, next.cy)
     is_deleted = each(true, false)
     if is_deleted { first.ann.send(Server.cleanups.delete(first.id)) }
     _ = di.send(Server.housemates.join(link_to(next)))
-    expect visit(next, next.cy) == ["Fridge", "Floor"] and visit(next, di) == []
-    expect visit(next, next.bo).is_empty() == is_deleted
+    expect next.wishes_of(next.cy) == ["Fridge", "Floor"] and cannot_ask(next, di)
+    expect if is_deleted { cannot_ask(next, next.bo) } else { ask(next, next.bo).size == 3 }
   })
 }
 
@@ -181,19 +193,19 @@ test "a list stays changed or emptied through a restart, and the old one is unto
     first = last_time()
     before = first.board()
     next = planned_by(first.bo, first)
-    _ = visit(next, next.cy)
+    _ = ask(next, next.cy)
     next.cy.send(Server.wishes.rank(next.id, next.job("Floor").id, :before(next.job("Fridge").id)))
     kill()
     start([])
-    expect visit(next, next.cy) == ["Floor", "Fridge"]
+    expect next.wishes_of(next.cy) == ["Floor", "Fridge"]
 
     take_off(next, next.cy, ["Floor", "Fridge"])
     kill()
     start([])
-    expect visit(next, next.cy) == [] and who_has_a_list(next) == []
+    expect next.wishes_of(next.cy) == [] and who_has_a_list(next) == []
 
     another = planned_by(first.ann, first)
-    expect visit(another, another.cy) == ["Fridge", "Floor"]
+    expect ask(another, another.cy) == ["Fridge", "Floor"]
     next.bo.send(Server.cleanups.delete(next.id))
     expect first.board() == before and first.wishes_of(first.cy) == ["Fridge", "Floor"]
   })
@@ -205,36 +217,34 @@ test "a list that has been emptied is refilled only by asking, each time" {
     next.wish(next.cy, ["Bins"])
     take_off(next, next.cy, ["Bins"])
     for _ in 0..2 {
-      expect visit(next, next.cy) == []
-      next.cy.send(asking(next))
-      expect next.wishes_of(next.cy) == ["Fridge", "Floor"]
+      expect next.wishes_of(next.cy) == [] and ask(next, next.cy) == ["Fridge", "Floor"]
       take_off(next, next.cy, ["Fridge", "Floor"])
     }
   })
 }
 
-test "someone who leaves and joins again gets last time's list, unless they had emptied theirs" {
+test "someone who leaves and joins again has to ask for last time's list again" {
   play(() => {
     (next, is_emptied) = (planned_by_bo(), each(true, false))
-    _ = visit(next, next.cy)
+    _ = ask(next, next.cy)
     take_off(next, next.cy, ["Fridge"])
     if is_emptied { take_off(next, next.cy, ["Floor"]) }
     next.cy.send(Server.housemates.leave(next.id))
     _ = next.cy.send(Server.housemates.join(link_to(next)))
-    expect visit(next, next.cy).join(" ") == if is_emptied { "" } else { "Fridge Floor" }
+    expect next.wishes_of(next.cy) == [] and ask(next, next.cy) == ["Fridge", "Floor"]
   })
 }
 
 test "a list that comes back on two devices at once doesn't undo a change that's made meanwhile" {
   play(() => {
     next = planned_by_bo()
-    (bins, coming) = (next.job("Bins"), Server.last_time.bring_back(next.id, false))
+    (bins, coming) = (next.job("Bins"), asking(next))
     replies = race(
       3,
       i => next.cy.post_call(if i == 0 { Server.wishes.wish(next.id, bins) } else { coming }),
     )
-    expect replies.all(reply => reply.status() == 200)
-    expect next.wishes_of(next.cy).join(" ") is "Bins" | "Fridge Floor Bins"
+    worked = replies.count(reply => reply.status() == 200)
+    expect (next.wishes_of(next.cy).join(" "), worked) is ("Bins", 1) | ("Fridge Floor Bins", 2)
   })
 }
 
@@ -244,12 +254,12 @@ test "a list comes back whole or not at all if the earlier cleanup is deleted ju
     next = planned_by(first.bo, first)
     replies = race(2, i => match i {
       0 => first.ann.post_call(Server.cleanups.delete(first.id))
-      else => next.cy.post_call(Server.last_time.bring_back(next.id, false))
+      else => next.cy.post_call(asking(next))
     })
 
-    expect replies.all(reply => reply.status() == 200)
-    expect (next.wishes_of(next.cy).join(" "), who_has_a_list(next)) is ("Fridge Floor", ["Cy"])
-      | ("", [])
+    expect replies[0].status() == 200
+    outcome = (replies[1].status(), next.wishes_of(next.cy).join(" "), who_has_a_list(next))
+    expect outcome is (200, "Fridge Floor", ["Cy"]) | (400, "", [])
   })
 }
 
@@ -273,7 +283,8 @@ test "not even the organizer can tell what's on a list that has come back" {
     pick_in_person(first)
     next = planned_by(first.ann, first)
     next.ann.send(Server.planning.remove_job(next.id, calls.Seen.of(sink)))
-    for person in [next.bo, next.ann] { person.send(Server.last_time.bring_back(next.id, false)) }
+    next.bo.send(asking(next))
+    expect refusal(next.ann, asking(next)) == too_late
     expect who_has_a_list(next) == ["Bo"]
 
     // These need arguments that agree, which two_worlds can't make up. The run is of Ann's turn.
@@ -304,19 +315,20 @@ fn ranking(tab: BrowserTab) -> List<Text> {
   tab.texts(css(".ranked strong, .hold .badge, .hold small"))
 }
 
-test "going to the wish list tab brings last time's list back, with no wish on hold"
-    with test_tabs {
+test "the button brings last time's list back, with no wish on hold" with test_tabs {
   play(() => {
     next = planned_by_bo()
-    bo = next.tab_for(next.bo)
-    expect who_has_a_list(next) == []
-    bo.click("My wish list")
+    bo = wish_tab(next, next.bo)
+    expect bo.has_text(css(".comeback"), "You organize this cleanup, and can run your list.")
+    bo.click(ask_button)
     expect ranking(bo) == ["Tiles", "Oven", "Sink"]
     expect bo.texts(css(".unranked strong")) == ["Fridge", "Floor", "Bins"]
 
     next.bo.send(next.opening())
     next.bo.send(next.picking("Fridge"))
-    expect ranking(next.cy.open_tab("/cleanups/{next.id}?tab=wishes")) == ["Floor"]
+    cy = wish_tab(next, next.cy)
+    cy.click(ask_button)
+    expect ranking(cy) == ["Floor"]
     ann = wish_tab(next, next.ann)
     expect ranking(ann) == [] and not ann.is_visible(ask_button)
     expect who_has_a_list(next) == ["Bo", "Cy"]
@@ -331,6 +343,7 @@ test "a removed job drops out, a new one isn't added, and a longer one is on hol
     next.bo.send(Server.planning.add_job(next.id, kitchen_job("Windows", 25)))
     set_minutes(next, "Floor", if is_longer { 40 } else { 15 })
     cy = wish_tab(next, next.cy)
+    cy.click(ask_button)
     if is_longer {
       expect ranking(cy) == ["Floor", "On hold", "It was Floor (Kitchen), at 20 min."]
       cy.click("Keep Floor (Kitchen)")
@@ -345,6 +358,7 @@ test "an emptied list is still empty after a reload, until its owner asks" with 
   play(() => {
     next = planned_by_bo()
     cy = wish_tab(next, next.cy)
+    cy.click(ask_button)
     expect not cy.is_visible(ask_button)
     for title in ["Fridge", "Floor"] { cy.click("Take {title} (Kitchen) off") }
     cy.reload()
@@ -358,9 +372,9 @@ test "an emptied list is still empty after a reload, until its owner asks" with 
 test "a wish that's made while the list is on its way goes at its end" with test_tabs {
   play(() => {
     next = planned_by_bo()
-    cy = next.tab_for(next.cy)
+    cy = wish_tab(next, next.cy)
     cy.set_network(:late_request(2s))
-    cy.click("My wish list")
+    cy.click(ask_button)
     expect cy.is_visible("Bringing back last time's list…")
     cy.set_network(:ok)
     cy.click("Wish for Bins (Kitchen)")
@@ -369,25 +383,12 @@ test "a wish that's made while the list is on its way goes at its end" with test
   })
 }
 
-test "a late call doesn't refill a list that was emptied on another device" with test_tabs {
+test "a list that couldn't come back in an outage can be asked for again" with test_tabs {
   play(() => {
     next = planned_by_bo()
-    cy = next.tab_for(next.cy)
-    cy.set_network(:late_request(2s))
-    cy.click("My wish list")
-    _ = visit(next, next.cy)
-    take_off(next, next.cy, ["Fridge", "Floor"])
-    wait(10s)
-    expect ranking(cy) == [] and cy.is_visible(ask_button) and who_has_a_list(next) == []
-  })
-}
-
-test "a list that couldn't come back in an outage can be asked for" with test_tabs {
-  play(() => {
-    next = planned_by_bo()
-    cy = next.tab_for(next.cy)
+    cy = wish_tab(next, next.cy)
     cy.set_network(:offline)
-    cy.click("My wish list")
+    cy.click(ask_button)
     wait(1m)
     cy.set_network(:ok)
     wait(1m)
@@ -437,6 +438,15 @@ test "opening a link to the wish list tab shows its sender nothing of last time'
       "Cy organizes this cleanup, and can run your list. Everyone sees what a run takes.",
       ask_button,
     ]
+  })
+}
+
+test "a page from an earlier release can't bring a list back unasked" {
+  play(() => {
+    next = planned_by_bo()
+    body = "\{\"id\":\"{next.id}\",\"is_asked\":false}"
+    expect next.cy.post("/_calls/last_time/bring_back", body).status() == 400
+    expect who_has_a_list(next) == []
   })
 }
 

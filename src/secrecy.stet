@@ -87,9 +87,9 @@ pub fn queries_hide_secrets(
   board = reply_alike(one, other, db => boards.one(user, db, id))
   invitation = reply_alike(one, other, db => housemates.invitation(user, db, code))
   wish_list = reply_alike(one, other, db => wishes.mine(user, db, id))
-  comeback = reply_alike(one, other, db => last_time.comeback(user, db, id))
+  button = reply_alike(one, other, db => last_time.is_offered(user, db, id))
   proof_only(
-    name and board and invitation and comeback and (wish_list or user.id == whose.owner_id)
+    name and board and invitation and button and (wish_list or user.id == whose.owner_id)
   )
 }
 
@@ -283,12 +283,11 @@ pub fn bringing_back_hides_secrets(
   both: Servers,
   user: User,
   id: Text,
-  is_asked: Bool,
 ) -> ProofOnly<Bool> fails nothing {
-  proved require not (is_asked and user.id == both.whose.owner_id and id == both.whose.unasked_id)
+  proved require user.id != both.whose.owner_id or id != both.whose.unasked_id
   claim result
 
-  both.agree((db, _) => last_time.bring_back(user, edit db, id, is_asked))
+  both.agree((db, _) => last_time.bring_back(user, edit db, id))
 }
 
 // Only the pair's own calls about their offer are let off. Each but `accept` claims that it changes

@@ -192,8 +192,8 @@ const oldLists = await listsIn(id);
 assert.deepEqual(oldLists.map((list) => list.length), people.map((person) => person.wishes.length));
 const removed = jobs[11];
 await call(organizer, "planning/remove_job", { id: nextId, seen: removed });
-const bringBack = (person) => call(person, "last_time/bring_back", { id: nextId, is_asked: false });
-await Promise.all(people.map(bringBack));
+const bringBack = (person) => call(person, "last_time/bring_back", { id: nextId });
+await Promise.all(people.filter((person) => person.wishes.length > 0).map(bringBack));
 
 server.kill("SIGKILL");
 await once(server, "exit");

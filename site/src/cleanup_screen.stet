@@ -7,6 +7,7 @@ import ../../src/offers
 import ../../src/wishes
 import ./checklists { ChecklistBanner, Checklists }
 import ./cleanup_header { CleanupHeader }
+import ./comeback { Comeback }
 import ./draft_room { DraftRoom, TurnBanner }
 import ./job_sorting { JobSort }
 import ./layout { Shell }
@@ -35,7 +36,7 @@ view CleanupScreen(
 ) at "/cleanups/{id}" in Shell {
   live board = await Server.boards.one(id)
   live ranking = await Server.wishes.mine(id)
-  live comeback = await Server.last_time.comeback(id)
+  live offers_old_list = await Server.last_time.is_offered(id)
   live my_offers = await Server.offers.mine(id)
   live offered = tabs_for(@board)
   live shown: Tab = if @offered.has(@tab) { @tab } else { :main }
@@ -73,12 +74,10 @@ view CleanupScreen(
         <OfferButton board={@board}/>
         <Checklists board={@board}/>
       }
-      (:wishes, _) => <WishList
-        board={@board}
-        saved={@ranking}
-        comeback={@comeback}
-        sort={edit @sort}
-      />
+      (:wishes, _) => {
+        if @offers_old_list { <Comeback board={@board}/> }
+        <WishList board={@board} saved={@ranking} sort={edit @sort}/>
+      }
       (:replay, _) => <Replay board={@board}/>
     }
   </tabs.Panel>

@@ -19,7 +19,7 @@ pub view NextCleanupButton(id: Text) {
         <hgroup>
           <h2>"The next cleanup"</h2>
           <p>
-            "You'll organize it, starting from the same jobs and housemates. Each of you gets your wish list back when you go to it."
+            "You'll organize it, starting from the same jobs and housemates. Each of you can bring your own wish list back there."
           </p>
         </hgroup>
         <Field label="Name" name="title" required autocomplete="off"/>

@@ -5,7 +5,6 @@ import extra/sortable { Sortable }
 import ../../share/board { Board }
 import ../../share/jobs { Job }
 import ../../share/ranking { Spot, Wish, reranked, with_wish }
-import ../../src/last_time { Comeback }
 import ../../src/wishes
 import ./job_sorting { JobSort, SortButtons }
 import ./labels { JobLabel }
@@ -15,14 +14,7 @@ import ./wording { job_without_a_wish }
 data RankedJob { wish: Wish, job: Job }
 
 // `saved` is the ranking that the server has.
-pub view WishList(board: Board, saved: List<Wish>, comeback: Comeback, edit sort: JobSort) {
-  // A tab's calls are made in order, so a wish that's made meanwhile goes at the end of this list.
-  task bring_back {
-    run while comeback is :unasked
-
-    await Server.last_time.bring_back(board.id, is_asked: false)
-  }
-
+pub view WishList(board: Board, saved: List<Wish>, edit sort: JobSort) {
   live ranking = {
     var changes = List<(Int, Change)>()
     for call in Server.wishes.wish.pending {
@@ -46,7 +38,7 @@ pub view WishList(board: Board, saved: List<Wish>, comeback: Comeback, edit sort
   live unranked = @free_jobs.filter(job => not @ranking.any(wish => wish.job_id == job.id))
 
   <div class="columns wish-columns">
-    <RankedJobs id={board.id} ranked={@ranked} comeback={comeback}/>
+    <RankedJobs id={board.id} ranked={@ranked}/>
     <UnrankedJobs id={board.id} jobs={@unranked} sort={edit @sort}/>
   </div>
 }
@@ -65,7 +57,7 @@ fn after_changes(take ranking: List<Wish>, changes: [Change]) -> List<Wish> {
   ranking
 }
 
-view RankedJobs(id: Text, ranked: List<RankedJob>, comeback: Comeback) {
+view RankedJobs(id: Text, ranked: List<RankedJob>) {
   fn move_one(move: sortable.Move<Text>) {
     spot: Spot = if move.before is some(next_id) { :before(next_id) } else { :last }
     Server.wishes.rank(id, move.id, spot)
@@ -82,7 +74,7 @@ view RankedJobs(id: Text, ranked: List<RankedJob>, comeback: Comeback) {
       </p>
     </hgroup>
     if ranked.is_empty() {
-      <EmptyRanking id={id} comeback={comeback}/>
+      <p class="empty">"Add the jobs that you'd mind least, then drag them into order."</p>
     } else {
       <Sortable
         items={ranked}
@@ -103,22 +95,6 @@ view RankedJobs(id: Text, ranked: List<RankedJob>, comeback: Comeback) {
       <small class="muted">"Drag to reorder. Each change is saved as you make it."</small>
     }
   </section>
-}
-
-view EmptyRanking(id: Text, comeback: Comeback) {
-  if Server.last_time.bring_back.pending_for(id) is not none {
-    <p class="empty" role="status">"Bringing back last time's list…"</p>
-    return
-  }
-
-  <p class="empty">"Add the jobs that you'd mind least, then drag them into order."</p>
-
-  // This also serves if the list should have come by itself, and the server was out of reach.
-  if comeback is not :unavailable {
-    <button on.click={Server.last_time.bring_back(id, is_asked: true)}>
-      "Bring back last time's list"
-    </button>
-  }
 }
 
 view WishRow(id: Text, rank: Int, wish: Wish, job: Job) {

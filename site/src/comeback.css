@@ -1,0 +1,15 @@
+.comeback {
+  display: flex;
+  flex-wrap: wrap;
+  align-items: center;
+  gap: 1rem 1.5rem;
+  margin-bottom: 1.5rem;
+  border-color: var(--glove);
+  box-shadow: 0 0 0 2px var(--glove);
+}
+
+.comeback > hgroup { flex: 1 1 20rem; margin: 0 }
+
+@media (max-width: 40rem) {
+  .comeback > button { width: 100% }
+}
