@@ -82,7 +82,6 @@ export mutation rename(user: User, edit db: State, id: Text, change: Edit<Headin
 export mutation delete(user: User, edit db: State, id: Text) {
   cleanup = access.as_organizer(db, user, id)
   remove_lists(edit db.wish_lists, id, cleanup.draft.order)
-  _ = db.emptied_lists.remove_range(:under(id))
   _ = db.offers.remove_range(:under(id))
   db.cleanups.remove(id)
 }

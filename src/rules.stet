@@ -221,12 +221,10 @@ pub spec fn changes_one_cleanup(before: State, after: State, id: Text, other_id:
 
 spec fn leaves_alone(before: State, after: State, id: Text) -> Bool {
   // A new table won't compile until it's listed here.
-  State { names: _, cleanups, wish_lists, emptied_lists, offers } = before
+  State { names: _, cleanups, wish_lists, offers } = before
   identical(cleanups.row(id), after.cleanups.row(id))
     and (every owner_id: Text {
-      key = (id, owner_id)
-      identical(wish_lists.row(key), after.wish_lists.row(key))
-        and identical(emptied_lists.row(key), after.emptied_lists.row(key))
+      identical(wish_lists.row((id, owner_id)), after.wish_lists.row((id, owner_id)))
     })
     and every pair: (Text, Text) {
       identical(offers.row((id, pair.0, pair.1)), after.offers.row((id, pair.0, pair.1)))

@@ -36,16 +36,13 @@ fn Whose.is_pair(self, sender_id: Text, recipient_id: Text) -> Bool {
   sender_id == @sender_id and recipient_id == @recipient_id
 }
 
-// The owner has saved and emptied lists for the same cleanups in both, but may have put anything on
+// The owner has saved lists for the same cleanups in both, but may have put anything on
 // them. The sender may have made any offers in each, or none.
 spec fn differ_only_in_secrets(one: State, other: State, whose: Whose) -> Bool {
   // A new table won't compile until it's listed here.
-  State { names, cleanups, wish_lists, emptied_lists, offers: _ } = one
+  State { names, cleanups, wish_lists, offers: _ } = one
   identical(names, other.names)
     and identical(cleanups, other.cleanups)
-    and (every key: (Text, Text) {
-      identical(emptied_lists.row(key), other.emptied_lists.row(key))
-    })
     and (every key: (Text, Text, Text) {
       whose.is_pair(key.1, key.2) or identical(one.offers.row(key), other.offers.row(key))
     })

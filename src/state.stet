@@ -195,15 +195,11 @@ pub type State {
   // By cleanup and housemate. Only access.stet can look inside one.
   pub wish_lists: store.Table<(Text, Text), Private<WishList>> = store.Table(),
 
-  // By cleanup and housemate, for each who has ever emptied their list there. Last time's then
-  // comes back only if they ask.
-  pub emptied_lists: store.Table<(Text, Text), ()> = store.Table(),
-
   // By cleanup, sender and recipient. Get one from access.stet.
   pub offers: store.Table<(Text, Text, Text), SavedOffer> = store.Table(),
 }
 
-pub State is store.Tables
+pub State is store.Tables { removed = ["emptied_lists"] }
 
 pub fn State.cleanup_ids_of(self, user_id: Text) -> List<Text> {
   claim every id: Text { result.has(id) == @has_housemate(id, user_id) }
@@ -276,7 +272,7 @@ pub State is saved_state.Stored {
   // This runs after every change. If a rule is broken, nothing is saved. Each `proved require` has
   // the prover show that no mutation ever breaks that rule.
   fn rules(before: State, after: State, edit tx: saved_state.Tx) {
-    State { names, cleanups, wish_lists, emptied_lists, offers } = after
+    State { names, cleanups, wish_lists, offers } = after
 
     only_own_name = names.all_changes(before.names, (user_id, _, _) => user_id == tx.user_id)
     tx.guard_rule("nobody sets someone else's name", only_own_name)
@@ -402,33 +398,6 @@ pub State is saved_state.Stored {
 
     kept_origin = tx.keeps_rule("a cleanup is planned from one finished draft", has_origin)
     proved require kept_origin
-
-    is_marked = wish_lists.all_changes(before.wish_lists, ((id, owner_id), _, list) => {
-      list is not none
-        or emptied_lists.has((id, owner_id))
-        or cleanups.get(id)?.draft.order.has(owner_id) != true
-    })
-
-    kept_marked = tx.keeps_rule("a list that's emptied is marked", is_marked)
-    proved require kept_marked
-
-    is_own_mark = emptied_lists.all_changes(before.emptied_lists, ((id, owner_id), _, mark) => {
-      if mark is none { return not cleanups.has(id) }
-      owner_id == tx.user_id
-        and before.wish_lists.has((id, owner_id))
-        and not wish_lists.has((id, owner_id))
-        and cleanups.get(id)?.draft.order.has(owner_id) == true
-    })
-
-    kept_own_mark = tx.keeps_rule("only emptying a list marks it, and for good", is_own_mark)
-    proved require kept_own_mark
-
-    leaves_no_mark = cleanups.all_changes(
-      before.cleanups,
-      (id, _, now) => now is not none or emptied_lists.count_under(id) == 0,
-    )
-    kept_no_mark = tx.keeps_rule("marks go when their cleanup does", leaves_no_mark)
-    proved require kept_no_mark
 
     is_own_offer = offers.all_changes(before.offers, ((id, sender_id, recipient_id), was, now) => {
       saved = now else return not cleanups.has(id)

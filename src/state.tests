@@ -302,7 +302,7 @@ test "a wish list goes when its owner leaves or is removed, or the cleanup is de
 
 test "a finished draft keeps its wish lists, until it's deleted" {
   rule = "a finished draft keeps its wish lists"
-  expect broken_rule(after_draft(), "ann", db => empty_anns_list(edit db)) == rule
+  expect broken_rule(after_draft(), "ann", db => db.wish_lists.remove(("1", "ann"))) == rule
   for user_id in ["ann", "bo"] {
     list = Private(user_id, list_of("2"))
     expect broken_rule(after_draft(), user_id, db => db.wish_lists.put(("1", user_id), list))
@@ -329,38 +329,6 @@ test "a cleanup is planned from a finished draft of its starter's, and never fro
 
   expect broken_rule(before, user_id, db => db.cleanups.insert("2", next)) == broken
   expect rule_against("cy", it => { it.planned_from = "2" }) == rule
-}
-
-fn empty_anns_list(edit db: State) {
-  db.wish_lists.remove(("1", "ann"))
-  db.emptied_lists.put(("1", "ann"), ())
-}
-
-test "a list that's emptied is marked, and no other is, until its cleanup is deleted" {
-  expect broken_rule(mid_draft(), "ann", db => empty_anns_list(edit db)) == ""
-  expect broken_rule(mid_draft(), "ann", db => db.wish_lists.remove(("1", "ann")))
-    == "a list that's emptied is marked"
-
-  rule = "only emptying a list marks it, and for good"
-  for user_id in ["ann", "bo"] {
-    expect broken_rule(mid_draft(), user_id, db => db.emptied_lists.put(("1", user_id), ())) == rule
-  }
-
-  // Leaving or being removed isn't emptying.
-  actor_id = each("ann", "cy")
-  expect broken_rule(still_planning(), actor_id, db => {
-    empty_anns_list(edit db)
-    _ = db.cleanups.update("1", it => {
-      it.draft.order = ["cy", "bo"]
-      if actor_id == "cy" { it.invitation_code = "new" }
-    })
-  }) == rule
-
-  var emptied = mid_draft()
-  empty_anns_list(edit emptied)
-  expect broken_rule(emptied, "ann", db => db.emptied_lists.remove(("1", "ann"))) == rule
-  expect broken_rule(emptied, "cy", db => db.cleanups.remove("1"))
-    == "marks go when their cleanup does"
 }
 
 test "only its holder or the organizer ticks off a job, and only after the draft" {

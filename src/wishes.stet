@@ -67,11 +67,10 @@ fn job_to_rank(db: State, user: User, id: Text, job_id: Text) -> Job {
 fn save(edit db: State, user: User, id: Text, ranking: List<Wish>) {
   claim db.wishes_of(id, user.id) == ranking
 
-  if not ranking.is_empty() {
-    db.wish_lists.put((id, user.id), Private(user.id, WishList { ranking }))
-  } else if access.has_list(db, user, id) {
+  if ranking.is_empty() {
     db.wish_lists.remove((id, user.id))
-    db.emptied_lists.put((id, user.id), ())
+  } else {
+    db.wish_lists.put((id, user.id), Private(user.id, WishList { ranking }))
   }
 }
 
@@ -79,18 +78,10 @@ spec fn is_open_to_wishes(db: State, id: Text, housemate_id: Text) -> Bool {
   db.has_housemate(id, housemate_id) and db.cleanups.row(id)?.draft.stage() != :finished
 }
 
-// A wish is saved nowhere but on its owner's list, so nobody else can come to see it. All that's
-// saved beside it is the mark that it has been emptied.
+// A wish is saved nowhere but on its owner's list, so nobody else can come to see it.
 spec fn changes_only_the_list(before: State, after: State, id: Text, owner_id: Text) -> Bool {
-  identical(after, State {
-    ..before,
-    wish_lists: after.wish_lists,
-    emptied_lists: after.emptied_lists,
-  })
+  identical(after, State { ..before, wish_lists: after.wish_lists })
     and after.wish_lists.differs_only_at(before.wish_lists, (id, owner_id))
-    and after.emptied_lists.differs_only_at(before.emptied_lists, (id, owner_id))
-    and (after.wish_lists.row((id, owner_id)) is none
-      or identical(after.emptied_lists, before.emptied_lists))
 }
 
 // Someone's saved wishes, without any for a job that the organizer has since removed.
