@@ -397,6 +397,31 @@ test "a list that couldn't come back in an outage can be asked for again" with t
   })
 }
 
+test "a wish that's made in an outage doesn't shut last time's list out" with test_tabs {
+  play(() => {
+    (next, seconds) = (planned_by_bo(), each(2, 20))
+    cy = next.tab_for(next.cy)
+    cy.set_network(:offline)
+    for label in ["My wish list", ask_button] { cy.click(label) }
+    wait(1s * seconds)
+    cy.click("Wish for Bins (Kitchen)")
+    wait(15s)
+    cy.set_network(:ok)
+    wait(1m)
+
+    // The page gives up on a call after 30 seconds.
+    if seconds == 2 {
+      expect ranking(cy) == ["Fridge", "Floor", "Bins"]
+    } else {
+      expect ranking(cy) == ["Bins"]
+      cy.click(ask_button)
+      expect ranking(cy) == ["Bins", "Fridge", "Floor"]
+    }
+
+    expect not cy.is_visible(ask_button)
+  })
+}
+
 // ## A list that hasn't been asked for
 
 // Cy plans a spare cleanup without Ann, goes first, and lists a job that outlasts all the others.
