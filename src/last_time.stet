@@ -4,7 +4,7 @@ import calls
 import server/backend { User }
 import server/private_rows { Private }
 import ../share/jobs { Job }
-import ../share/ranking { Wish, repeats_no_job }
+import ../share/ranking { Wish, ranks, repeats_no_job }
 import ./access
 import ./draft { Draft, is_among }
 import ./state { Cleanup, State, WishList }
@@ -12,7 +12,11 @@ import ./state { Cleanup, State, WishList }
 // Whether to offer the user the button for last time's list.
 export query is_offered(user: User, db: State, id: Text) -> Bool {
   claim succeeds == db.has_housemate(id, user.id)
-  claim if succeeds { result == could_come_back(db, id, user.id) }
+  claim if succeeds {
+    result
+      == (could_come_back(db, id, user.id)
+        and (db.wish_lists.row((id, user.id)) is none or not has_all_of_last_time(db, id, user.id)))
+  }
 
   list_to_bring(db, user, id, access.as_housemate(db, user, id)) is not none
 }
@@ -26,12 +30,16 @@ export mutation bring_back(user: User, edit db: State, id: Text) {
       and db.wish_lists.row((id, user.id)) is not none
       and is_brought_along(
         (old db).wishes_of(from_id, user.id),
+        (old db).wishes_of(id, user.id),
         db.wishes_of(id, user.id),
         cleanup.draft.jobs,
       )
   } else {
     identical(db, old db)
   }
+
+  // Whatever the user has done to their list here, one press leaves nothing shut out.
+  claim if succeeds { has_all_of_last_time(db, id, user.id) }
 
   claim identical(db, State { ..old db, wish_lists: db.wish_lists })
     and db.wish_lists.differs_only_at((old db).wish_lists, (id, user.id))
@@ -54,7 +62,7 @@ fn list_to_bring(db: State, user: User, id: Text, cleanup: Cleanup) -> Text? {
 }
 
 fn brought_along(ranking: [Wish], draft: Draft) -> List<Wish> {
-  claim is_brought_along(ranking, result, draft.jobs)
+  claim is_brought_along(ranking, [], result, draft.jobs)
 
   listed = draft.still_listed(ranking)
   prove if repeats_no_job(ranking) { repeats_no_job(listed) }
@@ -83,15 +91,30 @@ spec fn could_come_back(db: State, id: Text, owner_id: Text) -> Bool {
   cleanup.draft.order.has(owner_id)
     and cleanup.draft.stage() is not :finished
     and db.wish_lists.row((earlier_id, owner_id)) is not none
-    and db.wish_lists.row((id, owner_id)) is none
 }
 
-// Each wish is as it was, so it's on hold by the job that its owner saw then.
-spec fn is_brought_along(was: [Wish], now: [Wish], jobs: [Job]) -> Bool {
-  no_wish_is_new = every wish in now { was.has(wish) and is_among(jobs, wish.job_id) }
-  is_whole_and_in_order = if repeats_no_job(was) {
-    now == was.filter(wish => is_among(jobs, wish.job_id))
+// Each job of last time's list is on their list here, unless it has been removed.
+spec fn has_all_of_last_time(db: State, id: Text, owner_id: Text) -> Bool {
+  cleanup = db.cleanups.row(id) else return true
+  earlier_id = cleanup.planned_from else return true
+  every wish in db.wishes_of(earlier_id, owner_id) {
+    if is_among(cleanup.draft.jobs, wish.job_id) { ranks(db.wishes_of(id, owner_id), wish.job_id) }
+  }
+}
+
+// `was` and `now` are their list here. Each wish is as it was, so it's on hold by the job that its
+// owner saw when they made it.
+spec fn is_brought_along(earlier: [Wish], was: [Wish], now: [Wish], jobs: [Job]) -> Bool {
+  keeps_their_wishes = was.size <= now.size and now[..was.size] == was
+  no_wish_is_new = every wish in now {
+    was.has(wish)
+      or (earlier.has(wish) and is_among(jobs, wish.job_id) and not ranks(was, wish.job_id))
   }
 
-  no_wish_is_new and repeats_no_job(now) and is_whole_and_in_order
+  no_job_is_repeated = if repeats_no_job(was) { repeats_no_job(now) }
+  is_whole_and_in_order = if repeats_no_job(earlier) {
+    now == was + earlier.filter(wish => is_among(jobs, wish.job_id) and not ranks(was, wish.job_id))
+  }
+
+  keeps_their_wishes and no_wish_is_new and no_job_is_repeated and is_whole_and_in_order
 }

@@ -85,9 +85,7 @@ pub fn queries_hide_secrets(
   invitation = reply_alike(one, other, db => housemates.invitation(user, db, code))
   wish_list = reply_alike(one, other, db => wishes.mine(user, db, id))
   button = reply_alike(one, other, db => last_time.is_offered(user, db, id))
-  proof_only(
-    name and board and invitation and button and (wish_list or user.id == whose.owner_id)
-  )
+  proof_only(name and board and invitation and button and (wish_list or user.id == whose.owner_id))
 }
 
 pub fn offer_list_hides_secrets(
@@ -276,11 +274,8 @@ pub fn wishing_hides_secrets(
 }
 
 // This holds of the list's owner too, so that they have a list afterwards says nothing of its jobs.
-pub fn bringing_back_hides_secrets(
-  both: Servers,
-  user: User,
-  id: Text,
-) -> ProofOnly<Bool> fails nothing {
+pub fn bringing_back_hides_secrets(both: Servers, user: User, id: Text) -> ProofOnly<Bool>
+    fails nothing {
   proved require user.id != both.whose.owner_id or id != both.whose.unasked_id
   claim result
 
