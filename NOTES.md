@@ -23,8 +23,7 @@ Anyone can create an account. Whoever starts a cleanup is its *organizer*, and i
 
 ### Last time's list
 - Nobody else can learn anything of last time's list from a new cleanup in which its owner hasn't asked for it.
-- A list that comes back has only jobs that were on it, in their old order, and none twice.
-- It never overwrites a list that its owner has changed, and never refills one that they've emptied unless they ask.
+- Bringing it back adds only jobs that were on it, in their old order. It never removes, moves or changes a wish that's already there, and lists no job twice.
 - Nothing done in the new cleanup changes the finished one, or its lists.
 
 ### Trades
@@ -79,7 +78,8 @@ Anyone can create an account. Whoever starts a cleanup is its *organizer*, and i
 
 ### Bringing lists along
 - In a cleanup that was planned from a finished one, last time's list comes back only when its owner presses the button for it, at the top of their wish list tab there. Until then it counts for nothing, in a run or in the next cleanup. Beside the button, the page says who organizes this cleanup, that they can run the list, and that everyone sees what a run takes.
-- It's their list as it stood when that draft finished, drafted jobs included. A removed job drops out, and a new one isn't added. Each wish still goes by the job as they saw it when they made it, so it may come back on hold.
+- Until the draft finishes, someone who had a list last time is offered the button whenever they have none here, or the old one has a job that's still listed and isn't on theirs, even a drafted one. Pressing it adds those jobs after the wishes that they have, so a second press adds nothing.
+- Last time's list is theirs as it stood when that draft finished, drafted jobs included. A removed job drops out, and a new one isn't added. Each wish still goes by the job as they saw it when they made it, so it may come back on hold.
 - They then show as having a list, even if all of its jobs have been removed.
 - Once it's back, it's an ordinary list, and stays if the earlier cleanup is deleted. If that's deleted first, nothing comes back.
 - Only the cleanup that this one was planned from counts, even if it finished before lists could come back. One that was planned before then gets no lists.

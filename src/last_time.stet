@@ -18,10 +18,15 @@ export query is_offered(user: User, db: State, id: Text) -> Bool {
         and (db.wish_lists.row((id, user.id)) is none or not has_all_of_last_time(db, id, user.id)))
   }
 
-  list_to_bring(db, user, id, access.as_housemate(db, user, id)) is not none
+  cleanup = access.as_housemate(db, user, id)
+  earlier_id = list_to_bring(db, user, cleanup) else return false
+  if not access.has_list(db, user, id) { return true }
+  (earlier, ranking) = (access.own_ranking(db, user, earlier_id), access.own_ranking(db, user, id))
+  not missing_from(ranking, earlier, cleanup.draft).is_empty()
 }
 
-// This call is the owner's consent, so the page makes it only when they press that button.
+// This call is the owner's consent, so the page makes it only when they press that button. A
+// second press, as on another device, just finds nothing to add.
 export mutation bring_back(user: User, edit db: State, id: Text) {
   claim succeeds == could_come_back(old db, id, user.id)
   claim if succeeds {
@@ -45,34 +50,49 @@ export mutation bring_back(user: User, edit db: State, id: Text) {
     and db.wish_lists.differs_only_at((old db).wish_lists, (id, user.id))
 
   cleanup = access.as_housemate(db, user, id)
-  earlier_id = list_to_bring(db, user, id, cleanup)
+  earlier_id = list_to_bring(db, user, cleanup)
     else fail calls.invalid("Last time's list can't come back now. Look at the list again.")
+  (earlier, own) = (access.own_ranking(db, user, earlier_id), access.own_ranking(db, user, id))
 
   // This is saved even if no job is left on it. Everyone sees who has a list, so the organizer
   // could otherwise sound it out by removing jobs.
-  ranking = brought_along(access.own_ranking(db, user, earlier_id), cleanup.draft)
+  ranking = brought_along(earlier, own, cleanup.draft)
   db.wish_lists.put((id, user.id), Private(user.id, WishList { ranking }))
 }
 
 // Returns the id of the cleanup whose list the user could bring back now.
-fn list_to_bring(db: State, user: User, id: Text, cleanup: Cleanup) -> Text? {
+fn list_to_bring(db: State, user: User, cleanup: Cleanup) -> Text? {
   earlier_id = try cleanup.planned_from
-  if access.has_list(db, user, id) or not access.has_list(db, user, earlier_id) { return none }
+  if not access.has_list(db, user, earlier_id) { return none }
   if cleanup.draft.stage() is :finished { none } else { earlier_id }
 }
 
-fn brought_along(ranking: [Wish], draft: Draft) -> List<Wish> {
-  claim is_brought_along(ranking, [], result, draft.jobs)
+fn brought_along(earlier: [Wish], ranking: [Wish], draft: Draft) -> List<Wish> {
+  claim is_brought_along(earlier, ranking, result, draft.jobs)
+  claim every wish in earlier {
+    if is_among(draft.jobs, wish.job_id) { ranks(result, wish.job_id) }
+  }
 
-  listed = draft.still_listed(ranking)
-  prove if repeats_no_job(ranking) { repeats_no_job(listed) }
-  each_job_once(listed)
+  missing = missing_from(ranking, earlier, draft)
+  prove if repeats_no_job(earlier) { repeats_no_job(missing) }
+  ranking + each_job_once(missing)
+}
+
+// The earlier wishes whose jobs are still listed, and aren't in `ranking`.
+fn missing_from(ranking: [Wish], earlier: [Wish], draft: Draft) -> List<Wish> {
+  claim result
+    == earlier.filter(wish => is_among(draft.jobs, wish.job_id) and not ranks(ranking, wish.job_id))
+
+  earlier.filter(wish => {
+    draft.job(wish.job_id) is not none and not ranking.any(it => it.job_id == wish.job_id)
+  })
 }
 
 // No call puts a job on a list twice, but nothing opens the lists that a release finds to check.
 fn each_job_once(ranking: [Wish]) -> List<Wish> {
   claim repeats_no_job(result)
   claim every wish in result { ranking.has(wish) }
+  claim every wish in ranking { ranks(result, wish.job_id) }
   claim if repeats_no_job(ranking) { result == ranking }
 
   var kept = List<Wish>()

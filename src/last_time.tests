@@ -136,6 +136,7 @@ test "a list comes back even if all of its jobs have been removed, so it can't b
     for title in ["Fridge", "Floor"] { remove_job(next, title) }
     next.bo.send(Server.planning.add_job(next.id, kitchen_job("Fridge", 30)))
     expect ask(next, next.cy) == [] and who_has_a_list(next) == ["Cy"]
+    expect not is_offered_to(next, next.cy)
   })
 }
 
@@ -145,8 +146,10 @@ test "last time's list doesn't overwrite one that has been changed" {
     _ = ask(next, next.cy)
     next.cy.send(Server.wishes.rank(next.id, next.job("Fridge").id, :last))
     next.wish(next.bo, ["Bins"])
-    for person in [next.cy, next.bo] { expect cannot_ask(next, person) }
-    expect next.wishes_of(next.cy) == ["Floor", "Fridge"] and next.wishes_of(next.bo) == ["Bins"]
+    expect not is_offered_to(next, next.cy)
+    next.cy.send(asking(next))
+    expect next.wishes_of(next.cy) == ["Floor", "Fridge"]
+    expect ask(next, next.bo) == ["Bins", "Tiles", "Oven", "Sink"]
   })
 }
 
@@ -243,8 +246,8 @@ test "a list that comes back on two devices at once doesn't undo a change that's
       3,
       i => next.cy.post_call(if i == 0 { Server.wishes.wish(next.id, bins) } else { coming }),
     )
-    worked = replies.count(reply => reply.status() == 200)
-    expect (next.wishes_of(next.cy).join(" "), worked) is ("Bins", 1) | ("Fridge Floor Bins", 2)
+    expect replies.all(reply => reply.status() == 200)
+    expect next.wishes_of(next.cy).join(" ") is "Bins Fridge Floor" | "Fridge Floor Bins"
   })
 }
 
@@ -351,6 +354,41 @@ test "a removed job drops out, a new one isn't added, and a longer one is on hol
 
     cy.reload()
     expect ranking(cy) == ["Floor"]
+  })
+}
+
+test "the button is offered again once a wish is taken off, and two presses add it once"
+    with test_tabs {
+  play(() => {
+    next = planned_by_bo()
+    cy = wish_tab(next, next.cy)
+    cy.click(ask_button)
+    expect ranking(cy) == ["Fridge", "Floor"] and not cy.is_visible(ask_button)
+    cy.click("Take Fridge (Kitchen) off")
+    cy.reload()
+    expect ranking(cy) == ["Floor"]
+
+    cy.set_network(:late_request(2s))
+    cy.click(ask_button)
+    expect ask(next, next.cy) == ["Floor", "Fridge"]
+    wait(10s)
+    expect ranking(cy) == ["Floor", "Fridge"] and not cy.has_text(css("body"), too_late)
+  })
+}
+
+test "a wish that's already there keeps its place, and goes by the job as it was seen this time"
+    with test_tabs {
+  play(() => {
+    next = planned_by_bo()
+    set_minutes(next, "Fridge", 45)
+    set_minutes(next, "Floor", 40)
+    cy = wish_tab(next, next.cy)
+    for label in ["Wish for Bins (Kitchen)", "Wish for Floor (Kitchen)", ask_button] {
+      cy.click(label)
+    }
+
+    expect ranking(cy)
+      == ["Bins", "Floor", "Fridge", "On hold", "It was Fridge (Kitchen), at 30 min."]
   })
 }
 

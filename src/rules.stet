@@ -1,7 +1,7 @@
 // How a cleanup may change. `State.rules` asks these of every save, so they don't trust the code
 // that made the change. A cleanup is none before it's started, and after it's deleted.
 import ../share/details { looks_blank }
-import ../share/ranking { repeats_no_job }
+import ../share/ranking { ranks, repeats_no_job }
 import ../share/trades { Terms, Trade, max_trades }
 import ./draft { Draft, Pick }
 import ./state { Cleanup, SavedOffer, State }
@@ -203,12 +203,12 @@ pub spec fn repeats_no_wish(before: State, after: State, id: Text, owner_id: Tex
 }
 
 // So no new wish can pass for one that was saved without its job's details. A wish that comes back
-// from last time isn't new, but it never joins a list that's already there.
+// from last time isn't new, but it never takes the place of one that's already there.
 pub spec fn records_each_new_wish(before: State, after: State, id: Text, owner_id: Text) -> Bool {
   every wish in after.wishes_of(id, owner_id) {
     before.wishes_of(id, owner_id).has(wish)
       or (before.cleanups.row(id) is some(was) and any job in was.draft.jobs { wish.records(job) })
-      or (before.wish_lists.row((id, owner_id)) is none
+      or (not ranks(before.wishes_of(id, owner_id), wish.job_id)
         and before.cleanups.row(id)?.planned_from is some(earlier_id)
         and before.wishes_of(earlier_id, owner_id).has(wish))
   }

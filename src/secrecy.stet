@@ -85,7 +85,9 @@ pub fn queries_hide_secrets(
   invitation = reply_alike(one, other, db => housemates.invitation(user, db, code))
   wish_list = reply_alike(one, other, db => wishes.mine(user, db, id))
   button = reply_alike(one, other, db => last_time.is_offered(user, db, id))
-  proof_only(name and board and invitation and button and (wish_list or user.id == whose.owner_id))
+  proof_only(
+    name and board and invitation and ((wish_list and button) or user.id == whose.owner_id)
+  )
 }
 
 pub fn offer_list_hides_secrets(
@@ -201,7 +203,9 @@ pub fn coming_and_going_hide_secrets(
   claim result
 
   join = both.agree((db, _) => housemates.join(user, edit db, code))
+  prove join
   leave = both.agree((db, _) => housemates.leave(user, edit db, id))
+  prove leave
   remove = both.agree((db, tx) => housemates.remove(user, edit db, edit tx, id, who))
   proof_only(join and leave and remove)
 }
