@@ -7,7 +7,7 @@ import ../share/board { Board }
 import ../share/details { Heading, Title }
 import ../share/jobs { Job, JobDetails, Minutes }
 import ../share/trades { Offer, Terms }
-import ./account { joined }
+import ./account { joined_as }
 import ./boards
 import ./checklist
 import ./cleanups
@@ -21,10 +21,13 @@ import ./wishes
 pub data Household { id: Text, ann: TestClient, bo: TestClient, cy: TestClient }
 
 // Ann organizes a cleanup with no jobs yet. The order is Ann, Bo, Cy.
-pub fn gathered() -> Household {
-  ann = joined("Ann")
+pub fn gathered() -> Household { gathered_as("Ann", "Bo", "Cy") }
+
+// The same, but they've joined under these names.
+pub fn gathered_as(anns: Str, bos: Str, cys: Str) -> Household {
+  ann = joined_as(anns, "Ann")
   id = ann.send(Server.cleanups.start(Heading { title: "Spring clean", day: none }))
-  home = Household { id, ann, bo: joined("Bo"), cy: joined("Cy") }
+  home = Household { id, ann, bo: joined_as(bos, "Bo"), cy: joined_as(cys, "Cy") }
   _ = home.bo.send(Server.housemates.join(home.code()))
   _ = home.cy.send(Server.housemates.join(home.code()))
   home

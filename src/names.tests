@@ -3,7 +3,7 @@ import server/scenarios
 import ../share/details { Heading }
 import ./account { joined, joined_as }
 import ./cleanups
-import ./household { Household, refusal }
+import ./household { Household, gathered_as, kitchen_job, refusal, two_with }
 import ./housemates
 import ./main { play }
 
@@ -72,5 +72,55 @@ test "a place follows the order, goes with the namesake, and is kept from outsid
     expect joined("Di").send(invitation).organizer_name == "Sam"
     home.bo.send(Server.housemates.leave(home.id))
     expect home.names() == ["Sam", "Ann"]
+  })
+}
+
+// ## Direction
+// U+202E turns what follows it round, and U+202C ends that.
+
+test "a job's name can't be turned round to pass for another" with scenarios, test_tabs {
+  play(() => {
+    home = two_with([("Flat 12", 20), ("Sink", 10)])
+    home.wish(home.bo, ["Flat 12"])
+    home.rewrite("Flat 12", kitchen_job("Flat \u{202e}12\u{202c}", 20))
+    home.list([("\u{202e}kniS\u{202c}", 10)])
+    bo = home.tab_for(home.bo)
+    expect bo.texts(css(".jobs strong")) == ["Flat 12", "Sink", "kniS"]
+    bo.click("My wish list")
+    expect bo.texts(css(".ranked strong, .hold")) == ["Flat 12"]
+
+    ann = home.tab_for(home.ann)
+    ann.click("Edit Flat 12 (Kitchen)")
+    expect ann.value(css("dialog input:not([inputmode])")) == "Flat \u{202e}12\u{202c}"
+  })
+}
+
+test "a name can't turn an offer's figures round" with scenarios, test_tabs {
+  play(() => {
+    (ed, bins) = ("Ed\u{202e}", "Bins\u{202e}")
+    home = gathered_as(ed, "Bo", "Cy")
+    home.list([(bins, 51)])
+    home.ann.send(home.opening())
+    home.ann.send(home.picking(bins))
+    home.ann.send(home.offering("Bo", [bins], []))
+    bo = home.tab_for(home.bo)
+    totals = "Ed from 51 to 0 min, and Bo from 0 to 51 min."
+    expect bo.texts(css(".offer .title, .offer dd"))
+      == ["Ed offers you a trade", "nothing", "Bins (Kitchen, 51 min)", totals]
+    bo.click("Accept Ed's offer")
+    expect bo.is_visible("You give nothing, and get Bins (Kitchen, 51 min). That takes {totals}")
+  })
+}
+
+test "a Hebrew name leaves a pick's line in order" with scenarios, test_tabs {
+  play(() => {
+    home = gathered_as("דנה", "Bo", "Cy")
+    home.list([("Oven", 60)])
+    home.ann.send(home.opening())
+    home.ann.send(home.picking("Oven"))
+    (tab, parts) = (home.bo.open_tab("/cleanups/{home.id}?tab=replay"), css(".log small > span"))
+    expect tab.texts(parts)[0].contains("דנה") and tab.texts(parts)[1..] == ["60 min", "in person"]
+    boxes = tab.bounding_boxes(parts)
+    for i in 0..2 { expect boxes[i].x + boxes[i].width <= boxes[i + 1].x }
   })
 }

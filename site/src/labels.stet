@@ -52,7 +52,11 @@ pub view PickLine(pick: ShownPick) {
     <Face housemate={pick.housemate}/>
     <span class="two-lines">
       <strong>{pick.job.full_name()}</strong>
-      <small>"{pick.housemate.name} · {pick.job.minutes} min · {method_label(pick.method)}"</small>
+      <small>
+        <span>{pick.housemate.name}</span>" · "
+        <span>"{pick.job.minutes} min"</span>" · "
+        <span>{method_label(pick.method)}</span>
+      </small>
     </span>
   </span>
 }
