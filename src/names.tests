@@ -1,4 +1,5 @@
 import test_tabs { css, wait }
+import unicode
 import server/scenarios
 import ../share/details { Heading }
 import ./account { joined, joined_as }
@@ -6,6 +7,7 @@ import ./cleanups
 import ./household { Household, gathered_as, kitchen_job, refusal, two_with }
 import ./housemates
 import ./main { play }
+import ./tour { Names, tour }
 
 fn shown(names: [state.UserName]) -> List<Text> {
   var db = State {}
@@ -122,5 +124,23 @@ test "a Hebrew name leaves a pick's line in order" with scenarios, test_tabs {
     expect tab.texts(parts)[0].contains("דנה") and tab.texts(parts)[1..] == ["60 min", "in person"]
     boxes = tab.bounding_boxes(parts)
     for i in 0..2 { expect boxes[i].x + boxes[i].width <= boxes[i + 1].x }
+  })
+}
+
+// Unicode's twelve direction controls, and three others that would end a paragraph.
+const controls = "\u{61c}\u{200e}\u{200f}\u{202a}\u{202b}\u{202c}\u{202d}\u{202e}\u{2066}\u{2067}\u{2068}\u{2069}\u{1c}\u{1d}\u{1e}"
+
+// A browser gives what's between these two its own direction, and orders the rest without it.
+fn isolated(name: Str) -> Text { "\u{2068}{name}\u{2069}" }
+
+test "no screen lets a name turn anything round" with scenarios, test_tabs {
+  set_time_limit(5m)
+  (start, end) = each(("Zo", "ya"), ("דנ", "ה!"), ("لي", "لى 2"))
+  (typed, plain) = ("{controls}{start}{controls}{end}\u{202e}", "{start}{end}")
+  expected = if start == "Zo" { copy plain } else { isolated(plain) }
+  tour(Names { cleanup: typed, person: typed, job: typed }, tab => {
+    (drawn, with_labels) = (tab.title() + tab.texts(css("body")).join(" "), tab.screen())
+    expect drawn.contains(expected) and not drawn.replace(expected, "").contains(end)
+    expect not (drawn + with_labels).replace(expected, "").chars.any(c => controls.chars.has(c))
   })
 }
