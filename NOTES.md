@@ -32,6 +32,9 @@ Anyone can create an account. Whoever starts a cleanup is its *organizer*, and i
 - An offer lapses for good when any of its jobs is ticked off or changes hands. One that has ended can't be answered, even if the same trade has been offered again.
 - No offer or trade changes a pick, or shows anything of a wish list.
 
+### Names
+- A name never changes how the words and figures beside it read.
+
 ### Who may see what
 - Nobody else can read your wish list, not even the organizer. But each run shows everyone what it took, so many runs can show a whole list.
 - Nobody else can tell whether you wished for a job, or whether a wish is on hold, except from what a run takes.
@@ -58,6 +61,8 @@ Anyone can create an account. Whoever starts a cleanup is its *organizer*, and i
 - A draft needs two housemates and one job. It finishes when the last job is taken.
 - A cleanup has up to 12 housemates and 100 jobs, and a job takes 1 to 600 minutes. Two jobs in one room can't have the same name, whatever its case or spacing.
 - Characters that don't show, such as a zero-width space, don't make the name of a job, a cleanup or a person non-empty or different. A name is saved as it was typed, and one that's already saved can be kept through other edits.
+- Unicode's invisible direction controls have no effect wherever the name of a job, a cleanup or a person is shown, even a saved one, outside a box for typing it. A Hebrew or Arabic name reads in its own direction, which is that of its first letter.
+- If a job, or a cleanup's name or day, is changed elsewhere while its form is open, the form says what's now saved.
 - A half-typed job stays in its form during a visit to the wish list tab, unless the page is reloaded there.
 - People join by the link, at the end of the order, and can leave, until the draft opens. Until the first pick, the organizer can go back to planning.
 - A wish list can rank any of the jobs, and can be changed until the draft finishes. A wish that's moved in front of one that has since left the list goes last, and one that has itself left can't be moved.

@@ -6,8 +6,8 @@ import ./trades { Terms, Trade, holder_after }
 // `seat` is their place in the order, from 1.
 pub data Housemate {
   key id: Text,
-  name: Text,  // followed by their seat, if a housemate's reads alike
-  plain_name: Text,
+  name: Text,        // as it's shown, and followed by their seat if a housemate's reads alike
+  plain_name: Text,  // as it was typed
   seat: Int,
   is_me: Bool,
   is_organizer: Bool,

@@ -2,7 +2,9 @@
 import calls
 import time
 import unicode
+import ./direction { shown_name }
 
+// A name as it was typed. To show one, use `Job.name` or `Heading.name`.
 pub type Title = Text
   where not unicode.trim(it).is_empty() and it.char_count() <= 60,
     "Enter a name of up to 60 characters."
@@ -53,3 +55,5 @@ fn is_invisible(c: Char) -> Bool {
 
 // A cleanup's name, and the day that it's planned for.
 pub data Heading { title: Title, day: time.Date? }
+
+pub fn Heading.name(self) -> Text { shown_name(@title) }

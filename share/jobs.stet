@@ -1,6 +1,7 @@
 // A job, as both the server and the page know it.
 import fields
 import ./details { Title }
+import ./direction { shown_name }
 
 pub type Minutes = Int where 1 <= it <= 600, "Enter 1 to 600 minutes."
 
@@ -25,8 +26,10 @@ pub fn Job.new(id: Str, details: JobDetails) -> Job {
   Job { id, title: details.title, room: details.room, minutes: details.minutes }
 }
 
+pub fn Job.name(self) -> Text { shown_name(@title) }
+
 // Jobs in different rooms may share a title, so use this wherever the room isn't shown beside it.
-pub fn Job.full_name(self) -> Text { "{@title} ({@room.label})" }
+pub fn Job.full_name(self) -> Text { "{@name()} ({@room.label})" }
 
 pub fn Job.details(self) -> JobDetails {
   JobDetails { title: @title, room: @room, minutes: @minutes }

@@ -2,6 +2,7 @@
 import calls
 import server/backend { Tx, User }
 import ../share/details { Heading }
+import ../share/direction { shown_name }
 import ./access
 import ./account { name_of }
 import ./names { name_in }
@@ -34,7 +35,7 @@ export query invitation(user: User, db: State, code: Text) -> Invitation {
     organizer_name: if has_joined {
       name_in(db, cleanup.draft, cleanup.organizer_id)
     } else {
-      name_of(db, cleanup.organizer_id)
+      shown_name(name_of(db, cleanup.organizer_id))
     },
     job_count: cleanup.draft.jobs.size,
     housemate_count: cleanup.draft.order.size,

@@ -1,5 +1,6 @@
 // What a cleanup calls its housemates. Those whose names read alike get their places in the order.
 import ../share/details { name_key }
+import ../share/direction { shown_name }
 import ./account { name_of }
 import ./draft { Draft }
 import ./state { State }
@@ -12,7 +13,8 @@ pub fn names_in(db: State, draft: Draft) -> List<Text> {
   keys = names.map(name => name_key(name))
   List.filled_by(names.size, place => {
     has_namesake = keys[..place].has(keys[place]) or keys[place + 1..].has(keys[place])
-    if has_namesake { "{names[place]} ({place + 1})" } else { names[place] }
+    name = shown_name(names[place])
+    if has_namesake { "{name} ({place + 1})" } else { name }
   })
 }
 
@@ -26,5 +28,6 @@ pub spec fn is_name_at(db: State, draft: Draft, place: Int, shown: Text) -> Bool
     other != place and name_key(db.names.row(draft.order[other]) else "") == name_key(own)
   }
 
-  if is_shared { shown == "{own} ({place + 1})" } else { shown == own }
+  name = shown_name(own)
+  if is_shared { shown == "{name} ({place + 1})" } else { shown == name }
 }

@@ -1,5 +1,4 @@
 import test_tabs { css, wait }
-import unicode
 import server/scenarios
 import ../share/details { Heading }
 import ./account { joined, joined_as }
@@ -94,6 +93,22 @@ test "a job's name can't be turned round to pass for another" with scenarios, te
     ann = home.tab_for(home.ann)
     ann.click("Edit Flat 12 (Kitchen)")
     expect ann.value(css("dialog input:not([inputmode])")) == "Flat \u{202e}12\u{202c}"
+  })
+}
+
+test "a form says what its name has become on another device, as that's shown"
+    with scenarios, test_tabs {
+  play(() => {
+    home = two_with([("Sink", 10)])
+    ann = home.tab_for(home.ann)
+    ann.click("Edit Sink (Kitchen)")
+    ann.type("Name", "Basin")
+    expect ann.count(css("dialog .alert")) == 0
+    home.rewrite("Sink", kitchen_job("Flat \u{202e}12", 15))
+    wait(2s)
+    expect ann.is_visible("This is now saved as Flat 12 (Kitchen), at 15 min.")
+    for label in ["Save", "Keep mine", "Save"] { ann.click(label) }
+    expect home.job("Basin").minutes == 15
   })
 }
 

@@ -88,7 +88,7 @@ view CheckRow(id: Text, pick: ShownPick) {
         on.change={Server.checklist.set_done(id, pick.job.id, checked)}
       />
       <span class="two-lines">
-        <span class="what">{pick.job.title}</span>
+        <span class="what">{pick.job.name()}</span>
         <small>
           {pick.job.room.label}
           if not pick.is_with_drafter() { " · drafted by {pick.housemate.name}" }

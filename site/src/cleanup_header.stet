@@ -9,13 +9,13 @@ import ../../share/board { Board, Housemate, total_minutes }
 import ../../src/cleanups
 import ../../src/housemates
 import ../../src/planning
-import ./layout { Field }
+import ./layout { ChangedElsewhere, Field }
 import ./wording { hours_and_minutes }
 
 pub view CleanupHeader(board: Board) {
   <header class="cleanup-header">
     <hgroup>
-      <h1>{board.heading.title}</h1>
+      <h1>{board.heading.name()}</h1>
       <p>
         if board.heading.day is some(day) { "{locale.date(day)} · " }
         "{board.jobs.size.with_noun("job", "jobs")} · "
@@ -57,7 +57,7 @@ view OrganizerMenu(board: Board) {
         "Make {housemate.name} the organizer"
       </menus.MenuItem>
     }
-    <menus.MenuItem on.click={delete(board.id, board.heading.title)}>
+    <menus.MenuItem on.click={delete(board.id, board.heading.name())}>
       "Delete this cleanup"
     </menus.MenuItem>
   </menus.Menu>
@@ -84,6 +84,8 @@ action delete(id: Text, title: Text) {
 
 view RenameDialog(board: Board, on.close) {
   var heading = Draft.of(board.heading)
+  var as_opened = copy board.heading
+  live when = if board.heading.day is some(day) { "on {locale.date(day)}" } else { "with no day" }
 
   <dialog.Dialog aria-label="Name and day" on.close={on.close()}>
     <form
@@ -95,6 +97,9 @@ view RenameDialog(board: Board, on.close) {
       }
     >
       <h2>"Name and day"</h2>
+      if board.heading != @as_opened {
+        <ChangedElsewhere now="{board.heading.name()}, {@when}"/>
+      }
       <Field label="Name" value={edit @heading.title} required/>
       <Field label="Day (optional)" type="date" value={edit @heading.day}/>
       <footer>

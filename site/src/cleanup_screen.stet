@@ -41,7 +41,7 @@ view CleanupScreen(
   live offered = tabs_for(@board)
   live shown: Tab = if @offered.has(@tab) { @tab } else { :main }
 
-  <title>{@board.heading.title}</title>
+  <title>{@board.heading.name()}</title>
   <CleanupHeader board={@board}/>
   if @board.stage is :planning { <PlanBanner board={@board}/> }
   if @board.turn is some(turn) { <TurnBanner board={@board} turn={turn}/> }

@@ -69,7 +69,7 @@ pub view DraftRoom(board: Board, edit sort: JobSort) {
 view JobTile(board: Board, job: Job) {
   <li class="card tile">
     <RoomIcon room={job.room}/>
-    <div><h3>{job.title}</h3><small class="muted">{job.room.label}</small></div>
+    <div><h3>{job.name()}</h3><small class="muted">{job.room.label}</small></div>
     <p class="length"><b>{job.minutes}</b>" min"</p>
     if board.turn is some(turn) and turn.is_me {
       <button aria-label="Pick {job.full_name()}" on.click={pick(board, turn, job)}>"Pick"</button>

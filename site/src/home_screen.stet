@@ -46,7 +46,7 @@ view SummaryCard(summary: Summary) {
   <li>
     <a class="card summary" href="/cleanups/{summary.id}">
       <hgroup>
-        <h2>{summary.heading.title}</h2>
+        <h2>{summary.heading.name()}</h2>
         <p>
           if summary.heading.day is some(day) { "{locale.date(day)} · " }
           "{summary.job_count.with_noun("job", "jobs")} · {hours_and_minutes(summary.minutes)}"

@@ -8,12 +8,12 @@ import ./layout { Shell }
 view InvitationScreen(code: Text) at "/join/{code}" in Shell {
   live invitation = await Server.housemates.invitation(code)
 
-  <title>"Join {@invitation.heading.title}"</title>
+  <title>"Join {@invitation.heading.name()}"</title>
   <div class="card stack invitation">
     <Icon name={icons.mail_open}/>
     <hgroup>
       <p>"{@invitation.organizer_name} invites you to"</p>
-      <h1>{@invitation.heading.title}</h1>
+      <h1>{@invitation.heading.name()}</h1>
       <p>
         if @invitation.heading.day is some(day) { "{locale.date(day)} · " }
         "{@invitation.job_count.with_noun("job", "jobs")} · "

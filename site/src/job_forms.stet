@@ -3,7 +3,7 @@ import editing { Draft }
 import widgets/dialog
 import ../../share/jobs { Job, Room }
 import ../../src/planning
-import ./layout { Field }
+import ./layout { ChangedElsewhere, Field }
 
 pub view NewJobForm(id: Text) {
   <form
@@ -38,6 +38,7 @@ pub view NewJobForm(id: Text) {
 
 pub view JobEditor(id: Text, job: Job, on.close) {
   var details = Draft.of(job.details())
+  var as_opened = copy job
 
   <dialog.Dialog aria-label="Edit a job" class="job-editor" on.close={on.close()}>
     <form
@@ -49,6 +50,9 @@ pub view JobEditor(id: Text, job: Job, on.close) {
       }
     >
       <h2>"Edit a job"</h2>
+      if job != @as_opened {
+        <ChangedElsewhere now="{job.full_name()}, at {job.minutes} min"/>
+      }
       <Field label="Name" value={edit @details.title} required/>
       <label>"Room" <select value={edit @details.room}><RoomOptions/></select></label>
       <Field label="Length in minutes" inputmode="numeric" value={edit @details.minutes} required/>

@@ -23,7 +23,9 @@ pub view JobTable(board: Board) {
       match field {
         "title" => <span class="line">
           <RoomIcon room={job.room}/>
-          <span class="two-lines"><strong>{job.title}</strong><small>{job.room.label}</small></span>
+          <span class="two-lines">
+            <strong>{job.name()}</strong><small>{job.room.label}</small>
+          </span>
         </span>
         "minutes" => "{job.minutes}"
         else => <JobButtons id={board.id} job={job}/>

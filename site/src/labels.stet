@@ -2,12 +2,13 @@
 import avatar { Avatar }
 import icons { Icon }
 import ../../share/board { Housemate, ShownPick }
+import ../../share/direction { without_controls }
 import ../../share/jobs { Job, Room }
 import ./wording { method_label }
 
 // Each seat has a color, which style.css gives out.
 pub view Face(housemate: Housemate) {
-  <Avatar name={housemate.plain_name} class="face seat-{housemate.seat}"/>
+  <Avatar name={without_controls(housemate.plain_name)} class="face seat-{housemate.seat}"/>
 }
 
 pub view NameTag(housemate: Housemate, shows_wish_list: Bool = true) {
@@ -41,7 +42,7 @@ pub view JobLabel(job: Job) {
   <span class="line">
     <RoomIcon room={job.room}/>
     <span class="two-lines">
-      <strong>{job.title}</strong><small>"{job.room.label} · {job.minutes} min"</small>
+      <strong>{job.name()}</strong><small>"{job.room.label} · {job.minutes} min"</small>
     </span>
   </span>
 }

@@ -3,6 +3,7 @@ import avatar { Avatar }
 import icons { Icon }
 import widgets/dialog
 import widgets/toasts
+import ../../share/direction { without_controls }
 import ../../src/account
 import ./sign_in { SignInAgain }
 
@@ -32,7 +33,9 @@ pub view Shell(children: view()) in Layout {
     <header>
       <a class="brand" href="/"><Icon name={icons.spray_can}/>"The Chore Draft"</a>
       <div class="row end">
-        <a href="/account" aria-label="Your account"><Avatar name={@name} class="own-face"/></a>
+        <a href="/account" aria-label="Your account">
+          <Avatar name={without_controls(@name)} class="own-face"/>
+        </a>
         <button class="ghost small" on.click={Server.sign_out("/")}>"Sign out"</button>
       </div>
     </header>
@@ -45,3 +48,9 @@ pub view Shell(children: view()) in Layout {
 // An input and its label. If what's typed is refused, Stet puts the reason after the label, inside
 // the div.
 pub view Field(label: Str, ...input) {<div><label>{label} <input .../></label></div>}
+
+// For a form whose saved value changes while it's open. Stet's own message would quote a new name
+// as it was typed, so catalogs/en.json has that leave the value out.
+pub view ChangedElsewhere(now: Str) {
+  <p class="alert" role="status">"This is now saved as {now}."</p>
+}

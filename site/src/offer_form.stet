@@ -121,7 +121,7 @@ view Side(legend: Str, verb: Str, board: Board, holder: Housemate, edit chosen: 
               on.change={choose(pick, checked)}
             />
             <span class="two-lines">
-              <span>{pick.job.title}</span>
+              <span>{pick.job.name()}</span>
               <small>"{pick.job.room.label} · {pick.job.minutes} min"</small>
             </span>
             if not pick.can_be_traded_by(holder.id) {

@@ -49,7 +49,7 @@ pub fn job_names(board: Board, numbers: [Int]) -> Text {
 }
 
 pub fn jobs_with_minutes(board: Board, numbers: [Int]) -> Text {
-  list_jobs(board, numbers, job => "{job.title} ({job.room.label}, {job.minutes} min)")
+  list_jobs(board, numbers, job => "{job.name()} ({job.room.label}, {job.minutes} min)")
 }
 
 fn list_jobs(board: Board, numbers: [Int], describe: fn(Job) -> Text) -> Text {
