@@ -230,6 +230,23 @@ test "the replay says why each turn came and how each job was chosen" {
   })
 }
 
+const by_wish = "The top usable wish on their list, which Ann ran."
+
+test "the replay doesn't call a pick the top free job when the run skipped a hold" {
+  play(() => {
+    home = planned()
+    if each(true, false) { home.wish(home.bo, ["Sink"]) }
+    home.wish(home.bo, ["Tiles"])
+    home.rewrite("Sink", kitchen_job("Sink", 15))
+    home.ann.send(home.opening())
+    home.ann.send(home.picking("Oven"))
+    home.ann.send(home.running())
+    tab = home.cy.open_tab("/cleanups/{home.id}?tab=replay")
+    tab.click("Next pick")
+    expect story(tab)[0] == "Bo got “Tiles (Kitchen)”" and story(tab)[2] == by_wish
+  })
+}
+
 test "the replay shows the draft as it happened, and then each trade" {
   play(() => {
     home = drafted()
