@@ -247,6 +247,46 @@ test "the replay doesn't call a pick the top free job when the run skipped a hol
   })
 }
 
+type Skipped = nothing | drafted | removed | renamed | moved | longer
+
+// Every draft here is the same to Cy, so the words have to be true of each, and tell none apart.
+test "the replay's account of a run holds whatever wish was skipped, and why" {
+  play(() => {
+    (home, skipped, has_a_usable_wish) = (planned(), each(Skipped.all), each(true, false))
+    home.list([("Hob", 5), ("Rug", 5), ("Mat", 5), ("Pan", 5)])
+    home.wish(home.bo, match skipped {
+      :nothing => []
+      :drafted => ["Oven"]
+      :removed => ["Pan"]
+      :renamed => ["Hob"]
+      :moved => ["Rug"]
+      :longer => ["Mat"]
+    })
+
+    if has_a_usable_wish { home.wish(home.bo, ["Tiles"]) }
+    home.ann.send(Server.planning.remove_job(home.id, calls.Seen.of(home.job("Pan"))))
+    home.rewrite("Hob", kitchen_job("Grill", 5))
+    home.rewrite("Rug", JobDetails { title: "Rug", room: :outside, minutes: 5 })
+    home.rewrite("Mat", kitchen_job("Mat", 6))
+    home.ann.send(home.opening())
+    home.ann.send(home.picking("Oven"))
+    home.ann.send(home.running())
+
+    tab = home.cy.open_tab("/cleanups/{home.id}?tab=replay")
+    tab.click("Next pick")
+    expect story(tab) == [
+      "Bo got “Tiles (Kitchen)”",
+      "Tied with Cy on 0 min, and earlier in the order.",
+      if has_a_usable_wish {
+        by_wish
+      } else {
+        "The longest job within an even share, as they had no usable wish when Ann picked for them."
+      },
+      "From 0 to 35 min.",
+    ]
+  })
+}
+
 test "the replay shows the draft as it happened, and then each trade" {
   play(() => {
     home = drafted()
