@@ -71,7 +71,7 @@ Anyone can create an account. Whoever starts a cleanup is its *organizer*, and i
 - A wish that was saved before there were holds is never on hold, whatever happens to its job, since nothing says what its owner saw. Taking it off and wishing again makes it an ordinary wish.
 - Someone still shows as having a list when all of its jobs have been taken or removed, since the organizer could otherwise sound it out by removing jobs.
 - A pick, a run or the opening of a draft is refused if the jobs, the order or the picks have changed since that screen was drawn.
-- The replay says whether a run took a wish, the longest job within an even share, or the shortest left. A pick from before runs went by an even share keeps its explanation. It never says whether a wish was on hold.
+- The replay says whether a run took a wish, the longest job within an even share, or the shortest left. A pick from before runs went by an even share keeps its explanation. Every run that took a wish took "the top usable wish on their list", so it never says whether one was on hold.
 - The bars give an even share to the nearest minute, though a run doesn't round it.
 - Two housemates may have the same name. Wherever a cleanup names housemates whose names differ at most in case or spacing, it adds their places in the order: "Sam (2)" and "Sam (3)". An invitation leaves the place out for someone who hasn't joined, since it would tell them a housemate's name. Nobody can change their name.
 - Someone whose own name is "Sam (2)" is shown as that, even if it matches what's shown for one of two Sams.

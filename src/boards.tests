@@ -207,7 +207,7 @@ test "the replay says why each turn came and how each job was chosen" {
     expect story(tab) == [
       "Cy got “Floor (Kitchen)”",
       "Fewest minutes so far, with 0.",
-      "The top free job on their wish list, which Ann ran.",
+      by_wish,
       "From 0 to 20 min.",
     ]
 

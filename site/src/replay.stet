@@ -145,10 +145,11 @@ view PickStory(board: Board, pick: ShownPick) {
   </div>
 }
 
+// These words have to be true whether or not a run skipped a hold, which only its owner may know.
 fn how_chosen(pick: ShownPick) -> Text {
   match pick.method {
     :in_person => "Picked in person."
-    :wish_list => "The top free job on their wish list, which {pick.made_by} ran."
+    :wish_list => "The top usable wish on their list, which {pick.made_by} ran."
     :shortest_left =>
       "The shortest job left, as they had no free wish when {pick.made_by} picked for them."
     :longest_within_share => "The longest job within an even share, as they had no usable wish when {pick.made_by} picked for them."
