@@ -20,7 +20,9 @@ pub view TurnBanner(board: Board, turn: Housemate) {
     </div>
     if board.i_organize and turn.has_wish_list {
       <button on.click={run_wish_list(board, turn)}>
-        if turn.is_me { "Run my wish list" } else { "Run {turn.name}'s wish list" }
+        <span>
+          if turn.is_me { "Run my wish list" } else { "Run {turn.name}'s wish list" }
+        </span>
       </button>
     } else if board.i_organize and not turn.is_me {
       <button on.click={run_wish_list(board, turn)}>"Pick for {turn.name}"</button>
