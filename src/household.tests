@@ -23,11 +23,11 @@ pub data Household { id: Text, ann: TestClient, bo: TestClient, cy: TestClient }
 // Ann organizes a cleanup with no jobs yet. The order is Ann, Bo, Cy.
 pub fn gathered() -> Household { gathered_as("Ann", "Bo", "Cy") }
 
-// The same, but they've joined under these names.
-pub fn gathered_as(anns: Str, bos: Str, cys: Str) -> Household {
-  ann = joined_as(anns, "Ann")
+// The same, but they've joined under these names. A second household needs a `tag` for its addresses.
+pub fn gathered_as(anns: Str, bos: Str, cys: Str, tag: Str = "") -> Household {
+  ann = joined_as(anns, "Ann{tag}")
   id = ann.send(Server.cleanups.start(Heading { title: "Spring clean", day: none }))
-  home = Household { id, ann, bo: joined_as(bos, "Bo"), cy: joined_as(cys, "Cy") }
+  home = Household { id, ann, bo: joined_as(bos, "Bo{tag}"), cy: joined_as(cys, "Cy{tag}") }
   _ = home.bo.send(Server.housemates.join(home.code()))
   _ = home.cy.send(Server.housemates.join(home.code()))
   home

@@ -153,9 +153,9 @@ test "no screen lets a name turn anything round" with scenarios, test_tabs {
   (start, end) = each(("Zo", "ya"), ("דנ", "ה!"), ("لي", "لى 2"))
   (typed, plain) = ("{controls}{start}{controls}{end}\u{202e}", "{start}{end}")
   expected = if start == "Zo" { copy plain } else { isolated(plain) }
-  tour(Names { cleanup: typed, person: typed, job: typed }, tab => {
+  play(() => tour(Names { cleanup: typed, person: typed, job: typed }, tab => {
     (drawn, with_labels) = (tab.title() + tab.texts(css("body")).join(" "), tab.screen())
     expect drawn.contains(expected) and not drawn.replace(expected, "").contains(end)
     expect not (drawn + with_labels).replace(expected, "").chars.any(c => controls.chars.has(c))
-  })
+  }))
 }

@@ -3,6 +3,7 @@ import test_tabs { BoundingBox, BrowserTab, css }
 import server/scenarios
 import ./household { gathered_as }
 import ./main { play }
+import ./tour { Names, tour }
 
 with scenarios, test_tabs
 
@@ -31,8 +32,51 @@ test "a long name leaves the home screen's card readable, and stays in the butto
       }
 
       expect start.bounding_box(title).height <= one_line
-      words = draft.bounding_box(css(".banner button > span"))
-      expect is_inside(words, draft.bounding_box("Run {name}'s wish list"))
+      label = draft.bounding_box(css(".banner button > span"))
+      expect is_inside(label, draft.bounding_box("Run {name}'s wish list"))
     }
+  })
+}
+
+// The narrowest phone, and about the narrowest of each wider layout.
+const widths = [320, 650, 970]
+
+const words = "h1, h2, h3, p, dt, dd, strong, small, button, .badge, .total, .length, .rank, .what"
+
+const boxes = "html, dialog, [role=menu], .card, .banner, .alert, .badge, .data-table, button"
+
+// Returns each piece of text and its width, at every stop of the tour and on every size of screen.
+fn measure(names: Names, tag: Str) -> List<(Text, F64)> {
+  var measured = List<(Text, F64)>()
+  tour(names, tag: tag, tab => {
+    for width in widths {
+      tab.resize(width, 800)
+      expect not tab.overflows_horizontally(css(boxes))
+      (texts, places) = (tab.texts(css(words)), tab.bounding_boxes(css(words)))
+      expect texts.size == places.size
+      for i, text in texts { measured.push(("{text}, at {width}", places[i].width)) }
+    }
+  })
+
+  measured
+}
+
+const room_for_a_word = 85.0
+
+test "no name spills out of any screen, or squeezes the words beside it" {
+  set_time_limit(10m)
+  play(() => {
+    was = measure(Names { cleanup: "Autumn clean", person: "Al", job: "Floor" }, "1")
+    (title, name) = ("W".repeat(60), "W".repeat(100))
+    now = measure(Names { cleanup: title, person: name, job: title }, "2")
+    expect now.size == was.size
+
+    var squeezed = List<Text>()
+    for i, (text, width) in now {
+      least = if text.contains(title) { room_for_a_word } else { min(was[i].1, room_for_a_word) }
+      if width + 1.0 < least { squeezed.push(text) }
+    }
+
+    expect squeezed == []
   })
 }

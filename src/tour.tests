@@ -5,25 +5,23 @@ import ../share/details { Heading, Title }
 import ./account { joined }
 import ./cleanups
 import ./household { Household, gathered_as, kitchen_job }
-import ./main { play }
 
 pub data Names { cleanup: Text, person: Text, job: Text }
 
 // Ann and Bo are both called `names.person`, so each is shown with a place.
-pub fn tour(names: Names, look: fn(BrowserTab)) {
-  play(() => {
-    home = gathered_as(names.person, names.person, "Cy")
-    home.list([(names.job, 40), ("Oven", 60), ("Sink", 10), ("Bins", 50)])
-    for person in [home.ann, home.bo] { home.wish(person, [names.job]) }
-    home.rewrite(names.job, kitchen_job(names.job, 45))
+pub fn tour(names: Names, tag: Str = "", look: fn(BrowserTab)) {
+  home = gathered_as(names.person, names.person, "Cy", tag: tag)
+  home.list([(names.job, 40), ("Oven", 60), ("Sink", 10), ("Bins", 50)])
+  for person in [home.ann, home.bo] { home.wish(person, [names.job]) }
+  home.rewrite(names.job, kitchen_job(names.job, 45))
 
-    (ann, bo) = (home.tab_for(home.ann), home.tab_for(home.bo))
-    edit_at_once(home, names, ann, look)
-    plan(home, ann, bo, look)
-    run_draft(home, ann, look)
-    trade(home, names, ann, bo, look)
-    look_back(home, ann, bo, look)
-  })
+  (ann, bo) = (home.tab_for(home.ann), home.tab_for(home.bo))
+  edit_at_once(home, names, ann, look)
+  look(joined("Di{tag}").open_tab("/join/{home.code()}"))
+  plan(ann, bo, look)
+  run_draft(home, ann, look)
+  trade(home, names, ann, bo, look)
+  look_back(home, ann, bo, look)
 }
 
 fn press(tab: BrowserTab, target: Str) {
@@ -58,8 +56,7 @@ fn edit_at_once(home: Household, names: Names, ann: BrowserTab, look: fn(Browser
   press(ann, "Cancel")
 }
 
-fn plan(home: Household, ann: BrowserTab, bo: BrowserTab, look: fn(BrowserTab)) {
-  look(joined("Di").open_tab("/join/{home.code()}"))
+fn plan(ann: BrowserTab, bo: BrowserTab, look: fn(BrowserTab)) {
   for tab in [ann, bo] { look(tab) }
   look_and_close(ann, "Manage this cleanup", look)
   for item in [2, 4] {
@@ -73,8 +70,8 @@ fn plan(home: Household, ann: BrowserTab, bo: BrowserTab, look: fn(BrowserTab)) 
   press(ann, labeled("Take"))
   look(ann)
   bo.press_in(css(".ranked button[aria-label^=Move]"), "space")
+  bo.press("space")
   look(bo)
-  bo.press("escape")
   press(bo, labeled("Keep"))
 }
 
