@@ -79,6 +79,7 @@ Anyone can create an account. Whoever starts a cleanup is its *organizer*, and i
 - A cleanup's day is only a reminder. Nothing closes when it has passed.
 - Whoever plans a cleanup from a finished one organizes it. It has the same jobs and housemates, with whoever was first now last, and no offers or trades. It starts with no wish lists.
 - Each person can sort the free jobs as listed, by room (in the order that the job form offers rooms) or by length (shortest first). Ties stay as listed. The choice is kept in their page's address, and covers both the draft and the wish list tab.
+- Every screen stays readable from 320 pixels up, with any name that's allowed. A long name wraps, and the narrowest phones leave out the rooms' icons and the draft order's initials to make room.
 - On a phone, the draft's totals come before the free jobs.
 
 ### Bringing lists along

@@ -17,7 +17,11 @@
 }
 
 h1 { font-size: 2rem; font-weight: 800; letter-spacing: -0.02em }
-main, dialog { overflow-wrap: anywhere }
+main, dialog, #notices { overflow-wrap: anywhere }
+
+/* The look keeps these to one line, but they can have a person's name in them. */
+.banner > button, .summary .badge, [role=menuitem] { white-space: normal }
+[role=menuitem] { height: auto; overflow-wrap: anywhere }
 
 .stack > h2, .row > h2 { margin-block: 0 }
 .slim { max-width: 28rem }
@@ -131,10 +135,15 @@ main, dialog { overflow-wrap: anywhere }
 .banner > svg { width: 2.75rem; height: 2.75rem; color: var(--glove) }
 
 .banner > button {
+  max-width: 100%;
+  height: auto;
+  min-height: var(--control-height);
+  padding-block: 0.35rem;
   border-color: transparent;
   background: var(--glove);
   color: var(--on-glove);
   font-weight: 700;
+  line-height: 1.25;
 }
 
 .banner > button:focus-visible { outline: 2px solid white; outline-offset: 2px }
@@ -148,6 +157,11 @@ main, dialog { overflow-wrap: anywhere }
   .banner { gap: 0.75rem 1rem; padding: 1rem }
   .banner > div > h2 { font-size: 1.25rem }
   .banner > button { width: 100% }
+}
+
+/* The narrowest phones need this room for the names. */
+@media (max-width: 23rem) {
+  .room-icon, .lineup .face { display: none }
 }
 
 /* A printout is for the fridge door, so it has just the lists. */

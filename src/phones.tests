@@ -43,7 +43,8 @@ const widths = [320, 650, 970]
 
 const words = "h1, h2, h3, p, dt, dd, strong, small, button, .badge, .total, .length, .rank, .what"
 
-const boxes = "html, dialog, [role=menu], .card, .banner, .alert, .badge, .data-table, button"
+const boxes =
+  "html, #notices, dialog, [role=menu], .card, .banner, .alert, .badge, .data-table, button"
 
 // Returns each piece of text and its width, at every stop of the tour and on every size of screen.
 fn measure(names: Names, tag: Str) -> List<(Text, F64)> {

@@ -80,8 +80,13 @@ fn run_draft(home: Household, ann: BrowserTab, look: fn(BrowserTab)) {
   home.ann.send(home.opening())
   press(ann, "Draft")
   look(ann)
-  look_and_close(ann, css(".tile:first-child button"), look)
+  press(ann, css(".tile:first-child button"))
+  look(ann)
   home.ann.send(home.picking("Oven"))
+  wait(1s)
+  expect ann.has_text(css("#notices"), "This page changed before you could answer")
+  look(ann)
+  press(ann, "Dismiss")
   look_and_close(ann, css(".banner button"), look)
   look(ann)
   look(home.ann.open_tab("/"))

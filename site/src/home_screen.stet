@@ -45,18 +45,22 @@ view HomeScreen() at "/" in Shell {
 view SummaryCard(summary: Summary) {
   <li>
     <a class="card summary" href="/cleanups/{summary.id}">
-      <hgroup>
-        <h2>{summary.heading.name()}</h2>
-        <p>
-          if summary.heading.day is some(day) { "{locale.date(day)} · " }
-          "{summary.job_count.with_noun("job", "jobs")} · {hours_and_minutes(summary.minutes)}"
-        </p>
-      </hgroup>
-      <StageBadge summary={summary}/>
-      <div class="faces">
-        for housemate in summary.housemates { <Face housemate={housemate}/> }
+      <div class="top">
+        <hgroup>
+          <h2>{summary.heading.name()}</h2>
+          <p>
+            if summary.heading.day is some(day) { "{locale.date(day)} · " }
+            "{summary.job_count.with_noun("job", "jobs")} · {hours_and_minutes(summary.minutes)}"
+          </p>
+        </hgroup>
+        <StageBadge summary={summary}/>
       </div>
-      if summary.has_offer_waiting { <span class="badge for-me offer-mark">"Offer for you"</span> }
+      <div class="bottom">
+        <div class="faces">
+          for housemate in summary.housemates { <Face housemate={housemate}/> }
+        </div>
+        if summary.has_offer_waiting { <span class="badge for-me">"Offer for you"</span> }
+      </div>
     </a>
   </li>
 }
