@@ -1,8 +1,8 @@
 #!/usr/bin/env node
 // Runs the largest draft there can be, 12 housemates and 100 jobs, on the built server. Every pick
 // is compared with a plain model, and so are the offers and ticks that follow, up to the last trade
-// there can be. Its organizer then plans as many more as one account may, everyone brings their list
-// along to one of those, and it all has to outlast a kill.
+// there can be. Its organizer then plans as many more as one account may, everyone adds their old
+// list to a new wish in one of those, and it all has to outlast a kill.
 import assert from "node:assert/strict";
 import { spawn } from "node:child_process";
 import { once } from "node:events";
@@ -192,6 +192,9 @@ const oldLists = await listsIn(id);
 assert.deepEqual(oldLists.map((list) => list.length), people.map((person) => person.wishes.length));
 const removed = jobs[11];
 await call(organizer, "planning/remove_job", { id: nextId, seen: removed });
+const addedFirst = jobs[99];
+await Promise.all(people.map((it) => call(it, "wishes/wish", { id: nextId, seen: addedFirst })));
+const ownLists = await listsIn(nextId);
 const bringBack = (person) => call(person, "last_time/bring_back", { id: nextId });
 await Promise.all(people.filter((person) => person.wishes.length > 0).map(bringBack));
 
@@ -205,8 +208,9 @@ assert.deepEqual(picks.map((pick) => pick.holder_id), drafted.map((job) => idOf(
 assert.deepEqual(picks.map((pick) => pick.is_done), drafted.map((job) => job.isDone));
 assert.deepEqual((await board()).trades.map((trade) => trade.terms), trades);
 for (const person of people) await compareOffers(person);
-const withoutRemoved = (list) => list.filter((wish) => wish.job_id !== removed.id);
-assert.deepEqual(await listsIn(nextId), oldLists.map(withoutRemoved));
+const comesBack = (wish) => wish.job_id !== removed.id && wish.job_id !== addedFirst.id;
+const joinedLists = ownLists.map((own, seat) => [...own, ...oldLists[seat].filter(comesBack)]);
+assert.deepEqual(await listsIn(nextId), joinedLists);
 assert.deepEqual(await listsIn(id), oldLists);
 assert.equal((await call(people[11], "boards/mine", {})).length, 200);
 await assert.rejects(planAgain(), /400 .*up to 200 cleanups/);
