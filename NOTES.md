@@ -14,7 +14,7 @@ Anyone can create an account. Whoever starts a cleanup is its *organizer*, and i
 - A pick is final.
 - You make your own picks. Only the organizer can pick for you, and only by a run. They may run anyone's turn, with no wait or consent, and the replay names who ran it.
 - A run takes the highest-ranked free job on the list of whoever has the turn, skipping any wish that's on hold, and records how it was chosen.
-- A wish is for the job as its owner saw it. It's *on hold* while the job has another name (beyond case and spacing), another room, or more minutes than it had then. Moving it doesn't lift the hold.
+- A wish is for the job as its owner saw it. It's *on hold* while the job has another name (beyond case and extra spaces), another room, or more minutes than it had then. Moving it doesn't lift the hold.
 - Wishes saved before there were holds aside, a pick is called someone's wish only if they asked for that job, by that name, in that room, and at that length or longer.
 - With no usable wish, a run takes the longest free job that leaves them at or under an *even share*, which is all the jobs' minutes divided by the number of housemates, unrounded. If there's none, it takes the shortest. Ties go to the first listed. This looks at every free job, whether or not a wish for it is on hold.
 - A run that takes no wish puts you over an even share only if every free job would.
@@ -38,7 +38,7 @@ Anyone can create an account. Whoever starts a cleanup is its *organizer*, and i
 ### Who may see what
 - Nobody else can read your wish list, not even the organizer. But each run shows everyone what it took, so many runs can show a whole list.
 - Nobody else can tell whether you wished for a job, or whether a wish is on hold, except from what a run takes.
-- Everyone sees who has a list. That's the one exception: it gives the wish away in a cleanup that has only ever had one job.
+- Everyone sees who has a list. That's the one exception: it gives the wish away whenever there's only one job to wish for.
 - Nobody but its two people, not even the organizer, can tell that an offer was made, unless it's accepted. Every housemate sees every trade.
 - Only its housemates can see a cleanup. Someone who has its invitation link sees its name, its day, its organizer, and how many jobs and housemates it has.
 - Only the organizer is shown the invitation link.
@@ -59,7 +59,7 @@ Anyone can create an account. Whoever starts a cleanup is its *organizer*, and i
 
 ## Other rules
 - A draft needs two housemates and one job. It finishes when the last job is taken.
-- A cleanup has up to 12 housemates and 100 jobs, and a job takes 1 to 600 minutes. Two jobs in one room can't have the same name, whatever its case or spacing.
+- A cleanup has up to 12 housemates and 100 jobs, and a job takes 1 to 600 minutes. Two jobs in one room can't have the same name, whatever its case or extra spaces. Other spaces count, so "Bathtub" isn't "Bath tub".
 - Characters that don't show, such as a zero-width space, don't make the name of a job, a cleanup or a person non-empty or different. A name is saved as it was typed, and one that's already saved can be kept through other edits.
 - Unicode's invisible direction controls have no effect wherever the name of a job, a cleanup or a person is shown, even a saved one, outside a box for typing it. A Hebrew or Arabic name reads in its own direction, which is that of its first letter.
 - If a job, or a cleanup's name or day, is changed elsewhere while its form is open, the form says what's now saved.
@@ -73,7 +73,7 @@ Anyone can create an account. Whoever starts a cleanup is its *organizer*, and i
 - A pick, a run or the opening of a draft is refused if the jobs, the order or the picks have changed since that screen was drawn.
 - The replay says whether a run took a wish, the longest job within an even share, or the shortest left. A pick from before runs went by an even share keeps its explanation. Every run that took a wish took "the top usable wish on their list", so it never says whether one was on hold.
 - The bars give an even share to the nearest minute, though a run doesn't round it.
-- Two housemates may have the same name. Wherever a cleanup names housemates whose names differ at most in case or spacing, it adds their places in the order: "Sam (2)" and "Sam (3)". An invitation leaves the place out for someone who hasn't joined, since it would tell them a housemate's name. Nobody can change their name.
+- Two housemates may have the same name. Wherever a cleanup names housemates whose names differ at most in case or extra spaces, it adds their places in the order: "Sam (2)" and "Sam (3)". An invitation leaves the place out for someone who hasn't joined, since it would tell them a housemate's name. Nobody can change their name.
 - Someone whose own name is "Sam (2)" is shown as that, even if it matches what's shown for one of two Sams.
 - The organizer can delete a cleanup at any stage, for everyone.
 - A cleanup's day is only a reminder. Nothing closes when it has passed.
@@ -86,7 +86,7 @@ Anyone can create an account. Whoever starts a cleanup is its *organizer*, and i
 - In a cleanup that was planned from a finished one, last time's list comes back only when its owner presses the button for it, at the top of their wish list tab there. Until then it counts for nothing, in a run or in the next cleanup. Beside the button, the page says who organizes this cleanup, that they can run the list, and that everyone sees what a run takes.
 - Until the draft finishes, someone who had a list last time is offered the button whenever they have none here, or the old one has a job that's still listed and isn't on theirs, even a drafted one. Pressing it adds those jobs after the wishes that they have, so a second press adds nothing.
 - Last time's list is theirs as it stood when that draft finished, drafted jobs included. A removed job drops out, and a new one isn't added. Each wish still goes by the job as they saw it when they made it, so it may come back on hold.
-- They then show as having a list, even if all of its jobs have been removed.
+- Once they've pressed it, they show as having a list, even if all of its jobs have been removed.
 - Once it's back, it's an ordinary list, and stays if the earlier cleanup is deleted. If that's deleted first, nothing comes back.
 - Only the cleanup that this one was planned from counts, even if it finished before lists could come back. One that was planned before then gets no lists.
 - Someone who leaves and joins again has to ask for it again.

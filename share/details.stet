@@ -9,7 +9,7 @@ pub type Title = Text
   where not unicode.trim(it).is_empty() and it.char_count() <= 60,
     "Enter a name of up to 60 characters."
 
-// Names have the same key if they differ only in their case, their spacing or what doesn't show.
+// Names have the same key if they differ only in their case, extra spaces or what doesn't show.
 pub fn name_key(name: Str) -> Text {
   claim never panics
   claim terminates

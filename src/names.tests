@@ -15,7 +15,7 @@ fn shown(names: [state.UserName]) -> List<Text> {
   names_in(db, Draft { order: List.filled_by(names.size, place => "{place}") })
 }
 
-test "names get their places only if they differ at most in case, spacing or what doesn't show" {
+test "names get their places only if they differ at most in case, extra spaces or invisibles" {
   expect shown(["Sam", "Ann", "SAM", "Sam\u{200b}", "Sámi"])
     == ["Sam (1)", "Ann", "SAM (3)", "Sam\u{200b} (4)", "Sámi"]
   expect shown(["Jo  Ann", "Jo", "jo ann"]) == ["Jo  Ann (1)", "Jo", "jo ann (3)"]

@@ -57,7 +57,7 @@ pub view JobEditor(id: Text, job: Job, on.close) {
       <label>"Room" <select value={edit @details.room}><RoomOptions/></select></label>
       <Field label="Length in minutes" inputmode="numeric" value={edit @details.minutes} required/>
       <small class="muted">
-        "Another name, another room or more minutes puts wishes for this job on hold, until their owners keep them. Fewer minutes, or a change of case or spacing, doesn't."
+        "Another name, another room or more minutes puts wishes for this job on hold, until their owners keep them. Fewer minutes, a change of case or extra spaces don't."
       </small>
       <footer>
         <button type="button" on.click={on.close()}>"Cancel"</button>
