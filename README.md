@@ -111,7 +111,7 @@ These proofs don't hide what a run takes, or who has a list. Both can give wishe
 - That wishes, job names and picks' explanations from earlier releases still work. Those tests call the functions, and don't open an old release's files.
 - That a stranger can't tell whether a cleanup exists, and that nobody is sent another's email address.
 - That the whole server, with its sign-in, gives away nothing of a wish list before, during or after a draft, or once it has come back. That comparison doesn't reach the last step of a password reset, which reads no list.
-- That it gives the organizer no sign of an offer between two others, whether that's open, declined, lapsed or withdrawn. That comparison leaves out the same step, and four calls that a finished draft refuses.
+- That it gives the organizer no sign of an offer between two others, whether that's open, declined, lapsed or withdrawn. That comparison leaves out the same step, and five calls that a finished draft refuses.
 - Accounts, old screens, lost replies, crashes and restarts.
 - People acting at once. Ten races are each run in every order in which their calls could start, with a sample of about ten schedules for each order.
 - The page, including its totals, bars, checklists, offers, sorting and replay, the replay's words for a run, its marks on wishes that are on hold, that it keeps a half-typed job, and that a pick, a wish or an answer to an offer is sent with what was shown.
