@@ -23,7 +23,8 @@ pub data Household { id: Text, ann: TestClient, bo: TestClient, cy: TestClient }
 // Ann organizes a cleanup with no jobs yet. The order is Ann, Bo, Cy.
 pub fn gathered() -> Household { gathered_as("Ann", "Bo", "Cy") }
 
-// The same, but they've joined under these names. A second household needs a `tag` for its addresses.
+// The same, but they've joined under these names. A second household needs a `tag` for its
+// addresses.
 pub fn gathered_as(anns: Str, bos: Str, cys: Str, tag: Str = "") -> Household {
   ann = joined_as(anns, "Ann{tag}")
   id = ann.send(Server.cleanups.start(Heading { title: "Spring clean", day: none }))
