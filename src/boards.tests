@@ -53,6 +53,18 @@ test "the organizer can go back to planning, until the first pick" {
   })
 }
 
+test "a link to a tab that this stage lacks opens on the first of those that it has" {
+  play(() => {
+    is_finished = each(false, true)
+    (home, linked) = if is_finished { (drafted(), "wishes") } else { (planned(), "replay") }
+    tabs: List<Text> = if is_finished { ["Checklist", "Replay"] } else { ["Plan", "My wish list"] }
+    tab = home.ann.open_tab("/cleanups/{home.id}?tab={linked}")
+    expect tab.texts(css("[role=tab]")) == tabs
+    expect tab.texts(css("[role=tab][aria-selected=true]")) == tabs[..1]
+    expect tab.is_visible(if is_finished { "Plan the next one" } else { "What needs doing?" })
+  })
+}
+
 test "the draft room shows the totals, their bars, the jobs left and the latest picks" {
   play(() => {
     home = opened()
@@ -80,6 +92,23 @@ test "the draft room shows the totals, their bars, the jobs left and the latest 
     expect home.cy.open_tab("/").texts(css(".summary p, .summary .badge"))
       == ["6 jobs · 2 h 45 min", "Your pick"]
     expect home.ann.open_tab("/").texts(css(".summary .badge")) == ["Cy's pick"]
+  })
+}
+
+test "an organizer who has the turn is offered a run only once they have a list" {
+  play(() => {
+    home = two_with([("Oven", 60), ("Tiles", 35)])
+    home.ann.send(home.opening())
+    (ann, buttons) = (home.tab_for(home.ann), css(".banner button"))
+    expect ann.is_visible("The line is an even share, 48 min.")
+    expect ann.is_visible("It's your pick") and ann.count(buttons) == 0
+
+    home.wish(home.ann, ["Tiles"])
+    wait(2s)
+    expect ann.texts(buttons) == ["Run my wish list"]
+    for label in ["Run my wish list", "Make the pick", "Replay"] { ann.click(label) }
+    expect home.picks() == ["Ann Tiles wish_list"]
+    expect ann.is_visible("The top usable wish on their list, which Ann ran.")
   })
 }
 

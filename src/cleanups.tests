@@ -1,10 +1,10 @@
 import tasks
-import test_tabs { css, open_tab }
+import test_tabs { css, open_tab, wait }
 import time
 import server/scenarios
 import ./account { join_by_form, joined }
 import ./checklist
-import ./household { drafted, opened }
+import ./household { drafted, gathered, opened }
 import ./housemates
 import ./main { play }
 
@@ -35,6 +35,20 @@ test "someone starts a cleanup, renames it and deletes it" with test_tabs {
     tab.click("Delete this cleanup")
     tab.click("Delete")
     expect tab.address() == "/" and tab.is_visible("Nothing to clean yet")
+  })
+}
+
+test "the form for the name and day says what they've become on another device" with test_tabs {
+  play(() => {
+    home = gathered()
+    ann = home.tab_for(home.ann)
+    for label in ["Manage this cleanup", "Change the name or day"] { ann.click(label) }
+    expect ann.count(css("dialog .alert")) == 0
+
+    moving_out = Heading { title: "Moving out", day: time.Date.parse("2027-03-06") }
+    _ = home.ann.send(Server.cleanups.rename(home.id, Edit.of(home.board().heading, moving_out)))
+    wait(2s)
+    expect ann.texts(css("dialog .alert")) == ["This is now saved as Moving out, on Mar 6, 2027."]
   })
 }
 

@@ -2,7 +2,7 @@ import tasks
 import test_tabs { css, open_tab, wait }
 import server/scenarios { stored_rows }
 import ./account { join_by_form, joined }
-import ./household { gathered, planned, race, refusal }
+import ./household { gathered, opened, planned, race, refusal }
 import ./main { play }
 import ./boards
 import ./wishes
@@ -124,6 +124,21 @@ test "a newcomer follows the link, creates an account, joins and leaves" with te
     di.click("Leave this cleanup")
     di.click("Leave")
     expect di.is_visible("Nothing to clean yet")
+  })
+}
+
+test "once the draft has opened, the link leads a housemate in, and lets nobody else join"
+    with test_tabs {
+  play(() => {
+    home = opened()
+    link = "/join/{home.code()}"
+    bo = home.bo.open_tab(link)
+    bo.click("You're in. Open it")
+    expect bo.address() == "/cleanups/{home.id}"
+
+    di = joined("Di").open_tab(link)
+    expect di.is_visible("This draft has already opened, so it's too late to join.")
+    expect di.count(css(".invitation button, .invitation a")) == 0
   })
 }
 

@@ -376,6 +376,20 @@ test "the button is offered again once a wish is taken off, and two presses add 
   })
 }
 
+test "the button is offered for a job that has been drafted, which comes back unseen"
+    with test_tabs {
+  play(() => {
+    next = planned_by_bo()
+    next.wish(next.cy, ["Floor"])
+    next.bo.send(next.opening())
+    next.bo.send(next.picking("Fridge"))
+    cy = wish_tab(next, next.cy)
+    cy.click(ask_button)
+    expect ranking(cy) == ["Floor"] and not cy.is_visible(ask_button)
+    expect next.wishes_of(next.cy) == ["Floor", "Fridge"]
+  })
+}
+
 test "a wish that's already there keeps its place, and goes by the job as it was seen this time"
     with test_tabs {
   play(() => {

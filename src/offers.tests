@@ -370,6 +370,21 @@ test "both see an offer and its totals, and its recipient accepts after confirmi
   })
 }
 
+test "an offer stays open through another trade, and its card follows the totals" with test_tabs {
+  play(() => {
+    home = drafted()
+    home.bo.send(home.offering("Ann", ["Sink"], []))
+    ann = home.tab_for(home.ann)
+    offered: List<Text> = ["Bo offers you a trade", "nothing", "Sink (Kitchen, 10 min)"]
+    expect cards(ann) == offered + ["Bo from 70 to 60 min, and Ann from 40 to 50 min."]
+
+    home.bo.send(home.accepting(home.offer(home.cy, "Bo", ["Floor"], [])))
+    wait(2s)
+    expect cards(ann) == offered + ["Bo from 90 to 80 min, and Ann from 40 to 50 min."]
+    expect ann.is_enabled("Accept Bo's offer")
+  })
+}
+
 test "a sender is told of an offer that was declined or lapsed, and can withdraw another"
     with test_tabs {
   play(() => {

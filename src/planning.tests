@@ -35,6 +35,23 @@ test "the organizer adds, edits and removes jobs, and a housemate watches" with 
   })
 }
 
+test "the common jobs start open only if none is listed, and one that reads alike is disabled"
+    with test_tabs {
+  play(() => {
+    home = gathered()
+    (ann, open_ideas) = (home.tab_for(home.ann), css("details[open] > summary"))
+    expect ann.texts(open_ideas) == ["Common jobs"]
+
+    home.list([("MOP THE  FLOORS", 45)])
+    wait(2s)
+    expect ann.texts(open_ideas) == ["Common jobs"]
+    expect ann.is_disabled("Add Mop the floors") and not ann.is_disabled("Add Scrub the oven")
+
+    later = home.tab_for(home.ann)
+    expect later.is_visible("Common jobs") and later.count(open_ideas) == 0
+  })
+}
+
 fn new_job_form(tab: BrowserTab) -> List<Text> {
   ["New job", "Room", "Minutes for the new job"].map(field => tab.value(field))
 }
