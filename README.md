@@ -6,7 +6,7 @@ A household divides a big cleanup by taking turns picking jobs. One housemate li
     stet test    # needs Node 22.15 or later, and Chromium
     stet prove
 
-Start reading at src/draft.stet, which is the draft itself, and then src/offers.stet, for trades, and src/last_time.stet, for lists that come back. src/state.stet and src/rules.stet hold every save to the rules, and src/access.stet says who may see and do what. The page is in site/, and share/ has what both sides use.
+Start reading at src/draft.stet, which is the draft itself, and then src/offers.stet, for trades, and src/last_time.stet, for lists that come back. src/state.stet and src/rules/ hold every save to the rules, and src/access.stet says who may see and do what. The page is in site/, and share/ has what both sides use.
 
 ## Limits
 - Each run shows everyone what it took, so many runs can show a whole wish list, in order. Any housemate can do that to last time's list, in a cleanup that they plan for the purpose, but only if its owner presses the button to bring it back there. The organizer can change after that press.

@@ -6,7 +6,7 @@ import server/store
 import ../share/details { Heading, check_shows }
 import ./state { Cleanup, State, WishList }
 import ./draft { Draft }
-import ./rules { max_cleanups_started }
+import ./rules/plan_rules { max_cleanups_started }
 import ./access
 
 // Returns the new cleanup's id.

@@ -5,7 +5,7 @@ import server/backend { Now, User }
 import ../share/trades { Offer, OfferStatus, ShownOffer, Terms, Trade, max_trades }
 import ./access
 import ./names { name_in }
-import ./rules { could_be_traded }
+import ./rules/trade_rules { are_unticked_jobs_of, could_be_traded }
 import ./state { Cleanup, SavedOffer, State }
 
 // The offers that are waiting for the user, and then those of their own that aren't closed.
@@ -184,7 +184,7 @@ fn check_trade(db: State, cleanup: Cleanup, sender_id: Text, recipient_id: Text,
 }
 
 fn check_jobs(db: State, cleanup: Cleanup, numbers: [Int], holder_id: Text) {
-  claim succeeds == rules.are_unticked_jobs_of(cleanup, numbers, holder_id)
+  claim succeeds == are_unticked_jobs_of(cleanup, numbers, holder_id)
 
   for number in numbers {
     pick = cleanup.draft.pick_numbered(number)

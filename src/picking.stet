@@ -4,8 +4,9 @@ import calls
 import server/backend { Now, User }
 import ../share/board { Position }
 import ./access
-import ./draft { Draft, Pick, is_among }
+import ./draft { Draft, is_among }
 import ./names { name_in }
+import ./rules/pick_rules { new_pick }
 import ./state { Cleanup, State }
 
 export mutation pick(user: User, now: Now, edit db: State, id: Text, seen: Position, job_id: Text) {
@@ -38,7 +39,7 @@ export mutation run_wish_list(user: User, now: Now, edit db: State, id: Text, se
       and is_drafting_at(was.draft, seen)
       and was.organizer_id == user.id)
 
-  // `State.rules` then settles who got which job, and how.
+  // rules/pick_rules.stet then settles who got which job, and how.
   claim if succeeds {
     new_pick(old db, db, id) is some(made) and made.method is not :in_person
   }
@@ -64,10 +65,4 @@ fn turn_at(cleanup: Cleanup, seen: Position) -> Text {
 
 spec fn is_drafting_at(draft: Draft, seen: Position) -> Bool {
   draft.stage() is :drafting and draft.is_at(seen)
-}
-
-// The pick that a change has added to this cleanup.
-spec fn new_pick(before: State, after: State, id: Text) -> Pick? {
-  (some(was), some(now)) = (before.cleanups.row(id), after.cleanups.row(id)) else return none
-  now.draft.picks.get(was.draft.picks.size)
 }

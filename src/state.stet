@@ -1,16 +1,22 @@
-// What the server saves, and the rules that it follows. Rows are held in memory, and each change is
-// synced to a log on disk before the reply is sent.
+// What the server saves. Rows are held in memory, and each change is synced to a log on disk before
+// the reply is sent. It first has to pass the rules in rules/.
 import calls
 import server/members
 import server/private_rows { Private }
 import server/saved_state
 import server/store
 import ../share/board { Position }
-import ../share/details { Heading, looks_blank }
+import ../share/details { Heading }
 import ../share/ranking { Wish }
 import ../share/trades { Offer, OfferStatus, Terms, Trade, holder_after, max_trades }
 import ./draft { Draft }
-import ./rules
+import ./rules/name_rules
+import ./rules/pick_rules
+import ./rules/plan_rules
+import ./rules/saves { Save }
+import ./rules/tick_rules
+import ./rules/trade_rules
+import ./rules/wish_rules
 
 // A form shows the message that follows each `where`.
 pub type UserName = Text
@@ -94,7 +100,7 @@ pub fn Cleanup.set_done(edit self, job_id: Text, is_done: Bool) {
     @done_job_ids.has(id) == if id == job_id { is_done } else { (old @done_job_ids).has(id) }
   }
 
-  claim rules.counts_ticks_and_trades(old self, self)
+  claim trade_rules.counts_ticks_and_trades(old self, self)
 
   if is_done and not @done_job_ids.has(job_id) { @lapse_offers_of(@draft.numbers_of(job_id)) }
   @done_job_ids = @done_job_ids.filter(other => other != job_id)
@@ -104,9 +110,9 @@ pub fn Cleanup.set_done(edit self, job_id: Text, is_done: Bool) {
 pub fn Cleanup.add_trade(edit self, trade: Trade) {
   claim identical(self, Cleanup { ..old self, trades: @trades, versions: @versions })
   claim @trades == old @trades + [trade]
-  claim rules.counts_ticks_and_trades(old self, self)
+  claim trade_rules.counts_ticks_and_trades(old self, self)
   claim if (old self).has_sound_trades()
-      and rules.could_be_traded(old self, trade.sender_id, trade.recipient_id, trade.terms) {
+      and trade_rules.could_be_traded(old self, trade.sender_id, trade.recipient_id, trade.terms) {
     @has_sound_trades()
   }
 
@@ -269,216 +275,28 @@ pub State is saved_state.Stored {
   keeps_members = true
   keeps_jobs = true
 
-  // This runs after every change. If a rule is broken, nothing is saved. Each `proved require` has
-  // the prover show that no mutation ever breaks that rule.
+  // This runs after every change. If a rule is broken, nothing is saved.
   fn rules(before: State, after: State, edit tx: saved_state.Tx) {
-    State { names, cleanups, wish_lists, offers } = after
+    // A new table won't compile until it's listed here.
+    State { names: _, cleanups: _, wish_lists: _, offers: _ } = after
 
-    only_own_name = names.all_changes(before.names, (user_id, _, _) => user_id == tx.user_id)
-    tx.guard_rule("nobody sets someone else's name", only_own_name)
+    save = Save { before, after, user_id: tx.user_id }
+    name_rules.check(save, edit tx)
+    pick_rules.check(save, edit tx)
+    plan_rules.check(save, edit tx)
+    tick_rules.check(save, edit tx)
+    wish_rules.check(save, edit tx)
+    trade_rules.check(save, edit tx)
 
-    names_show = names.all_new_values(before.names, name => name, name => not looks_blank(name))
-      and cleanups.all_changes(
-        before.cleanups,
-        (_, was, now) => rules.gives_no_blank_name(was, now),
-      )
-    tx.guard_rule("no new name looks blank", names_show)
-
-    is_final = cleanups.all_changes(before.cleanups, (_, was, now) => rules.keeps_picks(was, now))
-    kept_final = tx.keeps_rule("a pick is final", is_final)
-    proved require kept_final
-
-    is_once =
-      cleanups.all_changes(before.cleanups, (_, was, now) => rules.picks_a_free_job(was, now))
-    kept_once = tx.keeps_rule("a job is drafted only once", is_once)
-    proved require kept_once
-
-    is_in_turn =
-      cleanups.all_changes(before.cleanups, (_, was, now) => rules.picks_in_turn(was, now))
-    kept_in_turn = tx.keeps_rule("each pick goes to whoever has the turn", is_in_turn)
-    proved require kept_in_turn
-
-    is_own = cleanups.all_changes(before.cleanups, (_, was, now) => {
-      rules.is_pickers_to_make(was, now, tx.user_id)
-    })
-
-    kept_own = tx.keeps_rule("only the organizer picks for someone else", is_own)
-    proved require kept_own
-
-    is_run = cleanups.all_changes(before.cleanups, (id, was, now) => {
-      rules.could_be_a_run(was, now, owner_id => before.wish_lists.has((id, owner_id)))
-    })
-
-    kept_run = tx.keeps_rule("a run takes a wish or goes by an even share", is_run)
-    proved require kept_run
-
-    is_fixed =
-      cleanups.all_changes(before.cleanups, (_, was, now) => rules.keeps_an_open_plan(was, now))
-    kept_fixed = tx.keeps_rule("an open draft keeps its jobs and order", is_fixed)
-    proved require kept_fixed
-
-    is_organized = cleanups.all_changes(before.cleanups, (_, was, now) => {
-      rules.is_planned_by_organizer(was, now, tx.user_id)
-    })
-
-    kept_organized = tx.keeps_rule("only the organizer changes the plan", is_organized)
-    proved require kept_organized
-
-    has_joined = cleanups.all_changes(before.cleanups, (_, was, now) => {
-      rules.seats_only_joiners(before, was, now, tx.user_id)
-    })
-
-    kept_joined = tx.keeps_rule("nobody is in the order without having joined", has_joined)
-    proved require kept_joined
-
-    is_counted = cleanups.all_changes(before.cleanups, (_, was, now) => {
-      rules.counts_against_its_starter(after, was, now, tx.user_id)
-    })
-
-    kept_counted = tx.keeps_rule("nobody starts more than their share of cleanups", is_counted)
-    proved require kept_counted
-
-    is_relinked = cleanups.all_changes(before.cleanups, (_, was, now) => {
-      rules.replaces_link_on_removal(was, now, tx.user_id)
-    })
-
-    kept_relinked = tx.keeps_rule("removing a housemate replaces the link", is_relinked)
-    proved require kept_relinked
-
-    is_own_tick = cleanups.all_changes(before.cleanups, (_, was, now) => {
-      rules.is_ticked_by_holder(was, now, tx.user_id)
-    })
-
-    kept_own_tick = tx.keeps_rule("only its holder or the organizer ticks off a job", is_own_tick)
-    proved require kept_own_tick
-
-    // Someone else may only delete a list, and only along with its owner's place in the cleanup.
-    only_own_list = wish_lists.all_changes(before.wish_lists, ((id, owner_id), _, list) => {
-      if list is some(saved) { return owner_id == tx.user_id and saved.owner == owner_id }
-      owner_id == tx.user_id or cleanups.get(id)?.draft.order.has(owner_id) != true
-    })
-
-    kept_own_list = tx.keeps_rule("only its owner changes a wish list", only_own_list)
-    proved require kept_own_list
-
-    is_housemates = wish_lists.all_changes(before.wish_lists, ((id, owner_id), _, list) => {
-      list is none or cleanups.get(id)?.draft.order.has(owner_id) == true
-    })
-
-    kept_housemates = tx.keeps_rule("only a housemate saves a wish list", is_housemates)
-    proved require kept_housemates
-
-    // So a pick, say, can't cost whoever makes it their wishes.
-    is_by_itself = wish_lists.all_changes(before.wish_lists, ((id, owner_id), _, _) => {
-      cleanups.get(id) == before.cleanups.get(id)
-        or cleanups.get(id)?.draft.order.has(owner_id) != true
-    })
-
-    kept_by_itself =
-      tx.keeps_rule("a change to a cleanup keeps its housemates' lists", is_by_itself)
-    proved require kept_by_itself
-
-    is_erased = cleanups.all_changes(before.cleanups, (id, was, now) => {
-      rules.leaves_no_list_behind(was, now, owner_id => wish_lists.has((id, owner_id)))
-    })
-
-    kept_erased = tx.keeps_rule("a wish list goes when its owner does", is_erased)
-    proved require kept_erased
-
-    is_frozen = wish_lists.all_changes(before.wish_lists, ((id, _), _, _) => {
-      not cleanups.has(id) or before.cleanups.get(id)?.draft.stage() != :finished
-    })
-
-    kept_frozen = tx.keeps_rule("a finished draft keeps its wish lists", is_frozen)
-    proved require kept_frozen
-
-    has_origin = cleanups.all_changes(before.cleanups, (_, was, now) => {
-      rules.keeps_its_origin(before, was, now, tx.user_id)
-    })
-
-    kept_origin = tx.keeps_rule("a cleanup is planned from one finished draft", has_origin)
-    proved require kept_origin
-
-    is_own_offer = offers.all_changes(before.offers, ((id, sender_id, recipient_id), was, now) => {
-      saved = now else return not cleanups.has(id)
-      rules.is_theirs_to_change(was, saved, tx.user_id == sender_id, tx.user_id == recipient_id)
-    })
-
-    kept_own_offer =
-      tx.keeps_rule("its sender makes an offer, and its recipient answers", is_own_offer)
-    proved require kept_own_offer
-
-    is_kept = cleanups.all_changes(before.cleanups, (_, was, now) => rules.keeps_trades(was, now))
-    kept_trades = tx.keeps_rule("a trade is final", is_kept)
-    proved require kept_trades
-
-    is_tradable = cleanups.all_changes(
-      before.cleanups,
-      (_, was, now) => rules.trades_own_unticked_jobs(was, now),
-    )
-    kept_tradable = tx.keeps_rule("two housemates trade their own unticked jobs", is_tradable)
-    proved require kept_tradable
-
-    is_agreed = cleanups.all_changes(before.cleanups, (id, was, now) => {
-      rules.trades_as_agreed(before, id, was, now, tx.user_id)
-    })
-
-    kept_agreed = tx.keeps_rule("a trade is an open offer that its recipient accepts", is_agreed)
-    proved require kept_agreed
-
-    is_lapsed = cleanups.all_changes(
-      before.cleanups,
-      (_, was, now) => rules.counts_ticks_and_trades(was, now),
-    )
-    kept_lapsed = tx.keeps_rule("a tick or a trade lapses the offers of its jobs", is_lapsed)
-    proved require kept_lapsed
-
-    is_current = offers.all_changes(before.offers, ((id, sender_id, recipient_id), was, now) => {
-      made = now else return true
-      was?.number == made.number
-        or (cleanups.get(id) is some(cleanup)
-          and rules.is_made_in(cleanup, sender_id, recipient_id, made))
-    })
-
-    kept_current = tx.keeps_rule("a new offer is of a trade that could be made now", is_current)
-    proved require kept_current
-
-    leaves_no_offer = cleanups.all_changes(
-      before.cleanups,
-      (id, _, now) => now is not none or offers.count_under(id) == 0,
-    )
-    kept_no_offer = tx.keeps_rule("offers go when their cleanup does", leaves_no_offer)
-    proved require kept_no_offer
-
+    // No mutation is ever stopped by the invariants below.
     if not tx.skips_proof {
-      // These are only proved, since checking them would mean opening someone's wish list.
-      proved require every id: Text { rules.calls_it_a_wish_only_if_asked(before, after, id) }
-      proved require every id: Text { rules.goes_over_a_share_only_if_it_must(before, after, id) }
-      proved require every id: Text { rules.follows_the_wish_list(before, after, id) }
-      proved require every key: (Text, Text) { rules.repeats_no_wish(before, after, key.0, key.1) }
-      proved require every key: (Text, Text) {
-        rules.records_each_new_wish(before, after, key.0, key.1)
-      }
-
-      proved require every ids: (Text, Text) {
-        rules.changes_one_cleanup(before, after, ids.0, ids.1)
-      }
-
-      // No mutation is ever stopped by the invariants below.
       proved require if before.is_valid() { after.is_valid() }
     }
   }
 
   // This runs after every change too, and on all the rows that another release has saved.
   fn invariants(before: State, after: State, edit checks: saved_state.Checks) {
-    State { cleanups, .. } = after
-
-    are_sound =
-      cleanups.all_changes(before.cleanups, (_, _, now) => now?.draft.has_sound_picks() != false)
-    checks.guard_rule("each pick gives a housemate a different job of an open draft", are_sound)
-
-    are_even = cleanups.all_changes(before.cleanups, (_, _, now) => now?.draft.is_even() != false)
-    checks.guard_rule("nobody is ahead by more than the longest job", are_even)
+    pick_rules.check_invariants(before, after, edit checks)
 
     // A start has an empty `before`. The prover can't follow the guards above there, so this walks
     // the rows for it.

@@ -1,7 +1,8 @@
 // What the rules on every save come to for the people who trade. Each proof starts from a change
 // that those rules allow, whichever mutation made it, and shows that some harm can't follow.
 import ../share/trades { Terms }
-import ./rules
+import ./rules/pick_rules
+import ./rules/trade_rules
 import ./state { Cleanup, SavedOffer, State }
 
 // Nobody gains or loses a job that's ticked off, or without their say: one of its two holders had
@@ -14,9 +15,9 @@ pub proof fn only_agreed_jobs_move(
   user_id: Text,
   number: Int,
 ) {
-  require rules.keeps_picks(was, now), rules.keeps_trades(was, now)
-  require rules.trades_own_unticked_jobs(was, now)
-  require rules.trades_as_agreed(db, id, was, now, user_id)
+  require pick_rules.keeps_picks(was, now), trade_rules.keeps_trades(was, now)
+  require trade_rules.trades_own_unticked_jobs(was, now)
+  require trade_rules.trades_as_agreed(db, id, was, now, user_id)
   claim if was.holder_of(number) is some(loser) and now.holder_of(number) != loser {
     not was.is_done(number)
       and now.holder_of(number) is some(gainer)
@@ -35,7 +36,7 @@ spec fn open_terms(db: State, cleanup: Cleanup, key: (Text, Text, Text)) -> Term
 }
 
 pub proof fn holder_follows_trades(was: Cleanup, now: Cleanup, number: Int) {
-  require rules.keeps_picks(was, now), rules.keeps_trades(was, now)
+  require pick_rules.keeps_picks(was, now), trade_rules.keeps_trades(was, now)
   claim if 1 <= number <= was.draft.picks.size {
     now.holder_of(number) == match now.trades.get(was.trades.size) {
       some(trade) if trade.terms.gives.has(number) => some(trade.recipient_id)
@@ -52,14 +53,14 @@ pub proof fn a_new_offer_is_not_ahead(
   recipient_id: Text,
   offer: SavedOffer,
 ) {
-  require rules.is_made_in(cleanup, sender_id, recipient_id, offer)
+  require trade_rules.is_made_in(cleanup, sender_id, recipient_id, offer)
   claim is_not_ahead(offer, cleanup)
 }
 
 // An offer lapses when one of its jobs is ticked off or changes hands, and no change reopens it.
 pub proof fn offers_lapse_for_good(offer: SavedOffer, was: Cleanup, now: Cleanup) {
-  require rules.keeps_picks(was, now), rules.keeps_trades(was, now)
-  require rules.counts_ticks_and_trades(was, now), is_not_ahead(offer, was)
+  require pick_rules.keeps_picks(was, now), trade_rules.keeps_trades(was, now)
+  require trade_rules.counts_ticks_and_trades(was, now), is_not_ahead(offer, was)
   claim is_not_ahead(offer, now)
   claim if offer.status(now) is :open { offer.status(was) is :open }
   claim if offer.status(now) is :open {
@@ -69,7 +70,7 @@ pub proof fn offers_lapse_for_good(offer: SavedOffer, was: Cleanup, now: Cleanup
     }
   }
 
-  prove every number in 1..=was.draft.picks.size { rules.is_counted(was, now, number) }
+  prove every number in 1..=was.draft.picks.size { trade_rules.is_counted(was, now, number) }
 }
 
 spec fn is_not_ahead(offer: SavedOffer, cleanup: Cleanup) -> Bool {
