@@ -1,5 +1,5 @@
-// These tests break each rule in `State.rules` on purpose. The mutations never do, so nothing else
-// would notice if a rule were weakened or removed.
+// These tests break each rule in rules/ on purpose. The mutations never do, so nothing else would
+// notice if a rule were weakened or removed.
 import ../share/jobs { Method }
 import ./draft { Choice, Pick, job_of, open_draft }
 
@@ -11,10 +11,10 @@ fn broken_rule(before: State, user_id: Str, make_edit: fn(edit State)) -> Text {
   if tx.broken_rule is some(rule) { "{rule.text()}" } else { "" }
 }
 
-test "nobody sets someone else's name" {
-  expect broken_rule(State {}, "ann", db => db.names.put("ann", "Ann")) == ""
-  expect broken_rule(State {}, "bo", db => db.names.put("ann", "Ann"))
-    == "nobody sets someone else's name"
+// A cleanup as it is when they start it, with nobody else in it.
+fn started_by(user_id: Str, invitation_code: Str = "next") -> Cleanup {
+  (heading, draft) = (Heading { title: "Spring clean", day: none }, Draft { order: [user_id] })
+  Cleanup { heading, organizer_id: user_id, invitation_code, draft, starter_id: user_id }
 }
 
 // Cy organizes, and has taken job 0. Ann and Bo tie on no minutes, and Ann is earlier in the order.
@@ -22,8 +22,12 @@ test "nobody sets someone else's name" {
 fn mid_draft() -> State {
   var db = State {}, draft = open_draft([30, 30, 30])
   draft.picks.push(pick_of("0", "cy", :in_person, "cy"))
-  heading = Heading { title: "Spring clean", day: none }
-  db.cleanups.insert("1", Cleanup { heading, organizer_id: "cy", invitation_code: "code", draft })
+  db.cleanups.insert("1", Cleanup {
+    ..started_by("cy", invitation_code: "code"),
+    draft,
+    starter_id: none,
+  })
+
   db.wish_lists.put(("1", "ann"), Private("ann", list_of("1")))
   db
 }
@@ -59,6 +63,37 @@ fn rule_against(user_id: Str, before: State = mid_draft(), make_edit: fn(edit Cl
     _ = db.cleanups.update("1", cleanup => make_edit(edit cleanup))
   })
 }
+
+fn rule_against_adding(user_id: Str, before: State, next: Cleanup) -> Text {
+  broken_rule(before, user_id, db => db.cleanups.insert("2", next))
+}
+
+// ## Names
+
+test "nobody sets someone else's name" {
+  expect broken_rule(State {}, "ann", db => db.names.put("ann", "Ann")) == ""
+  expect broken_rule(State {}, "bo", db => db.names.put("ann", "Ann"))
+    == "nobody sets someone else's name"
+}
+
+test "no new name looks blank, though a saved one may" {
+  rule = "no new name looks blank"
+  expect broken_rule(State {}, "ann", db => db.names.put("ann", "\u{ad}")) == rule
+  expect rule_against("cy", it => { it.heading.title = "\u{200b}" }) == rule
+  expect rule_against("cy", still_planning(), it => { it.draft.jobs[0].title = "\u{200b}" }) == rule
+  unnamed = Cleanup { ..started_by("di"), heading: Heading { title: "\u{200b}", day: none } }
+  expect rule_against_adding("di", State {}, unnamed) == rule
+
+  var saved = still_planning()
+  _ = saved.cleanups.update("1", it => {
+    it.heading.title = "\u{200b}"
+    it.draft.jobs[0].title = "\u{200b}"
+  })
+
+  expect rule_against("cy", saved, it => { it.draft.jobs[0].minutes = 5 }) == ""
+}
+
+// ## Picks
 
 fn rule_against_pick(job_id: Str, housemate_id: Str, method: Method, made_by: Str) -> Text {
   rule_against(made_by, it => it.draft.picks.push(pick_of(job_id, housemate_id, method, made_by)))
@@ -123,6 +158,8 @@ test "a run can't be put down to a list that isn't there, or misname the job tha
   }
 }
 
+// ## The plan
+
 test "an open draft keeps its jobs and order" {
   rule = "an open draft keeps its jobs and order"
   expect rule_against("cy", it => it.draft.order.reverse()) == rule
@@ -146,23 +183,6 @@ test "only the organizer changes the plan, though others can join it and leave i
   expect broken_rule(planning, "bo", db => db.cleanups.remove("1")) == rule
 }
 
-test "no new name looks blank, though a saved one may" {
-  rule = "no new name looks blank"
-  expect broken_rule(State {}, "ann", db => db.names.put("ann", "\u{ad}")) == rule
-  expect rule_against("cy", it => { it.heading.title = "\u{200b}" }) == rule
-  expect rule_against("cy", still_planning(), it => { it.draft.jobs[0].title = "\u{200b}" }) == rule
-  unnamed = Cleanup { ..cleanup_for_di("0"), heading: Heading { title: "\u{200b}", day: none } }
-  expect broken_rule(State {}, "di", db => db.cleanups.insert("2", unnamed)) == rule
-
-  var saved = still_planning()
-  _ = saved.cleanups.update("1", it => {
-    it.heading.title = "\u{200b}"
-    it.draft.jobs[0].title = "\u{200b}"
-  })
-
-  expect rule_against("cy", saved, it => { it.draft.jobs[0].minutes = 5 }) == ""
-}
-
 test "not even the organizer can put someone else in the order" {
   planning = still_planning()
   rule = "nobody is in the order without having joined"
@@ -174,16 +194,10 @@ test "not even the organizer can put someone else in the order" {
 }
 
 fn rule_against_starting(before: State, organizer_id: Str, order: List<Text>) -> Text {
-  heading = Heading { title: "Summer clean", day: none }
-  next = Cleanup {
-    heading,
-    organizer_id,
-    invitation_code: "next",
+  rule_against_adding(organizer_id, before, Cleanup {
+    ..started_by(organizer_id),
     draft: Draft { order },
-    starter_id: organizer_id,
-  }
-
-  broken_rule(before, organizer_id, db => db.cleanups.insert("2", next))
+  })
 }
 
 test "a new cleanup has just its organizer, or the household of a draft that they finished" {
@@ -196,38 +210,28 @@ test "a new cleanup has just its organizer, or the household of a draft that the
 
 test "a cleanup counts against whoever started it, up to 200" {
   rule = "nobody starts more than their share of cleanups"
-  expect rule_against_starting(started_by_di(199), "di", ["di"]) == ""
-  expect rule_against_starting(started_by_di(200), "di", ["di"]) == rule
-  expect rule_against_starting(started_by_di(200), "bo", ["bo"]) == ""
+  expect rule_against_starting(with_many_by_di(199), "di", ["di"]) == ""
+  expect rule_against_starting(with_many_by_di(200), "di", ["di"]) == rule
+  expect rule_against_starting(with_many_by_di(200), "bo", ["bo"]) == ""
 
   starter_id: Text? = each(none, some("bo"))
-  expect broken_rule(started_by_di(each(0, 1)), "di", db => {
-    db.cleanups.put("di-0", Cleanup { ..cleanup_for_di("0"), starter_id })
+  expect broken_rule(with_many_by_di(each(0, 1)), "di", db => {
+    db.cleanups.put("di-0", Cleanup { ..started_by("di", invitation_code: "0"), starter_id })
   }) == rule
 }
 
-fn started_by_di(count: Int) -> State {
+fn with_many_by_di(count: Int) -> State {
   var db = State {}
-  for n in 0..count { db.cleanups.insert("di-{n}", cleanup_for_di("{n}")) }
-  db
-}
+  for n in 0..count {
+    db.cleanups.insert("di-{n}", started_by("di", invitation_code: "{n}"))
+  }
 
-fn cleanup_for_di(invitation_code: Text) -> Cleanup {
-  (heading, draft) = (Heading { title: "Summer clean", day: none }, Draft { order: ["di"] })
-  Cleanup { heading, organizer_id: "di", invitation_code, draft, starter_id: "di" }
+  db
 }
 
 test "a cleanup can't be started for someone else, or with picks or ticks" {
   alone = Draft { ..open_draft([30]), order: ["di"] }
-  heading = Heading { title: "Summer clean", day: none }
-  fresh = Cleanup {
-    heading,
-    organizer_id: "di",
-    invitation_code: "next",
-    draft: alone,
-    starter_id: "di",
-  }
-
+  fresh = Cleanup { ..started_by("di"), draft: alone }
   picked = Draft { ..alone, picks: [pick_of("0", "di", :in_person, "di")] }
   (user_id, next, rule) = each(
     ("bo", fresh, "only the organizer changes the plan"),
@@ -239,7 +243,7 @@ test "a cleanup can't be started for someone else, or with picks or ticks" {
     ),
   )
 
-  expect broken_rule(State {}, user_id, db => db.cleanups.insert("2", next)) == rule
+  expect rule_against_adding(user_id, State {}, next) == rule
 }
 
 test "removing a housemate replaces the link, though leaving needn't" {
@@ -252,6 +256,22 @@ test "removing a housemate replaces the link, though leaving needn't" {
     it.invitation_code = "new"
   }) == ""
 }
+
+test "a cleanup is planned from a finished draft of its starter's, and never from another" {
+  rule = "a cleanup is planned from one finished draft"
+  (before, user_id, earlier_id, broken) = each(
+    (after_draft(), "bo", "1", ""),
+    (mid_draft(), "bo", "1", rule),
+    (after_draft(), "di", "1", rule),
+    (after_draft(), "bo", "deleted", rule),
+  )
+
+  next = Cleanup { ..started_by(user_id), planned_from: earlier_id }
+  expect rule_against_adding(user_id, before, next) == broken
+  expect rule_against("cy", it => { it.planned_from = "2" }) == rule
+}
+
+// ## Wish lists
 
 test "only its owner changes a wish list" {
   var before = mid_draft()
@@ -310,26 +330,7 @@ test "a finished draft keeps its wish lists, until it's deleted" {
   }
 }
 
-test "a cleanup is planned from a finished draft of its starter's, and never from another" {
-  rule = "a cleanup is planned from one finished draft"
-  (before, user_id, earlier_id, broken) = each(
-    (after_draft(), "bo", "1", ""),
-    (mid_draft(), "bo", "1", rule),
-    (after_draft(), "di", "1", rule),
-    (after_draft(), "bo", "deleted", rule),
-  )
-
-  next = Cleanup {
-    ..cleanup_for_di("next"),
-    organizer_id: user_id,
-    draft: Draft { order: [user_id] },
-    starter_id: user_id,
-    planned_from: earlier_id,
-  }
-
-  expect broken_rule(before, user_id, db => db.cleanups.insert("2", next)) == broken
-  expect rule_against("cy", it => { it.planned_from = "2" }) == rule
-}
+// ## Ticks
 
 test "only its holder or the organizer ticks off a job, and only after the draft" {
   finished = after_draft()
@@ -439,9 +440,8 @@ test "a trade is final, and takes the right to tick with it" {
     trade_of([2], [3]),
     trade_of([], [2]),
   ])) == "a trade is final"
-  expect broken_rule(State {}, "di", db => {
-    db.cleanups.insert("2", Cleanup { ..cleanup_for_di("0"), trades: [trade_of([1], [])] })
-  }) == "a trade is final"
+  with_a_trade = Cleanup { ..started_by("di"), trades: [trade_of([1], [])] }
+  expect rule_against_adding("di", State {}, with_a_trade) == "a trade is final"
 
   expect rule_against("bo", traded, it => it.set_done("1", true)) == ""
   expect rule_against("ann", traded, it => it.done_job_ids.push("1"))
