@@ -119,7 +119,7 @@ fn set_up_household(name: Str) -> Customer {
 
   heading = Heading { title: Title.of(name) else panic("not a title"), day: none }
   for is_drafted in [true, false] {
-    home = Household { id: ann.send(Server.cleanups.start(heading)), ann, bo, cy }
+    home = Household { id: ann.send(Server.cleanups.start(heading)), organizer: ann, ann, bo, cy }
     change_housemates(home)
     change_plan(home, name)
     if is_drafted { run_draft(home, name) }
@@ -151,7 +151,7 @@ fn change_plan(home: Household, name: Str) {
   _ = home.ann.send(
     Server.planning.change_job(home.id, first.id, Edit.of(first.details(), first.details()))
   )
-  home.ann.send(Server.planning.remove_job(home.id, Seen.of(home.job("{name} 3"))))
+  home.remove_job("{name} 3")
   home.ann.send(Server.wishes.wish(home.id, first))
   home.ann.send(Server.wishes.rank(home.id, first.id, :last))
 }
@@ -162,8 +162,7 @@ fn run_draft(home: Household, name: Str) {
   home.ann.send(home.running())
   make_offers(home, name)
   home.ann.send(Server.checklist.set_done(home.id, home.job("{name} 1").id, true))
-  next_id = home.ann.send(Server.cleanups.start_again(home.id, home.board().heading))
-  home.ann.send(Server.last_time.bring_back(next_id))
+  home.ann.send(Server.last_time.bring_back(home.next_planned_by(home.ann).id))
 }
 
 fn make_offers(home: Household, name: Str) {

@@ -1,16 +1,14 @@
 // What the screens show of a draft. The expected figures are worked out by hand.
-import calls { Edit }
 import test_tabs { BrowserTab, css, wait }
 import server/scenarios
 import ../share/jobs { JobDetails }
-import ./household { drafted, gathered, kitchen_job, opened, planned, two_with, with_two_floors }
-import ./housemates
+import ./household {
+  banner, drafted, gathered, kitchen_job, opened, planned, two_with, with_two_floors,
+}
 import ./main { play }
 import ./planning
 
 with scenarios, test_tabs
-
-pub fn banner(tab: BrowserTab) -> List<Text> { tab.texts(css(".banner p, .banner h2")) }
 
 test "the organizer opens the draft, and each screen follows the turn" {
   play(() => {
@@ -184,16 +182,15 @@ test "someone whose pick was overtaken on another device is told so" {
 
 test "a pick that arrives late doesn't take a job that has since been rewritten" {
   play(() => {
-    home = opened()
-    home.ann.send(Server.housemates.make_organizer(home.id, home.id_of("Bo")))
-    (ann, sink) = (home.tab_for(home.ann), home.job("Sink"))
+    first = opened()
+    home = first.handed_to(first.bo)
+    ann = home.tab_for(home.ann)
     ann.click("Pick Sink (Kitchen)")
     ann.set_network(:late_request(2s))
     ann.click("Take it")
 
-    rewritten = Edit.of(sink.details(), kitchen_job("Drains", 600))
     home.bo.send(Server.planning.back_to_planning(home.id))
-    _ = home.bo.send(Server.planning.change_job(home.id, sink.id, rewritten))
+    home.rewrite("Sink", kitchen_job("Drains", 600))
     home.bo.send(home.opening())
     wait(5s)
     expect home.picks() == []
@@ -270,7 +267,7 @@ test "the replay doesn't call a pick the top free job when the run skipped a hol
     home.ann.send(home.opening())
     home.ann.send(home.picking("Oven"))
     home.ann.send(home.running())
-    tab = home.cy.open_tab("/cleanups/{home.id}?tab=replay")
+    tab = home.replay_tab_for(home.cy)
     tab.click("Next pick")
     expect story(tab)[0] == "Bo got “Tiles (Kitchen)”" and story(tab)[2] == by_wish
   })
@@ -293,7 +290,7 @@ test "the replay's account of a run holds whatever wish was skipped, and why" {
     })
 
     if has_a_usable_wish { home.wish(home.bo, ["Tiles"]) }
-    home.ann.send(Server.planning.remove_job(home.id, calls.Seen.of(home.job("Pan"))))
+    home.remove_job("Pan")
     home.rewrite("Hob", kitchen_job("Grill", 5))
     home.rewrite("Rug", JobDetails { title: "Rug", room: :outside, minutes: 5 })
     home.rewrite("Mat", kitchen_job("Mat", 6))
@@ -301,7 +298,7 @@ test "the replay's account of a run holds whatever wish was skipped, and why" {
     home.ann.send(home.picking("Oven"))
     home.ann.send(home.running())
 
-    tab = home.cy.open_tab("/cleanups/{home.id}?tab=replay")
+    tab = home.replay_tab_for(home.cy)
     tab.click("Next pick")
     expect story(tab) == [
       "Bo got “Tiles (Kitchen)”",
@@ -319,7 +316,7 @@ test "the replay's account of a run holds whatever wish was skipped, and why" {
 test "the replay shows the draft as it happened, and then each trade" {
   play(() => {
     home = drafted()
-    tab = home.cy.open_tab("/cleanups/{home.id}?tab=replay")
+    tab = home.replay_tab_for(home.cy)
     offer = home.offer(home.bo, "Ann", ["Oven"], ["Fridge", "Bins"])
     wait(5m)
     home.ann.send(home.accepting(offer))
@@ -375,7 +372,7 @@ test "runs without a list take the longest job that fits, up to exactly an even 
     home.ann.send(home.picking("Sink"))
     home.ann.send(home.running())
 
-    tab = home.bo.open_tab("/cleanups/{home.id}?tab=replay")
+    tab = home.replay_tab_for(home.bo)
     for (number, title, from, to) in [
       (2, "Oven", 0, 40), (3, "Floor", 40, 70), (5, "Bins", 70, 80),
     ] {
@@ -399,7 +396,7 @@ test "a run takes the shortest job only if none is within an even share, and the
     home.ann.send(home.picking("Bins"))
     home.ann.send(home.running())
 
-    tab = home.cy.open_tab("/cleanups/{home.id}?tab=replay")
+    tab = home.replay_tab_for(home.cy)
     tab.click("Next pick")
     expect story(tab)[0] == "Bo got “Attic (Kitchen)”"
     (how, line) = (story(tab)[2], tab.texts(css(".log small"))[1])
@@ -417,7 +414,7 @@ test "a run takes the shortest job only if none is within an even share, and the
 test "the replay plays, pauses, stops at the end and starts over" {
   play(() => {
     home = drafted()
-    tab = home.cy.open_tab("/cleanups/{home.id}?tab=replay")
+    tab = home.replay_tab_for(home.cy)
     tab.click("Play")
     wait(3s)
     tab.click("Pause")
@@ -435,8 +432,8 @@ test "the replay tells apart two jobs that have one name" {
   play(() => {
     home = with_two_floors()
     home.ann.send(home.opening())
-    for _ in 0..2 { home.ann.send(home.running()) }
-    tab = home.cy.open_tab("/cleanups/{home.id}?tab=replay")
+    home.run_to_the_end()
+    tab = home.replay_tab_for(home.cy)
     expect tab.texts(css(".log strong")) == ["Floor (Kitchen)", "Floor (Laundry)"]
   })
 }

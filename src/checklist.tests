@@ -1,7 +1,6 @@
 import test_tabs { css, wait }
 import server/scenarios
-import ./boards { banner }
-import ./household { drafted, gathered, opened, refusal }
+import ./household { banner, drafted, gathered, opened, refusal }
 import ./main { play }
 
 with scenarios
@@ -14,7 +13,7 @@ test "a job is ticked off only after the draft, by its owner or the organizer" {
     ticking = Server.checklist.set_done(home.id, home.job("Sink").id, true)
     expect refusal(home.bo, ticking) == "Jobs can be ticked off once the draft has finished."
 
-    for _ in 0..4 { home.ann.send(home.running()) }
+    home.run_to_the_end()
     expect refusal(home.cy, ticking)
       == "Only whoever has a job now, or the organizer, can tick it off."
     home.bo.send(ticking)
@@ -96,7 +95,7 @@ test "someone who never had a turn can be traded a job" with test_tabs {
     home = gathered()
     home.list([("Oven", 60), ("Sink", 10)])
     home.ann.send(home.opening())
-    for _ in 0..2 { home.ann.send(home.running()) }
+    home.run_to_the_end()
     tab = home.tab_for(home.cy)
     expect tab.texts(css(".checklist p")) == ["The jobs ran out before this turn came."]
     home.cy.send(home.accepting(home.offer(home.bo, "Cy", ["Oven"], [])))

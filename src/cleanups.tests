@@ -118,7 +118,7 @@ test "a cleanup whose day has passed can still be drafted and ticked off" {
     heading = home.board().heading
     overdue = Heading { ..heading, day: time.Date.parse("2027-01-02") }
     _ = home.ann.send(Server.cleanups.rename(home.id, Edit.of(heading, overdue)))
-    for _ in 0..6 { home.ann.send(home.running()) }
+    home.run_to_the_end()
     home.ann.send(Server.checklist.set_done(home.id, home.job("Oven").id, true))
     expect home.board().done_count() == 1
   })

@@ -1,7 +1,7 @@
 // The household that most scenes start from.
-import calls { Edit, ExportCall }
+import calls { Edit, ExportCall, Seen }
 import tasks
-import test_tabs { BrowserTab }
+import test_tabs { BrowserTab, css }
 import server/scenarios { Reply, TestClient }
 import ../share/board { Board }
 import ../share/details { Heading, Title }
@@ -17,8 +17,16 @@ import ./picking
 import ./planning
 import ./wishes
 
-// `id` is their cleanup's.
-pub data Household { id: Text, ann: TestClient, bo: TestClient, cy: TestClient }
+// `id` is their cleanup's. `organizer` is one of the three, and the helpers act and look as them.
+pub data Household {
+  id: Text,
+  organizer: TestClient,
+  ann: TestClient,
+  bo: TestClient,
+  cy: TestClient,
+}
+
+// ## Where a scene starts
 
 // Ann organizes a cleanup with no jobs yet. The order is Ann, Bo, Cy.
 pub fn gathered() -> Household { gathered_as("Ann", "Bo", "Cy") }
@@ -28,7 +36,8 @@ pub fn gathered() -> Household { gathered_as("Ann", "Bo", "Cy") }
 pub fn gathered_as(anns: Str, bos: Str, cys: Str, tag: Str = "") -> Household {
   ann = joined_as(anns, "Ann{tag}")
   id = ann.send(Server.cleanups.start(Heading { title: "Spring clean", day: none }))
-  home = Household { id, ann, bo: joined_as(bos, "Bo{tag}"), cy: joined_as(cys, "Cy{tag}") }
+  (bo, cy) = (joined_as(bos, "Bo{tag}"), joined_as(cys, "Cy{tag}"))
+  home = Household { id, organizer: ann, ann, bo, cy }
   _ = home.bo.send(Server.housemates.join(home.code()))
   _ = home.cy.send(Server.housemates.join(home.code()))
   home
@@ -80,15 +89,35 @@ pub fn two_with(jobs: [(Str, Minutes)]) -> Household {
   home
 }
 
+// The household in a new cleanup, which this person has planned from their finished one.
+pub fn Household.next_planned_by(self, person: TestClient) -> Household {
+  id = person.send(Server.cleanups.start_again(@id, @board().heading))
+  Household { ..self, id, organizer: person }
+}
+
+// The household once its organizer has handed the role to this person.
+pub fn Household.handed_to(self, person: TestClient) -> Household {
+  @organizer.send(
+    Server.housemates.make_organizer(@id, person.send(Server.boards.one(@id)).me().id)
+  )
+  Household { ..self, organizer: person }
+}
+
+// ## The plan
+
 pub fn Household.list(self, jobs: [(Str, Minutes)]) {
   for (title, minutes) in jobs {
-    @ann.send(Server.planning.add_job(@id, kitchen_job(title, minutes)))
+    @organizer.send(Server.planning.add_job(@id, kitchen_job(title, minutes)))
   }
 }
 
 pub fn Household.rewrite(self, title: Str, details: JobDetails) {
   job = @job(title)
-  _ = @ann.send(Server.planning.change_job(@id, job.id, Edit.of(job.details(), details)))
+  _ = @organizer.send(Server.planning.change_job(@id, job.id, Edit.of(job.details(), details)))
+}
+
+pub fn Household.remove_job(self, title: Str) {
+  @organizer.send(Server.planning.remove_job(@id, Seen.of(@job(title))))
 }
 
 pub fn kitchen_job(title: Str, minutes: Minutes) -> JobDetails {
@@ -99,9 +128,9 @@ pub fn Household.job(self, title: Str) -> Job {
   @board().jobs.first_where(job => job.title == title) else panic("no such job")
 }
 
-pub fn Household.board(self) -> Board { @ann.send(Server.boards.one(@id)) }
+pub fn Household.board(self) -> Board { @organizer.send(Server.boards.one(@id)) }
 
-pub fn Household.code(self) -> Text { @board().invitation_code else panic("Ann has no link") }
+pub fn Household.code(self) -> Text { @board().invitation_code else panic("not the organizer") }
 
 pub fn Household.names(self) -> List<Text> { @board().housemates.map(it => it.name) }
 
@@ -109,9 +138,7 @@ pub fn Household.id_of(self, name: Str) -> Text {
   @board().housemates.first_where(it => it.name == name)?.id else panic("no such housemate")
 }
 
-pub fn Household.tab_for(self, person: TestClient) -> BrowserTab {
-  person.open_tab("/cleanups/{@id}")
-}
+// ## The draft
 
 pub fn Household.opening(self) -> ExportCall<()> {
   Server.planning.open_draft(@id, @board().position())
@@ -127,6 +154,11 @@ pub fn Household.running(self) -> ExportCall<()> {
   Server.picking.run_wish_list(@id, @board().position())
 }
 
+// The organizer runs every turn that's left.
+pub fn Household.run_to_the_end(self) {
+  for _ in @board().free_jobs() { @organizer.send(@running()) }
+}
+
 pub fn Household.picks(self) -> List<Text> {
   @board().picks.map(it => "{it.housemate.name} {it.job.title} {it.method.name}")
 }
@@ -140,6 +172,8 @@ pub fn Household.wishes_of(self, person: TestClient) -> List<Text> {
   titles = Map.of(@board().jobs, job => (job.id, Text(job.title)))
   person.send(Server.wishes.mine(@id)).map(wish => titles.get(wish.job_id) else "an unlisted job")
 }
+
+// ## Ticks and trades
 
 pub fn Household.ticking(self, title: Str, is_done: Bool = true) -> ExportCall<()> {
   Server.checklist.set_done(@id, @job(title).id, is_done)
@@ -192,6 +226,26 @@ fn titles_of(board: Board, numbers: [Int]) -> Text {
   if numbers.is_empty() { return "nothing" }
   numbers.map(number => Text(board.picks[number - 1].job.title)).join(" and ")
 }
+
+// ## Pages
+
+pub fn Household.tab_for(self, person: TestClient) -> BrowserTab {
+  person.open_tab("/cleanups/{@id}")
+}
+
+pub fn Household.wish_tab_for(self, person: TestClient) -> BrowserTab {
+  tab = @tab_for(person)
+  tab.click("My wish list")
+  tab
+}
+
+pub fn Household.replay_tab_for(self, person: TestClient) -> BrowserTab {
+  person.open_tab("/cleanups/{@id}?tab=replay")
+}
+
+pub fn banner(tab: BrowserTab) -> List<Text> { tab.texts(css(".banner p, .banner h2")) }
+
+// ## Any call
 
 // Returns what the person is told, or "" if the call works.
 pub fn refusal<T: Owned>(person: TestClient, call: ExportCall<T>) -> Text {

@@ -2,7 +2,6 @@ import calls { ExportCall }
 import test_tabs { BrowserTab, css, wait }
 import server/scenarios { TestClient, kill, start }
 import server/two_worlds
-import ../share/jobs { Minutes }
 import ./account { joined }
 import ./boards
 import ./cleanups
@@ -10,13 +9,11 @@ import ./draft { job_of }
 import ./household { Household, kitchen_job, opened, race, refusal }
 import ./housemates
 import ./main { play }
-import ./planning
 import ./wishes
 
 with scenarios
 
-// The ticket's finished draft. Bo's list was Tiles, Oven, Sink, Cy's was Fridge, Floor, and Ann had
-// none.
+// A finished draft. Bo's list was Tiles, Oven, Sink, Cy's was Fridge, Floor, and Ann had none.
 fn last_time() -> Household {
   home = opened()
   home.wish(home.bo, ["Tiles", "Oven", "Sink"])
@@ -36,12 +33,7 @@ fn pick_in_person(home: Household) {
 
 fn planned_by_bo() -> Household {
   first = last_time()
-  planned_by(first.bo, first)
-}
-
-fn planned_by(organizer: TestClient, earlier: Household) -> Household {
-  id = organizer.send(Server.cleanups.start_again(earlier.id, earlier.board().heading))
-  Household { ..earlier, id }
+  first.next_planned_by(first.bo)
 }
 
 fn asking(home: Household) -> ExportCall<()> { Server.last_time.bring_back(home.id) }
@@ -76,27 +68,6 @@ fn who_has_a_list(home: Household) -> List<Text> {
   home.board().housemates.filter(it => it.has_wish_list).map(it => it.name)
 }
 
-// ## What Bo does as the organizer
-
-fn link_to(home: Household) -> Text {
-  home.bo.send(Server.boards.one(home.id)).invitation_code else panic("Bo has no link")
-}
-
-fn remove_job(home: Household, title: Str) {
-  home.bo.send(Server.planning.remove_job(home.id, calls.Seen.of(home.job(title))))
-}
-
-fn set_minutes(home: Household, title: Str, minutes: Minutes) {
-  job = home.job(title)
-  change = calls.Edit.of(job.details(), kitchen_job(title, minutes))
-  _ = home.bo.send(Server.planning.change_job(home.id, job.id, change))
-}
-
-fn play_out(home: Household) {
-  home.bo.send(home.opening())
-  for _ in home.board().jobs { home.bo.send(home.running()) }
-}
-
 // ## Coming back
 
 test "each gets last time's list back, drafted jobs included, and runs go by it" {
@@ -124,7 +95,7 @@ test "a list comes back during the draft, but not once it has finished" {
     next.bo.send(next.running())
     expect next.picks()[1] == "Cy Floor wish_list"
 
-    for _ in 0..4 { next.bo.send(next.running()) }
+    next.run_to_the_end()
     expect cannot_ask(next, next.bo)
     expect who_has_a_list(next) == ["Cy"]
   })
@@ -133,8 +104,8 @@ test "a list comes back during the draft, but not once it has finished" {
 test "a list comes back even if all of its jobs have been removed, so it can't be sounded out" {
   play(() => {
     next = planned_by_bo()
-    for title in ["Fridge", "Floor"] { remove_job(next, title) }
-    next.bo.send(Server.planning.add_job(next.id, kitchen_job("Fridge", 30)))
+    for title in ["Fridge", "Floor"] { next.remove_job(title) }
+    next.list([("Fridge", 30)])
     expect ask(next, next.cy) == [] and who_has_a_list(next) == ["Cy"]
     expect not is_offered_to(next, next.cy)
   })
@@ -159,10 +130,11 @@ test "only the cleanup that this one was planned from counts" {
     _ = ask(next, next.cy)
     take_off(next, next.cy, ["Fridge"])
     next.wish(next.cy, ["Bins"])
-    play_out(next)
+    next.bo.send(next.opening())
+    next.run_to_the_end()
 
     // Bo never asked for his list in the second.
-    third = planned_by(next.ann, next)
+    third = next.next_planned_by(next.ann)
     expect ask(third, third.cy) == ["Floor", "Bins"] and cannot_ask(third, third.bo)
 
     fresh_id = next.cy.send(Server.cleanups.start(next.board().heading))
@@ -174,11 +146,11 @@ test "only the cleanup that this one was planned from counts" {
 test "a list that has come back outlasts the earlier cleanup, and a newcomer has none" {
   play(() => {
     first = last_time()
-    (next, di) = (planned_by(first.bo, first), joined("Di"))
+    (next, di) = (first.next_planned_by(first.bo), joined("Di"))
     _ = ask(next, next.cy)
     is_deleted = each(true, false)
     if is_deleted { first.ann.send(Server.cleanups.delete(first.id)) }
-    _ = di.send(Server.housemates.join(link_to(next)))
+    _ = di.send(Server.housemates.join(next.code()))
     expect next.wishes_of(next.cy) == ["Fridge", "Floor"] and cannot_ask(next, di)
     expect if is_deleted { cannot_ask(next, next.bo) } else { ask(next, next.bo).size == 3 }
   })
@@ -195,7 +167,7 @@ test "a list stays changed or emptied through a restart, and the old one is unto
   play(() => {
     first = last_time()
     before = first.board()
-    next = planned_by(first.bo, first)
+    next = first.next_planned_by(first.bo)
     _ = ask(next, next.cy)
     next.cy.send(Server.wishes.rank(next.id, next.job("Floor").id, :before(next.job("Fridge").id)))
     kill()
@@ -207,7 +179,7 @@ test "a list stays changed or emptied through a restart, and the old one is unto
     start([])
     expect next.wishes_of(next.cy) == [] and who_has_a_list(next) == []
 
-    another = planned_by(first.ann, first)
+    another = first.next_planned_by(first.ann)
     expect ask(another, another.cy) == ["Fridge", "Floor"]
     next.bo.send(Server.cleanups.delete(next.id))
     expect first.board() == before and first.wishes_of(first.cy) == ["Fridge", "Floor"]
@@ -233,7 +205,7 @@ test "someone who leaves and joins again has to ask for last time's list again" 
     take_off(next, next.cy, ["Fridge"])
     if is_emptied { take_off(next, next.cy, ["Floor"]) }
     next.cy.send(Server.housemates.leave(next.id))
-    _ = next.cy.send(Server.housemates.join(link_to(next)))
+    _ = next.cy.send(Server.housemates.join(next.code()))
     expect next.wishes_of(next.cy) == [] and ask(next, next.cy) == ["Fridge", "Floor"]
   })
 }
@@ -254,7 +226,7 @@ test "a list that comes back on two devices at once doesn't undo a change that's
 test "a list comes back whole or not at all if the earlier cleanup is deleted just then" {
   play(() => {
     first = last_time()
-    next = planned_by(first.bo, first)
+    next = first.next_planned_by(first.bo)
     replies = race(2, i => match i {
       0 => first.ann.post_call(Server.cleanups.delete(first.id))
       else => next.cy.post_call(asking(next))
@@ -284,8 +256,8 @@ test "not even the organizer can tell what's on a list that has come back" {
     )
 
     pick_in_person(first)
-    next = planned_by(first.ann, first)
-    next.ann.send(Server.planning.remove_job(next.id, calls.Seen.of(sink)))
+    next = first.next_planned_by(first.ann)
+    next.remove_job("Sink")
     next.bo.send(asking(next))
     expect refusal(next.ann, asking(next)) == too_late
     expect who_has_a_list(next) == ["Bo"]
@@ -293,9 +265,9 @@ test "not even the organizer can tell what's on a list that has come back" {
     // These need arguments that agree, which two_worlds can't make up. The run is of Ann's turn.
     next.rewrite("Tiles", kitchen_job("Tiles", 40))
     next.ann.send(Server.housemates.set_order(next.id, next.board().order().reversed()))
-    next.ann.send(Server.housemates.make_organizer(next.id, next.id_of("Bo")))
+    under_bo = next.handed_to(next.bo)
     next.ann.send(Server.housemates.leave(next.id))
-    _ = next.ann.send(Server.housemates.join(link_to(next)))
+    _ = next.ann.send(Server.housemates.join(under_bo.code()))
     next.bo.send(Server.housemates.set_order(next.id, first.board().order()))
     next.bo.send(Server.housemates.make_organizer(next.id, next.id_of("Ann")))
     next.ann.send(next.opening())
@@ -308,12 +280,6 @@ test "not even the organizer can tell what's on a list that has come back" {
 
 const ask_button = "Bring back last time's list"
 
-fn wish_tab(home: Household, person: TestClient) -> BrowserTab {
-  tab = home.tab_for(person)
-  tab.click("My wish list")
-  tab
-}
-
 fn ranking(tab: BrowserTab) -> List<Text> {
   tab.texts(css(".ranked strong, .hold .badge, .hold small"))
 }
@@ -321,7 +287,7 @@ fn ranking(tab: BrowserTab) -> List<Text> {
 test "the button brings last time's list back, with no wish on hold" with test_tabs {
   play(() => {
     next = planned_by_bo()
-    bo = wish_tab(next, next.bo)
+    bo = next.wish_tab_for(next.bo)
     expect bo.has_text(css(".comeback"), "You organize this cleanup, and can run your list.")
     bo.click(ask_button)
     expect ranking(bo) == ["Tiles", "Oven", "Sink"]
@@ -329,10 +295,10 @@ test "the button brings last time's list back, with no wish on hold" with test_t
 
     next.bo.send(next.opening())
     next.bo.send(next.picking("Fridge"))
-    cy = wish_tab(next, next.cy)
+    cy = next.wish_tab_for(next.cy)
     cy.click(ask_button)
     expect ranking(cy) == ["Floor"]
-    ann = wish_tab(next, next.ann)
+    ann = next.wish_tab_for(next.ann)
     expect ranking(ann) == [] and not ann.is_visible(ask_button)
     expect who_has_a_list(next) == ["Bo", "Cy"]
   })
@@ -342,10 +308,10 @@ test "a removed job drops out, a new one isn't added, and a longer one is on hol
     with test_tabs {
   play(() => {
     (next, is_longer) = (planned_by_bo(), each(true, false))
-    remove_job(next, "Fridge")
-    next.bo.send(Server.planning.add_job(next.id, kitchen_job("Windows", 25)))
-    set_minutes(next, "Floor", if is_longer { 40 } else { 15 })
-    cy = wish_tab(next, next.cy)
+    next.remove_job("Fridge")
+    next.list([("Windows", 25)])
+    next.rewrite("Floor", kitchen_job("Floor", if is_longer { 40 } else { 15 }))
+    cy = next.wish_tab_for(next.cy)
     cy.click(ask_button)
     if is_longer {
       expect ranking(cy) == ["Floor", "On hold", "It was Floor (Kitchen), at 20 min."]
@@ -361,7 +327,7 @@ test "the button is offered again once a wish is taken off, and two presses add 
     with test_tabs {
   play(() => {
     next = planned_by_bo()
-    cy = wish_tab(next, next.cy)
+    cy = next.wish_tab_for(next.cy)
     cy.click(ask_button)
     expect ranking(cy) == ["Fridge", "Floor"] and not cy.is_visible(ask_button)
     cy.click("Take Fridge (Kitchen) off")
@@ -383,7 +349,7 @@ test "the button is offered for a job that has been drafted, which comes back un
     next.wish(next.cy, ["Floor"])
     next.bo.send(next.opening())
     next.bo.send(next.picking("Fridge"))
-    cy = wish_tab(next, next.cy)
+    cy = next.wish_tab_for(next.cy)
     cy.click(ask_button)
     expect ranking(cy) == ["Floor"] and not cy.is_visible(ask_button)
     expect next.wishes_of(next.cy) == ["Floor", "Fridge"]
@@ -394,9 +360,9 @@ test "a wish that's already there keeps its place, and goes by the job as it was
     with test_tabs {
   play(() => {
     next = planned_by_bo()
-    set_minutes(next, "Fridge", 45)
-    set_minutes(next, "Floor", 40)
-    cy = wish_tab(next, next.cy)
+    next.rewrite("Fridge", kitchen_job("Fridge", 45))
+    next.rewrite("Floor", kitchen_job("Floor", 40))
+    cy = next.wish_tab_for(next.cy)
     for label in ["Wish for Bins (Kitchen)", "Wish for Floor (Kitchen)", ask_button] {
       cy.click(label)
     }
@@ -409,7 +375,7 @@ test "a wish that's already there keeps its place, and goes by the job as it was
 test "an emptied list is still empty after a reload, until its owner asks" with test_tabs {
   play(() => {
     next = planned_by_bo()
-    cy = wish_tab(next, next.cy)
+    cy = next.wish_tab_for(next.cy)
     cy.click(ask_button)
     expect not cy.is_visible(ask_button)
     for title in ["Fridge", "Floor"] { cy.click("Take {title} (Kitchen) off") }
@@ -424,7 +390,7 @@ test "an emptied list is still empty after a reload, until its owner asks" with 
 test "a wish that's made while the list is on its way goes at its end" with test_tabs {
   play(() => {
     next = planned_by_bo()
-    cy = wish_tab(next, next.cy)
+    cy = next.wish_tab_for(next.cy)
     cy.set_network(:late_request(2s))
     cy.click(ask_button)
     expect cy.is_visible("Bringing back last time's list…")
@@ -438,7 +404,7 @@ test "a wish that's made while the list is on its way goes at its end" with test
 test "a list that couldn't come back in an outage can be asked for again" with test_tabs {
   play(() => {
     next = planned_by_bo()
-    cy = wish_tab(next, next.cy)
+    cy = next.wish_tab_for(next.cy)
     cy.set_network(:offline)
     cy.click(ask_button)
     wait(1m)
@@ -479,21 +445,19 @@ test "a wish that's made in an outage doesn't shut last time's list out" with te
 // Cy plans a spare cleanup without Ann, goes first, and lists a job that outlasts all the others.
 fn planned_to_sound_out(first: Household) -> Household {
   ann_id = first.id_of("Ann")
-  spare = planned_by(first.cy, first)
+  spare = first.next_planned_by(first.cy)
   order = spare.board().order().filter(id => id != ann_id).reversed()
   spare.cy.send(Server.housemates.remove(spare.id, ann_id))
   spare.cy.send(Server.housemates.set_order(spare.id, order))
-  spare.cy.send(Server.planning.add_job(spare.id, kitchen_job("Attic", 600)))
-
-  // A Household's helpers look through `ann`.
-  Household { ..spare, ann: spare.cy }
+  spare.list([("Attic", 600)])
+  spare
 }
 
 // Cy takes Attic and runs all of Bo's turns.
 fn sound_out(spare: Household) -> List<Text> {
   spare.cy.send(spare.opening())
   spare.cy.send(spare.picking("Attic"))
-  for _ in 0..6 { spare.cy.send(spare.running()) }
+  spare.run_to_the_end()
   spare.picks()[1..].list()
 }
 
@@ -549,7 +513,7 @@ test "whatever else its owner does in the new cleanup, a list stays behind" with
       }
       :rejoining => {
         next.cy.send(Server.housemates.leave(next.id))
-        _ = next.cy.send(Server.housemates.join(link_to(next)))
+        _ = next.cy.send(Server.housemates.join(next.code()))
       }
       :organizing => next.bo.send(Server.housemates.make_organizer(next.id, next.id_of("Cy")))
       :drafting => {

@@ -1,8 +1,6 @@
 import test_tabs { css, wait }
 import server/scenarios
-import ../share/details { Heading }
-import ./account { joined, joined_as }
-import ./cleanups
+import ./account { joined }
 import ./household { Household, gathered_as, kitchen_job, refusal, two_with }
 import ./housemates
 import ./main { play }
@@ -23,10 +21,7 @@ test "names get their places only if they differ at most in case, extra spaces o
 
 // The two who are usually Bo and Cy are both called Sam.
 fn with_two_sams() -> Household {
-  ann = joined("Ann")
-  id = ann.send(Server.cleanups.start(Heading { title: "Spring clean", day: none }))
-  home = Household { id, ann, bo: joined_as("Sam", "bo"), cy: joined_as("Sam", "cy") }
-  for sam in [home.bo, home.cy] { _ = sam.send(Server.housemates.join(home.code())) }
+  home = gathered_as("Ann", "Sam", "Sam")
   home.list([("Oven", 30), ("Sink", 20), ("Bins", 10)])
   home
 }
@@ -48,8 +43,7 @@ test "every screen of a cleanup tells two Sams apart" with scenarios, test_tabs 
     expect home.ann.open_tab("/").texts(css(".summary .badge")) == ["Sam (2)'s pick"]
     expect refusal(home.cy, home.picking("Sink")) == "It's Sam (2)'s pick."
 
-    home.ann.send(Server.housemates.make_organizer(home.id, home.id_of("Sam (3)")))
-    for _ in 0..2 { home.cy.send(home.running()) }
+    home.handed_to(home.cy).run_to_the_end()
     wait(2s)
     expect tab.texts(css(".checklist strong")) == names
     expect tab.has_text(css("main"), "Organized by Sam (3)")
@@ -135,7 +129,7 @@ test "a Hebrew name leaves a pick's line in order" with scenarios, test_tabs {
     home.list([("Oven", 60)])
     home.ann.send(home.opening())
     home.ann.send(home.picking("Oven"))
-    (tab, parts) = (home.bo.open_tab("/cleanups/{home.id}?tab=replay"), css(".log small > span"))
+    (tab, parts) = (home.replay_tab_for(home.bo), css(".log small > span"))
     expect tab.texts(parts)[0].contains("דנה") and tab.texts(parts)[1..] == ["60 min", "in person"]
     boxes = tab.bounding_boxes(parts)
     for i in 0..2 { expect boxes[i].x + boxes[i].width <= boxes[i + 1].x }

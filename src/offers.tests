@@ -5,7 +5,7 @@ import server/scenarios { kill, start }
 import server/two_worlds
 import ./account { joined }
 import ./cleanups
-import ./household { Household, drafted, opened, race, refusal, two_with }
+import ./household { drafted, opened, race, refusal, two_with }
 import ./main { play }
 import ./boards
 
@@ -171,8 +171,7 @@ test "trades and offers outlast a restart, and aren't carried into the next clea
     expect home.holdings() == ["nothing", "Sink and Oven", "Fridge and Floor and Tiles and Bins"]
     expect home.offers_of(home.ann) == ["Bo to Ann, Sink for nothing, open"]
 
-    next_id = home.ann.send(Server.cleanups.start_again(home.id, home.board().heading))
-    next = Household { ..home, id: next_id }
+    next = home.next_planned_by(home.ann)
     expect next.board().jobs == home.board().jobs and next.names() == ["Bo", "Cy", "Ann"]
     expect next.board().trades == [] and next.offers_of(home.ann) == []
   })
@@ -316,7 +315,7 @@ test "not even the organizer can tell that an offer was made, whatever becomes o
     // Nor does it show in her own offers, her ticks, or the ids that she's given next.
     home.ann.send(Server.offers.withdraw(home.id, home.offer(home.ann, "Cy", ["Bins"], [])))
     home.ann.send(home.ticking("Floor"))
-    _ = home.ann.send(Server.cleanups.start_again(home.id, home.board().heading))
+    _ = home.next_planned_by(home.ann)
   })
 }
 

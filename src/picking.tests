@@ -75,7 +75,7 @@ test "a pick, a run or an opening is refused if the plan has changed since it wa
     match each(0..4) {
       0 => _ = home.ann.send(Server.planning.change_job(id, sink.id, longer))
       1 => home.ann.send(Server.planning.add_job(id, kitchen_job("Hob", 5)))
-      2 => home.ann.send(Server.planning.remove_job(id, Seen.of(home.job("Bins"))))
+      2 => home.remove_job("Bins")
       else => home.ann.send(Server.housemates.set_order(id, home.board().order().reversed()))
     }
 
@@ -133,7 +133,7 @@ test "the organizer runs the lists of two who are away, across a restart" {
     kill()
     start([])
 
-    for _ in 0..5 { home.ann.send(home.running()) }
+    home.run_to_the_end()
     expect home.picks() == [
       "Ann Oven in_person",
       "Bo Tiles wish_list",

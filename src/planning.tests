@@ -207,7 +207,7 @@ test "no call takes a name in which nothing shows" {
     }
 
     home.ann.send(home.opening())
-    for _ in home.board().jobs { home.ann.send(home.running()) }
+    home.run_to_the_end()
     for title in titles {
       told.add(refusal(home.ann, Server.cleanups.start_again(id, Heading { title, day: none })))
     }

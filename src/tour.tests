@@ -129,7 +129,6 @@ fn look_back(home: Household, ann: BrowserTab, bo: BrowserTab, look: fn(BrowserT
     look(ann)
   }
 
-  next_id = home.ann.send(Server.cleanups.start_again(home.id, home.board().heading))
-  bo.visit("/cleanups/{next_id}?tab=wishes")
+  bo.visit("/cleanups/{home.next_planned_by(home.ann).id}?tab=wishes")
   look(bo)
 }

@@ -18,7 +18,7 @@ test "a job that's removed drops out of the wish lists" {
     home = planned()
     home.wish(home.bo, ["Sink", "Oven", "Bins"])
     oven = home.job("Oven")
-    home.ann.send(Server.planning.remove_job(home.id, calls.Seen.of(oven)))
+    home.remove_job("Oven")
     expect home.wishes_of(home.bo) == ["Sink", "Bins"]
     expect refusal(home.bo, Server.wishes.rank(home.id, oven.id, :last))
       == "That job has been removed."
@@ -148,7 +148,7 @@ test "not even the organizer can tell what's on a wish list" {
 
     // Once Sink and Oven have gone, both lists choose Bins, though from different ranks.
     if stage is not :planning {
-      home.ann.send(Server.planning.remove_job(home.id, calls.Seen.of(home.job("Sink"))))
+      home.remove_job("Sink")
       home.ann.send(home.opening())
       home.ann.send(home.picking("Oven"))
       home.ann.send(home.running())
@@ -157,10 +157,10 @@ test "not even the organizer can tell what's on a wish list" {
 
     // Both lists have now run out.
     if stage is :finished {
-      for _ in 0..2 { home.ann.send(home.running()) }
+      home.run_to_the_end()
       home.cy.send(home.accepting(home.offer(home.bo, "Cy", ["Bins"], ["Floor"])))
       home.bo.send(home.offering("Ann", ["Floor"], []))
-      _ = home.cy.send(Server.cleanups.start_again(home.id, home.board().heading))
+      _ = home.next_planned_by(home.cy)
     }
 
     // These need arguments that agree, which two_worlds can't make up. Most are refused.
@@ -226,8 +226,7 @@ fn rule_for(whom: Str) -> Text {
 test "a housemate ranks jobs and goes away, and the organizer runs their list" with test_tabs {
   play(() => {
     home = opened()
-    bo = home.tab_for(home.bo)
-    bo.click("My wish list")
+    bo = home.wish_tab_for(home.bo)
     expect bo.has_text(css(".ranked"), "{rule_for("you")} Everyone sees what a run takes.")
     for title in ["Oven", "Bins", "Sink", "Tiles"] { bo.click("Wish for {title} (Kitchen)") }
     bo.click("Take Bins (Kitchen) off")
@@ -264,8 +263,7 @@ test "a housemate ranks jobs and goes away, and the organizer runs their list" w
 test "a wish shows at once, and goes back if it can't be saved" with test_tabs {
   play(() => {
     home = opened()
-    tab = home.tab_for(home.bo)
-    tab.click("My wish list")
+    tab = home.wish_tab_for(home.bo)
     tab.set_network(:offline)
     tab.click("Wish for Sink (Kitchen)")
     expect tab.texts(css(".ranked strong")) == ["Sink"]
@@ -278,8 +276,7 @@ test "a wish shows at once, and goes back if it can't be saved" with test_tabs {
 test "a wish that's on hold stays in its place, marked, until it's kept or removed" with test_tabs {
   play(() => {
     home = with_sink_rewritten()
-    bo = home.tab_for(home.bo)
-    bo.click("My wish list")
+    bo = home.wish_tab_for(home.bo)
     list = css(".ranked strong, .hold .badge, .hold small")
     held: List<Text> = ["Drains", "On hold", "It was Sink (Kitchen), at 10 min."]
     expect bo.texts(list) == held + ["Bins"]
@@ -304,10 +301,9 @@ test "a wish that's on hold stays in its place, marked, until it's kept or remov
 test "Wish and Keep are refused if the job changes before they arrive" with test_tabs {
   play(() => {
     home = with_sink_rewritten()
-    (bo, mine) = (home.tab_for(home.bo), Server.wishes.mine(home.id))
+    (bo, mine) = (home.wish_tab_for(home.bo), Server.wishes.mine(home.id))
     before = home.bo.send(mine)
     (button, title) = each(("Wish for", "Oven"), ("Keep", "Drains"))
-    bo.click("My wish list")
     bo.set_network(:late_request(2s))
     bo.click("{button} {title} (Kitchen)")
     home.rewrite(title, kitchen_job("Gutters", 600))
@@ -335,8 +331,7 @@ test "changes that are waiting to be saved show in the order that they were made
   play(() => {
     home = opened()
     home.wish(home.bo, ["Sink", "Bins"])
-    tab = home.tab_for(home.bo)
-    tab.click("My wish list")
+    tab = home.wish_tab_for(home.bo)
     tab.set_network(:offline)
     for label in [
       "Take Sink (Kitchen) off",

@@ -102,7 +102,7 @@ while (free.size > 0) {
   expected.push([picker.name, job.title]);
 }
 
-// The model lapses offers one by one, as the ticket words it. Jobs go by their picks' numbers.
+// The model lapses each offer by itself, with no versions. Jobs go by their picks' numbers.
 const idOf = (person) => order[people.indexOf(person)];
 const drafted = expected.map(([name, title], index) => ({
   number: index + 1,

@@ -2,9 +2,9 @@
 type Length = Minutes where it <= 4
 type Total = Int where 0 <= it <= 12
 
-// The ticket's rule: the closest totals, then fewer jobs, then the sender's first-listed job, then
-// the other's. A place of -1 stands for nothing.
-fn by_the_ticket(my_total: Int, their_total: Int, mine: [Length], theirs: [Length]) -> (Int, Int)? {
+// A plain model of Suggest: the closest totals, then fewer jobs, then the sender's first-listed
+// job, then the other's. A place of -1 stands for nothing.
+fn by_the_model(my_total: Int, their_total: Int, mine: [Length], theirs: [Length]) -> (Int, Int)? {
   var ranked = List<(Int, Int, Int, Int)>()
   for i in -1..mine.size {
     for j in -1..theirs.size {
@@ -24,7 +24,7 @@ fn numbered(lengths: [Length]) -> List<Tradable> {
   List.filled_by(lengths.size, place => Tradable { number: place, minutes: lengths[place] })
 }
 
-test "a suggestion follows the ticket's rule, ties included" (
+test "a suggestion matches a plain model, ties included" (
   my_total: Total,
   their_total: Total,
   mine: List<Length>,
@@ -32,7 +32,7 @@ test "a suggestion follows the ticket's rule, ties included" (
 ) {
   found = closest(my_total - their_total, numbered(mine), numbered(theirs))
   expect found.map(swap => (swap.given?.number else -1, swap.taken?.number else -1))
-    == by_the_ticket(my_total, their_total, mine, theirs)
+    == by_the_model(my_total, their_total, mine, theirs)
 }
 
 test "a trade that only turns the gap round isn't suggested" {
