@@ -1,18 +1,23 @@
 // A cleanup as its housemates see it. Nothing in it depends on what's in a wish list.
+import json { Json }
 import ./details { Heading }
+import ./direction { TypedName }
 import ./jobs { Job, Method, Stage }
 import ./trades { Terms, Trade, holder_after }
 
 // `seat` is their place in the order, from 1.
 pub data Housemate {
   key id: Text,
-  name: Text,        // as it's shown, and followed by their seat if a housemate's reads alike
-  plain_name: Text,  // as it was typed
+  name: Text,  // as it's shown, and followed by their seat if a housemate's reads alike
+  typed_name: TypedName,
   seat: Int,
   is_me: Bool,
   is_organizer: Bool,
   has_wish_list: Bool,
 }
+
+// Pages and scripts know this field by its earlier name.
+Housemate is Json { typed_name as "plain_name" }
 
 // `number` counts from 1, and `made_by` is the name of whoever pressed the button. `housemate`
 // drafted the job, and `holder_id` has it now.

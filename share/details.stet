@@ -1,56 +1,28 @@
 // What people type in. A form shows the message that follows each `where`.
 import calls
+import json { Json }
 import time
 import unicode
 import ./direction { shown_name }
+import ./name_matching { looks_blank }
 
-// A name as it was typed. To show one, use `Job.name` or `Heading.name`.
+// A job's or a cleanup's name, as it was typed. To show one, use `Job.name` or `Heading.name`.
 pub type Title = Text
   where not unicode.trim(it).is_empty() and it.char_count() <= 60,
     "Enter a name of up to 60 characters."
 
-// Names have the same key if they differ only in their case, extra spaces or what doesn't show.
-pub fn name_key(name: Str) -> Text {
-  claim never panics
-  claim terminates
-
-  unicode.name_key(unicode.words(as_it_shows(name)).join(" "))
-}
-
-// A rule on every save can't assume that code returns, so this asks. The claims above say that it
-// does.
-pub spec fn read_alike(one: Title, other: Title) -> Bool {
-  if name_key(one) returns key and name_key(other) returns other_key { key == other_key }
-}
-
 // A Title can't refuse these itself, since some were saved that look blank.
 pub fn check_shows(title: Str) {
-  if looks_blank(title) {
-    fail calls.invalid("Enter a name of up to 60 characters.", field: "title")
-  }
+  if looks_blank(title) { fail calls.invalid(blank_message<Title>, field: "title") }
 }
 
-// Whether a reader would see nothing but space.
-pub fn looks_blank(name: Str) -> Bool { unicode.trim(as_it_shows(name)).is_empty() }
+// What a type of name says of an empty one. A `where` can't take its message from a constant, so
+// this takes it from the `where`, when the program is built.
+pub const blank_message<Name: Json + Owned>: Text = refusal_of_empty<Name>()
 
-fn as_it_shows(name: Str) -> Text {
-  var shown = ""
-  for c in name.chars {
-    if c.is_space() or c == blank_braille_cell {
-      shown.push(' ')
-    } else if not is_invisible(c) {
-      shown.push_char(c)
-    }
-  }
-
-  shown
-}
-
-const blank_braille_cell: Char = '\u{2800}'
-
-fn is_invisible(c: Char) -> Bool {
-  marks_an_annotation = c is '\u{fff9}'..='\u{fffb}'
-  unicode.is_default_ignorable(c) or unicode.category(c) is :control or marks_an_annotation
+fn refusal_of_empty<Name: Json + Owned>() -> Text {
+  _ = json.decode<Name>(`""`) catch error { return "{error.reason}" }
+  panic("a name can't be empty")
 }
 
 // A cleanup's name, and the day that it's planned for.

@@ -1,30 +1,45 @@
-// How the name of a job, a cleanup or a person is shown, anywhere but in a box for typing it. It's
-// saved as it was typed, which could turn it or the words beside it round.
+// A name as it was typed, and as it's shown. The name of a job, a cleanup or a person is saved as
+// it was typed, which could turn it or the words beside it round. So outside a box for typing it,
+// it's only shown through this file. The type says which of the two you hold:
+// - A `Title`, a `UserName` or a `TypedName` is as typed.
+// - A name that's plain Text, such as `Job.name`, `Heading.name` or `Housemate.name`, is as shown.
+
+// A person's saved name. It can't be passed as text until you've said what it's for.
+pub type TypedName = distinct Text
+
+pub fn TypedName.shown(self) -> Text { shown_name(Str(self)) }
+
+// An avatar takes its initials from the first characters, so these mustn't be an isolate's.
+pub fn TypedName.for_avatar(self) -> Text { without_controls(Str(self)) }
 
 // This gives text and not a <bdi>, since names also go in questions, refusals, labels and titles.
-pub fn shown_name(name: Str) -> Text {
+pub fn shown_name(typed: Str) -> Text {
   claim never panics
   claim terminates
 
-  plain = without_controls(name)
-  if plain.chars.any(c => runs_right_to_left(c)) { "{isolate}{plain}{end_isolate}" } else { plain }
+  cleaned = without_controls(typed)
+  if cleaned.chars.any(c => runs_right_to_left(c)) {
+    "{isolate}{cleaned}{end_isolate}"
+  } else {
+    cleaned
+  }
 }
 
 // A browser gives what's between these two its own direction, and orders the rest without it.
 const isolate: Char = '\u{2068}'
 const end_isolate: Char = '\u{2069}'
 
-pub fn without_controls(name: Str) -> Text {
-  var plain = ""
-  for c in name.chars {
+fn without_controls(typed: Str) -> Text {
+  var cleaned = ""
+  for c in typed.chars {
     if is_separator(c) {
-      if c.is_space() { plain.push(' ') }
+      if c.is_space() { cleaned.push(' ') }
     } else if not controls_direction(c) {
-      plain.push_char(c)
+      cleaned.push_char(c)
     }
   }
 
-  plain
+  cleaned
 }
 
 // Unicode's property Bidi_Control. Joiners aren't among them, so emoji and Persian keep theirs.

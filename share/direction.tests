@@ -1,5 +1,5 @@
 import unicode
-import ./details { name_key }
+import ./name_matching { name_key }
 
 test "a name that runs left to right is shown as it was typed, but for its direction controls" {
   for name in ["Bins", " Sink\u{200b}", "Sámi", "掃除", "👩\u{200d}👧", "12 (2)"] {

@@ -1,7 +1,7 @@
 // A wish list is changed one job at a time, so that a screen that's out of date can't undo what was
 // done to the other jobs. The page makes the same change while it waits for the server.
-import ./details { name_key, read_alike }
 import ./jobs { Job, JobDetails }
+import ./name_matching { name_key, read_alike }
 
 // `asked_for` is the job as its owner saw it, or none if the wish was saved before that was
 // recorded.

@@ -1,15 +1,19 @@
 // Joining, signing in, and a user's own account.
 import calls
 import server/backend { Password, Session, User }
-import ../share/details { looks_blank }
+import ../share/details { blank_message }
+import ../share/direction { TypedName }
+import ../share/name_matching { looks_blank }
 import ./account_mail
 import ./state { database, State }
 
 pub type UserName = state.UserName
 
-pub fn name_of(db: State, user_id: Str) -> Text { db.names.get(user_id) else "" }
+pub fn typed_name_of(db: State, user_id: Str) -> TypedName {
+  TypedName(db.names.get(user_id) else "")
+}
 
-export query my_name(user: User, db: State) -> Text { name_of(db, user.id) }
+export query my_name(user: User, db: State) -> TypedName { typed_name_of(db, user.id) }
 
 // The page calls this twice: the first call mails a code, and the second brings it. Without that, a
 // stranger could take someone's address, and be given their records by staff who go by it. The
@@ -24,10 +28,7 @@ export mutation join(
 ) by anyone {
   safe to repeat
 
-  if looks_blank(name) {
-    fail calls.invalid("Enter a name of up to 100 characters.", field: "name")
-  }
-
+  if looks_blank(name) { fail calls.invalid(blank_message<UserName>, field: "name") }
   account_mail.check_can_send()
   backend.sign_up_with_code(edit session, email, password, code, database, (draft, user) => {
     draft.state.names.insert(user.id, name)

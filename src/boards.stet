@@ -5,7 +5,7 @@ import ../share/details { Heading }
 import ../share/jobs { Stage }
 import ../share/trades { holder_after }
 import ./access
-import ./account { name_of }
+import ./account { typed_name_of }
 import ./draft { Draft }
 import ./names { is_name_at, names_in }
 import ./state { Cleanup, State }
@@ -88,7 +88,7 @@ fn housemates_of(user: User, db: State, id: Text, cleanup: Cleanup) -> List<Hous
   draft.order.map(housemate_id => Housemate {
     id: housemate_id,
     name: names[draft.place_of(housemate_id)],
-    plain_name: name_of(db, housemate_id),
+    typed_name: typed_name_of(db, housemate_id),
     seat: draft.place_of(housemate_id) + 1,
     is_me: access.is_self(user, housemate_id),
     is_organizer: housemate_id == cleanup.organizer_id,
@@ -137,7 +137,7 @@ spec fn are_the_housemates(housemates: [Housemate], db: State, id: Text, user_id
     shown.id == saved.draft.order[place]
       and shown.seat == place + 1
       and is_name_at(db, saved.draft, place, shown.name)
-      and shown.plain_name == (db.names.row(shown.id) else "")
+      and Text(shown.typed_name) == (db.names.row(shown.id) else "")
       and shown.is_me == (shown.id == user_id)
       and shown.is_organizer == (shown.id == saved.organizer_id)
       and shown.has_wish_list == (db.wish_lists.row((id, shown.id)) is not none)

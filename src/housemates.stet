@@ -2,9 +2,8 @@
 import calls
 import server/backend { Tx, User }
 import ../share/details { Heading }
-import ../share/direction { shown_name }
 import ./access
-import ./account { name_of }
+import ./account { typed_name_of }
 import ./names { name_in }
 import ./state { Cleanup, State }
 
@@ -35,7 +34,7 @@ export query invitation(user: User, db: State, code: Text) -> Invitation {
     organizer_name: if has_joined {
       name_in(db, cleanup.draft, cleanup.organizer_id)
     } else {
-      shown_name(name_of(db, cleanup.organizer_id))
+      typed_name_of(db, cleanup.organizer_id).shown()
     },
     job_count: cleanup.draft.jobs.size,
     housemate_count: cleanup.draft.order.size,

@@ -1,7 +1,8 @@
-// What a cleanup calls its housemates. Those whose names read alike get their places in the order.
-import ../share/details { name_key }
+// A cleanup's housemates' names, as they're shown. Those that read alike get their places in the
+// order.
 import ../share/direction { shown_name }
-import ./account { name_of }
+import ../share/name_matching { name_key }
+import ./account { typed_name_of }
 import ./draft { Draft }
 import ./state { State }
 
@@ -9,11 +10,11 @@ pub fn names_in(db: State, draft: Draft) -> List<Text> {
   claim result.size == draft.order.size
   claim every place, name in result { is_name_at(db, draft, place, name) }
 
-  names = draft.order.map(id => name_of(db, id))
-  keys = names.map(name => name_key(name))
-  List.filled_by(names.size, place => {
+  typed_names = draft.order.map(id => typed_name_of(db, id))
+  keys = typed_names.map(typed => name_key(Str(typed)))
+  List.filled_by(typed_names.size, place => {
     has_namesake = keys[..place].has(keys[place]) or keys[place + 1..].has(keys[place])
-    name = shown_name(names[place])
+    name = typed_names[place].shown()
     if has_namesake { "{name} ({place + 1})" } else { name }
   })
 }

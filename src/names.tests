@@ -145,8 +145,8 @@ fn isolated(name: Str) -> Text { "\u{2068}{name}\u{2069}" }
 test "no screen lets a name turn anything round" with scenarios, test_tabs {
   set_time_limit(5m)
   (start, end) = each(("Zo", "ya"), ("דנ", "ה!"), ("لي", "لى 2"))
-  (typed, plain) = ("{controls}{start}{controls}{end}\u{202e}", "{start}{end}")
-  expected = if start == "Zo" { copy plain } else { isolated(plain) }
+  (typed, cleaned) = ("{controls}{start}{controls}{end}\u{202e}", "{start}{end}")
+  expected = if start == "Zo" { copy cleaned } else { isolated(cleaned) }
   play(() => tour(Names { cleanup: typed, person: typed, job: typed }, tab => {
     (drawn, with_labels) = (tab.title() + tab.texts(css("body")).join(" "), tab.screen())
     expect drawn.contains(expected) and not drawn.replace(expected, "").contains(end)

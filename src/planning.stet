@@ -2,8 +2,9 @@
 import calls { Edit, Seen }
 import server/backend { Tx, User }
 import ../share/board { Position }
-import ../share/details { check_shows, name_key }
+import ../share/details { check_shows }
 import ../share/jobs { Job, JobDetails }
+import ../share/name_matching { name_key }
 import ./access
 import ./state { State }
 

@@ -194,7 +194,7 @@ pub fn SavedOffer.status(self, cleanup: Cleanup) -> OfferStatus {
 }
 
 pub type State {
-  // By user id. Show these to others, and not email addresses.
+  // By user id, as they were typed. Others are shown these, and not email addresses.
   pub names: store.Table<Text, UserName> = store.Table(),
   pub cleanups: store.Table<Text, Cleanup, store.InMemory, CleanupIndexes> = store.Table(),
 

@@ -1,8 +1,8 @@
 // Common jobs, which the organizer can add with one press.
 import icons { Icon }
 import ../../share/board { Board }
-import ../../share/details { name_key }
 import ../../share/jobs { JobDetails }
+import ../../share/name_matching { name_key }
 import ../../src/planning
 
 const ideas: List<JobDetails> = [

@@ -2,13 +2,12 @@
 import avatar { Avatar }
 import icons { Icon }
 import ../../share/board { Housemate, ShownPick }
-import ../../share/direction { without_controls }
 import ../../share/jobs { Job, Room }
 import ./wording { method_label }
 
 // Each seat has a color, which style.css gives out.
 pub view Face(housemate: Housemate) {
-  <Avatar name={without_controls(housemate.plain_name)} class="face seat-{housemate.seat}"/>
+  <Avatar name={housemate.typed_name.for_avatar()} class="face seat-{housemate.seat}"/>
 }
 
 pub view NameTag(housemate: Housemate, shows_wish_list: Bool = true) {

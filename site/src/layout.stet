@@ -3,7 +3,6 @@ import avatar { Avatar }
 import icons { Icon }
 import widgets/dialog
 import widgets/toasts
-import ../../share/direction { without_controls }
 import ../../src/account
 import ./sign_in { SignInAgain }
 
@@ -24,7 +23,7 @@ pub view Plain(children: view()) in Layout { <main class="flow narrow">children(
 
 // Goes around the screens that need an account.
 pub view Shell(children: view()) in Layout {
-  live name = await Server.account.my_name()
+  live typed_name = await Server.account.my_name()
 
   // A draft is watched on several phones at once, so every screen follows the others' changes.
   task live { await Server.follow_changes() }
@@ -34,7 +33,7 @@ pub view Shell(children: view()) in Layout {
       <a class="brand" href="/"><Icon name={icons.spray_can}/>"The Chore Draft"</a>
       <div class="row end">
         <a href="/account" aria-label="Your account">
-          <Avatar name={without_controls(@name)} class="own-face"/>
+          <Avatar name={@typed_name.for_avatar()} class="own-face"/>
         </a>
         <button class="ghost small" on.click={Server.sign_out("/")}>"Sign out"</button>
       </div>

@@ -6,7 +6,7 @@ test "a pick from before runs went by an even share keeps its explanation" {
   bo = Housemate {
     id: "bo",
     name: "Bo",
-    plain_name: "Bo",
+    typed_name: "Bo",
     seat: 2,
     is_me: false,
     is_organizer: false,

@@ -1,6 +1,6 @@
 // The rules on names. These are checked on every save, and aren't proved.
 import server/saved_state { Tx }
-import ../../share/details { looks_blank }
+import ../../share/name_matching { looks_blank }
 import ../state { Cleanup }
 import ./saves { Save }
 
