@@ -3,6 +3,7 @@ import json { Json }
 import ./details { Heading }
 import ./direction { TypedName }
 import ./jobs { Job, Method, Stage }
+import ./pick_numbers { number_at, numbered }
 import ./trades { Terms, Trade, holder_after }
 
 // `seat` is their place in the order, from 1.
@@ -62,7 +63,7 @@ pub fn Board.position(self) -> Position {
 
 pub fn Board.order(self) -> List<Text> { @housemates.map(it => it.id) }
 
-pub fn Board.next_pick_number(self) -> Int { @picks.size + 1 }
+pub fn Board.next_pick_number(self) -> Int { number_at(@picks.size) }
 
 pub fn Board.done_count(self) -> Int { @picks.count(pick => pick.is_done) }
 
@@ -91,12 +92,14 @@ pub fn Board.picks_after(self, trade_count: Int) -> List<ShownPick> {
   })
 }
 
-pub fn Board.job_of_pick(self, number: Int) -> read Job { @picks[number - 1].job }
+pub fn Board.pick_numbered(self, number: Int) -> read ShownPick {
+  numbered(@picks, number) else panic("a pick is never taken back")
+}
 
 // What these terms add to their sender's total, and so take off their recipient's.
 pub fn Board.minutes_gained(self, terms: Terms) -> Int {
-  terms.takes.sum(number => Int(@job_of_pick(number).minutes))
-    - terms.gives.sum(number => Int(@job_of_pick(number).minutes))
+  terms.takes.sum(number => Int(@pick_numbered(number).job.minutes))
+    - terms.gives.sum(number => Int(@pick_numbered(number).job.minutes))
 }
 
 pub fn Board.organizer_name(self) -> Text {
@@ -105,15 +108,16 @@ pub fn Board.organizer_name(self) -> Text {
 
 pub fn total_minutes(jobs: [Job]) -> Int { jobs.sum(job => Int(job.minutes)) }
 
-pub fn picks_of(picks: [ShownPick], housemate: Housemate) -> List<ShownPick> {
-  picks.filter(pick => pick.housemate.id == housemate.id)
+// What someone took in the draft, whoever has it now.
+pub fn drafted_by(picks: [ShownPick], housemate_id: Str) -> List<ShownPick> {
+  picks.filter(pick => pick.housemate.id == housemate_id)
 }
 
-pub fn minutes_of(picks: [ShownPick], housemate: Housemate) -> Int {
-  total_minutes(picks_of(picks, housemate).map(pick => pick.job))
+pub fn minutes_drafted(picks: [ShownPick], housemate_id: Str) -> Int {
+  total_minutes(drafted_by(picks, housemate_id).map(pick => pick.job))
 }
 
-// What's on someone's checklist, where `picks_of` is what they drafted.
+// What's on someone's checklist, whoever drafted it.
 pub fn held_by(picks: [ShownPick], housemate_id: Str) -> List<ShownPick> {
   picks.filter(pick => pick.holder_id == housemate_id)
 }

@@ -2,8 +2,8 @@
 
 pub const max_trades = 200
 
-// What a trade's sender gives and takes. Each job goes by the number of the pick that drafted it,
-// which never changes, and keeps a long history of trades far smaller than the jobs' ids would.
+// What a trade's sender gives and takes. Each job goes by its pick's number, as pick_numbers.stet
+// explains.
 pub data Terms { gives: List<Int>, takes: List<Int> }
 
 pub fn Terms.numbers(self) -> List<Int> { @gives + @takes }

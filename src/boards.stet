@@ -3,6 +3,7 @@ import server/backend { User }
 import ../share/board { Board, Housemate, ShownPick, total_minutes }
 import ../share/details { Heading }
 import ../share/jobs { Stage }
+import ../share/pick_numbers { number_at }
 import ../share/trades { holder_after }
 import ./access
 import ./account { typed_name_of }
@@ -104,10 +105,10 @@ fn shown_turn(draft: Draft, stage: Stage, housemates: [Housemate]) -> Housemate?
 fn shown_picks(user: User, cleanup: Cleanup, housemates: [Housemate]) -> List<ShownPick> {
   draft = cleanup.draft
   List.filled_by(draft.picks.size, index => {
-    pick = draft.picks[index]
-    holder_id = holder_after(cleanup.trades, index + 1, pick.housemate_id)
+    (number, pick) = (number_at(index), draft.picks[index])
+    holder_id = holder_after(cleanup.trades, number, pick.housemate_id)
     ShownPick {
-      number: index + 1,
+      number,
       job: pick.job,
       housemate: housemates[draft.place_of(pick.housemate_id)],
       method: pick.method,

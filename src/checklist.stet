@@ -10,9 +10,9 @@ export mutation set_done(user: User, edit db: State, id: Text, job_id: Text, is_
     fail calls.invalid("Jobs can be ticked off once the draft has finished.")
   }
 
-  index = cleanup.draft.picks.find_where(it => it.job.id == job_id)
+  number = cleanup.draft.pick_numbers_of(job_id).first()
     else fail calls.invalid("That job isn't on the checklist.")
-  holder_id = cleanup.holder_of(index + 1) else panic("every drafted job has a holder")
+  holder_id = cleanup.holder_of(number) else panic("every drafted job has a holder")
   if not access.may_tick(user, cleanup, holder_id) {
     fail calls.forbidden("Only whoever has a job now, or the organizer, can tick it off.")
   }

@@ -2,6 +2,7 @@
 // the store.
 import ../share/board { Position, total_minutes }
 import ../share/jobs { Job, Method, Stage }
+import ../share/pick_numbers { number_at, numbered }
 import ../share/ranking { Wish }
 
 // `made_by` is whoever pressed the button, which for a wish list is the organizer.
@@ -22,20 +23,19 @@ pub fn Draft.place_of(self, housemate_id: Text) -> Int {
 
 pub fn Draft.job(self, job_id: Str) -> Job? { @jobs.first_where(job => job.id == job_id) }
 
-// Picks are numbered from 1.
-pub fn Draft.pick_numbered(self, number: Int) -> read Pick? {
-  if 1 <= number <= @picks.size { @picks[number - 1] } else { none }
-}
+pub fn Draft.pick_numbered(self, number: Int) -> read Pick? { numbered(@picks, number) }
 
 // The numbers of the picks that took this job, of which a sound draft has at most one.
-pub fn Draft.numbers_of(self, job_id: Str) -> List<Int> {
+pub fn Draft.pick_numbers_of(self, job_id: Str) -> List<Int> {
   claim every number: Int {
     result.has(number) == (@pick_numbered(number)?.job.id == job_id)
   }
 
+  claim result.first() == @picks.find_where(pick => pick.job.id == job_id).map(index => index + 1)
+
   var numbers = List<Int>()
   for index, pick in @picks {
-    if pick.job.id == job_id { numbers.push(index + 1) }
+    if pick.job.id == job_id { numbers.push(number_at(index)) }
   }
 
   numbers

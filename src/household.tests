@@ -224,7 +224,7 @@ pub fn Household.offers_of(self, person: TestClient) -> List<Text> {
 
 fn titles_of(board: Board, numbers: [Int]) -> Text {
   if numbers.is_empty() { return "nothing" }
-  numbers.map(number => Text(board.picks[number - 1].job.title)).join(" and ")
+  numbers.map(number => Text(board.pick_numbered(number).job.title)).join(" and ")
 }
 
 // ## Pages

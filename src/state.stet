@@ -22,6 +22,7 @@ import ./rules/wish_rules
 pub type UserName = Text
   where not it.is_blank() and it.char_count() <= 100, "Enter a name of up to 100 characters."
 
+// Ticks go by a job's id, and the rest by its pick's number, as share/pick_numbers.stet explains.
 pub data Cleanup {
   heading: Heading,
   organizer_id: Text,
@@ -102,7 +103,7 @@ pub fn Cleanup.set_done(edit self, job_id: Text, is_done: Bool) {
 
   claim trade_rules.counts_ticks_and_trades(old self, self)
 
-  if is_done and not @done_job_ids.has(job_id) { @lapse_offers_of(@draft.numbers_of(job_id)) }
+  if is_done and not @done_job_ids.has(job_id) { @lapse_offers_of(@draft.pick_numbers_of(job_id)) }
   @done_job_ids = @done_job_ids.filter(other => other != job_id)
   if is_done { @done_job_ids.push(job_id) }
 }

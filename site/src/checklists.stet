@@ -1,7 +1,7 @@
 // A finished draft, as a checklist for each housemate.
 import icons { Icon }
 import ../../share/board {
-  Board, Housemate, ShownPick, held_by, minutes_held, minutes_left, picks_of,
+  Board, Housemate, ShownPick, drafted_by, held_by, minutes_held, minutes_left,
 }
 import ../../src/checklist
 import ./labels { NameTag }
@@ -54,7 +54,7 @@ view Checklist(board: Board, housemate: Housemate) {
     </h2>
     if @picks.is_empty() {
       <p class="muted">
-        if picks_of(board.picks, housemate).is_empty() {
+        if drafted_by(board.picks, housemate.id).is_empty() {
           "The jobs ran out before this turn came."
         } else {
           "Every job on this list has been traded away."

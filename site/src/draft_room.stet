@@ -1,6 +1,6 @@
 // A draft that's under way: whose pick it is, the jobs that are left, and the latest picks.
 import widgets/dialog
-import ../../share/board { Board, Housemate, minutes_of }
+import ../../share/board { Board, Housemate, minutes_drafted }
 import ../../share/jobs { Job }
 import ../../src/picking
 import ./job_sorting { JobSort, SortButtons }
@@ -84,7 +84,7 @@ view JobTile(board: Board, job: Job) {
 action pick(board: Board, me: Housemate, job: Job) {
   skip if running
 
-  total = minutes_of(board.picks, me) + job.minutes
+  total = minutes_drafted(board.picks, me.id) + job.minutes
   detail = "That takes you to {total} min. A pick is final."
   if await dialog.confirm(
     "{job.full_name()}, for {job.minutes} min?",

@@ -30,8 +30,8 @@ view OfferDialog(board: Board, on.close) {
   var was_asked = false
   live recipient = board.housemate(@recipient_id)
   live terms = Terms { gives: @gives.sorted(), takes: @takes.sorted() }
-  live is_stale = @gives.any(number => not board.picks[number - 1].can_be_traded_by(@me.id))
-    or @takes.any(number => not board.picks[number - 1].can_be_traded_by(@recipient_id))
+  live is_stale = @gives.any(number => not board.pick_numbered(number).can_be_traded_by(@me.id))
+    or @takes.any(number => not board.pick_numbered(number).can_be_traded_by(@recipient_id))
   live suggestion = suggest(board, @me.id, @recipient_id)
 
   fn choose_recipient(id: Text) {

@@ -2,7 +2,7 @@
 // trades follow, in order.
 import icons { Icon }
 import locale
-import ../../share/board { Board, ShownPick, minutes_of }
+import ../../share/board { Board, ShownPick, minutes_drafted }
 import ../../share/trades { Trade }
 import ./labels { Face, PickLine }
 import ./standings { Standings }
@@ -16,7 +16,7 @@ pub view Replay(board: Board) {
   live trade_count = max(0, @number - board.picks.size)
   live picks = board.picks_after(@trade_count)[..@number - @trade_count].list()
   live trade = board.trades[..@trade_count].last()
-  live pick = board.picks[@number - @trade_count - 1]
+  live pick = board.pick_numbered(@number - @trade_count)
   live highlighted_ids: List<Text> = if @trade is some(trade) {
     [trade.sender_id, trade.recipient_id]
   } else {
@@ -125,7 +125,7 @@ view Controls(edit number: Int, last: Int, has_trades: Bool) {
 
 view PickStory(board: Board, pick: ShownPick) {
   live earlier = board.picks.filter(other => other.number < pick.number)
-  live minutes_before = minutes_of(@earlier, pick.housemate)
+  live minutes_before = minutes_drafted(@earlier, pick.housemate.id)
 
   <div class="seat-{pick.housemate.seat}">
     <div class="headline">

@@ -1,5 +1,5 @@
 // Everyone's minutes, as bars with a block for each job.
-import ../../share/board { Board, ShownPick, held_by, minutes_held, minutes_of, total_minutes }
+import ../../share/board { Board, ShownPick, held_by, minutes_drafted, minutes_held, total_minutes }
 import ./labels { NameTag }
 
 // `picks` may be the board's as they were earlier, for a replay.
@@ -43,7 +43,7 @@ pub view Standings(
 }
 
 fn highest_total(board: Board) -> Int {
-  var totals = Map.of(board.housemates, it => (it.id, minutes_of(board.picks, it)))
+  var totals = Map.of(board.housemates, it => (it.id, minutes_drafted(board.picks, it.id)))
   var highest = totals.values().max() else 0
   for trade in board.trades {
     gained = board.minutes_gained(trade.terms)

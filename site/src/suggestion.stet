@@ -7,7 +7,7 @@ import ../../share/trades { Terms }
 pub fn suggest(board: Board, sender_id: Str, recipient_id: Str) -> Terms? {
   lead = minutes_held(board.picks, sender_id) - minutes_held(board.picks, recipient_id)
   swap = try closest(lead, tradable(board, sender_id), tradable(board, recipient_id))
-  Terms { gives: numbers_of(swap.given), takes: numbers_of(swap.taken) }
+  Terms { gives: as_side(swap.given), takes: as_side(swap.taken) }
 }
 
 data Tradable { number: Int, minutes: Minutes }
@@ -18,8 +18,9 @@ fn tradable(board: Board, holder_id: Str) -> List<Tradable> {
   picks.map(pick => Tradable { number: pick.number, minutes: pick.job.minutes })
 }
 
-fn numbers_of(side: Tradable?) -> List<Int> {
-  if side is some(job) { [job.number] } else { [] }
+// One side of the terms, which has this job or nothing.
+fn as_side(traded: Tradable?) -> List<Int> {
+  if traded is some(job) { [job.number] } else { [] }
 }
 
 // `lead` is how far the sender is ahead.

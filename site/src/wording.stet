@@ -1,6 +1,6 @@
 // Words that several screens use.
 import locale
-import ../../share/board { Board, Housemate, ShownPick, minutes_held, minutes_of }
+import ../../share/board { Board, Housemate, ShownPick, minutes_drafted, minutes_held }
 import ../../share/jobs { Job, Method, Stage }
 import ../../share/trades { Terms }
 
@@ -37,8 +37,10 @@ pub fn job_without_a_wish(whom: Str) -> Text {
 
 // Why `picker` has the turn after these picks.
 pub fn reason_for_turn(housemates: [Housemate], picks: [ShownPick], picker: Housemate) -> Text {
-  minutes = minutes_of(picks, picker)
-  tied = housemates.filter(other => other.id != picker.id and minutes_of(picks, other) == minutes)
+  minutes = minutes_drafted(picks, picker.id)
+  tied = housemates.filter(
+    other => other.id != picker.id and minutes_drafted(picks, other.id) == minutes
+  )
   if tied.is_empty() { return "Fewest minutes so far, with {minutes}." }
   "Tied with {locale.list(tied.map(it => it.name))} on {minutes} min, and earlier in the order."
 }
@@ -54,7 +56,7 @@ pub fn jobs_with_minutes(board: Board, numbers: [Int]) -> Text {
 
 fn list_jobs(board: Board, numbers: [Int], describe: fn(Job) -> Text) -> Text {
   if numbers.is_empty() { return "nothing" }
-  locale.list(numbers.map(number => describe(board.job_of_pick(number))))
+  locale.list(numbers.map(number => describe(board.pick_numbered(number).job)))
 }
 
 // What a trade does to its two people's totals, if `picks` are as they stand before it.
