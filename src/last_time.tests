@@ -36,23 +36,23 @@ fn planned_by_bo() -> Household {
   first.next_planned_by(first.bo)
 }
 
-fn asking(home: Household) -> ExportCall<()> { Server.last_time.bring_back(home.id) }
+fn bringing_back(home: Household) -> ExportCall<()> { Server.last_time.bring_back(home.id) }
 
 fn is_offered_to(home: Household, person: TestClient) -> Bool {
   person.send(Server.last_time.is_offered(home.id))
 }
 
-// The person asks for last time's list, and this returns what's then on theirs.
-fn ask(home: Household, person: TestClient) -> List<Text> {
+// The person brings back last time's list, and this returns what's then on theirs.
+fn after_bringing_back(home: Household, person: TestClient) -> List<Text> {
   expect is_offered_to(home, person)
-  person.send(asking(home))
+  person.send(bringing_back(home))
   home.wishes_of(person)
 }
 
-fn cannot_ask(home: Household, person: TestClient) -> Bool {
+fn cannot_bring_back(home: Household, person: TestClient) -> Bool {
   before = home.wishes_of(person)
   not is_offered_to(home, person)
-    and refusal(person, asking(home)) == too_late
+    and refusal(person, bringing_back(home)) == too_late
     and home.wishes_of(person) == before
 }
 
@@ -68,15 +68,15 @@ fn who_has_a_list(home: Household) -> List<Text> {
   home.board().housemates.filter(it => it.has_wish_list).map(it => it.name)
 }
 
-// ## Coming back
+// ## Bringing it back
 
 test "each gets last time's list back, drafted jobs included, and runs go by it" {
   play(() => {
     next = planned_by_bo()
     expect next.names() == ["Bo", "Cy", "Ann"] and who_has_a_list(next) == []
-    expect ask(next, next.bo) == ["Tiles", "Oven", "Sink"]
-    expect ask(next, next.cy) == ["Fridge", "Floor"]
-    expect cannot_ask(next, next.ann)
+    expect after_bringing_back(next, next.bo) == ["Tiles", "Oven", "Sink"]
+    expect after_bringing_back(next, next.cy) == ["Fridge", "Floor"]
+    expect cannot_bring_back(next, next.ann)
     expect who_has_a_list(next) == ["Bo", "Cy"]
 
     next.bo.send(next.opening())
@@ -91,12 +91,12 @@ test "a list comes back during the draft, but not once it has finished" {
     next = planned_by_bo()
     next.bo.send(next.opening())
     next.bo.send(next.picking("Fridge"))
-    expect ask(next, next.cy) == ["Fridge", "Floor"]
+    expect after_bringing_back(next, next.cy) == ["Fridge", "Floor"]
     next.bo.send(next.running())
     expect next.picks()[1] == "Cy Floor wish_list"
 
     next.run_to_the_end()
-    expect cannot_ask(next, next.bo)
+    expect cannot_bring_back(next, next.bo)
     expect who_has_a_list(next) == ["Cy"]
   })
 }
@@ -106,7 +106,7 @@ test "a list comes back even if all of its jobs have been removed, so it can't b
     next = planned_by_bo()
     for title in ["Fridge", "Floor"] { next.remove_job(title) }
     next.list([("Fridge", 30)])
-    expect ask(next, next.cy) == [] and who_has_a_list(next) == ["Cy"]
+    expect after_bringing_back(next, next.cy) == [] and who_has_a_list(next) == ["Cy"]
     expect not is_offered_to(next, next.cy)
   })
 }
@@ -114,20 +114,20 @@ test "a list comes back even if all of its jobs have been removed, so it can't b
 test "last time's list doesn't overwrite one that has been changed" {
   play(() => {
     next = planned_by_bo()
-    _ = ask(next, next.cy)
+    _ = after_bringing_back(next, next.cy)
     next.cy.send(Server.wishes.rank(next.id, next.job("Fridge").id, :last))
     next.wish(next.bo, ["Bins"])
     expect not is_offered_to(next, next.cy)
-    next.cy.send(asking(next))
+    next.cy.send(bringing_back(next))
     expect next.wishes_of(next.cy) == ["Floor", "Fridge"]
-    expect ask(next, next.bo) == ["Bins", "Tiles", "Oven", "Sink"]
+    expect after_bringing_back(next, next.bo) == ["Bins", "Tiles", "Oven", "Sink"]
   })
 }
 
 test "only the cleanup that this one was planned from counts" {
   play(() => {
     next = planned_by_bo()
-    _ = ask(next, next.cy)
+    _ = after_bringing_back(next, next.cy)
     take_off(next, next.cy, ["Fridge"])
     next.wish(next.cy, ["Bins"])
     next.bo.send(next.opening())
@@ -135,7 +135,8 @@ test "only the cleanup that this one was planned from counts" {
 
     // Bo never asked for his list in the second.
     third = next.next_planned_by(next.ann)
-    expect ask(third, third.cy) == ["Floor", "Bins"] and cannot_ask(third, third.bo)
+    expect after_bringing_back(third, third.cy) == ["Floor", "Bins"]
+      and cannot_bring_back(third, third.bo)
 
     fresh_id = next.cy.send(Server.cleanups.start(next.board().heading))
     expect refusal(next.cy, Server.last_time.bring_back(fresh_id)) == too_late
@@ -147,12 +148,16 @@ test "a list that has come back outlasts the earlier cleanup, and a newcomer has
   play(() => {
     first = last_time()
     (next, di) = (first.next_planned_by(first.bo), joined("Di"))
-    _ = ask(next, next.cy)
+    _ = after_bringing_back(next, next.cy)
     is_deleted = each(true, false)
     if is_deleted { first.ann.send(Server.cleanups.delete(first.id)) }
     _ = di.send(Server.housemates.join(next.code()))
-    expect next.wishes_of(next.cy) == ["Fridge", "Floor"] and cannot_ask(next, di)
-    expect if is_deleted { cannot_ask(next, next.bo) } else { ask(next, next.bo).size == 3 }
+    expect next.wishes_of(next.cy) == ["Fridge", "Floor"] and cannot_bring_back(next, di)
+    expect if is_deleted {
+      cannot_bring_back(next, next.bo)
+    } else {
+      after_bringing_back(next, next.bo).size == 3
+    }
   })
 }
 
@@ -168,7 +173,7 @@ test "a list stays changed or emptied through a restart, and the old one is unto
     first = last_time()
     before = first.board()
     next = first.next_planned_by(first.bo)
-    _ = ask(next, next.cy)
+    _ = after_bringing_back(next, next.cy)
     next.cy.send(Server.wishes.rank(next.id, next.job("Floor").id, :before(next.job("Fridge").id)))
     kill()
     start([])
@@ -180,7 +185,7 @@ test "a list stays changed or emptied through a restart, and the old one is unto
     expect next.wishes_of(next.cy) == [] and who_has_a_list(next) == []
 
     another = first.next_planned_by(first.ann)
-    expect ask(another, another.cy) == ["Fridge", "Floor"]
+    expect after_bringing_back(another, another.cy) == ["Fridge", "Floor"]
     next.bo.send(Server.cleanups.delete(next.id))
     expect first.board() == before and first.wishes_of(first.cy) == ["Fridge", "Floor"]
   })
@@ -192,7 +197,8 @@ test "a list that has been emptied is refilled only by asking, each time" {
     next.wish(next.cy, ["Bins"])
     take_off(next, next.cy, ["Bins"])
     for _ in 0..2 {
-      expect next.wishes_of(next.cy) == [] and ask(next, next.cy) == ["Fridge", "Floor"]
+      expect next.wishes_of(next.cy) == []
+        and after_bringing_back(next, next.cy) == ["Fridge", "Floor"]
       take_off(next, next.cy, ["Fridge", "Floor"])
     }
   })
@@ -201,22 +207,23 @@ test "a list that has been emptied is refilled only by asking, each time" {
 test "someone who leaves and joins again has to ask for last time's list again" {
   play(() => {
     (next, is_emptied) = (planned_by_bo(), each(true, false))
-    _ = ask(next, next.cy)
+    _ = after_bringing_back(next, next.cy)
     take_off(next, next.cy, ["Fridge"])
     if is_emptied { take_off(next, next.cy, ["Floor"]) }
     next.cy.send(Server.housemates.leave(next.id))
     _ = next.cy.send(Server.housemates.join(next.code()))
-    expect next.wishes_of(next.cy) == [] and ask(next, next.cy) == ["Fridge", "Floor"]
+    expect next.wishes_of(next.cy) == []
+      and after_bringing_back(next, next.cy) == ["Fridge", "Floor"]
   })
 }
 
 test "a list that comes back on two devices at once doesn't undo a change that's made meanwhile" {
   play(() => {
     next = planned_by_bo()
-    (bins, coming) = (next.job("Bins"), asking(next))
+    (bins, bringing) = (next.job("Bins"), bringing_back(next))
     replies = race(
       3,
-      i => next.cy.post_call(if i == 0 { Server.wishes.wish(next.id, bins) } else { coming }),
+      i => next.cy.post_call(if i == 0 { Server.wishes.wish(next.id, bins) } else { bringing }),
     )
     expect replies.all(reply => reply.status() == 200)
     expect next.wishes_of(next.cy).join(" ") is "Bins Fridge Floor" | "Fridge Floor Bins"
@@ -229,7 +236,7 @@ test "a list comes back whole or not at all if the earlier cleanup is deleted ju
     next = first.next_planned_by(first.bo)
     replies = race(2, i => match i {
       0 => first.ann.post_call(Server.cleanups.delete(first.id))
-      else => next.cy.post_call(asking(next))
+      else => next.cy.post_call(bringing_back(next))
     })
 
     expect replies[0].status() == 200
@@ -258,8 +265,8 @@ test "not even the organizer can tell what's on a list that has come back" {
     pick_in_person(first)
     next = first.next_planned_by(first.ann)
     next.remove_job("Sink")
-    next.bo.send(asking(next))
-    expect refusal(next.ann, asking(next)) == too_late
+    next.bo.send(bringing_back(next))
+    expect refusal(next.ann, bringing_back(next)) == too_late
     expect who_has_a_list(next) == ["Bo"]
 
     // These need arguments that agree, which two_worlds can't make up. The run is of Ann's turn.
@@ -278,7 +285,7 @@ test "not even the organizer can tell what's on a list that has come back" {
 
 // ## Through the page
 
-const ask_button = "Bring back last time's list"
+const bring_back_button = "Bring back last time's list"
 
 fn ranking(tab: BrowserTab) -> List<Text> {
   tab.texts(css(".ranked strong, .hold .badge, .hold small"))
@@ -288,18 +295,18 @@ test "the button brings last time's list back, with no wish on hold" with test_t
   play(() => {
     next = planned_by_bo()
     bo = next.wish_tab_for(next.bo)
-    expect bo.has_text(css(".comeback"), "You organize this cleanup, and can run your list.")
-    bo.click(ask_button)
+    expect bo.has_text(css(".bring-back"), "You organize this cleanup, and can run your list.")
+    bo.click(bring_back_button)
     expect ranking(bo) == ["Tiles", "Oven", "Sink"]
     expect bo.texts(css(".unranked strong")) == ["Fridge", "Floor", "Bins"]
 
     next.bo.send(next.opening())
     next.bo.send(next.picking("Fridge"))
     cy = next.wish_tab_for(next.cy)
-    cy.click(ask_button)
+    cy.click(bring_back_button)
     expect ranking(cy) == ["Floor"]
     ann = next.wish_tab_for(next.ann)
-    expect ranking(ann) == [] and not ann.is_visible(ask_button)
+    expect ranking(ann) == [] and not ann.is_visible(bring_back_button)
     expect who_has_a_list(next) == ["Bo", "Cy"]
   })
 }
@@ -312,7 +319,7 @@ test "a removed job drops out, a new one isn't added, and a longer one is on hol
     next.list([("Windows", 25)])
     next.rewrite("Floor", kitchen_job("Floor", if is_longer { 40 } else { 15 }))
     cy = next.wish_tab_for(next.cy)
-    cy.click(ask_button)
+    cy.click(bring_back_button)
     if is_longer {
       expect ranking(cy) == ["Floor", "On hold", "It was Floor (Kitchen), at 20 min."]
       cy.click("Keep Floor (Kitchen)")
@@ -328,15 +335,15 @@ test "the button is offered again once a wish is taken off, and two presses add 
   play(() => {
     next = planned_by_bo()
     cy = next.wish_tab_for(next.cy)
-    cy.click(ask_button)
-    expect ranking(cy) == ["Fridge", "Floor"] and not cy.is_visible(ask_button)
+    cy.click(bring_back_button)
+    expect ranking(cy) == ["Fridge", "Floor"] and not cy.is_visible(bring_back_button)
     cy.click("Take Fridge (Kitchen) off")
     cy.reload()
     expect ranking(cy) == ["Floor"]
 
     cy.set_network(:late_request(2s))
-    cy.click(ask_button)
-    expect ask(next, next.cy) == ["Floor", "Fridge"]
+    cy.click(bring_back_button)
+    expect after_bringing_back(next, next.cy) == ["Floor", "Fridge"]
     wait(10s)
     expect ranking(cy) == ["Floor", "Fridge"] and not cy.has_text(css("body"), too_late)
   })
@@ -350,8 +357,8 @@ test "the button is offered for a job that has been drafted, which comes back un
     next.bo.send(next.opening())
     next.bo.send(next.picking("Fridge"))
     cy = next.wish_tab_for(next.cy)
-    cy.click(ask_button)
-    expect ranking(cy) == ["Floor"] and not cy.is_visible(ask_button)
+    cy.click(bring_back_button)
+    expect ranking(cy) == ["Floor"] and not cy.is_visible(bring_back_button)
     expect next.wishes_of(next.cy) == ["Floor", "Fridge"]
   })
 }
@@ -363,7 +370,7 @@ test "a wish that's already there keeps its place, and goes by the job as it was
     next.rewrite("Fridge", kitchen_job("Fridge", 45))
     next.rewrite("Floor", kitchen_job("Floor", 40))
     cy = next.wish_tab_for(next.cy)
-    for label in ["Wish for Bins (Kitchen)", "Wish for Floor (Kitchen)", ask_button] {
+    for label in ["Wish for Bins (Kitchen)", "Wish for Floor (Kitchen)", bring_back_button] {
       cy.click(label)
     }
 
@@ -376,13 +383,13 @@ test "an emptied list is still empty after a reload, until its owner asks" with 
   play(() => {
     next = planned_by_bo()
     cy = next.wish_tab_for(next.cy)
-    cy.click(ask_button)
-    expect not cy.is_visible(ask_button)
+    cy.click(bring_back_button)
+    expect not cy.is_visible(bring_back_button)
     for title in ["Fridge", "Floor"] { cy.click("Take {title} (Kitchen) off") }
     cy.reload()
     wait(2s)
     expect ranking(cy) == [] and who_has_a_list(next) == []
-    cy.click(ask_button)
+    cy.click(bring_back_button)
     expect ranking(cy) == ["Fridge", "Floor"]
   })
 }
@@ -392,7 +399,7 @@ test "a wish that's made while the list is on its way goes at its end" with test
     next = planned_by_bo()
     cy = next.wish_tab_for(next.cy)
     cy.set_network(:late_request(2s))
-    cy.click(ask_button)
+    cy.click(bring_back_button)
     expect cy.is_visible("Bringing back last time's list…")
     cy.set_network(:ok)
     cy.click("Wish for Bins (Kitchen)")
@@ -406,11 +413,11 @@ test "a list that couldn't come back in an outage can be asked for again" with t
     next = planned_by_bo()
     cy = next.wish_tab_for(next.cy)
     cy.set_network(:offline)
-    cy.click(ask_button)
+    cy.click(bring_back_button)
     wait(1m)
     cy.set_network(:ok)
     wait(1m)
-    cy.click(ask_button)
+    cy.click(bring_back_button)
     expect ranking(cy) == ["Fridge", "Floor"]
   })
 }
@@ -420,7 +427,7 @@ test "a wish that's made in an outage doesn't shut last time's list out" with te
     (next, seconds) = (planned_by_bo(), each(2, 20))
     cy = next.tab_for(next.cy)
     cy.set_network(:offline)
-    for label in ["My wish list", ask_button] { cy.click(label) }
+    for label in ["My wish list", bring_back_button] { cy.click(label) }
     wait(1s * seconds)
     cy.click("Wish for Bins (Kitchen)")
     wait(15s)
@@ -432,11 +439,11 @@ test "a wish that's made in an outage doesn't shut last time's list out" with te
       expect ranking(cy) == ["Fridge", "Floor", "Bins"]
     } else {
       expect ranking(cy) == ["Bins"]
-      cy.click(ask_button)
+      cy.click(bring_back_button)
       expect ranking(cy) == ["Bins", "Fridge", "Floor"]
     }
 
-    expect not cy.is_visible(ask_button)
+    expect not cy.is_visible(bring_back_button)
   })
 }
 
@@ -472,12 +479,12 @@ test "opening a link to the wish list tab shows its sender nothing of last time'
     bo = spare.bo.open_tab("/cleanups/{spare.id}?tab=wishes")
     bo.reload()
     wait(1m)
-    (listed, notice) = (who_has_a_list(spare), bo.texts(css(".comeback p, .comeback button")))
+    (listed, notice) = (who_has_a_list(spare), bo.texts(css(".bring-back p, .bring-back button")))
     expect sound_out(spare) == runs_without_a_list()
     expect listed == []
     expect notice == [
       "Cy organizes this cleanup, and can run your list. Everyone sees what a run takes.",
-      ask_button,
+      bring_back_button,
     ]
   })
 }
@@ -526,7 +533,7 @@ test "whatever else its owner does in the new cleanup, a list stays behind" with
     cy.reload()
     wait(5s)
     expect next.wishes_of(next.cy) == [] and who_has_a_list(next) == []
-    cy.click(ask_button)
+    cy.click(bring_back_button)
     expect next.wishes_of(next.cy) == ["Fridge", "Floor"]
   })
 }

@@ -33,7 +33,7 @@ pub data Cleanup {
   trades: List<Trade> = [],  // oldest first
 
   // The id of a finished cleanup, which may since have been deleted. It's none if this was started
-  // afresh, or planned before lists could be brought along.
+  // afresh, or planned before lists could be brought back.
   planned_from: Text? = none,
 
   // By pick number, how many times each job has been ticked off or has changed hands. Offers lapse

@@ -79,7 +79,7 @@ spec fn is_open_to_wishes(db: State, id: Text, housemate_id: Text) -> Bool {
 }
 
 // A wish is saved nowhere but on its owner's list, so nobody else can come to see it.
-spec fn changes_only_the_list(before: State, after: State, id: Text, owner_id: Text) -> Bool {
+pub spec fn changes_only_the_list(before: State, after: State, id: Text, owner_id: Text) -> Bool {
   identical(after, State { ..before, wish_lists: after.wish_lists })
     and after.wish_lists.differs_only_at(before.wish_lists, (id, owner_id))
 }

@@ -5,9 +5,9 @@ import ../../src/boards
 import ../../src/last_time
 import ../../src/offers
 import ../../src/wishes
+import ./bring_back_card { BringBackCard }
 import ./checklists { ChecklistBanner, Checklists }
 import ./cleanup_header { CleanupHeader }
-import ./comeback { Comeback }
 import ./draft_room { DraftRoom, TurnBanner }
 import ./job_sorting { JobSort }
 import ./layout { Shell }
@@ -36,10 +36,10 @@ view CleanupScreen(
 ) at "/cleanups/{id}" in Shell {
   live board = await Server.boards.one(id)
   live ranking = await Server.wishes.mine(id)
-  live offers_old_list = await Server.last_time.is_offered(id)
+  live shows_bring_back = await Server.last_time.is_offered(id)
   live my_offers = await Server.offers.mine(id)
-  live offered = tabs_for(@board)
-  live shown: Tab = if @offered.has(@tab) { @tab } else { :main }
+  live stage_tabs = tabs_for(@board)
+  live shown_tab: Tab = if @stage_tabs.has(@tab) { @tab } else { :main }
 
   <title>{@board.heading.name()}</title>
   <CleanupHeader board={@board}/>
@@ -49,8 +49,8 @@ view CleanupScreen(
   <tabs.Tabs
     id="cleanup"
     aria-label="This cleanup"
-    items={@offered}
-    selected={@shown}
+    items={@stage_tabs}
+    selected={@shown_tab}
     on.select={@tab = value}
   >
     view label(item) {
@@ -64,9 +64,9 @@ view CleanupScreen(
   <tabs.Panel id="cleanup">
     // The plan stays drawn behind the other tab, so that it keeps a half-typed job.
     if @board.stage is :planning {
-      <div hidden={@shown is not :main}><Plan board={@board}/></div>
+      <div hidden={@shown_tab is not :main}><Plan board={@board}/></div>
     }
-    match (@shown, @board.stage) {
+    match (@shown_tab, @board.stage) {
       (:main, :planning) => {}
       (:main, :drafting) => <DraftRoom board={@board} sort={edit @sort}/>
       (:main, :finished) => {
@@ -75,7 +75,7 @@ view CleanupScreen(
         <Checklists board={@board}/>
       }
       (:wishes, _) => {
-        if @offers_old_list { <Comeback board={@board}/> }
+        if @shows_bring_back { <BringBackCard board={@board}/> }
         <WishList board={@board} saved={@ranking} sort={edit @sort}/>
       }
       (:replay, _) => <Replay board={@board}/>

@@ -84,8 +84,8 @@ spec fn repeats_no_wish(before: State, after: State, id: Text, owner_id: Text) -
   if repeats_no_job(was) { repeats_no_job(now) }
 }
 
-// So no new wish can pass for one that was saved without its job's details. A wish that comes back
-// from last time isn't new, but it never takes the place of one that's already there.
+// So no new wish can pass for one that was saved without its job's details. A wish that's brought
+// back from last time isn't new, but it never takes the place of one that's already there.
 spec fn records_each_new_wish(before: State, after: State, id: Text, owner_id: Text) -> Bool {
   every wish in after.wishes_of(id, owner_id) {
     before.wishes_of(id, owner_id).has(wish)

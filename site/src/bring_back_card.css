@@ -1,4 +1,4 @@
-.comeback {
+.bring-back {
   display: flex;
   flex-wrap: wrap;
   align-items: center;
@@ -8,8 +8,8 @@
   box-shadow: 0 0 0 2px var(--glove);
 }
 
-.comeback > hgroup { flex: 1 1 20rem; margin: 0 }
+.bring-back > hgroup { flex: 1 1 20rem; margin: 0 }
 
 @media (max-width: 40rem) {
-  .comeback > button { width: 100% }
+  .bring-back > button { width: 100% }
 }
