@@ -127,6 +127,8 @@ export mutation set_order(user: User, edit db: State, id: Text, order: List<Text
     fail calls.invalid("Someone has just joined or left. Set the order again.")
   }
 
+  // The two sort alike, so they have the same people. The prover needs that spelled out to see that
+  // the organizer stays in, that nobody is in twice, and that nobody is added or dropped.
   prove is_permutation(order, old_order)
   prove every it in order { old_order.has(it) }
   prove every it in old_order { order.has(it) }

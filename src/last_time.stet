@@ -74,9 +74,7 @@ fn brought_back(earlier: [Wish], ranking: [Wish], draft: Draft) -> List<Wish> {
     if is_among(draft.jobs, wish.job_id) { ranks(result, wish.job_id) }
   }
 
-  missing = missing_from(ranking, earlier, draft)
-  prove if repeats_no_job(earlier) { repeats_no_job(missing) }
-  ranking + each_job_once(missing)
+  ranking + each_job_once(missing_from(ranking, earlier, draft))
 }
 
 // The earlier wishes whose jobs are still listed, and aren't in `ranking`.

@@ -20,15 +20,12 @@ export query mine(user: User, db: State, id: Text) -> List<ShownOffer> {
   received =
     order.map(other => shown(cleanup, access.offer_from(db, user, id, other), other, user.id))
   sent = order.map(other => shown(cleanup, access.offer_to(db, user, id, other), user.id, other))
+
+  // To see that none of the user's own offers is left out, the prover has to be told where each is
+  // in `sent`.
   prove every it: ShownOffer {
     if status_of(db, id, it.offer) == it.status and it.offer.sender_id == user.id {
       if order.find(it.offer.recipient_id) is some(place) { sent[place] == it }
-    }
-  }
-
-  prove every it: ShownOffer {
-    if status_of(db, id, it.offer) == it.status and it.offer.recipient_id == user.id {
-      if order.find(it.offer.sender_id) is some(place) { received[place] == it }
     }
   }
 

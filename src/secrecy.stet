@@ -24,12 +24,38 @@ import ./wishes
 
 // The secrets are one person's lists, and one person's offers to another. The proofs hold for any
 // ids, so someone who is in on one secret is still shown to learn nothing of the other.
+//
 // `unasked_id` is a cleanup in which the owner hasn't asked for last time's list. Their list there
-// has to stay the same on both servers, so that not even a run can show anything of the old one.
+// is no secret, but is the same on both servers, and each call has to keep it so. That's what shows
+// that no call lets the old list into it. So in that cleanup:
+// - The owner's call to bring it back is let off, by `is_asking`. No other call is.
+// - Their move or removal of a wish is compared, though it's let off wherever `is_secret_list`.
+// - Every run is compared, though one is let off elsewhere if the two lists would choose
+//   differently, by `may_show_in_a_run`.
 pub data Whose { owner_id: Text, unasked_id: Text, sender_id: Text, recipient_id: Text }
 
 fn Whose.is_secret_list(self, id: Text, owner_id: Text) -> Bool {
   owner_id == @owner_id and id != @unasked_id
+}
+
+fn Whose.is_asking(self, id: Text, user_id: Text) -> Bool {
+  user_id == @owner_id and id == @unasked_id
+}
+
+spec fn Whose.may_show_in_a_run(self, one: State, other: State, id: Text) -> Bool {
+  id != @unasked_id and would_choose_differently(one, other, id, @owner_id)
+}
+
+spec fn would_choose_differently(one: State, other: State, id: Text, owner_id: Text) -> Bool {
+  draft = one.cleanups.row(id)?.draft else return false
+  (ranking, other_ranking) = (one.wishes_of(id, owner_id), other.wishes_of(id, owner_id))
+  draft.is_due(owner_id) and any choice: Choice {
+    any other_choice: Choice {
+      choice != other_choice
+        and draft.is_chosen_by(owner_id, ranking, choice.job, choice.method)
+        and draft.is_chosen_by(owner_id, other_ranking, other_choice.job, other_choice.method)
+    }
+  }
 }
 
 fn Whose.is_pair(self, sender_id: Text, recipient_id: Text) -> Bool {
@@ -111,11 +137,9 @@ pub proof fn home_screen_hides_secrets(one: State, other: State, whose: Whose, u
     identical(reply, other_reply)
   }
 
+  // Both replies list the same cleanups, so it's enough that each summary agrees with its twin.
   if boards.mine(user, one) returns reply and boards.mine(user, other) returns other_reply {
-    prove reply.map(it => it.id) == other_reply.map(it => it.id)
-    prove reply.size == other_reply.size
     prove every i in 0..reply.size { identical(reply[i], other_reply[i]) } by {
-      prove reply[i].id == other_reply[i].id
       summaries_agree(one, other, whose, user.id, reply[i], other_reply[i])
     }
   }
@@ -134,6 +158,7 @@ proof fn summaries_agree(
   require summary.is_true_of(one, user_id), other_summary.is_true_of(other, user_id)
   claim identical(summary, other_summary)
 
+  // The prover only finds two lists identical from their sizes and each pair of their items.
   prove summary.housemates.size == other_summary.housemates.size
   prove every place, housemate in summary.housemates {
     identical(housemate, other_summary.housemates[place])
@@ -175,7 +200,6 @@ pub fn starting_hides_secrets(
   claim result
 
   start = both.agree((db, tx) => cleanups.start(user, edit db, edit tx, heading))
-  prove start
   start_again = both.agree((db, tx) => cleanups.start_again(user, edit db, edit tx, id, heading))
   proof_only(start and start_again)
 }
@@ -193,21 +217,24 @@ pub fn renaming_and_deleting_hide_secrets(
   proof_only(rename and delete)
 }
 
-pub fn coming_and_going_hide_secrets(
+pub fn joining_hides_secrets(both: Servers, user: User, code: Text) -> ProofOnly<Bool>
+    fails nothing {
+  claim result
+
+  both.agree((db, _) => housemates.join(user, edit db, code))
+}
+
+pub fn leaving_and_removing_hide_secrets(
   both: Servers,
   user: User,
   id: Text,
-  code: Text,
   who: Text,
 ) -> ProofOnly<Bool> fails nothing {
   claim result
 
-  join = both.agree((db, _) => housemates.join(user, edit db, code))
-  prove join
   leave = both.agree((db, _) => housemates.leave(user, edit db, id))
-  prove leave
   remove = both.agree((db, tx) => housemates.remove(user, edit db, edit tx, id, who))
-  proof_only(join and leave and remove)
+  proof_only(leave and remove)
 }
 
 pub fn organizing_hides_secrets(
@@ -245,20 +272,58 @@ pub fn planning_hides_secrets(
   proof_only(add_job and change_job and remove_job and open_draft and back_to_planning)
 }
 
-pub fn drafting_hides_secrets(
+pub fn picking_in_person_hides_secrets(
   both: Servers,
   user: User,
   id: Text,
   seen: Position,
   job_id: Text,
+) -> ProofOnly<Bool> fails nothing {
+  claim result
+
+  both.agree((db, tx) => picking.pick(user, tx.now, edit db, id, seen, job_id))
+}
+
+// A run shows the job that it chose and how, and nothing more.
+pub fn run_shows_only_its_choice(
+  both: Servers,
+  user: User,
+  id: Text,
+  seen: Position,
+) -> ProofOnly<Bool> fails nothing {
+  proved require not both.whose.may_show_in_a_run(both.one, both.other, id)
+  claim result
+
+  both.agree((db, tx) => picking.run_wish_list(user, tx.now, edit db, id, seen))
+}
+
+// Even lists that would choose differently get the same refusal, so a list can't be sounded out.
+pub fn refused_run_hides_secrets(
+  both: Servers,
+  user: User,
+  id: Text,
+  seen: Position,
+) -> ProofOnly<Bool> fails nothing {
+  claim result
+
+  reply_alike(both.one, both.other, saved => {
+    var db = copy saved
+
+    // allow(lost-edit): only the reply is compared.
+    picking.run_wish_list(user, both.tx.now, edit db, id, seen)
+  })
+}
+
+pub fn ticking_hides_secrets(
+  both: Servers,
+  user: User,
+  id: Text,
+  job_id: Text,
   is_done: Bool,
 ) -> ProofOnly<Bool> fails nothing {
   claim result
 
-  pick = both.agree((db, tx) => picking.pick(user, tx.now, edit db, id, seen, job_id))
-  prove pick
-  set_done = both.agree((db, _) => checklist.set_done(user, edit db, id, job_id, is_done))
-  proof_only(pick and set_done)
+  both.agree((db, _) => checklist.set_done(user, edit db, id, job_id, is_done))
 }
 
 pub fn wishing_hides_secrets(
@@ -280,7 +345,7 @@ pub fn wishing_hides_secrets(
 // This holds of the list's owner too, so that they have a list afterwards says nothing of its jobs.
 pub fn bringing_back_hides_secrets(both: Servers, user: User, id: Text) -> ProofOnly<Bool>
     fails nothing {
-  proved require user.id != both.whose.owner_id or id != both.whose.unasked_id
+  proved require not both.whose.is_asking(id, user.id)
   claim result
 
   both.agree((db, _) => last_time.bring_back(user, edit db, id))
@@ -307,47 +372,4 @@ pub fn answering_hides_secrets(both: Servers, user: User, id: Text, seen: Offer)
   accept = both.agree((db, tx) => offers.accept(user, tx.now, edit db, id, seen))
   decline = both.agree((db, _) => offers.decline(user, edit db, id, seen))
   proof_only(accept and decline)
-}
-
-// A run shows the job that it chose and how, and nothing more.
-pub fn run_shows_only_its_choice(
-  both: Servers,
-  user: User,
-  id: Text,
-  seen: Position,
-) -> ProofOnly<Bool> fails nothing {
-  proved require id == both.whose.unasked_id
-    or not would_choose_differently(both.one, both.other, id, both.whose.owner_id)
-  claim result
-
-  both.agree((db, tx) => picking.run_wish_list(user, tx.now, edit db, id, seen))
-}
-
-// Even lists that would choose differently get the same refusal, so a list can't be sounded out.
-pub fn refused_run_hides_secrets(
-  both: Servers,
-  user: User,
-  id: Text,
-  seen: Position,
-) -> ProofOnly<Bool> fails nothing {
-  claim result
-
-  reply_alike(both.one, both.other, saved => {
-    var db = copy saved
-
-    // allow(lost-edit): only the reply is compared.
-    picking.run_wish_list(user, both.tx.now, edit db, id, seen)
-  })
-}
-
-spec fn would_choose_differently(one: State, other: State, id: Text, owner_id: Text) -> Bool {
-  draft = one.cleanups.row(id)?.draft else return false
-  (ranking, other_ranking) = (one.wishes_of(id, owner_id), other.wishes_of(id, owner_id))
-  draft.is_due(owner_id) and any choice: Choice {
-    any other_choice: Choice {
-      choice != other_choice
-        and draft.is_chosen_by(owner_id, ranking, choice.job, choice.method)
-        and draft.is_chosen_by(owner_id, other_ranking, other_choice.job, other_choice.method)
-    }
-  }
 }

@@ -303,6 +303,8 @@ pub State is saved_state.Stored {
     // the rows for it.
     is_valid = before.cleanups.size() > 0 or after.has_sound_drafts()
     checks.guard_rule("every saved draft is sound", is_valid)
+
+    // These two steps take the prover from that guard to the claim, at a start.
     prove if checks.have_passed() { is_valid }
     prove if is_valid and before.cleanups.size() == 0 { after.is_valid() }
     proved require if before.is_valid() and checks.have_passed() { after.is_valid() }

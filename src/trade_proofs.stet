@@ -26,8 +26,6 @@ pub proof fn only_agreed_jobs_move(
         or (user_id == loser
           and open_terms(db, was, (id, gainer, loser))?.takes.has(number) == true))
   }
-
-  holder_follows_trades(was, now, number)
 }
 
 spec fn open_terms(db: State, cleanup: Cleanup, key: (Text, Text, Text)) -> Terms? {
@@ -69,8 +67,6 @@ pub proof fn offers_lapse_for_good(offer: SavedOffer, was: Cleanup, now: Cleanup
         and (was.is_done(number) or not now.is_done(number))
     }
   }
-
-  prove every number in 1..=was.draft.picks.size { trade_rules.is_counted(was, now, number) }
 }
 
 spec fn is_not_ahead(offer: SavedOffer, cleanup: Cleanup) -> Bool {

@@ -171,7 +171,7 @@ fn counts_each_job(was: Cleanup, now: Cleanup) -> Bool {
   true
 }
 
-pub fn is_counted(was: Cleanup, now: Cleanup, number: Int) -> Bool {
+fn is_counted(was: Cleanup, now: Cleanup, number: Int) -> Bool {
   is_ticked = now.is_done(number) and not was.is_done(number)
   is_traded = now.trades.get(was.trades.size) is some(trade) and trade.terms.moves(number)
   (version, old_version) = (now.version_of(number), was.version_of(number))
