@@ -67,7 +67,7 @@ Whoever starts a cleanup is its *organizer*, and its *housemates* are the organi
 - After the picks, the replay shows each trade in order: who, what, when and the new totals.
 
 ### Names
-- A name is saved as it was typed, and one that's already saved can be kept through other edits. Characters that don't show, such as a zero-width space, don't make one non-empty. Nobody can change their own name.
+- A name is saved as it was typed, and one that's already saved can be kept through other edits. Characters that don't show, such as a zero-width space, don't make one non-empty. A person's name can't be changed.
 - An invitation leaves out the place after the organizer's name for someone who hasn't joined, since it would tell them what a housemate is called.
 - Unicode's direction controls have no effect where a name is shown. A Hebrew or Arabic name reads in the direction of its first letter.
 - Every screen stays readable from 320 pixels up, with any name that's allowed. A long name wraps, and the narrowest phones leave out the rooms' icons and the draft order's initials.
